@@ -11,7 +11,7 @@ import server/members
 import server/saved_state
 import ./accounts
 import ./dictionary
-import ./state { database }
+import ./state { chair_role, database }
 
 fn add_routes(edit router: http.Router<Text>) {
   accounts.add_routes(edit router)
@@ -27,12 +27,12 @@ fn main() {
   system.private_file_modes()  // so that this machine's other users can't read what it saves
   host = settings.host("HOST") else "127.0.0.1"
   port = settings.port("PORT") else 8080
-  http_config = http.Config { max_body: 131_072, logged_params: ["id"] }
+  http_config = http.Config { max_body: 131_072, staff_role: chair_role, logged_params: ["id"] }
 
   // Check the settings first, since opening the data may upgrade it, and that can't be undone.
   http_config.validate(host)
   with saved_state.Store = database.open() {
-    members.add_admin_from_env("CHAIR_NAME", "CHAIR_PASSWORD", database)
+    members.add_admin_from_env("CHAIR_NAME", "CHAIR_PASSWORD", database, chair_role)
     cores.each(config.core_count(port), _ => {
       http.serve(
         host,

@@ -1,4 +1,5 @@
 // Steps that the scenes share. A scene runs the real server on a simulated network, disk and clock.
+import json
 import server/scenarios { TestClient, anonymous, as_user }
 
 pub const chair_settings: List<Text> = ["CHAIR_NAME=chair", "CHAIR_PASSWORD=chair password"]
@@ -6,4 +7,20 @@ pub const chair_settings: List<Text> = ["CHAIR_NAME=chair", "CHAIR_PASSWORD=chai
 pub fn log_in(name: Str) -> TestClient {
   as_user(name)
     .with_login(anonymous().post("/login", "name={name}&password={name}+password", :form))
+}
+
+// Has the chair add a member, and logs them in.
+pub fn join(chair: TestClient, name: Str) -> TestClient {
+  body = json.object().put("name", name).put("password", "{name} password").finish()
+  expect chair.post("/members", body).status() == 201
+  log_in(name)
+}
+
+pub fn id_of_member(client: TestClient, name: Str) -> Text {
+  listed = client.get("/members")
+  for i in 0..listed.int_at("members.size") {
+    if listed.text_at("members.{i}.name") == name { return listed.text_at("members.{i}.id") }
+  }
+
+  panic("there's no such member")
 }

@@ -3,6 +3,8 @@ import server/saved_state { Tx }
 import server/store
 import ./inflection { Table, WordClass }
 
+pub const chair_role = 1
+
 // An existing word. Its headword is the first form in its table.
 pub data Entry { class: WordClass, table: Table }
 

@@ -7,7 +7,8 @@ type Caller = stranger | member | chair
 fn refusal(before: State, caller: Caller, make_edit: fn(edit State)) -> Text? {
   user_id = if caller == :stranger { "" } else { caller.name }
   var after = copy before
-  var tx = saved_state.fake_tx(user_id, Moment.epoch(), if caller == :chair { 1 } else { 0 })
+  var tx =
+    saved_state.fake_tx(user_id, Moment.epoch(), if caller == :chair { chair_role } else { 0 })
   make_edit(edit after)
   saved_state.run_rules(before, after, edit tx)
   tx.broken_rule.map(rule => "{rule.text()}")
