@@ -11,11 +11,13 @@ import server/members
 import server/saved_state
 import ./accounts
 import ./dictionary
+import ./grammar
 import ./state { chair_role, database }
 
 fn add_routes(edit router: http.Router<Text>) {
   accounts.add_routes(edit router)
   dictionary.add_routes(edit router)
+  grammar.add_routes(edit router)
   router.health("/healthz", () => true)
 }
 

@@ -1,3 +1,4 @@
+import tasks
 import server/scenarios { anonymous, kill, start }
 import ./scenes { id_of_member, join, log_in }
 
@@ -46,5 +47,25 @@ test "a new chair takes over, and removes the old one" {
     helga = log_in("helga")
     expect helga.delete("/members/{id_of_member(helga, "chair")}").status() == 204
     expect former.get("/members").status() == 401
+  })
+}
+
+test "of two corrections that are made from the same revision, only one is saved" {
+  with_server(() => {
+    chair = log_in("chair")
+    first = `{"rules":[{"from":["a"],"to":["ö"]}]}`
+    expect chair.put("/vowel-changes/u", first).status() == 201
+    expect chair.put("/vowel-changes/u", first).status() == 409
+    expect chair.put("/vowel-changes/i", first.replace(`"a"`, `"b"`)).status() == 400
+    expect chair.put("/vowel-changes/i", first.replace(`"ö"`, `"ö","u"`)).status() == 400
+
+    second = `{"revision":1,"rules":[{"from":["a"],"to":["u"]}]}`
+    statuses = simulate(
+      only: [],
+      () => tasks.map_index(2, _ => chair.put("/vowel-changes/u", second).status()),
+    )
+    expect statuses.has(200) and statuses.has(409)
+    expect chair.get("/vowel-changes/u").int_at("revision") == 2
+    expect chair.get("/vowel-changes").text_at("items.0.saved.by") == "chair"
   })
 }

@@ -20,6 +20,12 @@ pub fn is_name(text: Str) -> Bool {
 pub type Form = Text
   where is_form(it), "must be 1 to 100 letters or hyphens, in composed form (NFC)"
 
+pub type Letters = Text
+  where is_letters(it), "must be at most 100 letters or hyphens, in composed form (NFC)"
+
+// The name of a pattern, a vowel change or a cell.
+pub type Name = Text where is_name(it), "must be 1 to 40 letters, digits, hyphens or underscores"
+
 // Forms with the same key are the same form, both to a lookup and in a clash.
 pub fn key_of(form: Str) -> Text { unicode.lower(unicode.nfc(form)) }
 

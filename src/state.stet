@@ -1,14 +1,30 @@
 // The stored data, and the rules that every change to it has to pass.
+import json { Json }
 import server/saved_state { Tx }
 import server/store
 import ./inflection { Table, WordClass }
+import ./vowels
 
 pub const chair_role = 1
+
+// Who did something, and when. It has their name, which outlasts their account.
+pub data Stamp is Json { by: Text, at: Moment }
+
+pub fn Stamp.new(tx: Tx) -> Stamp {
+  member = tx.members.get(tx.user_id) else panic("a signed-in change is made for a member")
+  Stamp { by: member.name, at: tx.now }
+}
+
+pub data VowelChange { rules: vowels.Rules, revision: Int, saved: Stamp }
 
 // An existing word. Its headword is the first form in its table.
 pub data Entry { class: WordClass, table: Table }
 
-pub type State { pub dictionary: store.Table<Text, Entry> = store.Table() }
+pub type State {
+  pub dictionary: store.Table<Text, Entry> = store.Table(),
+  pub vowel_changes: store.Table<Text, VowelChange> = store.Table(),  // by name
+}
+
 pub State is store.Tables
 
 pub const database = saved_state.Database<State>.new()
@@ -18,9 +34,10 @@ pub State is saved_state.Stored {
 
   fn rules(before: State, after: State, edit tx: Tx) {
     // A new table won't compile until it's listed here.
-    State { dictionary } = after
+    State { dictionary, vowel_changes } = after
 
     is_untouched = dictionary.all_changes(before.dictionary, (_, _, _) => false)
+      and vowel_changes.all_changes(before.vowel_changes, (_, _, _) => false)
     tx.guard_rule("only the committee changes its work", tx.user_id != "" or is_untouched)
   }
 }
