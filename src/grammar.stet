@@ -1,17 +1,22 @@
-// The routes for vowel changes.
+// The routes for vowel changes and ending patterns. Correcting one saves only that one row, since
+// the words that inherit it are generated whenever they are read.
 import error
 import json { Json }
 import server/http { Request, Response, SignedIn }
 import server/verbs { Verbs }
+import ./inflection { Endings, WordClass }
 import ./paging { Listing, Page }
 import ./spelling { Name }
-import ./state { database, Stamp, VowelChange }
+import ./state { database, Pattern, Stamp, VowelChange }
 import ./vowels
 
 pub fn add_routes(edit router: http.Router<Text>) {
   router.read("GET /vowel-changes", list_vowel_changes)
   router.read("GET /vowel-changes/:name", show_vowel_change)
   router.write("PUT /vowel-changes/:name", put_vowel_change)
+  router.read("GET /patterns", list_patterns)
+  router.read("GET /patterns/:name", show_pattern)
+  router.write("PUT /patterns/:name", put_pattern)
 }
 
 // A correction names the revision that it was made from, so that it can't undo another member's
@@ -56,5 +61,53 @@ fn put_vowel_change(
     row = VowelChange { rules: new.rules, revision, saved: Stamp(tx) }
     state.vowel_changes.put(name, row)
     http.json_of(if revision == 1 { 201 } else { 200 }, vowel_change_view(name, row))
+  })
+}
+
+data PatternView is Json {
+  name: Text,
+  class: WordClass,
+  endings: Endings,
+  revision: Int,
+  saved: Stamp,
+}
+
+fn pattern_view(name: Str, row: Pattern) -> PatternView {
+  PatternView {
+    name,
+    class: row.class,
+    endings: row.endings,
+    revision: row.revision,
+    saved: row.saved,
+  }
+}
+
+fn list_patterns(_: SignedIn<Text>, request: Request, page: Page) -> Listing<PatternView> {
+  database.read(request, state => {
+    Listing(
+      state.patterns.all().page(page.from, page.limit, (name, row) => pattern_view(name, row))
+    )
+  })
+}
+
+fn show_pattern(_: SignedIn<Text>, name: Name) -> PatternView {
+  pattern_view(name, error.found(database.state().patterns.get(name)))
+}
+
+data NewPattern is Json { class: WordClass, endings: Endings, revision: Int? }
+
+fn put_pattern(caller: SignedIn<Text>, request: Request, name: Name, new: NewPattern) -> Response {
+  database.write(request, caller, (state, tx) => {
+    revision = next_revision(state.patterns.get(name)?.revision, new.revision)
+    if not state.has_vowel_changes(new.endings) {
+      fail error.bad_request(
+        "An ending names an unknown vowel change.",
+        code: "unknown_vowel_change",
+      )
+    }
+
+    row = Pattern { class: new.class, endings: new.endings, revision, saved: Stamp(tx) }
+    state.patterns.put(name, row)
+    http.json_of(if revision == 1 { 201 } else { 200 }, pattern_view(name, row))
   })
 }

@@ -1,6 +1,6 @@
-// Inflection tables.
+// Inflection tables, and how they are built from a stem and a pattern.
 import json { Json }
-import ./spelling
+import ./spelling { Letters, Name }
 
 pub type WordClass = masculine | feminine | neuter | adjective | verb | adverb | other
 pub WordClass is Json
@@ -32,4 +32,24 @@ pub fn headed_by(table: Table, headword: Str) -> Table? {
   headed[cell] = table[cell]
   for other, forms in table { headed[other] = forms }
   headed
+}
+
+// One line of a pattern. Lines that name the same cell give variants.
+pub data Ending is Json { cell: Name, ending: Letters, vowel_change: Name? = none }
+
+pub type Endings = List<Ending> where 1 <= it.size <= max_forms
+
+// `changed_stem` returns the stem after the vowel change of that name.
+pub fn inflect(stem: Str, endings: [Ending], changed_stem: fn(Str) -> Text) -> Table {
+  var table = Table(), stems = Map<Text, Text>()
+  for line in endings {
+    form = match line.vowel_change {
+      some(name) => stems.get_or_insert_by(name, () => changed_stem(name)) + line.ending
+      none => stem + line.ending
+    }
+
+    _ = table.get_or_insert(line.cell, []).push_unique(form)
+  }
+
+  table
 }

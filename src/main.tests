@@ -1,6 +1,6 @@
 import tasks
 import server/scenarios { anonymous, kill, start }
-import ./scenes { id_of_member, join, log_in }
+import ./scenes { add_grammar, correct, id_of_member, join, log_in, neuter }
 
 with scenarios
 
@@ -67,5 +67,17 @@ test "of two corrections that are made from the same revision, only one is saved
     expect statuses.has(200) and statuses.has(409)
     expect chair.get("/vowel-changes/u").int_at("revision") == 2
     expect chair.get("/vowel-changes").text_at("items.0.saved.by") == "chair"
+  })
+}
+
+test "a pattern is entered once its vowel changes are, and can be corrected" {
+  with_server(() => {
+    chair = log_in("chair")
+    expect chair.put("/patterns/neuter", neuter).text_at("error") == "unknown_vowel_change"
+    add_grammar(chair)
+    expect chair.put("/patterns/neuter", neuter).text_at("error") == "out_of_date"
+    correct(chair, "/patterns/neuter", neuter.replace(`"s"`, `"ar"`))
+    expect chair.get("/patterns/neuter").text_at("endings.2.ending") == "ar"
+    expect chair.get("/patterns").int_at("items.0.revision") == 2
   })
 }

@@ -24,3 +24,21 @@ pub fn id_of_member(client: TestClient, name: Str) -> Text {
 
   panic("there's no such member")
 }
+
+// A few cells of the strong neuter nouns, such as "barn".
+pub const neuter = `{"class":"neuter","endings":[{"cell":"NFET","ending":""},`
+  + `{"cell":"ÞGFET","ending":"i"},{"cell":"EFET","ending":"s"},`
+  + `{"cell":"NFFT","ending":"","vowel_change":"u"},{"cell":"EFFT","ending":"a"}]}`
+
+pub const u_umlaut = `{"rules":[{"from":["a"],"to":["ö"]}]}`
+
+pub fn add_grammar(member: TestClient) {
+  expect member.put("/vowel-changes/u", u_umlaut).status() == 201
+  expect member.put("/patterns/neuter", neuter).status() == 201
+}
+
+// Replaces the pattern or the vowel change at `path`, whatever its revision is.
+pub fn correct(member: TestClient, path: Str, body: Str) {
+  revision = member.get(path).int_at("revision")
+  expect member.put(path, `{"revision":` + "{revision},{body[1..]}").status() == 200
+}

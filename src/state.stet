@@ -2,7 +2,7 @@
 import json { Json }
 import server/saved_state { Tx }
 import server/store
-import ./inflection { Table, WordClass }
+import ./inflection { Ending, Endings, Table, WordClass }
 import ./vowels
 
 pub const chair_role = 1
@@ -17,15 +17,22 @@ pub fn Stamp.new(tx: Tx) -> Stamp {
 
 pub data VowelChange { rules: vowels.Rules, revision: Int, saved: Stamp }
 
+pub data Pattern { class: WordClass, endings: Endings, revision: Int, saved: Stamp }
+
 // An existing word. Its headword is the first form in its table.
 pub data Entry { class: WordClass, table: Table }
 
 pub type State {
   pub dictionary: store.Table<Text, Entry> = store.Table(),
   pub vowel_changes: store.Table<Text, VowelChange> = store.Table(),  // by name
+  pub patterns: store.Table<Text, Pattern> = store.Table(),           // by name
 }
 
 pub State is store.Tables
+
+pub fn State.has_vowel_changes(self, endings: [Ending]) -> Bool {
+  endings.all(line => @vowel_changes.has(line.vowel_change else return true))
+}
 
 pub const database = saved_state.Database<State>.new()
 
@@ -34,10 +41,21 @@ pub State is saved_state.Stored {
 
   fn rules(before: State, after: State, edit tx: Tx) {
     // A new table won't compile until it's listed here.
-    State { dictionary, vowel_changes } = after
+    State { dictionary, vowel_changes, patterns } = after
 
     is_untouched = dictionary.all_changes(before.dictionary, (_, _, _) => false)
       and vowel_changes.all_changes(before.vowel_changes, (_, _, _) => false)
+      and patterns.all_changes(before.patterns, (_, _, _) => false)
     tx.guard_rule("only the committee changes its work", tx.user_id != "" or is_untouched)
+
+    grammar_is_whole = vowel_changes.all_changes(
+      before.vowel_changes,
+      (_, _, new) => new is not none,
+    )
+      and patterns.all_changes(before.patterns, (_, _, new) => {
+        new is some(pattern) and after.has_vowel_changes(pattern.endings)
+      })
+
+    tx.guard_rule("no pattern or vowel change goes missing", grammar_is_whole)
   }
 }

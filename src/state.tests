@@ -1,5 +1,6 @@
 // These tests break each rule in `State.rules` on purpose. The routes never do, so nothing else
 // would notice if a rule were weakened or removed.
+import ./spelling { Letters, Name }
 
 type Caller = stranger | member | chair
 
@@ -24,4 +25,23 @@ test "only the committee changes its work" {
   expect refusal(State {}, :member, state => add_entry(edit state, "d", "öl")) is none
   expect refusal(State {}, :stranger, state => add_entry(edit state, "d", "öl"))
     == "only the committee changes its work"
+}
+
+fn stamp() -> Stamp { Stamp { by: "anna", at: Moment.epoch() } }
+
+fn put_pattern(edit state: State, ending: Letters, vowel_change: Name? = none) {
+  endings: Endings = [Ending { cell: "NFET", ending, vowel_change }]
+  state.patterns.put("p", Pattern { class: :neuter, endings, revision: 1, saved: stamp() })
+}
+
+test "no pattern or vowel change goes missing" {
+  rule = "no pattern or vowel change goes missing"
+  var before = State {}
+  rules: vowels.Rules = [vowels.Rule { from: ["a"], to: ["ö"] }]
+  before.vowel_changes.put("u", VowelChange { rules, revision: 1, saved: stamp() })
+  put_pattern(edit before, "")
+  expect refusal(before, :member, state => put_pattern(edit state, "", "u")) is none
+  expect refusal(before, :member, state => put_pattern(edit state, "", "i")) == rule
+  expect refusal(before, :chair, state => state.patterns.remove("p")) == rule
+  expect refusal(before, :chair, state => state.vowel_changes.remove("u")) == rule
 }
