@@ -6,6 +6,7 @@ import server/http { Request, Response, SignedIn }
 import server/verbs { Verbs }
 import ./inflection { Endings, WordClass }
 import ./paging { Listing, Page }
+import ./revisions
 import ./spelling { Name }
 import ./state { database, Pattern, Stamp, VowelChange }
 import ./vowels
@@ -17,16 +18,6 @@ pub fn add_routes(edit router: http.Router<Text>) {
   router.read("GET /patterns", list_patterns)
   router.read("GET /patterns/:name", show_pattern)
   router.write("PUT /patterns/:name", put_pattern)
-}
-
-// A correction names the revision that it was made from, so that it can't undo another member's
-// unseen. For a name that's new, both are none.
-fn next_revision(stored: Int?, sent: Int?) -> Int {
-  if sent != stored {
-    fail error.conflict("Send the current revision, or none for a new name.", code: "out_of_date")
-  }
-
-  (stored else 0) + 1
 }
 
 data VowelChangeView is Json { name: Text, rules: vowels.Rules, revision: Int, saved: Stamp }
@@ -57,7 +48,7 @@ fn put_vowel_change(
   new: NewVowelChange,
 ) -> Response {
   database.write(request, caller, (state, tx) => {
-    revision = next_revision(state.vowel_changes.get(name)?.revision, new.revision)
+    revision = revisions.next(state.vowel_changes.get(name)?.revision, new.revision)
     row = VowelChange { rules: new.rules, revision, saved: Stamp(tx) }
     state.vowel_changes.put(name, row)
     http.json_of(if revision == 1 { 201 } else { 200 }, vowel_change_view(name, row))
@@ -98,7 +89,7 @@ data NewPattern is Json { class: WordClass, endings: Endings, revision: Int? }
 
 fn put_pattern(caller: SignedIn<Text>, request: Request, name: Name, new: NewPattern) -> Response {
   database.write(request, caller, (state, tx) => {
-    revision = next_revision(state.patterns.get(name)?.revision, new.revision)
+    revision = revisions.next(state.patterns.get(name)?.revision, new.revision)
     if not state.has_vowel_changes(new.endings) {
       fail error.bad_request(
         "An ending names an unknown vowel change.",

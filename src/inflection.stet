@@ -24,10 +24,19 @@ pub type Written = Table
 
 fn all_forms(table: Table) -> List<Text> { table.values().flat_map(forms => forms) }
 
-// Returns the table with the cell that begins with `headword` first, or none if no cell does. A
+// The first form in the table, so a noun that has no singular is headed by its plural.
+pub fn headword(table: Table) -> Text? {
+  for _, forms in table {
+    if forms.first() is some(form) { return form }
+  }
+
+  none
+}
+
+// Returns the table with the cell that begins with `form` first, or none if no cell does. A
 // JSON object's order can't be relied on to say which form is the headword.
-pub fn headed_by(table: Table, headword: Str) -> Table? {
-  cell = try table.keys().first_where(cell => table[cell].first() == some(headword))
+pub fn headed_by(table: Table, form: Str) -> Table? {
+  cell = try table.keys().first_where(cell => table[cell].first() == some(form))
   var headed = Table()
   headed[cell] = table[cell]
   for other, forms in table { headed[other] = forms }

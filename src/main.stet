@@ -13,11 +13,13 @@ import ./accounts
 import ./dictionary
 import ./grammar
 import ./state { chair_role, database }
+import ./words
 
 fn add_routes(edit router: http.Router<Text>) {
   accounts.add_routes(edit router)
   dictionary.add_routes(edit router)
   grammar.add_routes(edit router)
+  words.add_routes(edit router)
   router.health("/healthz", () => true)
 }
 

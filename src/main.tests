@@ -1,10 +1,23 @@
 import tasks
-import server/scenarios { anonymous, kill, start }
-import ./scenes { add_grammar, correct, id_of_member, join, log_in, neuter }
+import server/scenarios { TestClient, anonymous, kill, start }
+import ./scenes {
+  drafted, from_stem, proposal, propose, revise, u_umlaut, add_grammar, correct, id_of_member, join,
+  log_in, neuter,
+}
 
 with scenarios
 
 fn with_server(scene: fn()) { scenarios.run(main, settings: scenes.chair_settings, scene) }
+
+// Runs a scene with the chair and one member, who has entered the grammar.
+fn with_committee(scene: fn(TestClient, TestClient)) {
+  with_server(() => {
+    chair = log_in("chair")
+    anna = join(chair, "anna")
+    add_grammar(anna)
+    scene(chair, anna)
+  })
+}
 
 test "the committee adds existing words to its dictionary" {
   with_server(() => {
@@ -79,5 +92,30 @@ test "a pattern is entered once its vowel changes are, and can be corrected" {
     correct(chair, "/patterns/neuter", neuter.replace(`"s"`, `"ar"`))
     expect chair.get("/patterns/neuter").text_at("endings.2.ending") == "ar"
     expect chair.get("/patterns").int_at("items.0.revision") == 2
+  })
+}
+
+test "a proposed word gets every form, and follows corrections" {
+  with_committee((_, anna) => {
+    id = propose(anna, from_stem("app"))
+    expect anna.get("/words/{id}").json_at("edition.table")
+      == `{"NFET":["app"],"ÞGFET":["appi"],"EFET":["apps"],"NFFT":["öpp"],"EFFT":["appa"]}`
+
+    correct(anna, "/vowel-changes/u", u_umlaut.replace("ö", "u"))
+    expect drafted(anna, id, "NFFT") == `["upp"]`
+    expect revise(anna, id, from_stem("blogg")).text_at("edition.headword") == "blogg"
+    expect anna.get("/words").text_at("items.0.headword") == "blogg"
+
+    expect anna.delete("/words/{id}").status() == 204
+    expect anna.get("/words/{id}").status() == 404
+  })
+}
+
+test "a word is refused if it can't be inflected" {
+  with_committee((_, anna) => {
+    expect anna.post("/words", proposal(from_stem("app", "weak"))).text_at("error")
+      == "unknown_source"
+    expect anna.post("/words", proposal(from_stem("a".repeat(100)))).text_at("error") == "too_large"
+    expect anna.get("/words").int_at("items.size") == 0
   })
 }

@@ -1,6 +1,6 @@
 // Steps that the scenes share. A scene runs the real server on a simulated network, disk and clock.
 import json
-import server/scenarios { TestClient, anonymous, as_user }
+import server/scenarios { Reply, TestClient, anonymous, as_user }
 
 pub const chair_settings: List<Text> = ["CHAIR_NAME=chair", "CHAIR_PASSWORD=chair password"]
 
@@ -41,4 +41,25 @@ pub fn add_grammar(member: TestClient) {
 pub fn correct(member: TestClient, path: Str, body: Str) {
   revision = member.get(path).int_at("revision")
   expect member.put(path, `{"revision":` + "{revision},{body[1..]}").status() == 200
+}
+
+pub fn from_stem(stem: Str, pattern: Str = "neuter") -> Text {
+  json.object().put("kind", "stem").put("stem", stem).put("pattern", pattern).finish()
+}
+
+pub fn proposal(build: Str) -> Text { `{"meaning":"a thing","build":` + build + "}" }
+
+// Returns the new word's id.
+pub fn propose(member: TestClient, build: Str) -> Text {
+  member.post("/words", proposal(build)).text_at("id")
+}
+
+pub fn revise(member: TestClient, id: Str, build: Str) -> Reply {
+  revision = member.get("/words/{id}").int_at("revision")
+  member.put("/words/{id}", `{"revision":` + "{revision},{proposal(build)[1..]}")
+}
+
+// The forms in one cell of a word's draft, as JSON.
+pub fn drafted(member: TestClient, id: Str, cell: Str) -> Text {
+  member.get("/words/{id}").json_at("edition.table.{cell}")
 }

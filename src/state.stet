@@ -3,6 +3,7 @@ import json { Json }
 import server/saved_state { Tx }
 import server/store
 import ./inflection { Ending, Endings, Table, WordClass }
+import ./spelling { Form, Name }
 import ./vowels
 
 pub const chair_role = 1
@@ -22,16 +23,36 @@ pub data Pattern { class: WordClass, endings: Endings, revision: Int, saved: Sta
 // An existing word. Its headword is the first form in its table.
 pub data Entry { class: WordClass, table: Table }
 
+pub data FromStem { stem: Form, pattern: Name }
+
+pub type Build = stem(FromStem)
+pub Build is Json { tag = :member("kind") }
+
+pub type Meaning = Text where 1 <= it.char_count() <= 2_000
+
+// A new word as members entered it. Its forms come from lexicon.stet.
+pub data Word { build: Build, meaning: Meaning, revision: Int, saved: Stamp }
+
+// A word in full, as readers get it.
+pub data Edition is Json { headword: Text, class: WordClass, meaning: Text, table: Table }
+
 pub type State {
   pub dictionary: store.Table<Text, Entry> = store.Table(),
   pub vowel_changes: store.Table<Text, VowelChange> = store.Table(),  // by name
   pub patterns: store.Table<Text, Pattern> = store.Table(),           // by name
+  pub words: store.Table<Text, Word> = store.Table(),
 }
 
 pub State is store.Tables
 
 pub fn State.has_vowel_changes(self, endings: [Ending]) -> Bool {
   endings.all(line => @vowel_changes.has(line.vowel_change else return true))
+}
+
+pub fn State.has_sources(self, build: Build) -> Bool {
+  match build {
+    :stem(from) => @patterns.has(from.pattern)
+  }
 }
 
 pub const database = saved_state.Database<State>.new()
@@ -41,11 +62,12 @@ pub State is saved_state.Stored {
 
   fn rules(before: State, after: State, edit tx: Tx) {
     // A new table won't compile until it's listed here.
-    State { dictionary, vowel_changes, patterns } = after
+    State { dictionary, vowel_changes, patterns, words } = after
 
     is_untouched = dictionary.all_changes(before.dictionary, (_, _, _) => false)
       and vowel_changes.all_changes(before.vowel_changes, (_, _, _) => false)
       and patterns.all_changes(before.patterns, (_, _, _) => false)
+      and words.all_changes(before.words, (_, _, _) => false)
     tx.guard_rule("only the committee changes its work", tx.user_id != "" or is_untouched)
 
     grammar_is_whole = vowel_changes.all_changes(
@@ -57,5 +79,9 @@ pub State is saved_state.Stored {
       })
 
     tx.guard_rule("no pattern or vowel change goes missing", grammar_is_whole)
+
+    has_sources =
+      words.all_new_values(before.words, word => word.build, build => after.has_sources(build))
+    tx.guard_rule("what a word is built from exists", has_sources)
   }
 }

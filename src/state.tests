@@ -45,3 +45,16 @@ test "no pattern or vowel change goes missing" {
   expect refusal(before, :chair, state => state.patterns.remove("p")) == rule
   expect refusal(before, :chair, state => state.vowel_changes.remove("u")) == rule
 }
+
+fn put_word(edit state: State, id: Str, stem: Form) {
+  build: Build = :stem(FromStem { stem, pattern: "p" })
+  state.words.put(id, Word { build, meaning: "a thing", revision: 1, saved: stamp() })
+}
+
+test "what a word is built from exists" {
+  rule = "what a word is built from exists"
+  var before = State {}
+  expect refusal(before, :member, state => put_word(edit state, "w", "öl")) == rule
+  put_pattern(edit before, "")
+  expect refusal(before, :member, state => put_word(edit state, "w", "öl")) is none
+}

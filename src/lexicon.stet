@@ -1,0 +1,57 @@
+// Works out a word's forms from what it inherits today. Nothing here is stored, so no correction
+// can fail to reach a word.
+import error
+import ./inflection { Table, WordClass }
+import ./state { Edition, FromStem, State, Word }
+import ./vowels
+
+// Why a word has no table. An edit that would leave its own word like this is refused, but a
+// correction to something that the word inherits can still do it.
+pub table Problem | message: error.Sentence {
+  no_forms        | "The word has no forms."
+  too_large       | "A table has at most 400 cells and 400 forms, each of 1 to 100 letters."
+}
+
+pub fn Problem.to_error(self) -> error.Error { error.conflict(@message, code: "{self}") }
+
+data Inflected { class: WordClass, table: Table }
+
+fn inflect_stem(state: State, build: FromStem) -> Inflected {
+  pattern = state.patterns.get(build.pattern) else panic("a word's pattern is never removed")
+  table = inflection.inflect(build.stem, pattern.endings, name => {
+    change = state.vowel_changes.get(name) else panic("a vowel change is never removed")
+    vowels.change(build.stem, change.rules)
+  })
+
+  Inflected { class: pattern.class, table }
+}
+
+fn inflect(state: State, word: Word) -> Inflected {
+  inflected = match word.build {
+    :stem(build) => inflect_stem(state, build)
+  }
+
+  if not inflection.is_well_formed(inflected.table) { fail Problem.too_large }
+  inflected
+}
+
+// The word as it would be published now. Fails with a Problem.
+pub fn edition_of(state: State, word: Word) -> Edition {
+  Inflected { class, table } = inflect(state, word)
+  headword = inflection.headword(table) else fail Problem.no_forms
+  Edition { headword, class, meaning: word.meaning, table }
+}
+
+pub type Draft = ready(Edition) | broken(Problem)
+
+pub fn draft_of(state: State, word: Word) -> Draft {
+  :ready(edition_of(state, word) catch problem { return :broken(problem) })
+}
+
+pub fn Draft.edition(self) -> Edition? {
+  if self is :ready(edition) { edition } else { none }
+}
+
+pub fn Draft.problem(self) -> Text? {
+  if self is :broken(problem) { problem.name } else { none }
+}
