@@ -62,3 +62,14 @@ pub fn inflect(stem: Str, endings: [Ending], changed_stem: fn(Str) -> Text) -> T
 
   table
 }
+
+// An exception replaces its whole cell, and stays even if the regular table has lost that cell.
+pub fn with_exceptions(take regular: Table, exceptions: Table) -> Table {
+  claim every cell: Text {
+    result.get(cell)
+      == if exceptions.has(cell) { exceptions.get(cell) } else { (old regular).get(cell) }
+  }
+
+  for cell, forms in exceptions { regular[cell] = forms }
+  regular
+}

@@ -26,17 +26,27 @@ fn inflect_stem(state: State, build: FromStem) -> Inflected {
   Inflected { class: pattern.class, table }
 }
 
+pub spec fn keeps_exceptions(table: Table, word: Word) -> Bool {
+  every cell, forms in word.exceptions { table.get(cell) == some(forms) }
+}
+
 fn inflect(state: State, word: Word) -> Inflected {
-  inflected = match word.build {
+  claim if succeeds { keeps_exceptions(result.table, word) }
+
+  Inflected { class, table: regular } = match word.build {
     :stem(build) => inflect_stem(state, build)
   }
 
-  if not inflection.is_well_formed(inflected.table) { fail Problem.too_large }
-  inflected
+  table = inflection.with_exceptions(regular, word.exceptions)
+  if not inflection.is_well_formed(table) { fail Problem.too_large }
+  Inflected { class, table }
 }
 
 // The word as it would be published now. Fails with a Problem.
 pub fn edition_of(state: State, word: Word) -> Edition {
+  // Whatever the patterns say, each exception is in the table as it was entered.
+  claim if succeeds { keeps_exceptions(result.table, word) }
+
   Inflected { class, table } = inflect(state, word)
   headword = inflection.headword(table) else fail Problem.no_forms
   Edition { headword, class, meaning: word.meaning, table }

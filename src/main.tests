@@ -1,8 +1,8 @@
 import tasks
 import server/scenarios { TestClient, anonymous, kill, start }
 import ./scenes {
-  drafted, from_stem, proposal, propose, revise, u_umlaut, add_grammar, correct, id_of_member, join,
-  log_in, neuter,
+  drafted, from_stem, proposal, propose, revise, set_exception, u_umlaut, add_grammar, correct,
+  id_of_member, join, log_in, neuter,
 }
 
 with scenarios
@@ -117,5 +117,37 @@ test "a word is refused if it can't be inflected" {
       == "unknown_source"
     expect anna.post("/words", proposal(from_stem("a".repeat(100)))).text_at("error") == "too_large"
     expect anna.get("/words").int_at("items.size") == 0
+  })
+}
+
+test "an exception survives a new ending, the loss of its cell and a move to another pattern" {
+  with_committee((_, anna) => {
+    id = propose(anna, from_stem("app"))
+    expect set_exception(anna, id, "ÞGFET", ["appi", "app"]).status() == 200
+
+    correct(anna, "/patterns/neuter", neuter.replace(`"i"`, `"u"`))
+    expect drafted(anna, id, "ÞGFET") == `["appi","app"]`
+    correct(anna, "/patterns/neuter", neuter.replace("ÞGFET", "ÞFET"))
+    expect drafted(anna, id, "ÞGFET") == `["appi","app"]`
+    expect anna.put("/patterns/other", neuter.replace(`"i"`, `"a"`)).status() == 201
+    expect revise(anna, id, from_stem("app", "other")).status() == 200
+    expect drafted(anna, id, "ÞGFET") == `["appi","app"]`
+
+    expect anna.delete("/words/{id}/exceptions/%C3%9EGFET").status() == 200
+    expect drafted(anna, id, "ÞGFET") == `["appa"]`
+    expect anna.delete("/words/{id}/exceptions/%C3%9EGFET").status() == 404
+  })
+}
+
+test "an exception can empty a cell, but not the table, and can't name an unknown cell" {
+  with_committee((_, anna) => {
+    id = propose(anna, from_stem("jarðgang"))
+    for cell in ["NFET", "ÞGFET", "EFET", "EFFT"] {
+      expect set_exception(anna, id, cell, []).status() == 200
+    }
+
+    expect anna.get("/words/{id}").text_at("edition.headword") == "jarðgöng"
+    expect set_exception(anna, id, "NFFT", []).text_at("error") == "no_forms"
+    expect set_exception(anna, id, "nfft", ["göng"]).text_at("error") == "unknown_cell"
   })
 }

@@ -63,3 +63,8 @@ pub fn revise(member: TestClient, id: Str, build: Str) -> Reply {
 pub fn drafted(member: TestClient, id: Str, cell: Str) -> Text {
   member.get("/words/{id}").json_at("edition.table.{cell}")
 }
+
+pub fn set_exception(member: TestClient, id: Str, cell: Str, forms: [Str]) -> Reply {
+  body = json.object().put("forms", forms.map(form => Text(form))).finish()
+  member.put("/words/{id}/exceptions/{cell.percent_encode()}", body)
+}

@@ -31,7 +31,13 @@ pub Build is Json { tag = :member("kind") }
 pub type Meaning = Text where 1 <= it.char_count() <= 2_000
 
 // A new word as members entered it. Its forms come from lexicon.stet.
-pub data Word { build: Build, meaning: Meaning, revision: Int, saved: Stamp }
+pub data Word {
+  build: Build,
+  meaning: Meaning,
+  exceptions: Table = Table(),
+  revision: Int,
+  saved: Stamp,
+}
 
 // A word in full, as readers get it.
 pub data Edition is Json { headword: Text, class: WordClass, meaning: Text, table: Table }
@@ -64,9 +70,10 @@ pub State is saved_state.Stored {
     // A new table won't compile until it's listed here.
     State { dictionary, vowel_changes, patterns, words } = after
 
-    is_untouched = dictionary.all_changes(before.dictionary, (_, _, _) => false)
-      and vowel_changes.all_changes(before.vowel_changes, (_, _, _) => false)
+    is_grammar_untouched = vowel_changes.all_changes(before.vowel_changes, (_, _, _) => false)
       and patterns.all_changes(before.patterns, (_, _, _) => false)
+    is_untouched = is_grammar_untouched
+      and dictionary.all_changes(before.dictionary, (_, _, _) => false)
       and words.all_changes(before.words, (_, _, _) => false)
     tx.guard_rule("only the committee changes its work", tx.user_id != "" or is_untouched)
 
@@ -83,5 +90,15 @@ pub State is saved_state.Stored {
     has_sources =
       words.all_new_values(before.words, word => word.build, build => after.has_sources(build))
     tx.guard_rule("what a word is built from exists", has_sources)
+
+    keeps_exceptions = words.all_changes(before.words, (_, old_word, new_word) => {
+      match (old_word, new_word) {
+        (some(was), some(now)) if was.exceptions != now.exceptions =>
+          is_grammar_untouched and was.build == now.build
+        else => true
+      }
+    })
+
+    tx.guard_rule("a change to what a word inherits keeps its exceptions", keeps_exceptions)
   }
 }

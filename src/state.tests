@@ -58,3 +58,19 @@ test "what a word is built from exists" {
   put_pattern(edit before, "")
   expect refusal(before, :member, state => put_word(edit state, "w", "öl")) is none
 }
+
+test "a change to what a word inherits keeps its exceptions" {
+  rule = "a change to what a word inherits keeps its exceptions"
+  var before = State {}
+  put_pattern(edit before, "")
+  put_word(edit before, "w", "öl")
+  _ = before.words.update("w", word => { word.exceptions = one_form("bjór") })
+
+  // `put_word` drops the exceptions, which a member may do by itself.
+  expect refusal(before, :member, state => put_word(edit state, "w", "öl")) is none
+  expect refusal(before, :member, state => put_word(edit state, "w", "vín")) == rule
+  expect rule == refusal(before, :member, state => {
+    put_pattern(edit state, "i")
+    put_word(edit state, "w", "öl")
+  })
+}

@@ -2,10 +2,13 @@
 import error
 import json { Json }
 import server/http { Request, Response, SignedIn }
+import server/saved_state { Tx }
 import server/verbs { Verbs }
+import ./inflection { Table }
 import ./lexicon
 import ./paging { Listing, Page }
 import ./revisions
+import ./spelling { Form, Name }
 import ./state { Build, database, Edition, Meaning, Stamp, State, Word }
 
 pub fn add_routes(edit router: http.Router<Text>) {
@@ -14,12 +17,15 @@ pub fn add_routes(edit router: http.Router<Text>) {
   router.read("GET /words/:id", show)
   router.write("PUT /words/:id", revise)
   router.write("DELETE /words/:id", withdraw)
+  router.write("PUT /words/:id/exceptions/:cell", set_exception)
+  router.write("DELETE /words/:id/exceptions/:cell", remove_exception)
 }
 
 pub data WordView is Json {
   id: Text,
   build: Build,
   meaning: Text,
+  exceptions: Table,
   revision: Int,
   saved: Stamp,
   edition: Edition?,
@@ -33,6 +39,7 @@ pub fn view(state: State, id: Str) -> WordView {
     id,
     build: word.build,
     meaning: word.meaning,
+    exceptions: word.exceptions,
     revision: word.revision,
     saved: word.saved,
     edition: draft.edition(),
@@ -81,6 +88,7 @@ fn propose(caller: SignedIn<Text>, request: Request, new: Proposal) -> Response 
   })
 }
 
+// This has no exceptions, so that moving a word to another pattern can't drop them.
 data Revised is Json { build: Build, meaning: Meaning, revision: Int }
 
 fn revise(caller: SignedIn<Text>, request: Request, id: Str, new: Revised) -> Response {
@@ -105,4 +113,46 @@ fn withdraw(caller: SignedIn<Text>, request: Request, id: Str) -> Response {
     state.words.remove(id)
     http.empty(204)
   })
+}
+
+type Variants = List<Form> where it.size <= inflection.max_forms
+data Exception is Json { forms: Variants }
+
+fn set_exception(
+  caller: SignedIn<Text>,
+  request: Request,
+  id: Str,
+  cell: Name,
+  new: Exception,
+) -> Response {
+  database.write(request, caller, (state, tx) => {
+    var word = next_revision(state, tx, id)
+
+    // Otherwise a misspelled cell would leave the regular form to be published.
+    edition = lexicon.edition_of(state, word) catch problem { fail problem.to_error() }
+    if not edition.table.has(cell) {
+      fail error.new(404, "The word has no such cell.", code: "unknown_cell")
+    }
+
+    word.exceptions[cell] = new.forms.map(form => Text(form))
+    save(edit state, id, word)
+    http.json_of(200, view(state, id))
+  })
+}
+
+fn remove_exception(caller: SignedIn<Text>, request: Request, id: Str, cell: Name) -> Response {
+  database.write(request, caller, (state, tx) => {
+    var word = next_revision(state, tx, id)
+    _ = error.found(word.exceptions.get(cell))
+    word.exceptions.retain((other, _) => other != cell)
+
+    // This doesn't call `save`, since it may take several removals to mend a broken word.
+    state.words.put(id, word)
+    http.json_of(200, view(state, id))
+  })
+}
+
+fn next_revision(state: State, tx: Tx, id: Str) -> Word {
+  word = error.found(state.words.get(id))
+  Word { ..word, revision: word.revision + 1, saved: Stamp(tx) }
 }
