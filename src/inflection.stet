@@ -1,4 +1,4 @@
-// Inflection tables, and how they are built from a stem and a pattern.
+// Inflection tables, and how they are built from stems, patterns, compounds and exceptions.
 import json { Json }
 import ./spelling { Letters, Name }
 
@@ -60,6 +60,13 @@ pub fn inflect(stem: Str, endings: [Ending], changed_stem: fn(Str) -> Text) -> T
     _ = table.get_or_insert(line.cell, []).push_unique(form)
   }
 
+  table
+}
+
+// A compound inflects as its last part does.
+pub fn prefixed(first: Str, head: Table) -> Table {
+  var table = Table()
+  for cell, forms in head { table[cell] = forms.map(form => first + form) }
   table
 }
 

@@ -2,7 +2,7 @@
 // can fail to reach a word.
 import error
 import ./inflection { Table, WordClass }
-import ./state { Edition, FromStem, State, Word }
+import ./state { Compound, Edition, FromStem, State, Word }
 import ./vowels
 
 // Why a word has no table. An edit that would leave its own word like this is refused, but a
@@ -10,9 +10,13 @@ import ./vowels
 pub table Problem | message: error.Sentence {
   no_forms        | "The word has no forms."
   too_large       | "A table has at most 400 cells and 400 forms, each of 1 to 100 letters."
+  too_many_parts  | "A compound can't contain itself, or be made of more than 32 words."
+  no_first_part   | "The compound's first part has no form in that cell."
 }
 
 pub fn Problem.to_error(self) -> error.Error { error.conflict(@message, code: "{self}") }
+
+const max_parts = 32
 
 data Inflected { class: WordClass, table: Table }
 
@@ -26,15 +30,38 @@ fn inflect_stem(state: State, build: FromStem) -> Inflected {
   Inflected { class: pattern.class, table }
 }
 
+// `parts` counts the words that have been visited. Its limit also ends a cycle.
+fn inflect_part(state: State, id: Str, edit parts: Int) -> Inflected {
+  parts += 1
+  if parts > max_parts { fail Problem.too_many_parts }
+  if state.words.get(id) is some(word) { return inflect(state, word, edit parts) }
+  entry = state.dictionary.get(id) else panic("a compound's part is never removed")
+  Inflected { class: entry.class, table: entry.table }
+}
+
+fn inflect_compound(state: State, build: Compound, edit parts: Int) -> Inflected {
+  first: Text = match build.first {
+    :letters(letters) => letters
+    :form_of(form) => {
+      table = inflect_part(state, form.id, edit parts).table
+      table.get(form.cell)?.first() else fail Problem.no_first_part
+    }
+  }
+
+  head = inflect_part(state, build.head, edit parts)
+  Inflected { class: head.class, table: inflection.prefixed(first, head.table) }
+}
+
 pub spec fn keeps_exceptions(table: Table, word: Word) -> Bool {
   every cell, forms in word.exceptions { table.get(cell) == some(forms) }
 }
 
-fn inflect(state: State, word: Word) -> Inflected {
+fn inflect(state: State, word: Word, edit parts: Int) -> Inflected {
   claim if succeeds { keeps_exceptions(result.table, word) }
 
   Inflected { class, table: regular } = match word.build {
     :stem(build) => inflect_stem(state, build)
+    :compound(build) => inflect_compound(state, build, edit parts)
   }
 
   table = inflection.with_exceptions(regular, word.exceptions)
@@ -47,7 +74,8 @@ pub fn edition_of(state: State, word: Word) -> Edition {
   // Whatever the patterns say, each exception is in the table as it was entered.
   claim if succeeds { keeps_exceptions(result.table, word) }
 
-  Inflected { class, table } = inflect(state, word)
+  var parts = 0
+  Inflected { class, table } = inflect(state, word, edit parts)
   headword = inflection.headword(table) else fail Problem.no_forms
   Edition { headword, class, meaning: word.meaning, table }
 }

@@ -1,8 +1,8 @@
 import tasks
 import server/scenarios { TestClient, anonymous, kill, start }
 import ./scenes {
-  drafted, from_stem, proposal, propose, revise, set_exception, u_umlaut, add_grammar, correct,
-  id_of_member, join, log_in, neuter,
+  drafted, from_stem, proposal, propose, revise, set_exception, u_umlaut, add_entry, compound,
+  compound_of_form, add_grammar, correct, id_of_member, join, log_in, neuter,
 }
 
 with scenarios
@@ -149,5 +149,45 @@ test "an exception can empty a cell, but not the table, and can't name an unknow
     expect anna.get("/words/{id}").text_at("edition.headword") == "jarðgöng"
     expect set_exception(anna, id, "NFFT", []).text_at("error") == "no_forms"
     expect set_exception(anna, id, "nfft", ["göng"]).text_at("error") == "unknown_cell"
+  })
+}
+
+test "a compound inherits from both of its parts, through other compounds" {
+  with_committee((_, anna) => {
+    (app, blogg) = (propose(anna, from_stem("app")), propose(anna, from_stem("blogg")))
+    inner = propose(anna, compound_of_form(blogg, "EFET", app))
+    outer = propose(anna, compound("ör", inner))
+    expect drafted(anna, outer, "NFFT") == `["örbloggsöpp"]`
+
+    expect set_exception(anna, app, "NFFT", ["app"]).status() == 200
+    expect set_exception(anna, outer, "EFFT", ["örbloggappa"]).status() == 200
+    correct(anna, "/patterns/neuter", neuter.replace(`"s"`, `"ar"`))
+    expect drafted(anna, outer, "NFFT") == `["örbloggarapp"]`
+    expect drafted(anna, outer, "EFFT") == `["örbloggappa"]`
+    expect anna.delete("/words/{blogg}").text_at("error") == "in_use"
+
+    expect set_exception(anna, blogg, "EFET", []).status() == 200
+    expect anna.get("/words/{outer}").text_at("problem") == "no_first_part"
+  })
+}
+
+test "a compound takes its class and forms from a dictionary entry" {
+  with_committee((_, anna) => {
+    id = propose(anna, compound("snjall", add_entry(anna, "sími", "síma")))
+    expect anna.get("/words/{id}").text_at("edition.class") == "masculine"
+    expect drafted(anna, id, "EFET") == `["snjallsíma"]`
+    expect anna.post("/words", proposal(compound("snjall", "none"))).status() == 400
+  })
+}
+
+test "a compound can't contain itself, or more than 32 words" {
+  with_committee((_, anna) => {
+    app = propose(anna, from_stem("app"))
+    var last = copy app
+    for _ in 0..32 { last = propose(anna, compound("a", last)) }
+    expect anna.post("/words", proposal(compound("a", last))).text_at("error") == "too_many_parts"
+    for head in [app, last] {
+      expect revise(anna, app, compound("a", head)).text_at("error") == "too_many_parts"
+    }
   })
 }

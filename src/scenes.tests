@@ -68,3 +68,25 @@ pub fn set_exception(member: TestClient, id: Str, cell: Str, forms: [Str]) -> Re
   body = json.object().put("forms", forms.map(form => Text(form))).finish()
   member.put("/words/{id}/exceptions/{cell.percent_encode()}", body)
 }
+
+pub fn compound(letters: Str, head: Str) -> Text {
+  first = json.object().put("letters", letters)
+  json.object().put("kind", "compound").object("first", first).put("head", head).finish()
+}
+
+pub fn compound_of_form(id: Str, cell: Str, head: Str) -> Text {
+  first = json.object().object("form_of", json.object().put("id", id).put("cell", cell))
+  json.object().put("kind", "compound").object("first", first).put("head", head).finish()
+}
+
+// A dictionary entry with a nominative and a genitive.
+pub fn entry(headword: Str, genitive: Str) -> Text {
+  forms: List<List<Text>> = [[headword], [genitive]]
+  table = json.object().put("NFET", forms[0]).put("EFET", forms[1])
+  json.object().put("headword", headword).put("class", "masculine").object("table", table).finish()
+}
+
+// Returns the new entry's id.
+pub fn add_entry(member: TestClient, headword: Str, genitive: Str) -> Text {
+  member.post("/dictionary", `{"entries":[` + entry(headword, genitive) + "]}").text_at("ids.0")
+}

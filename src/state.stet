@@ -25,8 +25,21 @@ pub data Entry { class: WordClass, table: Table }
 
 pub data FromStem { stem: Form, pattern: Name }
 
-pub type Build = stem(FromStem)
+// The first part of a compound is fixed letters, or another word's form, such as its genitive.
+pub type FirstPart = letters(Form) | form_of(FormOf)
+pub data FormOf { id: Text, cell: Name }
+
+// A part's id is that of a new word or of a dictionary entry.
+pub data Compound { first: FirstPart, head: Text }
+
+pub type Build = stem(FromStem) | compound(Compound)
 pub Build is Json { tag = :member("kind") }
+
+// The ids of the words and entries that it's directly made of.
+pub fn Build.parts(self) -> List<Text> {
+  :compound(Compound { first, head }) = self else return []
+  if first is :form_of(form) { [form.id, head] } else { [head] }
+}
 
 pub type Meaning = Text where 1 <= it.char_count() <= 2_000
 
@@ -39,6 +52,14 @@ pub data Word {
   saved: Stamp,
 }
 
+pub data WordIndexes { part: store.Index<Text> }
+
+pub WordIndexes is store.Indexes<Text, Word> {
+  fn add_keys(edit self, _id: Text, word: Word) {
+    for part in word.build.parts() { @part.add(part) }
+  }
+}
+
 // A word in full, as readers get it.
 pub data Edition is Json { headword: Text, class: WordClass, meaning: Text, table: Table }
 
@@ -46,7 +67,7 @@ pub type State {
   pub dictionary: store.Table<Text, Entry> = store.Table(),
   pub vowel_changes: store.Table<Text, VowelChange> = store.Table(),  // by name
   pub patterns: store.Table<Text, Pattern> = store.Table(),           // by name
-  pub words: store.Table<Text, Word> = store.Table(),
+  pub words: store.Table<Text, Word, store.InMemory, WordIndexes> = store.Table(),
 }
 
 pub State is store.Tables
@@ -58,8 +79,11 @@ pub fn State.has_vowel_changes(self, endings: [Ending]) -> Bool {
 pub fn State.has_sources(self, build: Build) -> Bool {
   match build {
     :stem(from) => @patterns.has(from.pattern)
+    :compound(_) => build.parts().all(id => @words.has(id) or @dictionary.has(id))
   }
 }
+
+pub fn State.is_part_of_compound(self, id: Str) -> Bool { @words.count_by(it => it.part, id) > 0 }
 
 pub const database = saved_state.Database<State>.new()
 
@@ -89,7 +113,15 @@ pub State is saved_state.Stored {
 
     has_sources =
       words.all_new_values(before.words, word => word.build, build => after.has_sources(build))
-    tx.guard_rule("what a word is built from exists", has_sources)
+    keeps_parts = words.all_changes(
+      before.words,
+      (id, _, new) => new is not none or not after.is_part_of_compound(id),
+    )
+      and dictionary.all_changes(
+        before.dictionary,
+        (id, _, new) => new is not none or not after.is_part_of_compound(id),
+      )
+    tx.guard_rule("what a word is built from exists", has_sources and keeps_parts)
 
     keeps_exceptions = words.all_changes(before.words, (_, old_word, new_word) => {
       match (old_word, new_word) {

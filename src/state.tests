@@ -74,3 +74,17 @@ test "a change to what a word inherits keeps its exceptions" {
     put_word(edit state, "w", "öl")
   })
 }
+
+test "a compound's parts can't be removed" {
+  rule = "what a word is built from exists"
+  var before = State {}
+  put_pattern(edit before, "")
+  put_word(edit before, "w", "öl")
+  add_entry(edit before, "d", "glas")
+  build: Build =
+    :compound(Compound { first: :form_of(FormOf { id: "w", cell: "NFET" }), head: "d" })
+  before.words.put("c", Word { build, meaning: "a glass", revision: 1, saved: stamp() })
+  expect refusal(before, :chair, state => state.words.remove("w")) == rule
+  expect refusal(before, :chair, state => state.dictionary.remove("d")) == rule
+  expect refusal(before, :chair, state => state.words.remove("c")) is none
+}
