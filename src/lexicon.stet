@@ -1,6 +1,7 @@
 // Works out a word's forms from what it inherits today. Nothing here is stored, so no correction
 // can fail to reach a word.
 import error
+import json { Json }
 import ./inflection { Table, WordClass }
 import ./state { Compound, Edition, FromStem, State, Word }
 import ./vowels
@@ -80,6 +81,17 @@ pub fn edition_of(state: State, word: Word) -> Edition {
   Edition { headword, class, meaning: word.meaning, table }
 }
 
+// The same, for a decision on a word. Fails if it has changed since the decision's maker read it.
+pub fn edition_as_seen(state: State, id: Str, fingerprint: Str) -> Edition {
+  word = error.found(state.words.get(id))
+  edition = edition_of(state, word) catch problem { fail problem.to_error() }
+  if edition.fingerprint() != fingerprint {
+    fail error.conflict("The word has changed. Read it again.", code: "out_of_date")
+  }
+
+  edition
+}
+
 pub type Draft = ready(Edition) | broken(Problem)
 
 pub fn draft_of(state: State, word: Word) -> Draft {
@@ -92,4 +104,11 @@ pub fn Draft.edition(self) -> Edition? {
 
 pub fn Draft.problem(self) -> Text? {
   if self is :broken(problem) { problem.name } else { none }
+}
+
+pub type Status = proposed | accepted
+pub Status is Json
+
+pub fn status_of(state: State, id: Str, draft: Draft) -> Status {
+  if draft is :ready(edition) and state.is_accepted(id, edition) { :accepted } else { :proposed }
 }

@@ -12,6 +12,7 @@ import server/saved_state
 import ./accounts
 import ./dictionary
 import ./grammar
+import ./review
 import ./state { chair_role, database }
 import ./words
 
@@ -20,6 +21,7 @@ fn add_routes(edit router: http.Router<Text>) {
   dictionary.add_routes(edit router)
   grammar.add_routes(edit router)
   words.add_routes(edit router)
+  review.add_routes(edit router)
   router.health("/healthz", () => true)
 }
 

@@ -1,8 +1,10 @@
+import json
 import tasks
 import server/scenarios { TestClient, anonymous, kill, start }
 import ./scenes {
-  drafted, from_stem, proposal, propose, revise, set_exception, u_umlaut, add_entry, compound,
-  compound_of_form, add_grammar, correct, id_of_member, join, log_in, neuter,
+  drafted, from_stem, proposal, propose, revise, set_exception, u_umlaut, accept, fingerprint,
+  status_of, add_entry, compound, compound_of_form, add_grammar, correct, id_of_member, join,
+  log_in, neuter,
 }
 
 with scenarios
@@ -189,5 +191,23 @@ test "a compound can't contain itself, or more than 32 words" {
     for head in [app, last] {
       expect revise(anna, app, compound("a", head)).text_at("error") == "too_many_parts"
     }
+  })
+}
+
+test "an acceptance covers only the edition that was seen" {
+  with_committee((_, anna) => {
+    (app, blogg) = (propose(anna, from_stem("app")), propose(anna, from_stem("blogg")))
+    seen = json.object().put("fingerprint", fingerprint(anna, app)).finish()
+    for id in [app, blogg] { accept(anna, id) }
+    expect anna.get("/words/{app}").text_at("accepted.by") == "anna"
+
+    correct(anna, "/vowel-changes/u", u_umlaut.replace("ö", "u"))
+    expect status_of(anna, app) == "proposed"
+    expect anna.put("/words/{app}/acceptance", seen).text_at("error") == "out_of_date"
+    accepted = anna.get("/words?status=accepted")
+    expect accepted.int_at("items.size") == 1 and accepted.text_at("items.0.id") == blogg
+
+    expect anna.delete("/words/{blogg}/acceptance").status() == 204
+    expect status_of(anna, blogg) == "proposed"
   })
 }

@@ -90,3 +90,16 @@ pub fn entry(headword: Str, genitive: Str) -> Text {
 pub fn add_entry(member: TestClient, headword: Str, genitive: Str) -> Text {
   member.post("/dictionary", `{"entries":[` + entry(headword, genitive) + "]}").text_at("ids.0")
 }
+
+pub fn status_of(member: TestClient, id: Str) -> Text {
+  member.get("/words/{id}").text_at("status")
+}
+
+pub fn fingerprint(member: TestClient, id: Str) -> Text {
+  member.get("/words/{id}").text_at("fingerprint")
+}
+
+pub fn accept(member: TestClient, id: Str) {
+  body = json.object().put("fingerprint", fingerprint(member, id)).finish()
+  expect member.put("/words/{id}/acceptance", body).status() == 200
+}

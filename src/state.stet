@@ -1,5 +1,7 @@
 // The stored data, and the rules that every change to it has to pass.
+import codec
 import json { Json }
+import sha256
 import server/saved_state { Tx }
 import server/store
 import ./inflection { Ending, Endings, Table, WordClass }
@@ -63,11 +65,18 @@ pub WordIndexes is store.Indexes<Text, Word> {
 // A word in full, as readers get it.
 pub data Edition is Json { headword: Text, class: WordClass, meaning: Text, table: Table }
 
+// A decision names this, so that it's about the edition that its maker saw.
+pub fn Edition.fingerprint(self) -> Text { codec.hex(sha256.sha256(json.encode(self))[..16]) }
+
+// The committee's acceptance of a word. It counts only while the word still has this edition.
+pub data Acceptance { edition: Edition, stamp: Stamp }
+
 pub type State {
   pub dictionary: store.Table<Text, Entry> = store.Table(),
   pub vowel_changes: store.Table<Text, VowelChange> = store.Table(),  // by name
   pub patterns: store.Table<Text, Pattern> = store.Table(),           // by name
   pub words: store.Table<Text, Word, store.InMemory, WordIndexes> = store.Table(),
+  pub acceptances: store.Table<Text, Acceptance> = store.Table(),  // by word
 }
 
 pub State is store.Tables
@@ -85,6 +94,10 @@ pub fn State.has_sources(self, build: Build) -> Bool {
 
 pub fn State.is_part_of_compound(self, id: Str) -> Bool { @words.count_by(it => it.part, id) > 0 }
 
+pub fn State.is_accepted(self, id: Str, edition: Edition) -> Bool {
+  @acceptances.get(id) is some(acceptance) and acceptance.edition == edition
+}
+
 pub const database = saved_state.Database<State>.new()
 
 pub State is saved_state.Stored {
@@ -92,13 +105,14 @@ pub State is saved_state.Stored {
 
   fn rules(before: State, after: State, edit tx: Tx) {
     // A new table won't compile until it's listed here.
-    State { dictionary, vowel_changes, patterns, words } = after
+    State { dictionary, vowel_changes, patterns, words, acceptances } = after
 
     is_grammar_untouched = vowel_changes.all_changes(before.vowel_changes, (_, _, _) => false)
       and patterns.all_changes(before.patterns, (_, _, _) => false)
     is_untouched = is_grammar_untouched
       and dictionary.all_changes(before.dictionary, (_, _, _) => false)
       and words.all_changes(before.words, (_, _, _) => false)
+      and acceptances.all_changes(before.acceptances, (_, _, _) => false)
     tx.guard_rule("only the committee changes its work", tx.user_id != "" or is_untouched)
 
     grammar_is_whole = vowel_changes.all_changes(

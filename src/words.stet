@@ -5,7 +5,7 @@ import server/http { Request, Response, SignedIn }
 import server/saved_state { Tx }
 import server/verbs { Verbs }
 import ./inflection { Table }
-import ./lexicon
+import ./lexicon { Status }
 import ./paging { Listing, Page }
 import ./revisions
 import ./spelling { Form, Name }
@@ -23,37 +23,62 @@ pub fn add_routes(edit router: http.Router<Text>) {
 
 pub data WordView is Json {
   id: Text,
+  status: Status,
   build: Build,
   meaning: Text,
   exceptions: Table,
   revision: Int,
   saved: Stamp,
   edition: Edition?,
+  fingerprint: Text?,
   problem: Text?,
+  accepted: Stamp?,
 }
 
 pub fn view(state: State, id: Str) -> WordView {
   word = error.found(state.words.get(id))
   draft = lexicon.draft_of(state, word)
+  edition = draft.edition()
+  is_accepted = edition is some(current) and state.is_accepted(id, current)
   WordView {
     id,
+    status: lexicon.status_of(state, id, draft),
     build: word.build,
     meaning: word.meaning,
     exceptions: word.exceptions,
     revision: word.revision,
     saved: word.saved,
-    edition: draft.edition(),
+    edition,
+    fingerprint: edition?.fingerprint(),
     problem: draft.problem(),
+    accepted: if is_accepted { state.acceptances.get(id)?.stamp } else { none },
   }
 }
 
-data Summary is Json { id: Text, headword: Text?, problem: Text? }
+data Summary is Json {
+  id: Text,
+  status: Status,
+  headword: Text?,
+  fingerprint: Text?,
+  problem: Text?,
+}
 
-fn list(_: SignedIn<Text>, request: Request, page: Page) -> Listing<Summary> {
+data Filter is http.Query { status: Status? }
+
+fn list(_: SignedIn<Text>, request: Request, page: Page, filter: Filter) -> Listing<Summary> {
   database.read(request, state => {
     Listing(state.words.all().page(page.from, page.limit, (id, word) => {
       draft = lexicon.draft_of(state, word)
-      Summary { id, headword: draft.edition()?.headword, problem: draft.problem() }
+      status = lexicon.status_of(state, id, draft)
+      if filter.status is some(wanted) and status != wanted { return none }
+      edition = draft.edition()
+      Summary {
+        id,
+        status,
+        headword: edition?.headword,
+        fingerprint: edition?.fingerprint(),
+        problem: draft.problem(),
+      }
     }))
   })
 }
@@ -115,6 +140,7 @@ fn withdraw(caller: SignedIn<Text>, request: Request, id: Str) -> Response {
     }
 
     state.words.remove(id)
+    state.acceptances.remove(id)
     http.empty(204)
   })
 }
