@@ -24,6 +24,16 @@ pub type Written = Table
 
 fn all_forms(table: Table) -> List<Text> { table.values().flat_map(forms => forms) }
 
+// What a table is indexed by.
+pub fn keys_of(table: Table) -> Set<Text> {
+  var keys = Set<Text>()
+  for _, forms in table {
+    for form in forms { keys.add(spelling.key_of(form)) }
+  }
+
+  keys
+}
+
 // The first form in the table, so a noun that has no singular is headed by its plural.
 pub fn headword(table: Table) -> Text? {
   for _, forms in table {

@@ -3,8 +3,8 @@ import tasks
 import server/scenarios { TestClient, anonymous, kill, start }
 import ./scenes {
   drafted, from_stem, proposal, propose, revise, set_exception, u_umlaut, accept, fingerprint,
-  status_of, add_entry, compound, compound_of_form, add_grammar, correct, id_of_member, join,
-  log_in, neuter,
+  status_of, accept_clash, add_entry, compound, compound_of_form, add_grammar, correct,
+  id_of_member, join, log_in, neuter,
 }
 
 with scenarios
@@ -209,5 +209,39 @@ test "an acceptance covers only the edition that was seen" {
 
     expect anna.delete("/words/{blogg}/acceptance").status() == 204
     expect status_of(anna, blogg) == "proposed"
+  })
+}
+
+test "a word that looks fresh clashes in an inflected form, whatever its case" {
+  with_committee((chair, anna) => {
+    name = add_entry(anna, "Tappi", "Tappa")
+    _ = add_entry(anna, "táppi", "táppa")
+    id = propose(anna, from_stem("tapp"))
+    word = anna.get("/words/{id}")
+    expect word.int_at("clashes.size") == 2
+    expect word.json_at("clashes.0")
+      == `{"form":"tappi","cells":["ÞGFET"],"other":"`
+        + name
+        + `","other_headword":"Tappi","other_cells":["NFET"],"source":"dictionary","is_accepted":false}`
+
+    expect accept_clash(anna, id, "tappi", name).status() == 403
+    expect accept_clash(chair, id, "tapps", name).text_at("error") == "no_such_clash"
+    ruled = accept_clash(chair, id, "Tappi", name)
+    expect ruled.json_at("clashes.0.is_accepted") == "true"
+    expect ruled.json_at("clashes.1.is_accepted") == "false"
+    expect ruled.text_at("clash_acceptances.0.accepted.by") == "chair"
+    expect ruled.text_at("clash_acceptances.0.reason") == "It is rare."
+  })
+}
+
+test "a word is warned of a clash with another, while that one is accepted" {
+  with_committee((_, anna) => {
+    (app, other) = (propose(anna, from_stem("app")), propose(anna, from_stem("apps")))
+    expect anna.get("/words/{app}").int_at("clashes.size") == 0
+    accept(anna, other)
+    expect anna.get("/words/{app}").text_at("clashes.0.source") == "accepted"
+    expect anna.get("/words/{other}").int_at("clashes.size") == 0
+    expect revise(anna, other, from_stem("blogg")).status() == 200
+    expect anna.get("/words/{app}").int_at("clashes.size") == 0
   })
 }

@@ -1,15 +1,18 @@
-// The routes that record the committee's decision on a word.
+// The routes that record the committee's decision on a word, and the chair's on its clashes.
 import error
 import json { Json }
-import server/http { Request, Response, SignedIn }
+import server/http { Request, Response, SignedIn, Staff }
 import server/verbs { Verbs }
+import ./clashes
 import ./lexicon
-import ./state { Acceptance, database, Stamp }
+import ./spelling { Form }
+import ./state { Acceptance, ClashAcceptance, database, Stamp }
 import ./words
 
 pub fn add_routes(edit router: http.Router<Text>) {
   router.write("PUT /words/:id/acceptance", accept)
   router.write("DELETE /words/:id/acceptance", take_back)
+  router.write("POST /words/:id/clash-acceptances", accept_clashes)
 }
 
 data Seen is Json { fingerprint: Text }
@@ -30,5 +33,36 @@ fn take_back(caller: SignedIn<Text>, request: Request, id: Str) -> Response {
     _ = error.found(state.acceptances.get(id))
     state.acceptances.remove(id)
     http.empty(204)
+  })
+}
+
+// The chair names each clash, so one that has appeared since they looked isn't accepted with it.
+data NamedClash is Json { form: Form, other: Text }
+type NamedClashes = List<NamedClash> where 1 <= it.size <= 1_000
+
+type Reason = Text
+  where not it.is_blank() and it.char_count() <= 2_000, "must be 1 to 2,000 characters"
+
+data Ruling is Json { clashes: NamedClashes, reason: Reason }
+
+fn accept_clashes(chair: Staff<Text>, request: Request, id: Str, ruling: Ruling) -> Response {
+  database.write(request, chair, (state, tx) => {
+    word = error.found(state.words.get(id))
+    edition = lexicon.edition_of(state, word) catch problem { fail problem.to_error() }
+    current = Set.of(clashes.of(state, id, edition.table).map(clash => (clash.other, clash.form)))
+    for i, named in ruling.clashes {
+      form = spelling.key_of(named.form)
+      if not current.has((named.other, form)) {
+        refusal = error.conflict("The word has no such clash.", code: "no_such_clash")
+        fail error.with_field(refusal, "clashes[{i}]")
+      }
+
+      if not state.clash_acceptances.has((id, named.other, form)) {
+        record = ClashAcceptance { reason: ruling.reason, stamp: Stamp(tx) }
+        state.clash_acceptances.insert((id, named.other, form), record)
+      }
+    }
+
+    http.json_of(200, words.view(state, id))
   })
 }

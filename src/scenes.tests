@@ -103,3 +103,8 @@ pub fn accept(member: TestClient, id: Str) {
   body = json.object().put("fingerprint", fingerprint(member, id)).finish()
   expect member.put("/words/{id}/acceptance", body).status() == 200
 }
+
+pub fn accept_clash(chair: TestClient, id: Str, form: Str, other: Str) -> Reply {
+  clash = json.object().put("form", form).put("other", other).finish()
+  chair.post("/words/{id}/clash-acceptances", `{"reason":"It is rare.","clashes":[` + clash + "]}")
+}

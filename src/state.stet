@@ -71,12 +71,34 @@ pub fn Edition.fingerprint(self) -> Text { codec.hex(sha256.sha256(json.encode(s
 // The committee's acceptance of a word. It counts only while the word still has this edition.
 pub data Acceptance { edition: Edition, stamp: Stamp }
 
+// The chair's acceptance that a word shares one form with one other word.
+pub data ClashAcceptance { reason: Text, stamp: Stamp }
+
+// Finds rows by any of their forms, as `spelling.key_of` writes them.
+pub data ByForm { form: store.Index<Text> }
+
+fn ByForm.add_table(edit self, table: Table) {
+  for key in inflection.keys_of(table) { @form.add(key) }
+}
+
+pub ByForm is store.Indexes<Text, Entry> {
+  fn add_keys(edit self, _id: Text, entry: Entry) { @add_table(entry.table) }
+}
+
+pub ByForm is store.Indexes<Text, Acceptance> {
+  fn add_keys(edit self, _id: Text, acceptance: Acceptance) { @add_table(acceptance.edition.table) }
+}
+
 pub type State {
-  pub dictionary: store.Table<Text, Entry> = store.Table(),
+  pub dictionary: store.Table<Text, Entry, store.InMemory, ByForm> = store.Table(),
   pub vowel_changes: store.Table<Text, VowelChange> = store.Table(),  // by name
   pub patterns: store.Table<Text, Pattern> = store.Table(),           // by name
   pub words: store.Table<Text, Word, store.InMemory, WordIndexes> = store.Table(),
-  pub acceptances: store.Table<Text, Acceptance> = store.Table(),  // by word
+  // by word
+  pub acceptances: store.Table<Text, Acceptance, store.InMemory, ByForm> = store.Table(),
+
+  // By the word, the other word and the form's key.
+  pub clash_acceptances: store.Table<(Text, Text, Text), ClashAcceptance> = store.Table(),
 }
 
 pub State is store.Tables
@@ -105,7 +127,7 @@ pub State is saved_state.Stored {
 
   fn rules(before: State, after: State, edit tx: Tx) {
     // A new table won't compile until it's listed here.
-    State { dictionary, vowel_changes, patterns, words, acceptances } = after
+    State { dictionary, vowel_changes, patterns, words, acceptances, clash_acceptances } = after
 
     is_grammar_untouched = vowel_changes.all_changes(before.vowel_changes, (_, _, _) => false)
       and patterns.all_changes(before.patterns, (_, _, _) => false)
@@ -146,5 +168,12 @@ pub State is saved_state.Stored {
     })
 
     tx.guard_rule("a change to what a word inherits keeps its exceptions", keeps_exceptions)
+
+    is_chair = tx.role >= chair_role
+    chair_accepts = clash_acceptances.all_changes(
+      before.clash_acceptances,
+      (_, was, _) => is_chair and was is none,
+    )
+    tx.guard_rule("only the chair accepts a clash, and the record stays", chair_accepts)
   }
 }

@@ -88,3 +88,17 @@ test "a compound's parts can't be removed" {
   expect refusal(before, :chair, state => state.dictionary.remove("d")) == rule
   expect refusal(before, :chair, state => state.words.remove("c")) is none
 }
+
+fn accept_clash(edit state: State, other: Str, form: Str, reason: Str = "rare") {
+  state.clash_acceptances.put(("w", other, form), ClashAcceptance { reason, stamp: stamp() })
+}
+
+test "only the chair accepts a clash, and the record stays" {
+  rule = "only the chair accepts a clash, and the record stays"
+  var before = State {}
+  expect refusal(before, :chair, state => accept_clash(edit state, "d", "öl")) is none
+  expect refusal(before, :member, state => accept_clash(edit state, "d", "öl")) == rule
+  accept_clash(edit before, "d", "öl")
+  expect refusal(before, :chair, state => accept_clash(edit state, "d", "öl", "other")) == rule
+  expect refusal(before, :chair, state => state.clash_acceptances.remove(("w", "d", "öl"))) == rule
+}

@@ -4,6 +4,7 @@ import json { Json }
 import server/http { Request, Response, SignedIn }
 import server/saved_state { Tx }
 import server/verbs { Verbs }
+import ./clashes { Clash }
 import ./inflection { Table }
 import ./lexicon { Status }
 import ./paging { Listing, Page }
@@ -33,7 +34,11 @@ pub data WordView is Json {
   fingerprint: Text?,
   problem: Text?,
   accepted: Stamp?,
+  clashes: List<Clash>,
+  clash_acceptances: List<ClashRecord>,
 }
+
+pub data ClashRecord is Json { form: Text, other: Text, reason: Text, accepted: Stamp }
 
 pub fn view(state: State, id: Str) -> WordView {
   word = error.found(state.words.get(id))
@@ -52,6 +57,13 @@ pub fn view(state: State, id: Str) -> WordView {
     fingerprint: edition?.fingerprint(),
     problem: draft.problem(),
     accepted: if is_accepted { state.acceptances.get(id)?.stamp } else { none },
+    clashes: if edition is some(current) { clashes.of(state, id, current.table) } else { [] },
+    clash_acceptances: state.clash_acceptances.all()
+      .under(id)
+      .to_list()
+      .map((((_, other, form), record)) => {
+        ClashRecord { form, other, reason: record.reason, accepted: record.stamp }
+      }),
   }
 }
 

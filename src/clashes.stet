@@ -1,0 +1,78 @@
+// Finds the forms that a word shares with other words.
+import json { Json }
+import ./inflection { Table }
+import ./lexicon
+import ./spelling
+import ./state { State }
+
+// Where the other word is. A clash with one that's only `accepted` is a warning, until either of
+// the two is released.
+pub type Source = dictionary | accepted
+
+pub data Clash is Json {
+  form: Text,
+  cells: List<Text>,
+  other: Text,
+  other_headword: Text,
+  other_cells: List<Text>,
+  source: Source,
+  is_accepted: Bool,
+}
+
+data Rival { id: Text, source: Source, table: Table }
+
+fn rivals(state: State, keys: [Text]) -> List<Rival> {
+  var entries = Set<Text>(), accepted = Set<Text>()
+  for key in keys {
+    entries.extend(state.dictionary.all_with_key(it => it.form, key).keys())
+    accepted.extend(state.acceptances.all_with_key(it => it.form, key).keys())
+  }
+
+  var found = List<Rival>()
+  for (id, entry) in state.dictionary.get_all(entries.keys()) {
+    found.push(Rival { id, source: :dictionary, table: entry.table })
+  }
+
+  for (id, word) in state.words.get_all(accepted.keys()) {
+    if lexicon.draft_of(state, word) is :ready(edition) and state.is_accepted(id, edition) {
+      found.push(Rival { id, source: :accepted, table: edition.table })
+    }
+  }
+
+  found
+}
+
+// The cells that each form is in, by the form's key.
+fn cells_by_key(table: Table) -> Map<Text, List<Text>> {
+  var cells = Map<Text, List<Text>>()
+  for cell, forms in table {
+    for form in forms {
+      _ = cells.get_or_insert(spelling.key_of(form), []).push_unique(cell)
+    }
+  }
+
+  cells
+}
+
+// The clashes that the word `id` has if this is its table.
+pub fn of(state: State, id: Str, table: Table) -> List<Clash> {
+  own = cells_by_key(table)
+  var clashes = List<Clash>()
+  for rival in rivals(state, own.keys()) {
+    if rival.id == id { continue }
+    other_headword = inflection.headword(rival.table) else panic("a rival has a form")
+    for form, other_cells in cells_by_key(rival.table) {
+      clashes.push(Clash {
+        form,
+        cells: own.get(form) else continue,
+        other: rival.id,
+        other_headword,
+        other_cells,
+        source: rival.source,
+        is_accepted: state.clash_acceptances.has((id, rival.id, form)),
+      })
+    }
+  }
+
+  clashes
+}
