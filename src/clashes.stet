@@ -5,9 +5,9 @@ import ./lexicon
 import ./spelling
 import ./state { State }
 
-// Where the other word is. A clash with one that's only `accepted` is a warning, until either of
-// the two is released.
-pub type Source = dictionary | accepted
+// Where the other word is. A clash with one that's only `accepted` holds a word back just when the
+// two are in one batch, or once the other is out.
+pub type Source = dictionary | published | accepted
 
 pub data Clash is Json {
   form: Text,
@@ -22,15 +22,20 @@ pub data Clash is Json {
 data Rival { id: Text, source: Source, table: Table }
 
 fn rivals(state: State, keys: [Text]) -> List<Rival> {
-  var entries = Set<Text>(), accepted = Set<Text>()
+  var entries = Set<Text>(), published = Set<Text>(), accepted = Set<Text>()
   for key in keys {
     entries.extend(state.dictionary.all_with_key(it => it.form, key).keys())
+    published.extend(state.published.all_with_key(it => it.form, key).keys())
     accepted.extend(state.acceptances.all_with_key(it => it.form, key).keys())
   }
 
   var found = List<Rival>()
   for (id, entry) in state.dictionary.get_all(entries.keys()) {
     found.push(Rival { id, source: :dictionary, table: entry.table })
+  }
+
+  for (id, publication) in state.published.get_all(published.keys()) {
+    found.push(Rival { id, source: :published, table: publication.edition.table })
   }
 
   for (id, word) in state.words.get_all(accepted.keys()) {

@@ -106,9 +106,16 @@ pub fn Draft.problem(self) -> Text? {
   if self is :broken(problem) { problem.name } else { none }
 }
 
-pub type Status = proposed | accepted
+pub type Status = proposed | accepted | published | erratum_drafted | erratum_accepted
 pub Status is Json
 
 pub fn status_of(state: State, id: Str, draft: Draft) -> Status {
-  if draft is :ready(edition) and state.is_accepted(id, edition) { :accepted } else { :proposed }
+  if draft is :ready(edition) {
+    if state.is_published(id, edition) { return :published }
+    if state.is_accepted(id, edition) {
+      return if state.published.has(id) { :erratum_accepted } else { :accepted }
+    }
+  }
+
+  if state.published.has(id) { :erratum_drafted } else { :proposed }
 }

@@ -10,6 +10,7 @@ import server/http
 import server/members
 import server/saved_state
 import ./accounts
+import ./batches
 import ./dictionary
 import ./grammar
 import ./review
@@ -22,6 +23,7 @@ fn add_routes(edit router: http.Router<Text>) {
   grammar.add_routes(edit router)
   words.add_routes(edit router)
   review.add_routes(edit router)
+  batches.add_routes(edit router)
   router.health("/healthz", () => true)
 }
 

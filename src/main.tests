@@ -3,8 +3,8 @@ import tasks
 import server/scenarios { TestClient, anonymous, kill, start }
 import ./scenes {
   drafted, from_stem, proposal, propose, revise, set_exception, u_umlaut, accept, fingerprint,
-  status_of, accept_clash, add_entry, compound, compound_of_form, add_grammar, correct,
-  id_of_member, join, log_in, neuter,
+  status_of, accept_clash, batch_of, release, add_entry, compound, compound_of_form, add_grammar,
+  correct, id_of_member, join, log_in, neuter,
 }
 
 with scenarios
@@ -243,5 +243,64 @@ test "a word is warned of a clash with another, while that one is accepted" {
     expect anna.get("/words/{other}").int_at("clashes.size") == 0
     expect revise(anna, other, from_stem("blogg")).status() == 200
     expect anna.get("/words/{app}").int_at("clashes.size") == 0
+  })
+}
+
+test "the chair releases a whole batch of accepted words, or none of it" {
+  with_committee((chair, anna) => {
+    (app, blogg) = (propose(anna, from_stem("app")), propose(anna, from_stem("blogg")))
+    accept(anna, app)
+    refused = release(chair, [app, blogg])
+    expect refused.text_at("error") == "not_accepted" and refused.text_at("field") == "words[1]"
+    expect status_of(anna, app) == "accepted"
+
+    // The word is changed and accepted again after the chair has read it.
+    seen = batch_of(chair, [app, blogg])
+    expect revise(anna, blogg, from_stem("tíst")).status() == 200
+    accept(anna, blogg)
+    expect chair.post("/batches", seen).text_at("error") == "out_of_date"
+
+    expect release(anna, [app]).status() == 403
+    expect release(chair, [app, app]).status() == 400
+    expect release(chair, [app, blogg]).int_at("number") == 1
+    expect status_of(anna, app) == "published"
+    expect release(chair, [app]).status() == 409
+    expect anna.delete("/words/{app}").text_at("error") == "published"
+  })
+}
+
+test "a clash holds a word back, even if it appears after the acceptance" {
+  with_committee((chair, anna) => {
+    id = propose(anna, from_stem("tapp"))
+    accept(anna, id)
+    cork = add_entry(anna, "tappi", "tappa")
+    for form in ["tappi", "tappa"] {
+      expect release(chair, [id]).text_at("error") == "clash"
+      expect accept_clash(chair, id, form, cork).status() == 200
+    }
+
+    expect release(chair, [id]).status() == 201
+  })
+}
+
+test "words in one batch clash with each other" {
+  with_committee((chair, anna) => {
+    (app, apps) = (propose(anna, from_stem("app")), propose(anna, from_stem("apps")))
+    for id in [app, apps] { accept(anna, id) }
+    for (id, other) in [(app, apps), (apps, app)] {
+      expect release(chair, [app, apps]).text_at("error") == "clash"
+      expect accept_clash(chair, id, "apps", other).status() == 200
+    }
+
+    expect release(chair, [app, apps]).status() == 201
+  })
+}
+
+test "when clashing words are released at the same time, only one gets out" {
+  with_committee((chair, anna) => {
+    ids = [propose(anna, from_stem("app")), propose(anna, from_stem("apps"))]
+    for id in ids { accept(anna, id) }
+    statuses = simulate(only: [], () => tasks.map_index(2, i => release(chair, [ids[i]]).status()))
+    expect statuses.has(201) and statuses.has(409)
   })
 }

@@ -20,6 +20,10 @@ data Seen is Json { fingerprint: Text }
 fn accept(caller: SignedIn<Text>, request: Request, id: Str, seen: Seen) -> Response {
   database.write(request, caller, (state, tx) => {
     edition = lexicon.edition_as_seen(state, id, seen.fingerprint)
+    if state.is_published(id, edition) {
+      fail error.conflict("The word is already published as it is.", code: "published")
+    }
+
     if not state.is_accepted(id, edition) {
       state.acceptances.put(id, Acceptance { edition, stamp: Stamp(tx) })
     }

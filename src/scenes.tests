@@ -108,3 +108,13 @@ pub fn accept_clash(chair: TestClient, id: Str, form: Str, other: Str) -> Reply 
   clash = json.object().put("form", form).put("other", other).finish()
   chair.post("/words/{id}/clash-acceptances", `{"reason":"It is rare.","clashes":[` + clash + "]}")
 }
+
+pub fn batch_of(member: TestClient, ids: [Text]) -> Text {
+  words =
+    ids.map(id => json.object().put("id", id).put("fingerprint", fingerprint(member, id)).finish())
+  `{"title":"Spring","words":[` + words.join(",") + "]}"
+}
+
+pub fn release(chair: TestClient, ids: [Text]) -> Reply {
+  chair.post("/batches", batch_of(chair, ids))
+}

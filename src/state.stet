@@ -74,6 +74,14 @@ pub data Acceptance { edition: Edition, stamp: Stamp }
 // The chair's acceptance that a word shares one form with one other word.
 pub data ClashAcceptance { reason: Text, stamp: Stamp }
 
+// The edition that readers get, and the number of the batch that released it.
+pub data Publication { edition: Edition, batch: Int }
+
+pub data Batch { title: Text, released: Stamp }
+
+// One word in a batch. It's an erratum if it replaces an earlier edition.
+pub data Release { edition: Edition, replaces: Edition?, accepted: Stamp }
+
 // Finds rows by any of their forms, as `spelling.key_of` writes them.
 pub data ByForm { form: store.Index<Text> }
 
@@ -89,6 +97,12 @@ pub ByForm is store.Indexes<Text, Acceptance> {
   fn add_keys(edit self, _id: Text, acceptance: Acceptance) { @add_table(acceptance.edition.table) }
 }
 
+pub ByForm is store.Indexes<Text, Publication> {
+  fn add_keys(edit self, _id: Text, publication: Publication) {
+    @add_table(publication.edition.table)
+  }
+}
+
 pub type State {
   pub dictionary: store.Table<Text, Entry, store.InMemory, ByForm> = store.Table(),
   pub vowel_changes: store.Table<Text, VowelChange> = store.Table(),  // by name
@@ -99,6 +113,10 @@ pub type State {
 
   // By the word, the other word and the form's key.
   pub clash_acceptances: store.Table<(Text, Text, Text), ClashAcceptance> = store.Table(),
+
+  pub published: store.Table<Text, Publication, store.InMemory, ByForm> = store.Table(),  // by word
+  pub batches: store.Table<Int, Batch> = store.Table(),  // numbered from 1
+  pub releases: store.Table<(Int, Text), Release> = store.Table(),  // by batch and word
 }
 
 pub State is store.Tables
@@ -120,6 +138,25 @@ pub fn State.is_accepted(self, id: Str, edition: Edition) -> Bool {
   @acceptances.get(id) is some(acceptance) and acceptance.edition == edition
 }
 
+pub fn State.is_published(self, id: Str, edition: Edition) -> Bool {
+  @published.get(id) is some(publication) and publication.edition == edition
+}
+
+// Whether the chair has accepted every clash of this table with the dictionary and published words.
+pub fn State.is_cleared(self, id: Str, table: Table) -> Bool {
+  for key in inflection.keys_of(table) {
+    entries = @dictionary.all_with_key(it => it.form, key).keys()
+    published = @published.all_with_key(it => it.form, key).keys()
+    if not (entries + published).all(
+      other => other == id or @clash_acceptances.has((id, other, key))
+    ) {
+      return false
+    }
+  }
+
+  true
+}
+
 pub const database = saved_state.Database<State>.new()
 
 pub State is saved_state.Stored {
@@ -127,7 +164,17 @@ pub State is saved_state.Stored {
 
   fn rules(before: State, after: State, edit tx: Tx) {
     // A new table won't compile until it's listed here.
-    State { dictionary, vowel_changes, patterns, words, acceptances, clash_acceptances } = after
+    State {
+      dictionary,
+      vowel_changes,
+      patterns,
+      words,
+      acceptances,
+      clash_acceptances,
+      published,
+      batches,
+      releases,
+    } = after
 
     is_grammar_untouched = vowel_changes.all_changes(before.vowel_changes, (_, _, _) => false)
       and patterns.all_changes(before.patterns, (_, _, _) => false)
@@ -175,5 +222,33 @@ pub State is saved_state.Stored {
       (_, was, _) => is_chair and was is none,
     )
     tx.guard_rule("only the chair accepts a clash, and the record stays", chair_accepts)
+
+    chair_releases = published.all_changes(
+      before.published,
+      (_, _, now) => is_chair and now is not none,
+    )
+      and batches.all_changes(before.batches, (_, was, _) => is_chair and was is none)
+      and releases.all_changes(before.releases, (_, was, _) => is_chair and was is none)
+    tx.guard_rule("only the chair releases, and the record stays", chair_releases)
+
+    was_accepted = published.all_changes(before.published, (id, _, now) => {
+      Publication { edition, batch } = now else return true
+      before.is_accepted(id, edition)
+        and not before.batches.has(batch)
+        and releases.get((batch, id)) is some(release)
+        and release.edition == edition
+    })
+
+    tx.guard_rule("what's published was accepted, and comes in a new batch", was_accepted)
+
+    is_cleared = published.all_changes(before.published, (id, _, now) => {
+      after.is_cleared(id, (now else return true).edition.table)
+    })
+
+    tx.guard_rule("no word is released with a clash that the chair hasn't accepted", is_cleared)
+
+    keeps_published =
+      words.all_changes(before.words, (id, _, now) => now is not none or not published.has(id))
+    tx.guard_rule("a published word can't be withdrawn", keeps_published)
   }
 }

@@ -102,3 +102,70 @@ test "only the chair accepts a clash, and the record stays" {
   expect refusal(before, :chair, state => accept_clash(edit state, "d", "öl", "other")) == rule
   expect refusal(before, :chair, state => state.clash_acceptances.remove(("w", "d", "öl"))) == rule
 }
+
+fn edition(form: Str) -> Edition {
+  Edition { headword: form, class: :neuter, meaning: "a thing", table: one_form(form) }
+}
+
+// The word "w" is accepted as "öl".
+fn ready_to_release() -> State {
+  var state = State {}
+  put_pattern(edit state, "")
+  put_word(edit state, "w", "öl")
+  state.acceptances.put("w", Acceptance { edition: edition("öl"), stamp: stamp() })
+  state
+}
+
+fn publish(edit state: State, id: Str, form: Str, batch: Int = 1) {
+  state.batches.put(batch, Batch { title: "Spring", released: stamp() })
+  state.releases.put((batch, id), Release {
+    edition: edition(form),
+    replaces: none,
+    accepted: stamp(),
+  })
+
+  state.published.put(id, Publication { edition: edition(form), batch })
+}
+
+test "only the chair releases, and only what was accepted" {
+  var before = ready_to_release()
+  expect refusal(before, :chair, state => publish(edit state, "w", "öl")) is none
+  expect refusal(before, :member, state => publish(edit state, "w", "öl"))
+    == "only the chair releases, and the record stays"
+
+  rule = "what's published was accepted, and comes in a new batch"
+  expect refusal(before, :chair, state => publish(edit state, "w", "vín")) == rule
+  expect rule == refusal(before, :chair, state => {
+    state.published.put("w", Publication { edition: edition("öl"), batch: 1 })
+  })
+
+  publish(edit before, "other", "vín")
+  expect refusal(before, :chair, state => publish(edit state, "w", "öl")) == rule
+}
+
+test "what has been released stays" {
+  var before = ready_to_release()
+  publish(edit before, "w", "öl")
+  rule = "only the chair releases, and the record stays"
+  expect refusal(before, :chair, state => state.published.remove("w")) == rule
+  expect refusal(before, :chair, state => state.batches.remove(1)) == rule
+  expect refusal(before, :chair, state => state.releases.remove((1, "w"))) == rule
+  expect refusal(before, :chair, state => state.words.remove("w"))
+    == "a published word can't be withdrawn"
+}
+
+test "no word is released with a clash that the chair hasn't accepted" {
+  rule = "no word is released with a clash that the chair hasn't accepted"
+  var before = ready_to_release()
+  if each(true, false) {
+    add_entry(edit before, "x", "Öl")
+  } else {
+    publish(edit before, "x", "Öl", 2)
+  }
+
+  accept_clash(edit before, "y", "öl")
+  accept_clash(edit before, "x", "öli")
+  expect refusal(before, :chair, state => publish(edit state, "w", "öl")) == rule
+  accept_clash(edit before, "x", "öl")
+  expect refusal(before, :chair, state => publish(edit state, "w", "öl")) is none
+}

@@ -147,6 +147,10 @@ fn revise(caller: SignedIn<Text>, request: Request, id: Str, new: Revised) -> Re
 fn withdraw(caller: SignedIn<Text>, request: Request, id: Str) -> Response {
   database.write(request, caller, (state, _) => {
     _ = error.found(state.words.get(id))
+    if state.published.has(id) {
+      fail error.conflict("A published word can't be withdrawn.", code: "published")
+    }
+
     if state.is_part_of_compound(id) {
       fail error.conflict("A compound is built from this word.", code: "in_use")
     }
