@@ -2,7 +2,6 @@
 import json { Json }
 import ./inflection { Table }
 import ./lexicon
-import ./spelling
 import ./state { State }
 
 // Where the other word is. A clash with one that's only `accepted` holds a word back just when the
@@ -47,26 +46,14 @@ fn rivals(state: State, keys: [Text]) -> List<Rival> {
   found
 }
 
-// The cells that each form is in, by the form's key.
-fn cells_by_key(table: Table) -> Map<Text, List<Text>> {
-  var cells = Map<Text, List<Text>>()
-  for cell, forms in table {
-    for form in forms {
-      _ = cells.get_or_insert(spelling.key_of(form), []).push_unique(cell)
-    }
-  }
-
-  cells
-}
-
 // The clashes that the word `id` has if this is its table.
 pub fn of(state: State, id: Str, table: Table) -> List<Clash> {
-  own = cells_by_key(table)
+  own = inflection.cells_by_key(table)
   var clashes = List<Clash>()
   for rival in rivals(state, own.keys()) {
     if rival.id == id { continue }
     other_headword = inflection.headword(rival.table) else panic("a rival has a form")
-    for form, other_cells in cells_by_key(rival.table) {
+    for form, other_cells in inflection.cells_by_key(rival.table) {
       clashes.push(Clash {
         form,
         cells: own.get(form) else continue,

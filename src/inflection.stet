@@ -34,6 +34,18 @@ pub fn keys_of(table: Table) -> Set<Text> {
   keys
 }
 
+// The cells that each form is in, by the form's key.
+pub fn cells_by_key(table: Table) -> Map<Text, List<Text>> {
+  var cells = Map<Text, List<Text>>()
+  for cell, forms in table {
+    for form in forms {
+      _ = cells.get_or_insert(spelling.key_of(form), []).push_unique(cell)
+    }
+  }
+
+  cells
+}
+
 // The first form in the table, so a noun that has no singular is headed by its plural.
 pub fn headword(table: Table) -> Text? {
   for _, forms in table {

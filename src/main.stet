@@ -13,6 +13,7 @@ import ./accounts
 import ./batches
 import ./dictionary
 import ./grammar
+import ./readers
 import ./review
 import ./state { chair_role, database }
 import ./words
@@ -24,6 +25,7 @@ fn add_routes(edit router: http.Router<Text>) {
   words.add_routes(edit router)
   review.add_routes(edit router)
   batches.add_routes(edit router)
+  readers.add_routes(edit router)
   router.health("/healthz", () => true)
 }
 

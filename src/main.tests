@@ -3,8 +3,8 @@ import tasks
 import server/scenarios { TestClient, anonymous, kill, start }
 import ./scenes {
   drafted, from_stem, proposal, propose, revise, set_exception, u_umlaut, accept, fingerprint,
-  status_of, accept_clash, batch_of, release, add_entry, compound, compound_of_form, add_grammar,
-  correct, id_of_member, join, log_in, neuter,
+  status_of, accept_clash, batch_of, release, look_up, publish, add_entry, compound,
+  compound_of_form, add_grammar, correct, id_of_member, join, log_in, neuter,
 }
 
 with scenarios
@@ -302,5 +302,39 @@ test "when clashing words are released at the same time, only one gets out" {
     for id in ids { accept(anna, id) }
     statuses = simulate(only: [], () => tasks.map_index(2, i => release(chair, [ids[i]]).status()))
     expect statuses.has(201) and statuses.has(409)
+  })
+}
+
+test "a reader finds every published word that has a form, and nothing unpublished" {
+  with_committee((chair, anna) => {
+    app = publish(chair, from_stem("app"))
+    (other, draft) = (propose(anna, from_stem("öpp")), propose(anna, from_stem("öpp")))
+    for id in [other, draft] { accept(anna, id) }
+    expect look_up("öpp") == [app]
+    expect anonymous().get("/published/{other}").status() == 404
+
+    expect accept_clash(chair, other, "öpp", app).status() == 200
+    expect release(chair, [other]).status() == 201
+    _ = add_entry(anna, "öpp", "öpps")
+    for spelling in ["öpp", "ÖPP", "o\u{308}pp"] { expect look_up(spelling) == [app, other] }
+    for spelling in ["opp", "öp", "öp p", "þ".repeat(680)] { expect look_up(spelling).is_empty() }
+    expect anonymous().get("/forms/{"%C3%BE".repeat(4_000)}").status() == 414
+    expect anonymous().get("/forms/%C3%B6pp").json_at("words.1.cells") == `["NFET","NFFT"]`
+  })
+}
+
+test "a reader pages through the batches and the published words" {
+  with_committee((chair, _) => {
+    (app, blogg) = (publish(chair, from_stem("app")), publish(chair, from_stem("blogg")))
+    reader = anonymous()
+    first = reader.get("/published?limit=1")
+    second = reader.get("/published?limit=1&from={first.text_at("next")}")
+    expect first.text_at("items.0.id") == app and second.text_at("items.0.id") == blogg
+    expect second.json_at("next") == "null"
+    expect reader.get("/published/{app}").text_at("edition.table.NFFT.0") == "öpp"
+    expect reader.get("/batches").int_at("items.0.number") == 2
+    expect reader.get("/batches/1").int_at("size") == 1
+    expect reader.get("/batches/2/words").text_at("items.0.id") == blogg
+    expect reader.get("/batches/3/words").status() == 404
   })
 }

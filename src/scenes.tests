@@ -118,3 +118,17 @@ pub fn batch_of(member: TestClient, ids: [Text]) -> Text {
 pub fn release(chair: TestClient, ids: [Text]) -> Reply {
   chair.post("/batches", batch_of(chair, ids))
 }
+
+// Proposes, accepts and releases a word that has no clashes, and returns its id.
+pub fn publish(chair: TestClient, build: Str) -> Text {
+  id = propose(chair, build)
+  accept(chair, id)
+  expect release(chair, [id]).status() == 201
+  id
+}
+
+// The ids of the words that a reader finds.
+pub fn look_up(form: Str) -> List<Text> {
+  found = anonymous().get("/forms/{form.percent_encode()}")
+  List.filled_by(found.int_at("words.size"), i => found.text_at("words.{i}.id"))
+}

@@ -1,0 +1,83 @@
+// The routes that anyone may read. They show only what has been released.
+import error
+import json { Json }
+import server/http { Anyone, Request }
+import server/verbs { Verbs }
+import ./inflection
+import ./paging { Listing, Page }
+import ./spelling
+import ./state { Batch, database, Edition, Publication, State }
+
+pub fn add_routes(edit router: http.Router<Text>) {
+  router.read("GET /forms/:form", show_form)
+  router.read("GET /published", list_words)
+  router.read("GET /published/:id", show_word)
+  router.read("GET /batches", list_batches)
+  router.read("GET /batches/:number", show_batch)
+  router.read("GET /batches/:number/words", list_releases)
+}
+
+// `cells` are the ones that have the form.
+data Found is Json { id: Text, cells: List<Text>, batch: Int, edition: Edition }
+data FoundWords is Json { words: List<Found> }
+
+fn look_up(state: State, form: Str) -> List<Found> {
+  key = spelling.key_of(form)
+  state.published.all_with_key(it => it.form, key).to_list().map(((id, publication)) => {
+    cells = inflection.cells_by_key(publication.edition.table).get(key)
+      else panic("it's indexed by this form")
+    Found { id, cells, batch: publication.batch, edition: publication.edition }
+  })
+}
+
+// This has no pages, so that one answer has every word.
+fn show_form(_: Anyone, request: Request, form: Str) -> FoundWords {
+  database.read(request, state => FoundWords { words: look_up(state, form) })
+}
+
+data PublishedWord is Json { id: Text, batch: Int, edition: Edition }
+
+fn word_view(id: Str, publication: Publication) -> PublishedWord {
+  PublishedWord { id, batch: publication.batch, edition: publication.edition }
+}
+
+fn list_words(_: Anyone, request: Request, page: Page) -> Listing<PublishedWord> {
+  database.read(request, state => {
+    Listing(state.published.all().page(page.from, page.limit, (id, row) => word_view(id, row)))
+  })
+}
+
+fn show_word(_: Anyone, id: Str) -> PublishedWord {
+  word_view(id, error.found(database.state().published.get(id)))
+}
+
+data BatchView is Json { number: Int, title: Text, released_at: Moment, size: Int }
+
+fn batch_view(state: State, number: Int, batch: Batch) -> BatchView {
+  size = state.releases.count_under(number)
+  BatchView { number, title: batch.title, released_at: batch.released.at, size }
+}
+
+fn list_batches(_: Anyone, request: Request, page: Page) -> Listing<BatchView> {
+  database.read(request, state => {
+    newest_first = state.batches.all().reversed()
+    Listing(
+      newest_first.page(page.from, page.limit, (number, row) => batch_view(state, number, row))
+    )
+  })
+}
+
+fn show_batch(_: Anyone, request: Request, number: Int) -> BatchView {
+  database.read(request, state => batch_view(state, number, error.found(state.batches.get(number))))
+}
+
+data ReleaseView is Json { id: Text, edition: Edition, replaces: Edition? }
+
+fn list_releases(_: Anyone, request: Request, number: Int, page: Page) -> Listing<ReleaseView> {
+  database.read(request, state => {
+    _ = error.found(state.batches.get(number))
+    Listing(state.releases.all().under(number).page(page.from, page.limit, ((_, id), row) => {
+      ReleaseView { id, edition: row.edition, replaces: row.replaces }
+    }))
+  })
+}
