@@ -102,3 +102,13 @@ pub fn with_exceptions(take regular: Table, exceptions: Table) -> Table {
   for cell, forms in exceptions { regular[cell] = forms }
   regular
 }
+
+// `was` or `now` is none if that table has no such cell.
+pub data CellChange is Json { cell: Text, was: List<Text>?, now: List<Text>? }
+
+pub fn changes(was: Table, now: Table) -> List<CellChange> {
+  cells = was.keys() + now.keys().filter(cell => not was.has(cell))
+  cells
+    .filter(cell => was.get(cell) != now.get(cell))
+    .map(cell => CellChange { cell, was: was.get(cell), now: now.get(cell) })
+}

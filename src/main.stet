@@ -12,6 +12,7 @@ import server/saved_state
 import ./accounts
 import ./batches
 import ./dictionary
+import ./errata
 import ./grammar
 import ./readers
 import ./review
@@ -25,6 +26,7 @@ fn add_routes(edit router: http.Router<Text>) {
   words.add_routes(edit router)
   review.add_routes(edit router)
   batches.add_routes(edit router)
+  errata.add_routes(edit router)
   readers.add_routes(edit router)
   router.health("/healthz", () => true)
 }

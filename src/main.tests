@@ -3,7 +3,7 @@ import tasks
 import server/scenarios { TestClient, anonymous, kill, start }
 import ./scenes {
   drafted, from_stem, proposal, propose, revise, set_exception, u_umlaut, accept, fingerprint,
-  status_of, accept_clash, batch_of, release, look_up, publish, add_entry, compound,
+  status_of, accept_clash, batch_of, release, look_up, publish, waiting_errata, add_entry, compound,
   compound_of_form, add_grammar, correct, id_of_member, join, log_in, neuter,
 }
 
@@ -336,5 +336,57 @@ test "a reader pages through the batches and the published words" {
     expect reader.get("/batches/1").int_at("size") == 1
     expect reader.get("/batches/2/words").text_at("items.0.id") == blogg
     expect reader.get("/batches/3/words").status() == 404
+  })
+}
+
+test "a correction drafts errata for the words and compounds that inherit it" {
+  with_committee((chair, anna) => {
+    app = publish(chair, from_stem("app"))
+    phone = add_entry(anna, "sími", "síma")
+    by_head = publish(chair, compound("smá", app))
+    by_first = publish(chair, compound_of_form(app, "EFET", phone))
+    _ = publish(chair, compound_of_form(app, "EFFT", phone))
+    blogg = propose(anna, from_stem("blogg"))
+    expect set_exception(anna, blogg, "EFET", ["bloggs"]).status() == 200
+    accept(anna, blogg)
+    expect release(chair, [blogg]).status() == 201
+    expect waiting_errata(anna).is_empty()
+
+    correct(anna, "/patterns/neuter", neuter.replace(`"s"`, `"ar"`))
+    expect waiting_errata(anna) == [app, by_head, by_first]
+    expect anna.get("/errata").json_at("items.1.changes")
+      == `[{"cell":"EFET","was":["smáapps"],"now":["smáappar"]}]`
+    expect look_up("smáapps") == [by_head] and look_up("smáappar").is_empty()
+    expect release(chair, [app]).text_at("error") == "not_accepted"
+
+    for id in [app, by_head, by_first] { accept(anna, id) }
+    expect status_of(anna, app) == "erratum_accepted"
+    number = release(chair, [app, by_head, by_first]).int_at("number")
+    expect waiting_errata(anna).is_empty()
+    expect look_up("smáapps").is_empty() and look_up("smáappar") == [by_head]
+    expect look_up("apparsími") == [by_first]
+    expect anonymous().get("/batches/{number}/words").text_at("items.0.changes.0.was.0") == "apps"
+  })
+}
+
+test "an erratum is held back by a clash, and goes when its correction is undone" {
+  with_committee((chair, anna) => {
+    app = publish(chair, from_stem("app"))
+    _ = add_entry(anna, "upp", "upps")
+    correct(anna, "/vowel-changes/u", u_umlaut.replace("ö", "u"))
+    accept(anna, app)
+    expect release(chair, [app]).text_at("error") == "clash"
+    correct(anna, "/vowel-changes/u", u_umlaut)
+    expect waiting_errata(anna).is_empty() and status_of(anna, app) == "published"
+  })
+}
+
+test "a correction that breaks a published compound is listed, and readers keep the word" {
+  with_committee((chair, anna) => {
+    app = propose(anna, from_stem("app"))
+    id = publish(chair, compound_of_form(app, "EFET", add_entry(anna, "sími", "síma")))
+    correct(anna, "/patterns/neuter", neuter.replace("EFET", "ÞFET"))
+    expect anna.get("/errata").text_at("items.0.problem") == "no_first_part"
+    expect look_up("appssími") == [id]
   })
 }

@@ -3,7 +3,7 @@ import error
 import json { Json }
 import server/http { Anyone, Request }
 import server/verbs { Verbs }
-import ./inflection
+import ./inflection { CellChange }
 import ./paging { Listing, Page }
 import ./spelling
 import ./state { Batch, database, Edition, Publication, State }
@@ -71,13 +71,20 @@ fn show_batch(_: Anyone, request: Request, number: Int) -> BatchView {
   database.read(request, state => batch_view(state, number, error.found(state.batches.get(number))))
 }
 
-data ReleaseView is Json { id: Text, edition: Edition, replaces: Edition? }
+// Only an erratum has `replaces` and `changes`.
+data ReleaseView is Json {
+  id: Text,
+  edition: Edition,
+  replaces: Edition?,
+  changes: List<CellChange>?,
+}
 
 fn list_releases(_: Anyone, request: Request, number: Int, page: Page) -> Listing<ReleaseView> {
   database.read(request, state => {
     _ = error.found(state.batches.get(number))
     Listing(state.releases.all().under(number).page(page.from, page.limit, ((_, id), row) => {
-      ReleaseView { id, edition: row.edition, replaces: row.replaces }
+      changes = row.replaces.map(was => inflection.changes(was.table, row.edition.table))
+      ReleaseView { id, edition: row.edition, replaces: row.replaces, changes }
     }))
   })
 }

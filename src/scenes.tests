@@ -132,3 +132,9 @@ pub fn look_up(form: Str) -> List<Text> {
   found = anonymous().get("/forms/{form.percent_encode()}")
   List.filled_by(found.int_at("words.size"), i => found.text_at("words.{i}.id"))
 }
+
+// The ids of the words that have an erratum waiting.
+pub fn waiting_errata(member: TestClient) -> List<Text> {
+  listed = member.get("/errata")
+  List.filled_by(listed.int_at("items.size"), i => listed.text_at("items.{i}.id"))
+}
