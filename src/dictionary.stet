@@ -1,14 +1,21 @@
 // The committee's dictionary of existing words, which new words are compared with.
 import error
 import json { Json }
-import server/http { Created, Request, Response, SignedIn }
+import server/http { Created, Request, Response, SignedIn, Staff }
 import server/verbs { Verbs }
-import ./inflection { WordClass, Written }
+import ./inflection { Table, WordClass, Written }
+import ./paging { Listing, Page }
 import ./spelling { Form }
 import ./state { database, Entry }
 
 pub fn add_routes(edit router: http.Router<Text>) {
   router.with(http.Options { max_body: 1 << 20 }, group => group.write("POST /dictionary", add))
+  router.read("GET /dictionary", list)
+  router.read("GET /dictionary/:id", show)
+
+  // These can make a clash go away, so they're for the chair.
+  router.write("PUT /dictionary/:id", correct)
+  router.write("DELETE /dictionary/:id", remove)
 }
 
 data NewEntry is Json { headword: Form, class: WordClass, table: Written }
@@ -36,5 +43,51 @@ fn add(caller: SignedIn<Text>, request: Request, new: Import) -> Response {
     }
 
     Created(Imported { ids }).respond()
+  })
+}
+
+data EntryView is Json { id: Text, headword: Text, class: WordClass, table: Table }
+
+fn view(id: Str, entry: Entry) -> EntryView {
+  headword = inflection.headword(entry.table) else panic("an entry is saved with a headword")
+  EntryView { id, headword, class: entry.class, table: entry.table }
+}
+
+data Search is http.Query { form: Form? }
+
+fn list(_: SignedIn<Text>, request: Request, page: Page, search: Search) -> Listing<EntryView> {
+  database.read(request, state => {
+    Listing(match search.form {
+      some(form) => {
+        found = state.dictionary.all_with_key(it => it.form, spelling.key_of(form))
+        found.page(page.from, page.limit, (id, entry) => view(id, entry))
+      }
+      none => state.dictionary.all().page(page.from, page.limit, (id, entry) => view(id, entry))
+    })
+  })
+}
+
+fn show(_: SignedIn<Text>, id: Str) -> EntryView {
+  view(id, error.found(database.state().dictionary.get(id)))
+}
+
+fn correct(chair: Staff<Text>, request: Request, id: Str, new: NewEntry) -> Response {
+  entry = new.to_entry()
+  database.write(request, chair, (state, _) => {
+    _ = error.found(state.dictionary.get(id))
+    state.dictionary.put(id, entry)
+    http.json_of(200, view(id, entry))
+  })
+}
+
+fn remove(chair: Staff<Text>, request: Request, id: Str) -> Response {
+  database.write(request, chair, (state, _) => {
+    _ = error.found(state.dictionary.get(id))
+    if state.is_part_of_compound(id) {
+      fail error.conflict("A compound is built from this entry.", code: "in_use")
+    }
+
+    state.dictionary.remove(id)
+    http.empty(204)
   })
 }

@@ -3,8 +3,8 @@ import tasks
 import server/scenarios { TestClient, anonymous, kill, start }
 import ./scenes {
   drafted, from_stem, proposal, propose, revise, set_exception, u_umlaut, accept, fingerprint,
-  status_of, accept_clash, batch_of, release, look_up, publish, waiting_errata, add_entry, compound,
-  compound_of_form, add_grammar, correct, id_of_member, join, log_in, neuter,
+  status_of, accept_clash, batch_of, release, look_up, publish, waiting_errata, entry, add_entry,
+  compound, compound_of_form, add_grammar, correct, id_of_member, join, log_in, neuter,
 }
 
 with scenarios
@@ -388,5 +388,24 @@ test "a correction that breaks a published compound is listed, and readers keep 
     correct(anna, "/patterns/neuter", neuter.replace("EFET", "ÞFET"))
     expect anna.get("/errata").text_at("items.0.problem") == "no_first_part"
     expect look_up("appssími") == [id]
+  })
+}
+
+test "the chair's correction to the dictionary reaches compounds and clashes" {
+  with_committee((chair, anna) => {
+    (phone, cork) = (add_entry(anna, "sími", "símar"), add_entry(anna, "tappi", "tappa"))
+    (id, tapp) = (publish(chair, compound("snjall", phone)), propose(anna, from_stem("tapp")))
+    expect anna.put("/dictionary/{phone}", entry("sími", "síma")).status() == 403
+    expect chair.put("/dictionary/{phone}", entry("sími", "síma")).status() == 200
+    expect waiting_errata(anna) == [id]
+    expect anna.get("/dictionary?form=S%C3%ADma").text_at("items.0.headword") == "sími"
+    expect anna.get("/dictionary?form=s%C3%ADmar").int_at("items.size") == 0
+
+    expect chair.delete("/dictionary/{phone}").text_at("error") == "in_use"
+    expect anna.delete("/dictionary/{cork}").status() == 403
+    expect chair.delete("/dictionary/{cork}").status() == 204
+    expect anna.get("/dictionary/{cork}").status() == 404
+    expect anna.get("/dictionary").int_at("items.size") == 1
+    expect anna.get("/words/{tapp}").int_at("clashes.size") == 0
   })
 }

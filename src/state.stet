@@ -217,6 +217,9 @@ pub State is saved_state.Stored {
     tx.guard_rule("a change to what a word inherits keeps its exceptions", keeps_exceptions)
 
     is_chair = tx.role >= chair_role
+    chair_corrects = dictionary.all_old_rows(before.dictionary, _ => is_chair)
+    tx.guard_rule("only the chair corrects or removes an existing word", chair_corrects)
+
     chair_accepts = clash_acceptances.all_changes(
       before.clash_acceptances,
       (_, was, _) => is_chair and was is none,

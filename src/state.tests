@@ -169,3 +169,12 @@ test "no word is released with a clash that the chair hasn't accepted" {
   accept_clash(edit before, "x", "öl")
   expect refusal(before, :chair, state => publish(edit state, "w", "öl")) is none
 }
+
+test "only the chair corrects or removes an existing word" {
+  rule = "only the chair corrects or removes an existing word"
+  var before = State {}
+  add_entry(edit before, "d", "öl")
+  expect refusal(before, :chair, state => add_entry(edit state, "d", "vín")) is none
+  expect refusal(before, :member, state => add_entry(edit state, "d", "vín")) == rule
+  expect refusal(before, :member, state => state.dictionary.remove("d")) == rule
+}
