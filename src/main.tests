@@ -1,6 +1,9 @@
 import json
 import tasks
+import server/access_test { Customer }
+import server/request_search
 import server/scenarios { TestClient, anonymous, kill, start }
+import server/two_worlds
 import ./scenes {
   drafted, from_stem, proposal, propose, revise, set_exception, u_umlaut, accept, fingerprint,
   status_of, accept_clash, batch_of, release, look_up, publish, waiting_errata, entry, add_entry,
@@ -408,4 +411,92 @@ test "the chair's correction to the dictionary reaches compounds and clashes" {
     expect anna.get("/dictionary").int_at("items.size") == 1
     expect anna.get("/words/{tapp}").int_at("clashes.size") == 0
   })
+}
+
+// This runs many times, with a crash, a power loss or a bad disk at each write and sync in turn.
+test "whatever fails, a batch is released whole or not at all, and a retry releases it once" {
+  with_committee((chair, anna) => {
+    ids = [propose(anna, from_stem("app")), propose(anna, from_stem("blogg"))]
+    for id in ids { accept(anna, id) }
+    (retrying, batch) = (chair.with_header("idempotency-key", "k"), batch_of(chair, ids))
+    reply = simulate(() => retrying.post("/batches", batch))
+
+    expect look_up("öpp").size == look_up("bloggi").size
+    if reply.end is :status(201) { expect look_up("öpp") == [ids[0]] }
+    expect retrying.post("/batches", batch).int_at("number") == 1
+    expect look_up("öpp") + look_up("bloggi") == ids
+  })
+}
+
+test "a reader can't tell that the committee is working on a word" {
+  two_worlds.run(with_server, worlds => {
+    chair = log_in("chair")
+    add_grammar(chair)
+    app = publish(chair, from_stem("app"))
+    _ = worlds.secretly(owner: chair, outsiders: [anonymous()], () => {
+      _ = add_entry(chair, "sími", "síma")
+      accept(chair, propose(chair, compound("smá", app)))
+      set_exception(chair, app, "EFET", ["appar"])
+    })
+  })
+}
+
+// Takes words through every state, so that the next two tests find a working request for each
+// route. There's one committee, so the "customers" share everything.
+fn set_up(name: Str) -> Customer {
+  chair = log_in("chair")
+  (member, leaver) = (join(chair, name), join(chair, "{name}-leaver"))
+  expect member.put("/vowel-changes/{name}", u_umlaut).status() == 201
+  expect member.put("/patterns/{name}", neuter.replace(`"u"`, json.quote(name))).status() == 201
+
+  stem = name.chars.filter(c => c is 'a'..='z').map(c => "{c}").join("")
+  existing = add_entry(member, "{stem}i", "{stem}ja")
+  expect chair.put("/dictionary/{existing}", entry("{stem}i", "{stem}ar")).status() == 200
+  word = propose(member, from_stem(stem, name))
+  accept(member, word)
+  expect accept_clash(chair, word, "{stem}i", existing).status() == 200
+  expect release(chair, [word]).status() == 201
+
+  draft = propose(member, compound("ör", word))
+  expect revise(member, draft, compound_of_form(word, "EFET", existing)).status() == 200
+  expect set_exception(member, word, "EFET", ["{stem}u"]).status() == 200
+  for id in [word, draft] { accept(member, id) }
+
+  passwords = json.object()
+    .put("password", "{name}-careful password")
+    .put("new_password", "{name} has a secret")
+  expect join(chair, "{name}-careful").put("/me/password", passwords.finish()).status() == 200
+
+  chairs_routes = [
+    "POST /members",
+    "DELETE /members/:id",
+    "PUT DELETE /dictionary/:id",
+    "POST /words/:id/clash-acceptances",
+    "POST /batches",
+  ]
+
+  expect chair.delete("/members/{id_of_member(chair, "{name}-leaver")}").status() == 204
+  Customer {
+    people: [chair, member],
+    refused: chairs_routes.map(route => (member, Text(route)))
+      + [(leaver, "/* except /forms/* /published/* /batches/* /login /healthz")],
+  }
+}
+
+test "each route refuses those who may not use it" {
+  set_time_limit(5m)
+  access_test.run(with_server, set_up, [
+    :shared("/*"),
+
+    // What has been released is for anyone to read.
+    :shared_reply("GET /forms/:form"),
+    :shared_reply("GET /published"),
+    :shared_reply("GET /published/:id"),
+    :shared_reply("GET /batches/:number/words"),
+  ])
+}
+
+test "no sequence of requests breaks a rule" (seed: request_search.Seed) {
+  set_time_limit(5m)
+  request_search.run(with_server, seed, set_up)
 }
