@@ -24,11 +24,34 @@ pub type Written = Table
 
 fn all_forms(table: Table) -> List<Text> { table.values().flat_map(forms => forms) }
 
+// Whether some form in some cell has this key.
+pub spec fn has_form(table: Table, key: Str) -> Bool {
+  any _, forms in table { has_key(forms, key) }
+}
+
+spec fn has_key(forms: [Text], key: Str) -> Bool {
+  any form in forms { spelling.key_of(form) == key }
+}
+
+fn add_keys(edit keys: Set<Text>, forms: [Text]) {
+  claim every key: Text {
+    keys.has(key) == ((old keys).has(key) or has_key(forms, key))
+  }
+
+  for form in forms { keys.add(spelling.key_of(form)) }
+}
+
 // What a table is indexed by.
 pub fn keys_of(table: Table) -> Set<Text> {
+  claim every key: Text { result.has(key) == has_form(table, key) }
+
   var keys = Set<Text>()
   for _, forms in table {
-    for form in forms { keys.add(spelling.key_of(form)) }
+    invariant every key: Text {
+      keys.has(key) == any done, earlier in table { not _rest.has(done) and has_key(earlier, key) }
+    }
+
+    add_keys(edit keys, forms)
   }
 
   keys

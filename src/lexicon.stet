@@ -32,6 +32,7 @@ fn inflect_stem(state: State, build: FromStem) -> Inflected {
 }
 
 // `parts` counts the words that have been visited. Its limit also ends a cycle.
+// allow(may-not-terminate): each level adds to `parts`, so there are at most `max_parts` levels.
 fn inflect_part(state: State, id: Str, edit parts: Int) -> Inflected {
   parts += 1
   if parts > max_parts { fail Problem.too_many_parts }

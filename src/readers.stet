@@ -3,7 +3,7 @@ import error
 import json { Json }
 import server/http { Anyone, Request }
 import server/verbs { Verbs }
-import ./inflection { CellChange }
+import ./inflection { CellChange, has_form }
 import ./paging { Listing, Page }
 import ./spelling
 import ./state { Batch, database, Edition, Publication, State }
@@ -22,6 +22,20 @@ data Found is Json { id: Text, cells: List<Text>, batch: Int, edition: Edition }
 data FoundWords is Json { words: List<Found> }
 
 fn look_up(state: State, form: Str) -> List<Found> {
+  // Every published word that has the form is found.
+  claim every id: Text {
+    if state.published.row(id) is some(row) and has_form(row.edition.table, spelling.key_of(form)) {
+      any found in result { found.id == id }
+    }
+  }
+
+  // Each word that's found has the form, and is shown as it was published.
+  claim every found in result {
+    state.published.row(found.id) is some(row)
+      and identical(found.edition, row.edition)
+      and has_form(row.edition.table, spelling.key_of(form))
+  }
+
   key = spelling.key_of(form)
   state.published.all_with_key(it => it.form, key).to_list().map(((id, publication)) => {
     cells = inflection.cells_by_key(publication.edition.table).get(key)

@@ -4,7 +4,7 @@ import json { Json }
 import sha256
 import server/saved_state { Tx }
 import server/store
-import ./inflection { Ending, Endings, Table, WordClass }
+import ./inflection { Ending, Endings, has_form, Table, WordClass }
 import ./spelling { Form, Name }
 import ./vowels
 
@@ -86,6 +86,10 @@ pub data Release { edition: Edition, replaces: Edition?, accepted: Stamp }
 pub data ByForm { form: store.Index<Text> }
 
 fn ByForm.add_table(edit self, table: Table) {
+  claim every key: Text {
+    @form.has(key) == ((old @form).has(key) or has_form(table, key))
+  }
+
   for key in inflection.keys_of(table) { @form.add(key) }
 }
 
@@ -142,19 +146,44 @@ pub fn State.is_published(self, id: Str, edition: Edition) -> Bool {
   @published.get(id) is some(publication) and publication.edition == edition
 }
 
-// Whether the chair has accepted every clash of this table with the dictionary and published words.
-pub fn State.is_cleared(self, id: Str, table: Table) -> Bool {
-  for key in inflection.keys_of(table) {
-    entries = @dictionary.all_with_key(it => it.form, key).keys()
-    published = @published.all_with_key(it => it.form, key).keys()
-    if not (entries + published).all(
-      other => other == id or @clash_acceptances.has((id, other, key))
-    ) {
-      return false
+spec fn State.is_existing_form(self, id: Str, key: Str) -> Bool {
+  (@dictionary.row(id) is some(entry) and has_form(entry.table, key))
+    or (@published.row(id) is some(publication) and has_form(publication.edition.table, key))
+}
+
+// The ids of the dictionary entries and published words that have this form.
+fn State.existing_with(self, key: Str) -> List<Text> {
+  claim every id: Text { result.has(id) == @is_existing_form(id, key) }
+
+  entries = @dictionary.all_with_key(it => it.form, key).keys()
+  entries + @published.all_with_key(it => it.form, key).keys()
+}
+
+spec fn State.may_use_form(self, id: Str, key: Str) -> Bool {
+  every other: Text {
+    if other != id and @is_existing_form(other, key) {
+      @clash_acceptances.row((id, other, key)) is not none
     }
+  }
+}
+
+fn State.is_form_cleared(self, id: Str, key: Str) -> Bool {
+  claim result == @may_use_form(id, key)
+
+  for other in @existing_with(key) {
+    if other != id and not @clash_acceptances.has((id, other, key)) { return false }
   }
 
   true
+}
+
+// Whether the chair has accepted every clash of this table with the dictionary and published words.
+pub fn State.is_cleared(self, id: Str, table: Table) -> Bool {
+  claim result == every key: Text {
+    if has_form(table, key) { @may_use_form(id, key) }
+  }
+
+  inflection.keys_of(table).all(key => @is_form_cleared(id, key))
 }
 
 pub const database = saved_state.Database<State>.new()
