@@ -112,15 +112,17 @@ pub type State {
   pub vowel_changes: store.Table<Text, VowelChange> = store.Table(),  // by name
   pub patterns: store.Table<Text, Pattern> = store.Table(),           // by name
   pub words: store.Table<Text, Word, store.InMemory, WordIndexes> = store.Table(),
-  // by word
+
+  // By the word.
   pub acceptances: store.Table<Text, Acceptance, store.InMemory, ByForm> = store.Table(),
 
   // By the word, the other word and the form's key.
   pub clash_acceptances: store.Table<(Text, Text, Text), ClashAcceptance> = store.Table(),
 
-  pub published: store.Table<Text, Publication, store.InMemory, ByForm> = store.Table(),  // by word
-  pub batches: store.Table<Int, Batch> = store.Table(),  // numbered from 1
-  pub releases: store.Table<(Int, Text), Release> = store.Table(),  // by batch and word
+  // What readers see: by the word, by the batch's number from 1, and by both.
+  pub published: store.Table<Text, Publication, store.InMemory, ByForm> = store.Table(),
+  pub batches: store.Table<Int, Batch> = store.Table(),
+  pub releases: store.Table<(Int, Text), Release> = store.Table(),
 }
 
 pub State is store.Tables
@@ -192,95 +194,99 @@ pub State is saved_state.Stored {
   keeps_members = true
 
   fn rules(before: State, after: State, edit tx: Tx) {
-    // A new table won't compile until it's listed here.
-    State {
-      dictionary,
-      vowel_changes,
-      patterns,
-      words,
-      acceptances,
-      clash_acceptances,
-      published,
-      batches,
-      releases,
-    } = after
-
-    is_grammar_untouched = vowel_changes.all_changes(before.vowel_changes, (_, _, _) => false)
-      and patterns.all_changes(before.patterns, (_, _, _) => false)
-    is_untouched = is_grammar_untouched
-      and dictionary.all_changes(before.dictionary, (_, _, _) => false)
-      and words.all_changes(before.words, (_, _, _) => false)
-      and acceptances.all_changes(before.acceptances, (_, _, _) => false)
-    tx.guard_rule("only the committee changes its work", tx.user_id != "" or is_untouched)
-
-    grammar_is_whole = vowel_changes.all_changes(
-      before.vowel_changes,
-      (_, _, new) => new is not none,
-    )
-      and patterns.all_changes(before.patterns, (_, _, new) => {
-        new is some(pattern) and after.has_vowel_changes(pattern.endings)
-      })
-
-    tx.guard_rule("no pattern or vowel change goes missing", grammar_is_whole)
-
-    has_sources =
-      words.all_new_values(before.words, word => word.build, build => after.has_sources(build))
-    keeps_parts = words.all_changes(
-      before.words,
-      (id, _, new) => new is not none or not after.is_part_of_compound(id),
-    )
-      and dictionary.all_changes(
-        before.dictionary,
-        (id, _, new) => new is not none or not after.is_part_of_compound(id),
-      )
-    tx.guard_rule("what a word is built from exists", has_sources and keeps_parts)
-
-    keeps_exceptions = words.all_changes(before.words, (_, old_word, new_word) => {
-      match (old_word, new_word) {
-        (some(was), some(now)) if was.exceptions != now.exceptions =>
-          is_grammar_untouched and was.build == now.build
-        else => true
-      }
-    })
-
-    tx.guard_rule("a change to what a word inherits keeps its exceptions", keeps_exceptions)
-
-    is_chair = tx.role >= chair_role
-    chair_corrects = dictionary.all_old_rows(before.dictionary, _ => is_chair)
-    tx.guard_rule("only the chair corrects or removes an existing word", chair_corrects)
-
-    chair_accepts = clash_acceptances.all_changes(
-      before.clash_acceptances,
-      (_, was, _) => is_chair and was is none,
-    )
-    tx.guard_rule("only the chair accepts a clash, and the record stays", chair_accepts)
-
-    chair_releases = published.all_changes(
-      before.published,
-      (_, _, now) => is_chair and now is not none,
-    )
-      and batches.all_changes(before.batches, (_, was, _) => is_chair and was is none)
-      and releases.all_changes(before.releases, (_, was, _) => is_chair and was is none)
-    tx.guard_rule("only the chair releases, and the record stays", chair_releases)
-
-    was_accepted = published.all_changes(before.published, (id, _, now) => {
-      Publication { edition, batch } = now else return true
-      before.is_accepted(id, edition)
-        and not before.batches.has(batch)
-        and releases.get((batch, id)) is some(release)
-        and release.edition == edition
-    })
-
-    tx.guard_rule("what's published was accepted, and comes in a new batch", was_accepted)
-
-    is_cleared = published.all_changes(before.published, (id, _, now) => {
-      after.is_cleared(id, (now else return true).edition.table)
-    })
-
-    tx.guard_rule("no word is released with a clash that the chair hasn't accepted", is_cleared)
-
-    keeps_published =
-      words.all_changes(before.words, (id, _, now) => now is not none or not published.has(id))
-    tx.guard_rule("a published word can't be withdrawn", keeps_published)
+    guard_drafts(before, after, edit tx)
+    guard_chairs_work(before, after, edit tx)
+    guard_publications(before, after, edit tx)
   }
+}
+
+fn guard_drafts(before: State, after: State, edit tx: Tx) {
+  // A new table won't compile until it's listed here. The last four are the chair's.
+  State {
+    dictionary,
+    vowel_changes,
+    patterns,
+    words,
+    acceptances,
+    clash_acceptances: _,
+    published: _,
+    batches: _,
+    releases: _,
+  } = after
+
+  is_grammar_untouched = vowel_changes.all_changes(before.vowel_changes, (_, _, _) => false)
+    and patterns.all_changes(before.patterns, (_, _, _) => false)
+  is_untouched = is_grammar_untouched
+    and dictionary.all_changes(before.dictionary, (_, _, _) => false)
+    and words.all_changes(before.words, (_, _, _) => false)
+    and acceptances.all_changes(before.acceptances, (_, _, _) => false)
+  tx.guard_rule("only the committee changes its work", tx.user_id != "" or is_untouched)
+
+  keeps_changes = vowel_changes.all_changes(before.vowel_changes, (_, _, now) => now is not none)
+  keeps_patterns = patterns.all_changes(before.patterns, (_, _, now) => {
+    now is some(pattern) and after.has_vowel_changes(pattern.endings)
+  })
+
+  tx.guard_rule("no pattern or vowel change goes missing", keeps_changes and keeps_patterns)
+
+  has_sources =
+    words.all_new_values(before.words, word => word.build, build => after.has_sources(build))
+  keeps_words = words.all_changes(before.words, (id, _, now) => {
+    now is not none or not after.is_part_of_compound(id)
+  })
+
+  keeps_entries = dictionary.all_changes(before.dictionary, (id, _, now) => {
+    now is not none or not after.is_part_of_compound(id)
+  })
+
+  tx.guard_rule("what a word is built from exists", has_sources and keeps_words and keeps_entries)
+
+  keeps_exceptions = words.all_changes(before.words, (_, old_word, new_word) => {
+    (some(was), some(now)) = (old_word, new_word) else return true
+    was.exceptions == now.exceptions or (is_grammar_untouched and was.build == now.build)
+  })
+
+  tx.guard_rule("a change to what a word inherits keeps its exceptions", keeps_exceptions)
+}
+
+fn guard_chairs_work(before: State, after: State, edit tx: Tx) {
+  State { dictionary, clash_acceptances, published, batches, releases, .. } = after
+  is_chair = tx.role >= chair_role
+
+  chair_corrects = dictionary.all_old_rows(before.dictionary, _ => is_chair)
+  tx.guard_rule("only the chair corrects or removes an existing word", chair_corrects)
+
+  chair_accepts =
+    clash_acceptances.all_changes(before.clash_acceptances, (_, was, _) => is_chair and was is none)
+  tx.guard_rule("only the chair accepts a clash, and the record stays", chair_accepts)
+
+  chair_publishes =
+    published.all_changes(before.published, (_, _, now) => is_chair and now is not none)
+  chair_records = batches.all_changes(before.batches, (_, was, _) => is_chair and was is none)
+    and releases.all_changes(before.releases, (_, was, _) => is_chair and was is none)
+  tx.guard_rule("only the chair releases, and the record stays", chair_publishes and chair_records)
+}
+
+fn guard_publications(before: State, after: State, edit tx: Tx) {
+  State { words, published, releases, .. } = after
+
+  was_accepted = published.all_changes(before.published, (id, _, now) => {
+    Publication { edition, batch } = now else return true
+    before.is_accepted(id, edition)
+      and not before.batches.has(batch)
+      and releases.get((batch, id)) is some(release)
+      and release.edition == edition
+  })
+
+  tx.guard_rule("what's published was accepted, and comes in a new batch", was_accepted)
+
+  is_cleared = published.all_changes(before.published, (id, _, now) => {
+    after.is_cleared(id, (now else return true).edition.table)
+  })
+
+  tx.guard_rule("no word is released with a clash that the chair hasn't accepted", is_cleared)
+
+  keeps_published =
+    words.all_changes(before.words, (id, _, now) => now is not none or not published.has(id))
+  tx.guard_rule("a published word can't be withdrawn", keeps_published)
 }
