@@ -20,11 +20,12 @@ pub fn add_routes(edit router: http.Router<Text>) {
 
 data NewEntry is Json { headword: Form, class: WordClass, table: Written }
 
-fn NewEntry.to_entry(self) -> Entry {
+// `field` is where its headword is in the request.
+fn NewEntry.to_entry(self, field: Str) -> Entry {
   table = inflection.headed_by(@table, @headword)
   Entry {
     class: @class,
-    table: error.check_field("headword", table, "must be the first form in one of its cells"),
+    table: error.check_field(field, table, "must be the first form in one of its cells"),
   }
 }
 
@@ -33,7 +34,7 @@ data Import is Json { entries: SomeEntries }
 data Imported is Json { ids: List<Text> }
 
 fn add(caller: SignedIn<Text>, request: Request, new: Import) -> Response {
-  entries = new.entries.map(entry => entry.to_entry())
+  entries = List.filled_by(new.entries.size, i => new.entries[i].to_entry("entries[{i}].headword"))
   database.write(request, caller, (state, tx) => {
     var ids = List<Text>()
     for entry in entries {
@@ -72,7 +73,7 @@ fn show(_: SignedIn<Text>, id: Str) -> EntryView {
 }
 
 fn correct(chair: Staff<Text>, request: Request, id: Str, new: NewEntry) -> Response {
-  entry = new.to_entry()
+  entry = new.to_entry("headword")
   database.write(request, chair, (state, _) => {
     _ = error.found(state.dictionary.get(id))
     state.dictionary.put(id, entry)

@@ -32,7 +32,8 @@ test "the committee adds existing words to its dictionary" {
     expect chair.post("/dictionary", body).int_at("ids.size") == 1
     expect anonymous().post("/dictionary", body).status() == 401
     expect chair.post("/dictionary", body.replace("öls", "öl s")).status() == 400
-    expect chair.post("/dictionary", body.replace(`:"öl"`, `:"bjór"`)).status() == 400
+    refused = chair.post("/dictionary", body.replace(`:"öl"`, `:"bjór"`))
+    expect refused.status() == 400 and refused.text_at("field") == "entries[0].headword"
   })
 }
 
