@@ -1,0 +1,132 @@
+// Takes the built server through the largest import, the largest table and the largest batch, and
+// kills it to see that they're really on the disk. Tests of behavior go in src/main.tests.
+//
+// This runs in an empty folder, with the program's path in PROGRAM and its address in URL.
+import exec
+import json { Json }
+import settings
+import web
+
+data Entry is Json { headword: Text, class: Text = "neuter", table: Map<Text, List<Text>> }
+data Import is Json { entries: List<Entry> }
+data Ending is Json { cell: Text, ending: Text }
+data Pattern is Json { class: Text = "neuter", endings: List<Ending>, revision: Int? }
+data FromStem { stem: Text, pattern: Text }
+data FirstPart { letters: Text }
+data Compound { first: FirstPart, head: Text }
+type Build = stem(FromStem) | compound(Compound)
+Build is Json { tag = :member("kind") }
+data Proposal is Json { meaning: Text, build: Build }
+data Seen is Json { fingerprint: Text }
+data Batch is Json { title: Text, words: List<Word> }
+
+data LoggedIn is Json { token: Text }
+data Imported is Json { ids: List<Text> }
+data Word is Json { id: Text, fingerprint: Text }
+data Id is Json { id: Text }
+data Found is Json { words: List<Id> }
+data Errata is Json { items: List<Id>, next: Text? }
+
+const password = "a long password"
+
+// Starts the server, and waits until it says that it's ready.
+fn start() -> exec.Child {
+  program = settings.program("PROGRAM") else panic("PROGRAM isn't set")
+  options = exec.Start {
+    output: :pipe,
+    error: :inherit,
+    env: [
+      exec.Variable { name: "CHAIR_NAME", value: "chair" },
+      exec.Variable { name: "CHAIR_PASSWORD", value: password },
+    ],
+    overrides: exec.any_environment(),
+  }
+
+  :started(server) = exec.start(program, options) else panic("the server didn't start")
+  if Exec.stream(server, :output)?.next() is none { panic("the server didn't start") }
+  server
+}
+
+// Spells a number below 1,000 as three consonants.
+fn letters(number: Int) -> Text {
+  number.zero_pad(3).bytes.map(digit => "{Char("bdfgklmnpr"[digit - '0'])}").join("")
+}
+
+fn put<T: Json>(api: web.Client, path: Url, body: T) {
+  _ = api.request(path, web.Request { method: "PUT", body: :json(json.encode(body)) })
+}
+
+fn pattern(cells: Int, link: Str, revision: Int?) -> Pattern {
+  endings = List.filled_by(cells, i => Ending { cell: "C{i}", ending: link + letters(i) })
+  Pattern { endings, revision }
+}
+
+// Proposes a word, and accepts it.
+fn propose(api: web.Client, build: Build) -> Word {
+  word = api.post_json<Word>("/words", json.encode(Proposal { meaning: "þ".repeat(2_000), build }))
+  put(api, "/words/{word.id}/acceptance", Seen { fingerprint: word.fingerprint })
+  word
+}
+
+fn release(api: web.Client, words: List<Word>) {
+  _ = api.post("/batches", :json(json.encode(Batch { title: "Spring", words })))
+}
+
+fn import_dictionary(api: web.Client) {
+  entries = List.filled_by(1_000, i => {
+    var table = Map<Text, List<Text>>()
+    for cell in 0..16 { table["C{cell}"] = ["orð{letters(i)}{letters(cell)}"] }
+    Entry { headword: "orð{letters(i)}{letters(0)}", table }
+  })
+
+  imported = api.post_json<Imported>("/dictionary", json.encode(Import { entries }))
+  if imported.ids.size != 1_000 { panic("entries are missing") }
+}
+
+fn expect_found(api: web.Client, form: Str, word: Word) {
+  if api.get_json<Found>("/forms/{form}").words != [Id { id: word.id }] { panic("a word is lost") }
+}
+
+// Large items end a page before its limit.
+fn all_errata(api: web.Client) -> List<Id> {
+  var all = List<Id>(), from = ""
+  loop {
+    page = api.get_json<Errata>("/errata?limit=200&from={from}")
+    all.extend(page.items)
+    from = page.next else return all
+  }
+}
+
+fn main() {
+  url = settings.url("URL") else panic("URL isn't set")
+  var api = web.Client { site: web.site(url) }, server = start()
+  login = json.object().put("name", "chair").put("password", password).finish()
+  api.auth = web.bearer_from_secret(api.post_json<LoggedIn>("/login", login).token, url)
+  import_dictionary(api)
+
+  put(api, "/patterns/noun", pattern(16, "i", none))
+  nouns = List.filled_by(500, i => propose(api, :stem(FromStem {
+    stem: "a" + letters(i),
+    pattern: "noun",
+  })))
+
+  release(api, nouns)
+
+  // 400 forms of 100 letters, in a compound of 32 words.
+  put(api, "/patterns/large", pattern(400, "", none))
+  var large = propose(api, :stem(FromStem { stem: "þ".repeat(65), pattern: "large" }))
+  for _ in 0..32 {
+    large = propose(api, :compound(Compound { first: FirstPart { letters: "ö" }, head: large.id }))
+  }
+
+  release(api, [large])
+  put(api, "/patterns/noun", pattern(16, "u", 1))
+
+  _ = exec.stop(server, :kill, 0s)
+  server = start()
+  expect_found(api, "a{letters(499)}i{letters(15)}", nouns[499])
+  expect_found(api, "ö".repeat(32) + "þ".repeat(65) + letters(399), large)
+  if all_errata(api) != nouns.map(word => Id { id: word.id }) { panic("errata are missing") }
+
+  if exec.stop(server, :term, 10s) is not :exited(0) { panic("the server didn't stop cleanly") }
+}
