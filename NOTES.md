@@ -19,3 +19,38 @@
    accepted.
 5. A correction drafts an erratum for every published word and compound that it changes.
 6. Nobody outside the committee sees or changes its unpublished work.
+
+## Other rules
+- Forms are the same if they differ only in case. Accents count. A lookup takes decomposed letters
+  too, but what members enter has to be composed (NFC).
+- A form is 1 to 100 Latin-1 letters or hyphens. A table has at most 400 cells and 400 forms.
+- A word's headword is the first form in its table.
+- A vowel change applies its first rule that fits the stem's last vowels, and if none fits, the stem
+  stays as it is. "au", "ei" and "ey" are single vowels, a rule may take in a j or a v before its
+  vowel, and an empty `to` drops the vowel.
+- An exception replaces its whole cell, and an empty one means that the word lacks that form. It can
+  be entered only for a cell that the word has, but stays if the pattern later drops that cell.
+- A compound has its head's class and current forms, exceptions included, and its own exceptions win.
+  If its first part names a cell with variants, it takes the first. It's made of at most 32 words,
+  counting the parts of its parts, and never of itself.
+- A compound may be released before its parts are, and an erratum without the others from the same
+  correction.
+- Dictionary entries are full tables, so no pattern changes them. Correcting one reaches compounds.
+- A correction can leave a word with no table, as by dropping the cell that a compound's first part
+  names. The word then shows a `problem` and can't be accepted or released. Readers keep what they had.
+- An acceptance counts only while the word's headword, class, meaning and forms are as they were
+  accepted. A change to any of those also drafts an erratum. The order of the cells doesn't count.
+- To turn down an erratum, undo the correction or give the word an exception.
+- Once an erratum is released, a lookup no longer finds the forms that it replaced. The batches
+  still show them.
+- The chair's acceptance of a clash is for one word, one form and one other word. It lasts through
+  later edits, and the first reason is the one that's kept. If two words in a batch clash, each needs
+  its own.
+- A word lists its clashes with accepted words as warnings. It doesn't list those with mere proposals.
+- An erratum is checked for clashes in all of its forms, as a new word is. A dictionary entry that's
+  added later doesn't unpublish anything.
+- A batch is released whole or not at all, and has at most 500 words. One with very large tables can
+  run out of time before that (about 100 words of 400 forms). It then gets 422, and has to be split.
+- An import has at most 1,000 entries and 1 MiB, and entries that repeat are kept as separate words.
+- A word can be withdrawn until it's published, unless a compound uses it. Patterns and vowel changes
+  are never removed.
