@@ -39,7 +39,8 @@
 - A correction can leave a word with no table, as by dropping the cell that a compound's first part
   names. The word then shows a `problem` and can't be accepted or released. Readers keep what they had.
 - An acceptance counts only while the word's headword, class, meaning and forms are as they were
-  accepted. A change to any of those also drafts an erratum. The order of the cells doesn't count.
+  accepted. A change to any of those also drafts an erratum, and gives the word a new fingerprint.
+  The order of the cells doesn't count.
 - To turn down an erratum, undo the correction or give the word an exception.
 - Once an erratum is released, a lookup no longer finds the forms that it replaced. The batches
   still show them.

@@ -8,7 +8,7 @@ import ./model
 import ./scenes {
   drafted, from_stem, proposal, propose, revise, set_exception, u_umlaut, accept, fingerprint,
   status_of, accept_clash, batch_of, release, look_up, publish, waiting_errata, entry, add_entry,
-  compound, compound_of_form, add_grammar, correct, id_of_member, join, log_in, neuter,
+  compound, compound_of_form, add_grammar, correct, id_of_member, join, log_in, neuter, redefine,
 }
 
 with scenarios
@@ -412,6 +412,86 @@ test "the chair's correction to the dictionary reaches compounds and clashes" {
     expect anna.get("/dictionary/{cork}").status() == 404
     expect anna.get("/dictionary").int_at("items.size") == 1
     expect anna.get("/words/{tapp}").int_at("clashes.size") == 0
+  })
+}
+
+// Returns the ids of a published word, and of one that's only accepted.
+fn published_and_accepted(chair: TestClient) -> (Text, Text) {
+  (app, blogg) = (publish(chair, from_stem("app")), propose(chair, from_stem("blogg")))
+  accept(chair, blogg)
+  (app, blogg)
+}
+
+// `neuter` with two of its lines swapped, which leaves every cell's forms as they were.
+fn reordered(first: Str, second: Str) -> Text {
+  neuter.replace(first, "?").replace(second, first).replace("?", second)
+}
+
+type Part = meaning | class | headword
+
+test "a change to just the meaning, class or headword voids an acceptance and drafts an erratum" {
+  part = each(Part.all)
+  with_committee((chair, anna) => {
+    (app, blogg) = published_and_accepted(chair)
+    (seen, was) = (batch_of(chair, [blogg]), anonymous().get("/published/{app}").json_at("edition"))
+    now = match part {
+      :meaning => {
+        for id in [app, blogg] { redefine(anna, id, "a program") }
+        "a program"
+      }
+      :class => {
+        correct(anna, "/patterns/neuter", neuter.replace("neuter", "feminine"))
+        "feminine"
+      }
+      :headword => {
+        correct(anna, "/patterns/neuter", reordered(`"NFET","ending":""`, `"EFET","ending":"s"`))
+        "apps"
+      }
+    }
+
+    expect status_of(anna, blogg) == "proposed"
+    expect chair.post("/batches", seen).text_at("error") == "out_of_date"
+    expect release(chair, [blogg]).text_at("error") == "not_accepted"
+
+    expect waiting_errata(anna) == [app] and status_of(anna, app) == "erratum_drafted"
+    errata = anna.get("/errata")
+    expect errata.text_at("items.0.corrected.{part}") == now
+    expect errata.json_at("items.0.changes") == "[]"
+    expect anonymous().get("/published/{app}").json_at("edition") == was
+
+    accept(anna, app)
+    expect release(chair, [app]).status() == 201
+    expect anonymous().get("/published/{app}").text_at("edition.{part}") == now
+    expect anonymous().get("/batches/2/words").json_at("items.0.replaces") == was
+  })
+}
+
+test "reordering a pattern's cells voids no acceptance and drafts no erratum" {
+  with_committee((chair, anna) => {
+    (app, blogg) = published_and_accepted(chair)
+    _ = publish(chair, compound("smá", app))
+    (seen, was) = (batch_of(chair, [blogg]), anna.get("/words/{app}").json_at("edition.table"))
+    correct(anna, "/patterns/neuter", reordered(`"ÞGFET","ending":"i"`, `"EFET","ending":"s"`))
+    expect anna.get("/words/{app}").json_at("edition.table") != was
+
+    expect waiting_errata(anna).is_empty()
+    expect status_of(anna, app) == "published" and status_of(anna, blogg) == "accepted"
+    expect chair.post("/batches", seen).status() == 201
+  })
+}
+
+test "pages of errata skip the unchanged words, and miss no changed one" {
+  with_committee((chair, anna) => {
+    ids = ["app", "blogg", "tíst", "spjall", "net", "gagn"].map(
+      stem => publish(chair, from_stem(stem))
+    )
+    correct(anna, "/vowel-changes/u", u_umlaut.replace("ö", "u"))
+    var from = ""
+    for id in [ids[0], ids[3], ids[5]] {
+      page = anna.get("/errata?limit=1&from={from}")
+      expect page.int_at("items.size") == 1 and page.text_at("items.0.id") == id
+      if id == ids[5] { expect page.json_at("next") == "null" } else { from = page.text_at("next") }
+    }
   })
 }
 

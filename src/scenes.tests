@@ -59,6 +59,14 @@ pub fn revise(member: TestClient, id: Str, build: Str) -> Reply {
   member.put("/words/{id}", `{"revision":` + "{revision},{proposal(build)[1..]}")
 }
 
+// Changes a word's meaning, and nothing else.
+pub fn redefine(member: TestClient, id: Str, meaning: Str) {
+  word = member.get("/words/{id}")
+  body = json.object().put("revision", word.int_at("revision")).put("meaning", meaning).finish()
+  expect member.put("/words/{id}", `{"build":` + "{word.json_at("build")},{body[1..]}").status()
+    == 200
+}
+
 // The forms in one cell of a word's draft, as JSON.
 pub fn drafted(member: TestClient, id: Str, cell: Str) -> Text {
   member.get("/words/{id}").json_at("edition.table.{cell}")

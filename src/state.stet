@@ -65,8 +65,12 @@ pub WordIndexes is store.Indexes<Text, Word> {
 // A word in full, as readers get it.
 pub data Edition is Json { headword: Text, class: WordClass, meaning: Text, table: Table }
 
-// A decision names this, so that it's about the edition that its maker saw.
-pub fn Edition.fingerprint(self) -> Text { codec.hex(sha256.sha256(json.encode(self))[..16]) }
+// A decision names this, so that it's about the edition that its maker saw. As with `==`, the order
+// of the cells doesn't count.
+pub fn Edition.fingerprint(self) -> Text {
+  table = Map.of(@table.keys().sorted(), cell => (cell, @table[cell]))
+  codec.hex(sha256.sha256(json.encode(Edition { ..self, table }))[..16])
+}
 
 // The committee's acceptance of a word. It counts only while the word still has this edition.
 pub data Acceptance { edition: Edition, stamp: Stamp }
