@@ -22,21 +22,72 @@ fn release(chair: Staff<Text>, request: Request, new: NewBatch) -> Response {
   database.write(request, chair, (state, tx) => {
     number = state.batches.size() + 1
     state.batches.insert(number, Batch { title: new.title, released: Stamp(tx) })
-    for i, chosen in new.words {
-      publish(edit state, number, chosen) catch e { fail error.with_field(e, "words[{i}]") }
-    }
+    publish_all(edit state, number, new.words)
 
     // This comes last, so that the batch's words are compared with each other too.
-    for i, chosen in new.words {
-      publication = state.published.get(chosen.id) else panic("it has just been published")
-      if not state.is_cleared(chosen.id, publication.edition.table) {
-        refusal = error.conflict("The chair hasn't accepted all of its clashes.", code: "clash")
-        fail error.with_field(refusal, "words[{i}]")
-      }
-    }
-
+    refuse_clashes(state, new.words)
     http.json_of(201, Released { number })
   })
+}
+
+// Whether the word has gone out in this batch, as the committee had accepted it.
+spec fn is_released(before: State, after: State, batch: Int, id: Str) -> Bool {
+  after.published.row(id) is some(publication)
+    and publication.batch == batch
+    and before.acceptances.row(id) is some(acceptance)
+    and acceptance.edition == publication.edition
+    and after.releases.row((batch, id)) is some(release)
+    and identical(release.edition, publication.edition)
+}
+
+spec fn is_left_alone(before: State, after: State, id: Str) -> Bool {
+  identical(after.published.row(id), before.published.row(id))
+    and identical(after.acceptances.row(id), before.acceptances.row(id))
+}
+
+// Whether these words have gone out, and no others.
+spec fn releases_just(before: State, after: State, batch: Int, words: [Chosen]) -> Bool {
+  every id: Text {
+    if any chosen in words { chosen.id == id } {
+      is_released(before, after, batch, id) and after.acceptances.row(id) is none
+    } else {
+      is_left_alone(before, after, id)
+    }
+  }
+}
+
+spec fn keeps_releases(before: State, after: State) -> Bool {
+  every key: (Int, Text) {
+    before.releases.row(key) is none or identical(after.releases.row(key), before.releases.row(key))
+  }
+}
+
+fn publish_all(edit state: State, batch: Int, words: [Chosen]) {
+  claim if succeeds { releases_just(old state, state, batch, words) }
+  claim if succeeds { keeps_releases(old state, state) }
+
+  for i, chosen in words {
+    invariant releases_just(old state, state, batch, words[..i])
+    invariant keeps_releases(old state, state)
+
+    publish(edit state, batch, chosen) catch e { fail error.with_field(e, "words[{i}]") }
+  }
+}
+
+spec fn is_free_to_go(state: State, id: Str) -> Bool {
+  state.published.row(id) is some(row) and state.may_use_forms(id, row.edition.table)
+}
+
+fn refuse_clashes(state: State, words: [Chosen]) {
+  claim succeeds == every chosen in words { is_free_to_go(state, chosen.id) }
+
+  for i, chosen in words {
+    publication = state.published.get(chosen.id) else panic("it has just been published")
+    if not state.is_cleared(chosen.id, publication.edition.table) {
+      refusal = error.conflict("The chair hasn't accepted all of its clashes.", code: "clash")
+      fail error.with_field(refusal, "words[{i}]")
+    }
+  }
 }
 
 fn publish(edit state: State, batch: Int, chosen: Chosen) {

@@ -37,7 +37,12 @@ fn add(caller: SignedIn<Text>, request: Request, new: Import) -> Response {
   entries = List.filled_by(new.entries.size, i => new.entries[i].to_entry("entries[{i}].headword"))
   database.write(request, caller, (state, tx) => {
     var ids = List<Text>()
+    spec before = state.dictionary
     for entry in entries {
+      invariant every other: Text {
+        before.row(other) is none or state.dictionary.row(other) is not none
+      }
+
       id = tx.new_id()
       state.dictionary.insert(id, entry)
       ids.push(id)

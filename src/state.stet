@@ -184,10 +184,14 @@ fn State.is_form_cleared(self, id: Str, key: Str) -> Bool {
 }
 
 // Whether the chair has accepted every clash of this table with the dictionary and published words.
-pub fn State.is_cleared(self, id: Str, table: Table) -> Bool {
-  claim result == every key: Text {
+pub spec fn State.may_use_forms(self, id: Str, table: Table) -> Bool {
+  every key: Text {
     if has_form(table, key) { @may_use_form(id, key) }
   }
+}
+
+pub fn State.is_cleared(self, id: Str, table: Table) -> Bool {
+  claim result == @may_use_forms(id, table)
 
   inflection.keys_of(table).all(key => @is_form_cleared(id, key))
 }
@@ -197,19 +201,77 @@ pub const database = saved_state.Database<State>.new()
 pub State is saved_state.Stored {
   keeps_members = true
 
+  // Each rule guards every change, and those with a `proved require` are proved for every route.
   fn rules(before: State, after: State, edit tx: Tx) {
-    guard_drafts(before, after, edit tx)
-    guard_chairs_work(before, after, edit tx)
-    guard_publications(before, after, edit tx)
+    // A proof doesn't know that a signed-in caller's id is never "".
+    is_allowed = tx.user_id != "" or leaves_drafts(before, after)
+    tx.guard_rule("only the committee changes its work", is_allowed)
+
+    kept_grammar =
+      tx.keeps_rule("no pattern or vowel change goes missing", keeps_grammar(before, after))
+    proved require kept_grammar
+
+    kept_sources = tx.keeps_rule("what a word is built from exists", keeps_sources(before, after))
+    proved require kept_sources
+
+    kept_exceptions = tx.keeps_rule(
+      "a change to what a word inherits keeps its exceptions",
+      keeps_exceptions(before, after),
+    )
+    proved require kept_exceptions
+
+    is_chair = tx.role >= chair_role
+    chair_corrects = after.dictionary.all_old_rows(before.dictionary, _ => is_chair)
+    kept_dictionary =
+      tx.keeps_rule("only the chair corrects or removes an existing word", chair_corrects)
+    proved require kept_dictionary
+
+    chair_accepts = after.clash_acceptances.all_changes(
+      before.clash_acceptances,
+      (_, was, _) => is_chair and was is none,
+    )
+    kept_rulings =
+      tx.keeps_rule("only the chair accepts a clash, and the record stays", chair_accepts)
+    proved require kept_rulings
+
+    kept_record = tx.keeps_rule(
+      "only the chair releases, and the record stays",
+      only_chair_releases(before, after, is_chair),
+    )
+    proved require kept_record
+
+    kept_accepted = tx.keeps_rule(
+      "what's published was accepted, and comes in a new batch",
+      publishes_accepted(before, after),
+    )
+    proved require kept_accepted
+
+    kept_cleared = tx.keeps_rule(
+      "no word is released with a clash that the chair hasn't accepted",
+      publishes_cleared(before, after),
+    )
+    proved require kept_cleared
+
+    keeps_published = after.words.all_changes(
+      before.words,
+      (id, _, now) => now is not none or not after.published.has(id),
+    )
+    kept_published = tx.keeps_rule("a published word can't be withdrawn", keeps_published)
+    proved require kept_published
   }
 }
 
-fn guard_drafts(before: State, after: State, edit tx: Tx) {
+fn leaves_grammar(before: State, after: State) -> Bool {
+  after.vowel_changes.all_changes(before.vowel_changes, (_, _, _) => false)
+    and after.patterns.all_changes(before.patterns, (_, _, _) => false)
+}
+
+fn leaves_drafts(before: State, after: State) -> Bool {
   // A new table won't compile until it's listed here. The last four are the chair's.
   State {
     dictionary,
-    vowel_changes,
-    patterns,
+    vowel_changes: _,
+    patterns: _,
     words,
     acceptances,
     clash_acceptances: _,
@@ -218,21 +280,21 @@ fn guard_drafts(before: State, after: State, edit tx: Tx) {
     releases: _,
   } = after
 
-  is_grammar_untouched = vowel_changes.all_changes(before.vowel_changes, (_, _, _) => false)
-    and patterns.all_changes(before.patterns, (_, _, _) => false)
-  is_untouched = is_grammar_untouched
+  leaves_grammar(before, after)
     and dictionary.all_changes(before.dictionary, (_, _, _) => false)
     and words.all_changes(before.words, (_, _, _) => false)
     and acceptances.all_changes(before.acceptances, (_, _, _) => false)
-  tx.guard_rule("only the committee changes its work", tx.user_id != "" or is_untouched)
+}
 
-  keeps_changes = vowel_changes.all_changes(before.vowel_changes, (_, _, now) => now is not none)
-  keeps_patterns = patterns.all_changes(before.patterns, (_, _, now) => {
-    now is some(pattern) and after.has_vowel_changes(pattern.endings)
-  })
+fn keeps_grammar(before: State, after: State) -> Bool {
+  after.vowel_changes.all_changes(before.vowel_changes, (_, _, now) => now is not none)
+    and after.patterns.all_changes(before.patterns, (_, _, now) => {
+      now is some(pattern) and after.has_vowel_changes(pattern.endings)
+    })
+}
 
-  tx.guard_rule("no pattern or vowel change goes missing", keeps_changes and keeps_patterns)
-
+fn keeps_sources(before: State, after: State) -> Bool {
+  State { dictionary, words, .. } = after
   has_sources =
     words.all_new_values(before.words, word => word.build, build => after.has_sources(build))
   keeps_words = words.all_changes(before.words, (id, _, now) => {
@@ -243,54 +305,36 @@ fn guard_drafts(before: State, after: State, edit tx: Tx) {
     now is not none or not after.is_part_of_compound(id)
   })
 
-  tx.guard_rule("what a word is built from exists", has_sources and keeps_words and keeps_entries)
+  has_sources and keeps_words and keeps_entries
+}
 
-  keeps_exceptions = words.all_changes(before.words, (_, old_word, new_word) => {
+fn keeps_exceptions(before: State, after: State) -> Bool {
+  is_grammar_untouched = leaves_grammar(before, after)
+  after.words.all_changes(before.words, (_, old_word, new_word) => {
     (some(was), some(now)) = (old_word, new_word) else return true
     was.exceptions == now.exceptions or (is_grammar_untouched and was.build == now.build)
   })
-
-  tx.guard_rule("a change to what a word inherits keeps its exceptions", keeps_exceptions)
 }
 
-fn guard_chairs_work(before: State, after: State, edit tx: Tx) {
-  State { dictionary, clash_acceptances, published, batches, releases, .. } = after
-  is_chair = tx.role >= chair_role
-
-  chair_corrects = dictionary.all_old_rows(before.dictionary, _ => is_chair)
-  tx.guard_rule("only the chair corrects or removes an existing word", chair_corrects)
-
-  chair_accepts =
-    clash_acceptances.all_changes(before.clash_acceptances, (_, was, _) => is_chair and was is none)
-  tx.guard_rule("only the chair accepts a clash, and the record stays", chair_accepts)
-
-  chair_publishes =
-    published.all_changes(before.published, (_, _, now) => is_chair and now is not none)
-  chair_records = batches.all_changes(before.batches, (_, was, _) => is_chair and was is none)
+fn only_chair_releases(before: State, after: State, is_chair: Bool) -> Bool {
+  State { published, batches, releases, .. } = after
+  published.all_changes(before.published, (_, _, now) => is_chair and now is not none)
+    and batches.all_changes(before.batches, (_, was, _) => is_chair and was is none)
     and releases.all_changes(before.releases, (_, was, _) => is_chair and was is none)
-  tx.guard_rule("only the chair releases, and the record stays", chair_publishes and chair_records)
 }
 
-fn guard_publications(before: State, after: State, edit tx: Tx) {
-  State { words, published, releases, .. } = after
-
-  was_accepted = published.all_changes(before.published, (id, _, now) => {
+fn publishes_accepted(before: State, after: State) -> Bool {
+  after.published.all_changes(before.published, (id, _, now) => {
     Publication { edition, batch } = now else return true
     before.is_accepted(id, edition)
       and not before.batches.has(batch)
-      and releases.get((batch, id)) is some(release)
+      and after.releases.get((batch, id)) is some(release)
       and release.edition == edition
   })
+}
 
-  tx.guard_rule("what's published was accepted, and comes in a new batch", was_accepted)
-
-  is_cleared = published.all_changes(before.published, (id, _, now) => {
+fn publishes_cleared(before: State, after: State) -> Bool {
+  after.published.all_changes(before.published, (id, _, now) => {
     after.is_cleared(id, (now else return true).edition.table)
   })
-
-  tx.guard_rule("no word is released with a clash that the chair hasn't accepted", is_cleared)
-
-  keeps_published =
-    words.all_changes(before.words, (id, _, now) => now is not none or not published.has(id))
-  tx.guard_rule("a published word can't be withdrawn", keeps_published)
 }

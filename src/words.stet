@@ -114,6 +114,7 @@ data Proposal is Json { build: Build, meaning: Meaning }
 fn propose(caller: SignedIn<Text>, request: Request, new: Proposal) -> Response {
   database.write(request, caller, (state, tx) => {
     id = tx.new_id()
+    if state.words.has(id) { panic("a new id isn't in use") }
     save(edit state, id, Word {
       build: new.build,
       meaning: new.meaning,
