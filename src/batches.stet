@@ -38,6 +38,9 @@ spec fn is_released(before: State, after: State, batch: Int, id: Str) -> Bool {
     and acceptance.edition == publication.edition
     and after.releases.row((batch, id)) is some(release)
     and identical(release.edition, publication.edition)
+    and identical(release.replaces, before.published.row(id)?.edition)
+    and before.words.row(id) is some(word)
+    and lexicon.keeps_exceptions(publication.edition.table, word)
 }
 
 spec fn is_left_alone(before: State, after: State, id: Str) -> Bool {
@@ -56,19 +59,23 @@ spec fn releases_just(before: State, after: State, batch: Int, words: [Chosen]) 
   }
 }
 
-spec fn keeps_releases(before: State, after: State) -> Bool {
+// Whether the only rows that have changed are new ones, for these words in this batch.
+spec fn lists_just(before: State, after: State, batch: Int, words: [Chosen]) -> Bool {
   every key: (Int, Text) {
-    before.releases.row(key) is none or identical(after.releases.row(key), before.releases.row(key))
+    identical(after.releases.row(key), before.releases.row(key))
+      or (before.releases.row(key) is none
+        and key.0 == batch
+        and any chosen in words { chosen.id == key.1 })
   }
 }
 
 fn publish_all(edit state: State, batch: Int, words: [Chosen]) {
   claim if succeeds { releases_just(old state, state, batch, words) }
-  claim if succeeds { keeps_releases(old state, state) }
+  claim if succeeds { lists_just(old state, state, batch, words) }
 
   for i, chosen in words {
     invariant releases_just(old state, state, batch, words[..i])
-    invariant keeps_releases(old state, state)
+    invariant lists_just(old state, state, batch, words[..i])
 
     publish(edit state, batch, chosen) catch e { fail error.with_field(e, "words[{i}]") }
   }

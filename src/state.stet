@@ -246,6 +246,16 @@ pub State is saved_state.Stored {
     )
     proved require kept_accepted
 
+    kept_listed = tx.keeps_rule(
+      "a batch lists just what it published and replaced",
+      lists_published(before, after),
+    )
+    proved require kept_listed
+
+    kept_released_exceptions =
+      tx.keeps_rule("a word is released with its exceptions", publishes_exceptions(before, after))
+    proved require kept_released_exceptions
+
     kept_cleared = tx.keeps_rule(
       "no word is released with a clash that the chair hasn't accepted",
       publishes_cleared(before, after),
@@ -330,6 +340,26 @@ fn publishes_accepted(before: State, after: State) -> Bool {
       and not before.batches.has(batch)
       and after.releases.get((batch, id)) is some(release)
       and release.edition == edition
+  })
+}
+
+// Readers see a batch's list too, so nothing may get into it by another way.
+fn lists_published(before: State, after: State) -> Bool {
+  after.releases.all_changes(before.releases, ((batch, id), _, now) => {
+    Release { edition, replaces, .. } = now else return true
+    after.batches.has(batch)
+      and not before.batches.has(batch)
+      and before.is_accepted(id, edition)
+      and after.is_published(id, edition)
+      and replaces == before.published.get(id)?.edition
+  })
+}
+
+fn publishes_exceptions(before: State, after: State) -> Bool {
+  after.published.all_changes(before.published, (id, _, now) => {
+    table = (now else return true).edition.table
+    before.words.get(id) is some(word)
+      and word.exceptions.all((cell, forms) => table.get(cell) == some(forms))
   })
 }
 

@@ -118,12 +118,7 @@ fn ready_to_release() -> State {
 
 fn publish(edit state: State, id: Str, form: Str, batch: Int = 1) {
   state.batches.put(batch, Batch { title: "Spring", released: stamp() })
-  state.releases.put((batch, id), Release {
-    edition: edition(form),
-    replaces: none,
-    accepted: stamp(),
-  })
-
+  list_release(edit state, batch, id, form, state.published.get(id)?.edition)
   state.published.put(id, Publication { edition: edition(form), batch })
 }
 
@@ -141,6 +136,50 @@ test "only the chair releases, and only what was accepted" {
 
   publish(edit before, "other", "vín")
   expect refusal(before, :chair, state => publish(edit state, "w", "öl")) == rule
+}
+
+fn list_release(edit state: State, batch: Int, id: Str, form: Str, replaces: Edition? = none) {
+  state.releases.put((batch, id), Release { edition: edition(form), replaces, accepted: stamp() })
+}
+
+test "a batch lists just what it published and replaced" {
+  rule = "a batch lists just what it published and replaced"
+  var before = ready_to_release()
+  before.acceptances.put("held", Acceptance { edition: edition("vín"), stamp: stamp() })
+  publish(edit before, "unaccepted", "bjór", 1)
+  publish(edit before, "w", "ölið", 2)
+  was = edition("ölið")
+
+  // Each of these releases an erratum to "w" in batch 3, and lists one more row.
+  for (batch, id, form) in [
+    (3, "held", "vín"),
+    (3, "unaccepted", "bjór"),
+    (1, "w", "öl"),
+    (4, "w", "öl"),
+  ] {
+    expect rule == refusal(before, :chair, state => {
+      publish(edit state, "w", "öl", 3)
+      list_release(edit state, batch, id, form, before.published.get(id)?.edition)
+    })
+  }
+
+  for replaces in [some(was), some(edition("vín")), none] {
+    refused = refusal(before, :chair, state => {
+      publish(edit state, "w", "öl", 3)
+      list_release(edit state, 3, "w", "öl", replaces)
+    })
+
+    expect if replaces == some(was) { refused is none } else { refused == rule }
+  }
+}
+
+test "a word is released with its exceptions" {
+  var before = ready_to_release()
+  _ = before.words.update("w", word => { word.exceptions = one_form("öl") })
+  expect refusal(before, :chair, state => publish(edit state, "w", "öl")) is none
+  _ = before.words.update("w", word => { word.exceptions["EFET"] = [] })
+  expect refusal(before, :chair, state => publish(edit state, "w", "öl"))
+    == "a word is released with its exceptions"
 }
 
 test "what has been released stays" {
