@@ -3,6 +3,7 @@ import error
 import json { Json }
 import server/http { Request, Response, Staff }
 import server/verbs { Verbs }
+import ./inheritance { sources_of }
 import ./lexicon
 import ./state { Batch, database, Publication, Release, Stamp, State }
 
@@ -30,7 +31,8 @@ fn release(chair: Staff<Text>, request: Request, new: NewBatch) -> Response {
   })
 }
 
-// Whether the word has gone out in this batch, as the committee had accepted it.
+// Whether the word has gone out in this batch, as the committee had accepted it and with the forms
+// that it inherits today.
 spec fn is_released(before: State, after: State, batch: Int, id: Str) -> Bool {
   after.published.row(id) is some(publication)
     and publication.batch == batch
@@ -41,6 +43,7 @@ spec fn is_released(before: State, after: State, batch: Int, id: Str) -> Bool {
     and identical(release.replaces, before.published.row(id)?.edition)
     and before.words.row(id) is some(word)
     and lexicon.keeps_exceptions(publication.edition.table, word)
+    and sources_of(before).is_current(word, publication.edition)
 }
 
 spec fn is_left_alone(before: State, after: State, id: Str) -> Bool {

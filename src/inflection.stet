@@ -93,23 +93,16 @@ pub data Ending is Json { cell: Name, ending: Letters, vowel_change: Name? = non
 
 pub type Endings = List<Ending> where 1 <= it.size <= max_forms
 
-// `changed_stem` returns the stem after the vowel change of that name.
-pub fn inflect(stem: Str, endings: [Ending], changed_stem: fn(Str) -> Text) -> Table {
-  var table = Table(), stems = Map<Text, Text>()
-  for line in endings {
-    form = match line.vowel_change {
-      some(name) => stems.get_or_insert_by(name, () => changed_stem(name)) + line.ending
-      none => stem + line.ending
-    }
-
-    _ = table.get_or_insert(line.cell, []).push_unique(form)
-  }
-
-  table
-}
-
 // A compound inflects as its last part does.
 pub fn prefixed(first: Str, head: Table) -> Table {
+  claim every cell: Text {
+    if head.get(cell) is some(forms) {
+      result.get(cell) is some(joined) and joined == forms.map(form => first + form)
+    } else {
+      result.get(cell) is none
+    }
+  }
+
   var table = Table()
   for cell, forms in head { table[cell] = forms.map(form => first + form) }
   table

@@ -1,19 +1,3 @@
-fn line(cell: Name, ending: Letters, vowel_change: Name? = none) -> Ending {
-  Ending { cell, ending, vowel_change }
-}
-
-test "each ending goes on the stem, after its cell's vowel change" {
-  endings = [line("NFET", ""), line("NFFT", "", "u"), line("ÞGFFT", "um", "u"), line("EFFT", "a")]
-  table = inflect("barn", endings, _ => "börn")
-  expect json.encode(table)
-    == `{"NFET":["barn"],"NFFT":["börn"],"ÞGFFT":["börnum"],"EFFT":["barna"]}`
-}
-
-test "lines for one cell give variants, and those that come out the same are listed once" {
-  endings = [line("ÞGFET", "i"), line("ÞGFET", ""), line("ÞGFET", "i", "i")]
-  expect json.encode(inflect("bát", endings, _ => "bát")) == `{"ÞGFET":["báti","bát"]}`
-}
-
 test "the headword's cell is moved to the front" {
   table = json.decode<Table>(`{"EFET":["öls"],"NFET":["öl"],"ÞFET":["öl"]}`)
   expect headed_by(table, "öl")?.keys() == ["NFET", "EFET", "ÞFET"]

@@ -3,6 +3,8 @@
 import error
 import json { Json }
 import ./inflection { Table, WordClass }
+import ./inheritance { sources_of }
+import ./spelling { Letters }
 import ./state { Compound, Edition, FromStem, State, Word }
 import ./vowels
 
@@ -21,12 +23,37 @@ const max_parts = 32
 
 data Inflected { class: WordClass, table: Table }
 
+fn changed_stem(state: State, stem: Letters, name: Str) -> Text {
+  claim result == sources_of(state).changed_stem(stem, name)
+
+  change = state.vowel_changes.get(name) else panic("a vowel change is never removed")
+  vowels.change(stem, change.rules)
+}
+
 fn inflect_stem(state: State, build: FromStem) -> Inflected {
+  claim state.patterns.row(build.pattern)?.class == some(result.class)
+  claim state.patterns.row(build.pattern) is some(pattern) and every cell: Text {
+    result.table.get(cell) == sources_of(state).regular_forms(build.stem, pattern.endings, cell)
+  }
+
   pattern = state.patterns.get(build.pattern) else panic("a word's pattern is never removed")
-  table = inflection.inflect(build.stem, pattern.endings, name => {
-    change = state.vowel_changes.get(name) else panic("a vowel change is never removed")
-    vowels.change(build.stem, change.rules)
-  })
+  var table = Table(), stems = Map<Text, Text>()
+  spec sources = sources_of(state)
+  for at, line in pattern.endings {
+    invariant every name, stem in stems { stem == sources.changed_stem(build.stem, name) }
+    invariant every cell: Text {
+      table.get(cell) == sources.regular_forms(build.stem, pattern.endings[..at], cell)
+    }
+
+    form = match line.vowel_change {
+      some(name) =>
+        stems.get_or_insert_by(name, () => changed_stem(state, build.stem, name)) + line.ending
+      none => build.stem + line.ending
+    }
+
+    prove form == sources.form_on_line(build.stem, line)
+    _ = table.get_or_insert(line.cell, []).push_unique(form)
+  }
 
   Inflected { class: pattern.class, table }
 }
@@ -34,6 +61,15 @@ fn inflect_stem(state: State, build: FromStem) -> Inflected {
 // `parts` counts the words that have been visited. Its limit also ends a cycle.
 // allow(may-not-terminate): each level adds to `parts`, so there are at most `max_parts` levels.
 fn inflect_part(state: State, id: Str, edit parts: Int) -> Inflected {
+  claim parts >= old parts
+  claim if succeeds {
+    every depth: Int {
+      if depth >= max_parts - old parts {
+        sources_of(state).gives_part(id, result.class, result.table, depth)
+      }
+    }
+  }
+
   parts += 1
   if parts > max_parts { fail Problem.too_many_parts }
   if state.words.get(id) is some(word) { return inflect(state, word, edit parts) }
@@ -60,10 +96,22 @@ pub spec fn keeps_exceptions(table: Table, word: Word) -> Bool {
 
 fn inflect(state: State, word: Word, edit parts: Int) -> Inflected {
   claim if succeeds { keeps_exceptions(result.table, word) }
+  claim parts >= old parts
+  claim if succeeds {
+    every depth: Int {
+      if depth >= max_parts - old parts {
+        sources_of(state).gives_word(word, result.class, result.table, depth)
+      }
+    }
+  }
 
   Inflected { class, table: regular } = match word.build {
     :stem(build) => inflect_stem(state, build)
     :compound(build) => inflect_compound(state, build, edit parts)
+  }
+
+  prove every depth: Int {
+    if depth >= max_parts - old parts { sources_of(state).word_class(word, depth) == some(class) }
   }
 
   table = inflection.with_exceptions(regular, word.exceptions)
@@ -75,6 +123,7 @@ fn inflect(state: State, word: Word, edit parts: Int) -> Inflected {
 pub fn edition_of(state: State, word: Word) -> Edition {
   // Whatever the patterns say, each exception is in the table as it was entered.
   claim if succeeds { keeps_exceptions(result.table, word) }
+  claim if succeeds { sources_of(state).is_current(word, result) }
 
   var parts = 0
   Inflected { class, table } = inflect(state, word, edit parts)

@@ -1,0 +1,113 @@
+// What a word's class and forms have to be, which lexicon.stet is proved to generate. None of this
+// runs, and it shares only `vowels.change` with the code that it judges.
+import server/store
+import ./inflection { Ending, Table, WordClass }
+import ./spelling { Letters }
+import ./state { ByForm, Edition, Entry, FirstPart, Pattern, State, VowelChange, Word, WordIndexes }
+import ./vowels
+
+// The tables that forms come from. A release changes none of them.
+pub spec data Sources {
+  dictionary: store.Table<Text, Entry, store.InMemory, ByForm>,
+  vowel_changes: store.Table<Text, VowelChange>,
+  patterns: store.Table<Text, Pattern>,
+  words: store.Table<Text, Word, store.InMemory, WordIndexes>,
+}
+
+pub spec fn sources_of(state: State) -> Sources {
+  State { dictionary, vowel_changes, patterns, words, .. } = state
+  Sources { dictionary, vowel_changes, patterns, words }
+}
+
+pub type Forms = List<List<u8>>
+
+// A recursive spec can only call code whose result is optional.
+fn changed(stem: Letters, rules: [vowels.Rule]) -> Text? { vowels.change(stem, rules) }
+
+pub spec fn Sources.changed_stem(self, stem: Letters, name: Str) -> List<u8> {
+  change = @vowel_changes.row(name) else return []
+  changed(stem, change.rules) else ""
+}
+
+pub spec fn Sources.form_on_line(self, stem: Letters, line: Ending) -> List<u8> {
+  name = line.vowel_change else return stem + line.ending
+  @changed_stem(stem, name) + line.ending
+}
+
+// Each line for the cell gives a variant, unless an earlier one gave the same.
+pub spec fn Sources.regular_forms(self, stem: Letters, lines: [Ending], cell: Str) -> Forms? {
+  line = try lines.last()
+  earlier = @regular_forms(stem, lines[..lines.size - 1], cell)
+  if line.cell != cell { return earlier }
+  (forms, form) = (earlier else [], @form_on_line(stem, line))
+  if forms.has(form) { forms } else { forms + [form] }
+}
+
+// The forms of a word or a dictionary entry, looking at most `depth` words down.
+pub spec fn Sources.part_forms(self, id: Str, cell: Str, depth: Int) -> Forms? {
+  decreases (depth, 0)
+
+  if depth <= 0 { return none }
+  if @words.row(id) is some(word) { return @word_forms(word, cell, depth - 1) }
+  @dictionary.row(id)?.table.get(cell)
+}
+
+pub spec fn Sources.first_letters(self, first: FirstPart, depth: Int) -> List<u8>? {
+  decreases (depth, 1)
+
+  match first {
+    :letters(letters) => letters
+    :form_of(form) => @part_forms(form.id, form.cell, depth)?.first()
+  }
+}
+
+pub spec fn Sources.word_forms(self, word: Word, cell: Str, depth: Int) -> Forms? {
+  decreases (depth, 2)
+
+  if word.exceptions.get(cell) is some(forms) { return forms }
+  match word.build {
+    :stem(from) => @regular_forms(from.stem, (try @patterns.row(from.pattern)).endings, cell)
+    :compound(compound) => {
+      first = try @first_letters(compound.first, depth)
+      (try @part_forms(compound.head, cell, depth)).map(form => first + form)
+    }
+  }
+}
+
+pub spec fn Sources.part_class(self, id: Str, depth: Int) -> WordClass? {
+  decreases (depth, 0)
+
+  if depth <= 0 { return none }
+  if @words.row(id) is some(word) { return @word_class(word, depth - 1) }
+  @dictionary.row(id)?.class
+}
+
+pub spec fn Sources.word_class(self, word: Word, depth: Int) -> WordClass? {
+  decreases (depth, 1)
+
+  match word.build {
+    :stem(from) => @patterns.row(from.pattern)?.class
+    :compound(compound) => @part_class(compound.head, depth)
+  }
+}
+
+pub spec fn Sources.gives_part(self, id: Str, class: WordClass, table: Table, depth: Int) -> Bool {
+  @part_class(id, depth) == some(class)
+    and every cell: Text { table.get(cell) == @part_forms(id, cell, depth) }
+}
+
+pub spec fn Sources.gives_word(
+  self,
+  word: Word,
+  class: WordClass,
+  table: Table,
+  depth: Int,
+) -> Bool {
+  @word_class(word, depth) == some(class)
+    and every cell: Text { table.get(cell) == @word_forms(word, cell, depth) }
+}
+
+// Whether the edition has the word's meaning, and the class and forms that it inherits today.
+pub spec fn Sources.is_current(self, word: Word, edition: Edition) -> Bool {
+  edition.meaning == word.meaning and @gives_word(word, edition.class, edition.table, 32)
+}
