@@ -111,3 +111,27 @@ pub spec fn Sources.gives_word(
 pub spec fn Sources.is_current(self, word: Word, edition: Edition) -> Bool {
   edition.meaning == word.meaning and @gives_word(word, edition.class, edition.table, 32)
 }
+
+// The exception that a word has for this cell, or else the nearest one among its heads.
+pub spec fn Sources.nearest_exception(self, word: Word, cell: Str, depth: Int) -> List<Text>? {
+  decreases depth
+
+  if word.exceptions.get(cell) is some(forms) { return forms }
+  :compound(compound) = word.build else return none
+  if depth <= 0 { return none }
+  @nearest_exception(try @words.row(compound.head), cell, depth - 1)
+}
+
+// Whether the cell has just the exception's variants, each after some letters.
+pub spec fn ends_in(table: Table, cell: Str, exception: [Text]) -> Bool {
+  table.get(cell) is some(forms)
+    and forms.size == exception.size
+    and every i, ending in exception { forms[i].ends_with(ending) }
+}
+
+// No pattern brings a regular form back into a compound, however far down the exception is.
+pub spec fn Sources.carries_exceptions(self, word: Word, table: Table) -> Bool {
+  every cell: Text, depth: Int {
+    if @nearest_exception(word, cell, depth) is some(exception) { ends_in(table, cell, exception) }
+  }
+}

@@ -62,6 +62,10 @@ fn inflect_stem(state: State, build: FromStem) -> Inflected {
 // allow(may-not-terminate): each level adds to `parts`, so there are at most `max_parts` levels.
 fn inflect_part(state: State, id: Str, edit parts: Int) -> Inflected {
   claim parts >= old parts
+  claim if succeeds and state.words.row(id) is some(word) {
+    sources_of(state).carries_exceptions(word, result.table)
+  }
+
   claim if succeeds {
     every depth: Int {
       if depth >= max_parts - old parts {
@@ -96,6 +100,7 @@ pub spec fn keeps_exceptions(table: Table, word: Word) -> Bool {
 
 fn inflect(state: State, word: Word, edit parts: Int) -> Inflected {
   claim if succeeds { keeps_exceptions(result.table, word) }
+  claim if succeeds { sources_of(state).carries_exceptions(word, result.table) }
   claim parts >= old parts
   claim if succeeds {
     every depth: Int {
@@ -123,6 +128,7 @@ fn inflect(state: State, word: Word, edit parts: Int) -> Inflected {
 pub fn edition_of(state: State, word: Word) -> Edition {
   // Whatever the patterns say, each exception is in the table as it was entered.
   claim if succeeds { keeps_exceptions(result.table, word) }
+  claim if succeeds { sources_of(state).carries_exceptions(word, result.table) }
   claim if succeeds { sources_of(state).is_current(word, result) }
 
   var parts = 0
