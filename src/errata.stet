@@ -5,6 +5,7 @@ import json { Json }
 import server/http { Request, SignedIn }
 import server/verbs { Verbs }
 import ./inflection { CellChange }
+import ./inheritance { sources_of }
 import ./lexicon { Status }
 import ./paging { Listing, Page }
 import ./state { database, Edition, State }
@@ -23,6 +24,28 @@ data Erratum is Json {
 }
 
 fn erratum_for(state: State, id: Str, published: Edition) -> Erratum? {
+  // A word has an erratum unless it would come out just as it was published.
+  claim state.words.row(id) is some(word)
+    and (result is none)
+      == (lexicon.draft_of(state, word) is :ready(now) and now.reads_as(published))
+
+  // If it has none, readers have the forms that it inherits today.
+  claim if result is none {
+    state.words.row(id) is some(word) and sources_of(state).is_current(word, published)
+  }
+
+  claim if result is some(erratum) {
+    erratum.id == id
+      and identical(erratum.published, published)
+      and (erratum.corrected is none) == (erratum.problem is not none)
+  }
+
+  claim if result is some(erratum) and erratum.corrected is some(now) {
+    state.words.row(id) is some(word)
+      and sources_of(state).is_current(word, now)
+      and inflection.lists_changes(erratum.changes, published.table, now.table)
+  }
+
   word = state.words.get(id) else panic("a published word is never removed")
   draft = lexicon.draft_of(state, word)
   corrected = draft.edition()
@@ -42,6 +65,25 @@ fn erratum_for(state: State, id: Str, published: Edition) -> Erratum? {
   }
 }
 
+// Whatever a correction edits, a published word that had no erratum gets one if the correction
+// changes it or leaves it with no table, and otherwise gets none.
+pub proof fn drafts_for_just_what_changes(
+  before: State,
+  after: State,
+  id: Str,
+  published: Edition,
+) {
+  claim if erratum_for(before, id, published) returns none
+      and erratum_for(after, id, published) returns drafted {
+    before.words.row(id) is some(old_word)
+      and after.words.row(id) is some(new_word)
+      and lexicon.draft_of(before, old_word) is :ready(was)
+      and (drafted is none)
+        == (lexicon.draft_of(after, new_word) is :ready(now) and now.reads_as(was))
+  }
+}
+
+// A proof can't tell which rows are on which page, so only tests show that none is left out.
 fn list(_: SignedIn<Text>, request: Request, page: Page) -> Listing<Erratum> {
   database.read(request, state => {
     Listing(

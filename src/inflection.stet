@@ -122,7 +122,19 @@ pub fn with_exceptions(take regular: Table, exceptions: Table) -> Table {
 // `was` or `now` is none if that table has no such cell.
 pub data CellChange is Json { cell: Text, was: List<Text>?, now: List<Text>? }
 
+// Whether the list has every cell that differs and no other, each with its old and new forms.
+pub spec fn lists_changes(listed: [CellChange], was: Table, now: Table) -> Bool {
+  (every cell: Text {
+    (was.get(cell) != now.get(cell)) == any change in listed { change.cell == cell }
+  })
+    and every change in listed {
+      change.was == was.get(change.cell) and change.now == now.get(change.cell)
+    }
+}
+
 pub fn changes(was: Table, now: Table) -> List<CellChange> {
+  claim lists_changes(result, was, now)
+
   cells = was.keys() + now.keys().filter(cell => not was.has(cell))
   cells
     .filter(cell => was.get(cell) != now.get(cell))

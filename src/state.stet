@@ -65,6 +65,14 @@ pub WordIndexes is store.Indexes<Text, Word> {
 // A word in full, as readers get it.
 pub data Edition is Json { headword: Text, class: WordClass, meaning: Text, table: Table }
 
+// Whether a reader would see no difference but the order of the cells.
+pub spec fn Edition.reads_as(self, other: Edition) -> Bool {
+  @headword == other.headword
+    and @class == other.class
+    and @meaning == other.meaning
+    and every cell: Text { @table.get(cell) == other.table.get(cell) }
+}
+
 // A decision names this, so that it's about the edition that its maker saw. As with `==`, the order
 // of the cells doesn't count.
 pub fn Edition.fingerprint(self) -> Text {
@@ -145,10 +153,14 @@ pub fn State.has_sources(self, build: Build) -> Bool {
 pub fn State.is_part_of_compound(self, id: Str) -> Bool { @words.count_by(it => it.part, id) > 0 }
 
 pub fn State.is_accepted(self, id: Str, edition: Edition) -> Bool {
+  claim result == (@acceptances.row(id) is some(row) and row.edition.reads_as(edition))
+
   @acceptances.get(id) is some(acceptance) and acceptance.edition == edition
 }
 
 pub fn State.is_published(self, id: Str, edition: Edition) -> Bool {
+  claim result == (@published.row(id) is some(row) and row.edition.reads_as(edition))
+
   @published.get(id) is some(publication) and publication.edition == edition
 }
 
