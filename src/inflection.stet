@@ -57,13 +57,41 @@ pub fn keys_of(table: Table) -> Set<Text> {
   keys
 }
 
+pub spec fn is_in_cell(table: Table, key: Str, cell: Str) -> Bool {
+  table.get(cell) is some(forms) and has_key(forms, key)
+}
+
+pub spec fn is_listed(cells: Map<Text, List<Text>>, key: Str, cell: Str) -> Bool {
+  cells.get(key) is some(listed) and listed.has(cell)
+}
+
+fn add_cell(edit cells: Map<Text, List<Text>>, cell: Str, forms: [Text]) {
+  claim every key: Text, other: Text {
+    is_listed(cells, key, other)
+      == (is_listed(old cells, key, other) or (other == cell and has_key(forms, key)))
+  }
+
+  for at, form in forms {
+    invariant every key: Text, other: Text {
+      is_listed(cells, key, other)
+        == (is_listed(old cells, key, other) or (other == cell and has_key(forms[..at], key)))
+    }
+
+    _ = cells.get_or_insert(spelling.key_of(form), []).push_unique(cell)
+  }
+}
+
 // The cells that each form is in, by the form's key.
 pub fn cells_by_key(table: Table) -> Map<Text, List<Text>> {
+  claim every key: Text, cell: Text { is_listed(result, key, cell) == is_in_cell(table, key, cell) }
+
   var cells = Map<Text, List<Text>>()
   for cell, forms in table {
-    for form in forms {
-      _ = cells.get_or_insert(spelling.key_of(form), []).push_unique(cell)
+    invariant every key: Text, done: Text {
+      is_listed(cells, key, done) == (not _rest.has(done) and is_in_cell(table, key, done))
     }
+
+    add_cell(edit cells, cell, forms)
   }
 
   cells

@@ -33,7 +33,16 @@ fn look_up(state: State, form: Str) -> List<Found> {
   claim every found in result {
     state.published.row(found.id) is some(row)
       and identical(found.edition, row.edition)
+      and found.batch == row.batch
       and has_form(row.edition.table, spelling.key_of(form))
+  }
+
+  // It names every cell that has the form, and no other.
+  claim every found in result {
+    every cell: Text {
+      found.cells.has(cell)
+        == inflection.is_in_cell(found.edition.table, spelling.key_of(form), cell)
+    }
   }
 
   key = spelling.key_of(form)
