@@ -9,3 +9,7 @@ limits src/main.stet
 
   // This would leave a route out of the proofs of `State.rules`.
   nobody may use saved_state.Tx.skip_proof
+
+  // Routes elsewhere need a member. src/accounts has the login.
+  only src/readers, src/accounts may use http.Anyone.admit
+  nobody may use http.IfSignedIn.admit, http.Visitor.admit

@@ -14,6 +14,7 @@ import ./batches
 import ./dictionary
 import ./errata
 import ./grammar
+import ./privacy
 import ./readers
 import ./review
 import ./state { chair_role, database }

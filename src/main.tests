@@ -523,6 +523,22 @@ test "a reader can't tell that the committee is working on a word" {
   })
 }
 
+test "a reader can't tell that an erratum or a clash has been accepted" {
+  two_worlds.run(with_server, worlds => {
+    chair = log_in("chair")
+    add_grammar(chair)
+    app = publish(chair, from_stem("app"))
+    existing = add_entry(chair, "upp", "upps")
+    _ = worlds.secretly(owner: chair, outsiders: [anonymous()], () => {
+      correct(chair, "/vowel-changes/u", u_umlaut.replace("ö", "u"))
+      accept(chair, app)
+      accept_clash(chair, app, "upp", existing)
+    })
+
+    worlds.also_get(["/forms/upp", "/forms/%C3%B6pp"])
+  })
+}
+
 // Takes words through every state, so that the next two tests find a working request for each
 // route. There's one committee, so the "customers" share everything.
 fn set_up(name: Str) -> Customer {

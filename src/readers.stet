@@ -1,12 +1,14 @@
-// The routes that anyone may read. They show only what has been released.
+// The routes that anyone may read. They show only what has been released, which privacy.stet proves
+// of the `pub` functions here, so a handler does nothing but call one.
 import error
 import json { Json }
 import server/http { Anyone, Request }
+import server/store
 import server/verbs { Verbs }
 import ./inflection { CellChange, has_form }
 import ./paging { Listing, Page }
 import ./spelling
-import ./state { Batch, database, Edition, Publication, State }
+import ./state { Batch, database, Edition, Publication, Release, State }
 
 pub fn add_routes(edit router: http.Router<Text>) {
   router.read("GET /forms/:form", show_form)
@@ -18,10 +20,10 @@ pub fn add_routes(edit router: http.Router<Text>) {
 }
 
 // `cells` are the ones that have the form.
-data Found is Json { id: Text, cells: List<Text>, batch: Int, edition: Edition }
+pub data Found is Json { id: Text, cells: List<Text>, batch: Int, edition: Edition }
 data FoundWords is Json { words: List<Found> }
 
-fn look_up(state: State, form: Str) -> List<Found> {
+pub fn look_up(state: State, form: Str) -> List<Found> {
   // Every published word that has the form is found.
   claim every id: Text {
     if state.published.row(id) is some(row) and has_form(row.edition.table, spelling.key_of(form)) {
@@ -58,56 +60,69 @@ fn show_form(_: Anyone, request: Request, form: Str) -> FoundWords {
   database.read(request, state => FoundWords { words: look_up(state, form) })
 }
 
-data PublishedWord is Json { id: Text, batch: Int, edition: Edition }
+pub data PublishedWord is Json { id: Text, batch: Int, edition: Edition }
 
 fn word_view(id: Str, publication: Publication) -> PublishedWord {
   PublishedWord { id, batch: publication.batch, edition: publication.edition }
 }
 
+pub fn words(state: State, page: Page) -> Listing<PublishedWord> {
+  Listing(state.published.all().page(page.from, page.limit, (id, row) => word_view(id, row)))
+}
+
 fn list_words(_: Anyone, request: Request, page: Page) -> Listing<PublishedWord> {
-  database.read(request, state => {
-    Listing(state.published.all().page(page.from, page.limit, (id, row) => word_view(id, row)))
-  })
+  database.read(request, state => words(state, page))
 }
 
-fn show_word(_: Anyone, id: Str) -> PublishedWord {
-  word_view(id, error.found(database.state().published.get(id)))
+pub fn word(state: State, id: Str) -> PublishedWord {
+  word_view(id, error.found(state.published.get(id)))
 }
 
-data BatchView is Json { number: Int, title: Text, released_at: Moment, size: Int }
+fn show_word(_: Anyone, id: Str) -> PublishedWord { word(database.state(), id) }
 
-fn batch_view(state: State, number: Int, batch: Batch) -> BatchView {
-  size = state.releases.count_under(number)
-  BatchView { number, title: batch.title, released_at: batch.released.at, size }
+pub data BatchView is Json { number: Int, title: Text, released_at: Moment, size: Int }
+
+fn batch_view(releases: store.Table<(Int, Text), Release>, number: Int, row: Batch) -> BatchView {
+  size = releases.count_under(number)
+  BatchView { number, title: row.title, released_at: row.released.at, size }
+}
+
+pub fn batches(state: State, page: Page) -> Listing<BatchView> {
+  releases = state.releases
+  newest_first = state.batches.all().reversed()
+  Listing(
+    newest_first.page(page.from, page.limit, (number, row) => batch_view(releases, number, row))
+  )
 }
 
 fn list_batches(_: Anyone, request: Request, page: Page) -> Listing<BatchView> {
-  database.read(request, state => {
-    newest_first = state.batches.all().reversed()
-    Listing(
-      newest_first.page(page.from, page.limit, (number, row) => batch_view(state, number, row))
-    )
-  })
+  database.read(request, state => batches(state, page))
+}
+
+pub fn batch(state: State, number: Int) -> BatchView {
+  batch_view(state.releases, number, error.found(state.batches.get(number)))
 }
 
 fn show_batch(_: Anyone, request: Request, number: Int) -> BatchView {
-  database.read(request, state => batch_view(state, number, error.found(state.batches.get(number))))
+  database.read(request, state => batch(state, number))
 }
 
 // Only an erratum has `replaces` and `changes`.
-data ReleaseView is Json {
+pub data ReleaseView is Json {
   id: Text,
   edition: Edition,
   replaces: Edition?,
   changes: List<CellChange>?,
 }
 
+pub fn batch_words(state: State, number: Int, page: Page) -> Listing<ReleaseView> {
+  _ = error.found(state.batches.get(number))
+  Listing(state.releases.all().under(number).page(page.from, page.limit, ((_, id), row) => {
+    changes = row.replaces.map(was => inflection.changes(was.table, row.edition.table))
+    ReleaseView { id, edition: row.edition, replaces: row.replaces, changes }
+  }))
+}
+
 fn list_releases(_: Anyone, request: Request, number: Int, page: Page) -> Listing<ReleaseView> {
-  database.read(request, state => {
-    _ = error.found(state.batches.get(number))
-    Listing(state.releases.all().under(number).page(page.from, page.limit, ((_, id), row) => {
-      changes = row.replaces.map(was => inflection.changes(was.table, row.edition.table))
-      ReleaseView { id, edition: row.edition, replaces: row.replaces, changes }
-    }))
-  })
+  database.read(request, state => batch_words(state, number, page))
 }
