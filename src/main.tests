@@ -4,7 +4,7 @@ import server/access_test { Customer }
 import server/request_search
 import server/scenarios { TestClient, anonymous, kill, start }
 import server/two_worlds
-import ./model
+import ./trials
 import ./scenes {
   drafted, from_stem, proposal, propose, revise, set_exception, u_umlaut, accept, fingerprint,
   status_of, accept_clash, batch_of, release, look_up, publish, waiting_errata, entry, add_entry,
@@ -601,5 +601,5 @@ test "no sequence of requests breaks a rule" (seed: request_search.Seed) {
 
 test "the server agrees with a plain model" (seed: u64) {
   set_time_limit(5m)
-  with_committee((chair, anna) => model.compare(seed, chair, anna))
+  with_committee((chair, anna) => trials.compare(seed, chair, anna))
 }

@@ -1,196 +1,167 @@
-// A slow, plain model of the service, which main.tests compares it with. It calls none of the
-// server's code. Its words have two cells and very few letters, so they clash often.
-import json
-import random
-import server/scenarios { TestClient, kill, start }
-import ./scenes
+// A slow, plain model of the service, which trials.tests compares it with. It's written from
+// NOTES.md, and calls none of the server's code. Words are named by their place in `words`.
+import json { Json }
 
-const cells: List<Text> = ["NFET", "EFET"]
-const stems: List<Text> = ["ap", "aps", "öp", "lap"]
-const endings: List<Text> = ["", "s", "i"]
+pub type Table = Map<Text, List<Text>>
+pub data Edition is Json { headword: Text, class: Text, meaning: Text, table: Table }
+pub data Line is Json { cell: Text, ending: Text, vowel_change: Text? = none }
+pub data Pattern is Json { class: Text, endings: List<Line> }
 
-// One form for each cell.
-type Forms = List<Text>
+pub type Made =
+  | stem(Text, Int)
+  | after_letters(Text, Int)
+  | after_form(Int, Text, Int)
+  | existing(Text, Table)
 
-type Made = stem(Text, Int) | after_letter(Int) | after_genitive(Int, Int) | existing(Forms)
-
-data ModelWord {
+pub data Word {
   id: Text,
   made: Made,
-  exceptions: List<Text?> = [none, none],
-  accepted: Forms? = none,
-  published: Forms? = none,
+  meaning: Text = "a thing",
+  exceptions: Table = Table(),
+  accepted: Edition? = none,
+  published: Edition? = none,
 }
 
-data Model {
-  patterns: List<Forms> = [["", "s"], ["i", ""]],  // The second cell has the vowel change.
-  vowel: Text = "ö",
-  words: List<ModelWord> = [],
-  allowed: Set<(Int, Int, Text)> = Set(),
-  ever_published: Set<Text> = Set(),
+pub data Clash is Json {
+  form: Text,
+  cells: List<Text>,
+  other: Text,
+  other_cells: List<Text>,
+  source: Text,
+  is_accepted: Bool,
 }
 
-fn Model.forms(self, word: Int) -> Forms {
-  regular: Forms = match @words[word].made {
-    :stem(stem, pattern) => [
-      stem + @patterns[pattern][0],
-      stem.replace("a", @vowel) + @patterns[pattern][1],
-    ]
-    :after_letter(head) => @forms(head).map(form => "l" + form)
-    :after_genitive(first, head) => @forms(head).map(form => @forms(first)[1] + form)
-    :existing(forms) => forms
+pub data Model {
+  patterns: List<Pattern>,
+  vowel: Text = "ö",  // What the one vowel change makes of an "a". No stem has two vowels.
+  words: List<Word> = [],
+  allowed: Set<(Text, Text, Text)> = Set(),  // The word's id, the other's, and the form.
+}
+
+// These are the only capitals that the trials use.
+fn lower(form: Str) -> Text { form.replace("A", "a").replace("Ö", "ö").replace("L", "l") }
+
+pub fn forms_in(table: Table) -> Set<Text> {
+  Set.of(table.values().flat_map(forms => forms.map(form => lower(form))))
+}
+
+pub fn cells_with(table: Table, form: Str) -> List<Text> {
+  table.keys().filter(cell => table[cell].any(other => lower(other) == lower(form)))
+}
+
+pub fn Model.all(self) -> List<Int> { List.filled_by(@words.size, i => i) }
+
+pub fn Model.new_words(self) -> List<Int> {
+  @all().filter(i => @words[i].made is not :existing(_, _))
+}
+
+fn Model.parts(self, word: Int) -> List<Int> {
+  match @words[word].made {
+    :after_letters(_, head) => [head]
+    :after_form(first, _, head) => [first, head]
+    :stem(_, _) | :existing(_, _) => []
+  }
+}
+
+// A word that contains itself has too many as well.
+fn Model.has_too_many_parts(self, word: Int) -> Bool {
+  var left = @parts(word)
+  for _ in 0..32 { left.extend(@parts(left.pop() else return false)) }
+  not left.is_empty()
+}
+
+fn Model.class(self, word: Int) -> Text {
+  match @words[word].made {
+    :stem(_, pattern) => @patterns[pattern].class
+    :after_letters(_, head) | :after_form(_, _, head) => @class(head)
+    :existing(class, _) => class
+  }
+}
+
+fn Model.inflect(self, stem: Str, pattern: Pattern) -> Table {
+  changed = stem.replace("a", @vowel).replace("A", if @vowel == "ö" { "Ö" } else { "A" })
+  var table = Table()
+  for line in pattern.endings {
+    form = (if line.vowel_change is none { stem } else { changed }) + line.ending
+    earlier: List<Text> = table.get(line.cell) else []
+    table[line.cell] = if earlier.has(form) { earlier } else { earlier + [form] }
   }
 
-  List.filled_by(2, cell => @words[word].exceptions[cell] else regular[cell])
+  table
 }
 
-fn Model.all(self) -> List<Int> { List.filled_by(@words.size, i => i) }
+fn after(first: Str, head: Table) -> Table {
+  Map.of(head.keys(), cell => (cell, head[cell].map(form => first + form)))
+}
 
-fn Model.new_words(self) -> List<Int> { @all().filter(i => @words[i].made is not :existing(_)) }
+fn Model.table(self, word: Int) -> Table? {
+  var table: Table = match @words[word].made {
+    :stem(stem, pattern) => @inflect(stem, @patterns[pattern])
+    :after_letters(letters, head) => after(letters, try @table(head))
+    :after_form(first, cell, head) => after(try @table(first)?.get(cell)?.first(), try @table(head))
+    :existing(_, entered) => entered
+  }
 
-// The other words and forms that `word` would clash with, if `batch` were released.
-fn Model.unaccepted_clashes(self, word: Int, batch: [Int]) -> List<(Int, Text)> {
+  for cell, forms in @words[word].exceptions { table[cell] = forms }
+  if forms_in(table).any(form => form.char_count() > 100) { none } else { table }
+}
+
+// This is none if the word has a problem.
+pub fn Model.edition(self, word: Int) -> Edition? {
+  if @has_too_many_parts(word) { return none }
+  table = try @table(word)
+  headword = try table.values().flat_map(forms => forms).first()
+  Edition { headword, class: @class(word), meaning: @words[word].meaning, table }
+}
+
+pub fn Model.is_accepted(self, word: Int) -> Bool {
+  @words[word].accepted is not none and @words[word].accepted == @edition(word)
+}
+
+pub fn Model.status(self, word: Int) -> Text {
+  published = @words[word].published else {
+    return if @is_accepted(word) { "accepted" } else { "proposed" }
+  }
+
+  if @edition(word) == some(published) { return "published" }
+  if @is_accepted(word) { "erratum_accepted" } else { "erratum_drafted" }
+}
+
+fn Model.clashes_with(self, word: Int, other: Int, source: Str, rival: Edition?) -> List<Clash> {
+  (some(own), some(theirs)) = (@edition(word)?.table, rival?.table) else return []
+  forms_in(own).intersection(forms_in(theirs)).keys().map(form => Clash {
+    form,
+    cells: cells_with(own, form),
+    other: @words[other].id,
+    other_cells: cells_with(theirs, form),
+    source,
+    is_accepted: @allowed.has((@words[word].id, @words[other].id, form)),
+  })
+}
+
+// The clashes that the word lists.
+pub fn Model.clashes(self, word: Int) -> List<Clash> {
   @all().filter(other => other != word).flat_map(other => {
-    theirs = if batch.has(other) or @words[other].made is :existing(_) {
-      @forms(other)
-    } else {
-      @words[other].published else []
+    if @words[other].made is :existing(_, _) {
+      return @clashes_with(word, other, "dictionary", @edition(other))
     }
 
-    @forms(word)
-      .filter(form => theirs.has(form) and not @allowed.has((word, other, form)))
-      .map(form => (other, form))
+    @clashes_with(word, other, "published", @words[other].published) + @clashes_with(
+      word,
+      other,
+      "accepted",
+      if @is_accepted(other) { @edition(other) } else { none },
+    )
   })
 }
 
-fn pick<T: Copy + Owned>(edit rng: random.Rng, items: [T]) -> T { items[rng.below(items.size)] }
-
-fn pattern_body(pattern: Forms) -> Text {
-  first = json.object().put("cell", "NFET").put("ending", pattern[0])
-  second = json.object().put("cell", "EFET").put("ending", pattern[1]).put("vowel_change", "u")
-  `{"class":"neuter","endings":[` + "{first.finish()},{second.finish()}]}"
-}
-
-fn Model.add_word(edit self, edit rng: random.Rng, member: TestClient) {
-  stem = pick(edit rng, stems)
-
-  // Compounds are made of the first few words, which keeps them within the server's limits.
-  parts = @all().first_items(4).map(i => i)
-  (id, made): (Text, Made) = match rng.below(if parts.is_empty() { 3 } else { 5 }) {
-    0 => (scenes.add_entry(member, stem, stem + "i"), :existing([stem, stem + "i"]))
-    1 | 2 => {
-      pattern = rng.below(2)
-      (scenes.propose(member, scenes.from_stem(stem, "p{pattern}")), :stem(stem, pattern))
-    }
-    3 => {
-      head = pick(edit rng, parts)
-      (scenes.propose(member, scenes.compound("l", @words[head].id)), :after_letter(head))
-    }
-    else => {
-      (first, head) = (pick(edit rng, parts), pick(edit rng, parts))
-      build = scenes.compound_of_form(@words[first].id, "EFET", @words[head].id)
-      (scenes.propose(member, build), :after_genitive(first, head))
-    }
-  }
-
-  @words.push(ModelWord { id, made })
-}
-
-fn Model.accept(edit self, member: TestClient, word: Int) {
-  if @words[word].published == some(@forms(word)) { return }
-  scenes.accept(member, @words[word].id)
-  @words[word].accepted = @forms(word)
-}
-
-// Mostly accepts the batch's words and clashes first, so that many releases go through.
-fn Model.release(edit self, edit rng: random.Rng, chair: TestClient, batch: [Int]) {
-  for word in batch {
-    if rng.below(5) > 0 { @accept(chair, word) }
-    for (other, form) in @unaccepted_clashes(word, batch) {
-      if rng.below(4) == 0 { continue }
-      if batch.has(other) and @words[other].published != some(@forms(other)) {
-        @accept(chair, other)
-      }
-
-      expect scenes.accept_clash(chair, @words[word].id, form, @words[other].id).status() == 200
-      @allowed.add((word, other, form))
-    }
-  }
-
-  may_go = batch.all(word => {
-    @words[word].accepted == some(@forms(word)) and @unaccepted_clashes(word, batch).is_empty()
+// In a batch, a word is compared with what the others will be once it's out.
+pub fn Model.may_release(self, batch: [Int]) -> Bool {
+  batch.all(word => {
+    @is_accepted(word) and @all().all(other => {
+      is_current = batch.has(other) or @words[other].made is :existing(_, _)
+      rival = if is_current { @edition(other) } else { @words[other].published }
+      other == word or @clashes_with(word, other, "", rival).all(clash => clash.is_accepted)
+    })
   })
-
-  reply = scenes.release(chair, batch.map(word => @words[word].id))
-  expect reply.status() == if may_go { 201 } else { 409 }
-  if not may_go { return }
-  for word in batch {
-    @ever_published.extend(@forms(word))
-    @words[word].published = @forms(word)
-    @words[word].accepted = none
-  }
-}
-
-fn Model.step(edit self, edit rng: random.Rng, chair: TestClient, member: TestClient) {
-  if @new_words().is_empty() { return @add_word(edit rng, member) }
-  word = pick(edit rng, @new_words())
-  cell = rng.below(2)
-  match rng.below(16) {
-    0..=2 => @add_word(edit rng, member)
-    3 | 4 => {
-      pattern = rng.below(2)
-      @patterns[pattern][cell] = pick(edit rng, endings)
-      scenes.correct(member, "/patterns/p{pattern}", pattern_body(@patterns[pattern]))
-    }
-    5 => {
-      @vowel = if @vowel == "ö" { "a" } else { "ö" }
-      scenes.correct(member, "/vowel-changes/u", scenes.u_umlaut.replace("ö", @vowel))
-    }
-    6 | 7 => if @words[word].exceptions[cell] is none {
-      form = pick(edit rng, stems)
-      expect scenes.set_exception(member, @words[word].id, cells[cell], [form]).status() == 200
-      @words[word].exceptions[cell] = form
-    } else {
-      expect member.delete("/words/{@words[word].id}/exceptions/{cells[cell]}").status() == 200
-      @words[word].exceptions[cell] = none
-    }
-    8 => @accept(member, word)
-    9 => {
-      kill()
-      start([])
-    }
-    else => {
-      var batch: List<Int> = [word]
-      _ = batch.push_unique(pick(edit rng, @new_words()))
-      @release(edit rng, chair, batch)
-    }
-  }
-}
-
-fn Model.expect_agreement(self, member: TestClient) {
-  for word in @new_words() {
-    forms = @forms(word).map(form => List.filled(1, form))
-    expect member.get("/words/{@words[word].id}").json_at("edition.table")
-      == json.object().put(cells[0], forms[0]).put(cells[1], forms[1]).finish()
-  }
-
-  changed = @all().filter(word => @words[word].published is some(forms) and forms != @forms(word))
-  expect scenes.waiting_errata(member) == changed.map(word => @words[word].id)
-
-  for form in @ever_published.union(Set.of(stems)) {
-    having = @words.filter(word => word.published is some(forms) and forms.has(form))
-    expect scenes.look_up(form) == having.map(word => word.id)
-  }
-}
-
-pub fn compare(seed: u64, chair: TestClient, member: TestClient) {
-  var model = Model {}, rng = random.new(seed)
-  for i, pattern in model.patterns {
-    expect member.put("/patterns/p{i}", pattern_body(pattern)).status() == 201
-  }
-
-  for _ in 0..40 {
-    model.step(edit rng, chair, member)
-    model.expect_agreement(member)
-  }
 }

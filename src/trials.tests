@@ -1,0 +1,273 @@
+// Takes random steps on both the server and the model, and compares them after each. The words have
+// very few letters and cells, so they clash often.
+import json { Json }
+import random
+import server/scenarios { TestClient, anonymous, kill, start }
+import ./model { Clash, Edition, Line, Made, Model, Pattern, Table, Word }
+import ./scenes
+
+const cells: List<Text> = ["NFET", "ÞGFET", "EFET"]
+const stems: List<Text> = ["ap", "aps", "öp", "lap", "Ap", "Öp"]
+const endings: List<Text> = ["", "s", "i"]
+const classes: List<Text> = ["neuter", "feminine"]
+
+type Trial {
+  model: Model,
+  rng: random.Rng,
+  chair: TestClient,
+  member: TestClient,
+  ever_published: Set<Text> = Set(),
+}
+
+fn Trial.pick<T: Copy + Owned>(edit self, items: [T]) -> T { items[@rng.below(items.size)] }
+
+fn Trial.some_forms(edit self, count: Int) -> List<Text> {
+  var forms = List<Text>()
+  for _ in 0..count { forms.push(@pick(stems) + @pick(endings)) }
+  forms
+}
+
+fn Trial.some_line(edit self) -> Line {
+  vowel_change: Text? = if @rng.below(2) == 0 { "u" } else { none }
+  Line { cell: @pick(cells), ending: @pick(endings), vowel_change }
+}
+
+fn Trial.id(self, word: Int) -> Text { @model.words[word].id }
+
+// Lines come and go, which adds and drops both variants and cells.
+fn Trial.correct_pattern(edit self) {
+  number = @rng.below(2)
+  var pattern = @model.patterns[number]
+  at = @rng.below(pattern.endings.size)
+  match @rng.below(6) {
+    0 => pattern.class = @pick(classes)
+    1 => @rng.shuffle(edit pattern.endings)
+    2 => pattern.endings.push(@some_line())
+    3 if pattern.endings.size > 1 => _ = pattern.endings.remove(at)
+    else => pattern.endings[at].ending = @pick(endings)
+  }
+
+  scenes.correct(@member, "/patterns/p{number}", json.encode(pattern))
+  @model.patterns[number] = pattern
+}
+
+fn Trial.correct_vowel_change(edit self) {
+  @model.vowel = if @model.vowel == "ö" { "a" } else { "ö" }
+  scenes.correct(@member, "/vowel-changes/u", scenes.u_umlaut.replace("ö", @model.vowel))
+}
+
+data Entry is Json { headword: Text, class: Text, table: Table }
+
+fn Trial.some_entry(edit self) -> Entry {
+  var table = Table()
+  table["NFET"] = @some_forms(1 + @rng.below(2))
+  table[@pick(cells[1..])] = @some_forms(@rng.below(3))
+  Entry { headword: table["NFET"][0], class: @pick(classes), table }
+}
+
+fn Trial.add_entry(edit self) {
+  entry = @some_entry()
+  id = @member.post("/dictionary", `{"entries":[` + json.encode(entry) + "]}").text_at("ids.0")
+  @model.words.push(Word { id, made: :existing(entry.class, entry.table) })
+}
+
+// Returns a build as the model has it, and as JSON.
+fn Trial.some_build(edit self) -> (Made, Text) {
+  parts = @model.all()
+  if parts.is_empty() or @rng.below(2) == 0 {
+    (stem, pattern) = (@pick(stems), @rng.below(2))
+    return (:stem(stem, pattern), scenes.from_stem(stem, "p{pattern}"))
+  }
+
+  (first, cell, head) = (@pick(parts), @pick(cells), @pick(parts))
+  if @rng.below(2) == 0 {
+    return (:after_form(first, cell, head), scenes.compound_of_form(@id(first), cell, @id(head)))
+  }
+
+  letters = if @rng.below(2) == 0 { "l" } else { "L" }
+  (:after_letters(letters, head), scenes.compound(letters, @id(head)))
+}
+
+fn Trial.propose(edit self) {
+  (made, build) = @some_build()
+  reply = @member.post("/words", scenes.proposal(build))
+  word = @model.words.size
+  @model.words.push(Word { id: "", made })
+  if @model.edition(word) is none {
+    expect reply.status() == 409
+    @model.words.truncate(word)
+  } else {
+    @model.words[word].id = reply.text_at("id")
+  }
+}
+
+// An edit is refused if it would leave its own word with no table.
+fn Trial.save(edit self, word: Int, take edited: Word, status: Int) {
+  was = replace(edit @model.words[word], edited)
+  if @model.edition(word) is none {
+    expect status == 409
+    @model.words[word] = was
+  } else {
+    expect status == 200
+  }
+}
+
+fn Trial.set_exception(edit self, word: Int) {
+  (cell, forms) = (@pick(cells), @some_forms(@rng.below(3)))
+  status = scenes.set_exception(@member, @id(word), cell, forms.map(form => form[..])).status()
+  edition = @model.edition(word) else {
+    expect status == 409
+    return
+  }
+
+  if not edition.table.has(cell) {
+    expect status == 404
+    return
+  }
+
+  var edited = @model.words[word]
+  edited.exceptions[cell] = forms
+  @save(word, edited, status)
+}
+
+fn Trial.remove_exception(edit self, word: Int) {
+  cell = @model.words[word].exceptions.keys().first() else return
+  expect @member.delete("/words/{@id(word)}/exceptions/{cell.percent_encode()}").status() == 200
+  @model.words[word].exceptions.retain((other, _) => other != cell)
+}
+
+data Draft is Json { status: Text, edition: Edition?, fingerprint: Text = "", clashes: List<Clash> }
+
+fn Trial.read(self, word: Int) -> Draft {
+  json.decode<Draft>(@member.get("/words/{@id(word)}").body)
+}
+
+fn Trial.accept(edit self, word: Int) {
+  body = json.object().put("fingerprint", @read(word).fingerprint).finish()
+  status = @member.put("/words/{@id(word)}/acceptance", body).status()
+  if @model.edition(word) is none or @model.status(word) == "published" {
+    expect status == 409
+  } else {
+    expect status == 200
+    @model.words[word].accepted = @model.edition(word)
+  }
+}
+
+data Named is Json { form: Text, other: Text }
+data Ruling is Json { clashes: List<Named>, reason: Text = "It is rare." }
+
+// Sometimes leaves one out.
+fn Trial.accept_clashes(edit self, word: Int) {
+  var clashes = @model.clashes(word).filter(clash => not clash.is_accepted)
+  if not clashes.is_empty() and @rng.below(4) == 0 { _ = clashes.remove(@rng.below(clashes.size)) }
+  if clashes.is_empty() { return }
+  ruling = Ruling { clashes: clashes.map(clash => Named { form: clash.form, other: clash.other }) }
+  expect @chair.post("/words/{@id(word)}/clash-acceptances", json.encode(ruling)).status() == 200
+  for clash in clashes { @model.allowed.add((@id(word), clash.other, clash.form)) }
+}
+
+data Chosen is Json { id: Text, fingerprint: Text }
+data Batch is Json { title: Text = "Spring", words: List<Chosen> }
+
+// Mostly accepts the batch's words and clashes first, so that many releases go through.
+fn Trial.release(edit self, word: Int) {
+  var batch: List<Int> = [word]
+  waiting = @model.new_words().filter(other => @model.status(other) != "published")
+  if not waiting.is_empty() and @rng.below(2) == 0 { _ = batch.push_unique(@pick(waiting)) }
+  for chosen in batch {
+    if @rng.below(6) > 0 { @accept(chosen) }
+  }
+
+  for chosen in batch { @accept_clashes(chosen) }
+
+  words = batch.map(chosen => Chosen { id: @id(chosen), fingerprint: @read(chosen).fingerprint })
+  status = @chair.post("/batches", json.encode(Batch { words })).status()
+  if not @model.may_release(batch) {
+    expect status == 409
+    return
+  }
+
+  expect status == 201
+  for chosen in batch {
+    edition = @model.words[chosen].accepted.take() else panic("it's accepted")
+    @ever_published.add_all(model.forms_in(edition.table))
+    @model.words[chosen].published = edition
+  }
+}
+
+fn Trial.step(edit self) {
+  if @model.new_words().is_empty() { return @propose() }
+  word = @pick(@model.new_words())
+  match @rng.below(20) {
+    0..=2 => @propose()
+    3 => @add_entry()
+    4..=6 => @correct_pattern()
+    7 => @correct_vowel_change()
+    8 | 9 => @set_exception(word)
+    10 => @remove_exception(word)
+    11 => @accept(word)
+    12 => {
+      kill()
+      start([])
+    }
+    else => @release(word)
+  }
+}
+
+fn in_order(clashes: [Clash]) -> List<Clash> {
+  clashes.sorted_by(clash => "{clash.other} {clash.source} {clash.form}")
+}
+
+data Items<T> { items: List<T> }
+Items<T: Json> is Json
+data Erratum is Json { id: Text, status: Text, published: Edition, corrected: Edition? }
+
+fn Trial.expect_same_drafts(self) {
+  for word in @model.new_words() {
+    draft = @read(word)
+    expect draft.edition == @model.edition(word)
+    expect draft.status == @model.status(word)
+    expect in_order(draft.clashes) == in_order(@model.clashes(word))
+  }
+
+  errata = @model.new_words().filter_map(word => {
+    (published, corrected) = (try @model.words[word].published, @model.edition(word))
+    if corrected == some(published) { return none }
+    Erratum { id: @id(word), status: @model.status(word), published, corrected }
+  })
+
+  expect json.decode<Items<Erratum>>(@member.get("/errata").body).items == errata
+}
+
+data Found is Json { id: Text, cells: List<Text>, edition: Edition }
+data Lookup is Json { words: List<Found> }
+
+fn Trial.expect_same_lookups(self) {
+  for form in @ever_published.union(Set.of(stems)) {
+    having = @model.words.filter_map(word => {
+      edition = try word.published
+      found = Found { id: word.id, cells: model.cells_with(edition.table, form), edition }
+      if found.cells.is_empty() { none } else { found }
+    })
+
+    expect json.decode<Lookup>(anonymous().get("/forms/{form.percent_encode()}").body).words
+      == having
+  }
+}
+
+pub fn compare(seed: u64, chair: TestClient, member: TestClient) {
+  var trial = Trial { model: Model { patterns: [] }, rng: random.new(seed), chair, member }
+  for number in 0..2 {
+    var pattern = Pattern { class: "neuter", endings: [] }
+    for cell in cells { pattern.endings.push(Line { ..trial.some_line(), cell }) }
+    pattern.endings.push(trial.some_line())
+    expect member.put("/patterns/p{number}", json.encode(pattern)).status() == 201
+    trial.model.patterns.push(pattern)
+  }
+
+  for _ in 0..40 {
+    trial.step()
+    trial.expect_same_drafts()
+    trial.expect_same_lookups()
+  }
+}
