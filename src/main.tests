@@ -436,7 +436,7 @@ test "a change to just the meaning, class or headword voids an acceptance and dr
     (seen, was) = (batch_of(chair, [blogg]), anonymous().get("/published/{app}").json_at("edition"))
     now = match part {
       :meaning => {
-        for id in [app, blogg] { redefine(anna, id, "a program") }
+        for id in [app, blogg] { expect redefine(anna, id, "a program").status() == 200 }
         "a program"
       }
       :class => {

@@ -20,7 +20,10 @@ pub data Word {
   exceptions: Table = Table(),
   accepted: Edition? = none,
   published: Edition? = none,
+  is_removed: Bool = false,
 }
+
+pub data Release is Json { id: Text, edition: Edition, replaces: Edition? }
 
 pub data Clash is Json {
   form: Text,
@@ -36,6 +39,7 @@ pub data Model {
   vowel: Text = "ö",  // What the one vowel change makes of an "a". No stem has two vowels.
   words: List<Word> = [],
   allowed: Set<(Text, Text, Text)> = Set(),  // The word's id, the other's, and the form.
+  batches: List<List<Release>> = [],
 }
 
 // These are the only capitals that the trials use.
@@ -49,7 +53,9 @@ pub fn cells_with(table: Table, form: Str) -> List<Text> {
   table.keys().filter(cell => table[cell].any(other => lower(other) == lower(form)))
 }
 
-pub fn Model.all(self) -> List<Int> { List.filled_by(@words.size, i => i) }
+pub fn Model.all(self) -> List<Int> {
+  List.filled_by(@words.size, i => i).filter(i => not @words[i].is_removed)
+}
 
 pub fn Model.new_words(self) -> List<Int> {
   @all().filter(i => @words[i].made is not :existing(_, _))
@@ -61,6 +67,10 @@ fn Model.parts(self, word: Int) -> List<Int> {
     :after_form(first, _, head) => [first, head]
     :stem(_, _) | :existing(_, _) => []
   }
+}
+
+pub fn Model.may_remove(self, word: Int) -> Bool {
+  @words[word].published is none and @all().all(other => not @parts(other).has(word))
 }
 
 // A word that contains itself has too many as well.

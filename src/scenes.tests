@@ -60,11 +60,10 @@ pub fn revise(member: TestClient, id: Str, build: Str) -> Reply {
 }
 
 // Changes a word's meaning, and nothing else.
-pub fn redefine(member: TestClient, id: Str, meaning: Str) {
+pub fn redefine(member: TestClient, id: Str, meaning: Str) -> Reply {
   word = member.get("/words/{id}")
   body = json.object().put("revision", word.int_at("revision")).put("meaning", meaning).finish()
-  expect member.put("/words/{id}", `{"build":` + "{word.json_at("build")},{body[1..]}").status()
-    == 200
+  member.put("/words/{id}", `{"build":` + "{word.json_at("build")},{body[1..]}")
 }
 
 // The forms in one cell of a word's draft, as JSON.

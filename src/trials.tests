@@ -3,7 +3,7 @@
 import json { Json }
 import random
 import server/scenarios { TestClient, anonymous, kill, start }
-import ./model { Clash, Edition, Line, Made, Model, Pattern, Table, Word }
+import ./model { Clash, Edition, Line, Made, Model, Pattern, Release, Table, Word }
 import ./scenes
 
 const cells: List<Text> = ["NFET", "ÞGFET", "EFET"]
@@ -71,6 +71,29 @@ fn Trial.add_entry(edit self) {
   @model.words.push(Word { id, made: :existing(entry.class, entry.table) })
 }
 
+fn Trial.remove(edit self, word: Int, client: TestClient, path: Str) {
+  if not @model.may_remove(word) {
+    expect client.delete(path).status() == 409
+    return
+  }
+
+  expect client.delete(path).status() == 204
+  expect client.get(path).status() == 404
+  @model.words[word].is_removed = true
+}
+
+fn Trial.correct_dictionary(edit self) {
+  entries = @model.all().filter(word => not @model.new_words().has(word))
+  if entries.is_empty() { return @add_entry() }
+  word = @pick(entries)
+  path = "/dictionary/{@id(word)}"
+  if @rng.below(3) == 0 { return @remove(word, @chair, path) }
+
+  entry = @some_entry()
+  expect @chair.put(path, json.encode(entry)).status() == 200
+  @model.words[word].made = :existing(entry.class, entry.table)
+}
+
 // Returns a build as the model has it, and as JSON.
 fn Trial.some_build(edit self) -> (Made, Text) {
   parts = @model.all()
@@ -110,6 +133,19 @@ fn Trial.save(edit self, word: Int, take edited: Word, status: Int) {
   } else {
     expect status == 200
   }
+}
+
+// The new build may name the word itself, or a compound that's made of it.
+fn Trial.rebuild(edit self, word: Int) {
+  (made, build) = @some_build()
+  status = scenes.revise(@member, @id(word), build).status()
+  @save(word, Word { ..@model.words[word], made, meaning: "a thing" }, status)
+}
+
+fn Trial.redefine(edit self, word: Int) {
+  meaning = if @model.words[word].meaning == "a thing" { "an idea" } else { "a thing" }
+  status = scenes.redefine(@member, @id(word), meaning).status()
+  @save(word, Word { ..@model.words[word], meaning }, status)
 }
 
 fn Trial.set_exception(edit self, word: Int) {
@@ -153,6 +189,11 @@ fn Trial.accept(edit self, word: Int) {
   }
 }
 
+fn Trial.take_back(edit self, word: Int) {
+  status = @member.delete("/words/{@id(word)}/acceptance").status()
+  expect status == if @model.words[word].accepted.take() is none { 404 } else { 204 }
+}
+
 data Named is Json { form: Text, other: Text }
 data Ruling is Json { clashes: List<Named>, reason: Text = "It is rare." }
 
@@ -188,25 +229,34 @@ fn Trial.release(edit self, word: Int) {
   }
 
   expect status == 201
-  for chosen in batch {
+  var released = List<Release>()
+  for chosen in batch.sorted() {
     edition = @model.words[chosen].accepted.take() else panic("it's accepted")
     @ever_published.add_all(model.forms_in(edition.table))
+    released.push(Release { id: @id(chosen), edition, replaces: @model.words[chosen].published })
     @model.words[chosen].published = edition
   }
+
+  @model.batches.push(released)
 }
 
 fn Trial.step(edit self) {
   if @model.new_words().is_empty() { return @propose() }
   word = @pick(@model.new_words())
-  match @rng.below(20) {
-    0..=2 => @propose()
-    3 => @add_entry()
-    4..=6 => @correct_pattern()
-    7 => @correct_vowel_change()
-    8 | 9 => @set_exception(word)
-    10 => @remove_exception(word)
-    11 => @accept(word)
-    12 => {
+  match @rng.below(32) {
+    0..=4 => @propose()
+    5 => @add_entry()
+    6 | 7 => @correct_dictionary()
+    8..=10 => @correct_pattern()
+    11 => @correct_vowel_change()
+    12..=14 => @set_exception(word)
+    15 => @remove_exception(word)
+    16 | 17 => @rebuild(word)
+    18 => @redefine(word)
+    19 => @remove(word, @member, "/words/{@id(word)}")
+    20 | 21 => @accept(word)
+    22 => @take_back(word)
+    23 => {
       kill()
       start([])
     }
@@ -255,6 +305,14 @@ fn Trial.expect_same_lookups(self) {
   }
 }
 
+fn Trial.expect_same_batches(self) {
+  expect anonymous().get("/batches").int_at("items.size") == @model.batches.size
+  for i, released in @model.batches {
+    expect json.decode<Items<Release>>(anonymous().get("/batches/{i + 1}/words").body).items
+      == released
+  }
+}
+
 pub fn compare(seed: u64, chair: TestClient, member: TestClient) {
   var trial = Trial { model: Model { patterns: [] }, rng: random.new(seed), chair, member }
   for number in 0..2 {
@@ -265,9 +323,11 @@ pub fn compare(seed: u64, chair: TestClient, member: TestClient) {
     trial.model.patterns.push(pattern)
   }
 
-  for _ in 0..40 {
+  for _ in 0..64 {
     trial.step()
     trial.expect_same_drafts()
     trial.expect_same_lookups()
   }
+
+  trial.expect_same_batches()
 }
