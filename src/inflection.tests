@@ -11,3 +11,16 @@ test "the changes are the cells that were edited, dropped or added" {
     == `[{"cell":"edited","was":["b"],"now":["b","d"]},`
       + `{"cell":"dropped","was":["c"]},{"cell":"added","now":[]}]`
 }
+
+fn table_of(cells: Size, variants: Size, form: Str = "a") -> Table {
+  Map.of_pairs(List.filled_by(cells, i => ("C{i}", List.filled(variants, Text(form)))))
+}
+
+test "a table has at most 400 cells and 400 forms, each of at most 100 letters" {
+  expect is_well_formed(table_of(400, 1, "þ".repeat(100)))
+  expect is_well_formed(table_of(1, 400))
+  expect not is_well_formed(table_of(401, 0))
+  expect not is_well_formed(table_of(1, 401))
+  expect not is_well_formed(table_of(201, 2))
+  expect not is_well_formed(table_of(1, 1, "þ".repeat(101)))
+}

@@ -118,6 +118,19 @@ test "a proposed word gets every form, and follows corrections" {
   })
 }
 
+test "an edit to a word is refused if another edit or an exception has come since it was read" {
+  with_committee((chair, anna) => {
+    id = propose(anna, from_stem("app"))
+    from_revision = `{"revision":1,` + proposal(from_stem("blogg"))[1..]
+    expect redefine(chair, id, "a program").int_at("revision") == 2
+    expect anna.put("/words/{id}", from_revision).text_at("error") == "out_of_date"
+    expect set_exception(chair, id, "EFET", ["appar"]).int_at("revision") == 3
+    expect anna.put("/words/{id}", from_revision.replace("1", "2")).text_at("error")
+      == "out_of_date"
+    expect anna.put("/words/{id}", from_revision.replace("1", "3")).status() == 200
+  })
+}
+
 test "a word is refused if it can't be inflected" {
   with_committee((_, anna) => {
     expect anna.post("/words", proposal(from_stem("app", "weak"))).text_at("error")
@@ -239,6 +252,21 @@ test "a word that looks fresh clashes in an inflected form, whatever its case" {
   })
 }
 
+test "the first record of an acceptance is kept, and a withdrawn word leaves none" {
+  with_committee((chair, anna) => {
+    (id, cork) = (propose(anna, from_stem("tapp")), add_entry(anna, "tappi", "tappa"))
+    for member in [anna, chair] { accept(member, id) }
+    expect anna.get("/words/{id}").text_at("accepted.by") == "anna"
+
+    expect accept_clash(chair, id, "tappi", cork).status() == 200
+    again = accept_clash(chair, id, "tappi", cork, "It is old.")
+    expect again.text_at("clash_acceptances.0.reason") == "It is rare."
+
+    expect anna.delete("/words/{id}").status() == 204
+    expect anna.delete("/words/{id}/acceptance").status() == 404
+  })
+}
+
 test "a word is warned of a clash with another, while that one is accepted" {
   with_committee((_, anna) => {
     (app, other) = (propose(anna, from_stem("app")), propose(anna, from_stem("apps")))
@@ -271,6 +299,16 @@ test "the chair releases a whole batch of accepted words, or none of it" {
     expect status_of(anna, app) == "published"
     expect release(chair, [app]).status() == 409
     expect anna.delete("/words/{app}").text_at("error") == "published"
+  })
+}
+
+test "a batch of 501 words and an import of 1,001 entries are refused" {
+  with_committee((chair, _) => {
+    words = List.filled_by(501, i => json.object().put("id", "{i}").put("fingerprint", "").finish())
+    expect chair.post("/batches", `{"title":"Spring","words":[` + words.join(",") + "]}").status()
+      == 400
+    entries = List.filled(1_001, entry("öl", "öls"))
+    expect chair.post("/dictionary", `{"entries":[` + entries.join(",") + "]}").status() == 400
   })
 }
 
@@ -307,6 +345,29 @@ test "when clashing words are released at the same time, only one gets out" {
     for id in ids { accept(anna, id) }
     statuses = simulate(only: [], () => tasks.map_index(2, i => release(chair, [ids[i]]).status()))
     expect statuses.has(201) and statuses.has(409)
+  })
+}
+
+test "a correction that comes during a release either stops it or drafts an erratum" {
+  with_committee((chair, anna) => {
+    id = propose(anna, from_stem("app"))
+    accept(anna, id)
+    batch = batch_of(chair, [id])
+    correction = `{"revision":1,` + u_umlaut.replace("ö", "u")[1..]
+    statuses = simulate(only: [], () => tasks.map_index(2, i => {
+      (if i == 0 {
+        chair.post("/batches", batch)
+      } else {
+        anna.put("/vowel-changes/u", correction)
+      }).status()
+    }))
+
+    expect statuses[1] == 200 and look_up("upp").is_empty()
+    if statuses[0] == 201 {
+      expect look_up("öpp") == [id] and waiting_errata(anna) == [id]
+    } else {
+      expect statuses[0] == 409 and status_of(anna, id) == "proposed"
+    }
   })
 }
 

@@ -111,9 +111,16 @@ pub fn accept(member: TestClient, id: Str) {
   expect member.put("/words/{id}/acceptance", body).status() == 200
 }
 
-pub fn accept_clash(chair: TestClient, id: Str, form: Str, other: Str) -> Reply {
+pub fn accept_clash(
+  chair: TestClient,
+  id: Str,
+  form: Str,
+  other: Str,
+  reason: Str = "It is rare.",
+) -> Reply {
   clash = json.object().put("form", form).put("other", other).finish()
-  chair.post("/words/{id}/clash-acceptances", `{"reason":"It is rare.","clashes":[` + clash + "]}")
+  body = `{"reason":` + json.quote(reason) + `,"clashes":[` + clash + "]}"
+  chair.post("/words/{id}/clash-acceptances", body)
 }
 
 pub fn batch_of(member: TestClient, ids: [Text]) -> Text {

@@ -21,13 +21,31 @@ fn add_entry(edit state: State, id: Str, form: Str) {
   state.dictionary.put(id, Entry { class: :neuter, table: one_form(form) })
 }
 
+type Work = entry | vowel_change | pattern | word | acceptance
+
+fn change_work(edit state: State, work: Work) {
+  match work {
+    :entry => add_entry(edit state, "d", "öl")
+    :vowel_change => put_vowel_change(edit state)
+    :pattern => put_pattern(edit state, "i")
+    :word => put_word(edit state, "w", "vín")
+    :acceptance => state.acceptances.remove("w")
+  }
+}
+
 test "only the committee changes its work" {
-  expect refusal(State {}, :member, state => add_entry(edit state, "d", "öl")) is none
-  expect refusal(State {}, :stranger, state => add_entry(edit state, "d", "öl"))
+  work = each(Work.all)
+  expect refusal(ready_to_release(), :member, state => change_work(edit state, work)) is none
+  expect refusal(ready_to_release(), :stranger, state => change_work(edit state, work))
     == "only the committee changes its work"
 }
 
 fn stamp() -> Stamp { Stamp { by: "anna", at: Moment.epoch() } }
+
+fn put_vowel_change(edit state: State) {
+  rules: vowels.Rules = [vowels.Rule { from: ["a"], to: ["ö"] }]
+  state.vowel_changes.put("u", VowelChange { rules, revision: 1, saved: stamp() })
+}
 
 fn put_pattern(edit state: State, ending: Letters, vowel_change: Name? = none) {
   endings: Endings = [Ending { cell: "NFET", ending, vowel_change }]
@@ -37,8 +55,7 @@ fn put_pattern(edit state: State, ending: Letters, vowel_change: Name? = none) {
 test "no pattern or vowel change goes missing" {
   rule = "no pattern or vowel change goes missing"
   var before = State {}
-  rules: vowels.Rules = [vowels.Rule { from: ["a"], to: ["ö"] }]
-  before.vowel_changes.put("u", VowelChange { rules, revision: 1, saved: stamp() })
+  put_vowel_change(edit before)
   put_pattern(edit before, "")
   expect refusal(before, :member, state => put_pattern(edit state, "", "u")) is none
   expect refusal(before, :member, state => put_pattern(edit state, "", "i")) == rule
