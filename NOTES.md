@@ -12,12 +12,14 @@
 
 ## Rules that must always hold
 1. When I look up a form, I get every published word that has it, and no other word.
-2. An exception that I entered by hand survives every change to the pattern.
+2. An exception that I entered by hand survives every change to the pattern, in the word, in the
+   compounds that inherit it, and in what's released.
 3. No word that clashes with an existing form is released unless the chair's acceptance of that clash
    is on record.
 4. What's published changes only when the chair releases a batch, and then to exactly what was
-   accepted.
-5. A correction drafts an erratum for every published word and compound that it changes.
+   accepted. The batch lists just that.
+5. A correction drafts an erratum for every published word and compound that it changes, and for no
+   other.
 6. Nobody outside the committee sees or changes its unpublished work.
 
 ## Other rules

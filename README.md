@@ -84,23 +84,52 @@ call GET /errata | jq '.items[].changes'
 
 ## What's proved and what's tested
 
-Proved, taking the store's tables and indexes on trust:
-- A lookup finds every published word that has the form and no other, each as it was published.
-- Whenever a word has a table, each of its stored exceptions is in it as entered, whatever the
-  patterns say.
-- The check before a release passes exactly when the chair's acceptance is on record for every form
-  that the word shares with a dictionary entry or another published word.
+The proofs take the store's tables and indexes on trust, and cover the calls that return. None says
+that a request is accepted, so tests show that.
 
-What counts as the same form (case and Unicode composition) is only tested.
+**Proved for every route,** and also checked on every change to the data (`State.rules`):
+- No word is released unless the chair's acceptance is on record for every form that it then shares
+  with a dictionary entry or another published word, including those in its own batch.
+- What's published changes only in a new batch of the chair's, and then to the edition that was
+  accepted, with each of the word's own exceptions in it.
+- A batch lists just the editions that it published, and those that they replaced.
+- Only the chair accepts a clash, or alters a dictionary entry. Batches and clash acceptances are
+  never edited or removed, and published words are never removed or withdrawn.
+- No change to a pattern, a vowel change or a word's build also changes a word's stored exceptions.
+- Nothing is removed while a word is built from it.
 
-Checked at run time, on every change to the data:
-- Each word that's released passes that check, and is the edition that was accepted.
-- Only the chair releases, accepts a clash, or alters a dictionary entry. Batches and clash
-  acceptances are never edited or removed, and published words are never removed.
-- A change to a pattern, a vowel change or a word's build leaves the stored exceptions alone.
+**Proved of the functions that the routes call.** That a route calls its function, and sends the
+answer, is only tested.
+- *Forms.* Whenever a word has a table, its class and each cell's forms are those that its pattern or
+  its parts give today (src/inheritance.stet), and `POST /batches` publishes just those. What a vowel
+  change does to a stem, which form is the headword, and when a word has a `problem` are only tested.
+- *Exceptions.* Each is in its word's table as entered, whatever the patterns say. In a compound that
+  has the word as its head, at any depth, that cell's forms end with the exception's, unless a nearer
+  exception replaces them. A compound's first part takes the exception too. The same holds of what
+  `POST /batches` publishes.
+- *Errata.* A published word has an erratum exactly when it has no table now, or its headword, class,
+  meaning or forms differ from what was published. So if it had none, a correction drafts one exactly
+  when it changes the word. The erratum names every cell that differs, and no other. That the pages of
+  `GET /errata` leave none out is only tested.
+- *Acceptances.* One counts exactly while those four are as they were accepted. That a fingerprint
+  changes with them is only tested.
+- *Lookups.* A lookup finds every published word that has the form and no other, each as it was
+  published, and names just the cells that have the form.
+- *Unpublished work.* No reply or refusal from the six routes for readers depends on anything but the
+  published words and the batches (src/privacy.stet). This says nothing of timing, or of the ids of
+  published words, which show roughly when they were proposed. package.stet allows public routes only
+  in the readers' and the accounts' modules, apart from `/healthz`.
 
-Only tested: the forms that patterns, vowel changes and compounds give; which errata are drafted; the
-clashes that are listed on a word; who may use each route; and that readers see no drafts. The tests
-include a comparison with a plain model, simultaneous requests, and crashes during a release.
+The proofs about lookups and clashes share the code's idea of the same form (`spelling.key_of`). That
+is only tested, against a written-out alphabet: on every pair of letters in either case, composed or
+not, and on every other Unicode character.
+
+**Only checked at run time,** on every change: that nobody who isn't signed in changes the
+committee's work.
+
+**Only tested:** the clashes that are listed on a word, the limits on sizes, the refusal of outdated
+edits, signing in, and which routes need a member. The tests include simultaneous requests, crashes
+during a release, and a comparison with a plain model (src/model.tests) over random edits,
+corrections, withdrawals and releases.
 
 All data is held in memory. A dictionary of 100,000 entries with 16 forms each took 360 MB.

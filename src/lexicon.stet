@@ -115,6 +115,7 @@ fn inflect(state: State, word: Word, edit parts: Int) -> Inflected {
     :compound(build) => inflect_compound(state, build, edit parts)
   }
 
+  // Without this step, the proof of the class takes a long search.
   prove every depth: Int {
     if depth >= max_parts - old parts { sources_of(state).word_class(word, depth) == some(class) }
   }
