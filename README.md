@@ -96,7 +96,8 @@ that a request is accepted, so tests show that.
 - Only the chair accepts a clash, or alters a dictionary entry. Batches and clash acceptances are
   never edited or removed, and published words are never removed or withdrawn.
 - No change to a pattern, a vowel change or a word's build also changes a word's stored exceptions.
-- Nothing is removed while a word is built from it.
+- No pattern or vowel change is removed, and nor is a word or an entry while the index of parts lists
+  a compound for it. That index is only tested.
 
 **Proved of the functions that the routes call.** That a route calls its function, and sends the
 answer, is only tested.

@@ -363,6 +363,7 @@ fn lists_published(before: State, after: State) -> Bool {
       and not before.batches.has(batch)
       and before.is_accepted(id, edition)
       and after.is_published(id, edition)
+      and after.published.get(id)?.batch == some(batch)
       and replaces == before.published.get(id)?.edition
   })
 }

@@ -180,6 +180,13 @@ test "a batch lists just what it published and replaced" {
     })
   }
 
+  // A second new batch can't list the word as well.
+  expect rule == refusal(before, :chair, state => {
+    publish(edit state, "w", "öl", 3)
+    state.batches.put(4, Batch { title: "Summer", released: stamp() })
+    list_release(edit state, 4, "w", "öl", was)
+  })
+
   for replaces in [some(was), some(edition("vín")), none] {
     refused = refusal(before, :chair, state => {
       publish(edit state, "w", "öl", 3)
