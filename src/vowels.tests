@@ -31,6 +31,12 @@ test "a diphthong is changed only as a whole" {
   expect change("leit", [rule(["i"], ["í"]), rule(["e"], ["a"])]) == "leit"
 }
 
+test "a loanword's own vowel hides the vowels before it" {
+  expect u_umlaut("salär") == "salär"
+  expect u_umlaut("Malmø") == "Malmø"
+  expect u_umlaut("kanülat") == "kanülöt"
+}
+
 test "a vowel can be dropped" {
   expect change("hamar", [rule(["a", "a"], ["ö", ""])]) == "hömr"
   expect change("jökul", [rule(["u"], [""])]) == "jökl"
