@@ -29,7 +29,8 @@
 - A word's headword is the first form in its table.
 - A vowel change applies its first rule that fits the stem's last vowels, and if none fits, the stem
   stays as it is. "au", "ei" and "ey" are single vowels, a rule may take in a j or a v before its
-  vowel, and an empty `to` drops the vowel.
+  vowel, and an empty `to` drops the vowel. A rule names only Icelandic vowels, and doesn't reach
+  past another, such as the ä in "salär". If it replaces a capital, its first letter becomes one.
 - An exception replaces its whole cell, and an empty one means that the word lacks that form. It can
   be entered only for a cell that the word has, but stays if the pattern later drops that cell.
 - A compound has its head's class and current forms, exceptions included, and its own exceptions win.

@@ -9,6 +9,13 @@ const vowels: List<Text> = [
   "au", "ei", "ey", "a", "á", "e", "é", "i", "í", "o", "ó", "u", "ú", "y", "ý", "æ", "ö",
 ]
 
+// The other vowels that a stem may have. No rule names one, so none reaches past it.
+const foreign_vowels: List<Text> = [
+  "à", "â", "ã", "ä", "å", "è", "ê", "ë", "ì", "î", "ï", "ò", "ô", "õ", "ø", "ù", "û", "ü", "ÿ",
+]
+
+const stem_vowels: List<Text> = vowels + foreign_vowels
+
 // A j or a v may change along with the vowel after it, as in "fjörð" and "firð".
 fn vowel_of(sound: Str) -> Str {
   sound.strip_prefix("j") else sound.strip_prefix("v") else sound
@@ -30,7 +37,7 @@ fn split_syllables(stem: Str) -> (List<Syllable>, Text) {
   var syllables = List<Syllable>(), consonants = "", rest = stem
   while rest.chars.first() is some(first) {
     lower = unicode.lower(rest.first_bytes(2))
-    if vowels.first_where(vowel => lower.starts_with(vowel)) is some(vowel) {
+    if stem_vowels.first_where(vowel => lower.starts_with(vowel)) is some(vowel) {
       syllables.push(Syllable {
         consonants: replace(edit consonants, ""),
         vowel: rest[..vowel.size],
