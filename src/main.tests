@@ -447,6 +447,31 @@ test "an erratum is held back by a clash, and goes when its correction is undone
   })
 }
 
+test "an exception turns down an erratum that would drop a published cell" {
+  with_committee((chair, anna) => {
+    (app, blogg) = (publish(chair, from_stem("app")), publish(chair, from_stem("blogg")))
+    draft = propose(anna, from_stem("tíst"))
+    correct(anna, "/patterns/neuter", neuter.replace(`{"cell":"EFET","ending":"s"},`, ""))
+    expect waiting_errata(anna) == [app, blogg]
+
+    expect set_exception(anna, app, "EFET", ["apps"]).status() == 200
+    expect waiting_errata(anna) == [blogg]
+    expect set_exception(anna, blogg, "efet", ["bloggs"]).text_at("error") == "unknown_cell"
+    expect set_exception(anna, draft, "EFET", ["tísts"]).text_at("error") == "unknown_cell"
+  })
+}
+
+test "an exception turns down an erratum that would make a published form too long" {
+  with_committee((chair, anna) => {
+    stem = "þ".repeat(99)
+    id = publish(chair, from_stem(stem))
+    correct(anna, "/patterns/neuter", neuter.replace(`"s"`, `"sins"`))
+    expect set_exception(anna, id, "NFET", [stem]).text_at("error") == "too_large"
+    expect set_exception(anna, id, "EFET", [stem + "s"]).status() == 200
+    expect waiting_errata(anna).is_empty()
+  })
+}
+
 test "a correction that breaks a published compound is listed, and readers keep the word" {
   with_committee((chair, anna) => {
     app = propose(anna, from_stem("app"))
