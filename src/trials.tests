@@ -148,22 +148,34 @@ fn Trial.redefine(edit self, word: Int) {
   @save(word, Word { ..@model.words[word], meaning }, status)
 }
 
-fn Trial.set_exception(edit self, word: Int) {
-  (cell, forms) = (@pick(cells), @some_forms(@rng.below(3)))
+// For a cell that the word is known to have.
+fn Trial.enter_exception(edit self, word: Int, cell: Str, forms: List<Text>) {
   status = scenes.set_exception(@member, @id(word), cell, forms.map(form => form[..])).status()
-  edition = @model.edition(word) else {
-    expect status == 409
-    return
-  }
-
-  if not edition.table.has(cell) {
-    expect status == 404
-    return
-  }
-
   var edited = @model.words[word]
   edited.exceptions[cell] = forms
   @save(word, edited, status)
+}
+
+fn Trial.set_exception(edit self, word: Int) {
+  (cell, forms) = (@pick(cells), @some_forms(@rng.below(3)))
+  (draft, published) = (@model.edition(word), @model.words[word].published)
+  if draft?.table.get(cell) is not none or published?.table.get(cell) is not none {
+    return @enter_exception(word, cell, forms)
+  }
+
+  status = scenes.set_exception(@member, @id(word), cell, forms.map(form => form[..])).status()
+  expect status == if draft is none { 409 } else { 404 }
+}
+
+// Whatever the corrections were, a member can put back each cell that readers have.
+fn Trial.turn_down_erratum(edit self) {
+  waiting = @model.new_words().filter(word => @model.status(word).starts_with("erratum"))
+  if waiting.is_empty() { return @correct_pattern() }
+  word = @pick(waiting)
+  published = copy @model.words[word].published else panic("only a published word has an erratum")
+  for cell, forms in published.table {
+    if @model.edition(word)?.table.get(cell) != some(forms) { @enter_exception(word, cell, forms) }
+  }
 }
 
 fn Trial.remove_exception(edit self, word: Int) {
@@ -243,7 +255,7 @@ fn Trial.release(edit self, word: Int) {
 fn Trial.step(edit self) {
   if @model.new_words().is_empty() { return @propose() }
   word = @pick(@model.new_words())
-  match @rng.below(32) {
+  match @rng.below(34) {
     0..=4 => @propose()
     5 => @add_entry()
     6 | 7 => @correct_dictionary()
@@ -260,6 +272,7 @@ fn Trial.step(edit self) {
       kill()
       start([])
     }
+    24 | 25 => @turn_down_erratum()
     else => @release(word)
   }
 }
