@@ -32,7 +32,8 @@
   vowel, and an empty `to` drops the vowel. A rule names only Icelandic vowels, and doesn't reach
   past another, such as the ä in "salär". If it replaces a capital, its first letter becomes one.
 - An exception replaces its whole cell, and an empty one means that the word lacks that form. It can
-  be entered only for a cell that the word has, but stays if the pattern later drops that cell.
+  be entered only for a cell in the word's draft or its published edition, and only if the word then
+  has a table. It stays if the pattern later drops that cell.
 - A compound has its head's class and current forms, exceptions included, and its own exceptions win.
   If its first part names a cell with variants, it takes the first. It's made of at most 32 words,
   counting the parts of its parts, and never of itself.
@@ -44,7 +45,8 @@
 - An acceptance counts only while the word's headword, class, meaning and forms are as they were
   accepted. A change to any of those also drafts an erratum, and gives the word a new fingerprint.
   The order of the cells doesn't count.
-- To turn down an erratum, undo the correction or give the word an exception.
+- To turn down an erratum, undo the correction, or enter the published forms as exceptions. Those
+  can't undo a new class or a new cell, or a headword that the cells' order has changed.
 - Once an erratum is released, a lookup no longer finds the forms that it replaced. The batches
   still show them.
 - The chair's acceptance of a clash is for one word, one form and one other word. It lasts through

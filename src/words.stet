@@ -165,6 +165,13 @@ fn withdraw(caller: SignedIn<Text>, request: Request, id: Str) -> Response {
 type Variants = List<Form> where it.size <= inflection.max_forms
 data Exception is Json { forms: Variants }
 
+// A published cell counts, so that an exception can keep one that a correction has dropped.
+fn has_cell(state: State, id: Str, word: Word, cell: Str) -> Bool {
+  if state.published.get(id) is some(row) and row.edition.table.has(cell) { return true }
+  edition = lexicon.edition_of(state, word) catch problem { fail problem.to_error() }
+  edition.table.has(cell)
+}
+
 fn set_exception(
   caller: SignedIn<Text>,
   request: Request,
@@ -176,8 +183,7 @@ fn set_exception(
     var word = next_revision(state, tx, id)
 
     // Otherwise a misspelled cell would leave the regular form to be published.
-    edition = lexicon.edition_of(state, word) catch problem { fail problem.to_error() }
-    if not edition.table.has(cell) {
+    if not has_cell(state, id, word, cell) {
       fail error.new(404, "The word has no such cell.", code: "unknown_cell")
     }
 
