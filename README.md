@@ -95,7 +95,8 @@ that a request is accepted, so tests show that.
 - A batch lists just the editions that it published, and those that they replaced.
 - Only the chair accepts a clash, or alters a dictionary entry. Batches and clash acceptances are
   never edited or removed, and published words are never removed or withdrawn.
-- No change to a pattern, a vowel change or a word's build also changes a word's stored exceptions.
+- No correction to a pattern, a vowel change, a dictionary entry or a word's build also changes any
+  word's stored exceptions, or removes the word.
 - No pattern or vowel change is removed, and nor is a word or an entry while the index of parts lists
   a compound for it. That index is only tested.
 

@@ -330,11 +330,19 @@ fn keeps_sources(before: State, after: State) -> Bool {
   has_sources and keeps_words and keeps_entries
 }
 
+// Whether nothing that a word can inherit from is corrected.
+fn corrects_nothing(before: State, after: State) -> Bool {
+  leaves_grammar(before, after)
+    and after.dictionary.all_old_rows(before.dictionary, _ => false)
+    and after.words.all_changes(before.words, (_, old_word, new_word) => {
+      (some(was), some(now)) = (old_word, new_word) else return true
+      was.build == now.build
+    })
+}
+
 fn keeps_exceptions(before: State, after: State) -> Bool {
-  is_grammar_untouched = leaves_grammar(before, after)
-  after.words.all_changes(before.words, (_, old_word, new_word) => {
-    (some(was), some(now)) = (old_word, new_word) else return true
-    was.exceptions == now.exceptions or (is_grammar_untouched and was.build == now.build)
+  corrects_nothing(before, after) or after.words.all_changes(before.words, (_, was, now) => {
+    was is none or was?.exceptions == now?.exceptions
   })
 }
 

@@ -92,15 +92,50 @@ test "a change to what a word inherits keeps its exceptions" {
   })
 }
 
-test "a compound's parts can't be removed" {
-  rule = "what a word is built from exists"
-  var before = State {}
-  put_pattern(edit before, "")
-  put_word(edit before, "w", "öl")
-  add_entry(edit before, "d", "glas")
+// The compound "c" is made of the word "w" and the entry "d", and has an exception.
+fn with_compound() -> State {
+  var state = State {}
+  put_pattern(edit state, "")
+  put_word(edit state, "w", "öl")
+  add_entry(edit state, "d", "glas")
   build: Build =
     :compound(Compound { first: :form_of(FormOf { id: "w", cell: "NFET" }), head: "d" })
-  before.words.put("c", Word { build, meaning: "a glass", revision: 1, saved: stamp() })
+  exceptions = one_form("ölkrús")
+  state.words.put("c", Word { build, meaning: "a glass", exceptions, revision: 1, saved: stamp() })
+  state
+}
+
+type Source = entry | vowel_change | pattern | word
+
+fn correct(edit state: State, source: Source) {
+  match source {
+    :entry => add_entry(edit state, "d", "krús")
+    :vowel_change => put_vowel_change(edit state)
+    :pattern => put_pattern(edit state, "i")
+    :word => put_word(edit state, "w", "vín")
+  }
+}
+
+fn lose_exception(edit state: State, is_withdrawn: Bool) {
+  if is_withdrawn { return state.words.remove("c") }
+  _ = state.words.update("c", word => { word.exceptions = Table() })
+}
+
+test "no correction costs a compound its exceptions" {
+  (source, is_withdrawn) = (each(Source.all), each(false, true))
+  before = with_compound()
+  expect refusal(before, :chair, state => correct(edit state, source)) is none
+  expect refusal(before, :chair, state => lose_exception(edit state, is_withdrawn)) is none
+  expect "a change to what a word inherits keeps its exceptions"
+    == refusal(before, :chair, state => {
+      correct(edit state, source)
+      lose_exception(edit state, is_withdrawn)
+    })
+}
+
+test "a compound's parts can't be removed" {
+  rule = "what a word is built from exists"
+  before = with_compound()
   expect refusal(before, :chair, state => state.words.remove("w")) == rule
   expect refusal(before, :chair, state => state.dictionary.remove("d")) == rule
   expect refusal(before, :chair, state => state.words.remove("c")) is none
