@@ -88,8 +88,8 @@ The proofs take the store's tables and indexes on trust, and cover the calls tha
 that a request is accepted, so tests show that.
 
 **Proved for every route,** and also checked on every change to the data (`State.rules`):
-- No word is released unless the chair's acceptance is on record for every form that it then shares
-  with a dictionary entry or another published word, including those in its own batch.
+- No word is released unless the chair's acceptance was already on record for every form that it
+  shares with a dictionary entry or another published word, including those in its own batch.
 - What's published changes only in a new batch of the chair's, and then to the edition that was
   accepted, with each of the word's own exceptions in it.
 - A batch lists just the editions that it published, and those that they replaced.

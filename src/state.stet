@@ -274,6 +274,10 @@ pub State is saved_state.Stored {
     )
     proved require kept_cleared
 
+    kept_order =
+      tx.keeps_rule("a release doesn't clear its own clashes", clears_beforehand(before, after))
+    proved require kept_order
+
     keeps_published = after.words.all_changes(
       before.words,
       (id, _, now) => now is not none or not after.published.has(id),
@@ -388,4 +392,11 @@ fn publishes_cleared(before: State, after: State) -> Bool {
   after.published.all_changes(before.published, (id, _, now) => {
     after.is_cleared(id, (now else return true).edition.table)
   })
+}
+
+// `publishes_cleared` looks at the state after a release, so the release mustn't tamper with that.
+fn clears_beforehand(before: State, after: State) -> Bool {
+  after.published.all_changes(before.published, (_, _, _) => false)
+    or (after.clash_acceptances.all_changes(before.clash_acceptances, (_, _, _) => false)
+      and after.dictionary.all_old_rows(before.dictionary, _ => false))
 }

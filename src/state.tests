@@ -268,6 +268,29 @@ test "no word is released with a clash that the chair hasn't accepted" {
   expect refusal(before, :chair, state => publish(edit state, "w", "öl")) is none
 }
 
+type Shortcut = accept_clash | correct_entry | remove_entry
+
+fn clear_clash(edit state: State, shortcut: Shortcut) {
+  match shortcut {
+    :accept_clash => accept_clash(edit state, "x", "öl")
+    :correct_entry => add_entry(edit state, "x", "bjór")
+    :remove_entry => state.dictionary.remove("x")
+  }
+}
+
+test "a clash is cleared before a release, and not by it" {
+  shortcut = each(Shortcut.all)
+  var before = ready_to_release()
+  add_entry(edit before, "x", "öl")
+  expect "a release doesn't clear its own clashes" == refusal(before, :chair, state => {
+    clear_clash(edit state, shortcut)
+    publish(edit state, "w", "öl")
+  })
+
+  clear_clash(edit before, shortcut)
+  expect refusal(before, :chair, state => publish(edit state, "w", "öl")) is none
+}
+
 test "only the chair corrects or removes an existing word" {
   rule = "only the chair corrects or removes an existing word"
   var before = State {}
