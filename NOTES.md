@@ -9,6 +9,32 @@
 - **Do readers see the dictionary?** Here they don't. They see published words only.
 - **When does a correction reach readers?** Here an erratum is a draft until it has been accepted and
   released in a batch, like a new word. Until then readers get the table that was last released.
+- **Should the chair's acceptance of a clash outlast a rewrite?** Here it does. If the chair accepts
+  that the dative of "tapp" is "tappi", a member can make that word into a masculine "tappi" with
+  another meaning, and it needs no new ruling. It could lapse at each edit, at the cost of more rulings.
+- **Should a reader still find a form that an erratum replaced?** Here the lookup finds nothing, though
+  the form was once published. It could find the word, and mark the form as replaced.
+- **May a compound go out without its parts?** Here it may, which shows readers the forms of an
+  unreleased part. A part's erratum may also go out while its compounds keep the old forms. A batch
+  could be refused in both cases.
+- **Should an exception that may be outdated be flagged?** Here it stays as entered, with no warning.
+  If its cell is renamed, the regular form comes back under the new name, beside the exception under
+  the old. If the stem is respelled, the exception keeps the old spelling.
+- **May one member's exception replace another's unseen?** Here the later one wins. It could have to
+  name the word's revision, as other edits do, which clients would then have to send.
+- **Does turning down an erratum cancel its acceptance?** Here it doesn't, so if the same correction
+  is made again, the erratum is already accepted. It could need a new acceptance.
+- **Is a new cell an erratum for a word that lacks that form?** Here it is, even once an exception has
+  emptied the cell. An empty cell could count as no cell.
+- **Should a later dictionary entry be reported if it clashes with a published word?** Here the clash
+  shows only on that word. There could be a list of them.
+- **Does a compound's head keep its capital?** Here it does, so "suður" and "Ísland" give "suðurÍsland".
+  It could be lowered unless a hyphen comes before it.
+- **Are members trusted with the server's resources?** Here they have no quota. An import that's sent
+  twice doubles its clashes, and the chair has to remove the entries one by one. Quotas, or skipping
+  repeats, would also refuse some honest work.
+- **May readers tell when a word was proposed?** Here a word's id has that time in it. Random ids would
+  hide it, but words would no longer be listed in the order that they were proposed.
 
 ## Rules that must always hold
 1. When I look up a form, I get every published word that has it, and no other word.
@@ -58,5 +84,6 @@
 - A batch is released whole or not at all, and has at most 500 words. One with very large tables can
   run out of time before that (about 100 words of 400 forms). It then gets 422, and has to be split.
 - An import has at most 1,000 entries and 1 MiB, and entries that repeat are kept as separate words.
+  Any other request has at most 128 KiB.
 - A word can be withdrawn until it's published, unless a compound uses it. Patterns and vowel changes
   are never removed.

@@ -14,7 +14,8 @@ published word, the word has a draft erratum, which is accepted and released as 
 
 It listens on `HOST`:`PORT` (127.0.0.1:8080), and keeps its data in the folder `DATA` (data). The
 two `CHAIR_` settings make the chair's account. To hand over the office, or if the password is lost,
-start it with a new name, and have the new chair remove the old one.
+start it with a new name, and have the new chair remove the old one. A member's own name won't do,
+since an account that exists is never made the chair's.
 
 ```sh
 url=http://127.0.0.1:8080
@@ -76,8 +77,8 @@ call GET /errata | jq '.items[].changes'
 - A compound's `first` is `{"letters": "tví"}` or `{"form_of": {"id": …, "cell": "EFET"}}`. An id
   there, or in `head`, is a word's or a dictionary entry's.
 - A word's `status` is `proposed`, `accepted`, `published`, `erratum_drafted` or `erratum_accepted`.
-- An edit sends the `revision` that it read (none for a new name), and a decision sends the word's
-  `fingerprint`. If that's out of date, it gets 409.
+- Where a route takes a `revision` or a `fingerprint`, send the one that you read (no revision for a
+  new name). If that's out of date, it gets 409. The other routes act on whatever is there now.
 - Lists take `limit` and `from`, and return `items` and `next`, which is the next `from`. A page may
   end early, so go on until `next` is null.
 - Errors are `{error, message}`, with a `field` such as `words[3]` if one part is at fault.
@@ -129,9 +130,10 @@ not, and on every other Unicode character.
 **Only checked at run time,** on every change: that nobody who isn't signed in changes the
 committee's work.
 
-**Only tested:** the clashes that are listed on a word, the limits on sizes, the refusal of outdated
-edits, signing in, and which routes need a member. The tests include simultaneous requests, crashes
-during a release, and a comparison with a plain model (src/model.tests) over random edits,
-corrections, withdrawals and releases.
+**Only tested:** that an exception or an acceptance is stored, changed or removed just as someone
+asked, and that an acceptance names them; the clashes that are listed on a word; the limits on
+sizes; the refusal of outdated edits; signing in, who counts as the chair, and which routes need a
+member. The tests include simultaneous requests, crashes during a release, and a comparison with a
+plain model (src/model.tests) over random edits, corrections, withdrawals and releases.
 
 All data is held in memory. A dictionary of 100,000 entries with 16 forms each took 360 MB.
