@@ -9,6 +9,7 @@ import ./scenes {
   drafted, from_stem, proposal, propose, revise, set_exception, u_umlaut, accept, fingerprint,
   status_of, accept_clash, batch_of, release, look_up, publish, waiting_errata, entry, add_entry,
   compound, compound_of_form, add_grammar, correct, id_of_member, join, log_in, neuter, redefine,
+  pattern, rulings,
 }
 
 with scenarios
@@ -322,6 +323,74 @@ test "a clash holds a word back, even if it appears after the acceptance" {
       expect accept_clash(chair, id, form, cork).status() == 200
     }
 
+    expect release(chair, [id]).status() == 201
+  })
+}
+
+fn barn(more: [(Str, Str)]) -> Text {
+  endings: List<(Str, Str)> = [("NFET", ""), ("ÞGFET", "i")]
+  pattern("neuter", endings + more)
+}
+
+// Has the chair accept that the dative of "tapp" is the dictionary's "tappi". Returns their ids.
+fn ruled_word(chair: TestClient) -> (Text, Text) {
+  tappi = entry("tappi", "tappar").replace("EFET", "NFFT")
+  cork = chair.post("/dictionary", `{"entries":[` + tappi + "]}").text_at("ids.0")
+  expect chair.put("/patterns/barn", barn([])).status() == 201
+  id = chair.post("/words", proposal(from_stem("tapp", "barn"), "a tap on a screen")).text_at("id")
+  expect accept_clash(chair, id, "tappi", cork, "Only the dative.").status() == 200
+  (id, cork)
+}
+
+test "a word that's rewritten needs a new ruling, and both stay on record" {
+  with_committee((chair, anna) => {
+    (id, cork) = ruled_word(chair)
+    hani = pattern("masculine", [("NFET", "i"), ("ÞGFET", "a")])
+    expect anna.put("/patterns/hani", hani).status() == 201
+    rewritten = revise(anna, id, from_stem("tapp", "hani"), "a password")
+    expect rewritten.json_at("clashes.0.is_accepted") == "false"
+    accept(anna, id)
+    refused = release(chair, [id])
+    expect refused.status() == 409 and refused.text_at("error") == "clash"
+
+    records = accept_clash(chair, id, "tappi", cork, "Context tells them apart.")
+      .json_at("clash_acceptances")
+    expect rulings(anna, id) == [("Only the dative.", false), ("Context tells them apart.", true)]
+    expect release(chair, [id]).status() == 201
+
+    kill()
+    start([])
+    expect anna.get("/words/{id}").json_at("clash_acceptances") == records
+  })
+}
+
+test "a ruling lapses while a correction puts its form in another cell" {
+  with_committee((chair, anna) => {
+    (id, cork) = ruled_word(chair)
+    correct(anna, "/patterns/barn", barn([("EFET", "s")]))
+    expect rulings(anna, id) == [("Only the dative.", true)]
+    correct(anna, "/patterns/barn", barn([("EFET", "s"), ("EFFT", "i")]))
+    expect rulings(anna, id) == [("Only the dative.", false)]
+    correct(anna, "/patterns/barn", barn([("EFET", "s")]))
+    expect rulings(anna, id) == [("Only the dative.", true)]
+
+    expect accept_clash(chair, id, "tappi", cork, "It is old.").status() == 200
+    expect rulings(anna, id) == [("Only the dative.", true)]
+  })
+}
+
+test "a lapsed ruling holds back an erratum, and unpublishes nothing" {
+  with_committee((chair, anna) => {
+    (id, cork) = ruled_word(chair)
+    accept(anna, id)
+    expect release(chair, [id]).status() == 201
+    expect redefine(anna, id, "a touch").status() == 200
+    accept(anna, id)
+    refused = release(chair, [id])
+    expect refused.status() == 409 and refused.text_at("error") == "clash"
+    expect anonymous().get("/forms/tappi").text_at("words.0.edition.meaning") == "a tap on a screen"
+
+    expect accept_clash(chair, id, "tappi", cork).status() == 200
     expect release(chair, [id]).status() == 201
   })
 }

@@ -32,6 +32,15 @@ pub const neuter = `{"class":"neuter","endings":[{"cell":"NFET","ending":""},`
 
 pub const u_umlaut = `{"rules":[{"from":["a"],"to":["ö"]}]}`
 
+// A pattern with no vowel changes, from its cells and their endings.
+pub fn pattern(class: Str, endings: [(Str, Str)]) -> Text {
+  lines = endings.map(((cell, ending)) => {
+    json.object().put("cell", cell).put("ending", ending).finish()
+  })
+
+  `{"class":` + json.quote(class) + `,"endings":[` + lines.join(",") + "]}"
+}
+
 pub fn add_grammar(member: TestClient) {
   expect member.put("/vowel-changes/u", u_umlaut).status() == 201
   expect member.put("/patterns/neuter", neuter).status() == 201
@@ -47,16 +56,18 @@ pub fn from_stem(stem: Str, pattern: Str = "neuter") -> Text {
   json.object().put("kind", "stem").put("stem", stem).put("pattern", pattern).finish()
 }
 
-pub fn proposal(build: Str) -> Text { `{"meaning":"a thing","build":` + build + "}" }
+pub fn proposal(build: Str, meaning: Str = "a thing") -> Text {
+  `{"meaning":` + json.quote(meaning) + `,"build":` + build + "}"
+}
 
 // Returns the new word's id.
 pub fn propose(member: TestClient, build: Str) -> Text {
   member.post("/words", proposal(build)).text_at("id")
 }
 
-pub fn revise(member: TestClient, id: Str, build: Str) -> Reply {
+pub fn revise(member: TestClient, id: Str, build: Str, meaning: Str = "a thing") -> Reply {
   revision = member.get("/words/{id}").int_at("revision")
-  member.put("/words/{id}", `{"revision":` + "{revision},{proposal(build)[1..]}")
+  member.put("/words/{id}", `{"revision":` + "{revision},{proposal(build, meaning)[1..]}")
 }
 
 // Changes a word's meaning, and nothing else.
@@ -121,6 +132,15 @@ pub fn accept_clash(
   clash = json.object().put("form", form).put("other", other).finish()
   body = `{"reason":` + json.quote(reason) + `,"clashes":[` + clash + "]}"
   chair.post("/words/{id}/clash-acceptances", body)
+}
+
+// The reason in each of the word's clash acceptances, and whether it counts.
+pub fn rulings(member: TestClient, id: Str) -> List<(Text, Bool)> {
+  word = member.get("/words/{id}")
+  List.filled_by(word.int_at("clash_acceptances.size"), i => {
+    record = "clash_acceptances.{i}"
+    (word.text_at("{record}.reason"), word.json_at("{record}.counts") == "true")
+  })
 }
 
 pub fn batch_of(member: TestClient, ids: [Text]) -> Text {
