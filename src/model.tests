@@ -13,6 +13,9 @@ pub type Made =
   | after_form(Int, Text, Int)
   | existing(Text, Table)
 
+// `seen` is the word as it was when the chair ruled.
+pub data Ruling { form: Text, other: Text, reason: Text, seen: Edition }
+
 pub data Word {
   id: Text,
   made: Made,
@@ -20,6 +23,7 @@ pub data Word {
   exceptions: Table = Table(),
   accepted: Edition? = none,
   published: Edition? = none,
+  rulings: List<Ruling> = [],
   is_removed: Bool = false,
 }
 
@@ -38,7 +42,6 @@ pub data Model {
   patterns: List<Pattern>,
   vowel: Text = "ö",  // What the one vowel change makes of an "a". No stem has two vowels.
   words: List<Word> = [],
-  allowed: Set<(Text, Text, Text)> = Set(),  // The word's id, the other's, and the form.
   batches: List<List<Release>> = [],
 }
 
@@ -137,6 +140,12 @@ pub fn Model.status(self, word: Int) -> Text {
   if @is_accepted(word) { "erratum_accepted" } else { "erratum_drafted" }
 }
 
+pub fn Model.counts(self, word: Int, ruling: Ruling) -> Bool {
+  (was, now) = (ruling.seen, @edition(word) else return false)
+  (was.headword, was.class, was.meaning) == (now.headword, now.class, now.meaning)
+    and cells_with(was.table, ruling.form).sorted() == cells_with(now.table, ruling.form).sorted()
+}
+
 fn Model.clashes_with(self, word: Int, other: Int, source: Str, rival: Edition?) -> List<Clash> {
   (some(own), some(theirs)) = (@edition(word)?.table, rival?.table) else return []
   forms_in(own).intersection(forms_in(theirs)).keys().map(form => Clash {
@@ -145,7 +154,9 @@ fn Model.clashes_with(self, word: Int, other: Int, source: Str, rival: Edition?)
     other: @words[other].id,
     other_cells: cells_with(theirs, form),
     source,
-    is_accepted: @allowed.has((@words[word].id, @words[other].id, form)),
+    is_accepted: @words[word].rulings.any(ruling => {
+      ruling.form == form and ruling.other == @words[other].id and @counts(word, ruling)
+    }),
   })
 }
 

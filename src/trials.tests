@@ -184,7 +184,15 @@ fn Trial.remove_exception(edit self, word: Int) {
   @model.words[word].exceptions.retain((other, _) => other != cell)
 }
 
-data Draft is Json { status: Text, edition: Edition?, fingerprint: Text = "", clashes: List<Clash> }
+data Record is Json { form: Text, other: Text, reason: Text, counts: Bool = true }
+
+data Draft is Json {
+  status: Text,
+  edition: Edition?,
+  fingerprint: Text = "",
+  clashes: List<Clash>,
+  clash_acceptances: List<Record>,
+}
 
 fn Trial.read(self, word: Int) -> Draft {
   json.decode<Draft>(@member.get("/words/{@id(word)}").body)
@@ -207,16 +215,25 @@ fn Trial.take_back(edit self, word: Int) {
 }
 
 data Named is Json { form: Text, other: Text }
-data Ruling is Json { clashes: List<Named>, reason: Text = "It is rare." }
+data Ruling is Json { clashes: List<Named>, reason: Text }
 
-// Sometimes leaves one out.
+// Sometimes leaves one out. It names those that are accepted already too, which adds nothing.
 fn Trial.accept_clashes(edit self, word: Int) {
-  var clashes = @model.clashes(word).filter(clash => not clash.is_accepted)
+  var clashes = @model.clashes(word)
   if not clashes.is_empty() and @rng.below(4) == 0 { _ = clashes.remove(@rng.below(clashes.size)) }
   if clashes.is_empty() { return }
-  ruling = Ruling { clashes: clashes.map(clash => Named { form: clash.form, other: clash.other }) }
+  reason = "Reason {@model.words[word].rulings.size}."
+  named = clashes.map(clash => Named { form: clash.form, other: clash.other })
+  ruling = Ruling { clashes: named, reason }
   expect @chair.post("/words/{@id(word)}/clash-acceptances", json.encode(ruling)).status() == 200
-  for clash in clashes { @model.allowed.add((@id(word), clash.other, clash.form)) }
+
+  seen = @model.edition(word) else panic("a word that clashes has a table")
+  for clash in clashes.filter(clash => not clash.is_accepted) {
+    record = model.Ruling { form: clash.form, other: clash.other, reason, seen }
+
+    // A clash is listed twice if the other word is published and has an accepted erratum.
+    _ = @model.words[word].rulings.push_unique(record)
+  }
 }
 
 data Chosen is Json { id: Text, fingerprint: Text }
@@ -255,7 +272,7 @@ fn Trial.release(edit self, word: Int) {
 fn Trial.step(edit self) {
   if @model.new_words().is_empty() { return @propose() }
   word = @pick(@model.new_words())
-  match @rng.below(34) {
+  match @rng.below(37) {
     0..=4 => @propose()
     5 => @add_entry()
     6 | 7 => @correct_dictionary()
@@ -273,12 +290,21 @@ fn Trial.step(edit self) {
       start([])
     }
     24 | 25 => @turn_down_erratum()
+    26..=28 => @accept_clashes(word)
     else => @release(word)
   }
 }
 
 fn in_order(clashes: [Clash]) -> List<Clash> {
   clashes.sorted_by(clash => "{clash.other} {clash.source} {clash.form}")
+}
+
+// The records for one clash stay in the order that they were made.
+fn Trial.records(self, word: Int) -> List<Record> {
+  @model.words[word].rulings.sorted_by(ruling => "{ruling.other} {ruling.form}").map(ruling => {
+    counts = @model.counts(word, ruling)
+    Record { form: ruling.form, other: ruling.other, reason: ruling.reason, counts }
+  })
 }
 
 data Items<T> { items: List<T> }
@@ -291,6 +317,7 @@ fn Trial.expect_same_drafts(self) {
     expect draft.edition == @model.edition(word)
     expect draft.status == @model.status(word)
     expect in_order(draft.clashes) == in_order(@model.clashes(word))
+    expect draft.clash_acceptances == @records(word)
   }
 
   errata = @model.new_words().filter_map(word => {
