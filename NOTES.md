@@ -9,9 +9,6 @@
 - **Do readers see the dictionary?** Here they don't. They see published words only.
 - **When does a correction reach readers?** Here an erratum is a draft until it has been accepted and
   released in a batch, like a new word. Until then readers get the table that was last released.
-- **Should the chair's acceptance of a clash outlast a rewrite?** Here it does. If the chair accepts
-  that the dative of "tapp" is "tappi", a member can make that word into a masculine "tappi" with
-  another meaning, and it needs no new ruling. It could lapse at each edit, at the cost of more rulings.
 - **Should a reader still find a form that an erratum replaced?** Here the lookup finds nothing, though
   the form was once published. It could find the word, and mark the form as replaced.
 - **May a compound go out without its parts?** Here it may, which shows readers the forms of an
@@ -40,13 +37,14 @@
 1. When I look up a form, I get every published word that has it, and no other word.
 2. An exception that I entered by hand survives every change to the pattern, in the word, in the
    compounds that inherit it, and in what's released.
-3. No word that clashes with an existing form is released unless the chair's acceptance of that clash
-   is on record.
+3. No word that clashes with an existing form is released unless the chair accepted that clash for the
+   word as it goes out: the same headword, class and meaning, with the form in the same cells.
 4. What's published changes only when the chair releases a batch, and then to exactly what was
    accepted. The batch lists just that.
 5. A correction drafts an erratum for every published word and compound that it changes, and for no
    other.
 6. Nobody outside the committee sees or changes its unpublished work.
+7. No ruling of the chair's is ever lost or altered.
 
 ## Other rules
 - Forms are the same if they differ only in case. Accents count. A lookup takes decomposed letters
@@ -75,9 +73,16 @@
   can't undo a new class or a new cell, or a headword that the cells' order has changed.
 - Once an erratum is released, a lookup no longer finds the forms that it replaced. The batches
   still show them.
-- The chair's acceptance of a clash is for one word, one form and one other word. It lasts through
-  later edits, and the first reason is the one that's kept. If two words in a batch clash, each needs
-  its own.
+- The chair's acceptance of a clash is for one word, one form and one other word. If two words in a
+  batch clash, each needs its own.
+- That ruling counts only while the word's draft has the headword, class and meaning that it had when
+  the chair ruled, and the same set of cells has the form. It doesn't matter what changed the word, and
+  if the word changes back, the ruling counts again. Changes to its other forms, or to the other word,
+  leave the ruling standing. A lapse unpublishes nothing.
+- The chair renews a lapsed ruling by the same request, which adds a record with its own reason.
+  Repeating one that counts adds nothing. A word lists all of its records, oldest first for each
+  clash, and says whether each `counts`. None counts while the word has no table, and one that was
+  stored before rulings were tied to the word never does.
 - A word lists its clashes with accepted words as warnings. It doesn't list those with mere proposals.
 - An erratum is checked for clashes in all of its forms, as a new word is. A dictionary entry that's
   added later doesn't unpublish anything.

@@ -77,6 +77,7 @@ call GET /errata | jq '.items[].changes'
 - A compound's `first` is `{"letters": "tví"}` or `{"form_of": {"id": …, "cell": "EFET"}}`. An id
   there, or in `head`, is a word's or a dictionary entry's.
 - A word's `status` is `proposed`, `accepted`, `published`, `erratum_drafted` or `erratum_accepted`.
+- A word's `clash_acceptances` has every ruling on it, and `counts` says if one fits the word as it is.
 - Where a route takes a `revision` or a `fingerprint`, send the one that you read (no revision for a
   new name). If that's out of date, it gets 409. The other routes act on whatever is there now.
 - Lists take `limit` and `from`, and return `items` and `next`, which is the next `from`. A page may
@@ -90,7 +91,8 @@ that a request is accepted, so tests show that.
 
 **Proved for every route,** and also checked on every change to the data (`State.rules`):
 - No word is released unless the chair's acceptance was already on record for every form that it
-  shares with a dictionary entry or another published word, including those in its own batch.
+  shares with a dictionary entry or another published word, including those in its own batch. The
+  record has to have the headword, class and meaning that go out, and just the cells with that form.
 - What's published changes only in a new batch of the chair's, and then to the edition that was
   accepted, with each of the word's own exceptions in it.
 - A batch lists just the editions that it published, and those that they replaced.

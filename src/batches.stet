@@ -86,7 +86,7 @@ fn publish_all(edit state: State, batch: Int, words: [Chosen]) {
 }
 
 spec fn is_free_to_go(state: State, id: Str) -> Bool {
-  state.published.row(id) is some(row) and state.may_use_forms(id, row.edition.table)
+  state.published.row(id) is some(row) and state.may_use_forms(id, row.edition)
 }
 
 fn refuse_clashes(state: State, words: [Chosen]) {
@@ -94,7 +94,7 @@ fn refuse_clashes(state: State, words: [Chosen]) {
 
   for i, chosen in words {
     publication = state.published.get(chosen.id) else panic("it has just been published")
-    if not state.is_cleared(chosen.id, publication.edition.table) {
+    if not state.is_cleared(chosen.id, publication.edition) {
       refusal = error.conflict("The chair hasn't accepted all of its clashes.", code: "clash")
       fail error.with_field(refusal, "words[{i}]")
     }

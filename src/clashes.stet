@@ -2,7 +2,7 @@
 import json { Json }
 import ./inflection { Table }
 import ./lexicon
-import ./state { State }
+import ./state { Edition, State }
 
 // Where the other word is. A clash with one that's only `accepted` holds a word back just when the
 // two are in one batch, or once the other is out.
@@ -46,22 +46,23 @@ fn rivals(state: State, keys: [Text]) -> List<Rival> {
   found
 }
 
-// The clashes that the word `id` has if this is its table.
-pub fn of(state: State, id: Str, table: Table) -> List<Clash> {
-  own = inflection.cells_by_key(table)
+// The clashes that the word `id` has if this is its edition.
+pub fn of(state: State, id: Str, edition: Edition) -> List<Clash> {
+  own = inflection.cells_by_key(edition.table)
   var clashes = List<Clash>()
   for rival in rivals(state, own.keys()) {
     if rival.id == id { continue }
     other_headword = inflection.headword(rival.table) else panic("a rival has a form")
     for form, other_cells in inflection.cells_by_key(rival.table) {
+      cells = own.get(form) else continue
       clashes.push(Clash {
         form,
-        cells: own.get(form) else continue,
+        cells,
         other: rival.id,
         other_headword,
         other_cells,
         source: rival.source,
-        is_accepted: state.clash_acceptances.has((id, rival.id, form)),
+        is_accepted: state.is_clash_accepted(id, rival.id, form, edition, cells),
       })
     }
   }

@@ -71,6 +71,10 @@ fn add_cell(edit cells: Map<Text, List<Text>>, cell: Str, forms: [Text]) {
       == (is_listed(old cells, key, other) or (other == cell and has_key(forms, key)))
   }
 
+  claim every key: Text {
+    cells.has(key) == ((old cells).has(key) or has_key(forms, key))
+  }
+
   for at, form in forms {
     invariant every key: Text, other: Text {
       is_listed(cells, key, other)
@@ -84,11 +88,16 @@ fn add_cell(edit cells: Map<Text, List<Text>>, cell: Str, forms: [Text]) {
 // The cells that each form is in, by the form's key.
 pub fn cells_by_key(table: Table) -> Map<Text, List<Text>> {
   claim every key: Text, cell: Text { is_listed(result, key, cell) == is_in_cell(table, key, cell) }
+  claim every key: Text { result.has(key) == has_form(table, key) }
 
   var cells = Map<Text, List<Text>>()
   for cell, forms in table {
     invariant every key: Text, done: Text {
       is_listed(cells, key, done) == (not _rest.has(done) and is_in_cell(table, key, done))
+    }
+
+    invariant every key: Text {
+      cells.has(key) == any done, earlier in table { not _rest.has(done) and has_key(earlier, key) }
     }
 
     add_cell(edit cells, cell, forms)

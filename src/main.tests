@@ -379,6 +379,32 @@ test "a ruling lapses while a correction puts its form in another cell" {
   })
 }
 
+test "a ruling outlasts a new order of its cells, and any change to the other word" {
+  with_committee((chair, anna) => {
+    (id, cork) = ruled_word(chair)
+    correct(anna, "/patterns/barn", barn([("EFET", "i"), ("EFFT", "i")]))
+    expect accept_clash(chair, id, "tappi", cork, "It is old.").status() == 200
+    correct(anna, "/patterns/barn", barn([("EFFT", "i"), ("EFET", "i")]))
+    expect chair.put("/dictionary/{cork}", entry("Tappur", "Tappi")).status() == 200
+    expect rulings(anna, id) == [("Only the dative.", false), ("It is old.", true)]
+    accept(anna, id)
+    expect release(chair, [id]).status() == 201
+  })
+}
+
+test "a lapsed ruling is renewed once, however many renew it at the same time" {
+  with_committee((chair, anna) => {
+    (id, cork) = ruled_word(chair)
+    expect redefine(anna, id, "a touch").status() == 200
+    statuses = simulate(only: [], () => {
+      tasks.map_index(2, _ => accept_clash(chair, id, "tappi", cork).status())
+    })
+
+    expect statuses == [200, 200]
+    expect rulings(anna, id) == [("Only the dative.", false), ("It is rare.", true)]
+  })
+}
+
 test "a lapsed ruling holds back an erratum, and unpublishes nothing" {
   with_committee((chair, anna) => {
     (id, cork) = ruled_word(chair)

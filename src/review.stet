@@ -4,6 +4,7 @@ import json { Json }
 import server/http { Request, Response, SignedIn, Staff }
 import server/verbs { Verbs }
 import ./clashes
+import ./inflection
 import ./lexicon
 import ./spelling { Form }
 import ./state { Acceptance, ClashAcceptance, database, Stamp }
@@ -53,7 +54,8 @@ fn accept_clashes(chair: Staff<Text>, request: Request, id: Str, ruling: Ruling)
   database.write(request, chair, (state, tx) => {
     word = error.found(state.words.get(id))
     edition = lexicon.edition_of(state, word) catch problem { fail problem.to_error() }
-    current = Set.of(clashes.of(state, id, edition.table).map(clash => (clash.other, clash.form)))
+    current = Set.of(clashes.of(state, id, edition).map(clash => (clash.other, clash.form)))
+    own = inflection.cells_by_key(edition.table)
     for i, named in ruling.clashes {
       form = spelling.key_of(named.form)
       if not current.has((named.other, form)) {
@@ -61,9 +63,16 @@ fn accept_clashes(chair: Staff<Text>, request: Request, id: Str, ruling: Ruling)
         fail error.with_field(refusal, "clashes[{i}]")
       }
 
-      if not state.clash_acceptances.has((id, named.other, form)) {
-        record = ClashAcceptance { reason: ruling.reason, stamp: Stamp(tx) }
-        state.clash_acceptances.insert((id, named.other, form), record)
+      cells = own.get(form) else panic("a word has the form that it clashes in")
+      if not state.is_clash_accepted(id, named.other, form, edition, cells) {
+        number = state.clash_acceptances.count_under((id, named.other, form)) + 1
+        record = ClashAcceptance {
+          reason: ruling.reason,
+          stamp: Stamp(tx),
+          seen: edition.usage(cells),
+        }
+
+        state.clash_acceptances.insert((id, named.other, form, number), record)
       }
     }
 

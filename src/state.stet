@@ -4,7 +4,7 @@ import json { Json }
 import sha256
 import server/saved_state { Tx }
 import server/store
-import ./inflection { Ending, Endings, has_form, Table, WordClass }
+import ./inflection { Ending, Endings, has_form, is_in_cell, Table, WordClass }
 import ./spelling { Form, Name }
 import ./vowels
 
@@ -83,8 +83,33 @@ pub fn Edition.fingerprint(self) -> Text {
 // The committee's acceptance of a word. It counts only while the word still has this edition.
 pub data Acceptance { edition: Edition, stamp: Stamp }
 
-// The chair's acceptance that a word shares one form with one other word.
-pub data ClashAcceptance { reason: Text, stamp: Stamp }
+// What a ruling on one of a word's forms is about. Here and below, `cells` are those with the form.
+pub data Usage { headword: Text, class: WordClass, meaning: Text, cells: Set<Text> }
+
+pub fn Edition.usage(self, cells: [Text]) -> Usage {
+  Usage { headword: @headword, class: @class, meaning: @meaning, cells: Set.of(cells) }
+}
+
+// The chair's acceptance that a word shares one form with one other word. Those that were saved
+// before `seen` was recorded never count.
+pub data ClashAcceptance { reason: Text, stamp: Stamp, seen: Usage? = none }
+
+// Whether the chair saw this headword, class and meaning, with the form in the same cells.
+spec fn ClashAcceptance.is_about(self, edition: Edition, key: Str) -> Bool {
+  @seen is some(seen)
+    and seen.headword == edition.headword
+    and seen.class == edition.class
+    and seen.meaning == edition.meaning
+    and every cell: Text { seen.cells.has(cell) == is_in_cell(edition.table, key, cell) }
+}
+
+pub fn ClashAcceptance.counts_for(self, edition: Edition, cells: [Text]) -> Bool {
+  claim every key: Text {
+    if are_cells_with(edition.table, key, cells) { result == @is_about(edition, key) }
+  }
+
+  @seen == some(edition.usage(cells))
+}
 
 // The edition that readers get, and the number of the batch that released it.
 pub data Publication { edition: Edition, batch: Int }
@@ -128,8 +153,8 @@ pub type State {
   // By the word.
   pub acceptances: store.Table<Text, Acceptance, store.InMemory, ByForm> = store.Table(),
 
-  // By the word, the other word and the form's key.
-  pub clash_acceptances: store.Table<(Text, Text, Text), ClashAcceptance> = store.Table(),
+  // By the word, the other word, the form's key and the ruling's number from 1.
+  pub clash_acceptances: store.Table<(Text, Text, Text, Int), ClashAcceptance> = store.Table(),
 
   // What readers see: by the word, by the batch's number from 1, and by both.
   pub published: store.Table<Text, Publication, store.InMemory, ByForm> = store.Table(),
@@ -137,7 +162,12 @@ pub type State {
   pub releases: store.Table<(Int, Text), Release> = store.Table(),
 }
 
-pub State is store.Tables
+pub State is store.Tables { clash_acceptances as store.key_version(2, by: first_ruling) }
+
+// In version 1, a clash had at most one ruling.
+fn first_ruling(clash: (Text, Text, Text)) -> (Text, Text, Text, Int)? {
+  (clash.0, clash.1, clash.2, 1)
+}
 
 pub fn State.has_vowel_changes(self, endings: [Ending]) -> Bool {
   endings.all(line => @vowel_changes.has(line.vowel_change else return true))
@@ -177,35 +207,77 @@ fn State.existing_with(self, key: Str) -> List<Text> {
   entries + @published.all_with_key(it => it.form, key).keys()
 }
 
-spec fn State.may_use_form(self, id: Str, key: Str) -> Bool {
-  every other: Text {
-    if other != id and @is_existing_form(other, key) {
-      @clash_acceptances.row((id, other, key)) is not none
-    }
+spec fn State.has_ruling(self, id: Str, other: Str, key: Str, edition: Edition) -> Bool {
+  any number: Int {
+    @clash_acceptances.row((id, other, key, number)) is some(ruling)
+      and ruling.is_about(edition, key)
   }
 }
 
-fn State.is_form_cleared(self, id: Str, key: Str) -> Bool {
-  claim result == @may_use_form(id, key)
+pub fn State.is_clash_accepted(
+  self,
+  id: Str,
+  other: Str,
+  key: Str,
+  edition: Edition,
+  cells: [Text],
+) -> Bool {
+  proved require are_cells_with(edition.table, key, cells)
+  claim result == @has_ruling(id, other, key, edition)
+
+  rows = @clash_acceptances.all().under((id, other, key)).to_list()
+  for at, (row_key, ruling) in rows {
+    invariant every i in 0..at { not rows[i].1.is_about(edition, key) }
+
+    prove row_key == (id, other, key, row_key.3)
+    prove @clash_acceptances.row((id, other, key, row_key.3)) is some(found)
+      and identical(found, ruling)
+    if ruling.counts_for(edition, cells) { return true }
+  }
+
+  prove every number: Int {
+    if @clash_acceptances.row((id, other, key, number)) is some(ruling) {
+      any (_, same) in rows { identical(same, ruling) }
+    }
+  }
+
+  false
+}
+
+spec fn are_cells_with(table: Table, key: Str, cells: [Text]) -> Bool {
+  every cell: Text { cells.has(cell) == is_in_cell(table, key, cell) }
+}
+
+spec fn State.may_use_form(self, id: Str, edition: Edition, key: Str) -> Bool {
+  every other: Text {
+    if other != id and @is_existing_form(other, key) { @has_ruling(id, other, key, edition) }
+  }
+}
+
+fn State.is_form_cleared(self, id: Str, edition: Edition, key: Str, cells: [Text]) -> Bool {
+  proved require are_cells_with(edition.table, key, cells)
+  claim result == @may_use_form(id, edition, key)
 
   for other in @existing_with(key) {
-    if other != id and not @clash_acceptances.has((id, other, key)) { return false }
+    if other != id and not @is_clash_accepted(id, other, key, edition, cells) { return false }
   }
 
   true
 }
 
-// Whether the chair has accepted every clash of this table with the dictionary and published words.
-pub spec fn State.may_use_forms(self, id: Str, table: Table) -> Bool {
+// Whether the chair has accepted, for the word as it is in this edition, every clash with the
+// dictionary and published words.
+pub spec fn State.may_use_forms(self, id: Str, edition: Edition) -> Bool {
   every key: Text {
-    if has_form(table, key) { @may_use_form(id, key) }
+    if has_form(edition.table, key) { @may_use_form(id, edition, key) }
   }
 }
 
-pub fn State.is_cleared(self, id: Str, table: Table) -> Bool {
-  claim result == @may_use_forms(id, table)
+pub fn State.is_cleared(self, id: Str, edition: Edition) -> Bool {
+  claim result == @may_use_forms(id, edition)
 
-  inflection.keys_of(table).all(key => @is_form_cleared(id, key))
+  inflection.cells_by_key(edition.table)
+    .all((key, cells) => @is_form_cleared(id, edition, key, cells))
 }
 
 pub const database = saved_state.Database<State>.new()
@@ -390,7 +462,7 @@ fn publishes_exceptions(before: State, after: State) -> Bool {
 
 fn publishes_cleared(before: State, after: State) -> Bool {
   after.published.all_changes(before.published, (id, _, now) => {
-    after.is_cleared(id, (now else return true).edition.table)
+    after.is_cleared(id, (now else return true).edition)
   })
 }
 

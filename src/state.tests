@@ -142,7 +142,8 @@ test "a compound's parts can't be removed" {
 }
 
 fn accept_clash(edit state: State, other: Str, form: Str, reason: Str = "rare") {
-  state.clash_acceptances.put(("w", other, form), ClashAcceptance { reason, stamp: stamp() })
+  ruling = ClashAcceptance { reason, stamp: stamp(), seen: edition("öl").usage(["NFET"]) }
+  state.clash_acceptances.put(("w", other, form, 1), ruling)
 }
 
 test "only the chair accepts a clash, and the record stays" {
@@ -152,7 +153,8 @@ test "only the chair accepts a clash, and the record stays" {
   expect refusal(before, :member, state => accept_clash(edit state, "d", "öl")) == rule
   accept_clash(edit before, "d", "öl")
   expect refusal(before, :chair, state => accept_clash(edit state, "d", "öl", "other")) == rule
-  expect refusal(before, :chair, state => state.clash_acceptances.remove(("w", "d", "öl"))) == rule
+  expect refusal(before, :chair, state => state.clash_acceptances.remove(("w", "d", "öl", 1)))
+    == rule
 }
 
 fn edition(form: Str) -> Edition {
@@ -265,6 +267,29 @@ test "no word is released with a clash that the chair hasn't accepted" {
   accept_clash(edit before, "x", "öli")
   expect refusal(before, :chair, state => publish(edit state, "w", "öl")) == rule
   accept_clash(edit before, "x", "öl")
+  expect refusal(before, :chair, state => publish(edit state, "w", "öl")) is none
+}
+
+test "a ruling clears only the word that it was about" {
+  rule = "no word is released with a clash that the chair hasn't accepted"
+  var before = ready_to_release()
+  add_entry(edit before, "x", "öl")
+  usage = edition("öl").usage(["NFET"])
+  others: List<Usage?> = [
+    none,
+    Usage { ..usage, headword: "Öl" },
+    Usage { ..usage, class: :feminine },
+    Usage { ..usage, meaning: "a drink" },
+    edition("öl").usage(["ÞFET"]),
+    edition("öl").usage(["NFET", "ÞFET"]),
+  ]
+
+  for seen in others + [some(usage)] {
+    expect refusal(before, :chair, state => publish(edit state, "w", "öl")) == rule
+    key = ("w", "x", "öl", before.clash_acceptances.size() + 1)
+    before.clash_acceptances.insert(key, ClashAcceptance { reason: "rare", stamp: stamp(), seen })
+  }
+
   expect refusal(before, :chair, state => publish(edit state, "w", "öl")) is none
 }
 

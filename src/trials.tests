@@ -184,7 +184,7 @@ fn Trial.remove_exception(edit self, word: Int) {
   @model.words[word].exceptions.retain((other, _) => other != cell)
 }
 
-data Record is Json { form: Text, other: Text, reason: Text, counts: Bool = true }
+data Record is Json { form: Text, other: Text, reason: Text, counts: Bool }
 
 data Draft is Json {
   status: Text,

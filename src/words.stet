@@ -38,7 +38,24 @@ pub data WordView is Json {
   clash_acceptances: List<ClashRecord>,
 }
 
-pub data ClashRecord is Json { form: Text, other: Text, reason: Text, accepted: Stamp }
+pub data ClashRecord is Json {
+  form: Text,
+  other: Text,
+  reason: Text,
+  accepted: Stamp,
+  counts: Bool,
+}
+
+// None of them counts while the word has no table, or lacks its form.
+fn clash_records(state: State, id: Str, edition: Edition?) -> List<ClashRecord> {
+  own = edition.map(current => inflection.cells_by_key(current.table))
+  state.clash_acceptances.all().under(id).to_list().map((((_, other, form, _), record)) => {
+    counts = edition is some(current)
+      and own?.get(form) is some(cells)
+      and record.counts_for(current, cells)
+    ClashRecord { form, other, reason: record.reason, accepted: record.stamp, counts }
+  })
+}
 
 pub fn view(state: State, id: Str) -> WordView {
   word = error.found(state.words.get(id))
@@ -57,13 +74,8 @@ pub fn view(state: State, id: Str) -> WordView {
     fingerprint: edition?.fingerprint(),
     problem: draft.problem(),
     accepted: if is_accepted { state.acceptances.get(id)?.stamp } else { none },
-    clashes: if edition is some(current) { clashes.of(state, id, current.table) } else { [] },
-    clash_acceptances: state.clash_acceptances.all()
-      .under(id)
-      .to_list()
-      .map((((_, other, form), record)) => {
-        ClashRecord { form, other, reason: record.reason, accepted: record.stamp }
-      }),
+    clashes: if edition is some(current) { clashes.of(state, id, current) } else { [] },
+    clash_acceptances: clash_records(state, id, edition),
   }
 }
 
