@@ -173,6 +173,47 @@ test "an exception can empty a cell, but not the table, and can't name an unknow
   })
 }
 
+// Expects the words to show these orphan cells, as JSON, and so to have an erratum each that does.
+fn expect_orphans(member: TestClient, ids: [Text], cells: Str) {
+  expect waiting_errata(member) == ids
+  for i, id in ids {
+    expect member.get("/words/{id}").json_at("orphan_cells") == cells
+    expect member.get("/errata").json_at("items.{i}.orphan_cells") == cells
+  }
+}
+
+test "members are told when a renamed cell leaves an exception behind" {
+  with_committee((chair, anna) => {
+    saga = pattern("feminine", [("NFET", "a"), ("ÞFET", "u"), ("EFFT", "na")])
+    expect anna.put("/patterns/saga", saga).status() == 201
+    tolva = propose(anna, from_stem("tölv", "saga"))
+    expect set_exception(anna, tolva, "EFFT", ["tölva"]).status() == 200
+    ids = [tolva, propose(anna, compound("spjald", tolva))]
+    for id in ids {
+      expect anna.get("/words/{id}").json_at("orphan_cells") == "[]"
+      accept(anna, id)
+    }
+
+    expect release(chair, ids).status() == 201
+    correct(anna, "/patterns/saga", saga.replace("EFFT", "EF-FT"))
+    expect_orphans(anna, ids, `["EFFT"]`)
+
+    // It's only a warning, and readers never get it.
+    if each(false, true) {
+      for id in ids { accept(anna, id) }
+      expect release(chair, ids).status() == 201
+      for path in ["/forms/t%C3%B6lva", "/published/{tolva}", "/batches/2/words"] {
+        expect not anonymous().get(path).contains("orphan_cells")
+      }
+    }
+
+    expect set_exception(anna, tolva, "EF-FT", ["tölva"]).status() == 200
+    expect anna.delete("/words/{tolva}/exceptions/EFFT").status() == 200
+    expect_orphans(anna, ids, "[]")
+    for id in ids { expect not anna.get("/words/{id}").contains("tölvna") }
+  })
+}
+
 test "a compound inherits from both of its parts, through other compounds" {
   with_committee((_, anna) => {
     (app, blogg) = (propose(anna, from_stem("app")), propose(anna, from_stem("blogg")))
