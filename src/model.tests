@@ -127,6 +127,20 @@ pub fn Model.edition(self, word: Int) -> Edition? {
   Edition { headword, class: @class(word), meaning: @words[word].meaning, table }
 }
 
+// The word's cells if nobody had ever entered an exception.
+fn Model.regular_cells(self, word: Int) -> List<Text> {
+  match @words[word].made {
+    :stem(stem, pattern) => @inflect(stem, @patterns[pattern]).keys()
+    :after_letters(_, head) | :after_form(_, _, head) => @regular_cells(head)
+    :existing(_, entered) => entered.keys()
+  }
+}
+
+pub fn Model.orphan_cells(self, word: Int) -> List<Text> {
+  edition = @edition(word) else return []
+  edition.table.keys().filter(cell => not @regular_cells(word).has(cell))
+}
+
 pub fn Model.is_accepted(self, word: Int) -> Bool {
   @words[word].accepted is not none and @words[word].accepted == @edition(word)
 }

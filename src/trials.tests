@@ -34,16 +34,17 @@ fn Trial.some_line(edit self) -> Line {
 
 fn Trial.id(self, word: Int) -> Text { @model.words[word].id }
 
-// Lines come and go, which adds and drops both variants and cells.
+// Lines come, go and move to other cells, which adds and drops both variants and cells.
 fn Trial.correct_pattern(edit self) {
   number = @rng.below(2)
   var pattern = @model.patterns[number]
   at = @rng.below(pattern.endings.size)
-  match @rng.below(6) {
+  match @rng.below(8) {
     0 => pattern.class = @pick(classes)
     1 => @rng.shuffle(edit pattern.endings)
     2 => pattern.endings.push(@some_line())
     3 if pattern.endings.size > 1 => _ = pattern.endings.remove(at)
+    4 | 5 => pattern.endings[at].cell = @pick(cells)
     else => pattern.endings[at].ending = @pick(endings)
   }
 
@@ -190,6 +191,7 @@ data Draft is Json {
   status: Text,
   edition: Edition?,
   fingerprint: Text = "",
+  orphan_cells: List<Text> = [],
   clashes: List<Clash>,
   clash_acceptances: List<Record>,
 }
@@ -309,13 +311,21 @@ fn Trial.records(self, word: Int) -> List<Record> {
 
 data Items<T> { items: List<T> }
 Items<T: Json> is Json
-data Erratum is Json { id: Text, status: Text, published: Edition, corrected: Edition? }
+
+data Erratum is Json {
+  id: Text,
+  status: Text,
+  published: Edition,
+  corrected: Edition?,
+  orphan_cells: List<Text> = [],
+}
 
 fn Trial.expect_same_drafts(self) {
   for word in @model.new_words() {
     draft = @read(word)
     expect draft.edition == @model.edition(word)
     expect draft.status == @model.status(word)
+    expect draft.orphan_cells == @model.orphan_cells(word)
     expect in_order(draft.clashes) == in_order(@model.clashes(word))
     expect draft.clash_acceptances == @records(word)
   }
@@ -323,7 +333,8 @@ fn Trial.expect_same_drafts(self) {
   errata = @model.new_words().filter_map(word => {
     (published, corrected) = (try @model.words[word].published, @model.edition(word))
     if corrected == some(published) { return none }
-    Erratum { id: @id(word), status: @model.status(word), published, corrected }
+    orphan_cells = @model.orphan_cells(word)
+    Erratum { id: @id(word), status: @model.status(word), published, corrected, orphan_cells }
   })
 
   expect json.decode<Items<Erratum>>(@member.get("/errata").body).items == errata
