@@ -14,9 +14,6 @@
 - **May a compound go out without its parts?** Here it may, which shows readers the forms of an
   unreleased part. A part's erratum may also go out while its compounds keep the old forms. A batch
   could be refused in both cases.
-- **Should an exception that may be outdated be flagged?** Here it stays as entered, with no warning.
-  If its cell is renamed, the regular form comes back under the new name, beside the exception under
-  the old. If the stem is respelled, the exception keeps the old spelling.
 - **May one member's exception replace another's unseen?** Here the later one wins. It could have to
   name the word's revision, as other edits do, which clients would then have to send.
 - **Does turning down an erratum cancel its acceptance?** Here it doesn't, so if the same correction
@@ -36,7 +33,7 @@
 ## Rules that must always hold
 1. When I look up a form, I get every published word that has it, and no other word.
 2. An exception that I entered by hand survives every change to the pattern, in the word, in the
-   compounds that inherit it, and in what's released.
+   compounds that inherit it, and in what's released. Members are told whenever it alone keeps a cell.
 3. No word that clashes with an existing form is released unless the chair accepted that clash for the
    word as it goes out: the same headword, class and meaning, with the form in the same cells.
 4. What's published changes only when the chair releases a batch, and then to exactly what was
@@ -57,7 +54,11 @@
   past another, such as the ä in "salär". If it replaces a capital, its first letter becomes one.
 - An exception replaces its whole cell, and an empty one means that the word lacks that form. It can
   be entered only for a cell in the word's draft or its published edition, and only if the word then
-  has a table. It stays if the pattern later drops that cell.
+  has a table. It stays if the pattern later drops or renames that cell. If the stem is respelled, it
+  keeps its old spelling, with no warning.
+- A word and its erratum list as `orphan_cells` the draft's cells that its pattern lacks, in the table's
+  order. For a compound, that's the pattern or the dictionary entry that its heads lead down to. A word
+  with no table has none. The list blocks nothing, changes no fingerprint and never reaches readers.
 - A compound has its head's class and current forms, exceptions included, and its own exceptions win.
   If its first part names a cell with variants, it takes the first. It's made of at most 32 words,
   counting the parts of its parts, and never of itself.

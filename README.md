@@ -78,6 +78,8 @@ call GET /errata | jq '.items[].changes'
   there, or in `head`, is a word's or a dictionary entry's.
 - A word's `status` is `proposed`, `accepted`, `published`, `erratum_drafted` or `erratum_accepted`.
 - A word's `clash_acceptances` has every ruling on it, and `counts` says if one fits the word as it is.
+- A word and its erratum warn, in `orphan_cells`, of cells that only an exception keeps, as after a
+  pattern's cell is renamed. To mend one, enter the exception for the new cell, and remove the old.
 - Where a route takes a `revision` or a `fingerprint`, send the one that you read (no revision for a
   new name). If that's out of date, it gets 409. The other routes act on whatever is there now.
 - Lists take `limit` and `from`, and return `items` and `next`, which is the next `from`. A page may
@@ -133,9 +135,10 @@ not, and on every other Unicode character.
 committee's work.
 
 **Only tested:** that an exception or an acceptance is stored, changed or removed just as someone
-asked, and that an acceptance names them; the clashes that are listed on a word; the limits on
-sizes; the refusal of outdated edits; signing in, who counts as the chair, and which routes need a
-member. The tests include simultaneous requests, crashes during a release, and a comparison with a
-plain model (src/model.tests) over random edits, corrections, withdrawals and releases.
+asked, and that an acceptance names them; that a ruling records the word as it is then; the clashes,
+rulings and orphan cells that are listed on a word; the limits on sizes; the refusal of outdated
+edits; signing in, who counts as the chair, and which routes need a member. The tests include
+simultaneous requests, crashes during a release, and a comparison with a plain model
+(src/model.tests) over random edits, corrections, rulings, withdrawals and releases.
 
 All data is held in memory. A dictionary of 100,000 entries with 16 forms each took 360 MB.

@@ -21,6 +21,7 @@ data Erratum is Json {
   corrected: Edition?,
   fingerprint: Text?,
   problem: Text?,
+  orphan_cells: List<Text>,
 }
 
 fn erratum_for(state: State, id: Str, published: Edition) -> Erratum? {
@@ -62,6 +63,7 @@ fn erratum_for(state: State, id: Str, published: Edition) -> Erratum? {
     corrected,
     fingerprint: corrected?.fingerprint(),
     problem: draft.problem(),
+    orphan_cells: lexicon.orphan_cells(state, word, draft),
   }
 }
 

@@ -5,7 +5,7 @@ import json { Json }
 import ./inflection { Table, WordClass }
 import ./inheritance { sources_of }
 import ./spelling { Letters }
-import ./state { Compound, Edition, FromStem, State, Word }
+import ./state { Build, Compound, Edition, FromStem, State, Word }
 import ./vowels
 
 // Why a word has no table. An edit that would leave its own word like this is refused, but a
@@ -161,6 +161,29 @@ pub fn Draft.edition(self) -> Edition? {
 
 pub fn Draft.problem(self) -> Text? {
   if self is :broken(problem) { problem.name } else { none }
+}
+
+// The cells of the pattern or the dictionary entry that a build's heads lead down to.
+// allow(may-not-terminate): it's called only for a word with a table, which can't contain itself.
+fn regular_cells(state: State, build: Build) -> Set<Text> {
+  match build {
+    :stem(from) => {
+      pattern = state.patterns.get(from.pattern) else panic("a word's pattern is never removed")
+      Set.of(pattern.endings.map(line => Text(line.cell)))
+    }
+    :compound(Compound { head, .. }) => {
+      if state.words.get(head) is some(word) { return regular_cells(state, word.build) }
+      entry = state.dictionary.get(head) else panic("a compound's part is never removed")
+      Set.of(entry.table.keys())
+    }
+  }
+}
+
+// The cells of the word's draft that only an exception keeps, be it the word's own or a head's.
+pub fn orphan_cells(state: State, word: Word, draft: Draft) -> List<Text> {
+  :ready(edition) = draft else return []
+  regular = regular_cells(state, word.build)
+  edition.table.keys().filter(cell => not regular.has(cell))
 }
 
 pub type Status = proposed | accepted | published | erratum_drafted | erratum_accepted

@@ -214,6 +214,25 @@ test "members are told when a renamed cell leaves an exception behind" {
   })
 }
 
+test "a compound's orphan cells come from its heads alone, and go with its table" {
+  with_committee((chair, anna) => {
+    (app, phone) = (propose(anna, from_stem("app")), add_entry(anna, "sími", "síma"))
+    inner = propose(anna, compound_of_form(app, "EFET", phone))
+    outer = propose(anna, compound("ör", inner))
+    expect set_exception(anna, outer, "NFET", ["örsími"]).status() == 200
+    expect set_exception(anna, inner, "EFET", []).status() == 200
+    expect anna.get("/words/{outer}").json_at("orphan_cells") == "[]"
+
+    renamed = entry("sími", "síma").replace("ET", "-ET")
+    expect chair.put("/dictionary/{phone}", renamed).status() == 200
+    expect anna.get("/words/{inner}").json_at("orphan_cells") == `["EFET"]`
+    expect anna.get("/words/{outer}").json_at("orphan_cells") == `["EFET","NFET"]`
+
+    expect set_exception(anna, app, "EFET", []).status() == 200
+    expect anna.get("/words/{outer}").json_at("orphan_cells") == "[]"
+  })
+}
+
 test "a compound inherits from both of its parts, through other compounds" {
   with_committee((_, anna) => {
     (app, blogg) = (propose(anna, from_stem("app")), propose(anna, from_stem("blogg")))

@@ -191,7 +191,7 @@ data Draft is Json {
   status: Text,
   edition: Edition?,
   fingerprint: Text = "",
-  orphan_cells: List<Text> = [],
+  orphan_cells: List<Text>,
   clashes: List<Clash>,
   clash_acceptances: List<Record>,
 }
@@ -317,7 +317,7 @@ data Erratum is Json {
   status: Text,
   published: Edition,
   corrected: Edition?,
-  orphan_cells: List<Text> = [],
+  orphan_cells: List<Text>,
 }
 
 fn Trial.expect_same_drafts(self) {

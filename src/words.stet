@@ -33,6 +33,7 @@ pub data WordView is Json {
   edition: Edition?,
   fingerprint: Text?,
   problem: Text?,
+  orphan_cells: List<Text>,
   accepted: Stamp?,
   clashes: List<Clash>,
   clash_acceptances: List<ClashRecord>,
@@ -73,6 +74,7 @@ pub fn view(state: State, id: Str) -> WordView {
     edition,
     fingerprint: edition?.fingerprint(),
     problem: draft.problem(),
+    orphan_cells: lexicon.orphan_cells(state, word, draft),
     accepted: if is_accepted { state.acceptances.get(id)?.stamp } else { none },
     clashes: if edition is some(current) { clashes.of(state, id, current) } else { [] },
     clash_acceptances: clash_records(state, id, edition),
