@@ -261,6 +261,29 @@ test "a compound takes its class and forms from a dictionary entry" {
   })
 }
 
+test "a head loses its capital, except after a hyphen or before another capital" {
+  with_committee((_, anna) => {
+    iceland = add_entry(anna, "Ísland", "Íslands")
+    dna = `{"entries":[{"headword":"DNA","class":"neuter","table":{"NFET":["DNA"]}}]}`
+    acid = anna.post("/dictionary", dna).text_at("ids.0")
+    south = propose(anna, compound("Suður", iceland))
+    for (id, table) in [
+      (south, `{"NFET":["Suðurísland"],"EFET":["Suðuríslands"]}`),
+      (
+        propose(anna, compound("Suður-", iceland)),
+        `{"NFET":["Suður-Ísland"],"EFET":["Suður-Íslands"]}`,
+      ),
+      (propose(anna, compound("ör", acid)), `{"NFET":["örDNA"]}`),
+    ] {
+      expect anna.get("/words/{id}").json_at("edition.table") == table
+    }
+
+    expect set_exception(anna, south, "EFET", ["SuðurÍslands"]).status() == 200
+    expect drafted(anna, south, "EFET") == `["SuðurÍslands"]`
+    expect drafted(anna, propose(anna, compound("Ný", south)), "EFET") == `["NýsuðurÍslands"]`
+  })
+}
+
 test "a compound can't contain itself, or more than 32 words" {
   with_committee((_, anna) => {
     app = propose(anna, from_stem("app"))
