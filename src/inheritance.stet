@@ -43,6 +43,28 @@ pub spec fn Sources.regular_forms(self, stem: Letters, lines: [Ending], cell: St
   if forms.has(form) { forms } else { forms + [form] }
 }
 
+// The size in UTF-8 of the capital that a form begins with, or 0. They are A to Z, and À to Þ but
+// ×.
+spec fn capital_size(form: [u8]) -> Int {
+  match form {
+    ['A'..='Z', ..] => 1
+    [0xc3, 0x80..=0x96 | 0x98..=0x9e, ..] => 2
+    else => 0
+  }
+}
+
+// A small letter has 32 more in its last byte.
+spec fn with_small_first(form: [u8]) -> List<u8> {
+  size = capital_size(form)
+  if size == 0 { form } else { form[..size - 1] + [form[size - 1] + 32] + form[size..] }
+}
+
+// A head's form keeps its capital only after a hyphen, or before another capital.
+pub spec fn joined(first: [u8], form: [u8]) -> List<u8> {
+  keeps_capital = first.ends_with("-") or capital_size(form[capital_size(form)..]) > 0
+  first + if keeps_capital { form } else { with_small_first(form) }
+}
+
 // The forms of a word or a dictionary entry, looking at most `depth` words down.
 pub spec fn Sources.part_forms(self, id: Str, cell: Str, depth: Int) -> Forms? {
   decreases (depth, 0)
@@ -69,7 +91,7 @@ pub spec fn Sources.word_forms(self, word: Word, cell: Str, depth: Int) -> Forms
     :stem(from) => @regular_forms(from.stem, (try @patterns.row(from.pattern)).endings, cell)
     :compound(compound) => {
       first = try @first_letters(compound.first, depth)
-      (try @part_forms(compound.head, cell, depth)).map(form => first + form)
+      (try @part_forms(compound.head, cell, depth)).map(form => joined(first, form))
     }
   }
 }
@@ -122,11 +144,12 @@ pub spec fn Sources.nearest_exception(self, word: Word, cell: Str, depth: Int) -
   @nearest_exception(try @words.row(compound.head), cell, depth - 1)
 }
 
-// Whether the cell has just the exception's variants, each after some letters.
+// Whether the cell has just the exception's variants, each after some letters, and perhaps without
+// its capital.
 pub spec fn ends_in(table: Table, cell: Str, exception: [Text]) -> Bool {
-  table.get(cell) is some(forms)
-    and forms.size == exception.size
-    and every i, ending in exception { forms[i].ends_with(ending) }
+  table.get(cell) is some(forms) and forms.size == exception.size and every i, ending in exception {
+    forms[i].ends_with(ending) or forms[i].ends_with(with_small_first(ending))
+  }
 }
 
 // No pattern brings a regular form back into a compound, however far down the exception is.

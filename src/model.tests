@@ -46,7 +46,9 @@ pub data Model {
 }
 
 // These are the only capitals that the trials use.
-fn lower(form: Str) -> Text { form.replace("A", "a").replace("Ö", "ö").replace("L", "l") }
+fn lower(form: Str) -> Text {
+  form.replace("A", "a").replace("Ö", "ö").replace("L", "l").replace("P", "p")
+}
 
 pub fn forms_in(table: Table) -> Set<Text> {
   Set.of(table.values().flat_map(forms => forms.map(form => lower(form))))
@@ -103,8 +105,15 @@ fn Model.inflect(self, stem: Str, pattern: Pattern) -> Table {
   table
 }
 
+fn join(first: Str, form: Str) -> Text {
+  var letters = form.chars.map(c => "{c}")
+  is_acronym = letters.size > 1 and letters[1] != lower(letters[1])
+  if not first.ends_with("-") and not is_acronym { letters[0] = lower(letters[0]) }
+  first + letters.join("")
+}
+
 fn after(first: Str, head: Table) -> Table {
-  Map.of(head.keys(), cell => (cell, head[cell].map(form => first + form)))
+  Map.of(head.keys(), cell => (cell, head[cell].map(form => join(first, form))))
 }
 
 fn Model.table(self, word: Int) -> Table? {

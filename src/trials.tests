@@ -7,7 +7,8 @@ import ./model { Clash, Edition, Line, Made, Model, Pattern, Release, Table, Wor
 import ./scenes
 
 const cells: List<Text> = ["NFET", "ÞGFET", "EFET"]
-const stems: List<Text> = ["ap", "aps", "öp", "lap", "Ap", "Öp"]
+const stems: List<Text> = ["ap", "aps", "öp", "lap", "Ap", "Öp", "ÖP"]
+const first_parts: List<Text> = ["l", "L", "l-"]
 const endings: List<Text> = ["", "s", "i"]
 const classes: List<Text> = ["neuter", "feminine"]
 
@@ -108,7 +109,7 @@ fn Trial.some_build(edit self) -> (Made, Text) {
     return (:after_form(first, cell, head), scenes.compound_of_form(@id(first), cell, @id(head)))
   }
 
-  letters = if @rng.below(2) == 0 { "l" } else { "L" }
+  letters = @pick(first_parts)
   (:after_letters(letters, head), scenes.compound(letters, @id(head)))
 }
 
