@@ -22,8 +22,6 @@
   emptied the cell. An empty cell could count as no cell.
 - **Should a later dictionary entry be reported if it clashes with a published word?** Here the clash
   shows only on that word. There could be a list of them.
-- **Does a compound's head keep its capital?** Here it does, so "suður" and "Ísland" give "suðurÍsland".
-  It could be lowered unless a hyphen comes before it.
 - **Are members trusted with the server's resources?** Here they have no quota. An import that's sent
   twice doubles its clashes, and the chair has to remove the entries one by one. Quotas, or skipping
   repeats, would also refuse some honest work.
@@ -62,6 +60,10 @@
 - A compound has its head's class and current forms, exceptions included, and its own exceptions win.
   If its first part names a cell with variants, it takes the first. It's made of at most 32 words,
   counting the parts of its parts, and never of itself.
+- Each form that a compound takes from its head, inherited exceptions included, has its first letter
+  made small, unless the first part ends in a hyphen or the form's second letter is a capital too. A
+  hyphen counts as a letter there, so "-Ísland" keeps its capital and "A-vítamín" doesn't. Variants
+  that then come out the same are both listed. A compound's own exceptions stay as entered.
 - A compound may be released before its parts are, and an erratum without the others from the same
   correction.
 - Dictionary entries are full tables, so no pattern changes them. Correcting one reaches compounds.

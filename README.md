@@ -108,12 +108,13 @@ that a request is accepted, so tests show that.
 **Proved of the functions that the routes call.** That a route calls its function, and sends the
 answer, is only tested.
 - *Forms.* Whenever a word has a table, its class and each cell's forms are those that its pattern or
-  its parts give today (src/inheritance.stet), and `POST /batches` publishes just those. What a vowel
-  change does to a stem, which form is the headword, and when a word has a `problem` are only tested.
+  its parts give today (src/inheritance.stet), and `POST /batches` publishes just those. That covers
+  when a head loses its capital. What a vowel change does to a stem, which form is the headword, and
+  when a word has a `problem` are only tested.
 - *Exceptions.* Each is in its word's table as entered, whatever the patterns say. In a compound that
-  has the word as its head, at any depth, that cell's forms end with the exception's, unless a nearer
-  exception replaces them. A compound's first part takes the exception too. The same holds of what
-  `POST /batches` publishes.
+  has the word as its head, at any depth, that cell's forms end with the exception's, perhaps with
+  the first letter made small, unless a nearer exception replaces them. A compound's first part takes
+  the exception too. The same holds of what `POST /batches` publishes.
 - *Errata.* A published word has an erratum exactly when it has no table now, or its headword, class,
   meaning or forms differ from what was published. So if it had none, a correction drafts one exactly
   when it changes the word. The erratum names every cell that differs, and no other. That the pages of

@@ -1,6 +1,7 @@
 // Inflection tables, and how they are built from stems, patterns, compounds and exceptions.
 import json { Json }
-import ./spelling { Letters, Name }
+import ./inheritance
+import ./spelling { is_capital, Letters, Name }
 
 pub type WordClass = masculine | feminine | neuter | adjective | verb | adverb | other
 pub WordClass is Json
@@ -130,18 +131,32 @@ pub data Ending is Json { cell: Name, ending: Letters, vowel_change: Name? = non
 
 pub type Endings = List<Ending> where 1 <= it.size <= max_forms
 
+// "Suður" and "Ísland" give "Suðurísland", but "Suður-Ísland" and "örDNA" keep their capitals.
+fn join(first: Str, form: Str) -> Text {
+  claim result == inheritance.joined(first, form)
+
+  initial = form.chars.first() else return first
+  rest = form[initial.utf8_size()..]
+  keeps_capital =
+    first.ends_with("-") or (rest.chars.first() is some(second) and is_capital(second))
+  if keeps_capital or not is_capital(initial) { return first + form }
+  small = Char(u8(Int(initial) + 32))  // That's so for every capital in Latin-1.
+  "{first}{small}{rest}"
+}
+
 // A compound inflects as its last part does.
 pub fn prefixed(first: Str, head: Table) -> Table {
   claim every cell: Text {
     if head.get(cell) is some(forms) {
-      result.get(cell) is some(joined) and joined == forms.map(form => first + form)
+      result.get(cell) is some(joined)
+        and joined == forms.map(form => inheritance.joined(first, form))
     } else {
       result.get(cell) is none
     }
   }
 
   var table = Table()
-  for cell, forms in head { table[cell] = forms.map(form => first + form) }
+  for cell, forms in head { table[cell] = forms.map(form => join(first, form)) }
   table
 }
 

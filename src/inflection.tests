@@ -1,3 +1,5 @@
+import unicode
+
 test "the headword's cell is moved to the front" {
   table = json.decode<Table>(`{"EFET":["öls"],"NFET":["öl"],"ÞFET":["öl"]}`)
   expect headed_by(table, "öl")?.keys() == ["NFET", "EFET", "ÞFET"]
@@ -23,4 +25,15 @@ test "a table has at most 400 cells and 400 forms, each of at most 100 letters" 
   expect not is_well_formed(table_of(1, 401))
   expect not is_well_formed(table_of(201, 2))
   expect not is_well_formed(table_of(1, 1, "þ".repeat(101)))
+}
+
+test "every letter of Latin-1 is joined as Unicode says" {
+  for code in 0..256 {
+    letter = "{Char(u8(code))}"
+    if not spelling.is_form(letter) { continue }
+    small = unicode.lower(letter)
+    expect join("ör", letter) == "ör{small}"
+    expect join("ör-", letter) == "ör-{letter}"
+    expect join("ör", "Á{letter}") == if small == letter { "örá{letter}" } else { "örÁ{letter}" }
+  }
 }

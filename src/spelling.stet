@@ -26,6 +26,8 @@ pub type Letters = Text
 // The name of a pattern, a vowel change or a cell.
 pub type Name = Text where is_name(it), "must be 1 to 40 letters, digits, hyphens or underscores"
 
+pub fn is_capital(c: Char) -> Bool { c is 'A'..='Z' | 'À'..='Ö' | 'Ø'..='Þ' }
+
 // Forms with the same key are the same form, both to a lookup and in a clash.
 pub fn key_of(form: Str) -> Text { unicode.lower(unicode.nfc(form)) }
 
