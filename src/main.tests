@@ -119,6 +119,17 @@ test "a proposed word gets every form, and follows corrections" {
   })
 }
 
+test "a vowel change puts capitals in a stem that's all capitals" {
+  with_committee((_, anna) => {
+    expect anna.put("/vowel-changes/i", `{"rules":[{"from":["au"],"to":["ey"]}]}`).status() == 201
+    verb = `{"class":"verb","endings":[{"cell":"VH","ending":"i","vowel_change":"i"}]}`
+    expect anna.put("/patterns/verb", verb).status() == 201
+    for (stem, form) in [("HLAUP", "HLEYPi"), ("Aur", "Eyri"), ("hlaup", "hleypi")] {
+      expect drafted(anna, propose(anna, from_stem(stem, "verb")), "VH") == json.encode([form])
+    }
+  })
+}
+
 test "an edit to a word is refused if another edit or an exception has come since it was read" {
   with_committee((chair, anna) => {
     id = propose(anna, from_stem("app"))
