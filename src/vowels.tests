@@ -87,3 +87,35 @@ test "a rule changes the stem's last vowels if it names them, and nothing else" 
     }
   }
 }
+
+// A consonant, a vowel, and the two letters that a rule puts in the vowel's place.
+type Parts = List<(u8, u8, u8, u8)> where 1 <= it.size <= 4
+
+fn pick(letters: [Text], at: u8) -> Text { letters[Int(at) % letters.size] }
+
+// A capital vowel with only hyphens before it is the one stem here that has a single capital.
+test "what a rule puts in is all capitals only if the stem is" (parts: Parts, small_at: u8) {
+  has_capital = letters_where(letter => spelling.is_form(unicode.upper(letter)) and letter != "ß")
+  letters = has_capital.map(letter => unicode.lower(letter))
+  hard = letters.filter(letter => consonants.contains(letter))
+  onsets = parts.map(part => unicode.upper(pick(hard, part.0)))
+  from = parts.map(part => Sound(pick(nameable.words().map(vowel => Text(vowel)), part.1)))
+  to = parts.map(part => Letters(pick(letters, part.2) + pick(letters, part.3)))
+  rules = [rule(from, to)]
+
+  in_capitals = List.filled_by(parts.size, i => onsets[i] + unicode.upper(from[i])).join("")
+  all_capital = List.filled_by(parts.size, i => onsets[i] + unicode.upper(to[i])).join("")
+  first_capital = List
+    .filled_by(parts.size, i => {
+      onsets[i] + unicode.upper(pick(letters, parts[i].2)) + pick(letters, parts[i].3)
+    })
+    .join("")
+
+  is_single = in_capitals.replace("-", "").char_count() == 1
+  expect change(in_capitals, rules) == if is_single { first_capital } else { all_capital }
+
+  small = pick(hard.filter(letter => letter != "-") + ["ß"], small_at)
+  expect change(in_capitals + small, rules) == first_capital + small
+  expect change(small + in_capitals, rules) == small + first_capital
+  expect change(unicode.lower(in_capitals), rules) == unicode.lower(all_capital)
+}
