@@ -50,6 +50,8 @@
   stays as it is. "au", "ei" and "ey" are single vowels, a rule may take in a j or a v before its
   vowel, and an empty `to` drops the vowel. A rule names only Icelandic vowels, and doesn't reach
   past another, such as the ä in "salär". If it replaces a capital, its first letter becomes one.
+- In a stem with two or more capitals and no small letter, all that a rule puts in is capitals, with
+  "SS" for ß. Only ÿ stays small, as Latin-1 lacks its capital. Endings stay as entered.
 - An exception replaces its whole cell, and an empty one means that the word lacks that form. It can
   be entered only for a cell in the word's draft or its published edition, and only if the word then
   has a table. It stays if the pattern later drops or renames that cell. If the stem is respelled, it

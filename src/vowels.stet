@@ -79,11 +79,20 @@ fn Rule.applied_to(self, syllables: [Syllable]) -> Text? {
   changed
 }
 
+fn is_in_capitals(stem: Str) -> Bool {
+  letters = stem.chars.filter(c => c != '-')
+  letters.size >= 2 and letters.all(c => spelling.is_capital(c))
+}
+
+// "ÿ" stays small, since no form may have its capital.
+fn in_capitals(text: Str) -> Text { unicode.upper(text).replace("Ÿ", "ÿ") }
+
 // Applies the first rule that fits. If none does, the stem stays as it is.
 pub fn change(stem: Letters, rules: [Rule]) -> Text {
   (syllables, last_consonants) = split_syllables(stem)
   for rule in rules {
-    if rule.applied_to(syllables) is some(changed) { return changed + last_consonants }
+    changed = (rule.applied_to(syllables) else continue) + last_consonants
+    return if is_in_capitals(stem) { in_capitals(changed) } else { changed }
   }
 
   stem

@@ -37,6 +37,11 @@ test "a loanword's own vowel hides the vowels before it" {
   expect u_umlaut("kanülat") == "kanülöt"
 }
 
+test "a stem in capitals gets only letters that a form may have" {
+  expect change("HLAUP", [rule(["au"], ["eÿ"])]) == "HLEÿP"
+  expect change("HLAUP", [rule(["au"], ["aß"])]) == "HLASSP"
+}
+
 test "a vowel can be dropped" {
   expect change("hamar", [rule(["a", "a"], ["ö", ""])]) == "hömr"
   expect change("jökul", [rule(["u"], [""])]) == "jökl"
