@@ -143,6 +143,25 @@ test "an edit to a word is refused if another edit or an exception has come sinc
   })
 }
 
+test "a meaning can't be only white space or control characters" {
+  with_committee((_, anna) => {
+    word = anna.post("/words", proposal(from_stem("tapp"), " a tap "))
+    expect word.text_at("meaning") == " a tap " and word.text_at("edition.meaning") == " a tap "
+    id = word.text_at("id")
+    for blank in [" ", "\t\u{7}", "\u{a0}\u{9f}\u{3000}", ""] {
+      for refused in [
+        anna.post("/words", proposal(from_stem("app"), blank)),
+        redefine(anna, id, blank),
+      ] {
+        expect refused.status() == 400
+      }
+    }
+
+    expect anna.get("/words/{id}").int_at("revision") == 1
+    expect anna.get("/words").int_at("items.size") == 1
+  })
+}
+
 test "a word is refused if it can't be inflected" {
   with_committee((_, anna) => {
     expect anna.post("/words", proposal(from_stem("app", "weak"))).text_at("error")
