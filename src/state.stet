@@ -2,6 +2,7 @@
 import codec
 import json { Json }
 import sha256
+import unicode
 import server/saved_state { Tx }
 import server/store
 import ./inflection { Ending, Endings, has_form, is_in_cell, Table, WordClass }
@@ -44,6 +45,11 @@ pub fn Build.parts(self) -> List<Text> {
 }
 
 pub type Meaning = Text where 1 <= it.char_count() <= 2_000
+
+// This isn't part of Meaning, since words that were saved with a blank one still have to open.
+pub fn says_something(meaning: Str) -> Bool {
+  meaning.chars.any(c => not c.is_space() and unicode.category(c) is not :control)
+}
 
 // A new word as members entered it. Its forms come from lexicon.stet.
 pub data Word {
@@ -297,6 +303,14 @@ pub State is saved_state.Stored {
 
     kept_sources = tx.keeps_rule("what a word is built from exists", keeps_sources(before, after))
     proved require kept_sources
+
+    gives_meanings = after.words.all_new_values(
+      before.words,
+      word => word.meaning,
+      meaning => says_something(meaning),
+    )
+    kept_meanings = tx.keeps_rule("no word is given a blank meaning", gives_meanings)
+    proved require kept_meanings
 
     kept_exceptions = tx.keeps_rule(
       "a change to what a word inherits keeps its exceptions",

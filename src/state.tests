@@ -76,6 +76,38 @@ test "what a word is built from exists" {
   expect refusal(before, :member, state => put_word(edit state, "w", "öl")) is none
 }
 
+fn define(edit state: State, meaning: Meaning) {
+  _ = state.words.update("w", word => { word.meaning = meaning })
+}
+
+test "no word is given a blank meaning, and one that has it can be mended" {
+  rule = "no word is given a blank meaning"
+  var before = State {}
+  put_pattern(edit before, "")
+  expect rule == refusal(before, :member, state => {
+    put_word(edit state, "w", "öl")
+    define(edit state, " ")
+  })
+
+  put_word(edit before, "w", "öl")
+  expect refusal(before, :member, state => define(edit state, " ")) == rule
+
+  define(edit before, " ")
+  expect refusal(before, :member, state => define(edit state, "a drink")) is none
+  expect none == refusal(before, :member, state => {
+    _ = state.words.update("w", word => { word.exceptions = one_form("bjór") })
+  })
+}
+
+test "every character says something, but for white space and control characters" {
+  for code in 0..0x11_0000 {
+    c = Char.of(u32(code)) else continue
+    is_blank = code is 0..=0x20 | 0x7f..=0xa0 | 0x1680 | 0x2000..=0x200a | 0x2028 | 0x2029 | 0x202f
+      | 0x205f | 0x3000
+    expect says_something(" {c}\u{7}") == not is_blank
+  }
+}
+
 test "a change to what a word inherits keeps its exceptions" {
   rule = "a change to what a word inherits keeps its exceptions"
   var before = State {}
