@@ -45,6 +45,9 @@
 - Forms are the same if they differ only in case. Accents count. A lookup takes decomposed letters
   too, but what members enter has to be composed (NFC).
 - A form is 1 to 100 Latin-1 letters or hyphens. A table has at most 400 cells and 400 forms.
+- A proposal or an edit gets 400 if its meaning is only white space or control characters, as Unicode
+  defines them. Any other meaning is kept as sent. A word that was stored with a blank one works as any
+  other does, but an edit has to mend it.
 - A word's headword is the first form in its table.
 - A vowel change applies its first rule that fits the stem's last vowels, and if none fits, the stem
   stays as it is. "au", "ei" and "ey" are single vowels, a rule may take in a j or a v before its

@@ -102,6 +102,8 @@ that a request is accepted, so tests show that.
   never edited or removed, and published words are never removed or withdrawn.
 - No correction to a pattern, a vowel change, a dictionary entry or a word's build also changes any
   word's stored exceptions, or removes the word.
+- No word is given a meaning of only white space or control characters. Which characters those are is
+  only tested.
 - No pattern or vowel change is removed, and nor is a word or an entry while the index of parts lists
   a compound for it. That index is only tested.
 

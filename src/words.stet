@@ -10,7 +10,7 @@ import ./lexicon { Status }
 import ./paging { Listing, Page }
 import ./revisions
 import ./spelling { Form, Name }
-import ./state { Build, database, Edition, Meaning, Stamp, State, Word }
+import ./state { Build, database, Edition, Meaning, says_something, Stamp, State, Word }
 
 pub fn add_routes(edit router: http.Router<Text>) {
   router.read("GET /words", list)
@@ -123,7 +123,10 @@ fn save(edit state: State, id: Str, word: Word) {
   if lexicon.draft_of(state, word) is :broken(problem) { fail problem.to_error() }
 }
 
-data Proposal is Json { build: Build, meaning: Meaning }
+type NewMeaning = Meaning
+  where says_something(it), "must have more than white space and control characters"
+
+data Proposal is Json { build: Build, meaning: NewMeaning }
 
 fn propose(caller: SignedIn<Text>, request: Request, new: Proposal) -> Response {
   database.write(request, caller, (state, tx) => {
@@ -141,7 +144,7 @@ fn propose(caller: SignedIn<Text>, request: Request, new: Proposal) -> Response 
 }
 
 // This has no exceptions, so that moving a word to another pattern can't drop them.
-data Revised is Json { build: Build, meaning: Meaning, revision: Int }
+data Revised is Json { build: Build, meaning: NewMeaning, revision: Int }
 
 fn revise(caller: SignedIn<Text>, request: Request, id: Str, new: Revised) -> Response {
   database.write(request, caller, (state, tx) => {
