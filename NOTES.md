@@ -1,32 +1,10 @@
 # Notes
 
 ## Open questions about the spec
-- **Who accepts a word?** The spec has both "accepted words" and the chair's "recorded acceptance" of
-  a clash. Here they are two steps: any member records that the committee accepted a word, and the
-  chair alone accepts a clash.
-- **Which forms are "existing"?** Here, those of the dictionary, of published words, and of the other
-  words in the same batch.
-- **Do readers see the dictionary?** Here they don't. They see published words only.
-- **When does a correction reach readers?** Here an erratum is a draft until it has been accepted and
-  released in a batch, like a new word. Until then readers get the table that was last released.
-- **Should a reader still find a form that an erratum replaced?** Here the lookup finds nothing, though
-  the form was once published. It could find the word, and mark the form as replaced.
-- **May a compound go out without its parts?** Here it may, which shows readers the forms of an
-  unreleased part. A part's erratum may also go out while its compounds keep the old forms. A batch
-  could be refused in both cases.
-- **May one member's exception replace another's unseen?** Here the later one wins. It could have to
-  name the word's revision, as other edits do, which clients would then have to send.
-- **Does turning down an erratum cancel its acceptance?** Here it doesn't, so if the same correction
-  is made again, the erratum is already accepted. It could need a new acceptance.
-- **Is a new cell an erratum for a word that lacks that form?** Here it is, even once an exception has
-  emptied the cell. An empty cell could count as no cell.
-- **Should a later dictionary entry be reported if it clashes with a published word?** Here the clash
-  shows only on that word. There could be a list of them.
-- **Are members trusted with the server's resources?** Here they have no quota. An import that's sent
-  twice doubles its clashes, and the chair has to remove the entries one by one. Quotas, or skipping
-  repeats, would also refuse some honest work.
-- **May readers tell when a word was proposed?** Here a word's id has that time in it. Random ids would
-  hide it, but words would no longer be listed in the order that they were proposed.
+- **Should a ruling name the word's fingerprint?** Here the request is as it was, so a ruling is tied
+  to the word as it is when the request arrives. If a member rewrites the word while the chair is
+  reading it, and the clash remains, the ruling is for the rewrite, which the reply shows. A
+  fingerprint would refuse that with 409, but clients would have to send it.
 
 ## Rules that must always hold
 1. When I look up a form, I get every published word that has it, and no other word.
@@ -59,6 +37,7 @@
   be entered only for a cell in the word's draft or its published edition, and only if the word then
   has a table. It stays if the pattern later drops or renames that cell. If the stem is respelled, it
   keeps its old spelling, with no warning.
+- An exception names no revision, so of two for the same cell, the later one wins.
 - A word and its erratum list as `orphan_cells` the draft's cells that its pattern lacks, in the table's
   order. For a compound, that's the pattern or the dictionary entry that its heads lead down to. A word
   with no table has none. The list blocks nothing, changes no fingerprint and never reaches readers.
@@ -69,18 +48,26 @@
   made small, unless the first part ends in a hyphen or the form's second letter is a capital too. A
   hyphen counts as a letter there, so "-Ísland" keeps its capital and "A-vítamín" doesn't. Variants
   that then come out the same are both listed. A compound's own exceptions stay as entered.
-- A compound may be released before its parts are, and an erratum without the others from the same
-  correction.
+- A compound may be released before its parts are, which shows readers their forms. An erratum may go
+  out without the others from the same correction, so a part's compounds may keep the old forms.
 - Dictionary entries are full tables, so no pattern changes them. Correcting one reaches compounds.
 - A correction can leave a word with no table, as by dropping the cell that a compound's first part
   names. The word then shows a `problem` and can't be accepted or released. Readers keep what they had.
+- Any member records that the committee accepted a word. Accepting a clash is a separate step, which
+  is the chair's alone.
 - An acceptance counts only while the word's headword, class, meaning and forms are as they were
   accepted. A change to any of those also drafts an erratum, and gives the word a new fingerprint.
   The order of the cells doesn't count.
+- An erratum is a draft until it has been accepted and released in a batch, like a new word. Until then
+  readers get the table that was last released.
+- A new cell drafts an erratum even for a word that lacks that form, since an empty cell is still a cell.
 - To turn down an erratum, undo the correction, or enter the published forms as exceptions. Those
-  can't undo a new class or a new cell, or a headword that the cells' order has changed.
+  can't undo a new class or a new cell, or a headword that the cells' order has changed. Turning it
+  down doesn't cancel its acceptance, so if the same correction is made again, it's already accepted.
 - Once an erratum is released, a lookup no longer finds the forms that it replaced. The batches
   still show them.
+- The existing forms are those of the dictionary, of published words, and of the other words in the
+  same batch.
 - The chair's acceptance of a clash is for one word, one form and one other word. If two words in a
   batch clash, each needs its own.
 - That ruling counts only while the word's draft has the headword, class and meaning that it had when
@@ -93,10 +80,14 @@
   stored before rulings were tied to the word never does.
 - A word lists its clashes with accepted words as warnings. It doesn't list those with mere proposals.
 - An erratum is checked for clashes in all of its forms, as a new word is. A dictionary entry that's
-  added later doesn't unpublish anything.
+  added later doesn't unpublish anything, and its clash with a published word shows only on that word.
 - A batch is released whole or not at all, and has at most 500 words. One with very large tables can
   run out of time before that (about 100 words of 400 forms). It then gets 422, and has to be split.
 - An import has at most 1,000 entries and 1 MiB, and entries that repeat are kept as separate words.
-  Any other request has at most 128 KiB.
+  So one that's sent twice doubles its clashes, until the chair removes the entries one by one. Any
+  other request has at most 128 KiB. Members have no quota.
+- Readers see only published words, and not the dictionary.
+- A word's id has the time that it was proposed in it, which readers can tell. Words are listed in
+  that order.
 - A word can be withdrawn until it's published, unless a compound uses it. Patterns and vowel changes
   are never removed.

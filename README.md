@@ -17,6 +17,9 @@ two `CHAIR_` settings make the chair's account. To hand over the office, or if t
 start it with a new name, and have the new chair remove the old one. A member's own name won't do,
 since an account that exists is never made the chair's.
 
+Back up `DATA` before you run a new build. One from before rulings were tied to the word won't start on
+data that a later one has opened.
+
 ```sh
 url=http://127.0.0.1:8080
 token=$(curl -s $url/login --json '{"name":"helga","password":"a long password"}' | jq -r .token)
