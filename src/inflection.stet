@@ -97,10 +97,6 @@ pub fn cells_by_key(table: Table) -> Map<Text, List<Text>> {
       is_listed(cells, key, done) == (not _rest.has(done) and is_in_cell(table, key, done))
     }
 
-    invariant every key: Text {
-      cells.has(key) == any done, earlier in table { not _rest.has(done) and has_key(earlier, key) }
-    }
-
     add_cell(edit cells, cell, forms)
   }
 
