@@ -1,5 +1,5 @@
-// Takes the built server through the largest import, the largest table and the largest batch, and
-// kills it to see that they're really on the disk. Tests of behavior go in src/main.tests.
+// Takes the built server through the largest import, table, ruling and batch, and kills it to see
+// that they're really on the disk. Tests of behavior go in src/main.tests.
 //
 // This runs in an empty folder, with the program's path in PROGRAM and its address in URL.
 import exec
@@ -18,6 +18,8 @@ type Build = stem(FromStem) | compound(Compound)
 Build is Json { tag = :member("kind") }
 data Proposal is Json { meaning: Text, build: Build }
 data Seen is Json { fingerprint: Text }
+data Clash is Json { form: Text, other: Text }
+data Ruling is Json { clashes: List<Clash>, reason: Text }
 data Batch is Json { title: Text, words: List<Word> }
 
 data LoggedIn is Json { token: Text }
@@ -83,6 +85,17 @@ fn import_dictionary(api: web.Client) {
   if imported.ids.size != 1_000 { panic("entries are missing") }
 }
 
+// Returns a word of 400 forms, once the chair has accepted its 1,000 clashes in one ruling.
+fn rule_on_clashes(api: web.Client) -> Word {
+  form = "u" + letters(0)
+  entries = List.filled(1_000, Entry { headword: form, table: Map.of_pairs([("C0", [form])]) })
+  ids = api.post_json<Imported>("/dictionary", json.encode(Import { entries })).ids
+  word = propose(api, :stem(FromStem { stem: "u", pattern: "large" }))
+  ruling = Ruling { clashes: ids.map(other => Clash { form, other }), reason: "þ".repeat(2_000) }
+  _ = api.post("/words/{word.id}/clash-acceptances", :json(json.encode(ruling)))
+  word
+}
+
 fn expect_found(api: web.Client, form: Str, word: Word) {
   if api.get_json<Found>("/forms/{form}").words != [Id { id: word.id }] { panic("a word is lost") }
 }
@@ -120,6 +133,7 @@ fn main() {
   }
 
   release(api, [large])
+  ruled = rule_on_clashes(api)
   put(api, "/patterns/noun", pattern(16, "u", 1))
 
   _ = exec.stop(server, :kill, 0s)
@@ -127,6 +141,7 @@ fn main() {
   expect_found(api, "a{letters(499)}i{letters(15)}", nouns[499])
   expect_found(api, "ö".repeat(32) + "þ".repeat(65) + letters(399), large)
   if all_errata(api) != nouns.map(word => Id { id: word.id }) { panic("errata are missing") }
+  release(api, [ruled])
 
   if exec.stop(server, :term, 10s) is not :exited(0) { panic("the server didn't stop cleanly") }
 }
