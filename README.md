@@ -147,4 +147,7 @@ edits; signing in, who counts as the chair, and which routes need a member. The 
 simultaneous requests, crashes during a release, and a comparison with a plain model
 (src/model.tests) over random edits, corrections, rulings, withdrawals and releases.
 
+The rules don't run when an older build's data is opened. That its rulings are all kept was only tried
+by hand.
+
 All data is held in memory. A dictionary of 100,000 entries with 16 forms each took 360 MB.

@@ -109,6 +109,10 @@ spec fn ClashAcceptance.is_about(self, edition: Edition, key: Str) -> Bool {
     and every cell: Text { seen.cells.has(cell) == is_in_cell(edition.table, key, cell) }
 }
 
+spec fn are_cells_with(table: Table, key: Str, cells: [Text]) -> Bool {
+  every cell: Text { cells.has(cell) == is_in_cell(table, key, cell) }
+}
+
 pub fn ClashAcceptance.counts_for(self, edition: Edition, cells: [Text]) -> Bool {
   claim every key: Text {
     if are_cells_with(edition.table, key, cells) { result == @is_about(edition, key) }
@@ -213,6 +217,7 @@ fn State.existing_with(self, key: Str) -> List<Text> {
   entries + @published.all_with_key(it => it.form, key).keys()
 }
 
+// Whether one of the rulings on this clash is about the word as it is in this edition.
 spec fn State.has_ruling(self, id: Str, other: Str, key: Str, edition: Edition) -> Bool {
   any number: Int {
     @clash_acceptances.row((id, other, key, number)) is some(ruling)
@@ -248,10 +253,6 @@ pub fn State.is_clash_accepted(
   }
 
   false
-}
-
-spec fn are_cells_with(table: Table, key: Str, cells: [Text]) -> Bool {
-  every cell: Text { cells.has(cell) == is_in_cell(table, key, cell) }
 }
 
 spec fn State.may_use_form(self, id: Str, edition: Edition, key: Str) -> Bool {
