@@ -1,10 +1,12 @@
 # Notes
 
 ## Open questions about the spec
-- **Should a ruling name the word's fingerprint?** Here the request is as it was, so a ruling is tied
-  to the word as it is when the request arrives. If a member rewrites the word while the chair is
-  reading it, and the clash remains, the ruling is for the rewrite, which the reply shows. A
-  fingerprint would refuse that with 409, but clients would have to send it.
+- **Should a correction's reason cover later changes to its words?** Its batch releases each word as
+  it stands, as the ticket says. So if a second correction, or an accepted edit, reaches a word first,
+  that goes out too, under the first one's reason, and the second no longer lists the word.
+- **Should a preview list a word that only gains an orphan cell?** If a correction drops or renames a
+  cell that an exception keeps, and changes nothing else in that word, its draft stays the same. It
+  isn't listed, so members see the orphan only on the word, after adoption.
 
 ## Rules that must always hold
 1. When I look up a form, I get every published word that has it, and no other word.
@@ -18,6 +20,9 @@
    other.
 6. Nobody outside the committee sees or changes its unpublished work.
 7. No ruling of the chair's is ever lost or altered.
+8. Adopting a correction does exactly what its preview showed, and accepts no other change to a word.
+9. A correction's batch has all of its waiting errata, or nothing is released.
+10. Readers learn nothing of a correction until a batch releases its words.
 
 ## Other rules
 - Forms are the same if they differ only in case. Accents count. A lookup takes decomposed letters
@@ -25,7 +30,8 @@
 - A form is 1 to 100 Latin-1 letters or hyphens. A table has at most 400 cells and 400 forms.
 - A proposal or an edit gets 400 if its meaning is only white space or control characters, as Unicode
   defines them. Any other meaning is kept as sent. A word that was stored with a blank one works as any
-  other does, but an edit has to mend it.
+  other does, but an edit has to mend it. A new batch's title, and the reason for a ruling or a
+  correction, get 400 in the same way.
 - A word's headword is the first form in its table.
 - A vowel change applies its first rule that fits the stem's last vowels, and if none fits, the stem
   stays as it is. "au", "ei" and "ey" are single vowels, a rule may take in a j or a v before its
@@ -40,7 +46,8 @@
 - An exception names no revision, so of two for the same cell, the later one wins.
 - A word and its erratum list as `orphan_cells` the draft's cells that its pattern lacks, in the table's
   order. For a compound, that's the pattern or the dictionary entry that its heads lead down to. A word
-  with no table has none. The list blocks nothing, changes no fingerprint and never reaches readers.
+  with no table has none. The list blocks nothing, changes no word's fingerprint and never reaches
+  readers.
 - A compound has its head's class and current forms, exceptions included, and its own exceptions win.
   If its first part names a cell with variants, it takes the first. It's made of at most 32 words,
   counting the parts of its parts, and never of itself.
@@ -64,8 +71,25 @@
 - To turn down an erratum, undo the correction, or enter the published forms as exceptions. Those
   can't undo a new class or a new cell, or a headword that the cells' order has changed. Turning it
   down doesn't cancel its acceptance, so if the same correction is made again, it's already accepted.
-- Once an erratum is released, a lookup no longer finds the forms that it replaced. The batches
-  still show them.
+- A lookup lists under `replaced`, by id, the published words that once had the form and lack it now.
+  Each has today's edition, the batch that last removed the form, that batch's reason if it has one,
+  and the cells that had the form just before. A replaced form clashes with nothing.
+- A proposed correction edits one pattern or vowel change that exists, and is checked as a direct edit
+  is. It's outdated once that has another revision. Any member may withdraw it until it's adopted.
+  Corrections are listed oldest first, and their numbers aren't reused.
+- Its preview lists each word whose draft it would change, as that word would be just after adoption.
+  Gaining or losing a table counts, and so does another `problem`, but a new order of the cells doesn't.
+  A word that loses its table has no `changes`, as in an erratum, and one that gains a table has every
+  cell there. A correction's fingerprint changes whenever anything in its list does.
+- Adoption makes the edit, and records the member's acceptance of each listed word that was
+  `published`, `accepted` or `erratum_accepted`, in place of any earlier one. It records none for a word
+  that's left with no table or is back as it was published, and accepts no clash. Any other word's old
+  acceptance stays, and counts again if the word is back as it was accepted. A correction that lists no
+  words can be adopted too.
+- An adopted correction lists those of its words that readers had then, that have been in no batch
+  since, and that have an erratum now. Its batch releases all of them as they stand, under the usual
+  checks, and shows its reason. A word that goes out in an ordinary batch shows none. If all of them do,
+  the correction stays `adopted`, with nothing to release.
 - The existing forms are those of the dictionary, of published words, and of the other words in the
   same batch.
 - The chair's acceptance of a clash is for one word, one form and one other word. If two words in a
@@ -74,6 +98,8 @@
   the chair ruled, and the same set of cells has the form. It doesn't matter what changed the word, and
   if the word changes back, the ruling counts again. Changes to its other forms, or to the other word,
   leave the ruling standing. A lapse unpublishes nothing.
+- A ruling that carries the word's fingerprint gets 409 if that's out of date. One without is tied to
+  the word as it is when the request arrives.
 - The chair renews a lapsed ruling by the same request, which adds a record with its own reason.
   Repeating one that counts adds nothing. A word lists all of its records, oldest first for each
   clash, and says whether each `counts`. None counts while the word has no table, and one that was
@@ -81,8 +107,9 @@
 - A word lists its clashes with accepted words as warnings. It doesn't list those with mere proposals.
 - An erratum is checked for clashes in all of its forms, as a new word is. A dictionary entry that's
   added later doesn't unpublish anything, and its clash with a published word shows only on that word.
-- A batch is released whole or not at all, and has at most 500 words. One with very large tables can
-  run out of time before that (about 100 words of 400 forms). It then gets 422, and has to be split.
+- A batch is released whole or not at all, and has at most 500 words unless it's a correction's. One
+  with very large tables can run out of time (about 100 words of 400 forms). It then gets 422, and has
+  to be split into ordinary batches.
 - An import has at most 1,000 entries and 1 MiB, and entries that repeat are kept as separate words.
   So one that's sent twice doubles its clashes, until the chair removes the entries one by one. Any
   other request has at most 128 KiB. Members have no quota.
