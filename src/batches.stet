@@ -5,7 +5,7 @@ import server/http { Request, Response, Staff }
 import server/verbs { Verbs }
 import ./inheritance { sources_of }
 import ./lexicon
-import ./state { Batch, database, Publication, Release, Stamp, State }
+import ./state { Batch, database, Publication, Release, says_something, Stamp, State }
 
 pub fn add_routes(edit router: http.Router<Text>) { router.write("POST /batches", release) }
 
@@ -15,7 +15,9 @@ type ChosenWords = List<Chosen>
   where 1 <= it.size <= 500 and Set.of(it.map(word => word.id)).size == it.size,
     "must list 1 to 500 different words"
 
-type Title = Text where 1 <= it.char_count() <= 200
+type Title = Text
+  where says_something(it) and it.char_count() <= 200, "must be 1 to 200 characters, and not blank"
+
 data NewBatch is Json { title: Title, words: ChosenWords }
 data Released is Json { number: Int }
 

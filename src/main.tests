@@ -455,6 +455,21 @@ fn ruled_word(chair: TestClient) -> (Text, Text) {
   (id, cork)
 }
 
+test "a batch's title and a ruling's reason can't be blank" {
+  with_committee((chair, anna) => {
+    (id, cork) = ruled_word(chair)
+    accept(anna, id)
+    batch = batch_of(chair, [id])
+    for blank in [" ", "\t\u{7}", "\u{a0}\u{9f}\u{3000}", ""] {
+      expect chair.post("/batches", batch.replace(`"Spring"`, json.quote(blank))).status() == 400
+      expect accept_clash(chair, id, "tappi", cork, blank).status() == 400
+    }
+
+    expect chair.post("/batches", batch.replace("Spring", " Spring ")).status() == 201
+    expect anonymous().get("/batches/1").text_at("title") == " Spring "
+  })
+}
+
 test "a word that's rewritten needs a new ruling, and both stay on record" {
   with_committee((chair, anna) => {
     (id, cork) = ruled_word(chair)

@@ -7,7 +7,7 @@ import ./clashes
 import ./inflection
 import ./lexicon
 import ./spelling { Form }
-import ./state { Acceptance, ClashAcceptance, database, Stamp }
+import ./state { Acceptance, ClashAcceptance, database, says_something, Stamp }
 import ./words
 
 pub fn add_routes(edit router: http.Router<Text>) {
@@ -46,7 +46,8 @@ data NamedClash is Json { form: Form, other: Text }
 type NamedClashes = List<NamedClash> where 1 <= it.size <= 1_000
 
 type Reason = Text
-  where not it.is_blank() and it.char_count() <= 2_000, "must be 1 to 2,000 characters"
+  where says_something(it) and it.char_count() <= 2_000,
+    "must be 1 to 2,000 characters, and not blank"
 
 data Ruling is Json { clashes: NamedClashes, reason: Reason }
 
