@@ -70,7 +70,7 @@ call GET /errata | jq '.items[].changes'
 | | `PUT` or `DELETE /words/:id/exceptions/:cell` | `{forms}` |
 | | `PUT` or `DELETE /words/:id/acceptance` | `{fingerprint}` |
 | | `GET /errata` | Errata that wait for release |
-| Chair | `POST /words/:id/clash-acceptances` | `{clashes: [{form, other}], reason}` |
+| Chair | `POST /words/:id/clash-acceptances` | `{clashes: [{form, other}], reason}`, and the word's `fingerprint` if you like |
 | | `POST /batches` | `{title, words: [{id, fingerprint}]}` |
 | | `PUT` or `DELETE /dictionary/:id` | `{headword, class, table}` |
 | | `POST /members`, `DELETE /members/:id` | `{name, password}` |

@@ -138,11 +138,12 @@ pub fn edition_of(state: State, word: Word) -> Edition {
   Edition { headword, class, meaning: word.meaning, table }
 }
 
-// The same, for a decision on a word. Fails if it has changed since the decision's maker read it.
-pub fn edition_as_seen(state: State, id: Str, fingerprint: Str) -> Edition {
+// The same, for a decision on a word. If the decision names the fingerprint that its maker read,
+// this fails if the word has changed since.
+pub fn edition_as_seen(state: State, id: Str, fingerprint: Str?) -> Edition {
   word = error.found(state.words.get(id))
   edition = edition_of(state, word) catch problem { fail problem.to_error() }
-  if edition.fingerprint() != fingerprint {
+  if fingerprint is some(seen) and edition.fingerprint() != seen {
     fail error.conflict("The word has changed. Read it again.", code: "out_of_date")
   }
 

@@ -492,6 +492,20 @@ test "a word that's rewritten needs a new ruling, and both stay on record" {
   })
 }
 
+test "a ruling that carries a fingerprint is refused if the word has changed since" {
+  with_committee((chair, anna) => {
+    (id, cork) = ruled_word(chair)
+    seen = fingerprint(chair, id)
+    expect redefine(anna, id, "a password").status() == 200
+    refused = accept_clash(chair, id, "tappi", cork, seen: seen)
+    expect refused.status() == 409 and refused.text_at("error") == "out_of_date"
+    expect rulings(anna, id) == [("Only the dative.", false)]
+
+    expect accept_clash(chair, id, "tappi", cork, seen: fingerprint(chair, id)).status() == 200
+    expect rulings(anna, id) == [("Only the dative.", false), ("It is rare.", true)]
+  })
+}
+
 test "a ruling lapses while a correction puts its form in another cell" {
   with_committee((chair, anna) => {
     (id, cork) = ruled_word(chair)

@@ -49,12 +49,11 @@ type Reason = Text
   where says_something(it) and it.char_count() <= 2_000,
     "must be 1 to 2,000 characters, and not blank"
 
-data Ruling is Json { clashes: NamedClashes, reason: Reason }
+data Ruling is Json { clashes: NamedClashes, reason: Reason, fingerprint: Text? }
 
 fn accept_clashes(chair: Staff<Text>, request: Request, id: Str, ruling: Ruling) -> Response {
   database.write(request, chair, (state, tx) => {
-    word = error.found(state.words.get(id))
-    edition = lexicon.edition_of(state, word) catch problem { fail problem.to_error() }
+    edition = lexicon.edition_as_seen(state, id, ruling.fingerprint)
     current = Set.of(clashes.of(state, id, edition).map(clash => (clash.other, clash.form)))
     own = inflection.cells_by_key(edition.table)
     for i, named in ruling.clashes {

@@ -128,9 +128,11 @@ pub fn accept_clash(
   form: Str,
   other: Str,
   reason: Str = "It is rare.",
+  seen: Str? = none,
 ) -> Reply {
   clash = json.object().put("form", form).put("other", other).finish()
-  body = `{"reason":` + json.quote(reason) + `,"clashes":[` + clash + "]}"
+  carried = if seen is some(print) { `,"fingerprint":` + json.quote(print) } else { "" }
+  body = `{"reason":` + json.quote(reason) + carried + `,"clashes":[` + clash + "]}"
   chair.post("/words/{id}/clash-acceptances", body)
 }
 
