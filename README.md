@@ -57,7 +57,7 @@ call GET /errata | jq '.items[].changes'
 
 | Who | Route | What it does or takes |
 |-|-|-|
-| Anyone | `GET /forms/:form` | Every published word that has the form, and in which cells |
+| Anyone | `GET /forms/:form` | Every published word that has the form, and in which cells. Those that lost it are in `replaced` |
 | | `GET /published`, `/published/:id` | Published words |
 | | `GET /batches`, `/batches/:number`, `/batches/:number/words` | Batches, with what each erratum changed |
 | | `POST /login`, `GET /healthz` | `{name, password}` gives a bearer `token` |

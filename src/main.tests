@@ -672,6 +672,35 @@ test "a correction drafts errata for the words and compounds that inherit it" {
   })
 }
 
+test "a reader is told which words lost a form, until they get it back" {
+  with_committee((chair, anna) => {
+    (app, other) = (publish(chair, from_stem("app")), propose(anna, from_stem("öpp")))
+    reissue = `{"rules":[{"from":["a"],"to":["?"]}]}`
+    for (vowel, removed_by) in [("u", 2), ("e", 2), ("ö", 0), ("i", 5)] {
+      correct(anna, "/vowel-changes/u", reissue.replace("?", vowel))
+      accept(anna, app)
+      expect release(chair, [app]).status() == 201
+      found = anonymous().get("/forms/%C3%96PP")
+      if vowel == "ö" {
+        expect look_up("öpp") == [app] and found.json_at("replaced") == "[]"
+        continue
+      }
+
+      expect found.json_at("words") == "[]" and found.int_at("replaced.size") == 1
+      expect found.text_at("replaced.0.id") == app
+      expect found.int_at("replaced.0.batch") == removed_by
+      expect found.json_at("replaced.0.cells") == `["NFFT"]`
+      expect found.text_at("replaced.0.edition.table.NFFT.0") == "{vowel}pp"
+    }
+
+    // A replaced form is free for another word.
+    accept(anna, other)
+    expect release(chair, [other]).status() == 201
+    expect look_up("öpp") == [other]
+    expect anonymous().get("/forms/%C3%B6pp").text_at("replaced.0.id") == app
+  })
+}
+
 test "an erratum is held back by a clash, and goes when its correction is undone" {
   with_committee((chair, anna) => {
     app = publish(chair, from_stem("app"))

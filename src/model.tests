@@ -38,6 +38,8 @@ pub data Clash is Json {
   is_accepted: Bool,
 }
 
+pub data Replaced is Json { id: Text, edition: Edition, batch: Int, cells: List<Text> }
+
 pub data Model {
   patterns: List<Pattern>,
   vowel: Text = "ö",  // What the one vowel change makes of an "a". No stem has two vowels.
@@ -208,4 +210,19 @@ pub fn Model.may_release(self, batch: [Int]) -> Bool {
       other == word or @clashes_with(word, other, "", rival).all(clash => clash.is_accepted)
     })
   })
+}
+
+// Goes back through the batches to the last edition that had the form.
+pub fn Model.replaced(self, word: Int, form: Str) -> Replaced? {
+  (id, edition) = (@words[word].id, try @words[word].published)
+  if not cells_with(edition.table, form).is_empty() { return none }
+  var next_batch = 0
+  for i, batch in reverse @batches {
+    release = batch.first_where(release => release.id == id) else continue
+    cells = cells_with(release.edition.table, form)
+    if not cells.is_empty() { return Replaced { id, edition, batch: next_batch, cells } }
+    next_batch = i + 1
+  }
+
+  none
 }

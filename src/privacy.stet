@@ -1,7 +1,7 @@
 // Proves that no reply to a reader depends on the committee's unpublished work. Nothing calls this.
 import error
 import ./paging { Listing, Page }
-import ./readers { BatchView, Found, PublishedWord, ReleaseView }
+import ./readers { BatchView, Lookup, PublishedWord, ReleaseView }
 import ./state { State }
 
 // Every route in readers.stet. Add a case for each new one.
@@ -14,7 +14,7 @@ pub type Get =
   | batch_words(Int, Page)
 
 type Outcome =
-  | form(List<Found>)
+  | form(Lookup)
   | words(Listing<PublishedWord>)
   | word(PublishedWord)
   | batches(Listing<BatchView>)

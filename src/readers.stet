@@ -3,12 +3,11 @@
 import error
 import json { Json }
 import server/http { Anyone, Request }
-import server/store
 import server/verbs { Verbs }
 import ./inflection { CellChange, has_form }
 import ./paging { Listing, Page }
 import ./spelling
-import ./state { Batch, database, Edition, Publication, Release, State }
+import ./state { Batch, database, Edition, Publication, Releases, State }
 
 pub fn add_routes(edit router: http.Router<Text>) {
   router.read("GET /forms/:form", show_form)
@@ -21,9 +20,8 @@ pub fn add_routes(edit router: http.Router<Text>) {
 
 // `cells` are the ones that have the form.
 pub data Found is Json { id: Text, cells: List<Text>, batch: Int, edition: Edition }
-data FoundWords is Json { words: List<Found> }
 
-pub fn look_up(state: State, form: Str) -> List<Found> {
+fn words_with(state: State, form: Str) -> List<Found> {
   // Every published word that has the form is found.
   claim every id: Text {
     if state.published.row(id) is some(row) and has_form(row.edition.table, spelling.key_of(form)) {
@@ -55,9 +53,38 @@ pub fn look_up(state: State, form: Str) -> List<Found> {
   })
 }
 
+// `batch` last removed the form, and `cells` had it just before. The `edition` is today's.
+pub data Replaced is Json { id: Text, cells: List<Text>, batch: Int, edition: Edition }
+
+// The published words that once had the form, and lack it now.
+fn words_that_lost(state: State, form: Str) -> List<Replaced> {
+  key = spelling.key_of(form)
+
+  // The keys come in the order of their batches, so each word is left with its last.
+  var last_removal = Map<Text, Int>()
+  for (batch, id) in state.releases.all_with_key(it => it.form, key).keys() {
+    last_removal[id] = batch
+  }
+
+  last_removal.keys().sorted().filter_map(id => {
+    edition = state.published.get(id)?.edition else panic("a published word is never removed")
+    if inflection.keys_of(edition.table).has(key) { return none }
+    batch = last_removal[id]
+    was = state.releases.get((batch, id))?.replaces else panic("only an erratum removes a form")
+    cells = inflection.cells_by_key(was.table).get(key) else panic("it's indexed by this form")
+    Replaced { id, cells, batch, edition }
+  })
+}
+
+pub data Lookup is Json { words: List<Found>, replaced: List<Replaced> }
+
+pub fn look_up(state: State, form: Str) -> Lookup {
+  Lookup { words: words_with(state, form), replaced: words_that_lost(state, form) }
+}
+
 // This has no pages, so that one answer has every word.
-fn show_form(_: Anyone, request: Request, form: Str) -> FoundWords {
-  database.read(request, state => FoundWords { words: look_up(state, form) })
+fn show_form(_: Anyone, request: Request, form: Str) -> Lookup {
+  database.read(request, state => look_up(state, form))
 }
 
 pub data PublishedWord is Json { id: Text, batch: Int, edition: Edition }
@@ -82,7 +109,7 @@ fn show_word(_: Anyone, id: Str) -> PublishedWord { word(database.state(), id) }
 
 pub data BatchView is Json { number: Int, title: Text, released_at: Moment, size: Int }
 
-fn batch_view(releases: store.Table<(Int, Text), Release>, number: Int, row: Batch) -> BatchView {
+fn batch_view(releases: Releases, number: Int, row: Batch) -> BatchView {
   size = releases.count_under(number)
   BatchView { number, title: row.title, released_at: row.released.at, size }
 }

@@ -154,6 +154,21 @@ pub ByForm is store.Indexes<Text, Publication> {
   }
 }
 
+// Finds errata by the forms that they removed from their words.
+pub data ByRemovedForm { form: store.Index<Text> }
+
+pub ByRemovedForm is store.Indexes<(Int, Text), Release> {
+  fn add_keys(edit self, _key: (Int, Text), release: Release) {
+    was = release.replaces else return
+    kept = inflection.keys_of(release.edition.table)
+    for key in inflection.keys_of(was.table) {
+      if not kept.has(key) { @form.add(key) }
+    }
+  }
+}
+
+pub type Releases = store.Table<(Int, Text), Release, store.InMemory, ByRemovedForm>
+
 pub type State {
   pub dictionary: store.Table<Text, Entry, store.InMemory, ByForm> = store.Table(),
   pub vowel_changes: store.Table<Text, VowelChange> = store.Table(),  // by name
@@ -169,7 +184,7 @@ pub type State {
   // What readers see: by the word, by the batch's number from 1, and by both.
   pub published: store.Table<Text, Publication, store.InMemory, ByForm> = store.Table(),
   pub batches: store.Table<Int, Batch> = store.Table(),
-  pub releases: store.Table<(Int, Text), Release> = store.Table(),
+  pub releases: Releases = store.Table(),
 }
 
 pub State is store.Tables { clash_acceptances as store.key_version(2, by: first_ruling) }

@@ -3,7 +3,7 @@
 import json { Json }
 import random
 import server/scenarios { TestClient, anonymous, kill, start }
-import ./model { Clash, Edition, Line, Made, Model, Pattern, Release, Table, Word }
+import ./model { Clash, Edition, Line, Made, Model, Pattern, Release, Replaced, Table, Word }
 import ./scenes
 
 const cells: List<Text> = ["NFET", "ÞGFET", "EFET"]
@@ -342,7 +342,7 @@ fn Trial.expect_same_drafts(self) {
 }
 
 data Found is Json { id: Text, cells: List<Text>, edition: Edition }
-data Lookup is Json { words: List<Found> }
+data Lookup is Json { words: List<Found>, replaced: List<Replaced> }
 
 fn Trial.expect_same_lookups(self) {
   for form in @ever_published.union(Set.of(stems)) {
@@ -352,8 +352,9 @@ fn Trial.expect_same_lookups(self) {
       if found.cells.is_empty() { none } else { found }
     })
 
-    expect json.decode<Lookup>(anonymous().get("/forms/{form.percent_encode()}").body).words
-      == having
+    found = json.decode<Lookup>(anonymous().get("/forms/{form.percent_encode()}").body)
+    expect found.words == having
+    expect found.replaced == @model.new_words().filter_map(word => @model.replaced(word, form))
   }
 }
 
