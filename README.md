@@ -70,6 +70,8 @@ call GET /errata | jq '.items[].changes'
 | | `PUT` or `DELETE /words/:id/exceptions/:cell` | `{forms}` |
 | | `PUT` or `DELETE /words/:id/acceptance` | `{fingerprint}` |
 | | `GET /errata` | Errata that wait for release |
+| | `GET /corrections`, `POST /corrections` | `{reason, pattern}` or `{reason, vowel_change}`. The edit is as in its `PUT`, with its `name` |
+| | `GET` or `DELETE /corrections/:number` | Shows the edit |
 | Chair | `POST /words/:id/clash-acceptances` | `{clashes: [{form, other}], reason}`, and the word's `fingerprint` if you like |
 | | `POST /batches` | `{title, words: [{id, fingerprint}]}` |
 | | `PUT` or `DELETE /dictionary/:id` | `{headword, class, table}` |

@@ -8,7 +8,9 @@ import ./inflection { Endings, WordClass }
 import ./paging { Listing, Page }
 import ./revisions
 import ./spelling { Name }
-import ./state { database, Pattern, Stamp, VowelChange }
+import ./state {
+  database, GrammarEdit, Pattern, PatternEdit, Stamp, State, VowelChange, VowelChangeEdit,
+}
 import ./vowels
 
 pub fn add_routes(edit router: http.Router<Text>) {
@@ -18,6 +20,45 @@ pub fn add_routes(edit router: http.Router<Text>) {
   router.read("GET /patterns", list_patterns)
   router.read("GET /patterns/:name", show_pattern)
   router.write("PUT /patterns/:name", put_pattern)
+}
+
+// This is none for a new name.
+pub fn stored_revision(state: State, change: GrammarEdit) -> Int? {
+  match change {
+    :pattern(new) => state.patterns.get(new.name)?.revision
+    :vowel_change(new) => state.vowel_changes.get(new.name)?.revision
+  }
+}
+
+fn sent_revision(change: GrammarEdit) -> Int? {
+  match change {
+    :pattern(new) => new.revision
+    :vowel_change(new) => new.revision
+  }
+}
+
+pub fn is_current(state: State, change: GrammarEdit) -> Bool {
+  sent_revision(change) == stored_revision(state, change)
+}
+
+// The revision that the edit would save. Fails if it can't be made now.
+pub fn next_revision(state: State, change: GrammarEdit) -> Int {
+  revision = revisions.next(stored_revision(state, change), sent_revision(change))
+  if change is :pattern(new) and not state.has_vowel_changes(new.endings) {
+    fail error.bad_request("An ending names an unknown vowel change.", code: "unknown_vowel_change")
+  }
+
+  revision
+}
+
+pub fn save(edit state: State, change: GrammarEdit, saved: Stamp) {
+  revision = next_revision(state, change)
+  match change {
+    :pattern(PatternEdit { name, class, endings, .. }) =>
+      state.patterns.put(name, Pattern { class, endings, revision, saved })
+    :vowel_change(VowelChangeEdit { name, rules, .. }) =>
+      state.vowel_changes.put(name, VowelChange { rules, revision, saved })
+  }
 }
 
 data VowelChangeView is Json { name: Text, rules: vowels.Rules, revision: Int, saved: Stamp }
@@ -48,10 +89,10 @@ fn put_vowel_change(
   new: NewVowelChange,
 ) -> Response {
   database.write(request, caller, (state, tx) => {
-    revision = revisions.next(state.vowel_changes.get(name)?.revision, new.revision)
-    row = VowelChange { rules: new.rules, revision, saved: Stamp(tx) }
-    state.vowel_changes.put(name, row)
-    http.json_of(if revision == 1 { 201 } else { 200 }, vowel_change_view(name, row))
+    change = VowelChangeEdit { name, rules: new.rules, revision: new.revision }
+    save(edit state, :vowel_change(change), Stamp(tx))
+    row = state.vowel_changes.get(name) else panic("it has just been saved")
+    http.json_of(if row.revision == 1 { 201 } else { 200 }, vowel_change_view(name, row))
   })
 }
 
@@ -89,16 +130,9 @@ data NewPattern is Json { class: WordClass, endings: Endings, revision: Int? }
 
 fn put_pattern(caller: SignedIn<Text>, request: Request, name: Name, new: NewPattern) -> Response {
   database.write(request, caller, (state, tx) => {
-    revision = revisions.next(state.patterns.get(name)?.revision, new.revision)
-    if not state.has_vowel_changes(new.endings) {
-      fail error.bad_request(
-        "An ending names an unknown vowel change.",
-        code: "unknown_vowel_change",
-      )
-    }
-
-    row = Pattern { class: new.class, endings: new.endings, revision, saved: Stamp(tx) }
-    state.patterns.put(name, row)
-    http.json_of(if revision == 1 { 201 } else { 200 }, pattern_view(name, row))
+    change = PatternEdit { name, class: new.class, endings: new.endings, revision: new.revision }
+    save(edit state, :pattern(change), Stamp(tx))
+    row = state.patterns.get(name) else panic("it has just been saved")
+    http.json_of(if row.revision == 1 { 201 } else { 200 }, pattern_view(name, row))
   })
 }

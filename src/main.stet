@@ -11,6 +11,7 @@ import server/members
 import server/saved_state
 import ./accounts
 import ./batches
+import ./corrections
 import ./dictionary
 import ./errata
 import ./grammar
@@ -28,6 +29,7 @@ fn add_routes(edit router: http.Router<Text>) {
   review.add_routes(edit router)
   batches.add_routes(edit router)
   errata.add_routes(edit router)
+  corrections.add_routes(edit router)
   readers.add_routes(edit router)
   router.health("/healthz", () => true)
 }

@@ -9,7 +9,7 @@ import ./scenes {
   drafted, from_stem, proposal, propose, revise, set_exception, u_umlaut, accept, fingerprint,
   status_of, accept_clash, batch_of, release, look_up, publish, waiting_errata, entry, add_entry,
   compound, compound_of_form, add_grammar, correct, id_of_member, join, log_in, neuter, redefine,
-  pattern, rulings,
+  pattern, rulings, correction_reason, grammar_edit, propose_correction, correction_status,
 }
 
 with scenarios
@@ -847,6 +847,77 @@ test "pages of errata skip the unchanged words, and miss no changed one" {
   })
 }
 
+fn saga(genitive_plural: Str) -> Text {
+  pattern("feminine", [("NFET", "a"), ("ÞFET", "u"), ("EFFT", genitive_plural)])
+}
+
+fn saga_edit(genitive_plural: Str, revision: Int = 1) -> Text {
+  grammar_edit("pattern", "saga", saga(genitive_plural), revision)
+}
+
+test "a proposed correction is stored, and changes nothing" {
+  with_committee((chair, anna) => {
+    _ = publish(chair, from_stem("app"))
+    to_e = grammar_edit("vowel_change", "u", u_umlaut.replace("ö", "e"))
+    proposed = propose_correction(anna, to_e)
+    expect proposed.status() == 201 and proposed.int_at("number") == 1
+    expect proposed.json_at("vowel_change")
+      == `{"name":"u","rules":[{"from":["a"],"to":["e"]}],"revision":1}`
+    expect waiting_errata(anna).is_empty() and anna.get("/vowel-changes/u").int_at("revision") == 1
+
+    kill()
+    start([])
+    expect anna.get("/corrections/1").body == proposed.body
+    expect anna.get("/corrections").json_at("items")
+      == `[{"number":1,"reason":"The genitive plural has no n.","status":"proposed"}]`
+
+    correct(anna, "/vowel-changes/u", u_umlaut)
+    expect correction_status(anna, 1) == "outdated"
+  })
+}
+
+test "a withdrawn correction's number isn't used again" {
+  with_committee((chair, anna) => {
+    fields = grammar_edit("pattern", "neuter", neuter)
+    expect propose_correction(anna, fields).int_at("number") == 1
+    expect chair.delete("/corrections/1").status() == 204
+    expect anna.get("/corrections/1").status() == 404
+    expect anna.delete("/corrections/1").status() == 404
+
+    kill()
+    start([])
+    expect propose_correction(anna, fields).int_at("number") == 2
+  })
+}
+
+test "a correction is checked as a direct edit is, and needs a reason and a known name" {
+  with_committee((_, anna) => {
+    expect anna.put("/patterns/saga", saga("na")).status() == 201
+    umlaut = grammar_edit("vowel_change", "u", u_umlaut)
+    for (fields, status) in [
+      (saga_edit("a", 2), 409),
+      (saga_edit("a").replace(`"revision":1,`, ""), 409),
+      (grammar_edit("vowel_change", "u", u_umlaut, 2), 409),
+      (saga_edit("a").replace("saga", "sögur"), 404),
+      (saga_edit("a").replace("saga", "no name ".repeat(2_000)), 404),
+      (grammar_edit("vowel_change", "saga", u_umlaut), 404),
+      (saga_edit("a a"), 400),
+      (umlaut.replace(`"a"`, `"b"`), 400),
+      (grammar_edit("pattern", "saga", neuter.replace(`"u"`, `"i"`)), 400),
+      ("{saga_edit("a")},{umlaut}", 400),
+      (`"pattern":null`, 400),
+    ] {
+      expect propose_correction(anna, fields).status() == status
+    }
+
+    for reason in [" ", "\t\u{7}", "", "þ".repeat(2_001)] {
+      expect propose_correction(anna, saga_edit("a"), reason).status() == 400
+    }
+
+    expect propose_correction(anna, saga_edit("a"), "þ".repeat(2_000)).int_at("number") == 1
+  })
+}
+
 // This runs many times, with a crash, a power loss or a bad disk at each write and sync in turn.
 test "whatever fails, a batch is released whole or not at all, and a retry releases it once" {
   with_committee((chair, anna) => {
@@ -911,6 +982,14 @@ fn set_up(name: Str) -> Customer {
   expect revise(member, draft, compound_of_form(word, "EFET", existing)).status() == 200
   expect set_exception(member, word, "EFET", ["{stem}u"]).status() == 200
   for id in [word, draft] { accept(member, id) }
+
+  two_vowels = `{"rules":[{"from":["a","a"],"to":["ö","u"]}]}`
+  for fields in [
+    grammar_edit("vowel_change", name, two_vowels),
+    grammar_edit("pattern", name, neuter.replace(`"u"`, json.quote(name))),
+  ] {
+    expect propose_correction(member, fields).status() == 201
+  }
 
   passwords = json.object()
     .put("password", "{name}-careful password")

@@ -174,3 +174,23 @@ pub fn waiting_errata(member: TestClient) -> List<Text> {
   listed = member.get("/errata")
   List.filled_by(listed.int_at("items.size"), i => listed.text_at("items.{i}.id"))
 }
+
+pub const correction_reason = "The genitive plural has no n."
+
+// The fields of a correction that make an edit, from the body that a PUT would take. `kind` is
+// "pattern" or "vowel_change".
+pub fn grammar_edit(kind: Str, name: Str, body: Str, revision: Int = 1) -> Text {
+  json.quote(kind) + `:{"name":` + json.quote(name) + `,"revision":` + "{revision},{body[1..]}"
+}
+
+pub fn propose_correction(
+  member: TestClient,
+  fields: Str,
+  reason: Str = correction_reason,
+) -> Reply {
+  member.post("/corrections", "\{" + fields + `,"reason":` + json.quote(reason) + "}")
+}
+
+pub fn correction_status(member: TestClient, number: Int) -> Text {
+  member.get("/corrections/{number}").text_at("status")
+}

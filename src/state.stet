@@ -23,6 +23,16 @@ pub data VowelChange { rules: vowels.Rules, revision: Int, saved: Stamp }
 
 pub data Pattern { class: WordClass, endings: Endings, revision: Int, saved: Stamp }
 
+// An edit's `revision` is the one that it was made from, or none for a new name.
+pub data PatternEdit is Json { name: Text, class: WordClass, endings: Endings, revision: Int? }
+pub data VowelChangeEdit is Json { name: Text, rules: vowels.Rules, revision: Int? }
+pub type GrammarEdit = pattern(PatternEdit) | vowel_change(VowelChangeEdit)
+
+// `released` has the number of the batch.
+pub type Stage = proposed | adopted | released(Int)
+
+pub data Correction { reason: Text, change: GrammarEdit, stage: Stage }
+
 // An existing word. Its headword is the first form in its table.
 pub data Entry { class: WordClass, table: Table }
 
@@ -180,6 +190,10 @@ pub type State {
 
   // By the word, the other word, the form's key and the ruling's number from 1.
   pub clash_acceptances: store.Table<(Text, Text, Text, Int), ClashAcceptance> = store.Table(),
+
+  // By their numbers from 1. The last number is kept, since its correction may be withdrawn.
+  pub corrections: store.Table<Int, Correction> = store.Table(),
+  pub last_correction: Int = 0,
 
   // What readers see: by the word, by the batch's number from 1, and by both.
   pub published: store.Table<Text, Publication, store.InMemory, ByForm> = store.Table(),
@@ -386,6 +400,16 @@ pub State is saved_state.Stored {
     )
     kept_published = tx.keeps_rule("a published word can't be withdrawn", keeps_published)
     proved require kept_published
+
+    kept_numbers =
+      tx.keeps_rule("a correction's number isn't reused", numbers_corrections(before, after))
+    proved require kept_numbers
+
+    kept_corrections = tx.keeps_rule(
+      "a correction only moves on, and stays once it's adopted",
+      keeps_corrections(before, after),
+    )
+    proved require kept_corrections
   }
 }
 
@@ -402,6 +426,8 @@ fn leaves_drafts(before: State, after: State) -> Bool {
     patterns: _,
     words,
     acceptances,
+    corrections,
+    last_correction,
     clash_acceptances: _,
     published: _,
     batches: _,
@@ -412,6 +438,8 @@ fn leaves_drafts(before: State, after: State) -> Bool {
     and dictionary.all_changes(before.dictionary, (_, _, _) => false)
     and words.all_changes(before.words, (_, _, _) => false)
     and acceptances.all_changes(before.acceptances, (_, _, _) => false)
+    and corrections.all_changes(before.corrections, (_, _, _) => false)
+    and last_correction == before.last_correction
 }
 
 fn keeps_grammar(before: State, after: State) -> Bool {
@@ -501,4 +529,21 @@ fn clears_beforehand(before: State, after: State) -> Bool {
   after.published.all_changes(before.published, (_, _, _) => false)
     or (after.clash_acceptances.all_changes(before.clash_acceptances, (_, _, _) => false)
       and after.dictionary.all_old_rows(before.dictionary, _ => false))
+}
+
+fn numbers_corrections(before: State, after: State) -> Bool {
+  before.last_correction <= after.last_correction
+    and after.corrections.all_changes(before.corrections, (number, was, _) => {
+      was is not none or before.last_correction < number <= after.last_correction
+    })
+}
+
+fn keeps_corrections(before: State, after: State) -> Bool {
+  after.corrections.all_changes(before.corrections, (_, old_row, new_row) => {
+    was = old_row else return new_row?.stage is some(:proposed)
+    now = new_row else return was.stage is :proposed
+    was.reason == now.reason
+      and was.change == now.change
+      and (was.stage, now.stage) is (:proposed, :adopted) | (:adopted, :released(_))
+  })
 }

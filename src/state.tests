@@ -21,7 +21,7 @@ fn add_entry(edit state: State, id: Str, form: Str) {
   state.dictionary.put(id, Entry { class: :neuter, table: one_form(form) })
 }
 
-type Work = entry | vowel_change | pattern | word | acceptance
+type Work = entry | vowel_change | pattern | word | acceptance | correction | last_correction
 
 fn change_work(edit state: State, work: Work) {
   match work {
@@ -30,6 +30,8 @@ fn change_work(edit state: State, work: Work) {
     :pattern => put_pattern(edit state, "i")
     :word => put_word(edit state, "w", "vín")
     :acceptance => state.acceptances.remove("w")
+    :correction => put_correction(edit state, 1, :proposed)
+    :last_correction => state.last_correction += 1
   }
 }
 
@@ -355,4 +357,44 @@ test "only the chair corrects or removes an existing word" {
   expect refusal(before, :chair, state => add_entry(edit state, "d", "vín")) is none
   expect refusal(before, :member, state => add_entry(edit state, "d", "vín")) == rule
   expect refusal(before, :member, state => state.dictionary.remove("d")) == rule
+}
+
+fn put_correction(edit state: State, number: Int, stage: Stage, ending: Letters = "i") {
+  endings: Endings = [Ending { cell: "NFET", ending }]
+  change: GrammarEdit = :pattern(PatternEdit { name: "p", class: :neuter, endings, revision: 1 })
+  state.corrections.put(number, Correction { reason: "a slip", change, stage })
+  state.last_correction = max(state.last_correction, number)
+}
+
+test "a correction's number isn't reused" {
+  rule = "a correction's number isn't reused"
+  before = State { last_correction: 1 }
+  expect refusal(before, :member, state => put_correction(edit state, 2, :proposed)) is none
+  expect refusal(before, :member, state => put_correction(edit state, 1, :proposed)) == rule
+  expect refusal(before, :member, state => { state.last_correction = 0 }) == rule
+  expect rule == refusal(before, :member, state => {
+    put_correction(edit state, 2, :proposed)
+    state.last_correction = 1
+  })
+}
+
+test "a correction only moves on, and stays once it's adopted" {
+  rule = "a correction only moves on, and stays once it's adopted"
+  var before = ready_to_release()
+  expect refusal(before, :member, state => put_correction(edit state, 1, :adopted)) == rule
+
+  put_correction(edit before, 1, :proposed)
+  expect refusal(before, :member, state => state.corrections.remove(1)) is none
+  expect refusal(before, :member, state => put_correction(edit state, 1, :adopted)) is none
+  expect refusal(before, :member, state => put_correction(edit state, 1, :adopted, "u")) == rule
+  expect refusal(before, :chair, state => put_correction(edit state, 1, :released(1))) == rule
+  expect rule == refusal(before, :member, state => {
+    _ = state.corrections.update(1, row => {
+      row = Correction { ..row, reason: "a whim", stage: :adopted }
+    })
+  })
+
+  put_correction(edit before, 1, each(Stage.adopted, Stage.released(1)))
+  expect refusal(before, :chair, state => state.corrections.remove(1)) == rule
+  expect refusal(before, :chair, state => put_correction(edit state, 1, :proposed)) == rule
 }

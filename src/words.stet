@@ -123,7 +123,7 @@ fn save(edit state: State, id: Str, word: Word) {
   if lexicon.draft_of(state, word) is :broken(problem) { fail problem.to_error() }
 }
 
-type NewMeaning = Meaning
+pub type NewMeaning = Meaning
   where says_something(it), "must have more than white space and control characters"
 
 data Proposal is Json { build: Build, meaning: NewMeaning }
