@@ -10,6 +10,7 @@ import ./scenes {
   status_of, accept_clash, batch_of, release, look_up, publish, waiting_errata, entry, add_entry,
   compound, compound_of_form, add_grammar, correct, id_of_member, join, log_in, neuter, redefine,
   pattern, rulings, correction_reason, grammar_edit, propose_correction, correction_status,
+  correction_fingerprint, listed_by,
 }
 
 with scenarios
@@ -915,6 +916,110 @@ test "a correction is checked as a direct edit is, and needs a reason and a know
     }
 
     expect propose_correction(anna, saga_edit("a"), "þ".repeat(2_000)).int_at("number") == 1
+  })
+}
+
+data Sagas {
+  tolvi: Text,
+  tolva: Text,
+  spjaldtolva: Text,
+  thota: Text,
+  tolvupostur: Text,
+  thyrla: Text,
+  veira: Text,
+}
+
+fn add_nominative(member: TestClient, headword: Str) -> Text {
+  only_nominative = entry(headword, "x").replace(`,"EFET":["x"]`, "")
+  member.post("/dictionary", `{"entries":[` + only_nominative + "]}").text_at("ids.0")
+}
+
+// Runs a scene with six words that inherit from saga. The first four are published, þyrla is
+// accepted, and veira is only proposed. þota has an exception for EFFT.
+fn with_sagas(scene: fn(TestClient, TestClient, Sagas)) {
+  with_committee((chair, anna) => {
+    expect anna.put("/patterns/saga", saga("na")).status() == 201
+    (postur, tolvi) = (add_nominative(anna, "póstur"), add_nominative(anna, "tölvi"))
+    tolva = propose(anna, from_stem("tölv", "saga"))
+    spjaldtolva = propose(anna, compound("spjald", tolva))
+    thota = propose(anna, from_stem("þot", "saga"))
+    expect set_exception(anna, thota, "EFFT", ["þotna"]).status() == 200
+    tolvupostur = propose(anna, compound_of_form(tolva, "ÞFET", postur))
+    thyrla = propose(anna, from_stem("þyrl", "saga"))
+    veira = propose(anna, from_stem("veir", "saga"))
+    for id in [tolva, spjaldtolva, thota, tolvupostur, thyrla] { accept(anna, id) }
+    expect release(chair, [tolva, spjaldtolva, thota, tolvupostur]).int_at("number") == 1
+    scene(chair, anna, Sagas { tolvi, tolva, spjaldtolva, thota, tolvupostur, thyrla, veira })
+  })
+}
+
+test "a preview lists the words that a correction would change, as they would be" {
+  with_sagas((_, anna, ids) => {
+    proposed = propose_correction(anna, saga_edit("a"))
+    expect proposed.int_at("number") == 1 and proposed.text_at("status") == "proposed"
+    expect proposed.int_at("word_count") == 4
+    expect listed_by(anna, 1) == [
+      (ids.tolva, "erratum_accepted"),
+      (ids.spjaldtolva, "erratum_accepted"),
+      (ids.thyrla, "accepted"),
+      (ids.veira, "proposed"),
+    ]
+
+    preview = anna.get("/corrections/1/words")
+    expect preview.json_at("items.0.changes")
+      == `[{"cell":"EFFT","was":["tölvna"],"now":["tölva"]}]`
+    expect waiting_errata(anna).is_empty() and anna.get("/patterns/saga").int_at("revision") == 1
+
+    reader = anonymous()
+    for refused in [
+      reader.get("/corrections"),
+      propose_correction(reader, saga_edit("a")),
+      reader.get("/corrections/1"),
+      reader.delete("/corrections/1"),
+      reader.get("/corrections/1/words"),
+    ] {
+      expect refused.status() == 401
+    }
+
+    kill()
+    start([])
+    _ = propose(anna, from_stem("app"))
+    expect anna.get("/corrections/1/words").body == preview.body
+    expect correction_fingerprint(anna, 1) == proposed.text_at("fingerprint")
+  })
+}
+
+test "a preview's pages skip the unchanged words, and miss no changed one" {
+  with_sagas((_, anna, ids) => {
+    expect propose_correction(anna, saga_edit("a")).status() == 201
+    first = anna.get("/corrections/1/words?limit=2")
+    second = anna.get("/corrections/1/words?limit=2&from={first.text_at("next")}")
+    expect [first, second].flat_map(page => [
+      page.text_at("items.0.id"),
+      page.text_at("items.1.id"),
+    ]) == [ids.tolva, ids.spjaldtolva, ids.thyrla, ids.veira]
+    expect second.json_at("next") == "null"
+    expect anna.get("/corrections/2/words").status() == 404
+  })
+}
+
+fn without_accusative() -> Text { pattern("feminine", [("NFET", "a"), ("EFFT", "na")]) }
+
+test "a preview lists a word that would lose its table, or get it back" {
+  with_sagas((_, anna, ids) => {
+    dropping = propose_correction(anna, grammar_edit("pattern", "saga", without_accusative()))
+    expect dropping.int_at("word_count") == 6
+    expect anna.get("/corrections/1/words").json_at("items.3")
+      == `{"id":"`
+        + ids.tolvupostur
+        + `","changes":[],"status":"erratum_drafted","problem":"no_first_part","orphan_cells":[],"clashes":[]}`
+
+    correct(anna, "/patterns/saga", without_accusative())
+    expect listed_by(anna, 1).is_empty()
+    expect propose_correction(anna, saga_edit("na", 2)).status() == 201
+    expect listed_by(anna, 2)[3] == (ids.tolvupostur, "published")
+    expect anna.get("/corrections/2/words").json_at("items.3.changes")
+      == `[{"cell":"NFET","now":["tölvupóstur"]}]`
   })
 }
 

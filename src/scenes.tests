@@ -194,3 +194,15 @@ pub fn propose_correction(
 pub fn correction_status(member: TestClient, number: Int) -> Text {
   member.get("/corrections/{number}").text_at("status")
 }
+
+pub fn correction_fingerprint(member: TestClient, number: Int) -> Text {
+  member.get("/corrections/{number}").text_at("fingerprint")
+}
+
+// The id and status of each word that a correction lists.
+pub fn listed_by(member: TestClient, number: Int) -> List<(Text, Text)> {
+  listed = member.get("/corrections/{number}/words")
+  size = listed.int_at("items.size")
+  expect member.get("/corrections/{number}").int_at("word_count") == size
+  List.filled_by(size, i => (listed.text_at("items.{i}.id"), listed.text_at("items.{i}.status")))
+}

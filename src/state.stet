@@ -70,11 +70,12 @@ pub data Word {
   saved: Stamp,
 }
 
-pub data WordIndexes { part: store.Index<Text> }
+pub data WordIndexes { part: store.Index<Text>, pattern: store.Index<Text> }
 
 pub WordIndexes is store.Indexes<Text, Word> {
   fn add_keys(edit self, _id: Text, word: Word) {
     for part in word.build.parts() { @part.add(part) }
+    if word.build is :stem(from) { @pattern.add(from.pattern) }
   }
 }
 

@@ -1,0 +1,106 @@
+// What adopting a correction does to the words. A preview does the same to a copy of the state, so
+// the two can't differ.
+import json { Json }
+import ./clashes { Clash }
+import ./grammar
+import ./inflection { CellChange, Table }
+import ./lexicon { Draft, Status }
+import ./state { Acceptance, Edition, GrammarEdit, Stamp, State }
+
+fn patterns_reached(state: State, change: GrammarEdit) -> List<Text> {
+  match change {
+    :pattern(new) => [new.name]
+    :vowel_change(new) => state.patterns.all().to_list().filter_map(((name, pattern)) => {
+      if pattern.endings.any(line => line.vowel_change == some(new.name)) { name } else { none }
+    })
+  }
+}
+
+// The words that inherit from what's edited, by id. Other writers wait for an adoption, so it
+// mustn't inflect all the rest.
+fn heirs(state: State, change: GrammarEdit) -> List<Text> {
+  var found = Set<Text>(), pending = List<Text>()
+  for name in patterns_reached(state, change) {
+    pending.append(state.words.all_with_key(it => it.pattern, name).keys())
+  }
+
+  while pending.pop() is some(id) {
+    if found.has(id) { continue }
+    pending.append(state.words.all_with_key(it => it.part, id).keys())
+    found.add(id)
+  }
+
+  found.keys().sorted()
+}
+
+// A word's drafts, before and after an edit that changes it.
+pub data Changed { was: Draft, now: Draft }
+
+fn changed_words(before: State, after: State, ids: [Text]) -> Map<Text, Changed> {
+  var changed = Map<Text, Changed>()
+  for id in ids {
+    word = before.words.get(id) else panic("an index lists only rows that exist")
+    (was, now) = (lexicon.draft_of(before, word), lexicon.draft_of(after, word))
+    if was != now { changed[id] = Changed { was, now } }
+  }
+
+  changed
+}
+
+// The new draft is accepted only if the committee had agreed to everything else in the word.
+fn edition_to_accept(before: State, id: Str, drafts: Changed) -> Edition? {
+  if lexicon.status_of(before, id, drafts.was) is :proposed | :erratum_drafted { return none }
+  edition = try drafts.now.edition()
+  if before.is_published(id, edition) { none } else { edition }
+}
+
+// Makes the edit and records the acceptances. Returns the words that it changed, in order of id.
+pub fn carry_out(edit state: State, change: GrammarEdit, stamp: Stamp) -> Map<Text, Changed> {
+  before = copy state
+  grammar.save(edit state, change, stamp)
+  changed = changed_words(before, state, heirs(before, change))
+  for id, drafts in changed {
+    edition = edition_to_accept(before, id, drafts) else continue
+    state.acceptances.put(id, Acceptance { edition, stamp })
+  }
+
+  changed
+}
+
+// The state as it would be just after adoption, and the words that would have changed.
+pub fn rehearse(state: State, change: GrammarEdit) -> (State, Map<Text, Changed>) {
+  var after = copy state
+  nobody = Stamp { by: "", at: Moment.epoch() }  // A preview shows no stamp.
+  changed = carry_out(edit after, change, nobody)
+  (after, changed)
+}
+
+pub data Previewed is Json {
+  id: Text,
+  changes: List<CellChange>,
+  status: Status,
+  edition: Edition?,
+  problem: Text?,
+  orphan_cells: List<Text>,
+  clashes: List<Clash>,
+}
+
+// As in an erratum, a word that's left with no table has a `problem` in place of `changes`.
+fn Changed.cells(self) -> List<CellChange> {
+  :ready(now) = @now else return []
+  inflection.changes(@was.edition()?.table else Table(), now.table)
+}
+
+pub fn preview(after: State, id: Str, drafts: Changed) -> Previewed {
+  word = after.words.get(id) else panic("an adoption removes no word")
+  edition = drafts.now.edition()
+  Previewed {
+    id,
+    changes: drafts.cells(),
+    status: lexicon.status_of(after, id, drafts.now),
+    edition,
+    problem: drafts.now.problem(),
+    orphan_cells: lexicon.orphan_cells(after, word, drafts.now),
+    clashes: if edition is some(now) { clashes.of(after, id, now) } else { [] },
+  }
+}
