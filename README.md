@@ -72,7 +72,8 @@ call GET /errata | jq '.items[].changes'
 | | `GET /errata` | Errata that wait for release |
 | | `GET /corrections`, `POST /corrections` | `{reason, pattern}` or `{reason, vowel_change}`. The edit is as in its `PUT`, with its `name` |
 | | `GET` or `DELETE /corrections/:number` | Shows the edit, and the `word_count` and `fingerprint` of its list |
-| | `GET /corrections/:number/words` | The words that it would change, as they would be |
+| | `GET /corrections/:number/words` | The words that it would change, as they would be. Once it's adopted, its waiting errata |
+| | `PUT /corrections/:number/adoption` | `{fingerprint}` |
 | Chair | `POST /words/:id/clash-acceptances` | `{clashes: [{form, other}], reason}`, and the word's `fingerprint` if you like |
 | | `POST /batches` | `{title, words: [{id, fingerprint}]}` |
 | | `PUT` or `DELETE /dictionary/:id` | `{headword, class, table}` |

@@ -1,14 +1,18 @@
-// The routes by which members propose a correction to a pattern or a vowel change, and preview it.
+// The routes by which members propose, preview and adopt a correction to a pattern or a vowel
+// change.
 import codec
 import error
+import format { Flat }
 import json { Json }
 import sha256 { Sha256 }
 import server/http { Request, Response, SignedIn }
 import server/verbs { Verbs }
 import ./adoption { Changed, Previewed }
+import ./clashes { Clash }
+import ./errata { Erratum }
 import ./grammar
 import ./paging { Listing, Page }
-import ./state { Correction, database, GrammarEdit, PatternEdit, State, VowelChangeEdit }
+import ./state { Correction, database, GrammarEdit, PatternEdit, Stamp, State, VowelChangeEdit }
 import ./words { NewMeaning }
 
 pub fn add_routes(edit router: http.Router<Text>) {
@@ -17,6 +21,7 @@ pub fn add_routes(edit router: http.Router<Text>) {
   router.read("GET /corrections/:number", show)
   router.write("DELETE /corrections/:number", withdraw)
   router.read("GET /corrections/:number/words", list_words)
+  router.write("PUT /corrections/:number/adoption", adopt)
 }
 
 type Status = proposed | outdated | adopted | released
@@ -63,13 +68,33 @@ fn preview_digest(after: State, number: Int, changed: Map<Text, Changed>) -> Dig
   digest
 }
 
+data Waiting is Json { erratum: Flat<Erratum>, clashes: List<Clash> }
+
+// A word that was last in `batch` when a correction was adopted waits for that correction's
+// release if it has been in none since, and has an erratum now.
+fn waiting(state: State, id: Str, batch: Int) -> Waiting? {
+  publication = state.published.get(id) else panic("a published word is never removed")
+  if publication.batch != batch { return none }
+  erratum = try errata.erratum_for(state, id, publication.edition)
+  found = if erratum.corrected is some(now) { clashes.of(state, id, now) } else { [] }
+  Waiting { erratum: Flat(erratum), clashes: found }
+}
+
 fn digest_of(state: State, number: Int, correction: Correction) -> Digest {
   match status_of(state, correction) {
     :proposed => {
       (after, changed) = adoption.rehearse(state, correction.change)
       preview_digest(after, number, changed)
     }
-    :outdated | :adopted | :released => Digest(number)
+    :adopted => {
+      var digest = Digest(number)
+      for ((_, id), batch) in state.corrected_words.all().under(number).to_list() {
+        digest.add(waiting(state, id, batch) else continue)
+      }
+
+      digest
+    }
+    :outdated | :released => Digest(number)
   }
 }
 
@@ -79,12 +104,18 @@ fn preview_page(state: State, change: GrammarEdit, page: Page) -> Listing<Previe
     .page(page.from, page.limit, (id, _) => { adoption.preview(after, id, try changed.get(id)) }))
 }
 
-fn list_words(_: SignedIn<Text>, request: Request, number: Int, page: Page) -> Listing<Previewed> {
+fn waiting_page(state: State, number: Int, page: Page) -> Listing<Waiting> {
+  rows = state.corrected_words.all().under(number)
+  Listing(rows.page(page.from, page.limit, ((_, id), batch) => waiting(state, id, batch)))
+}
+
+fn list_words(_: SignedIn<Text>, request: Request, number: Int, page: Page) -> Response {
   database.read(request, state => {
     correction = error.found(state.corrections.get(number))
     match status_of(state, correction) {
-      :proposed => preview_page(state, correction.change, page)
-      :outdated | :adopted | :released => Listing<Previewed> { items: [], next: none }
+      :proposed => http.json_of(200, preview_page(state, correction.change, page))
+      :adopted => http.json_of(200, waiting_page(state, number, page))
+      :outdated | :released => http.json_of(200, Listing<Waiting> { items: [], next: none })
     }
   })
 }
@@ -147,5 +178,43 @@ fn withdraw(caller: SignedIn<Text>, request: Request, number: Int) -> Response {
 
     state.corrections.remove(number)
     http.empty(204)
+  })
+}
+
+// Fails unless the correction has this status.
+fn correction_with(state: State, number: Int, status: Status) -> Correction {
+  correction = error.found(state.corrections.get(number))
+  if status_of(state, correction) != status {
+    fail error.conflict("The correction's status doesn't allow that.", code: "wrong_status")
+  }
+
+  correction
+}
+
+fn Digest.check(self, seen: Str) {
+  if @fingerprint() != seen {
+    fail error.conflict(
+      "The correction's words have changed. Read them again.",
+      code: "out_of_date",
+    )
+  }
+}
+
+data Seen is Json { fingerprint: Text }
+
+fn adopt(caller: SignedIn<Text>, request: Request, number: Int, seen: Seen) -> Response {
+  database.write(request, caller, (state, tx) => {
+    correction = correction_with(state, number, :proposed)
+    changed = adoption.carry_out(edit state, correction.change, Stamp(tx))
+
+    // This compares the preview with what has really been done, which a failure undoes.
+    preview_digest(state, number, changed).check(seen.fingerprint)
+
+    for id, _ in changed {
+      state.corrected_words.insert((number, id), state.published.get(id)?.batch else continue)
+    }
+
+    state.corrections.put(number, Correction { ..correction, stage: :adopted })
+    http.json_of(200, view(state, number))
   })
 }

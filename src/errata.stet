@@ -13,7 +13,7 @@ import ./state { database, Edition, State }
 pub fn add_routes(edit router: http.Router<Text>) { router.read("GET /errata", list) }
 
 // If a correction has left the word with no table, it has a `problem` in place of `corrected`.
-data Erratum is Json {
+pub data Erratum is Json {
   id: Text,
   status: Status,
   changes: List<CellChange>,
@@ -24,7 +24,7 @@ data Erratum is Json {
   orphan_cells: List<Text>,
 }
 
-fn erratum_for(state: State, id: Str, published: Edition) -> Erratum? {
+pub fn erratum_for(state: State, id: Str, published: Edition) -> Erratum? {
   // A word has an erratum unless it would come out just as it was published.
   claim state.words.row(id) is some(word)
     and (result is none)

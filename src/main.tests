@@ -10,7 +10,7 @@ import ./scenes {
   status_of, accept_clash, batch_of, release, look_up, publish, waiting_errata, entry, add_entry,
   compound, compound_of_form, add_grammar, correct, id_of_member, join, log_in, neuter, redefine,
   pattern, rulings, correction_reason, grammar_edit, propose_correction, correction_status,
-  correction_fingerprint, listed_by,
+  correction_fingerprint, listed_by, adopt,
 }
 
 with scenarios
@@ -1020,6 +1020,97 @@ test "a preview lists a word that would lose its table, or get it back" {
     expect listed_by(anna, 2)[3] == (ids.tolvupostur, "published")
     expect anna.get("/corrections/2/words").json_at("items.3.changes")
       == `[{"cell":"NFET","now":["tölvupóstur"]}]`
+  })
+}
+
+test "adoption leaves the words as they were previewed, and lists their errata" {
+  with_sagas((chair, anna, ids) => {
+    expect propose_correction(chair, saga_edit("a")).status() == 201
+    (preview, seen) = (anna.get("/corrections/1/words"), correction_fingerprint(anna, 1))
+    expect adopt(anonymous(), 1, seen).status() == 401
+    expect adopt(anna, 1, seen).text_at("status") == "adopted"
+    for i in 0..4 {
+      word = anna.get("/words/{preview.text_at("items.{i}.id")}")
+      for field in ["status", "edition", "orphan_cells", "clashes"] {
+        expect word.json_at(field) == preview.json_at("items.{i}.{field}")
+      }
+    }
+
+    expect anna.get("/words/{ids.thyrla}").text_at("accepted.by") == "anna"
+    expect anna.get("/patterns/saga").int_at("revision") == 2
+    expect listed_by(anna, 1)
+      == [(ids.tolva, "erratum_accepted"), (ids.spjaldtolva, "erratum_accepted")]
+    erratum = anna.get("/errata").json_at("items.0")
+    expect anna.get("/corrections/1/words").json_at("items.0")
+      == erratum[..erratum.size - 1] + `,"clashes":[]}`
+
+    expect look_up("tölvna") == [ids.tolva]
+    expect anonymous().get("/forms/t%C3%B6lvna").json_at("replaced") == "[]"
+    expect adopt(anna, 1, seen).status() == 409 and adopt(anna, 1).status() == 409
+    expect anna.delete("/corrections/1").status() == 409
+  })
+}
+
+test "adopting one correction outdates another to the same pattern" {
+  with_sagas((_, anna, _) => {
+    for fields in [saga_edit("a"), grammar_edit("pattern", "saga", without_accusative())] {
+      expect propose_correction(anna, fields).status() == 201
+    }
+
+    seen = correction_fingerprint(anna, 2)
+    expect adopt(anna, 1).status() == 200
+    expect correction_status(anna, 2) == "outdated" and listed_by(anna, 2).is_empty()
+    expect adopt(anna, 2, seen).status() == 409 and adopt(anna, 2).status() == 409
+    expect anna.delete("/corrections/2").status() == 204
+    expect propose_correction(anna, saga_edit("a")).status() == 409
+    expect propose_correction(anna, saga_edit("a", 2)).int_at("number") == 3
+  })
+}
+
+test "adoption accepts no word that it leaves with no table, or as it was published" {
+  with_sagas((_, anna, ids) => {
+    dropping = grammar_edit("pattern", "saga", without_accusative())
+    expect propose_correction(anna, dropping).status() == 201 and adopt(anna, 1).status() == 200
+    expect anna.delete("/words/{ids.tolvupostur}/acceptance").status() == 404
+
+    // Undoing it leaves tölva's first acceptance, which counts if the cell is dropped again.
+    expect propose_correction(anna, saga_edit("na", 2)).status() == 201
+    expect adopt(anna, 2).int_at("word_count") == 0
+    correct(anna, "/patterns/saga", without_accusative())
+    expect status_of(anna, ids.tolva) == "erratum_accepted"
+  })
+}
+
+test "of the adoptions that come at the same time for one pattern, only one is made" {
+  with_sagas((chair, anna, ids) => {
+    endings = ["a", "ra"]
+    seen = endings.map(ending => propose_correction(anna, saga_edit(ending)).text_at("fingerprint"))
+    statuses = simulate(only: [], () => tasks.map_index(3, i => {
+      adopt(if i == 2 { chair } else { anna }, i % 2 + 1, seen[i % 2]).status()
+    }))
+
+    expect statuses.sorted() == [200, 409, 409]
+    winner = if statuses[1] == 200 { 1 } else { 0 }
+    expect drafted(anna, ids.tolva, "EFFT") == json.encode(["tölv{endings[winner]}"])
+    expect status_of(anna, ids.tolva) == "erratum_accepted"
+    expect anna.get("/patterns/saga").int_at("revision") == 2
+  })
+}
+
+test "an edit that comes during an adoption is never accepted with it" {
+  with_sagas((chair, anna, ids) => {
+    seen = propose_correction(anna, saga_edit("a")).text_at("fingerprint")
+    revised = `{"revision":1,` + proposal(from_stem("tölv", "saga"), "a computer")[1..]
+    statuses = simulate(only: [], () => tasks.map_index(2, i => {
+      (if i == 0 {
+        adopt(anna, 1, seen)
+      } else {
+        chair.put("/words/{ids.tolva}", revised)
+      }).status()
+    }))
+
+    expect statuses[1] == 200 and status_of(anna, ids.tolva) == "erratum_drafted"
+    expect (statuses[0], anna.get("/patterns/saga").int_at("revision")) is (200, 2) | (409, 1)
   })
 }
 

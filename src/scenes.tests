@@ -206,3 +206,9 @@ pub fn listed_by(member: TestClient, number: Int) -> List<(Text, Text)> {
   expect member.get("/corrections/{number}").int_at("word_count") == size
   List.filled_by(size, i => (listed.text_at("items.{i}.id"), listed.text_at("items.{i}.status")))
 }
+
+// Sends the fingerprint that was `seen`, or else the present one.
+pub fn adopt(member: TestClient, number: Int, seen: Str? = none) -> Reply {
+  body = json.object().put("fingerprint", seen else correction_fingerprint(member, number))
+  member.put("/corrections/{number}/adoption", body.finish())
+}

@@ -196,6 +196,10 @@ pub type State {
   pub corrections: store.Table<Int, Correction> = store.Table(),
   pub last_correction: Int = 0,
 
+  // The published words that an adoption changed, by the correction and the word. Each has the
+  // number of the batch that it was last in then.
+  pub corrected_words: store.Table<(Int, Text), Int> = store.Table(),
+
   // What readers see: by the word, by the batch's number from 1, and by both.
   pub published: store.Table<Text, Publication, store.InMemory, ByForm> = store.Table(),
   pub batches: store.Table<Int, Batch> = store.Table(),
@@ -429,6 +433,7 @@ fn leaves_drafts(before: State, after: State) -> Bool {
     acceptances,
     corrections,
     last_correction,
+    corrected_words,
     clash_acceptances: _,
     published: _,
     batches: _,
@@ -441,6 +446,7 @@ fn leaves_drafts(before: State, after: State) -> Bool {
     and acceptances.all_changes(before.acceptances, (_, _, _) => false)
     and corrections.all_changes(before.corrections, (_, _, _) => false)
     and last_correction == before.last_correction
+    and corrected_words.all_changes(before.corrected_words, (_, _, _) => false)
 }
 
 fn keeps_grammar(before: State, after: State) -> Bool {

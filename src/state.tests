@@ -21,7 +21,15 @@ fn add_entry(edit state: State, id: Str, form: Str) {
   state.dictionary.put(id, Entry { class: :neuter, table: one_form(form) })
 }
 
-type Work = entry | vowel_change | pattern | word | acceptance | correction | last_correction
+type Work =
+  | entry
+  | vowel_change
+  | pattern
+  | word
+  | acceptance
+  | correction
+  | last_correction
+  | corrected_word
 
 fn change_work(edit state: State, work: Work) {
   match work {
@@ -32,6 +40,7 @@ fn change_work(edit state: State, work: Work) {
     :acceptance => state.acceptances.remove("w")
     :correction => put_correction(edit state, 1, :proposed)
     :last_correction => state.last_correction += 1
+    :corrected_word => state.corrected_words.put((1, "w"), 1)
   }
 }
 
