@@ -75,7 +75,7 @@ call GET /errata | jq '.items[].changes'
 | | `GET /corrections/:number/words` | The words that it would change, as they would be. Once it's adopted, its waiting errata |
 | | `PUT /corrections/:number/adoption` | `{fingerprint}` |
 | Chair | `POST /words/:id/clash-acceptances` | `{clashes: [{form, other}], reason}`, and the word's `fingerprint` if you like |
-| | `POST /batches` | `{title, words: [{id, fingerprint}]}` |
+| | `POST /batches` | `{title, words: [{id, fingerprint}]}` or `{title, correction, fingerprint}` |
 | | `PUT` or `DELETE /dictionary/:id` | `{headword, class, table}` |
 | | `POST /members`, `DELETE /members/:id` | `{name, password}` |
 
@@ -91,7 +91,8 @@ call GET /errata | jq '.items[].changes'
   new name). If that's out of date, it gets 409. The other routes act on whatever is there now.
 - Lists take `limit` and `from`, and return `items` and `next`, which is the next `from`. A page may
   end early, so go on until `next` is null.
-- Errors are `{error, message}`, with a `field` such as `words[3]` if one part is at fault.
+- Errors are `{error, message}`, with a `field` such as `words[3]` if one part is at fault. If a
+  word holds back a correction's batch, its id is in `word`.
 
 ## What's proved and what's tested
 

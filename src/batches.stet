@@ -3,11 +3,27 @@ import error
 import json { Json }
 import server/http { Request, Response, Staff }
 import server/verbs { Verbs }
+import ./corrections
 import ./inheritance { sources_of }
 import ./lexicon
-import ./state { Batch, database, Publication, Release, says_something, Stamp, State }
+import ./state { Batch, Correction, database, Publication, Release, says_something, Stamp, State }
 
-pub fn add_routes(edit router: http.Router<Text>) { router.write("POST /batches", release) }
+pub fn add_routes(edit router: http.Router<Text>) {
+  router.with_errors(errors_naming_words, group => group.write("POST /batches", release))
+}
+
+data WordRefusal is Json { error: Text, message: Text, word: Text }
+
+// A correction's request lists no words, so its refusals name the one at fault by id.
+fn errors_naming_words(request: Request, failure: error.Error) -> Response {
+  [("word", id)] = failure.attachments() else return http.coded_errors(request, failure)
+  (code, message) = (failure.client_code(), failure.public_message())
+  http.json(failure.status, json.encode(WordRefusal {
+    error: code,
+    message,
+    word: id.utf8_lossy(),
+  }))
+}
 
 data Chosen is Json { id: Text, fingerprint: Text }
 
@@ -18,19 +34,71 @@ type ChosenWords = List<Chosen>
 type Title = Text
   where says_something(it) and it.char_count() <= 200, "must be 1 to 200 characters, and not blank"
 
-data NewBatch is Json { title: Title, words: ChosenWords }
+data NewBatch is Json { title: Title, words: ChosenWords?, correction: Int?, fingerprint: Text? }
 data Released is Json { number: Int }
 
-fn release(chair: Staff<Text>, request: Request, new: NewBatch) -> Response {
-  database.write(request, chair, (state, tx) => {
-    number = state.batches.size() + 1
-    state.batches.insert(number, Batch { title: new.title, released: Stamp(tx) })
-    publish_all(edit state, number, new.words)
+type Contents = words(ChosenWords) | correction(number: Int, seen: Text)
 
-    // This comes last, so that the batch's words are compared with each other too.
-    refuse_clashes(state, new.words)
+fn NewBatch.contents(self) -> Contents {
+  match (@words, @correction, @fingerprint) {
+    (some(words), none, none) => :words(words)
+    (none, some(number), some(seen)) => :correction(number, seen)
+    else => {
+      refusal = error.bad_request("Send either these, or a `correction` and its `fingerprint`.")
+      fail error.with_field(refusal, "words")
+    }
+  }
+}
+
+fn release(chair: Staff<Text>, request: Request, new: NewBatch) -> Response {
+  contents = new.contents()
+  database.write(request, chair, (state, tx) => {
+    batch = Batch { title: new.title, released: Stamp(tx) }
+    number = match contents {
+      :words(words) => add_batch(edit state, batch, words) catch fault {
+        fail error.with_field(fault.refusal, "words[{fault.at}]")
+      }
+      :correction(correction, seen) => release_correction(edit state, batch, correction, seen)
+    }
+
     http.json_of(201, Released { number })
   })
+}
+
+// Returns the batch's number.
+fn release_correction(edit state: State, batch: Batch, number: Int, seen: Str) -> Int {
+  correction = corrections.correction_with(state, number, :adopted)
+  errata = corrections.errata_as_seen(state, number, seen)
+  if errata.is_empty() {
+    fail error.conflict("The correction has no errata waiting.", code: "no_errata")
+  }
+
+  // A word with no fingerprint is refused for its problem.
+  words = errata.map(((id, fingerprint)) => Chosen { id, fingerprint: fingerprint else "" })
+  released = add_batch(
+    edit state,
+    Batch { ..batch, reason: correction.reason },
+    words,
+  ) catch fault {
+    fail error.with_attachment(fault.refusal, "word", copy words[fault.at].id.bytes)
+  }
+
+  state.corrections.put(number, Correction { ..correction, stage: :released(released) })
+  released
+}
+
+// Why the word at this place in a batch can't go out.
+data Fault { at: Int, refusal: error.Error }
+
+// Returns its number.
+fn add_batch(edit state: State, batch: Batch, words: [Chosen]) -> Int {
+  number = state.batches.size() + 1
+  state.batches.insert(number, batch)
+  publish_all(edit state, number, words)
+
+  // This comes last, so that the batch's words are compared with each other too.
+  refuse_clashes(state, words)
+  number
 }
 
 // Whether the word has gone out in this batch, as the committee had accepted it and with the forms
@@ -83,7 +151,7 @@ fn publish_all(edit state: State, batch: Int, words: [Chosen]) {
     invariant releases_just(old state, state, batch, words[..i])
     invariant lists_just(old state, state, batch, words[..i])
 
-    publish(edit state, batch, chosen) catch e { fail error.with_field(e, "words[{i}]") }
+    publish(edit state, batch, chosen) catch refusal { fail Fault { at: i, refusal } }
   }
 }
 
@@ -98,7 +166,7 @@ fn refuse_clashes(state: State, words: [Chosen]) {
     publication = state.published.get(chosen.id) else panic("it has just been published")
     if not state.is_cleared(chosen.id, publication.edition) {
       refusal = error.conflict("The chair hasn't accepted all of its clashes.", code: "clash")
-      fail error.with_field(refusal, "words[{i}]")
+      fail Fault { at: i, refusal }
     }
   }
 }

@@ -24,8 +24,8 @@ pub fn add_routes(edit router: http.Router<Text>) {
   router.write("PUT /corrections/:number/adoption", adopt)
 }
 
-type Status = proposed | outdated | adopted | released
-Status is Json
+pub type Status = proposed | outdated | adopted | released
+pub Status is Json
 
 fn status_of(state: State, correction: Correction) -> Status {
   match correction.stage {
@@ -182,7 +182,7 @@ fn withdraw(caller: SignedIn<Text>, request: Request, number: Int) -> Response {
 }
 
 // Fails unless the correction has this status.
-fn correction_with(state: State, number: Int, status: Status) -> Correction {
+pub fn correction_with(state: State, number: Int, status: Status) -> Correction {
   correction = error.found(state.corrections.get(number))
   if status_of(state, correction) != status {
     fail error.conflict("The correction's status doesn't allow that.", code: "wrong_status")
@@ -198,6 +198,20 @@ fn Digest.check(self, seen: Str) {
       code: "out_of_date",
     )
   }
+}
+
+// The id and fingerprint of each word that an adopted correction lists. One with no table has no
+// fingerprint. Fails unless that's the list that was seen.
+pub fn errata_as_seen(state: State, number: Int, seen: Str) -> List<(Text, Text?)> {
+  var digest = Digest(number), errata = List<(Text, Text?)>()
+  for ((_, id), batch) in state.corrected_words.all().under(number).to_list() {
+    word = waiting(state, id, batch) else continue
+    digest.add(word)
+    errata.push((id, word.erratum.value.fingerprint))
+  }
+
+  digest.check(seen)
+  errata
 }
 
 data Seen is Json { fingerprint: Text }

@@ -54,7 +54,13 @@ fn words_with(state: State, form: Str) -> List<Found> {
 }
 
 // `batch` last removed the form, and `cells` had it just before. The `edition` is today's.
-pub data Replaced is Json { id: Text, cells: List<Text>, batch: Int, edition: Edition }
+pub data Replaced is Json {
+  id: Text,
+  cells: List<Text>,
+  batch: Int,
+  reason: Text?,
+  edition: Edition,
+}
 
 // The published words that once had the form, and lack it now.
 fn words_that_lost(state: State, form: Str) -> List<Replaced> {
@@ -72,7 +78,7 @@ fn words_that_lost(state: State, form: Str) -> List<Replaced> {
     batch = last_removal[id]
     was = state.releases.get((batch, id))?.replaces else panic("only an erratum removes a form")
     cells = inflection.cells_by_key(was.table).get(key) else panic("it's indexed by this form")
-    Replaced { id, cells, batch, edition }
+    Replaced { id, cells, batch, reason: state.batches.get(batch)?.reason, edition }
   })
 }
 
@@ -107,11 +113,17 @@ pub fn word(state: State, id: Str) -> PublishedWord {
 
 fn show_word(_: Anyone, id: Str) -> PublishedWord { word(database.state(), id) }
 
-pub data BatchView is Json { number: Int, title: Text, released_at: Moment, size: Int }
+pub data BatchView is Json {
+  number: Int,
+  title: Text,
+  reason: Text?,
+  released_at: Moment,
+  size: Int,
+}
 
 fn batch_view(releases: Releases, number: Int, row: Batch) -> BatchView {
   size = releases.count_under(number)
-  BatchView { number, title: row.title, released_at: row.released.at, size }
+  BatchView { number, title: row.title, reason: row.reason, released_at: row.released.at, size }
 }
 
 pub fn batches(state: State, page: Page) -> Listing<BatchView> {

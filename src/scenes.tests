@@ -212,3 +212,13 @@ pub fn adopt(member: TestClient, number: Int, seen: Str? = none) -> Reply {
   body = json.object().put("fingerprint", seen else correction_fingerprint(member, number))
   member.put("/corrections/{number}/adoption", body.finish())
 }
+
+// The body that releases a correction's list as it is now.
+pub fn batch_for(member: TestClient, number: Int) -> Text {
+  body = json.object().put("title", "Errata").put("correction", number)
+  body.put("fingerprint", correction_fingerprint(member, number)).finish()
+}
+
+pub fn release_correction(chair: TestClient, number: Int) -> Reply {
+  chair.post("/batches", batch_for(chair, number))
+}

@@ -135,7 +135,8 @@ pub fn ClashAcceptance.counts_for(self, edition: Edition, cells: [Text]) -> Bool
 // The edition that readers get, and the number of the batch that released it.
 pub data Publication { edition: Edition, batch: Int }
 
-pub data Batch { title: Text, released: Stamp }
+// Only a correction's batch has a reason. It's a copy, since readers never see the correction.
+pub data Batch { title: Text, released: Stamp, reason: Text? = none }
 
 // One word in a batch. It's an erratum if it replaces an earlier edition.
 pub data Release { edition: Edition, replaces: Edition?, accepted: Stamp }
