@@ -38,13 +38,27 @@ pub data Clash is Json {
   is_accepted: Bool,
 }
 
-pub data Replaced is Json { id: Text, edition: Edition, batch: Int, cells: List<Text> }
+pub data Replaced is Json {
+  id: Text,
+  edition: Edition,
+  batch: Int,
+  reason: Text?,
+  cells: List<Text>,
+}
+
+// A new pattern for the one with this number, or a new vowel for the vowel change.
+pub type Edit = pattern(Int, Pattern) | vowel(Text)
+
+// `words` are those whose errata it would still release.
+pub data Correction { change: Edit, reason: Text, status: Text = "proposed", words: List<Int> = [] }
 
 pub data Model {
   patterns: List<Pattern>,
   vowel: Text = "ö",  // What the one vowel change makes of an "a". No stem has two vowels.
   words: List<Word> = [],
   batches: List<List<Release>> = [],
+  reasons: Map<Int, Text> = Map(),  // by the batch's number
+  corrections: List<Correction> = [],
 }
 
 // These are the only capitals that the trials use.
@@ -220,9 +234,55 @@ pub fn Model.replaced(self, word: Int, form: Str) -> Replaced? {
   for i, batch in reverse @batches {
     release = batch.first_where(release => release.id == id) else continue
     cells = cells_with(release.edition.table, form)
-    if not cells.is_empty() { return Replaced { id, edition, batch: next_batch, cells } }
+    if not cells.is_empty() {
+      return Replaced { id, edition, batch: next_batch, reason: @reasons.get(next_batch), cells }
+    }
+
     next_batch = i + 1
   }
 
   none
+}
+
+pub fn Model.make_edit(edit self, change: Edit) {
+  match change {
+    :pattern(number, pattern) => @patterns[number] = pattern
+    :vowel(vowel) => @vowel = vowel
+  }
+
+  for edit correction in @corrections {
+    is_same_source = match (correction.change, change) {
+      (:pattern(one, _), :pattern(other, _)) => one == other
+      (:vowel(_), :vowel(_)) => true
+      else => false
+    }
+
+    if is_same_source and correction.status == "proposed" { correction.status = "outdated" }
+  }
+}
+
+pub fn Model.changed_in(self, later: Model) -> List<Int> {
+  @new_words().filter(word => @edition(word) != later.edition(word))
+}
+
+// The model as it is just after the correction at this place is adopted.
+pub fn Model.adopting(self, at: Int) -> Model {
+  var after = copy self
+  after.make_edit(@corrections[at].change)
+  after.corrections[at].status = "adopted"
+  for word in @changed_in(after) {
+    (published, edition) = (@words[word].published, after.edition(word))
+    if published is not none { after.corrections[at].words.push(word) }
+    was_agreed = ["published", "accepted", "erratum_accepted"].has(@status(word))
+    if was_agreed and edition is not none and edition != published {
+      after.words[word].accepted = edition
+    }
+  }
+
+  after
+}
+
+pub fn Model.waiting(self, at: Int) -> List<Int> {
+  if @corrections[at].status != "adopted" { return [] }
+  @corrections[at].words.filter(word => @status(word) != "published")
 }

@@ -3,7 +3,9 @@
 import json { Json }
 import random
 import server/scenarios { TestClient, anonymous, kill, start }
-import ./model { Clash, Edition, Line, Made, Model, Pattern, Release, Replaced, Table, Word }
+import ./model {
+  Clash, Correction, Edit, Edition, Line, Made, Model, Pattern, Release, Replaced, Table, Word,
+}
 import ./scenes
 
 const cells: List<Text> = ["NFET", "ÞGFET", "EFET"]
@@ -18,6 +20,7 @@ type Trial {
   chair: TestClient,
   member: TestClient,
   ever_published: Set<Text> = Set(),
+  lists: Map<Text, Text> = Map(),  // each list that a correction has had, by its fingerprint
 }
 
 fn Trial.pick<T: Copy + Owned>(edit self, items: [T]) -> T { items[@rng.below(items.size)] }
@@ -36,7 +39,7 @@ fn Trial.some_line(edit self) -> Line {
 fn Trial.id(self, word: Int) -> Text { @model.words[word].id }
 
 // Lines come, go and move to other cells, which adds and drops both variants and cells.
-fn Trial.correct_pattern(edit self) {
+fn Trial.some_pattern_edit(edit self) -> Edit {
   number = @rng.below(2)
   var pattern = @model.patterns[number]
   at = @rng.below(pattern.endings.size)
@@ -49,14 +52,28 @@ fn Trial.correct_pattern(edit self) {
     else => pattern.endings[at].ending = @pick(endings)
   }
 
-  scenes.correct(@member, "/patterns/p{number}", json.encode(pattern))
-  @model.patterns[number] = pattern
+  :pattern(number, pattern)
 }
 
-fn Trial.correct_vowel_change(edit self) {
-  @model.vowel = if @model.vowel == "ö" { "a" } else { "ö" }
-  scenes.correct(@member, "/vowel-changes/u", scenes.u_umlaut.replace("ö", @model.vowel))
+fn Trial.vowel_edit(self) -> Edit {
+  :vowel(if @model.vowel == "ö" { "a" } else { "ö" })
 }
+
+// The path and the body of the PUT that makes an edit.
+fn request_for(change: Edit) -> (Text, Text) {
+  match change {
+    :pattern(number, pattern) => ("/patterns/p{number}", json.encode(pattern))
+    :vowel(vowel) => ("/vowel-changes/u", scenes.u_umlaut.replace("ö", vowel))
+  }
+}
+
+fn Trial.edit_directly(edit self, change: Edit) {
+  (path, body) = request_for(change)
+  scenes.correct(@member, path, body)
+  @model.make_edit(change)
+}
+
+fn Trial.correct_pattern(edit self) { @edit_directly(@some_pattern_edit()) }
 
 data Entry is Json { headword: Text, class: Text, table: Table }
 
@@ -192,6 +209,7 @@ data Draft is Json {
   status: Text,
   edition: Edition?,
   fingerprint: Text = "",
+  problem: Text?,
   orphan_cells: List<Text>,
   clashes: List<Clash>,
   clash_acceptances: List<Record>,
@@ -261,6 +279,11 @@ fn Trial.release(edit self, word: Int) {
   }
 
   expect status == 201
+  @record_batch(batch)
+}
+
+fn Trial.record_batch(edit self, batch: [Int]) {
+  for edit correction in @model.corrections { correction.words.retain(word => not batch.has(word)) }
   var released = List<Release>()
   for chosen in batch.sorted() {
     edition = @model.words[chosen].accepted.take() else panic("it's accepted")
@@ -272,15 +295,117 @@ fn Trial.release(edit self, word: Int) {
   @model.batches.push(released)
 }
 
+// Half of them are adopted at once, and the rest wait while other things change.
+fn Trial.propose_correction(edit self) {
+  change = if @rng.below(5) == 0 { @vowel_edit() } else { @some_pattern_edit() }
+  (path, body) = request_for(change)
+  source = @member.get(path)
+  kind = if change is :vowel(_) { "vowel_change" } else { "pattern" }
+  fields = scenes.grammar_edit(kind, source.text_at("name"), body, source.int_at("revision"))
+  at = @model.corrections.size
+  reason = "Correction {at}."
+  expect scenes.propose_correction(@member, fields, reason).int_at("number") == at + 1
+  @model.corrections.push(Correction { change, reason })
+  if @rng.below(2) == 0 { @adopt(at) }
+}
+
+fn Trial.withdraw_correction(edit self, at: Int) {
+  status = @member.delete("/corrections/{at + 1}").status()
+  if ["adopted", "released"].has(@model.corrections[at].status) {
+    expect status == 409
+  } else {
+    expect status == 204
+    @model.corrections[at].status = "withdrawn"
+  }
+}
+
+data Listed is Json {
+  id: Text,
+  status: Text,
+  edition: Edition?,
+  corrected: Edition?,
+  problem: Text?,
+  orphan_cells: List<Text>,
+  clashes: List<Clash>,
+}
+
+fn Trial.listed(self, at: Int) -> List<Listed> {
+  json.decode<Items<Listed>>(@member.get("/corrections/{at + 1}/words?limit=200").body).items
+}
+
+fn Trial.adopt(edit self, at: Int) {
+  if @model.corrections[at].status != "proposed" {
+    expect scenes.adopt(@member, at + 1).status() == 409
+    return
+  }
+
+  @expect_same_list(at)
+  (preview, words) = (@listed(at), @model.new_words())
+  before = words.map(word => @read(word))
+  expect scenes.adopt(@member, at + 1).status() == 200
+  @model = @model.adopting(at)
+
+  // The model doesn't tell one problem from another, so this compares the server with itself.
+  for i, word in words {
+    (was, now) = (before[i], @read(word))
+    shown = preview.first_where(item => item.id == @id(word))
+    expect (shown is none) == ((was.edition, was.problem) == (now.edition, now.problem))
+    if shown is some(item) {
+      expect (item.problem, item.clashes) == (now.problem, now.clashes)
+    }
+  }
+}
+
+fn Trial.release_correction(edit self, at: Int) {
+  batch = @model.waiting(at)
+  for word in batch {
+    if @rng.below(2) > 0 { @accept(word) }
+  }
+
+  for word in batch { @accept_clashes(word) }
+
+  reply = scenes.release_correction(@chair, at + 1)
+  if batch.is_empty() or not @model.may_release(batch) {
+    expect reply.status() == 409
+    if not batch.is_empty() { expect batch.any(word => @id(word) == reply.text_at("word")) }
+    return
+  }
+
+  expect reply.status() == 201
+  @record_batch(batch)
+  @model.reasons[@model.batches.size] = @model.corrections[at].reason
+  @model.corrections[at].status = "released"
+}
+
+fn Trial.stored_corrections(self) -> List<Int> {
+  List
+    .filled_by(@model.corrections.size, at => at)
+    .filter(at => @model.corrections[at].status != "withdrawn")
+}
+
+// Mostly picks a correction that has errata waiting, if there is one.
+fn Trial.advance_correction(edit self) {
+  stored = @stored_corrections()
+  if stored.is_empty() { return @propose_correction() }
+  ready = stored.filter(at => not @model.waiting(at).is_empty())
+  if not ready.is_empty() and @rng.below(2) == 0 { return @release_correction(@pick(ready)) }
+  at = @pick(stored.last_items(3))
+  match @rng.below(4) {
+    0 => @withdraw_correction(at)
+    1 => @release_correction(at)
+    else => @adopt(at)
+  }
+}
+
 fn Trial.step(edit self) {
   if @model.new_words().is_empty() { return @propose() }
   word = @pick(@model.new_words())
-  match @rng.below(37) {
+  match @rng.below(45) {
     0..=4 => @propose()
     5 => @add_entry()
     6 | 7 => @correct_dictionary()
     8..=10 => @correct_pattern()
-    11 => @correct_vowel_change()
+    11 => @edit_directly(@vowel_edit())
     12..=14 => @set_exception(word)
     15 => @remove_exception(word)
     16 | 17 => @rebuild(word)
@@ -294,6 +419,8 @@ fn Trial.step(edit self) {
     }
     24 | 25 => @turn_down_erratum()
     26..=28 => @accept_clashes(word)
+    29..=32 => @propose_correction()
+    33..=36 => @advance_correction()
     else => @release(word)
   }
 }
@@ -341,6 +468,37 @@ fn Trial.expect_same_drafts(self) {
   expect json.decode<Items<Erratum>>(@member.get("/errata").body).items == errata
 }
 
+fn Trial.expect_same_list(self, at: Int) {
+  is_proposed = @model.corrections[at].status == "proposed"
+  shown = if is_proposed { @model.adopting(at) } else { copy @model }
+  words = if is_proposed { @model.changed_in(shown) } else { @model.waiting(at) }
+
+  // A word may go from one problem to another, which `adopt` checks.
+  tableless = @model.new_words().filter(word => @model.edition(word) is none).map(word => @id(word))
+  listed = @listed(at)
+    .filter(item => not is_proposed or item.edition is not none or not tableless.has(item.id))
+  expect listed.map(item => item.id) == words.map(word => @id(word))
+  for i, word in words {
+    expect (if is_proposed { listed[i].edition } else { listed[i].corrected })
+      == shown.edition(word)
+    expect listed[i].status == shown.status(word)
+    expect listed[i].orphan_cells == shown.orphan_cells(word)
+    expect in_order(listed[i].clashes) == in_order(shown.clashes(word))
+  }
+}
+
+// A fingerprint is only ever given for one list.
+fn Trial.expect_same_corrections(edit self) {
+  for at in @stored_corrections() {
+    path = "/corrections/{at + 1}"
+    (correction, list) = (@member.get(path), @member.get("{path}/words?limit=200"))
+    expect correction.text_at("status") == @model.corrections[at].status
+    expect correction.int_at("word_count") == list.int_at("items.size")
+    expect @lists.get_or_insert(correction.text_at("fingerprint"), list.body) == list.body
+    @expect_same_list(at)
+  }
+}
+
 data Found is Json { id: Text, cells: List<Text>, edition: Edition }
 data Lookup is Json { words: List<Found>, replaced: List<Replaced> }
 
@@ -358,11 +516,15 @@ fn Trial.expect_same_lookups(self) {
   }
 }
 
+data Announced is Json { reason: Text? }
+
 fn Trial.expect_same_batches(self) {
   expect anonymous().get("/batches").int_at("items.size") == @model.batches.size
   for i, released in @model.batches {
     expect json.decode<Items<Release>>(anonymous().get("/batches/{i + 1}/words").body).items
       == released
+    batch = json.decode<Announced>(anonymous().get("/batches/{i + 1}").body)
+    expect batch.reason == @model.reasons.get(i + 1)
   }
 }
 
@@ -376,9 +538,10 @@ pub fn compare(seed: u64, chair: TestClient, member: TestClient) {
     trial.model.patterns.push(pattern)
   }
 
-  for _ in 0..64 {
+  for _ in 0..78 {
     trial.step()
     trial.expect_same_drafts()
+    trial.expect_same_corrections()
     trial.expect_same_lookups()
   }
 
