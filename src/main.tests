@@ -1281,6 +1281,64 @@ test "whatever fails, a batch is released whole or not at all, and a retry relea
   })
 }
 
+test "whatever fails, a correction is adopted whole or not at all" {
+  with_sagas((_, anna, ids) => {
+    seen = propose_correction(anna, saga_edit("a")).text_at("fingerprint")
+    retrying = anna.with_header("idempotency-key", "k")
+    reply = simulate(() => adopt(retrying, 1, seen))
+
+    if correction_status(anna, 1) == "proposed" {
+      expect reply.end is not :status(200)
+      expect correction_fingerprint(anna, 1) == seen and waiting_errata(anna).is_empty()
+    }
+
+    expect adopt(retrying, 1, seen).status() == 200
+    expect anna.get("/patterns/saga").int_at("revision") == 2
+    expect listed_by(anna, 1)
+      == [(ids.tolva, "erratum_accepted"), (ids.spjaldtolva, "erratum_accepted")]
+  })
+}
+
+test "whatever fails, a correction is released whole or not at all" {
+  with_sagas((chair, anna, _) => {
+    adopt_saga(anna, "a")
+    (retrying, batch) = (chair.with_header("idempotency-key", "k"), batch_for(chair, 1))
+    reply = simulate(() => retrying.post("/batches", batch))
+
+    is_released = correction_status(anna, 1) == "released"
+    if reply.end is :status(201) { expect is_released }
+    for form in ["tölvna", "spjaldtölvna"] { expect look_up(form).is_empty() == is_released }
+    expect retrying.post("/batches", batch).int_at("number") == 2
+    expect waiting_errata(anna).is_empty()
+  })
+}
+
+test "a correction and one of its words, released at the same time, don't both go out" {
+  with_sagas((chair, anna, ids) => {
+    adopt_saga(anna, "a")
+    batches = [batch_for(chair, 1), batch_of(chair, [ids.tolva])]
+    statuses =
+      simulate(only: [], () => tasks.map_index(2, i => chair.post("/batches", batches[i]).status()))
+    expect statuses.sorted() == [201, 409]
+    expect listed_by(anna, 1).size == if statuses[0] == 201 { 0 } else { 1 }
+  })
+}
+
+test "a reader can't tell that a correction has been proposed or adopted" {
+  two_worlds.run(with_server, worlds => {
+    chair = log_in("chair")
+    add_grammar(chair)
+    _ = publish(chair, from_stem("app"))
+    _ = worlds.secretly(owner: chair, outsiders: [anonymous()], () => {
+      to_e = grammar_edit("vowel_change", "u", u_umlaut.replace("ö", "e"))
+      for _ in 0..2 { expect propose_correction(chair, to_e).status() == 201 }
+      adopt(chair, 1)
+    })
+
+    worlds.also_get(["/forms/epp", "/forms/%C3%B6pp"])
+  })
+}
+
 test "a reader can't tell that the committee is working on a word" {
   two_worlds.run(with_server, worlds => {
     chair = log_in("chair")
@@ -1310,6 +1368,28 @@ test "a reader can't tell that an erratum or a clash has been accepted" {
   })
 }
 
+// Leaves one correction released, one adopted, one outdated and two proposed.
+fn correct_in_stages(chair: TestClient, member: TestClient, name: Str, stem: Str) {
+  source = "{name}-saga"
+  expect member.put("/patterns/{source}", saga("na")).status() == 201
+  _ = publish(chair, from_stem("ný{stem}", source))
+  for (ending, revision) in [("a", 1), ("ra", 2)] {
+    fields = grammar_edit("pattern", source, saga(ending), revision)
+    number = propose_correction(member, fields).int_at("number")
+    if revision == 2 { expect propose_correction(member, fields).status() == 201 }
+    expect adopt(member, number).status() == 200
+    if revision == 1 { expect release_correction(chair, number).status() == 201 }
+  }
+
+  two_vowels = `{"rules":[{"from":["a","a"],"to":["ö","u"]}]}`
+  for fields in [
+    grammar_edit("pattern", source, saga("na"), 3),
+    grammar_edit("vowel_change", name, two_vowels),
+  ] {
+    expect propose_correction(member, fields).status() == 201
+  }
+}
+
 // Takes words through every state, so that the next two tests find a working request for each
 // route. There's one committee, so the "customers" share everything.
 fn set_up(name: Str) -> Customer {
@@ -1331,13 +1411,7 @@ fn set_up(name: Str) -> Customer {
   expect set_exception(member, word, "EFET", ["{stem}u"]).status() == 200
   for id in [word, draft] { accept(member, id) }
 
-  two_vowels = `{"rules":[{"from":["a","a"],"to":["ö","u"]}]}`
-  for fields in [
-    grammar_edit("vowel_change", name, two_vowels),
-    grammar_edit("pattern", name, neuter.replace(`"u"`, json.quote(name))),
-  ] {
-    expect propose_correction(member, fields).status() == 201
-  }
+  correct_in_stages(chair, member, name, stem)
 
   passwords = json.object()
     .put("password", "{name}-careful password")
