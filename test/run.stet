@@ -1,5 +1,6 @@
-// Takes the built server through the largest import, table, ruling and batch, and kills it to see
-// that they're really on the disk. Tests of behavior go in src/main.tests.
+// Takes the built server through the largest import, table, ruling and batch, and a correction of
+// 1,000 words, and kills it to see that they're really on the disk. Tests of behavior go in
+// src/main.tests.
 //
 // This runs in an empty folder, with the program's path in PROGRAM and its address in URL.
 import exec
@@ -22,12 +23,24 @@ data Clash is Json { form: Text, other: Text }
 data Ruling is Json { clashes: List<Clash>, reason: Text }
 data Batch is Json { title: Text, words: List<Word> }
 
+data PatternEdit is Json {
+  name: Text,
+  class: Text = "neuter",
+  endings: List<Ending>,
+  revision: Int,
+}
+
+data NewCorrection is Json { reason: Text, pattern: PatternEdit }
+data CorrectionBatch is Json { title: Text, correction: Int, fingerprint: Text }
+
 data LoggedIn is Json { token: Text }
 data Imported is Json { ids: List<Text> }
 data Word is Json { id: Text, fingerprint: Text }
 data Id is Json { id: Text }
-data Found is Json { words: List<Id> }
-data Errata is Json { items: List<Id>, next: Text? }
+data Found is Json { words: List<Id>, replaced: List<Id> }
+data Listing is Json { items: List<Id>, next: Text? }
+data Correction is Json { number: Int, word_count: Int, fingerprint: Text }
+data Released is Json { number: Int }
 
 const password = "a long password"
 
@@ -101,13 +114,45 @@ fn expect_found(api: web.Client, form: Str, word: Word) {
 }
 
 // Large items end a page before its limit.
-fn all_errata(api: web.Client) -> List<Id> {
+fn all_listed(api: web.Client, path: Url) -> List<Id> {
   var all = List<Id>(), from = ""
   loop {
-    page = api.get_json<Errata>("/errata?limit=200&from={from}")
+    page = api.get_json<Listing>("{path}?limit=200&from={from}")
     all.extend(page.items)
     from = page.next else return all
   }
+}
+
+// Changes one of 16 cells in 1,000 published words, by one adoption and one batch. Returns them.
+fn correct_many(api: web.Client) -> List<Word> {
+  put(api, "/patterns/many", pattern(16, "i", none))
+  words = List.filled_by(1_000, i => propose(api, :stem(FromStem {
+    stem: "e" + letters(i),
+    pattern: "many",
+  })))
+
+  for half in words.chunks(500) { release(api, half) }
+
+  var endings = pattern(16, "i", none).endings
+  endings[15].ending = "u"
+  new = NewCorrection {
+    reason: "þ".repeat(2_000),
+    pattern: PatternEdit { name: "many", endings, revision: 1 },
+  }
+
+  proposed = api.post_json<Correction>("/corrections", json.encode(new))
+  (number, ids) = (proposed.number, words.map(word => Id { id: word.id }))
+  if proposed.word_count != 1_000 or all_listed(api, "/corrections/{number}/words") != ids {
+    panic("the preview doesn't list each word once")
+  }
+
+  put(api, "/corrections/{number}/adoption", Seen { fingerprint: proposed.fingerprint })
+  if all_listed(api, "/corrections/{number}/words") != ids { panic("errata aren't waiting") }
+  fingerprint = api.get_json<Correction>("/corrections/{number}").fingerprint
+  batch = CorrectionBatch { title: "Errata", correction: number, fingerprint }
+  released = api.post_json<Released>("/batches", json.encode(batch))
+  if all_listed(api, "/batches/{released.number}/words") != ids { panic("the batch lacks words") }
+  words
 }
 
 fn main() {
@@ -134,13 +179,20 @@ fn main() {
 
   release(api, [large])
   ruled = rule_on_clashes(api)
+  corrected = correct_many(api)
   put(api, "/patterns/noun", pattern(16, "u", 1))
 
   _ = exec.stop(server, :kill, 0s)
   server = start()
   expect_found(api, "a{letters(499)}i{letters(15)}", nouns[499])
   expect_found(api, "ö".repeat(32) + "þ".repeat(65) + letters(399), large)
-  if all_errata(api) != nouns.map(word => Id { id: word.id }) { panic("errata are missing") }
+  expect_found(api, "e{letters(999)}u", corrected[999])
+  lost = api.get_json<Found>("/forms/e{letters(999)}i{letters(15)}")
+  if lost.replaced != [Id { id: corrected[999].id }] { panic("a replaced form is lost") }
+  if all_listed(api, "/errata") != nouns.map(word => Id { id: word.id }) {
+    panic("errata are missing")
+  }
+
   release(api, [ruled])
 
   if exec.stop(server, :term, 10s) is not :exited(0) { panic("the server didn't stop cleanly") }
