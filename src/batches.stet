@@ -53,52 +53,52 @@ fn NewBatch.contents(self) -> Contents {
 fn release(chair: Staff<Text>, request: Request, new: NewBatch) -> Response {
   contents = new.contents()
   database.write(request, chair, (state, tx) => {
-    batch = Batch { title: new.title, released: Stamp(tx) }
-    number = match contents {
-      :words(words) => add_batch(edit state, batch, words) catch fault {
-        fail error.with_field(fault.refusal, "words[{fault.at}]")
+    number = state.batches.size() + 1
+    (words, reason): (List<Chosen>, Text?) = match contents {
+      :words(listed) => (copy listed, none)
+      :correction(which, seen) => {
+        correction = corrections.correction_with(state, which, :adopted)
+        errata = waiting_errata(state, which, seen)
+        state.corrections.put(which, Correction { ..correction, stage: :released(number) })
+        (errata, correction.reason)
       }
-      :correction(correction, seen) => release_correction(edit state, batch, correction, seen)
+    }
+
+    state.batches.insert(number, Batch { title: new.title, released: Stamp(tx), reason })
+    {
+      publish_all(edit state, number, words)
+
+      // This comes last, so that the batch's words are compared with each other too.
+      refuse_clashes(state, words)
+    } catch fault {
+      fail match contents {
+        :words(_) => error.with_field(fault.refusal, "words[{fault.at}]")
+        :correction(_, _) =>
+          error.with_attachment(fault.refusal, "word", copy words[fault.at].id.bytes)
+      }
     }
 
     http.json_of(201, Released { number })
   })
 }
 
-// Returns the batch's number.
-fn release_correction(edit state: State, batch: Batch, number: Int, seen: Str) -> Int {
-  correction = corrections.correction_with(state, number, :adopted)
-  errata = corrections.errata_as_seen(state, number, seen)
+// Why the word at this place in a batch can't go out.
+data Fault { at: Int, refusal: error.Error }
+
+fn waiting_errata(state: State, correction: Int, seen: Str) -> List<Chosen> {
+  claim if succeeds {
+    every id: Text {
+      corrections.is_waiting(state, correction, id) == any chosen in result { chosen.id == id }
+    }
+  }
+
+  errata = corrections.errata_as_seen(state, correction, seen)
   if errata.is_empty() {
     fail error.conflict("The correction has no errata waiting.", code: "no_errata")
   }
 
   // A word with no fingerprint is refused for its problem.
-  words = errata.map(((id, fingerprint)) => Chosen { id, fingerprint: fingerprint else "" })
-  released = add_batch(
-    edit state,
-    Batch { ..batch, reason: correction.reason },
-    words,
-  ) catch fault {
-    fail error.with_attachment(fault.refusal, "word", copy words[fault.at].id.bytes)
-  }
-
-  state.corrections.put(number, Correction { ..correction, stage: :released(released) })
-  released
-}
-
-// Why the word at this place in a batch can't go out.
-data Fault { at: Int, refusal: error.Error }
-
-// Returns its number.
-fn add_batch(edit state: State, batch: Batch, words: [Chosen]) -> Int {
-  number = state.batches.size() + 1
-  state.batches.insert(number, batch)
-  publish_all(edit state, number, words)
-
-  // This comes last, so that the batch's words are compared with each other too.
-  refuse_clashes(state, words)
-  number
+  errata.map(erratum => Chosen { id: erratum.id, fingerprint: erratum.fingerprint else "" })
 }
 
 // Whether the word has gone out in this batch, as the committee had accepted it and with the forms

@@ -11,6 +11,7 @@ import ./adoption { Changed, Previewed }
 import ./clashes { Clash }
 import ./errata { Erratum }
 import ./grammar
+import ./lexicon
 import ./paging { Listing, Page }
 import ./state { Correction, database, GrammarEdit, PatternEdit, Stamp, State, VowelChangeEdit }
 import ./words { NewMeaning }
@@ -68,16 +69,69 @@ fn preview_digest(after: State, number: Int, changed: Map<Text, Changed>) -> Dig
   digest
 }
 
-data Waiting is Json { erratum: Flat<Erratum>, clashes: List<Clash> }
+// Whether the adoption changed this published word, which has been in no batch since, and wouldn't
+// now come out as it was published.
+pub spec fn is_waiting(state: State, number: Int, id: Str) -> Bool {
+  state.published.row(id) is some(row)
+    and state.corrected_words.row((number, id)) == some(row.batch)
+    and state.words.row(id) is some(word)
+    and not (lexicon.draft_of(state, word) is :ready(now) and now.reads_as(row.edition))
+}
 
-// A word that was last in `batch` when a correction was adopted waits for that correction's
-// release if it has been in none since, and has an erratum now.
-fn waiting(state: State, id: Str, batch: Int) -> Waiting? {
+// `batch` is the one that the word was last in when the correction was adopted.
+fn waiting_erratum(state: State, id: Str, batch: Int) -> Erratum? {
+  claim every number: Int {
+    if state.corrected_words.row((number, id)) == some(batch) {
+      (result is not none) == is_waiting(state, number, id)
+    }
+  }
+
+  claim if result is some(erratum) { erratum.id == id }
+
   publication = state.published.get(id) else panic("a published word is never removed")
   if publication.batch != batch { return none }
-  erratum = try errata.erratum_for(state, id, publication.edition)
-  found = if erratum.corrected is some(now) { clashes.of(state, id, now) } else { [] }
+  errata.erratum_for(state, id, publication.edition)
+}
+
+fn waiting_errata(state: State, number: Int) -> List<Erratum> {
+  claim every id: Text {
+    is_waiting(state, number, id) == any erratum in result { erratum.id == id }
+  }
+
+  var listed = List<Erratum>()
+  rows = state.corrected_words.all().under(number).to_list()
+  for at, (key, batch) in rows {
+    invariant every erratum in listed { is_waiting(state, number, erratum.id) }
+    invariant every i in 0..at {
+      if is_waiting(state, number, rows[i].0.1) {
+        any erratum in listed { erratum.id == rows[i].0.1 }
+      }
+    }
+
+    prove state.corrected_words.row((number, key.1)) == some(batch)
+    listed.push(waiting_erratum(state, key.1, batch) else continue)
+  }
+
+  prove every id: Text {
+    if state.corrected_words.row((number, id)) is not none {
+      any (key, _) in rows { key == (number, id) }
+    }
+  }
+
+  listed
+}
+
+data Waiting is Json { erratum: Flat<Erratum>, clashes: List<Clash> }
+
+fn with_clashes(state: State, erratum: Erratum) -> Waiting {
+  found = if erratum.corrected is some(now) { clashes.of(state, erratum.id, now) } else { [] }
   Waiting { erratum: Flat(erratum), clashes: found }
+}
+
+fn errata_digest(state: State, number: Int, listed: [Erratum]) -> Digest {
+  var digest = Digest(number)
+  for erratum in listed { digest.add(with_clashes(state, erratum)) }
+  digest
 }
 
 fn digest_of(state: State, number: Int, correction: Correction) -> Digest {
@@ -86,14 +140,7 @@ fn digest_of(state: State, number: Int, correction: Correction) -> Digest {
       (after, changed) = adoption.rehearse(state, correction.change)
       preview_digest(after, number, changed)
     }
-    :adopted => {
-      var digest = Digest(number)
-      for ((_, id), batch) in state.corrected_words.all().under(number).to_list() {
-        digest.add(waiting(state, id, batch) else continue)
-      }
-
-      digest
-    }
+    :adopted => errata_digest(state, number, waiting_errata(state, number))
     :outdated | :released => Digest(number)
   }
 }
@@ -106,7 +153,9 @@ fn preview_page(state: State, change: GrammarEdit, page: Page) -> Listing<Previe
 
 fn waiting_page(state: State, number: Int, page: Page) -> Listing<Waiting> {
   rows = state.corrected_words.all().under(number)
-  Listing(rows.page(page.from, page.limit, ((_, id), batch) => waiting(state, id, batch)))
+  Listing(rows.page(page.from, page.limit, ((_, id), batch) => {
+    with_clashes(state, try waiting_erratum(state, id, batch))
+  }))
 }
 
 fn list_words(_: SignedIn<Text>, request: Request, number: Int, page: Page) -> Response {
@@ -200,18 +249,17 @@ fn Digest.check(self, seen: Str) {
   }
 }
 
-// The id and fingerprint of each word that an adopted correction lists. One with no table has no
-// fingerprint. Fails unless that's the list that was seen.
-pub fn errata_as_seen(state: State, number: Int, seen: Str) -> List<(Text, Text?)> {
-  var digest = Digest(number), errata = List<(Text, Text?)>()
-  for ((_, id), batch) in state.corrected_words.all().under(number).to_list() {
-    word = waiting(state, id, batch) else continue
-    digest.add(word)
-    errata.push((id, word.erratum.value.fingerprint))
+// The errata that an adopted correction lists. Fails unless that's the list that was seen.
+pub fn errata_as_seen(state: State, number: Int, seen: Str) -> List<Erratum> {
+  claim if succeeds {
+    every id: Text {
+      is_waiting(state, number, id) == any erratum in result { erratum.id == id }
+    }
   }
 
-  digest.check(seen)
-  errata
+  listed = waiting_errata(state, number)
+  errata_digest(state, number, listed).check(seen)
+  listed
 }
 
 data Seen is Json { fingerprint: Text }
