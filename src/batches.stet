@@ -88,7 +88,7 @@ data Fault { at: Int, refusal: error.Error }
 fn waiting_errata(state: State, correction: Int, seen: Str) -> List<Chosen> {
   claim if succeeds {
     every id: Text {
-      corrections.is_waiting(state, correction, id) == any chosen in result { chosen.id == id }
+      state.is_waiting(correction, id) == any chosen in result { chosen.id == id }
     }
   }
 

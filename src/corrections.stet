@@ -11,7 +11,6 @@ import ./adoption { Changed, Previewed }
 import ./clashes { Clash }
 import ./errata { Erratum }
 import ./grammar
-import ./lexicon
 import ./paging { Listing, Page }
 import ./state { Correction, database, GrammarEdit, PatternEdit, Stamp, State, VowelChangeEdit }
 import ./words { NewMeaning }
@@ -69,20 +68,11 @@ fn preview_digest(after: State, number: Int, changed: Map<Text, Changed>) -> Dig
   digest
 }
 
-// Whether the adoption changed this published word, which has been in no batch since, and wouldn't
-// now come out as it was published.
-pub spec fn is_waiting(state: State, number: Int, id: Str) -> Bool {
-  state.published.row(id) is some(row)
-    and state.corrected_words.row((number, id)) == some(row.batch)
-    and state.words.row(id) is some(word)
-    and not (lexicon.draft_of(state, word) is :ready(now) and now.reads_as(row.edition))
-}
-
 // `batch` is the one that the word was last in when the correction was adopted.
 fn waiting_erratum(state: State, id: Str, batch: Int) -> Erratum? {
   claim every number: Int {
     if state.corrected_words.row((number, id)) == some(batch) {
-      (result is not none) == is_waiting(state, number, id)
+      (result is not none) == state.is_waiting(number, id)
     }
   }
 
@@ -95,15 +85,15 @@ fn waiting_erratum(state: State, id: Str, batch: Int) -> Erratum? {
 
 fn waiting_errata(state: State, number: Int) -> List<Erratum> {
   claim every id: Text {
-    is_waiting(state, number, id) == any erratum in result { erratum.id == id }
+    state.is_waiting(number, id) == any erratum in result { erratum.id == id }
   }
 
   var listed = List<Erratum>()
   rows = state.corrected_words.all().under(number).to_list()
   for at, (key, batch) in rows {
-    invariant every erratum in listed { is_waiting(state, number, erratum.id) }
+    invariant every erratum in listed { state.is_waiting(number, erratum.id) }
     invariant every i in 0..at {
-      if is_waiting(state, number, rows[i].0.1) {
+      if state.is_waiting(number, rows[i].0.1) {
         any erratum in listed { erratum.id == rows[i].0.1 }
       }
     }
@@ -253,7 +243,7 @@ fn Digest.check(self, seen: Str) {
 pub fn errata_as_seen(state: State, number: Int, seen: Str) -> List<Erratum> {
   claim if succeeds {
     every id: Text {
-      is_waiting(state, number, id) == any erratum in result { erratum.id == id }
+      state.is_waiting(number, id) == any erratum in result { erratum.id == id }
     }
   }
 
