@@ -4,6 +4,7 @@ import json { Json }
 import ./clashes { Clash }
 import ./grammar
 import ./inflection { CellChange, Table }
+import ./inheritance { sources_of }
 import ./lexicon { Draft, Status }
 import ./state { Acceptance, Edition, GrammarEdit, Stamp, State }
 
@@ -36,9 +37,20 @@ fn heirs(state: State, change: GrammarEdit) -> List<Text> {
 // A word's drafts, before and after an edit that changes it.
 pub data Changed { was: Draft, now: Draft }
 
+// Whether each draft that has a table is the word with the forms that it inherits in that state.
+spec fn are_drafts(before: State, after: State, id: Str, drafts: Changed) -> Bool {
+  before.words.row(id) is some(word)
+    and (if drafts.was is :ready(was) { sources_of(before).is_current(word, was) })
+    and (if drafts.now is :ready(now) { sources_of(after).is_current(word, now) })
+}
+
 fn changed_words(before: State, after: State, ids: [Text]) -> Map<Text, Changed> {
+  claim every id, drafts in result { are_drafts(before, after, id, drafts) }
+
   var changed = Map<Text, Changed>()
   for id in ids {
+    invariant every done, drafts in changed { are_drafts(before, after, done, drafts) }
+
     word = before.words.get(id) else panic("an index lists only rows that exist")
     (was, now) = (lexicon.draft_of(before, word), lexicon.draft_of(after, word))
     if was != now { changed[id] = Changed { was, now } }
@@ -47,8 +59,19 @@ fn changed_words(before: State, after: State, ids: [Text]) -> Map<Text, Changed>
   changed
 }
 
-// The new draft is accepted only if the committee had agreed to everything else in the word.
+// Whether the committee had agreed to the word as it was, and it's now something new to readers.
+spec fn earns_acceptance(before: State, id: Str, drafts: Changed) -> Bool {
+  (published, accepted) = (before.published.row(id)?.edition, before.acceptances.row(id)?.edition)
+  drafts.was is :ready(was)
+    and drafts.now is :ready(now)
+    and (published == some(was) or accepted == some(was))
+    and published != some(now)
+}
+
 fn edition_to_accept(before: State, id: Str, drafts: Changed) -> Edition? {
+  claim (result is not none) == earns_acceptance(before, id, drafts)
+  claim if result is some(edition) { drafts.now is :ready(now) and identical(edition, now) }
+
   if lexicon.status_of(before, id, drafts.was) is :proposed | :erratum_drafted { return none }
   edition = try drafts.now.edition()
   if before.is_published(id, edition) { none } else { edition }
@@ -56,6 +79,31 @@ fn edition_to_accept(before: State, id: Str, drafts: Changed) -> Edition? {
 
 // Makes the edit and records the acceptances. Returns the words that it changed, in order of id.
 pub fn carry_out(edit state: State, change: GrammarEdit, stamp: Stamp) -> Map<Text, Changed> {
+  // It touches no word, ruling or publication.
+  claim identical(state, State {
+    ..old state,
+    patterns: state.patterns,
+    vowel_changes: state.vowel_changes,
+    acceptances: state.acceptances,
+  })
+
+  claim if succeeds {
+    every id, drafts in result { are_drafts(old state, state, id, drafts) }
+  }
+
+  claim if succeeds {
+    every id: Text {
+      if result.get(id) is some(drafts) and earns_acceptance(old state, id, drafts) {
+        state.acceptances.row(id) is some(row)
+          and row.stamp == stamp
+          and drafts.now is :ready(now)
+          and identical(row.edition, now)
+      } else {
+        identical(state.acceptances.row(id), (old state).acceptances.row(id))
+      }
+    }
+  }
+
   before = copy state
   grammar.save(edit state, change, stamp)
   changed = changed_words(before, state, heirs(before, change))
