@@ -62,30 +62,103 @@ pub data Replaced is Json {
   edition: Edition,
 }
 
-// The published words that once had the form, and lack it now.
-fn words_that_lost(state: State, form: Str) -> List<Replaced> {
-  key = spelling.key_of(form)
+spec fn is_removal(state: State, batch: Int, id: Str, key: Str) -> Bool {
+  opaque
 
-  // The keys come in the order of their batches, so each word is left with its last.
-  var last_removal = Map<Text, Int>()
-  for (batch, id) in state.releases.all_with_key(it => it.form, key).keys() {
-    last_removal[id] = batch
+  state.releases.row((batch, id)) is some(release) and release.removes(key)
+}
+
+// The last batch that removed the form from each word that has ever lost it.
+fn last_removals(state: State, key: Str) -> Map<Text, Int> {
+  claim every id: Text {
+    if result.get(id) is some(batch) { is_removal(state, batch, id, key) }
   }
 
-  last_removal.keys().sorted().filter_map(id => {
-    edition = state.published.get(id)?.edition else panic("a published word is never removed")
-    if inflection.keys_of(edition.table).has(key) { return none }
-    batch = last_removal[id]
-    was = state.releases.get((batch, id))?.replaces else panic("only an erratum removes a form")
-    cells = inflection.cells_by_key(was.table).get(key) else panic("it's indexed by this form")
-    Replaced { id, cells, batch, reason: state.batches.get(batch)?.reason, edition }
-  })
+  claim every id: Text, batch: Int {
+    if is_removal(state, batch, id, key) { result.get(id) is some(last) and last >= batch }
+  }
+
+  var batches = Map<Text, Int>()
+  removals = state.releases.all_with_key(it => it.form, key).keys()
+  for at, (batch, id) in removals {
+    invariant every done, last in batches { is_removal(state, last, done, key) }
+    invariant every i in 0..at {
+      batches.get(removals[i].1) is some(last) and last >= removals[i].0
+    }
+
+    batches[id] = max(batch, batches.get(id) else batch)
+  }
+
+  batches
+}
+
+// Whether the word lacks the form today, and the rest is as its batch and that release have it.
+spec fn tells_of_loss(state: State, lost: Replaced, key: Str) -> Bool {
+  opaque
+
+  state.published.row(lost.id) is some(row)
+    and identical(lost.edition, row.edition)
+    and not has_form(row.edition.table, key)
+    and is_removal(state, lost.batch, lost.id, key)
+    and lost.reason == state.batches.row(lost.batch)?.reason
+    and state.releases.row((lost.batch, lost.id))?.replaces is some(was)
+    and every cell: Text {
+      lost.cells.has(cell) == inflection.is_in_cell(was.table, key, cell)
+    }
+}
+
+spec fn lacks_form(state: State, id: Str, key: Str) -> Bool {
+  opaque
+
+  state.published.row(id) is some(row) and not has_form(row.edition.table, key)
+}
+
+// This is none if the word has got the form back since this batch removed it.
+fn loss(state: State, id: Str, batch: Int, key: Str) -> Replaced? {
+  proved require is_removal(state, batch, id, key)
+  claim (result is not none) == lacks_form(state, id, key)
+  claim if result is some(lost) {
+    lost.id == id and lost.batch == batch and tells_of_loss(state, lost, key)
+  }
+
+  edition = state.published.get(id)?.edition else panic("a published word is never removed")
+  if inflection.keys_of(edition.table).has(key) { return none }
+  was = state.releases.get((batch, id))?.replaces else panic("only an erratum removes a form")
+  cells = inflection.cells_by_key(was.table).get(key) else panic("it's indexed by this form")
+  Replaced { id, cells, batch, reason: state.batches.get(batch)?.reason, edition }
+}
+
+// The published words that once had the form, and lack it now.
+fn words_that_lost(state: State, key: Str) -> List<Replaced> {
+  claim every lost in result { tells_of_loss(state, lost, key) }
+
+  // None is left out, and no later batch removed the form.
+  claim every id: Text, batch: Int {
+    if is_removal(state, batch, id, key) and lacks_form(state, id, key) {
+      any lost in result { lost.id == id and lost.batch >= batch }
+    }
+  }
+
+  removals = last_removals(state, key)
+  var replaced = List<Replaced>()
+  for id, batch in removals {
+    invariant every lost in replaced { tells_of_loss(state, lost, key) }
+    invariant every done, last in removals {
+      if not _rest.has(done) and lacks_form(state, done, key) {
+        any lost in replaced { lost.id == done and lost.batch == last }
+      }
+    }
+
+    replaced.push(loss(state, id, batch, key) else continue)
+  }
+
+  replaced.sorted_by(lost => lost.id[..])
 }
 
 pub data Lookup is Json { words: List<Found>, replaced: List<Replaced> }
 
 pub fn look_up(state: State, form: Str) -> Lookup {
-  Lookup { words: words_with(state, form), replaced: words_that_lost(state, form) }
+  Lookup { words: words_with(state, form), replaced: words_that_lost(state, spelling.key_of(form)) }
 }
 
 // This has no pages, so that one answer has every word.

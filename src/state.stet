@@ -167,17 +167,26 @@ pub ByForm is store.Indexes<Text, Publication> {
   }
 }
 
+pub spec fn Release.removes(self, key: Str) -> Bool {
+  @replaces is some(was) and has_form(was.table, key) and not has_form(@edition.table, key)
+}
+
 // Finds errata by the forms that they removed from their words.
 pub data ByRemovedForm { form: store.Index<Text> }
 
-pub ByRemovedForm is store.Indexes<(Int, Text), Release> {
-  fn add_keys(edit self, _key: (Int, Text), release: Release) {
-    was = release.replaces else return
-    kept = inflection.keys_of(release.edition.table)
-    for key in inflection.keys_of(was.table) {
-      if not kept.has(key) { @form.add(key) }
-    }
+fn ByRemovedForm.add_release(edit self, release: Release) {
+  claim every key: Text {
+    @form.has(key) == ((old @form).has(key) or release.removes(key))
   }
+
+  was = release.replaces else return
+  for key in inflection.keys_of(was.table).difference(inflection.keys_of(release.edition.table)) {
+    @form.add(key)
+  }
+}
+
+pub ByRemovedForm is store.Indexes<(Int, Text), Release> {
+  fn add_keys(edit self, _key: (Int, Text), release: Release) { @add_release(release) }
 }
 
 pub type Releases = store.Table<(Int, Text), Release, store.InMemory, ByRemovedForm>
