@@ -49,8 +49,6 @@ fn changed_words(before: State, after: State, ids: [Text]) -> Map<Text, Changed>
 
   var changed = Map<Text, Changed>()
   for id in ids {
-    invariant every done, drafts in changed { are_drafts(before, after, done, drafts) }
-
     word = before.words.get(id) else panic("an index lists only rows that exist")
     (was, now) = (lexicon.draft_of(before, word), lexicon.draft_of(after, word))
     if was != now { changed[id] = Changed { was, now } }

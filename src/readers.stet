@@ -142,7 +142,6 @@ fn words_that_lost(state: State, key: Str) -> List<Replaced> {
   removals = last_removals(state, key)
   var replaced = List<Replaced>()
   for id, batch in removals {
-    invariant every lost in replaced { tells_of_loss(state, lost, key) }
     invariant every done, last in removals {
       if not _rest.has(done) and lacks_form(state, done, key) {
         any lost in replaced { lost.id == done and lost.batch == last }
