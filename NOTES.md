@@ -110,6 +110,9 @@
 - A batch is released whole or not at all, and has at most 500 words unless it's a correction's. One
   with very large tables can run out of time (about 100 words of 400 forms). It then gets 422, and has
   to be split into ordinary batches.
+- Proposing and adopting a correction have the same limit on time, and get 422 past it, with nothing
+  saved. Adoption and release reach it at some 7,000 changed words of 16 cells, and proposing at over
+  twice that. A direct edit has no such limit.
 - An import has at most 1,000 entries and 1 MiB, and entries that repeat are kept as separate words.
   So one that's sent twice doubles its clashes, until the chair removes the entries one by one. Any
   other request has at most 128 KiB. Members have no quota.

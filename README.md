@@ -7,6 +7,9 @@ Members enter patterns and words, and record the committee's acceptance. The cha
 clashes, and releases words in batches. Readers look up any form. When a correction changes a
 published word, the word has a draft erratum, which is accepted and released as a new word is.
 
+A pattern or a vowel change can be edited directly, or through a stored correction. Members preview
+that and adopt it, which accepts its errata, and the chair releases them in one batch with its reason.
+
 ## Running it
 
     stet build
@@ -18,7 +21,7 @@ start it with a new name, and have the new chair remove the old one. A member's 
 since an account that exists is never made the chair's.
 
 Back up `DATA` before you run a new build. One from before rulings were tied to the word won't start on
-data that a later one has opened.
+data that a later one has opened, and one from before corrections were stored won't once there is one.
 
 ```sh
 url=http://127.0.0.1:8080
@@ -51,6 +54,16 @@ call PUT /patterns/barn '{"revision":1,"class":"neuter","endings":[{"cell":"NFET
   {"cell":"ÞGFET","ending":"i"},{"cell":"EFET","ending":"s"},
   {"cell":"NFFT","ending":"","vowel_change":"u"}]}'
 call GET /errata | jq '.items[].changes'
+
+# A stored correction is previewed, adopted and released whole. The erratum above is accepted first,
+# since an adoption accepts no other change.
+call PUT /words/$id/acceptance "$(call GET /words/$id | jq '{fingerprint}')"
+call POST /corrections '{"reason":"The plural has e.",
+  "vowel_change":{"name":"u","revision":1,"rules":[{"from":["a"],"to":["e"]}]}}'
+call GET /corrections/1/words | jq '.items[].changes'
+call PUT /corrections/1/adoption "$(call GET /corrections/1 | jq '{fingerprint}')"
+call POST /batches "$(call GET /corrections/1 | jq '{title:"Errata",correction:.number,fingerprint}')"
+curl -s $url/forms/t%C3%B6pp | jq .replaced
 ```
 
 ## Routes
@@ -59,7 +72,7 @@ call GET /errata | jq '.items[].changes'
 |-|-|-|
 | Anyone | `GET /forms/:form` | Every published word that has the form, and in which cells. Those that lost it are in `replaced` |
 | | `GET /published`, `/published/:id` | Published words |
-| | `GET /batches`, `/batches/:number`, `/batches/:number/words` | Batches, with what each erratum changed |
+| | `GET /batches`, `/batches/:number`, `/batches/:number/words` | Batches, with a correction's `reason` and what each erratum changed |
 | | `POST /login`, `GET /healthz` | `{name, password}` gives a bearer `token` |
 | Members | `POST /logout`, `PUT /me/password`, `GET /members` | `{password, new_password}` |
 | | `GET /dictionary?form=`, `/dictionary/:id`, `POST /dictionary` | `{entries: [{headword, class, table}]}` |
@@ -84,6 +97,8 @@ call GET /errata | jq '.items[].changes'
 - A compound's `first` is `{"letters": "tví"}` or `{"form_of": {"id": …, "cell": "EFET"}}`. An id
   there, or in `head`, is a word's or a dictionary entry's.
 - A word's `status` is `proposed`, `accepted`, `published`, `erratum_drafted` or `erratum_accepted`.
+- A correction's `status` is `proposed`, `outdated`, `adopted` or `released`. Adopting or releasing one
+  that has another status gets 409 `wrong_status`, and releasing an empty list 409 `no_errata`.
 - A word's `clash_acceptances` has every ruling on it, and `counts` says if one fits the word as it is.
 - A word and its erratum warn, in `orphan_cells`, of cells that only an exception keeps, as after a
   pattern's cell is renamed. To mend one, enter the exception for the new cell, and remove the old.
@@ -110,6 +125,11 @@ that a request is accepted, so tests show that.
   never edited or removed, and published words are never removed or withdrawn.
 - No correction to a pattern, a vowel change, a dictionary entry or a word's build also changes any
   word's stored exceptions, or removes the word.
+- A correction is released only by a new batch that has every one of its waiting errata. Which words
+  its adoption put on record is only tested.
+- A batch has a reason only if it's the release of a correction with that reason.
+- A correction's edit and reason never change, it goes only from proposed to adopted to released, and
+  it stays once it's adopted. Its number is never used again.
 - No word is given a meaning of only white space or control characters. Which characters those are is
   only tested.
 - No pattern or vowel change is removed, and nor is a word or an entry while the index of parts lists
@@ -131,8 +151,17 @@ answer, is only tested.
   `GET /errata` leave none out is only tested.
 - *Acceptances.* One counts exactly while those four are as they were accepted. That a fingerprint
   changes with them is only tested.
+- *Adoption.* It changes only the grammar and the acceptances. Of the words that it finds changed, it
+  accepts just those that were as published or as accepted, and that now have a table and differ from
+  what's published. What it accepts has the word's own meaning, and the forms that it then inherits. It
+  leaves every other acceptance alone. Finding the changed words, that the preview shows what adoption
+  then does, and that a correction's fingerprint changes with its list are only tested.
+- *A correction's batch.* It's given the words on record that have been in no batch since the adoption
+  and have an erratum now, and no others.
 - *Lookups.* A lookup finds every published word that has the form and no other, each as it was
-  published, and names just the cells that have the form.
+  published, and names just the cells that have the form. `replaced` has every published word that lacks
+  the form and had it removed by a batch, and no other. Each has today's edition, the last such batch,
+  its reason, and just the cells that had the form before it. Their order is only tested.
 - *Unpublished work.* No reply or refusal from the six routes for readers depends on anything but the
   published words and the batches (src/privacy.stet). This says nothing of timing, or of the ids of
   published words, which show roughly when they were proposed. package.stet allows public routes only
@@ -148,11 +177,12 @@ committee's work.
 **Only tested:** that an exception or an acceptance is stored, changed or removed just as someone
 asked, and that an acceptance names them; that a ruling records the word as it is then; the clashes,
 rulings and orphan cells that are listed on a word; the limits on sizes; the refusal of outdated
-edits; signing in, who counts as the chair, and which routes need a member. The tests include
-simultaneous requests, crashes during a release, and a comparison with a plain model
-(src/model.tests) over random edits, corrections, rulings, withdrawals and releases.
+edits and rulings, and of blank titles and reasons; signing in, who counts as the chair, and which
+routes need a member. The tests include simultaneous requests, crashes during an adoption or a
+release, and a comparison with a plain model (src/model.tests) over random edits, corrections,
+adoptions, rulings, withdrawals and releases.
 
-The rules don't run when an older build's data is opened. That its rulings are all kept was only tried
-by hand.
+The rules don't run when an older build's data is opened. That its rulings are all kept, and that its
+batches give `replaced`, was only tried by hand.
 
 All data is held in memory. A dictionary of 100,000 entries with 16 forms each took 360 MB.
