@@ -157,6 +157,9 @@ fn words_that_lost(state: State, key: Str) -> List<Replaced> {
 pub data Lookup is Json { words: List<Found>, replaced: List<Replaced> }
 
 pub fn look_up(state: State, form: Str) -> Lookup {
+  claim identical(result.words, words_with(state, form))
+  claim identical(result.replaced, words_that_lost(state, spelling.key_of(form)))
+
   Lookup { words: words_with(state, form), replaced: words_that_lost(state, spelling.key_of(form)) }
 }
 
