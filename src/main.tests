@@ -830,6 +830,8 @@ test "reordering a pattern's cells voids no acceptance and drafts no erratum" {
     expect waiting_errata(anna).is_empty()
     expect status_of(anna, app) == "published" and status_of(anna, blogg) == "accepted"
     expect chair.post("/batches", seen).status() == 201
+    expect anonymous().get("/published/{blogg}").json_at("edition.table")
+      == anna.get("/words/{blogg}").json_at("edition.table")
   })
 }
 

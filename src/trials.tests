@@ -286,7 +286,9 @@ fn Trial.record_batch(edit self, batch: [Int]) {
   for edit correction in @model.corrections { correction.words.retain(word => not batch.has(word)) }
   var released = List<Release>()
   for chosen in batch.sorted() {
-    edition = @model.words[chosen].accepted.take() else panic("it's accepted")
+    // It reads as what was accepted, but its cells may have been put in another order since.
+    edition = @model.edition(chosen) else panic("an accepted word has a table")
+    expect @model.words[chosen].accepted.take() == some(edition)
     @ever_published.add_all(model.forms_in(edition.table))
     released.push(Release { id: @id(chosen), edition, replaces: @model.words[chosen].published })
     @model.words[chosen].published = edition
