@@ -1370,26 +1370,16 @@ test "a reader can't tell that an erratum or a clash has been accepted" {
   })
 }
 
-// Leaves one correction released, one adopted, one outdated and two proposed.
-fn correct_in_stages(chair: TestClient, member: TestClient, name: Str, stem: Str) {
-  source = "{name}-saga"
-  expect member.put("/patterns/{source}", saga("na")).status() == 201
-  _ = publish(chair, from_stem("ný{stem}", source))
-  for (ending, revision) in [("a", 1), ("ra", 2)] {
-    fields = grammar_edit("pattern", source, saga(ending), revision)
-    number = propose_correction(member, fields).int_at("number")
-    if revision == 2 { expect propose_correction(member, fields).status() == 201 }
-    expect adopt(member, number).status() == 200
-    if revision == 1 { expect release_correction(chair, number).status() == 201 }
-  }
+// Takes one correction through to its release, and leaves another proposed.
+fn correct_in_stages(chair: TestClient, member: TestClient, name: Str) {
+  plural = neuter.replace(`"u"`, json.quote(name)).replace(`"a"`, `"na"`)
+  proposed = propose_correction(member, grammar_edit("pattern", name, plural))
+  number = proposed.int_at("number")
+  expect adopt(member, number, proposed.text_at("fingerprint")).status() == 200
+  expect release_correction(chair, number).status() == 201
 
   two_vowels = `{"rules":[{"from":["a","a"],"to":["ö","u"]}]}`
-  for fields in [
-    grammar_edit("pattern", source, saga("na"), 3),
-    grammar_edit("vowel_change", name, two_vowels),
-  ] {
-    expect propose_correction(member, fields).status() == 201
-  }
+  expect propose_correction(member, grammar_edit("vowel_change", name, two_vowels)).status() == 201
 }
 
 // Takes words through every state, so that the next two tests find a working request for each
@@ -1407,13 +1397,12 @@ fn set_up(name: Str) -> Customer {
   accept(member, word)
   expect accept_clash(chair, word, "{stem}i", existing).status() == 200
   expect release(chair, [word]).status() == 201
+  correct_in_stages(chair, member, name)
 
   draft = propose(member, compound("ör", word))
   expect revise(member, draft, compound_of_form(word, "EFET", existing)).status() == 200
   expect set_exception(member, word, "EFET", ["{stem}u"]).status() == 200
   for id in [word, draft] { accept(member, id) }
-
-  correct_in_stages(chair, member, name, stem)
 
   passwords = json.object()
     .put("password", "{name}-careful password")
