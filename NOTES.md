@@ -1,12 +1,13 @@
 # Notes
 
 ## Open questions about the spec
-- **Should a correction's reason cover later changes to its words?** Its batch releases each word as
-  it stands, as the ticket says. So if a second correction, or an accepted edit, reaches a word first,
-  that goes out too, under the first one's reason, and the second no longer lists the word.
-- **Should a preview list a word that only gains an orphan cell?** If a correction drops or renames a
-  cell that an exception keeps, and changes nothing else in that word, its draft stays the same. It
-  isn't listed, so members see the orphan only on the word, after adoption.
+- **How should a change to nothing but a compound's parts reach readers?** Say that a member gives it
+  another head that's spelled the same. That drafts no erratum, as the ticket asks, so there's nothing
+  to release, and by rule 4 readers keep the parts that were released. They get the new ones with the
+  word's next erratum, such as a reworded meaning.
+- **Should a part that isn't published have an `id`?** The ticket gives one to each of the committee's
+  words, but this one wouldn't open, and would tell readers of unpublished work (rule 6). So it has none
+  until it's published.
 
 ## Rules that must always hold
 1. When I look up a form, I get every published word that has it, and no other word.
@@ -23,6 +24,9 @@
 8. Adopting a correction does exactly what its preview showed, and accepts no other change to a word.
 9. A correction's batch has all of its waiting errata, or nothing is released.
 10. Readers learn nothing of a correction until a batch releases its words.
+11. A part's `id` leads to the very word that the compound was built from when it was released, and
+    never to another that's spelled the same.
+12. A word has the same `parts` in a lookup, in the list of published words and on its own page.
 
 ## Other rules
 - Forms are the same if they differ only in case. Accents count. A lookup takes decomposed letters
@@ -57,6 +61,14 @@
   that then come out the same are both listed. A compound's own exceptions stay as entered.
 - A compound may be released before its parts are, which shows readers their forms. An erratum may go
   out without the others from the same correction, so a part's compounds may keep the old forms.
+- A word's `parts` are taken from its build as it is released, and stay until its next release. An
+  acceptance doesn't cover them. A part gains its `id` as soon as that word is published too.
+- A part's `text` is as the part stands at that release. But if the part is published, and the compound's
+  own exceptions hide a change to it that readers haven't had, the text is the published one. A head that
+  has lost all of its forms, and was never published, has no `text`.
+- A word that was published before `parts` existed gets them from its build at the first start. If a
+  change that's waiting makes it unsure that those are the released ones, it has none until its next
+  release. An earlier change of build that left its forms alone can't be noticed.
 - Dictionary entries are full tables, so no pattern changes them. Correcting one reaches compounds.
 - A correction can leave a word with no table, as by dropping the cell that a compound's first part
   names. The word then shows a `problem` and can't be accepted or released. Readers keep what they had.
@@ -78,9 +90,10 @@
   is. It's outdated once that has another revision. Any member may withdraw it until it's adopted.
   Corrections are listed oldest first, and their numbers aren't reused.
 - Its preview lists each word whose draft it would change, as that word would be just after adoption.
-  Gaining or losing a table counts, and so does another `problem`, but a new order of the cells doesn't.
-  A word that loses its table has no `changes`, as in an erratum, and one that gains a table has every
-  cell there. A correction's fingerprint changes whenever anything in its list does.
+  Gaining or losing a table counts, and so does another `problem`, but a new order of the cells doesn't,
+  and nor does gaining an orphan cell. A word that loses its table has no `changes`, as in an erratum, and
+  one that gains a table has every cell there. A correction's fingerprint changes whenever anything in
+  its list does.
 - Adoption makes the edit, and records the member's acceptance of each listed word that was
   `published`, `accepted` or `erratum_accepted`, in place of any earlier one. It records none for a word
   that's left with no table or is back as it was published, and accepts no clash. Any other word's old
@@ -90,6 +103,7 @@
   since, and that have an erratum now. Its batch releases all of them as they stand, under the usual
   checks, and shows its reason. A word that goes out in an ordinary batch shows none. If all of them do,
   the correction stays `adopted`, with nothing to release.
+- A reason belongs to its batch, even if that carries other changes to its words.
 - The existing forms are those of the dictionary, of published words, and of the other words in the
   same batch.
 - The chair's acceptance of a clash is for one word, one form and one other word. If two words in a
@@ -116,7 +130,7 @@
 - An import has at most 1,000 entries and 1 MiB, and entries that repeat are kept as separate words.
   So one that's sent twice doubles its clashes, until the chair removes the entries one by one. Any
   other request has at most 128 KiB. Members have no quota.
-- Readers see only published words, and not the dictionary.
+- Readers see only published words and their parts, and not the rest of the dictionary.
 - A word's id has the time that it was proposed in it, which readers can tell. Words are listed in
   that order.
 - A word can be withdrawn until it's published, unless a compound uses it. Patterns and vowel changes
