@@ -10,6 +10,11 @@ published word, the word has a draft erratum, which is accepted and released as 
 A pattern or a vowel change can be edited directly, or through a stored correction. Members preview
 that and adopt it, which accepts its errata, and the chair releases them in one batch with its reason.
 
+**A reason belongs to its batch, even if that carries other changes to its words.** Each word goes out as
+it stands, with any other correction or accepted edit that has reached it. So release a correction before
+you adopt another that reaches the same words, or else write the later reason to cover both, and release
+that one.
+
 ## Running it
 
     stet build
