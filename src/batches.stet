@@ -6,6 +6,7 @@ import server/verbs { Verbs }
 import ./corrections
 import ./inheritance { sources_of }
 import ./lexicon
+import ./parts
 import ./state { Batch, Correction, database, Publication, Release, says_something, Stamp, State }
 
 pub fn add_routes(edit router: http.Router<Text>) {
@@ -78,6 +79,7 @@ fn release(chair: Staff<Text>, request: Request, new: NewBatch) -> Response {
       }
     }
 
+    record_parts(edit state, words)
     http.json_of(201, Released { number })
   })
 }
@@ -152,6 +154,13 @@ fn publish_all(edit state: State, batch: Int, words: [Chosen]) {
     invariant lists_just(old state, state, batch, words[..i])
 
     publish(edit state, batch, chosen) catch refusal { fail Fault { at: i, refusal } }
+  }
+}
+
+fn record_parts(edit state: State, words: [Chosen]) {
+  for chosen in words {
+    word = state.words.get(chosen.id) else panic("it has just been published")
+    state.published_parts.put(chosen.id, parts.of(state, word.build))
   }
 }
 

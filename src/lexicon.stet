@@ -81,6 +81,12 @@ fn inflect_part(state: State, id: Str, edit parts: Int) -> Inflected {
   Inflected { class: entry.class, table: entry.table }
 }
 
+// The table that a word or a dictionary entry gives to its compounds today, if it has one.
+pub fn table_of_part(state: State, id: Str) -> Table? {
+  var parts = 0
+  (inflect_part(state, id, edit parts) catch _ { return none }).table
+}
+
 fn inflect_compound(state: State, build: Compound, edit parts: Int) -> Inflected {
   first: Text = match build.first {
     :letters(letters) => letters

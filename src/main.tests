@@ -1269,6 +1269,215 @@ test "a batch names either words or an adopted correction" {
 }
 
 // This runs many times, with a crash, a power loss or a bad disk at each write and sync in turn.
+data Compounds {
+  postur: Text,
+  island: Text,
+  tolva: Text,
+  spjaldtolva: Text,
+  smaspjaldtolva: Text,
+  tolvupostur: Text,
+  islandstolva: Text,
+  nyisland: Text,
+}
+
+// Runs a scene with two dictionary entries, and tölva and five compounds in batch 1.
+fn with_compounds(scene: fn(TestClient, TestClient, Compounds)) {
+  with_committee((chair, anna) => {
+    expect anna.put("/patterns/saga", saga("na")).status() == 201
+    (postur, island) = (add_nominative(anna, "póstur"), add_entry(anna, "Ísland", "Íslands"))
+    tolva = propose(anna, from_stem("tölv", "saga"))
+    spjaldtolva = propose(anna, compound("spjald", tolva))
+    smaspjaldtolva = propose(anna, compound("smá", spjaldtolva))
+    tolvupostur = propose(anna, compound_of_form(tolva, "ÞFET", postur))
+    islandstolva = propose(anna, compound_of_form(island, "EFET", tolva))
+    nyisland = propose(anna, compound("ný", island))
+    words = [tolva, spjaldtolva, smaspjaldtolva, tolvupostur, islandstolva, nyisland]
+    for id in words { accept(anna, id) }
+    expect release(chair, words).int_at("number") == 1
+    scene(chair, anna, Compounds {
+      postur,
+      island,
+      tolva,
+      spjaldtolva,
+      smaspjaldtolva,
+      tolvupostur,
+      islandstolva,
+      nyisland,
+    })
+  })
+}
+
+// A part as JSON, with just the fields that are given.
+fn part(text: Str, cell: Str? = none, id: Str? = none) -> Text {
+  var fields = json.object().put("text", text)
+  if cell is some(name) { fields = fields.put("cell", name) }
+  if id is some(source) { fields = fields.put("id", source) }
+  fields.finish()
+}
+
+// Checks a word's own page, a lookup of its headword, and the list at two words to a page.
+fn expect_parts(id: Str, parts: [Text]) {
+  (reader, expected) = (anonymous(), "[{parts.join(",")}]")
+  word = reader.get("/published/{id}")
+  expect word.json_at("parts") == expected
+
+  headword = word.text_at("edition.headword")
+  at = look_up(headword).find(id) else panic("a lookup finds it")
+  expect reader_finds(headword).json_at("words.{at}.parts") == expected
+
+  var from = ""
+  loop {
+    page = reader.get("/published?limit=2&from={from}")
+    for i in 0..page.int_at("items.size") {
+      if page.text_at("items.{i}.id") != id { continue }
+      expect page.json_at("items.{i}.parts") == expected
+      return
+    }
+
+    from = page.text_at("next")
+  }
+}
+
+fn expect_first_parts(ids: Compounds) {
+  tolva = part("tölva", id: ids.tolva)
+  expect_parts(ids.tolva, [])
+  expect_parts(ids.spjaldtolva, [part("spjald"), tolva])
+  expect_parts(ids.smaspjaldtolva, [part("smá"), part("spjaldtölva", id: ids.spjaldtolva)])
+  expect_parts(ids.tolvupostur, [part("tölvu", "ÞFET", ids.tolva), part("póstur")])
+  expect_parts(ids.islandstolva, [part("Íslands", "EFET"), tolva])
+  expect_parts(ids.nyisland, [part("ný"), part("Ísland")])
+}
+
+fn reissue(chair: TestClient, ids: [Text]) {
+  for id in ids { accept(chair, id) }
+  expect release(chair, ids).status() == 201
+}
+
+test "a reader sees a compound's first part and head, on three routes and after a restart" {
+  with_compounds((_, anna, ids) => {
+    expect_first_parts(ids)
+    expect look_up("SPJALDTÖLVU") == [ids.spjaldtolva]
+    expect reader_finds("SPJALDTÖLVU").json_at("words.0.parts")
+      == `[{"text":"spjald"},{"text":"tölva","id":"` + ids.tolva + `"}]`
+    expect look_up("spjald").is_empty() and look_up("tölva") == [ids.tolva]
+
+    kill()
+    start([])
+    expect_first_parts(ids)
+    expect waiting_errata(anna).is_empty()
+    expect not anonymous().get("/batches/1/words").contains("parts")
+    expect not anna.get("/words/{ids.spjaldtolva}").contains("parts")
+  })
+}
+
+// Releases another tölva, with another meaning, and returns its id.
+fn publish_namesake(chair: TestClient, ids: Compounds) -> Text {
+  id = chair.post("/words", proposal(from_stem("tölv", "saga"), "a seeress")).text_at("id")
+  for form in ["tölva", "tölvu", "tölvna"] {
+    expect accept_clash(chair, id, form, ids.tolva).status() == 200
+  }
+
+  reissue(chair, [id])
+  id
+}
+
+test "a part leads to the word that it's built from, and not to one that's spelled the same" {
+  with_compounds((chair, _, ids) => {
+    second = publish_namesake(chair, ids)
+    expect_parts(publish(chair, compound("far", second)), [part("far"), part("tölva", id: second)])
+    expect_first_parts(ids)
+  })
+}
+
+test "a first part is the first variant of an exception" {
+  with_compounds((chair, anna, ids) => {
+    thota = propose(anna, from_stem("þot", "saga"))
+    expect set_exception(anna, thota, "ÞFET", ["þotu", "þoti"]).status() == 200
+    reissue(chair, [thota])
+    id = publish(chair, compound_of_form(thota, "ÞFET", ids.postur))
+    expect look_up("þotupóstur") == [id]
+    expect_parts(id, [part("þotu", "ÞFET", thota), part("póstur")])
+  })
+}
+
+test "a correction reaches a compound's parts when it's released" {
+  with_compounds((chair, anna, ids) => {
+    fields = grammar_edit("pattern", "saga", saga("na").replace(`"u"`, `"i"`))
+    expect propose_correction(anna, fields).status() == 201
+    expect adopt(anna, 1).status() == 200
+    expect_first_parts(ids)
+
+    expect release_correction(chair, 1).status() == 201
+    expect look_up("tölvipóstur") == [ids.tolvupostur]
+    expect_parts(ids.tolvupostur, [part("tölvi", "ÞFET", ids.tolva), part("póstur")])
+    lost = reader_finds("tölvupóstur")
+    expect lost.text_at("replaced.0.id") == ids.tolvupostur and not lost.contains("parts")
+  })
+}
+
+test "a new build reaches a compound's parts when its erratum is released" {
+  with_compounds((chair, anna, ids) => {
+    expect revise(anna, ids.islandstolva, compound("lands", ids.tolva)).status() == 200
+    expect revise(anna, ids.nyisland, from_stem("nýland")).status() == 200
+    accept(anna, ids.islandstolva)
+    expect_first_parts(ids)
+
+    reissue(chair, [ids.islandstolva, ids.nyisland])
+    expect look_up("landstölva") == [ids.islandstolva]
+    expect_parts(ids.islandstolva, [part("lands"), part("tölva", id: ids.tolva)])
+    expect_parts(ids.nyisland, [])
+  })
+}
+
+test "a change to nothing but the parts drafts no erratum, and waits for the next one" {
+  with_compounds((chair, anna, ids) => {
+    second = publish_namesake(chair, ids)
+    expect revise(anna, ids.spjaldtolva, compound("spjald", second)).status() == 200
+    expect waiting_errata(anna).is_empty()
+    expect_first_parts(ids)
+
+    expect redefine(anna, ids.spjaldtolva, "a flat seeress").status() == 200
+    reissue(chair, [ids.spjaldtolva])
+    expect_parts(ids.spjaldtolva, [part("spjald"), part("tölva", id: second)])
+  })
+}
+
+test "a part has no id until it's published" {
+  with_compounds((chair, anna, _) => {
+    (thota, veira) =
+      (propose(anna, from_stem("þot", "saga")), propose(anna, from_stem("veir", "saga")))
+    id = publish(chair, compound_of_form(thota, "ÞFET", veira))
+    accept(anna, veira)
+    expect_parts(id, [part("þotu", "ÞFET"), part("veira")])
+    reissue(chair, [veira])
+    expect_parts(id, [part("þotu", "ÞFET"), part("veira", id: veira)])
+    reissue(chair, [thota])
+    expect_parts(id, [part("þotu", "ÞFET", thota), part("veira", id: veira)])
+  })
+}
+
+test "a rebuild that comes during a release either stops it or waits for the next" {
+  with_committee((chair, anna) => {
+    app = publish(chair, from_stem("app"))
+    id = propose(anna, compound("smá", app))
+    accept(anna, id)
+    batch = batch_of(chair, [id])
+    rebuilt = `{"revision":1,` + proposal(compound("ör", app))[1..]
+    statuses = simulate(only: [], () => tasks.map_index(2, i => {
+      (if i == 0 {
+        chair.post("/batches", batch)
+      } else {
+        anna.put("/words/{id}", rebuilt)
+      }).status()
+    }))
+
+    expect statuses[1] == 200 and statuses[0] is 201 | 409
+    if statuses[0] == 201 { expect_parts(id, [part("smá"), part("app", id: app)]) }
+    reissue(chair, [id])
+    expect_parts(id, [part("ör"), part("app", id: app)])
+  })
+}
+
 test "whatever fails, a batch is released whole or not at all, and a retry releases it once" {
   with_committee((chair, anna) => {
     ids = [propose(anna, from_stem("app")), propose(anna, from_stem("blogg"))]

@@ -44,6 +44,7 @@ pub fn drafts_change_no_reply(state: State, edit other: State, get: Get) -> Proo
   other.published = copy state.published
   other.batches = copy state.batches
   other.releases = copy state.releases
+  other.published_parts = copy state.published_parts
   (before, after) = (outcome_of(state, get), outcome_of(other, get))
   proof_only(identical(before, after))
 }

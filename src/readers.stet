@@ -18,8 +18,24 @@ pub fn add_routes(edit router: http.Router<Text>) {
   router.read("GET /batches/:number/words", list_releases)
 }
 
+pub data PartView is Json { text: Text?, cell: Text?, id: Text? }
+
+// A compound may be released before its parts, and those have no id until readers can open them.
+fn parts_of(state: State, id: Str) -> List<PartView> {
+  (state.published_parts.get(id) else []).map(part => {
+    is_published = part.source is some(source) and state.published.has(source)
+    PartView { text: part.text, cell: part.cell, id: if is_published { part.source } else { none } }
+  })
+}
+
 // `cells` are the ones that have the form.
-pub data Found is Json { id: Text, cells: List<Text>, batch: Int, edition: Edition }
+pub data Found is Json {
+  id: Text,
+  cells: List<Text>,
+  batch: Int,
+  edition: Edition,
+  parts: List<PartView>,
+}
 
 fn words_with(state: State, form: Str) -> List<Found> {
   // Every published word that has the form is found.
@@ -49,7 +65,13 @@ fn words_with(state: State, form: Str) -> List<Found> {
   state.published.all_with_key(it => it.form, key).to_list().map(((id, publication)) => {
     cells = inflection.cells_by_key(publication.edition.table).get(key)
       else panic("it's indexed by this form")
-    Found { id, cells, batch: publication.batch, edition: publication.edition }
+    Found {
+      id,
+      cells,
+      batch: publication.batch,
+      edition: publication.edition,
+      parts: parts_of(state, id),
+    }
   })
 }
 
@@ -168,14 +190,19 @@ fn show_form(_: Anyone, request: Request, form: Str) -> Lookup {
   database.read(request, state => look_up(state, form))
 }
 
-pub data PublishedWord is Json { id: Text, batch: Int, edition: Edition }
+pub data PublishedWord is Json { id: Text, batch: Int, edition: Edition, parts: List<PartView> }
 
-fn word_view(id: Str, publication: Publication) -> PublishedWord {
-  PublishedWord { id, batch: publication.batch, edition: publication.edition }
+fn word_view(state: State, id: Str, publication: Publication) -> PublishedWord {
+  PublishedWord {
+    id,
+    batch: publication.batch,
+    edition: publication.edition,
+    parts: parts_of(state, id),
+  }
 }
 
 pub fn words(state: State, page: Page) -> Listing<PublishedWord> {
-  Listing(state.published.all().page(page.from, page.limit, (id, row) => word_view(id, row)))
+  Listing(state.published.all().page(page.from, page.limit, (id, row) => word_view(state, id, row)))
 }
 
 fn list_words(_: Anyone, request: Request, page: Page) -> Listing<PublishedWord> {
@@ -183,7 +210,7 @@ fn list_words(_: Anyone, request: Request, page: Page) -> Listing<PublishedWord>
 }
 
 pub fn word(state: State, id: Str) -> PublishedWord {
-  word_view(id, error.found(state.published.get(id)))
+  word_view(state, id, error.found(state.published.get(id)))
 }
 
 fn show_word(_: Anyone, id: Str) -> PublishedWord { word(database.state(), id) }

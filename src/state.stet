@@ -136,6 +136,10 @@ pub fn ClashAcceptance.counts_for(self, edition: Edition, cells: [Text]) -> Bool
 // The edition that readers get, and the number of the batch that released it.
 pub data Publication { edition: Edition, batch: Int }
 
+// The first part or the head of a compound, as it was released. `source` is the id of a word or a
+// dictionary entry, which readers may not be meant to know of.
+pub data Part { text: Text?, cell: Text? = none, source: Text? = none }
+
 // Only a correction's batch has a reason. It's a copy, since readers never see the correction.
 pub data Batch { title: Text, released: Stamp, reason: Text? = none }
 
@@ -215,6 +219,9 @@ pub type State {
   pub published: store.Table<Text, Publication, store.InMemory, ByForm> = store.Table(),
   pub batches: store.Table<Int, Batch> = store.Table(),
   pub releases: Releases = store.Table(),
+
+  // Each published word's parts, which a word from a stem has none of.
+  pub published_parts: store.Table<Text, List<Part>> = store.Table(),
 }
 
 pub State is store.Tables { clash_acceptances as store.key_version(2, by: first_ruling) }
@@ -447,7 +454,7 @@ fn leaves_grammar(before: State, after: State) -> Bool {
 }
 
 fn leaves_drafts(before: State, after: State) -> Bool {
-  // A new table won't compile until it's listed here. The last four are the chair's.
+  // A new table won't compile until it's listed here. The last five are the chair's.
   State {
     dictionary,
     vowel_changes: _,
@@ -461,6 +468,7 @@ fn leaves_drafts(before: State, after: State) -> Bool {
     published: _,
     batches: _,
     releases: _,
+    published_parts: _,
   } = after
 
   leaves_grammar(before, after)
