@@ -157,10 +157,12 @@ fn publish_all(edit state: State, batch: Int, words: [Chosen]) {
   }
 }
 
+// This follows the whole batch's publication, which may have a compound before its parts.
 fn record_parts(edit state: State, words: [Chosen]) {
   for chosen in words {
     word = state.words.get(chosen.id) else panic("it has just been published")
-    state.published_parts.put(chosen.id, parts.of(state, word.build))
+    edition = state.published.get(chosen.id)?.edition else panic("it has just been published")
+    state.published_parts.put(chosen.id, parts.of(state, word.build, edition))
   }
 }
 

@@ -128,7 +128,7 @@ pub data Ending is Json { cell: Name, ending: Letters, vowel_change: Name? = non
 pub type Endings = List<Ending> where 1 <= it.size <= max_forms
 
 // "Suður" and "Ísland" give "Suðurísland", but "Suður-Ísland" and "örDNA" keep their capitals.
-fn join(first: Str, form: Str) -> Text {
+pub fn join(first: Str, form: Str) -> Text {
   claim result == inheritance.joined(first, form)
 
   initial = form.chars.first() else return first

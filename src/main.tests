@@ -1456,6 +1456,60 @@ test "a part has no id until it's published" {
   })
 }
 
+test "a compound that goes out before its parts' errata has the parts that its forms show" {
+  with_compounds((chair, anna, ids) => {
+    id = publish(chair, compound_of_form(ids.tolva, "ÞFET", ids.spjaldtolva))
+    correct(anna, "/patterns/saga", pattern("feminine", [("NFET", "e"), ("ÞFET", "i")]))
+    reissue(chair, [id])
+    expect look_up("tölvispjaldtölve") == [id]
+    expect_parts(id, [part("tölvi", "ÞFET", ids.tolva), part("spjaldtölve", id: ids.spjaldtolva)])
+  })
+}
+
+test "a compound's parts don't give away a correction that its exceptions hide" {
+  with_compounds((chair, anna, ids) => {
+    endings = pattern("feminine", [("NFET", "e"), ("ÞFET", "i"), ("EFFT", "na")])
+    expect propose_correction(anna, grammar_edit("pattern", "saga", endings)).status() == 201
+    expect adopt(anna, 1).status() == 200
+    expect set_exception(anna, ids.tolvupostur, "NFET", ["tölvupóstr"]).status() == 200
+    expect set_exception(anna, ids.spjaldtolva, "NFET", ["spjaldtölva"]).status() == 200
+    reissue(chair, [ids.tolvupostur, ids.spjaldtolva])
+    expect_parts(ids.tolvupostur, [part("tölvu", "ÞFET", ids.tolva), part("póstur")])
+    expect_parts(ids.spjaldtolva, [part("spjald"), part("tölva", id: ids.tolva)])
+
+    // There's nothing to hide if the head is in the same batch, even further down.
+    expect redefine(anna, ids.spjaldtolva, "a tablet").status() == 200
+    reissue(chair, [ids.spjaldtolva, ids.tolva])
+    expect_parts(ids.spjaldtolva, [part("spjald"), part("tölve", id: ids.tolva)])
+  })
+}
+
+test "a compound's parts don't give away its head's new capital" {
+  with_committee((chair, anna) => {
+    app = publish(chair, from_stem("app"))
+    expect revise(anna, app, from_stem("App")).status() == 200
+    expect_parts(publish(chair, compound("smá", app)), [part("smá"), part("app", id: app)])
+    expect_parts(publish(chair, compound("ör-", app)), [part("ör-"), part("App", id: app)])
+  })
+}
+
+test "a compound whose head has lost all of its forms is still released" {
+  is_published = each(true, false)
+  with_committee((chair, anna) => {
+    expect anna.put("/patterns/saga", saga("na")).status() == 201
+    head = propose(anna, from_stem("þot", "saga"))
+    expect set_exception(anna, head, "NFET", []).status() == 200
+    if is_published { reissue(chair, [head]) }
+    id = propose(anna, compound("smá", head))
+    expect set_exception(anna, id, "NFET", ["smáþota"]).status() == 200
+    correct(anna, "/patterns/saga", pattern("feminine", [("NFET", "a")]))
+    expect anna.get("/words/{head}").text_at("problem") == "no_forms"
+
+    reissue(chair, [id])
+    expect_parts(id, [part("smá"), if is_published { part("þotu", id: head) } else { `{}` }])
+  })
+}
+
 test "a rebuild that comes during a release either stops it or waits for the next" {
   with_committee((chair, anna) => {
     app = publish(chair, from_stem("app"))
