@@ -1633,6 +1633,25 @@ test "a reader can't tell that an erratum or a clash has been accepted" {
   })
 }
 
+test "a reader can't tell that a compound or its parts have been changed" {
+  two_worlds.run(with_server, worlds => {
+    chair = log_in("chair")
+    add_grammar(chair)
+    (app, phone) = (publish(chair, from_stem("app")), add_entry(chair, "sími", "síma"))
+    draft = propose(chair, from_stem("blogg"))
+    id = publish(chair, compound_of_form(app, "EFET", phone))
+    _ = publish(chair, compound("ör", draft))
+    _ = worlds.secretly(owner: chair, outsiders: [anonymous()], () => {
+      expect chair.put("/dictionary/{phone}", entry("Sími", "Síma")).status() == 200
+      expect revise(chair, id, compound("apps", phone)).status() == 200
+      expect revise(chair, draft, from_stem("vlogg")).status() == 200
+      set_exception(chair, app, "EFET", ["appar"])
+    })
+
+    worlds.also_get(["/forms/appss%C3%ADmi", "/forms/%C3%B6rblogg"])
+  })
+}
+
 // Takes one correction through to its release, and leaves another proposed.
 fn correct_in_stages(chair: TestClient, member: TestClient, name: Str) {
   plural = neuter.replace(`"u"`, json.quote(name)).replace(`"a"`, `"na"`)

@@ -16,6 +16,10 @@ pub type Made =
 // `seen` is the word as it was when the chair ruled.
 pub data Ruling { form: Text, other: Text, reason: Text, seen: Edition }
 
+// `word` is the word or the dictionary entry that it comes from.
+pub data Part { text: Text?, cell: Text? = none, word: Int? = none }
+pub data ShownPart is Json { text: Text?, cell: Text?, id: Text? }
+
 pub data Word {
   id: Text,
   made: Made,
@@ -23,6 +27,7 @@ pub data Word {
   exceptions: Table = Table(),
   accepted: Edition? = none,
   published: Edition? = none,
+  published_parts: List<Part> = [],
   rulings: List<Ruling> = [],
   is_removed: Bool = false,
 }
@@ -223,6 +228,43 @@ pub fn Model.may_release(self, batch: [Int]) -> Bool {
       rival = if is_current { @edition(other) } else { @words[other].published }
       other == word or @clashes_with(word, other, "", rival).all(clash => clash.is_accepted)
     })
+  })
+}
+
+// The parts of a word whose batch has just been published.
+pub fn Model.released_parts(self, word: Int) -> List<Part> {
+  (first, head) = match @words[word].made {
+    :after_letters(letters, head) => (Part { text: letters }, head)
+    :after_form(source, cell, head) =>
+      (Part { text: @first_text(word, source, cell, head), cell, word: source }, head)
+    :stem(_, _) | :existing(_, _) => return []
+  }
+
+  letters = first.text else panic("a released compound has a first part")
+  (new, known) = (@edition(head)?.headword, @words[head].published?.headword)
+  spelling = [known, new].filter_map(text => text)
+  headword = @edition(word)?.headword
+  text = spelling.first_where(text => some(join(letters, text)) == headword) else spelling.first()
+  [first, Part { text, word: head }]
+}
+
+fn Model.first_text(self, word: Int, source: Int, cell: Str, head: Int) -> Text? {
+  (new, own) = (try @table(source)?.get(cell)?.first(), try @table(word))
+  for name, forms in after(new, try @table(head)) {
+    if not forms.is_empty() and own[name].first() == forms.first() { return new }
+  }
+
+  @words[source].published?.table.get(cell)?.first() else new
+}
+
+pub fn Model.shown_parts(self, word: Word) -> List<ShownPart> {
+  word.published_parts.map(part => {
+    var shown = ShownPart { text: part.text, cell: part.cell, id: none }
+    if part.word is some(source) and @words[source].published is not none {
+      shown.id = @words[source].id
+    }
+
+    shown
   })
 }
 

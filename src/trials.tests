@@ -4,7 +4,8 @@ import json { Json }
 import random
 import server/scenarios { TestClient, anonymous, kill, start }
 import ./model {
-  Clash, Correction, Edit, Edition, Line, Made, Model, Pattern, Release, Replaced, Table, Word,
+  Clash, Correction, Edit, Edition, Line, Made, Model, Pattern, Release, Replaced, ShownPart, Table,
+  Word,
 }
 import ./scenes
 
@@ -294,6 +295,10 @@ fn Trial.record_batch(edit self, batch: [Int]) {
     @model.words[chosen].published = edition
   }
 
+  for chosen in batch {
+    @model.words[chosen].published_parts = @model.released_parts(chosen)
+  }
+
   @model.batches.push(released)
 }
 
@@ -501,20 +506,38 @@ fn Trial.expect_same_corrections(edit self) {
   }
 }
 
-data Found is Json { id: Text, cells: List<Text>, edition: Edition }
+data Found is Json { id: Text, cells: List<Text>, edition: Edition, parts: List<ShownPart> }
 data Lookup is Json { words: List<Found>, replaced: List<Replaced> }
 
 fn Trial.expect_same_lookups(self) {
   for form in @ever_published.union(Set.of(stems)) {
     having = @model.words.filter_map(word => {
       edition = try word.published
-      found = Found { id: word.id, cells: model.cells_with(edition.table, form), edition }
+      found = Found {
+        id: word.id,
+        cells: model.cells_with(edition.table, form),
+        edition,
+        parts: @model.shown_parts(word),
+      }
+
       if found.cells.is_empty() { none } else { found }
     })
 
     found = json.decode<Lookup>(anonymous().get("/forms/{form.percent_encode()}").body)
     expect found.words == having
     expect found.replaced == @model.new_words().filter_map(word => @model.replaced(word, form))
+  }
+}
+
+data Published is Json { id: Text, parts: List<ShownPart> }
+
+fn Trial.expect_same_parts(self) {
+  published = @model.words
+    .filter(word => word.published is not none)
+    .map(word => Published { id: word.id, parts: @model.shown_parts(word) })
+  expect json.decode<Items<Published>>(anonymous().get("/published").body).items == published
+  for word in published {
+    expect json.decode<Published>(anonymous().get("/published/{word.id}").body) == word
   }
 }
 
@@ -545,6 +568,7 @@ pub fn compare(seed: u64, chair: TestClient, member: TestClient) {
     trial.expect_same_drafts()
     trial.expect_same_corrections()
     trial.expect_same_lookups()
+    trial.expect_same_parts()
   }
 
   trial.expect_same_batches()
