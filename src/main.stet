@@ -19,6 +19,7 @@ import ./privacy
 import ./readers
 import ./review
 import ./state { chair_role, database }
+import ./upgrade
 import ./words
 
 fn add_routes(edit router: http.Router<Text>) {
@@ -48,6 +49,7 @@ fn main() {
   http_config.validate(host)
   with saved_state.Store = database.open() {
     members.add_admin_from_env("CHAIR_NAME", "CHAIR_PASSWORD", database, chair_role)
+    upgrade.add_missing_parts()
     cores.each(config.core_count(port), _ => {
       http.serve(
         host,

@@ -2,7 +2,7 @@ import json
 import tasks
 import server/access_test { Customer }
 import server/request_search
-import server/scenarios { Reply, TestClient, anonymous, kill, start }
+import server/scenarios { Reply, TestClient, anonymous, kill, power_loss, start }
 import server/two_worlds
 import ./trials
 import ./scenes {
@@ -1507,6 +1507,30 @@ test "a compound whose head has lost all of its forms is still released" {
 
     reissue(chair, [id])
     expect_parts(id, [part("smá"), if is_published { part("þotu", id: head) } else { `{}` }])
+  })
+}
+
+fn main_after_earlier_build() -> u8 {
+  if Env.get("EARLIER") == "yes" {
+    upgrade.save_earlier_state() catch _ { return 1 }
+  }
+
+  main()
+}
+
+test "the first start gives parts to an earlier build's words, and later starts leave them" {
+  scenarios.run(main_after_earlier_build, settings: scenes.chair_settings + ["EARLIER=yes"], () => {
+    chair = log_in("chair")
+    mail = [part("tölvu", "ÞFET", "tolva"), part("póstur")]
+    expect_parts("mail", mail)
+    expect_parts("tablet", [])
+
+    expect revise(chair, "mail", compound("tölvu", "entry")).status() == 200
+    reissue(chair, ["tablet"])
+    power_loss()
+    start(["EARLIER=no"])
+    expect_parts("mail", mail)
+    expect_parts("tablet", [part("far"), part("tölva", id: "tolva")])
   })
 }
 

@@ -22,7 +22,8 @@ pub data PartView is Json { text: Text?, cell: Text?, id: Text? }
 
 // A compound may be released before its parts, and those have no id until readers can open them.
 fn parts_of(state: State, id: Str) -> List<PartView> {
-  (state.published_parts.get(id) else []).map(part => {
+  parts = state.published_parts.get(id) else panic("each published word's parts are recorded")
+  parts.map(part => {
     is_published = part.source is some(source) and state.published.has(source)
     PartView { text: part.text, cell: part.cell, id: if is_published { part.source } else { none } }
   })

@@ -1,0 +1,135 @@
+import server/saved_state { Tx }
+import server/store
+import ./inflection { Ending, Endings, Table }
+import ./spelling { Form, Letters }
+import ./state { Batch, Build, Compound, Entry, FirstPart, FormOf, FromStem, Pattern, Stamp }
+
+// In seconds.
+const before_release = 0
+const release = 1
+const after_release = 2
+
+fn stamp(second: Int) -> Stamp { Stamp { by: "anna", at: Moment.from_seconds(second) } }
+
+fn put_pattern(edit state: State, name: Str, nominative: Letters, accusative: Letters) {
+  endings: Endings = [
+    Ending { cell: "NFET", ending: nominative },
+    Ending { cell: "ÞFET", ending: accusative },
+  ]
+  state.patterns.put(name, Pattern { class: :feminine, endings, revision: 1, saved: stamp(0) })
+}
+
+fn put_entry(edit state: State, form: Str) {
+  state.dictionary.put("entry", Entry {
+    class: :masculine,
+    table: Map.of_pairs([("NFET", [form])]),
+  })
+}
+
+fn put_word(edit state: State, id: Str, build: Build, second: Int = before_release) {
+  state.words.put(id, Word { build, meaning: "a thing", revision: 1, saved: stamp(second) })
+}
+
+fn compound(first: FirstPart, head: Str) -> Build { :compound(Compound { first, head }) }
+
+// tölva and two compounds, as an earlier build published them, and another tölva that isn't out.
+fn earlier_state() -> State {
+  var state = State {}
+  put_pattern(edit state, "saga", "a", "u")
+  put_pattern(edit state, "other", "a", "i")
+  put_entry(edit state, "póstur")
+  put_word(edit state, "tolva", :stem(FromStem { stem: "tölv", pattern: "saga" }))
+  put_word(edit state, "namesake", :stem(FromStem { stem: "tölv", pattern: "other" }))
+  put_word(edit state, "tablet", compound(:letters("spjald"), "tolva"))
+  put_word(edit state, "mail", compound(:form_of(FormOf { id: "tolva", cell: "ÞFET" }), "entry"))
+  state.batches.put(1, Batch { title: "Spring", released: stamp(release) })
+  for id in ["tolva", "tablet", "mail"] {
+    word = state.words.get(id) else panic("it was just put")
+    edition = lexicon.draft_of(state, word).edition() else panic("it has a table")
+    state.published.put(id, Publication { edition, batch: 1 })
+  }
+
+  state
+}
+
+fn edit_tablet(edit state: State, change: fn(edit Word)) {
+  var word = state.words.get("tablet") else panic("it's there")
+  change(edit word)
+  state.words.put("tablet", Word { ..word, saved: stamp(after_release) })
+}
+
+type Waiting =
+  | nothing
+  | meaning
+  | exception
+  | both_endings
+  | dropped_cell
+  | entry
+  | letters
+  | namesake
+
+fn add_waiting(edit state: State, waiting: Waiting) {
+  match waiting {
+    :nothing => {}
+    :meaning => edit_tablet(edit state, word => { word.meaning = "a tablet" })
+    :exception => edit_tablet(edit state, word => { word.exceptions["NFET"] = ["spjald"] })
+    :both_endings => put_pattern(edit state, "saga", "e", "i")
+    :dropped_cell => _ =
+      state.patterns.update("saga", row => { row.endings = [Ending { cell: "NFET", ending: "a" }] })
+    :entry => put_entry(edit state, "postur")
+    :letters => put_word(edit state, "tablet", compound(:letters("far"), "tolva"), after_release)
+    :namesake =>
+      put_word(edit state, "tablet", compound(:letters("spjald"), "namesake"), after_release)
+  }
+}
+
+// The tables that `earlier_state` fills, with no rules.
+type Earlier {
+  dictionary: store.Table<Text, Entry> = store.Table(),
+  patterns: store.Table<Text, Pattern> = store.Table(),
+  words: store.Table<Text, Word> = store.Table(),
+  published: store.Table<Text, Publication> = store.Table(),
+  batches: store.Table<Int, Batch> = store.Table(),
+}
+
+Earlier is store.Tables
+
+Earlier is saved_state.Stored {
+  fn rules(_before: Earlier, _after: Earlier, edit _tx: Tx) {}
+}
+
+// Leaves `earlier_state` on the disk, with a new build waiting for the word "tablet".
+pub fn save_earlier_state() {
+  var state = earlier_state()
+  add_waiting(edit state, :letters)
+  earlier = saved_state.Database<Earlier>.new()
+  with saved_state.Store = earlier.open() {
+    earlier.change(rules.no_caller(), (saved, _) => {
+      for (id, row) in state.dictionary.all().to_list() { saved.dictionary.put(id, row) }
+      for (id, row) in state.words.all().to_list() { saved.words.put(id, row) }
+      for (id, row) in state.published.all().to_list() { saved.published.put(id, row) }
+      for (name, row) in state.patterns.all().to_list() { saved.patterns.put(name, row) }
+      for (number, row) in state.batches.all().to_list() { saved.batches.put(number, row) }
+    })
+
+    earlier.close()
+  }
+}
+
+test "an earlier build's word gets the parts that it was released with, or else none" {
+  var state = earlier_state()
+  waiting = each(Waiting.all)
+  add_waiting(edit state, waiting)
+  add_parts(edit state, lacking_parts(state))
+  expect lacking_parts(state).is_empty() and state.published_parts.size() == 3
+  expect state.published_parts.get("tolva") is some([])
+
+  tablet: List<Part> = [Part { text: "spjald" }, Part { text: "tölva", source: "tolva" }]
+  mail: List<Part> = [
+    Part { text: "tölvu", cell: "ÞFET", source: "tolva" },
+    Part { text: "póstur", source: "entry" },
+  ]
+  expect state.published_parts.get("tablet")
+    == some(if waiting is :letters | :namesake { [] } else { tablet })
+  expect state.published_parts.get("mail") == some(if waiting is :entry { [] } else { mail })
+}
