@@ -140,6 +140,16 @@ pub data Publication { edition: Edition, batch: Int }
 // dictionary entry, which readers may not be meant to know of.
 pub data Part { text: Text?, cell: Text? = none, source: Text? = none }
 
+// Whether these are just its first part and its head, each with the id and the cell that it names.
+pub fn Build.is_made_of(self, parts: [Part]) -> Bool {
+  :compound(compound) = self else return parts.is_empty()
+  [first, head] = parts else return false
+  head.source == some(compound.head) and head.cell is none and match compound.first {
+    :letters(letters) => first.text == some(letters) and first.cell is none and first.source is none
+    :form_of(form) => first.source == some(form.id) and first.cell == some(form.cell)
+  }
+}
+
 // Only a correction's batch has a reason. It's a copy, since readers never see the correction.
 pub data Batch { title: Text, released: Stamp, reason: Text? = none }
 
@@ -407,6 +417,16 @@ pub State is saved_state.Stored {
       tx.keeps_rule("a word is released with its exceptions", publishes_exceptions(before, after))
     proved require kept_released_exceptions
 
+    kept_released_parts = tx.keeps_rule(
+      "a word is released with the parts of its build",
+      publishes_parts(before, after),
+    )
+    proved require kept_released_parts
+
+    kept_parts =
+      tx.keeps_rule("a word's parts stay until it's released again", keeps_parts(before, after))
+    proved require kept_parts
+
     kept_cleared = tx.keeps_rule(
       "no word is released with a clash that the chair hasn't accepted",
       publishes_cleared(before, after),
@@ -553,6 +573,25 @@ fn publishes_exceptions(before: State, after: State) -> Bool {
     table = (now else return true).edition.table
     before.words.get(id) is some(word)
       and word.exceptions.all((cell, forms) => table.get(cell) == some(forms))
+  })
+}
+
+fn publishes_parts(before: State, after: State) -> Bool {
+  after.published.all_changes(before.published, (id, _, _) => {
+    before.words.get(id) is some(word)
+      and after.published_parts.get(id) is some(parts)
+      and word.build.is_made_of(parts)
+  })
+}
+
+// A word that an earlier build published has no row until upgrade.stet adds one.
+fn keeps_parts(before: State, after: State) -> Bool {
+  after.published_parts.all_changes(before.published_parts, (id, was, now) => {
+    (some(parts), some(publication)) = (now, after.published.get(id)) else return false
+    if before.published.get(id)?.batch != some(publication.batch) { return true }
+    was is none
+      and before.words.get(id) is some(word)
+      and (parts.is_empty() or word.build.is_made_of(parts))
   })
 }
 

@@ -217,6 +217,7 @@ fn publish(edit state: State, id: Str, form: Str, batch: Int = 1) {
   state.batches.put(batch, Batch { title: "Spring", released: stamp() })
   list_release(edit state, batch, id, form, state.published.get(id)?.edition)
   state.published.put(id, Publication { edition: edition(form), batch })
+  state.published_parts.put(id, [])
 }
 
 test "only the chair releases, and only what was accepted" {
@@ -284,6 +285,61 @@ test "a word is released with its exceptions" {
   _ = before.words.update("w", word => { word.exceptions["EFET"] = [] })
   expect refusal(before, :chair, state => publish(edit state, "w", "öl"))
     == "a word is released with its exceptions"
+}
+
+fn glass_parts() -> List<Part> {
+  [Part { text: "öl", cell: "NFET", source: "w" }, Part { text: "glas", source: "d" }]
+}
+
+test "a word is released with the parts of its build" {
+  var before = with_compound()
+  before.acceptances.put("c", Acceptance { edition: edition("ölkrús"), stamp: stamp() })
+  [first, head] = glass_parts() else panic("there are two")
+  tried: List<List<Part>?> = [
+    none,
+    some([]),
+    some([head]),
+    some([head, first]),
+    some([Part { ..first, source: "x" }, head]),
+    some([Part { ..first, cell: "EFET" }, head]),
+    some([first, Part { ..head, source: "x" }]),
+    some([first, head]),
+  ]
+
+  for parts in tried {
+    refused = refusal(before, :chair, state => {
+      publish(edit state, "c", "ölkrús")
+      if parts is some(listed) {
+        state.published_parts.put("c", listed)
+      } else {
+        state.published_parts.remove("c")
+      }
+    })
+
+    expect if parts == some(glass_parts()) {
+      refused is none
+    } else {
+      refused == "a word is released with the parts of its build"
+    }
+  }
+}
+
+test "a word's parts stay until it's released again" {
+  rule = "a word's parts stay until it's released again"
+  var before = with_compound()
+  expect refusal(before, :chair, state => state.published_parts.put("c", glass_parts())) == rule
+  publish(edit before, "c", "ölkrús")
+  expect refusal(before, :chair, state => state.published_parts.put("c", glass_parts())) == rule
+  expect refusal(before, :chair, state => state.published_parts.remove("c")) == rule
+
+  // This is how an earlier build left it.
+  before.published_parts.remove("c")
+  expect refusal(before, :stranger, state => state.published_parts.put("c", glass_parts())) is none
+  expect refusal(
+    before,
+    :stranger,
+    state => state.published_parts.put("c", glass_parts().reversed()),
+  ) == rule
 }
 
 test "what has been released stays" {
