@@ -68,6 +68,7 @@ fn release(chair: Staff<Text>, request: Request, new: NewBatch) -> Response {
     state.batches.insert(number, Batch { title: new.title, released: Stamp(tx), reason })
     {
       publish_all(edit state, number, words)
+      record_parts(edit state, words)
 
       // This comes last, so that the batch's words are compared with each other too.
       refuse_clashes(state, words)
@@ -79,7 +80,6 @@ fn release(chair: Staff<Text>, request: Request, new: NewBatch) -> Response {
       }
     }
 
-    record_parts(edit state, words)
     http.json_of(201, Released { number })
   })
 }
@@ -157,9 +157,26 @@ fn publish_all(edit state: State, batch: Int, words: [Chosen]) {
   }
 }
 
+// Whether these words have been given the parts of their builds, and no other word's have changed.
+spec fn gives_parts_to_just(before: State, after: State, words: [Chosen]) -> Bool {
+  every id: Text {
+    if any chosen in words { chosen.id == id } {
+      before.words.row(id) is some(word)
+        and after.published_parts.row(id) is some(recorded)
+        and word.build.is_made_of(recorded)
+    } else {
+      identical(after.published_parts.row(id), before.published_parts.row(id))
+    }
+  }
+}
+
 // This follows the whole batch's publication, which may have a compound before its parts.
 fn record_parts(edit state: State, words: [Chosen]) {
-  for chosen in words {
+  claim gives_parts_to_just(old state, state, words)
+
+  for i, chosen in words {
+    invariant gives_parts_to_just(old state, state, words[..i])
+
     word = state.words.get(chosen.id) else panic("it has just been published")
     edition = state.published.get(chosen.id)?.edition else panic("it has just been published")
     state.published_parts.put(chosen.id, parts.of(state, word.build, edition))

@@ -20,8 +20,30 @@ pub fn add_routes(edit router: http.Router<Text>) {
 
 pub data PartView is Json { text: Text?, cell: Text?, id: Text? }
 
-// A compound may be released before its parts, and those have no id until readers can open them.
+// Whether these are the parts that the word was released with. A compound may be released before
+// its parts, and those have no id until readers can open them.
+spec fn are_parts_of(state: State, id: Str, shown: [PartView]) -> Bool {
+  state.published_parts.row(id) is some(parts)
+    and shown.size == parts.size
+    and every i, part in parts {
+      shown[i].text == part.text
+        and shown[i].cell == part.cell
+        and if part.source is some(source) and state.published.row(source) is not none {
+          shown[i].id == some(source)
+        } else {
+          shown[i].id is none
+        }
+    }
+}
+
 fn parts_of(state: State, id: Str) -> List<PartView> {
+  claim are_parts_of(state, id, result)
+
+  // No reader is given the id of a proposal or a dictionary entry, which they couldn't open.
+  claim every part in result {
+    if part.id is some(link) { state.published.row(link) is not none }
+  }
+
   parts = state.published_parts.get(id) else panic("each published word's parts are recorded")
   parts.map(part => {
     is_published = part.source is some(source) and state.published.has(source)
@@ -53,6 +75,8 @@ fn words_with(state: State, form: Str) -> List<Found> {
       and found.batch == row.batch
       and has_form(row.edition.table, spelling.key_of(form))
   }
+
+  claim every found in result { are_parts_of(state, found.id, found.parts) }
 
   // It names every cell that has the form, and no other.
   claim every found in result {
@@ -203,7 +227,12 @@ fn word_view(state: State, id: Str, publication: Publication) -> PublishedWord {
 }
 
 pub fn words(state: State, page: Page) -> Listing<PublishedWord> {
-  Listing(state.published.all().page(page.from, page.limit, (id, row) => word_view(state, id, row)))
+  claim if succeeds {
+    every item in result.items { are_parts_of(state, item.id, item.parts) }
+  }
+
+  rows = state.published.all().page(page.from, page.limit, (id, row) => (id, row))
+  Listing { items: rows.items.map(((id, row)) => word_view(state, id, row)), next: rows.next }
 }
 
 fn list_words(_: Anyone, request: Request, page: Page) -> Listing<PublishedWord> {
@@ -211,6 +240,8 @@ fn list_words(_: Anyone, request: Request, page: Page) -> Listing<PublishedWord>
 }
 
 pub fn word(state: State, id: Str) -> PublishedWord {
+  claim if succeeds { result.id == id and are_parts_of(state, id, result.parts) }
+
   word_view(state, id, error.found(state.published.get(id)))
 }
 

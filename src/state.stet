@@ -281,6 +281,8 @@ fn State.existing_with(self, key: Str) -> List<Text> {
 
 // Whether one of the rulings on this clash is about the word as it is in this edition.
 spec fn State.has_ruling(self, id: Str, other: Str, key: Str, edition: Edition) -> Bool {
+  opaque
+
   any number: Int {
     @clash_acceptances.row((id, other, key, number)) is some(ruling)
       and ruling.is_about(edition, key)
@@ -588,7 +590,10 @@ fn publishes_parts(before: State, after: State) -> Bool {
 fn keeps_parts(before: State, after: State) -> Bool {
   after.published_parts.all_changes(before.published_parts, (id, was, now) => {
     (some(parts), some(publication)) = (now, after.published.get(id)) else return false
-    if before.published.get(id)?.batch != some(publication.batch) { return true }
+    if after.batches.has(publication.batch) and not before.batches.has(publication.batch) {
+      return true
+    }
+
     was is none
       and before.words.get(id) is some(word)
       and (parts.is_empty() or word.build.is_made_of(parts))
