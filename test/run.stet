@@ -38,6 +38,8 @@ data Imported is Json { ids: List<Text> }
 data Word is Json { id: Text, fingerprint: Text }
 data Id is Json { id: Text }
 data Found is Json { words: List<Id>, replaced: List<Id> }
+data Part is Json { text: Text, id: Text? }
+data Published is Json { parts: List<Part> }
 data Listing is Json { items: List<Id>, next: Text? }
 data Correction is Json { number: Int, word_count: Int, fingerprint: Text }
 data Released is Json { number: Int }
@@ -173,11 +175,13 @@ fn main() {
   // 400 forms of 100 letters, in a compound of 32 words.
   put(api, "/patterns/large", pattern(400, "", none))
   var large = propose(api, :stem(FromStem { stem: "þ".repeat(65), pattern: "large" }))
+  var head = large
   for _ in 0..32 {
-    large = propose(api, :compound(Compound { first: FirstPart { letters: "ö" }, head: large.id }))
+    head = large
+    large = propose(api, :compound(Compound { first: FirstPart { letters: "ö" }, head: head.id }))
   }
 
-  release(api, [large])
+  release(api, [large, head])
   ruled = rule_on_clashes(api)
   corrected = correct_many(api)
   put(api, "/patterns/noun", pattern(16, "u", 1))
@@ -186,6 +190,10 @@ fn main() {
   server = start()
   expect_found(api, "a{letters(499)}i{letters(15)}", nouns[499])
   expect_found(api, "ö".repeat(32) + "þ".repeat(65) + letters(399), large)
+  headword = "ö".repeat(31) + "þ".repeat(65) + letters(0)
+  parts: List<Part> = [Part { text: "ö", id: none }, Part { text: headword, id: head.id }]
+  if api.get_json<Published>("/published/{large.id}").parts != parts { panic("parts are lost") }
+  if all_listed(api, "/published").size != 1_502 { panic("published words are missing") }
   expect_found(api, "e{letters(999)}u", corrected[999])
   lost = api.get_json<Found>("/forms/e{letters(999)}i{letters(15)}")
   if lost.replaced != [Id { id: corrected[999].id }] { panic("a replaced form is lost") }
