@@ -4,8 +4,9 @@ An HTTP service that publishes an Icelandic committee's new words with full infl
 finds clashes with existing words, and carries corrections into compounds.
 
 Members enter patterns and words, and record the committee's acceptance. The chair accepts any
-clashes, and releases words in batches. Readers look up any form. When a correction changes a
-published word, the word has a draft erratum, which is accepted and released as a new word is.
+clashes, and releases words in batches. Readers look up any form, and see what a compound is made of.
+When a correction changes a published word, the word has a draft erratum, which is accepted and
+released as a new word is.
 
 A pattern or a vowel change can be edited directly, or through a stored correction. Members preview
 that and adopt it, which accepts its errata, and the chair releases them in one batch with its reason.
@@ -26,7 +27,11 @@ start it with a new name, and have the new chair remove the old one. A member's 
 since an account that exists is never made the chair's.
 
 Back up `DATA` before you run a new build. One from before rulings were tied to the word won't start on
-data that a later one has opened, and one from before corrections were stored won't once there is one.
+data that a later one has opened, one from before corrections were stored won't once there is one, and
+one from before `parts` won't once a later one has run with a published word.
+
+The first start with `parts` works them out for the words that are already published. Release or undo
+the waiting errata first if you can, since a compound that has one may get no parts until its next release.
 
 ```sh
 url=http://127.0.0.1:8080
@@ -75,8 +80,8 @@ curl -s $url/forms/t%C3%B6pp | jq .replaced
 
 | Who | Route | What it does or takes |
 |-|-|-|
-| Anyone | `GET /forms/:form` | Every published word that has the form, and in which cells. Those that lost it are in `replaced` |
-| | `GET /published`, `/published/:id` | Published words |
+| Anyone | `GET /forms/:form` | Every published word that has the form, and in which cells, with its `parts`. Those that lost it are in `replaced` |
+| | `GET /published`, `/published/:id` | Published words, with their `parts` |
 | | `GET /batches`, `/batches/:number`, `/batches/:number/words` | Batches, with a correction's `reason` and what each erratum changed |
 | | `POST /login`, `GET /healthz` | `{name, password}` gives a bearer `token` |
 | Members | `POST /logout`, `PUT /me/password`, `GET /members` | `{password, new_password}` |
@@ -101,6 +106,9 @@ curl -s $url/forms/t%C3%B6pp | jq .replaced
   `other`. The committee names the cells. Endings for the same cell give variants.
 - A compound's `first` is `{"letters": "tví"}` or `{"form_of": {"id": …, "cell": "EFET"}}`. An id
   there, or in `head`, is a word's or a dictionary entry's.
+- A published word's `parts` are empty if it's built from a stem. A compound's are its first part and its
+  head, as it was last released. Each has its `text`, a `cell` if it names one, and an `id` if it's a
+  published word, as in `[{"text": "tölvu", "cell": "ÞFET", "id": …}, {"text": "póstur"}]`.
 - A word's `status` is `proposed`, `accepted`, `published`, `erratum_drafted` or `erratum_accepted`.
 - A correction's `status` is `proposed`, `outdated`, `adopted` or `released`. Adopting or releasing one
   that has another status gets 409 `wrong_status`, and releasing an empty list 409 `no_errata`.
@@ -126,6 +134,9 @@ that a request is accepted, so tests show that.
 - What's published changes only in a new batch of the chair's, and then to the edition that was
   accepted, with each of the word's own exceptions in it.
 - A batch lists just the editions that it published, and those that they replaced.
+- A word is released with the parts of its build: none for a stem, and for a compound its first part's
+  letters or its id and cell, and its head's id. They then stay until a new batch has the word. The `text`
+  that a part takes from a word or an entry is only tested.
 - Only the chair accepts a clash, or alters a dictionary entry. Batches and clash acceptances are
   never edited or removed, and published words are never removed or withdrawn.
 - No correction to a pattern, a vowel change, a dictionary entry or a word's build also changes any
@@ -167,9 +178,13 @@ answer, is only tested.
   published, and names just the cells that have the form. `replaced` has every published word that lacks
   the form and had it removed by a batch, and no other. Each has today's edition, the last such batch,
   its reason, and just the cells that had the form before it. Their order is only tested.
+- *Parts.* A lookup, the list of published words and a word's own page all show the parts that were
+  recorded for the word, so they agree. A part has an `id` exactly when the word that was recorded for it
+  is published, and it's that word's.
 - *Unpublished work.* No reply or refusal from the six routes for readers depends on anything but the
-  published words and the batches (src/privacy.stet). This says nothing of timing, or of the ids of
-  published words, which show roughly when they were proposed. package.stet allows public routes only
+  published words, their recorded parts and the batches (src/privacy.stet). That a part's `text` doesn't
+  give away a published word's waiting erratum is only tested. This says nothing of timing, or of the ids
+  of published words, which show roughly when they were proposed. package.stet allows public routes only
   in the readers' and the accounts' modules, apart from `/healthz`.
 
 The proofs about lookups and clashes share the code's idea of the same form (`spelling.key_of`). That
@@ -188,6 +203,7 @@ release, and a comparison with a plain model (src/model.tests) over random edits
 adoptions, rulings, withdrawals and releases.
 
 The rules don't run when an older build's data is opened. That its rulings are all kept, and that its
-batches give `replaced`, was only tried by hand.
+batches give `replaced`, was only tried by hand. They do run when its published words are given parts,
+which are proved to be today's build's or none. The choice between the two is only tested.
 
 All data is held in memory. A dictionary of 100,000 entries with 16 forms each took 360 MB.
