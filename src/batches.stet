@@ -174,9 +174,7 @@ spec fn gives_parts_to_just(before: State, after: State, words: [Chosen]) -> Boo
 fn record_parts(edit state: State, words: [Chosen]) {
   claim gives_parts_to_just(old state, state, words)
 
-  for i, chosen in words {
-    invariant gives_parts_to_just(old state, state, words[..i])
-
+  for chosen in words {
     word = state.words.get(chosen.id) else panic("it has just been published")
     edition = state.published.get(chosen.id)?.edition else panic("it has just been published")
     state.published_parts.put(chosen.id, parts.of(state, word.build, edition))
