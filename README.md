@@ -31,7 +31,8 @@ data that a later one has opened, one from before corrections were stored won't 
 one from before `parts` won't once a later one has run with a published word.
 
 The first start with `parts` works them out for the words that are already published. Release or undo
-the waiting errata first if you can, since a compound that has one may get no parts until its next release.
+the waiting errata first. Otherwise, until its next release, a word that has one may have no parts, or
+those of an edit that hasn't been released (REVIEWS.md, bug 2).
 
 ```sh
 url=http://127.0.0.1:8080
@@ -127,29 +128,32 @@ curl -s $url/forms/t%C3%B6pp | jq .replaced
 The proofs take the store's tables and indexes on trust, and cover the calls that return. None says
 that a request is accepted, so tests show that.
 
+A word's *edition* is its headword, class, meaning and forms. Its *build* is what members made it from:
+a stem and a pattern, or a first part and a head. A *ruling* is the chair's acceptance of a clash.
+
 **Proved for every route,** and also checked on every change to the data (`State.rules`):
-- No word is released unless the chair's acceptance was already on record for every form that it
-  shares with a dictionary entry or another published word, including those in its own batch. The
-  record has to have the headword, class and meaning that go out, and just the cells with that form.
-- What's published changes only in a new batch of the chair's, and then to the edition that was
+- No word is released unless it already had a ruling for every form that it shares with a dictionary
+  entry or another published word, including those in its own batch. The ruling has to be on the
+  headword, class and meaning that go out, with that form in the same cells.
+- A published edition changes only in a new batch of the chair's, and then to the one that was
   accepted, with each of the word's own exceptions in it.
 - A batch lists just the editions that it published, and those that they replaced.
-- A word is released with the parts of its build: none for a stem, and for a compound its first part's
-  letters or its id and cell, and its head's id. They then stay until a new batch has the word. The `text`
-  that a part takes from a word or an entry is only tested.
-- Only the chair accepts a clash, or alters a dictionary entry. Batches and clash acceptances are
-  never edited or removed, and published words are never removed or withdrawn.
+- A release records the parts that the word is built from at that moment, and they stay until its next
+  release. They needn't be those that it had when it was accepted, since an acceptance doesn't cover
+  parts. The `text` that a part takes from a word or an entry is only tested.
+- Only the chair accepts a clash, or alters a dictionary entry. Batches and rulings are never edited or
+  removed, and published words are never removed or withdrawn.
 - No correction to a pattern, a vowel change, a dictionary entry or a word's build also changes any
   word's stored exceptions, or removes the word.
-- A correction is released only by a new batch that has every one of its waiting errata. Which words
-  its adoption put on record is only tested.
+- A correction is released only by a new batch that has every one of its waiting errata. That counts
+  only the words that its adoption recorded as changed, and recording the right ones is only tested.
 - A batch has a reason only if it's the release of a correction with that reason.
 - A correction's edit and reason never change, it goes only from proposed to adopted to released, and
   it stays once it's adopted. Its number is never used again.
 - No word is given a meaning of only white space or control characters. Which characters those are is
   only tested.
-- No pattern or vowel change is removed, and nor is a word or an entry while the index of parts lists
-  a compound for it. That index is only tested.
+- No pattern or vowel change is removed, and nor is a word or an entry that a compound is found to use.
+  Finding those compounds is only tested.
 
 **Proved of the functions that the routes call.** That a route calls its function, and sends the
 answer, is only tested.
@@ -161,31 +165,32 @@ answer, is only tested.
   has the word as its head, at any depth, that cell's forms end with the exception's, perhaps with
   the first letter made small, unless a nearer exception replaces them. A compound's first part takes
   the exception too. The same holds of what `POST /batches` publishes.
-- *Errata.* A published word has an erratum exactly when it has no table now, or its headword, class,
-  meaning or forms differ from what was published. So if it had none, a correction drafts one exactly
-  when it changes the word. The erratum names every cell that differs, and no other. That the pages of
-  `GET /errata` leave none out is only tested.
-- *Acceptances.* One counts exactly while those four are as they were accepted. That a fingerprint
-  changes with them is only tested.
+- *Errata.* A published word has an erratum exactly when it has no table now, or its edition differs
+  from the published one. So if it had none, a correction drafts one exactly when it changes the word.
+  If the word has a table, the erratum names every cell that differs, and no other.
+- *Acceptances.* One counts exactly while the word has the edition that was accepted. That a fingerprint
+  changes with the edition is only tested.
 - *Adoption.* It changes only the grammar and the acceptances. Of the words that it finds changed, it
   accepts just those that were as published or as accepted, and that now have a table and differ from
   what's published. What it accepts has the word's own meaning, and the forms that it then inherits. It
-  leaves every other acceptance alone. Finding the changed words, that the preview shows what adoption
-  then does, and that a correction's fingerprint changes with its list are only tested.
-- *A correction's batch.* It's given the words on record that have been in no batch since the adoption
-  and have an erratum now, and no others.
+  leaves every other acceptance alone. It's only tested that it makes just the edit that was proposed,
+  finds every changed word and does what the preview showed, and that a correction's fingerprint changes
+  with its list.
+- *A correction's batch.* Of the words that the adoption recorded, it has just those that have been in
+  no batch since and have an erratum now.
 - *Lookups.* A lookup finds every published word that has the form and no other, each as it was
   published, and names just the cells that have the form. `replaced` has every published word that lacks
   the form and had it removed by a batch, and no other. Each has today's edition, the last such batch,
   its reason, and just the cells that had the form before it. Their order is only tested.
 - *Parts.* A lookup, the list of published words and a word's own page all show the parts that were
   recorded for the word, so they agree. A part has an `id` exactly when the word that was recorded for it
-  is published, and it's that word's.
+  is published, and it's that word's. That the list and the page show the right edition is only tested.
 - *Unpublished work.* No reply or refusal from the six routes for readers depends on anything but the
-  published words, their recorded parts and the batches (src/privacy.stet). That a part's `text` doesn't
-  give away a published word's waiting erratum is only tested. This says nothing of timing, or of the ids
-  of published words, which show roughly when they were proposed. package.stet allows public routes only
-  in the readers' and the accounts' modules, apart from `/healthz`.
+  published words, their recorded parts and the batches (src/privacy.stet). But the recorded parts can
+  hold unpublished work: a part's `text` may be that of an unpublished word, or show a correction that
+  hasn't been released (REVIEWS.md, bug 1). The proof also says nothing of timing, or of the ids of
+  published words, which show roughly when they were proposed. package.stet allows public routes only in
+  the readers' and the accounts' modules, apart from `/healthz`.
 
 The proofs about lookups and clashes share the code's idea of the same form (`spelling.key_of`). That
 is only tested, against a written-out alphabet: on every pair of letters in either case, composed or
@@ -194,16 +199,17 @@ not, and on every other Unicode character.
 **Only checked at run time,** on every change: that nobody who isn't signed in changes the
 committee's work.
 
-**Only tested:** that an exception or an acceptance is stored, changed or removed just as someone
+**Only tested:** that an edit, an exception or an acceptance is saved or removed just as someone
 asked, and that an acceptance names them; that a ruling records the word as it is then; the clashes,
-rulings and orphan cells that are listed on a word; the limits on sizes; the refusal of outdated
-edits and rulings, and of blank titles and reasons; signing in, who counts as the chair, and which
-routes need a member. The tests include simultaneous requests, crashes during an adoption or a
-release, and a comparison with a plain model (src/model.tests) over random edits, corrections,
-adoptions, rulings, withdrawals and releases.
+rulings and orphan cells that are listed on a word; that a list's pages leave nothing out; the limits on
+sizes; the refusal of outdated edits and rulings, and of blank titles and reasons; signing in, who counts
+as the chair, and which routes need a member. The tests include simultaneous requests, crashes during an
+adoption or a release, and a comparison with a plain model (src/model.tests) over random edits,
+corrections, adoptions, rulings, withdrawals and releases.
 
-The rules don't run when an older build's data is opened. That its rulings are all kept, and that its
-batches give `replaced`, was only tried by hand. They do run when its published words are given parts,
-which are proved to be today's build's or none. The choice between the two is only tested.
+**Data from an older version** isn't checked against the rules when it's opened. That its rulings are all
+kept, and that its batches give `replaced`, was only tried by hand. Each of its published words is proved
+to get either no parts, or those that it's built from at the upgrade. Those aren't always the ones that it
+was released with (see "Running it").
 
 All data is held in memory. A dictionary of 100,000 entries with 16 forms each took 360 MB.
