@@ -72,3 +72,67 @@ NOTES.md or README.md allows each of these, but they could hurt. I saw each one 
   "tölvu" gives the reason about EFFT. README.md warns of other changes, but not of an undone correction.
 - **A respelled stem keeps its old exceptions, with no warning.** "talva" kept EFFT "tölva". An earlier
   ticket settled this.
+
+## 2027-01-09, at dd215ab
+
+This looked where the review above didn't, and its findings are still open. Tried on the built server:
+headwords under exceptions, dropped cells and the order of a JSON object; lists a page at a time, and
+with odd cursors; repeated and unknown JSON fields; idempotency keys; Icelandic names for members, a new
+password, and two chairs removing each other at once; a data folder that's a link, is replaced while in
+use or runs out of room; 300,000 entries with 20,000 words, and a kill; and lists, corrections and
+upgrades with 120 and 400 cells, and compounds 30 deep. That found two bugs, both in a word's headword.
+
+Each case starts afresh, and saga is as above. NOTES.md's "A word's headword is the first form in its
+table" holds in both bugs. But in both, the table has an order that no member chose.
+
+### Bugs
+
+**3. A compound's headword depends on the order of the keys in an import's JSON.**
+1. Import the feminine entry with the headword "lilja", and its keys sorted, as many JSON writers send
+   them: `{"EFET": ["lilju"], "EFFT": ["lilja"], "NFET": ["lilja"], "NFFT": ["liljur"]}`.
+2. Propose the letters "net" with that head. Its headword is "netlilja".
+3. Enter the exception EFFT ["netliljna"], and accept and release the word.
+4. With no token, look up "netlilja".
+
+*Right:* the headword "netlilja". The exception is only for the genitive plural, and the same import with
+its keys in the order NFET, EFET, NFFT, EFFT gives that. The two are the same JSON object, and neither
+README.md nor NOTES.md tells members that its order counts.
+
+*Got:* the headword "netliljna", the genitive plural, though NFET is still "netlilja". Nothing warns of it,
+and an exception for NFET doesn't mend it. A compound with no singular goes wrong too. With the entry buxa
+(NFET buxa, EFET buxu, NFFT buxur, EFFT buxna), the letters "galla" and empty exceptions for NFET and EFET,
+the headword is "gallabuxur" if the keys came in that order, and "gallabuxna" if they came sorted.
+
+**4. A hand-entered nominative stops being the headword when the pattern drops its cell.**
+1. Propose tölva on saga, with the exception NFET ["tölva"], and spjaldtölva with it as the head. Accept
+   and release both.
+2. Propose a correction that drops NFET from saga, and leaves ÞFET and EFFT in their order.
+3. Adopt and release it, and with no token, `GET /published`.
+
+*Right:* both words stay as they are, with no erratum. The exception keeps NFET (rule 2), so every cell has
+the forms that it had, and by rule 5 a word that a correction doesn't change gets no erratum.
+
+*Got:* the adoption accepts an erratum for each, and tölva's has `changes: []`. Readers then get the
+accusatives "tölvu" and "spjaldtölvu" as the headwords, and "tölvu" as the text of spjaldtölva's head,
+though NFET is still "tölva". The preview does have the new headword in `edition`, and NFET in
+`orphan_cells`. Entering the exception after the cell is dropped, to turn down the erratum, gives "tölvu"
+too. NOTES.md says that exceptions can't undo "a headword that the cells' order has changed", which could
+be read as allowing this, but here the correction reordered nothing.
+
+### For the owner to decide
+
+NOTES.md or README.md allows each of these, but they could hurt. I saw each one happen.
+- **A member can put the chair's rulings out of reach.** Once a member withdraws a word that has rulings,
+  it gets 404, and no other route lists them. They're still stored, but rule 7 says that none is ever lost.
+- **A ruling stands when the other word is rewritten.** The chair accepted that tapp clashes with an
+  unpublished tappi, meaning "cork". A member changed that to "an insult". With tappi released first, and
+  tapp in the next batch, both went out with no new ruling. An earlier ticket settled that changes to the
+  other word don't count.
+- **An erratum that was turned down comes back accepted.** Adopt a correction, undo it, and make the same
+  edit directly. The word is `erratum_accepted` at once, and can be released. In between, it shows no
+  acceptance, so members can't see that there's one to take back.
+- **A clash with a later import is easy to miss.** `GET /words` and `GET /errata` don't show that a
+  published word now clashes with an entry. Members have to open each word.
+- **Large tables reach the limit on a correction much sooner.** One that changed 1,500 compounds of 120
+  cells, as adjectives have, was proposed and previewed, but its adoption got 422. NOTES.md gives a figure
+  only for 16 cells. The way out is a direct edit, with an acceptance for each word and no reason.
