@@ -1510,6 +1510,81 @@ test "a compound whose head has lost all of its forms is still released" {
   })
 }
 
+// Runs a scene with the pattern saga, and the id of the published word tölva.
+fn with_tolva(scene: fn(TestClient, TestClient, Str)) {
+  with_committee((chair, anna) => {
+    expect anna.put("/patterns/saga", saga("na")).status() == 201
+    scene(chair, anna, publish(chair, from_stem("tölv", "saga")))
+  })
+}
+
+fn headword_of(member: TestClient, id: Str) -> Text {
+  member.get("/words/{id}").text_at("edition.headword")
+}
+
+// Imports a feminine noun with its cells in the order that has this number, from 0 to 23.
+fn import_noun(member: TestClient, headword: Str, forms: [Str], order: Int = 0) -> Text {
+  cells = ["EFET", "EFFT", "NFET", "NFFT"]
+  var left: List<Int> = [0, 1, 2, 3], table = json.object(), rest = order
+  while not left.is_empty() {
+    size = left.size
+    at = left.remove(rest % size)
+    table = table.put(cells[at], List.filled(1, Text(forms[at])))
+    rest /= size
+  }
+
+  noun = json.object().put("headword", headword).put("class", "feminine").object("table", table)
+  member.post("/dictionary", `{"entries":[` + noun.finish() + "]}").text_at("ids.0")
+}
+
+test "a compound is headed by its nominative, whatever the order of an import's cells" {
+  with_committee((chair, anna) => {
+    for order in reverse 0..24 {
+      lilja = import_noun(anna, "lilja", ["lilju", "lilja", "lilja", "liljur"], order)
+      netlilja = propose(anna, compound("net", lilja))
+      expect set_exception(anna, netlilja, "EFFT", ["netliljna"]).status() == 200
+      if order == 0 {
+        reissue(chair, [netlilja])
+        expect reader_finds("netlilja").text_at("words.0.edition.headword") == "netlilja"
+      }
+
+      expect headword_of(anna, netlilja) == "netlilja"
+      expect set_exception(anna, netlilja, "NFET", ["netlylja"]).status() == 200
+      expect headword_of(anna, netlilja) == "netlylja"
+
+      buxa = import_noun(anna, "buxa", ["buxu", "buxna", "buxa", "buxur"], order)
+      trousers = propose(anna, compound("galla", buxa))
+      for cell in ["NFET", "EFET"] {
+        expect set_exception(anna, trousers, cell, []).status() == 200
+      }
+
+      expect headword_of(anna, trousers) == "gallabuxur"
+    }
+  })
+}
+
+test "an entry keeps the headword that it was given, in a clash and as a part too" {
+  with_tolva((chair, anna, _) => {
+    buxur = import_noun(anna, "buxur", ["buxu", "buxna", "buxa", "buxur"])
+    expect anna.get("/dictionary/{buxur}").text_at("headword") == "buxur"
+    rival = anna.get("/words/{propose(anna, from_stem("bux", "saga"))}")
+    expect rival.text_at("clashes.0.other_headword") == "buxur"
+
+    id = publish(chair, compound("galla", buxur))
+    expect_parts(id, [part("galla"), part("buxur")])
+    expect anna.get("/words/{id}").json_at("edition.table")
+      == `{"NFFT":["gallabuxur"],"EFET":["gallabuxu"],"EFFT":["gallabuxna"],"NFET":["gallabuxa"]}`
+    expect headword_of(anna, id) == "gallabuxa"
+  })
+}
+
+test "a word with no nominative is headed by its first form" {
+  with_committee((_, anna) => {
+    expect anna.put("/patterns/verb", pattern("verb", [("NH", "a"), ("NT", "ar")])).status() == 201
+    expect headword_of(anna, propose(anna, from_stem("gúgl", "verb"))) == "gúgla"
+  })
+}
+
 fn main_after_earlier_build() -> u8 {
   if Env.get("EARLIER") == "yes" {
     upgrade.save_earlier_state() catch _ { return 1 }
