@@ -1585,6 +1585,22 @@ test "a word with no nominative is headed by its first form" {
   })
 }
 
+test "a hand-entered nominative stays the headword when a correction drops its cell" {
+  with_tolva((chair, anna, tolva) => {
+    expect set_exception(anna, tolva, "NFET", ["tölva"]).status() == 200
+    spjaldtolva = publish(chair, compound("spjald", tolva))
+    dropping = grammar_edit("pattern", "saga", pattern("feminine", [("ÞFET", "u"), ("EFFT", "na")]))
+    expect propose_correction(anna, dropping).int_at("word_count") == 0
+    expect adopt(anna, 1).status() == 200
+    for (id, headword) in [(tolva, "tölva"), (spjaldtolva, "spjaldtölva")] {
+      expect status_of(anna, id) == "published" and headword_of(anna, id) == headword
+      expect anna.get("/words/{id}").json_at("orphan_cells") == `["NFET"]`
+    }
+
+    expect waiting_errata(anna).is_empty()
+  })
+}
+
 fn main_after_earlier_build() -> u8 {
   if Env.get("EARLIER") == "yes" {
     upgrade.save_earlier_state() catch _ { return 1 }
