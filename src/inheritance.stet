@@ -129,9 +129,19 @@ pub spec fn Sources.gives_word(
     and every cell: Text { table.get(cell) == @word_forms(word, cell, depth) }
 }
 
-// Whether the edition has the word's meaning, and the class and forms that it inherits today.
+// Whether the headword is the first form in NFET, or failing that in NFFT, or else in some cell.
+pub spec fn is_headed_by(table: Table, headword: Str) -> Bool {
+  if table.get("NFET")?.first() is some(singular) { return headword == singular }
+  if table.get("NFFT")?.first() is some(plural) { return headword == plural }
+  any cell: Text { table.get(cell)?.first() is some(form) and headword == form }
+}
+
+// Whether the edition has the word's meaning, and the class, forms and headword that it inherits
+// today.
 pub spec fn Sources.is_current(self, word: Word, edition: Edition) -> Bool {
-  edition.meaning == word.meaning and @gives_word(word, edition.class, edition.table, 32)
+  edition.meaning == word.meaning
+    and @gives_word(word, edition.class, edition.table, 32)
+    and is_headed_by(edition.table, edition.headword)
 }
 
 // The exception that a word has for this cell, or else the nearest one among its heads.

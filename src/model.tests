@@ -11,7 +11,7 @@ pub type Made =
   | stem(Text, Int)
   | after_letters(Text, Int)
   | after_form(Int, Text, Int)
-  | existing(Text, Table)
+  | existing(Text, Table)  // The cell with its given headword comes first.
 
 // `seen` is the word as it was when the chair ruled.
 pub data Ruling { form: Text, other: Text, reason: Text, seen: Edition }
@@ -38,6 +38,7 @@ pub data Clash is Json {
   form: Text,
   cells: List<Text>,
   other: Text,
+  other_headword: Text,
   other_cells: List<Text>,
   source: Text,
   is_accepted: Bool,
@@ -149,11 +150,17 @@ fn Model.table(self, word: Int) -> Table? {
   if forms_in(table).any(form => form.char_count() > 100) { none } else { table }
 }
 
+// The table's cells, in the order that they're tried for a word's headword.
+fn by_rank(table: Table) -> List<Text> {
+  table.keys().sorted_by(cell => (cell != "NFET", cell != "NFFT"))
+}
+
 // This is none if the word has a problem.
 pub fn Model.edition(self, word: Int) -> Edition? {
   if @has_too_many_parts(word) { return none }
   table = try @table(word)
-  headword = try table.values().flat_map(forms => forms).first()
+  cells = if @words[word].made is :existing(_, _) { table.keys() } else { by_rank(table) }
+  headword = try cells.flat_map(cell => table[cell]).first()
   Edition { headword, class: @class(word), meaning: @words[word].meaning, table }
 }
 
@@ -191,12 +198,13 @@ pub fn Model.counts(self, word: Int, ruling: Ruling) -> Bool {
 }
 
 fn Model.clashes_with(self, word: Int, other: Int, source: Str, rival: Edition?) -> List<Clash> {
-  (some(own), some(theirs)) = (@edition(word)?.table, rival?.table) else return []
-  forms_in(own).intersection(forms_in(theirs)).keys().map(form => Clash {
+  (some(own), some(theirs)) = (@edition(word)?.table, rival) else return []
+  forms_in(own).intersection(forms_in(theirs.table)).keys().map(form => Clash {
     form,
     cells: cells_with(own, form),
     other: @words[other].id,
-    other_cells: cells_with(theirs, form),
+    other_headword: theirs.headword,
+    other_cells: cells_with(theirs.table, form),
     source,
     is_accepted: @words[word].rulings.any(ruling => {
       ruling.form == form and ruling.other == @words[other].id and @counts(word, ruling)

@@ -9,7 +9,7 @@ import ./model {
 }
 import ./scenes
 
-const cells: List<Text> = ["NFET", "ÞGFET", "EFET"]
+const cells: List<Text> = ["NFET", "ÞGFET", "EFET", "NFFT"]
 const stems: List<Text> = ["ap", "aps", "öp", "lap", "Ap", "Öp", "ÖP"]
 const first_parts: List<Text> = ["l", "L", "l-"]
 const endings: List<Text> = ["", "s", "i"]
@@ -79,10 +79,11 @@ fn Trial.correct_pattern(edit self) { @edit_directly(@some_pattern_edit()) }
 data Entry is Json { headword: Text, class: Text, table: Table }
 
 fn Trial.some_entry(edit self) -> Entry {
-  var table = Table()
-  table["NFET"] = @some_forms(1 + @rng.below(2))
-  table[@pick(cells[1..])] = @some_forms(@rng.below(3))
-  Entry { headword: table["NFET"][0], class: @pick(classes), table }
+  var table = Table(), order = copy cells
+  @rng.shuffle(edit order)
+  table[order[0]] = @some_forms(1 + @rng.below(2))
+  for cell in order[1..2 + @rng.below(2)] { table[cell] = @some_forms(@rng.below(3)) }
+  Entry { headword: table[order[0]][0], class: @pick(classes), table }
 }
 
 fn Trial.add_entry(edit self) {
