@@ -27,6 +27,7 @@
 11. A part's `id` leads to the very word that the compound was built from when it was released, and
     never to another that's spelled the same.
 12. A word has the same `parts` in a lookup, in the list of published words and on its own page.
+13. A word with a form in NFET is headed by it.
 
 ## Other rules
 - Forms are the same if they differ only in case. Accents count. A lookup takes decomposed letters
@@ -36,7 +37,6 @@
   defines them. Any other meaning is kept as sent. A word that was stored with a blank one works as any
   other does, but an edit has to mend it. A new batch's title, and the reason for a ruling or a
   correction, get 400 in the same way.
-- A word's headword is the first form in its table.
 - A vowel change applies its first rule that fits the stem's last vowels, and if none fits, the stem
   stays as it is. "au", "ei" and "ey" are single vowels, a rule may take in a j or a v before its
   vowel, and an empty `to` drops the vowel. A rule names only Icelandic vowels, and doesn't reach
@@ -81,8 +81,9 @@
   readers get the table that was last released.
 - A new cell drafts an erratum even for a word that lacks that form, since an empty cell is still a cell.
 - To turn down an erratum, undo the correction, or enter the published forms as exceptions. Those
-  can't undo a new class or a new cell, or a headword that the cells' order has changed. Turning it
-  down doesn't cancel its acceptance, so if the same correction is made again, it's already accepted.
+  can't undo a new class or a new cell, or a headword that the cells' order has changed in a word with
+  no form in NFET or NFFT. Turning it down doesn't cancel its acceptance, so if the same correction is
+  made again, it's already accepted.
 - A lookup lists under `replaced`, by id, the published words that once had the form and lack it now.
   Each has today's edition, the batch that last removed the form, that batch's reason if it has one,
   and the cells that had the form just before. A replaced form clashes with nothing.

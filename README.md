@@ -30,6 +30,8 @@ Back up `DATA` before you run a new build. One from before rulings were tied to 
 data that a later one has opened, one from before corrections were stored won't once there is one, and
 one from before `parts` won't once a later one has run with a published word.
 
+A word that an earlier build published under another headword than today's rule gives has an erratum.
+
 The first start with `parts` works them out for the words that are already published. Release or undo
 the waiting errata first. Otherwise, until its next release, a word that has one may have no parts, or
 those of an edit that hasn't been released (REVIEWS.md, bug 2).
@@ -105,6 +107,10 @@ curl -s $url/forms/t%C3%B6pp | jq .replaced
 
 - A `class` is `masculine`, `feminine` or `neuter` for a noun, or `adjective`, `verb`, `adverb` or
   `other`. The committee names the cells. Endings for the same cell give variants.
+- A word's headword is the first form in its cell `NFET`, or failing that in `NFFT`, or failing both in
+  its table. **With other names for the cells, their order decides, in an import too.** A compound has
+  its head's order. An entry's is that of the keys in its JSON, except that the first cell to begin with
+  its given headword is moved to the front. The entry itself always keeps that headword.
 - A compound's `first` is `{"letters": "tví"}` or `{"form_of": {"id": …, "cell": "EFET"}}`. An id
   there, or in `head`, is a word's or a dictionary entry's.
 - A published word's `parts` are empty if it's built from a stem. A compound's are its first part and its

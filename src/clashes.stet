@@ -2,7 +2,7 @@
 import json { Json }
 import ./inflection { Table }
 import ./lexicon
-import ./state { Edition, State }
+import ./state { Edition, Publication, State }
 
 // Where the other word is. A clash with one that's only `accepted` holds a word back just when the
 // two are in one batch, or once the other is out.
@@ -18,7 +18,7 @@ pub data Clash is Json {
   is_accepted: Bool,
 }
 
-data Rival { id: Text, source: Source, table: Table }
+data Rival { id: Text, source: Source, headword: Text, table: Table }
 
 fn rivals(state: State, keys: [Text]) -> List<Rival> {
   var entries = Set<Text>(), published = Set<Text>(), accepted = Set<Text>()
@@ -30,16 +30,16 @@ fn rivals(state: State, keys: [Text]) -> List<Rival> {
 
   var found = List<Rival>()
   for (id, entry) in state.dictionary.get_all(entries.keys()) {
-    found.push(Rival { id, source: :dictionary, table: entry.table })
+    found.push(Rival { id, source: :dictionary, headword: entry.headword(), table: entry.table })
   }
 
-  for (id, publication) in state.published.get_all(published.keys()) {
-    found.push(Rival { id, source: :published, table: publication.edition.table })
+  for (id, Publication { edition, .. }) in state.published.get_all(published.keys()) {
+    found.push(Rival { id, source: :published, headword: edition.headword, table: edition.table })
   }
 
   for (id, word) in state.words.get_all(accepted.keys()) {
     if lexicon.draft_of(state, word) is :ready(edition) and state.is_accepted(id, edition) {
-      found.push(Rival { id, source: :accepted, table: edition.table })
+      found.push(Rival { id, source: :accepted, headword: edition.headword, table: edition.table })
     }
   }
 
@@ -52,14 +52,13 @@ pub fn of(state: State, id: Str, edition: Edition) -> List<Clash> {
   var clashes = List<Clash>()
   for rival in rivals(state, own.keys()) {
     if rival.id == id { continue }
-    other_headword = inflection.headword(rival.table) else panic("a rival has a form")
     for form, other_cells in inflection.cells_by_key(rival.table) {
       cells = own.get(form) else continue
       clashes.push(Clash {
         form,
         cells,
         other: rival.id,
-        other_headword,
+        other_headword: rival.headword,
         other_cells,
         source: rival.source,
         is_accepted: state.is_clash_accepted(id, rival.id, form, edition, cells),

@@ -55,8 +55,7 @@ fn add(caller: SignedIn<Text>, request: Request, new: Import) -> Response {
 data EntryView is Json { id: Text, headword: Text, class: WordClass, table: Table }
 
 fn view(id: Str, entry: Entry) -> EntryView {
-  headword = inflection.headword(entry.table) else panic("an entry is saved with a headword")
-  EntryView { id, headword, class: entry.class, table: entry.table }
+  EntryView { id, headword: entry.headword(), class: entry.class, table: entry.table }
 }
 
 data Search is http.Query { form: Form? }

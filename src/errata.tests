@@ -20,6 +20,21 @@ fn corrected(build: Build, was: Str) -> Text? {
   erratum_for(state, "w", edition)?.corrected?.headword
 }
 
+test "a word that was published under another headword than its nominative has an erratum" {
+  var state = State {}
+  saved = Stamp { by: "anna", at: Moment.epoch() }
+  endings: Endings = [Ending { cell: "ÞFET", ending: "u" }, Ending { cell: "NFET", ending: "a" }]
+  state.patterns.put("p", Pattern { class: :feminine, endings, revision: 1, saved })
+  build: Build = :stem(FromStem { stem: "tölv", pattern: "p" })
+  state.words.put("w", Word { build, meaning: "a thing", revision: 1, saved })
+
+  table = json.decode<Table>(`{"ÞFET":["tölvu"],"NFET":["tölva"]}`)
+  edition = Edition { headword: "tölvu", class: :feminine, meaning: "a thing", table }
+  state.published.put("w", Publication { edition, batch: 1 })
+  state.published_parts.put("w", [])
+  expect erratum_for(state, "w", edition)?.corrected?.headword == "tölva"
+}
+
 test "a word that was published with misplaced capitals has an erratum" {
   south: Build = :compound(Compound { first: :letters("Suður"), head: "d" })
   expect corrected(south, "SuðurÍsland") == "Suðurísland"

@@ -103,13 +103,20 @@ pub fn cells_by_key(table: Table) -> Map<Text, List<Text>> {
   cells
 }
 
-// The first form in the table, so a noun that has no singular is headed by its plural.
-pub fn headword(table: Table) -> Text? {
-  for _, forms in table {
-    if forms.first() is some(form) { return form }
-  }
+// The first of the cells that has a form.
+fn first_filled(table: Table, cells: [Text]) -> Text? {
+  cells.first_where(cell => table.get(cell)?.first() is not none)
+}
 
-  none
+// The cell whose first form heads a word. A noun that has no singular is headed by its plural.
+pub fn heading_cell(table: Table) -> Text? {
+  first_filled(table, ["NFET", "NFFT"]) else first_filled(table, table.keys())
+}
+
+pub fn headword(table: Table) -> Text? {
+  claim if result is some(form) { inheritance.is_headed_by(table, form) }
+
+  table.get(try heading_cell(table))?.first()
 }
 
 // Returns the table with the cell that begins with `form` first, or none if no cell does. A

@@ -780,11 +780,18 @@ fn reordered(first: Str, second: Str) -> Text {
   neuter.replace(first, "?").replace(second, first).replace("?", second)
 }
 
+// The pattern with other names for NFET and NFFT, so that its order decides the headword.
+fn without_nominatives(body: Str) -> Text { body.replace(`"NF`, `"nf-`) }
+
 type Part = meaning | class | headword
 
 test "a change to just the meaning, class or headword voids an acceptance and drafts an erratum" {
   part = each(Part.all)
   with_committee((chair, anna) => {
+    if part is :headword {
+      correct(anna, "/patterns/neuter", without_nominatives(neuter))
+    }
+
     (app, blogg) = published_and_accepted(chair)
     (seen, was) = (batch_of(chair, [blogg]), anonymous().get("/published/{app}").json_at("edition"))
     now = match part {
@@ -797,7 +804,8 @@ test "a change to just the meaning, class or headword voids an acceptance and dr
         "feminine"
       }
       :headword => {
-        correct(anna, "/patterns/neuter", reordered(`"NFET","ending":""`, `"EFET","ending":"s"`))
+        swapped = reordered(`"NFET","ending":""`, `"EFET","ending":"s"`)
+        correct(anna, "/patterns/neuter", without_nominatives(swapped))
         "apps"
       }
     }
@@ -824,7 +832,7 @@ test "reordering a pattern's cells voids no acceptance and drafts no erratum" {
     (app, blogg) = published_and_accepted(chair)
     _ = publish(chair, compound("smá", app))
     (seen, was) = (batch_of(chair, [blogg]), anna.get("/words/{app}").json_at("edition.table"))
-    correct(anna, "/patterns/neuter", reordered(`"ÞGFET","ending":"i"`, `"EFET","ending":"s"`))
+    correct(anna, "/patterns/neuter", reordered(`"NFET","ending":""`, `"EFET","ending":"s"`))
     expect anna.get("/words/{app}").json_at("edition.table") != was
 
     expect waiting_errata(anna).is_empty()

@@ -38,6 +38,7 @@ fn first_text(state: State, form: FormOf, head: Table, edition: Edition) -> Text
 }
 
 fn head_text(state: State, id: Str, head: Table, first: Text?, edition: Edition) -> Text? {
+  if state.dictionary.get(id) is some(entry) { return entry.headword() }
   (today, published) = (inflection.headword(head), state.published.get(id)?.edition.headword)
   (some(new), some(known)) = (today, published) else return today else published
 

@@ -34,8 +34,16 @@ pub type Stage = proposed | adopted | released(Int)
 
 pub data Correction { reason: Text, change: GrammarEdit, stage: Stage }
 
-// An existing word. Its headword is the first form in its table.
+// An existing word. The cell that begins with its given headword is the first in its table.
 pub data Entry { class: WordClass, table: Table }
+
+pub fn Entry.headword(self) -> Text {
+  for _, forms in @table {
+    if forms.first() is some(form) { return form }
+  }
+
+  panic("an entry is saved with a headword")
+}
 
 pub data FromStem { stem: Form, pattern: Name }
 
