@@ -1379,10 +1379,10 @@ test "a reader sees a compound's first part and head, on three routes and after 
 }
 
 // Releases another tölva, with another meaning, and returns its id.
-fn publish_namesake(chair: TestClient, ids: Compounds) -> Text {
+fn publish_namesake(chair: TestClient, tolva: Str) -> Text {
   id = chair.post("/words", proposal(from_stem("tölv", "saga"), "a seeress")).text_at("id")
   for form in ["tölva", "tölvu", "tölvna"] {
-    expect accept_clash(chair, id, form, ids.tolva).status() == 200
+    expect accept_clash(chair, id, form, tolva).status() == 200
   }
 
   reissue(chair, [id])
@@ -1391,7 +1391,7 @@ fn publish_namesake(chair: TestClient, ids: Compounds) -> Text {
 
 test "a part leads to the word that it's built from, and not to one that's spelled the same" {
   with_compounds((chair, _, ids) => {
-    second = publish_namesake(chair, ids)
+    second = publish_namesake(chair, ids.tolva)
     expect_parts(publish(chair, compound("far", second)), [part("far"), part("tölva", id: second)])
     expect_first_parts(ids)
   })
@@ -1439,7 +1439,7 @@ test "a new build reaches a compound's parts when its erratum is released" {
 
 test "a change to nothing but the parts drafts no erratum, and waits for the next one" {
   with_compounds((chair, anna, ids) => {
-    second = publish_namesake(chair, ids)
+    second = publish_namesake(chair, ids.tolva)
     expect revise(anna, ids.spjaldtolva, compound("spjald", second)).status() == 200
     expect waiting_errata(anna).is_empty()
     expect_first_parts(ids)
@@ -1606,6 +1606,59 @@ test "a hand-entered nominative stays the headword when a correction drops its c
     }
 
     expect waiting_errata(anna).is_empty()
+  })
+}
+
+test "an acceptance and a fingerprint are for the parts that the word had then" {
+  with_tolva((chair, anna, tolva) => {
+    id = propose(anna, compound("spjald", tolva))
+    accept(anna, id)
+    (seen, batch) = (fingerprint(chair, id), batch_of(chair, [id]))
+    odd_head = propose(anna, from_stem("dtölv", "saga"))
+    expect revise(anna, id, compound("spjal", odd_head)).text_at("status") == "proposed"
+    expect fingerprint(chair, id) != seen
+    expect chair.post("/batches", batch).text_at("error") == "out_of_date"
+    expect release(chair, [id]).text_at("error") == "not_accepted"
+
+    expect revise(anna, id, compound("spjald", tolva)).text_at("status") == "accepted"
+    expect fingerprint(chair, id) == seen and chair.post("/batches", batch).status() == 201
+    expect_parts(id, [part("spjald"), part("tölva", id: tolva)])
+  })
+}
+
+test "a wrong head is mended by an erratum that changes no form, and needs no new ruling" {
+  with_tolva((chair, anna, tolva) => {
+    second = publish_namesake(chair, tolva)
+    (existing, id) = (add_nominative(anna, "fartölva"), propose(anna, compound("far", second)))
+    expect accept_clash(chair, id, "fartölva", existing).status() == 200
+    reissue(chair, [id])
+
+    expect revise(anna, id, compound("far", tolva)).text_at("status") == "erratum_drafted"
+    expect waiting_errata(anna) == [id] and anna.get("/errata").json_at("items.0.changes") == "[]"
+    expect rulings(anna, id) == [("It is rare.", true)]
+    expect_parts(id, [part("far"), part("tölva", id: second)])
+
+    reissue(chair, [id])
+    expect status_of(anna, id) == "published"
+    expect_parts(id, [part("far"), part("tölva", id: tolva)])
+    expect reader_finds("fartölvu").json_at("replaced") == "[]"
+  })
+}
+
+test "a change of parts isn't adopted, and holds back the whole correction" {
+  with_tolva((chair, anna, tolva) => {
+    id = publish(chair, compound("spjald", tolva))
+    rebuilt = compound_of_form(add_nominative(anna, "spjald"), "NFET", tolva)
+    expect revise(anna, id, rebuilt).status() == 200
+    expect propose_correction(anna, saga_edit("a")).status() == 201
+    expect listed_by(anna, 1) == [(tolva, "erratum_accepted"), (id, "erratum_drafted")]
+    expect adopt(anna, 1).status() == 200
+    refused = release_correction(chair, 1)
+    expect refused.status() == 409 and refused.text_at("word") == id
+
+    accept(anna, id)
+    expect release_correction(chair, 1).status() == 201
+    expect_parts(id, [part("spjald", "NFET"), part("tölva", id: tolva)])
   })
 }
 
