@@ -197,8 +197,7 @@ pub type Status = proposed | accepted | published | erratum_drafted | erratum_ac
 pub Status is Json
 
 pub fn status_of(state: State, id: Str, draft: Draft) -> Status {
-  spec is_as_published =
-    draft is :ready(now) and state.published.row(id) is some(row) and row.edition.reads_as(now)
+  spec is_as_published = draft is :ready(now) and state.is_as_published(id, now)
   spec is_as_accepted =
     draft is :ready(now) and state.acceptances.row(id) is some(row) and row.edition.reads_as(now)
   claim (result is :published) == is_as_published

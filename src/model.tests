@@ -26,7 +26,9 @@ pub data Word {
   meaning: Text = "a thing",
   exceptions: Table = Table(),
   accepted: Edition? = none,
+  accepted_makeup: Made? = none,
   published: Edition? = none,
+  published_makeup: Made? = none,
   published_parts: List<Part> = [],
   rulings: List<Ruling> = [],
   is_removed: Bool = false,
@@ -115,7 +117,7 @@ fn Model.class(self, word: Int) -> Text {
   }
 }
 
-fn Model.inflect(self, stem: Str, pattern: Pattern) -> Table {
+pub fn Model.inflect(self, stem: Str, pattern: Pattern) -> Table {
   changed = stem.replace("a", @vowel).replace("A", if @vowel == "ö" { "Ö" } else { "A" })
   var table = Table()
   for line in pattern.endings {
@@ -178,8 +180,20 @@ pub fn Model.orphan_cells(self, word: Int) -> List<Text> {
   edition.table.keys().filter(cell => not @regular_cells(word).has(cell))
 }
 
+// What a compound is made of. It's none for a word from a stem.
+pub fn Model.makeup(self, word: Int) -> Made? {
+  if @words[word].made is :stem(_, _) { none } else { @words[word].made }
+}
+
+pub fn Model.accept(edit self, word: Int) {
+  @words[word].accepted = @edition(word)
+  @words[word].accepted_makeup = @makeup(word)
+}
+
 pub fn Model.is_accepted(self, word: Int) -> Bool {
-  @words[word].accepted is not none and @words[word].accepted == @edition(word)
+  @words[word].accepted is not none
+    and @words[word].accepted == @edition(word)
+    and @words[word].accepted_makeup == @makeup(word)
 }
 
 pub fn Model.status(self, word: Int) -> Text {
@@ -187,7 +201,10 @@ pub fn Model.status(self, word: Int) -> Text {
     return if @is_accepted(word) { "accepted" } else { "proposed" }
   }
 
-  if @edition(word) == some(published) { return "published" }
+  if @edition(word) == some(published) and @makeup(word) == @words[word].published_makeup {
+    return "published"
+  }
+
   if @is_accepted(word) { "erratum_accepted" } else { "erratum_drafted" }
 }
 
@@ -321,11 +338,10 @@ pub fn Model.adopting(self, at: Int) -> Model {
   after.make_edit(@corrections[at].change)
   after.corrections[at].status = "adopted"
   for word in @changed_in(after) {
-    (published, edition) = (@words[word].published, after.edition(word))
-    if published is not none { after.corrections[at].words.push(word) }
+    if @words[word].published is not none { after.corrections[at].words.push(word) }
     was_agreed = ["published", "accepted", "erratum_accepted"].has(@status(word))
-    if was_agreed and edition is not none and edition != published {
-      after.words[word].accepted = edition
+    if was_agreed and after.edition(word) is not none and after.status(word) != "published" {
+      after.accept(word)
     }
   }
 

@@ -268,6 +268,15 @@ pub fn State.is_accepted(self, id: Str, edition: Edition) -> Bool {
   @acceptances.get(id) is some(acceptance) and acceptance.edition == edition
 }
 
+// Whether readers have the word in this edition, with the parts that it's made of now.
+pub spec fn State.is_as_published(self, id: Str, edition: Edition) -> Bool {
+  @published.row(id) is some(row)
+    and row.edition.reads_as(edition)
+    and @words.row(id) is some(word)
+    and @published_parts.row(id) is some(parts)
+    and word.build.is_made_of(parts)
+}
+
 pub fn State.is_published(self, id: Str, edition: Edition) -> Bool {
   claim result == (@published.row(id) is some(row) and row.edition.reads_as(edition))
 

@@ -22,7 +22,11 @@ type Trial {
   member: TestClient,
   ever_published: Set<Text> = Set(),
   lists: Map<Text, Text> = Map(),  // each list that a correction has had, by its fingerprint
+  versions: List<Version> = [],
 }
+
+// A word as it has been at some time.
+data Version { word: Int, fingerprint: Text, edition: Edition?, makeup: Made? }
 
 fn Trial.pick<T: Copy + Owned>(edit self, items: [T]) -> T { items[@rng.below(items.size)] }
 
@@ -86,11 +90,14 @@ fn Trial.some_entry(edit self) -> Entry {
   Entry { headword: table[order[0]][0], class: @pick(classes), table }
 }
 
-fn Trial.add_entry(edit self) {
-  entry = @some_entry()
+// Returns its place in the model.
+fn Trial.add_entry(edit self, entry: Entry) -> Int {
   id = @member.post("/dictionary", `{"entries":[` + json.encode(entry) + "]}").text_at("ids.0")
   @model.words.push(Word { id, made: :existing(entry.class, entry.table) })
+  @model.words.size - 1
 }
+
+fn Trial.add_some_entry(edit self) { _ = @add_entry(@some_entry()) }
 
 fn Trial.remove(edit self, word: Int, client: TestClient, path: Str) {
   if not @model.may_remove(word) {
@@ -105,7 +112,7 @@ fn Trial.remove(edit self, word: Int, client: TestClient, path: Str) {
 
 fn Trial.correct_dictionary(edit self) {
   entries = @model.all().filter(word => not @model.new_words().has(word))
-  if entries.is_empty() { return @add_entry() }
+  if entries.is_empty() { return @add_some_entry() }
   word = @pick(entries)
   path = "/dictionary/{@id(word)}"
   if @rng.below(3) == 0 { return @remove(word, @chair, path) }
@@ -115,26 +122,29 @@ fn Trial.correct_dictionary(edit self) {
   @model.words[word].made = :existing(entry.class, entry.table)
 }
 
-// Returns a build as the model has it, and as JSON.
-fn Trial.some_build(edit self) -> (Made, Text) {
+fn Trial.some_build(edit self) -> Made {
   parts = @model.all()
-  if parts.is_empty() or @rng.below(2) == 0 {
-    (stem, pattern) = (@pick(stems), @rng.below(2))
-    return (:stem(stem, pattern), scenes.from_stem(stem, "p{pattern}"))
-  }
-
+  if parts.is_empty() or @rng.below(2) == 0 { return :stem(@pick(stems), @rng.below(2)) }
   (first, cell, head) = (@pick(parts), @pick(cells), @pick(parts))
   if @rng.below(2) == 0 {
-    return (:after_form(first, cell, head), scenes.compound_of_form(@id(first), cell, @id(head)))
+    :after_form(first, cell, head)
+  } else {
+    :after_letters(@pick(first_parts), head)
   }
+}
 
-  letters = @pick(first_parts)
-  (:after_letters(letters, head), scenes.compound(letters, @id(head)))
+fn Trial.as_json(self, made: Made) -> Text {
+  match made {
+    :stem(stem, pattern) => scenes.from_stem(stem, "p{pattern}")
+    :after_letters(letters, head) => scenes.compound(letters, @id(head))
+    :after_form(first, cell, head) => scenes.compound_of_form(@id(first), cell, @id(head))
+    :existing(_, _) => panic("an entry has no build")
+  }
 }
 
 fn Trial.propose(edit self) {
-  (made, build) = @some_build()
-  reply = @member.post("/words", scenes.proposal(build))
+  made = @some_build()
+  reply = @member.post("/words", scenes.proposal(@as_json(made)))
   word = @model.words.size
   @model.words.push(Word { id: "", made })
   if @model.edition(word) is none {
@@ -157,10 +167,61 @@ fn Trial.save(edit self, word: Int, take edited: Word, status: Int) {
 }
 
 // The new build may name the word itself, or a compound that's made of it.
-fn Trial.rebuild(edit self, word: Int) {
-  (made, build) = @some_build()
-  status = scenes.revise(@member, @id(word), build).status()
-  @save(word, Word { ..@model.words[word], made, meaning: "a thing" }, status)
+fn Trial.rebuild(edit self, word: Int, made: Made) {
+  status = scenes.revise(@member, @id(word), @as_json(made), @model.words[word].meaning).status()
+  @save(word, Word { ..@model.words[word], made }, status)
+}
+
+// Adds an entry with this table, which has to have a form.
+fn Trial.import_table(edit self, class: Str, table: Table) -> Int {
+  order = table.keys().sorted_by(cell => table[cell].is_empty())
+  @add_entry(Entry {
+    headword: table[order[0]][0],
+    class,
+    table: Map.of(order, cell => (cell, table[cell])),
+  })
+}
+
+// An entry that's spelled as the word is, or the word itself if it has no table.
+fn Trial.namesake(edit self, word: Int) -> Int {
+  edition = @model.edition(word) else return word
+  @import_table(edition.class, edition.table)
+}
+
+// Another build, which mostly gives the same forms.
+fn Trial.lookalike(edit self, made: Made) -> Made {
+  match (made, @rng.below(4)) {
+    (:after_letters(letters, head), 0 | 1) => :after_letters(letters, @namesake(head))
+    (:after_letters(letters, head), _) =>
+      :after_form(@import_table("neuter", Map.of_pairs([("NFET", [letters])])), "NFET", head)
+    (:after_form(first, cell, head), 0) => :after_form(first, cell, @namesake(head))
+    (:after_form(first, cell, head), 1) => :after_form(@namesake(first), cell, head)
+    (:after_form(first, _, head), 2) => :after_form(first, @pick(cells), head)
+    (:after_form(first, cell, head), _) =>
+      :after_letters(@model.edition(first)?.table.get(cell)?.first() else "l", head)
+    (:stem(stem, pattern), _) => {
+      rest = stem.strip_prefix("l") else return :stem(stem, 1 - pattern)
+      :after_letters(
+        "l",
+        @import_table(
+          @model.patterns[pattern].class,
+          @model.inflect(rest, @model.patterns[pattern]),
+        ),
+      )
+    }
+    (:existing(_, _), _) => panic("an entry has no build")
+  }
+}
+
+// Prefers a word that has been accepted or published, and sometimes changes it back.
+fn Trial.swap_parts(edit self) {
+  agreed = @model.new_words().filter(word => @model.status(word) != "proposed")
+  word = @pick(if agreed.is_empty() { @model.new_words() } else { agreed })
+  was = copy @model.words[word].made
+  @rebuild(word, @lookalike(was))
+  if @rng.below(3) > 0 { return }
+  @expect_same_drafts()
+  @rebuild(word, was)
 }
 
 fn Trial.redefine(edit self, word: Int) {
@@ -228,7 +289,7 @@ fn Trial.accept(edit self, word: Int) {
     expect status == 409
   } else {
     expect status == 200
-    @model.words[word].accepted = @model.edition(word)
+    @model.accept(word)
   }
 }
 
@@ -294,6 +355,7 @@ fn Trial.record_batch(edit self, batch: [Int]) {
     @ever_published.add_all(model.forms_in(edition.table))
     released.push(Release { id: @id(chosen), edition, replaces: @model.words[chosen].published })
     @model.words[chosen].published = edition
+    @model.words[chosen].published_makeup = @model.makeup(chosen)
   }
 
   for chosen in batch {
@@ -408,15 +470,15 @@ fn Trial.advance_correction(edit self) {
 fn Trial.step(edit self) {
   if @model.new_words().is_empty() { return @propose() }
   word = @pick(@model.new_words())
-  match @rng.below(45) {
+  match @rng.below(49) {
     0..=4 => @propose()
-    5 => @add_entry()
+    5 => @add_some_entry()
     6 | 7 => @correct_dictionary()
     8..=10 => @correct_pattern()
     11 => @edit_directly(@vowel_edit())
     12..=14 => @set_exception(word)
     15 => @remove_exception(word)
-    16 | 17 => @rebuild(word)
+    16 | 17 => @rebuild(word, @some_build())
     18 => @redefine(word)
     19 => @remove(word, @member, "/words/{@id(word)}")
     20 | 21 => @accept(word)
@@ -429,6 +491,7 @@ fn Trial.step(edit self) {
     26..=28 => @accept_clashes(word)
     29..=32 => @propose_correction()
     33..=36 => @advance_correction()
+    37..=40 => @swap_parts()
     else => @release(word)
   }
 }
@@ -456,9 +519,21 @@ data Erratum is Json {
   orphan_cells: List<Text>,
 }
 
-fn Trial.expect_same_drafts(self) {
+// A word has the same fingerprint again exactly when it has the same edition and parts.
+fn Trial.expect_fitting(edit self, word: Int, fingerprint: Str) {
+  now = Version { word, fingerprint, edition: @model.edition(word), makeup: @model.makeup(word) }
+  for was in @versions.filter(version => version.word == word) {
+    expect (was.fingerprint == fingerprint)
+      == ((was.edition, was.makeup) == (now.edition, now.makeup))
+  }
+
+  _ = @versions.push_unique(now)
+}
+
+fn Trial.expect_same_drafts(edit self) {
   for word in @model.new_words() {
     draft = @read(word)
+    if draft.edition is not none { @expect_fitting(word, draft.fingerprint) }
     expect draft.edition == @model.edition(word)
     expect draft.status == @model.status(word)
     expect draft.orphan_cells == @model.orphan_cells(word)
@@ -468,7 +543,7 @@ fn Trial.expect_same_drafts(self) {
 
   errata = @model.new_words().filter_map(word => {
     (published, corrected) = (try @model.words[word].published, @model.edition(word))
-    if corrected == some(published) { return none }
+    if @model.status(word) == "published" { return none }
     orphan_cells = @model.orphan_cells(word)
     Erratum { id: @id(word), status: @model.status(word), published, corrected, orphan_cells }
   })
