@@ -1,13 +1,7 @@
 # Notes
 
 ## Open questions about the spec
-- **How should a change to nothing but a compound's parts reach readers?** Say that a member gives it
-  another head that's spelled the same. That drafts no erratum, as the ticket asks, so there's nothing
-  to release, and by rule 4 readers keep the parts that were released. They get the new ones with the
-  word's next erratum, such as a reworded meaning.
-- **Should a part that isn't published have an `id`?** The ticket gives one to each of the committee's
-  words, but this one wouldn't open, and would tell readers of unpublished work (rule 6). So it has none
-  until it's published.
+None.
 
 ## Rules that must always hold
 1. When I look up a form, I get every published word that has it, and no other word.
@@ -16,7 +10,7 @@
 3. No word that clashes with an existing form is released unless the chair accepted that clash for the
    word as it goes out: the same headword, class and meaning, with the form in the same cells.
 4. What's published changes only when the chair releases a batch, and then to exactly what was
-   accepted. The batch lists just that.
+   accepted, parts included. The batch lists just that.
 5. A correction drafts an erratum for every published word and compound that it changes, and for no
    other.
 6. Nobody outside the committee sees or changes its unpublished work.
@@ -61,8 +55,8 @@
   that then come out the same are both listed. A compound's own exceptions stay as entered.
 - A compound may be released before its parts are, which shows readers their forms. An erratum may go
   out without the others from the same correction, so a part's compounds may keep the old forms.
-- A word's `parts` are taken from its build as it is released, and stay until its next release. An
-  acceptance doesn't cover them. A part gains its `id` as soon as that word is published too.
+- A word's `parts` are taken from its build as it is released, and stay until its next release. A part
+  has no `id` until that word is published too, and then gains it at once.
 - A part's `text` is as the part stands at that release. But if the part is published, and the compound's
   own exceptions hide a change to it that readers haven't had, the text is the published one. A head that
   has lost all of its forms, and was never published, has no `text`.
@@ -74,9 +68,11 @@
   names. The word then shows a `problem` and can't be accepted or released. Readers keep what they had.
 - Any member records that the committee accepted a word. Accepting a clash is a separate step, which
   is the chair's alone.
-- An acceptance counts only while the word's headword, class, meaning and forms are as they were
-  accepted. A change to any of those also drafts an erratum, and gives the word a new fingerprint.
-  The order of the cells doesn't count.
+- An acceptance counts only while the word's headword, class, meaning, forms and makeup are as they were
+  accepted. A change to any of those also drafts an erratum, perhaps with `changes: []`, and gives the
+  word a new fingerprint. Changing back restores both. The order of the cells doesn't count.
+- A word's makeup is whether it's a compound, its first part's letters or its id and cell, and its head's
+  id. A part's own makeup and `text` aren't in it, and nor is a stem or a pattern. No `edition` shows it.
 - An erratum is a draft until it has been accepted and released in a batch, like a new word. Until then
   readers get the table that was last released.
 - A new cell drafts an erratum even for a word that lacks that form, since an empty cell is still a cell.
@@ -94,7 +90,7 @@
   Gaining or losing a table counts, and so does another `problem`, but a new order of the cells doesn't,
   and nor does gaining an orphan cell. A word that loses its table has no `changes`, as in an erratum, and
   one that gains a table has every cell there. A correction's fingerprint changes whenever anything in
-  its list does.
+  its list does, or a listed word's makeup.
 - Adoption makes the edit, and records the member's acceptance of each listed word that was
   `published`, `accepted` or `erratum_accepted`, in place of any earlier one. It records none for a word
   that's left with no table or is back as it was published, and accepts no clash. Any other word's old
@@ -111,8 +107,8 @@
   batch clash, each needs its own.
 - That ruling counts only while the word's draft has the headword, class and meaning that it had when
   the chair ruled, and the same set of cells has the form. It doesn't matter what changed the word, and
-  if the word changes back, the ruling counts again. Changes to its other forms, or to the other word,
-  leave the ruling standing. A lapse unpublishes nothing.
+  if the word changes back, the ruling counts again. Changes to its other forms, to its makeup or
+  to the other word leave the ruling standing. A lapse unpublishes nothing.
 - A ruling that carries the word's fingerprint gets 409 if that's out of date. One without is tied to
   the word as it is when the request arrives.
 - The chair renews a lapsed ruling by the same request, which adds a record with its own reason.

@@ -27,10 +27,13 @@ start it with a new name, and have the new chair remove the old one. A member's 
 since an account that exists is never made the chair's.
 
 Back up `DATA` before you run a new build. One from before rulings were tied to the word won't start on
-data that a later one has opened, one from before corrections were stored won't once there is one, and
-one from before `parts` won't once a later one has run with a published word.
+data that a later one has opened, one from before corrections were stored won't once there is one, one
+from before `parts` won't once a later one has run with a published word, and one from before acceptances
+covered parts won't once a later one has run with an acceptance.
 
-A word that an earlier build published under another headword than today's rule gives has an erratum.
+A word that an earlier build published has an erratum if today's rule gives it another headword, or if
+it's made of other parts than readers have. An earlier build's acceptance covers the parts that its word
+has at the first start. A compound's fingerprint from such a build is out of date, so read it again.
 
 The first start with `parts` works them out for the words that are already published. Release or undo
 the waiting errata first. Otherwise, until its next release, a word that has one may have no parts, or
@@ -116,6 +119,8 @@ curl -s $url/forms/t%C3%B6pp | jq .replaced
 - A published word's `parts` are empty if it's built from a stem. A compound's are its first part and its
   head, as it was last released. Each has its `text`, a `cell` if it names one, and an `id` if it's a
   published word, as in `[{"text": "tölvu", "cell": "ÞFET", "id": …}, {"text": "póstur"}]`.
+- What a word is made of counts as its meaning does. A change to it needs a new acceptance, and drafts an
+  erratum even if no form changes, so that's how to mend a wrong link.
 - A word's `status` is `proposed`, `accepted`, `published`, `erratum_drafted` or `erratum_accepted`.
 - A correction's `status` is `proposed`, `outdated`, `adopted` or `released`. Adopting or releasing one
   that has another status gets 409 `wrong_status`, and releasing an empty list 409 `no_errata`.

@@ -59,11 +59,10 @@ fn changed_words(before: State, after: State, ids: [Text]) -> Map<Text, Changed>
 
 // Whether the committee had agreed to the word as it was, and it's now something new to readers.
 spec fn earns_acceptance(before: State, id: Str, drafts: Changed) -> Bool {
-  (published, accepted) = (before.published.row(id)?.edition, before.acceptances.row(id)?.edition)
   drafts.was is :ready(was)
     and drafts.now is :ready(now)
-    and (published == some(was) or accepted == some(was))
-    and published != some(now)
+    and (before.is_as_published(id, was) or before.is_as_accepted(id, was))
+    and not before.is_as_published(id, now)
 }
 
 fn edition_to_accept(before: State, id: Str, drafts: Changed) -> Edition? {
@@ -96,6 +95,8 @@ pub fn carry_out(edit state: State, change: GrammarEdit, stamp: Stamp) -> Map<Te
           and row.stamp == stamp
           and drafts.now is :ready(now)
           and identical(row.edition, now)
+          and state.words.row(id) is some(word)
+          and row.makeup == some(word.build.makeup())
       } else {
         identical(state.acceptances.row(id), (old state).acceptances.row(id))
       }
@@ -107,7 +108,7 @@ pub fn carry_out(edit state: State, change: GrammarEdit, stamp: Stamp) -> Map<Te
   changed = changed_words(before, state, heirs(before, change))
   for id, drafts in changed {
     edition = edition_to_accept(before, id, drafts) else continue
-    state.acceptances.put(id, Acceptance { edition, stamp })
+    state.acceptances.put(id, Acceptance { edition, stamp, makeup: before.makeup_of(id) })
   }
 
   changed

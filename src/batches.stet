@@ -114,6 +114,7 @@ spec fn is_released(before: State, after: State, batch: Int, id: Str) -> Bool {
     and identical(release.edition, publication.edition)
     and identical(release.replaces, before.published.row(id)?.edition)
     and before.words.row(id) is some(word)
+    and acceptance.makeup == some(word.build.makeup())
     and lexicon.keeps_exceptions(publication.edition.table, word)
     and sources_of(before).carries_exceptions(word, publication.edition.table)
     and sources_of(before).is_current(word, publication.edition)

@@ -64,7 +64,13 @@ fn Digest.fingerprint(self) -> Text { codec.hex(@hash.digest()[..16]) }
 
 fn preview_digest(after: State, number: Int, changed: Map<Text, Changed>) -> Digest {
   var digest = Digest(number)
-  for id, drafts in changed { digest.add(adoption.preview(after, id, drafts)) }
+  for id, drafts in changed {
+    digest.add(adoption.preview(after, id, drafts))
+
+    // A preview doesn't show a word's parts, but an adoption's acceptance covers them.
+    digest.hash.add(after.makeup_of(id).spelled_out())
+  }
+
   digest
 }
 

@@ -25,10 +25,13 @@ pub data Erratum is Json {
 }
 
 pub fn erratum_for(state: State, id: Str, published: Edition) -> Erratum? {
-  // A word has an erratum unless it would come out just as it was published.
+  // A word has an erratum unless it would come out just as it was published, parts included.
   claim state.words.row(id) is some(word)
     and (result is none)
-      == (lexicon.draft_of(state, word) is :ready(now) and now.reads_as(published))
+      == (lexicon.draft_of(state, word) is :ready(now)
+        and now.reads_as(published)
+        and state.published_parts.row(id) is some(parts)
+        and word.build.is_made_of(parts))
 
   // If it has none, readers have the forms that it inherits today.
   claim if result is none {
@@ -50,7 +53,7 @@ pub fn erratum_for(state: State, id: Str, published: Edition) -> Erratum? {
   word = state.words.get(id) else panic("a published word is never removed")
   draft = lexicon.draft_of(state, word)
   corrected = draft.edition()
-  if corrected == some(published) { return none }
+  if corrected == some(published) and state.has_its_published_parts(id) { return none }
   Erratum {
     id,
     status: lexicon.status_of(state, id, draft),
@@ -61,27 +64,30 @@ pub fn erratum_for(state: State, id: Str, published: Edition) -> Erratum? {
     },
     published,
     corrected,
-    fingerprint: corrected?.fingerprint(),
+    fingerprint: corrected?.fingerprint(word.build.makeup()),
     problem: draft.problem(),
     orphan_cells: lexicon.orphan_cells(state, word, draft),
   }
 }
 
 // Whatever a correction edits, a published word that had no erratum gets one if the correction
-// changes it or leaves it with no table, and otherwise gets none.
+// changes its edition or its makeup or leaves it with no table, and otherwise gets none.
 pub proof fn drafts_for_just_what_changes(
   before: State,
   after: State,
   id: Str,
   published: Edition,
 ) {
+  require identical(after.published_parts, before.published_parts)
   claim if erratum_for(before, id, published) returns none
       and erratum_for(after, id, published) returns drafted {
     before.words.row(id) is some(old_word)
       and after.words.row(id) is some(new_word)
       and lexicon.draft_of(before, old_word) is :ready(was)
       and (drafted is none)
-        == (lexicon.draft_of(after, new_word) is :ready(now) and now.reads_as(was))
+        == (lexicon.draft_of(after, new_word) is :ready(now)
+          and now.reads_as(was)
+          and new_word.build.makeup() == old_word.build.makeup())
   }
 }
 

@@ -1,4 +1,5 @@
 import ./inflection { Ending, Endings, Table }
+import ./parts
 import ./state { Build, Compound, Entry, FromStem, Pattern, Publication, Stamp, VowelChange, Word }
 import ./vowels
 
@@ -17,6 +18,7 @@ fn corrected(build: Build, was: Str) -> Text? {
 
   edition = Edition { headword: was, class: :neuter, meaning: "a thing", table: one_form(was) }
   state.published.put("w", Publication { edition, batch: 1 })
+  state.published_parts.put("w", parts.of(state, build, edition))
   erratum_for(state, "w", edition)?.corrected?.headword
 }
 

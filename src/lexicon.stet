@@ -149,7 +149,7 @@ pub fn edition_of(state: State, word: Word) -> Edition {
 pub fn edition_as_seen(state: State, id: Str, fingerprint: Str?) -> Edition {
   word = error.found(state.words.get(id))
   edition = edition_of(state, word) catch problem { fail problem.to_error() }
-  if fingerprint is some(seen) and edition.fingerprint() != seen {
+  if fingerprint is some(seen) and edition.fingerprint(word.build.makeup()) != seen {
     fail error.conflict("The word has changed. Read it again.", code: "out_of_date")
   }
 
@@ -198,8 +198,7 @@ pub Status is Json
 
 pub fn status_of(state: State, id: Str, draft: Draft) -> Status {
   spec is_as_published = draft is :ready(now) and state.is_as_published(id, now)
-  spec is_as_accepted =
-    draft is :ready(now) and state.acceptances.row(id) is some(row) and row.edition.reads_as(now)
+  spec is_as_accepted = draft is :ready(now) and state.is_as_accepted(id, now)
   claim (result is :published) == is_as_published
   claim (result is :accepted | :erratum_accepted) == (is_as_accepted and not is_as_published)
   claim (result is :proposed | :accepted) == (state.published.row(id) is none)

@@ -1437,16 +1437,15 @@ test "a new build reaches a compound's parts when its erratum is released" {
   })
 }
 
-test "a change to nothing but the parts drafts no erratum, and waits for the next one" {
+test "a change to nothing but the parts drafts an erratum for that word alone, until it's undone" {
   with_compounds((chair, anna, ids) => {
     second = publish_namesake(chair, ids.tolva)
     expect revise(anna, ids.spjaldtolva, compound("spjald", second)).status() == 200
-    expect waiting_errata(anna).is_empty()
+    expect waiting_errata(anna) == [ids.spjaldtolva]
     expect_first_parts(ids)
 
-    expect redefine(anna, ids.spjaldtolva, "a flat seeress").status() == 200
-    reissue(chair, [ids.spjaldtolva])
-    expect_parts(ids.spjaldtolva, [part("spjald"), part("tölva", id: second)])
+    expect revise(anna, ids.spjaldtolva, compound("spjald", ids.tolva)).status() == 200
+    expect waiting_errata(anna).is_empty()
   })
 }
 
@@ -1662,6 +1661,43 @@ test "a change of parts isn't adopted, and holds back the whole correction" {
   })
 }
 
+test "a correction's fingerprint covers the parts of its words, before and after its adoption" {
+  with_tolva((chair, anna, tolva) => {
+    id = publish(chair, compound("spjald", tolva))
+    rebuilt = compound_of_form(add_nominative(anna, "spjald"), "NFET", tolva)
+    seen = propose_correction(anna, saga_edit("a")).text_at("fingerprint")
+    expect revise(anna, id, rebuilt).status() == 200
+    accept(anna, id)
+    expect adopt(anna, 1, seen).text_at("error") == "out_of_date"
+    expect adopt(anna, 1).status() == 200 and status_of(anna, id) == "erratum_accepted"
+
+    batch = batch_for(chair, 1)
+    expect revise(anna, id, compound("spjald", tolva)).text_at("status") == "erratum_drafted"
+    accept(anna, id)
+    expect chair.post("/batches", batch).text_at("error") == "out_of_date"
+  })
+}
+
+test "a change of parts that comes during a release never goes out with it" {
+  with_tolva((chair, anna, tolva) => {
+    id = propose(anna, compound("spjald", tolva))
+    accept(anna, id)
+    (batch, odd_head) = (batch_of(chair, [id]), propose(anna, from_stem("dtölv", "saga")))
+    rebuilt = `{"revision":1,` + proposal(compound("spjal", odd_head))[1..]
+    statuses = simulate(only: [], () => tasks.map_index(2, i => {
+      (if i == 0 {
+        anna.put("/words/{id}", rebuilt)
+      } else {
+        chair.post("/batches", batch)
+      }).status()
+    }))
+
+    expect statuses[0] == 200
+    expect (statuses[1], status_of(anna, id)[..]) is (201, "erratum_drafted") | (409, "proposed")
+    if statuses[1] == 201 { expect_parts(id, [part("spjald"), part("tölva", id: tolva)]) }
+  })
+}
+
 fn main_after_earlier_build() -> u8 {
   if Env.get("EARLIER") == "yes" {
     upgrade.save_earlier_state() catch _ { return 1 }
@@ -1683,6 +1719,21 @@ test "the first start gives parts to an earlier build's words, and later starts 
     start(["EARLIER=no"])
     expect_parts("mail", mail)
     expect_parts("tablet", [part("far"), part("tölva", id: "tolva")])
+  })
+}
+
+test "an earlier build's acceptance is for the parts that its word has at the first start" {
+  scenarios.run(main_after_earlier_build, settings: scenes.chair_settings + ["EARLIER=yes"], () => {
+    chair = log_in("chair")
+    expect chair.get("/words/netbook").text_at("accepted.by") == "anna"
+    expect status_of(chair, "netbook") == "accepted"
+    expect revise(chair, "netbook", from_stem("nettölv", "saga")).text_at("status") == "proposed"
+    power_loss()
+    start(["EARLIER=no"])
+    expect status_of(chair, "netbook") == "proposed"
+
+    expect revise(chair, "netbook", compound("net", "tolva")).text_at("status") == "accepted"
+    expect release(chair, ["netbook"]).status() == 201
   })
 }
 

@@ -26,7 +26,11 @@ fn accept(caller: SignedIn<Text>, request: Request, id: Str, seen: Seen) -> Resp
     }
 
     if not state.is_accepted(id, edition) {
-      state.acceptances.put(id, Acceptance { edition, stamp: Stamp(tx) })
+      state.acceptances.put(id, Acceptance {
+        edition,
+        stamp: Stamp(tx),
+        makeup: state.makeup_of(id),
+      })
     }
 
     http.json_of(200, words.view(state, id))

@@ -63,6 +63,19 @@ pub fn Build.parts(self) -> List<Text> {
   if first is :form_of(form) { [form.id, head] } else { [head] }
 }
 
+// What a word is made of. Which stem and pattern it has counts only through its forms.
+pub type Makeup = stem | compound(Compound)
+
+pub fn Build.makeup(self) -> Makeup {
+  if self is :compound(compound) { :compound(compound) } else { :stem }
+}
+
+// What this adds to a fingerprint.
+pub fn Makeup.spelled_out(self) -> Text {
+  :compound(compound) = self else return ""
+  json.encode(Build.compound(compound))
+}
+
 pub type Meaning = Text where 1 <= it.char_count() <= 2_000
 
 // This isn't part of Meaning, since words that were saved with a blank one still have to open.
@@ -99,15 +112,16 @@ pub spec fn Edition.reads_as(self, other: Edition) -> Bool {
     and every cell: Text { @table.get(cell) == other.table.get(cell) }
 }
 
-// A decision names this, so that it's about the edition that its maker saw. As with `==`, the order
-// of the cells doesn't count.
-pub fn Edition.fingerprint(self) -> Text {
+// A decision names this, so that it's about the edition and the parts that its maker saw. As with
+// `==`, the order of the cells doesn't count.
+pub fn Edition.fingerprint(self, makeup: Makeup) -> Text {
   table = Map.of(@table.keys().sorted(), cell => (cell, @table[cell]))
-  codec.hex(sha256.sha256(json.encode(Edition { ..self, table }))[..16])
+  codec.hex(sha256.sha256(json.encode(Edition { ..self, table }) + makeup.spelled_out())[..16])
 }
 
-// The committee's acceptance of a word. It counts only while the word still has this edition.
-pub data Acceptance { edition: Edition, stamp: Stamp }
+// The committee's acceptance of a word. It counts only while the word still has this edition and
+// makeup. One that an earlier build saved has no makeup until upgrade.stet adds it.
+pub data Acceptance { edition: Edition, stamp: Stamp, makeup: Makeup? = none }
 
 // What a ruling on one of a word's forms is about. Here and below, `cells` are those with the form.
 pub data Usage { headword: Text, class: WordClass, meaning: Text, cells: Set<Text> }
@@ -262,10 +276,25 @@ pub fn State.has_sources(self, build: Build) -> Bool {
 
 pub fn State.is_part_of_compound(self, id: Str) -> Bool { @words.count_by(it => it.part, id) > 0 }
 
-pub fn State.is_accepted(self, id: Str, edition: Edition) -> Bool {
-  claim result == (@acceptances.row(id) is some(row) and row.edition.reads_as(edition))
+pub fn State.makeup_of(self, id: Str) -> Makeup {
+  (@words.get(id) else panic("it's asked only of a word that exists")).build.makeup()
+}
 
-  @acceptances.get(id) is some(acceptance) and acceptance.edition == edition
+// Whether the committee accepted the word in this edition, with the parts that it's made of now.
+pub spec fn State.is_as_accepted(self, id: Str, edition: Edition) -> Bool {
+  @acceptances.row(id) is some(row)
+    and row.edition.reads_as(edition)
+    and @words.row(id) is some(word)
+    and row.makeup == some(word.build.makeup())
+}
+
+pub fn State.is_accepted(self, id: Str, edition: Edition) -> Bool {
+  claim result == @is_as_accepted(id, edition)
+
+  @acceptances.get(id) is some(acceptance)
+    and acceptance.edition == edition
+    and @words.get(id) is some(word)
+    and acceptance.makeup == some(word.build.makeup())
 }
 
 // Whether readers have the word in this edition, with the parts that it's made of now.
@@ -278,9 +307,17 @@ pub spec fn State.is_as_published(self, id: Str, edition: Edition) -> Bool {
 }
 
 pub fn State.is_published(self, id: Str, edition: Edition) -> Bool {
-  claim result == (@published.row(id) is some(row) and row.edition.reads_as(edition))
+  claim result == @is_as_published(id, edition)
 
-  @published.get(id) is some(publication) and publication.edition == edition
+  @published.get(id) is some(publication)
+    and publication.edition == edition
+    and @has_its_published_parts(id)
+}
+
+pub fn State.has_its_published_parts(self, id: Str) -> Bool {
+  @words.get(id) is some(word)
+    and @published_parts.get(id) is some(parts)
+    and word.build.is_made_of(parts)
 }
 
 spec fn State.is_existing_form(self, id: Str, key: Str) -> Bool {
@@ -420,6 +457,12 @@ pub State is saved_state.Stored {
     )
     proved require kept_record
 
+    kept_makeups = tx.keeps_rule(
+      "an acceptance is for the parts that its word has then",
+      accepts_makeups(before, after),
+    )
+    proved require kept_makeups
+
     kept_accepted = tx.keeps_rule(
       "what's published was accepted, and comes in a new batch",
       publishes_accepted(before, after),
@@ -513,10 +556,16 @@ fn leaves_drafts(before: State, after: State) -> Bool {
   leaves_grammar(before, after)
     and dictionary.all_changes(before.dictionary, (_, _, _) => false)
     and words.all_changes(before.words, (_, _, _) => false)
-    and acceptances.all_changes(before.acceptances, (_, _, _) => false)
+    and acceptances.all_changes(before.acceptances, (_, was, now) => only_gains_makeup(was, now))
     and corrections.all_changes(before.corrections, (_, _, _) => false)
     and last_correction == before.last_correction
     and corrected_words.all_changes(before.corrected_words, (_, _, _) => false)
+}
+
+// This is what upgrade.stet does, with nobody signed in.
+fn only_gains_makeup(old_row: Acceptance?, new_row: Acceptance?) -> Bool {
+  (some(was), some(now)) = (old_row, new_row) else return false
+  was.makeup is none and was.edition == now.edition and was.stamp == now.stamp
 }
 
 fn keeps_grammar(before: State, after: State) -> Bool {
@@ -564,6 +613,14 @@ fn only_chair_releases(before: State, after: State, is_chair: Bool) -> Bool {
     and releases.all_changes(before.releases, (_, was, _) => is_chair and was is none)
 }
 
+fn accepts_makeups(before: State, after: State) -> Bool {
+  after.acceptances.all_changes(before.acceptances, (id, _, now) => {
+    acceptance = now else return true
+    before.words.get(id) is some(word) and acceptance.makeup == some(word.build.makeup())
+  })
+}
+
+// With `publishes_parts`, this says that a batch publishes just the parts that were accepted.
 fn publishes_accepted(before: State, after: State) -> Bool {
   after.published.all_changes(before.published, (id, _, now) => {
     Publication { edition, batch } = now else return true
@@ -581,7 +638,7 @@ fn lists_published(before: State, after: State) -> Bool {
     after.batches.has(batch)
       and not before.batches.has(batch)
       and before.is_accepted(id, edition)
-      and after.is_published(id, edition)
+      and after.published.get(id)?.edition == some(edition)
       and after.published.get(id)?.batch == some(batch)
       and replaces == before.published.get(id)?.edition
   })
@@ -653,7 +710,7 @@ pub spec fn State.is_waiting(self, number: Int, id: Str) -> Bool {
   @published.row(id) is some(row)
     and @corrected_words.row((number, id)) == some(row.batch)
     and @words.row(id) is some(word)
-    and not (lexicon.draft_of(self, word) is :ready(now) and now.reads_as(row.edition))
+    and not (lexicon.draft_of(self, word) is :ready(now) and @is_as_published(id, now))
 }
 
 fn State.has_erratum_since(self, id: Str, batch: Int) -> Bool {
@@ -664,7 +721,7 @@ fn State.has_erratum_since(self, id: Str, batch: Int) -> Bool {
   @published.get(id) is some(publication)
     and publication.batch == batch
     and @words.get(id) is some(word)
-    and lexicon.draft_of(self, word).edition() != some(publication.edition)
+    and not (lexicon.draft_of(self, word) is :ready(now) and @is_published(id, now))
 }
 
 fn leaves_none_waiting(before: State, after: State, number: Int, batch: Int) -> Bool {

@@ -204,12 +204,20 @@ fn edition(form: Str) -> Edition {
   Edition { headword: form, class: :neuter, meaning: "a thing", table: one_form(form) }
 }
 
+fn accept(edit state: State, id: Str, form: Str) {
+  state.acceptances.put(id, Acceptance {
+    edition: edition(form),
+    stamp: stamp(),
+    makeup: state.makeup_of(id),
+  })
+}
+
 // The word "w" is accepted as "öl".
 fn ready_to_release() -> State {
   var state = State {}
   put_pattern(edit state, "")
   put_word(edit state, "w", "öl")
-  state.acceptances.put("w", Acceptance { edition: edition("öl"), stamp: stamp() })
+  accept(edit state, "w", "öl")
   state
 }
 
@@ -243,7 +251,8 @@ fn list_release(edit state: State, batch: Int, id: Str, form: Str, replaces: Edi
 test "a batch lists just what it published and replaced" {
   rule = "a batch lists just what it published and replaced"
   var before = ready_to_release()
-  before.acceptances.put("held", Acceptance { edition: edition("vín"), stamp: stamp() })
+  put_word(edit before, "held", "vín")
+  accept(edit before, "held", "vín")
   publish(edit before, "unaccepted", "bjór", 1)
   publish(edit before, "w", "ölið", 2)
   was = edition("ölið")
@@ -293,7 +302,7 @@ fn glass_parts() -> List<Part> {
 
 test "a word is released with the parts of its build" {
   var before = with_compound()
-  before.acceptances.put("c", Acceptance { edition: edition("ölkrús"), stamp: stamp() })
+  accept(edit before, "c", "ölkrús")
   [first, head] = glass_parts() else panic("there are two")
   tried: List<List<Part>?> = [
     none,
@@ -322,6 +331,43 @@ test "a word is released with the parts of its build" {
       refused == "a word is released with the parts of its build"
     }
   }
+}
+
+fn set_makeup(edit state: State, makeup: Makeup?) {
+  _ = state.acceptances.update("c", row => { row.makeup = makeup })
+}
+
+test "a word is accepted with its own parts, and released with no others" {
+  var before = with_compound()
+  accept(edit before, "c", "ölkrús")
+  by_letters = Compound { first: :letters("öl"), head: "d" }
+  other: Makeup? = each(none, some(Makeup.stem), some(Makeup.compound(by_letters)))
+  expect refusal(before, :member, state => set_makeup(edit state, other))
+    == "an acceptance is for the parts that its word has then"
+
+  set_makeup(edit before, other)
+  expect "what's published was accepted, and comes in a new batch"
+    == refusal(before, :chair, state => {
+      publish(edit state, "c", "ölkrús")
+      state.published_parts.put("c", glass_parts())
+    })
+}
+
+test "with nobody signed in, an acceptance can only gain the parts that it lacks" {
+  rule = "only the committee changes its work"
+  var before = with_compound()
+  expect refusal(before, :stranger, state => accept(edit state, "c", "ölkrús")) == rule
+  accept(edit before, "c", "ölkrús")
+  set_makeup(edit before, :stem)
+  expect refusal(before, :stranger, state => accept(edit state, "c", "ölkrús")) == rule
+
+  set_makeup(edit before, none)
+  expect refusal(before, :stranger, state => accept(edit state, "c", "ölkrús")) is none
+  expect refusal(before, :stranger, state => accept(edit state, "c", "ölglas")) == rule
+  expect rule == refusal(before, :stranger, state => {
+    accept(edit state, "c", "ölkrús")
+    _ = state.acceptances.update("c", row => { row.stamp.by = "bo" })
+  })
 }
 
 test "a word's parts stay until it's released again" {
@@ -475,7 +521,7 @@ fn with_adoption() -> State {
     put_word(edit state, id, stem)
     publish(edit state, id, stem)
     state.corrected_words.put((1, id), 1)
-    state.acceptances.put(id, Acceptance { edition: edition("{stem}i"), stamp: stamp() })
+    accept(edit state, id, "{stem}i")
   }
 
   state

@@ -2,7 +2,9 @@ import server/saved_state { Tx }
 import server/store
 import ./inflection { Ending, Endings, Table }
 import ./spelling { Form, Letters }
-import ./state { Batch, Build, Compound, Entry, FirstPart, FormOf, FromStem, Pattern, Stamp }
+import ./state {
+  Batch, Build, Compound, Edition, Entry, FirstPart, FormOf, FromStem, Pattern, Stamp,
+}
 
 // In seconds.
 const before_release = 0
@@ -32,7 +34,13 @@ fn put_word(edit state: State, id: Str, build: Build, second: Int = before_relea
 
 fn compound(first: FirstPart, head: Str) -> Build { :compound(Compound { first, head }) }
 
-// tölva and two compounds, as an earlier build published them, and another tölva that isn't out.
+fn edition_now(state: State, id: Str) -> Edition {
+  word = state.words.get(id) else panic("it has been put")
+  lexicon.draft_of(state, word).edition() else panic("it has a table")
+}
+
+// tölva and two compounds, as an earlier build published them. Another tölva isn't out, and
+// nettölva is accepted.
 fn earlier_state() -> State {
   var state = State {}
   put_pattern(edit state, "saga", "a", "u")
@@ -44,10 +52,14 @@ fn earlier_state() -> State {
   put_word(edit state, "mail", compound(:form_of(FormOf { id: "tolva", cell: "ÞFET" }), "entry"))
   state.batches.put(1, Batch { title: "Spring", released: stamp(release) })
   for id in ["tolva", "tablet", "mail"] {
-    word = state.words.get(id) else panic("it was just put")
-    edition = lexicon.draft_of(state, word).edition() else panic("it has a table")
-    state.published.put(id, Publication { edition, batch: 1 })
+    state.published.put(id, Publication { edition: edition_now(state, id), batch: 1 })
   }
+
+  put_word(edit state, "netbook", compound(:letters("net"), "tolva"))
+  state.acceptances.put("netbook", Acceptance {
+    edition: edition_now(state, "netbook"),
+    stamp: stamp(after_release),
+  })
 
   state
 }
@@ -83,11 +95,14 @@ fn add_waiting(edit state: State, waiting: Waiting) {
   }
 }
 
+data EarlierAcceptance { edition: Edition, stamp: Stamp }
+
 // The tables that `earlier_state` fills, with no rules.
 type Earlier {
   dictionary: store.Table<Text, Entry> = store.Table(),
   patterns: store.Table<Text, Pattern> = store.Table(),
   words: store.Table<Text, Word> = store.Table(),
+  acceptances: store.Table<Text, EarlierAcceptance> = store.Table(),
   published: store.Table<Text, Publication> = store.Table(),
   batches: store.Table<Int, Batch> = store.Table(),
 }
@@ -107,6 +122,10 @@ pub fn save_earlier_state() {
     earlier.change(rules.no_caller(), (saved, _) => {
       for (id, row) in state.dictionary.all().to_list() { saved.dictionary.put(id, row) }
       for (id, row) in state.words.all().to_list() { saved.words.put(id, row) }
+      for (id, row) in state.acceptances.all().to_list() {
+        saved.acceptances.put(id, EarlierAcceptance { edition: row.edition, stamp: row.stamp })
+      }
+
       for (id, row) in state.published.all().to_list() { saved.published.put(id, row) }
       for (name, row) in state.patterns.all().to_list() { saved.patterns.put(name, row) }
       for (number, row) in state.batches.all().to_list() { saved.batches.put(number, row) }

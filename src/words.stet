@@ -72,7 +72,7 @@ pub fn view(state: State, id: Str) -> WordView {
     revision: word.revision,
     saved: word.saved,
     edition,
-    fingerprint: edition?.fingerprint(),
+    fingerprint: edition?.fingerprint(word.build.makeup()),
     problem: draft.problem(),
     orphan_cells: lexicon.orphan_cells(state, word, draft),
     accepted: if is_accepted { state.acceptances.get(id)?.stamp } else { none },
@@ -102,7 +102,7 @@ fn list(_: SignedIn<Text>, request: Request, page: Page, filter: Filter) -> List
         id,
         status,
         headword: edition?.headword,
-        fingerprint: edition?.fingerprint(),
+        fingerprint: edition?.fingerprint(word.build.makeup()),
         problem: draft.problem(),
       }
     }))
