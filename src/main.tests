@@ -1698,6 +1698,56 @@ test "a change of parts that comes during a release never goes out with it" {
   })
 }
 
+fn adopt_endings(member: TestClient, endings: [(Str, Str)]) {
+  fields = grammar_edit("pattern", "saga", pattern("feminine", endings))
+  expect propose_correction(member, fields).status() == 201 and adopt(member, 1).status() == 200
+}
+
+test "a head that the compound's forms don't show has its published text, or none" {
+  (is_published, is_corrected) = (each(false, true), each(true, false))
+  with_tolva((chair, anna, tolva) => {
+    head = propose(anna, compound("spjald", tolva))
+    if is_published { reissue(chair, [head]) }
+    id = propose(anna, compound("smá", head))
+    expect set_exception(anna, id, "NFET", ["smáspjaldtölva"]).status() == 200
+    if is_corrected {
+      adopt_endings(anna, [("NFET", "an"), ("ÞFET", "u"), ("EFFT", "na")])
+    }
+
+    reissue(chair, [id])
+    expect_parts(id, [
+      part("smá"),
+      match (is_published, is_corrected) {
+        (true, _) => part("spjaldtölva", id: head)
+        (false, false) => part("spjaldtölva")
+        (false, true) => `{}`
+      },
+    ])
+  })
+}
+
+test "a first part from a cell that readers don't have shows only if the compound's forms do" {
+  is_hidden = each(true, false)
+  with_tolva((chair, anna, tolva) => {
+    postur = add_nominative(anna, "póstur")
+    adopt_endings(anna, [("NFET", "a"), ("ÞFET", "u"), ("EFFT", "na"), ("EFET", "ur")])
+    id = propose(anna, compound_of_form(tolva, "EFET", postur))
+    if is_hidden {
+      expect set_exception(anna, id, "NFET", ["tölvupóstur"]).status() == 200
+    }
+
+    reissue(chair, [id])
+    first = if is_hidden {
+      json.object().put("id", tolva).finish()
+    } else {
+      part("tölvur", "EFET", tolva)
+    }
+
+    expect_parts(id, [first, part("póstur")])
+    expect status_of(anna, id) == "published"
+  })
+}
+
 fn main_after_earlier_build() -> u8 {
   if Env.get("EARLIER") == "yes" {
     upgrade.save_earlier_state() catch _ { return 1 }
