@@ -260,26 +260,45 @@ pub fn Model.may_release(self, batch: [Int]) -> Bool {
 pub fn Model.released_parts(self, word: Int) -> List<Part> {
   (first, head) = match @words[word].made {
     :after_letters(letters, head) => (Part { text: letters }, head)
-    :after_form(source, cell, head) =>
-      (Part { text: @first_text(word, source, cell, head), cell, word: source }, head)
+    :after_form(source, cell, head) => {
+      text = @first_text(word, source, cell, head)
+      (Part { text, cell: if text is none { none } else { cell }, word: source }, head)
+    }
     :stem(_, _) | :existing(_, _) => return []
   }
 
-  letters = first.text else panic("a released compound has a first part")
-  (new, known) = (@edition(head)?.headword, @words[head].published?.headword)
-  spelling = [known, new].filter_map(text => text)
-  headword = @edition(word)?.headword
-  text = spelling.first_where(text => some(join(letters, text)) == headword) else spelling.first()
-  [first, Part { text, word: head }]
+  [first, Part { text: @head_text(word, head, first.text), word: head }]
 }
 
 fn Model.first_text(self, word: Int, source: Int, cell: Str, head: Int) -> Text? {
   (new, own) = (try @table(source)?.get(cell)?.first(), try @table(word))
+  if @words[source].made is :existing(_, _) { return new }
   for name, forms in after(new, try @table(head)) {
-    if not forms.is_empty() and own[name].first() == forms.first() { return new }
+    if Set.of(own[name]).has_any(Set.of(forms)) { return new }
   }
 
-  @words[source].published?.table.get(cell)?.first() else new
+  @words[source].published?.table.get(cell)?.first()
+}
+
+fn ends_as(form: Str, head: Str) -> Bool {
+  ["x", "x-"].any(first => form.ends_with(join(first, head)[first.size..]))
+}
+
+fn Model.head_text(self, word: Int, head: Int, first: Text?) -> Text? {
+  known = @words[head].published?.headword
+  (new, own) = (@edition(head) else return known, try @table(word))
+  if @words[head].made is :existing(_, _) { return new.headword }
+  for form in own[try by_rank(own).first_where(cell => not own[cell].is_empty())] {
+    var fitting =
+      [known, some(new.headword)].filter_map(text => text).filter(text => ends_as(form, text))
+    if fitting.size == 2 and first is some(letters) {
+      fitting.retain(text => join(letters, text) == form)
+    }
+
+    if fitting.first() == some(new.headword) { return new.headword }
+  }
+
+  known
 }
 
 pub fn Model.shown_parts(self, word: Word) -> List<ShownPart> {

@@ -10,6 +10,7 @@ import ./state { Build, Compound, Edition, FormOf, Part, State }
 // The first part and the head of a word that goes out as `edition`, or nothing if it's from a stem.
 pub fn of(state: State, build: Build, edition: Edition) -> List<Part> {
   claim build.is_made_of(result)
+  claim every part in result { state.shows_only_released(part, edition.table) }
 
   :compound(Compound { first, head }) = build else return []
   head_table = lexicon.table_of_part(state, head) else Table()

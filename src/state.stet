@@ -320,6 +320,25 @@ pub fn State.has_its_published_parts(self, id: Str) -> Bool {
     and word.build.is_made_of(parts)
 }
 
+// Whether the part's text, if it's from one of the committee's words, is either that word's
+// published one, or begins or ends one of the compound's forms. A head may lose its capital there.
+pub fn State.shows_only_released(self, part: Part, compound: Table) -> Bool {
+  (some(text), some(source)) = (part.text, part.source) else return true
+  if not @words.has(source) { return true }
+  published = @published.get(source)?.edition
+  if part.cell is some(cell) {
+    return published?.table.get(cell)?.first() == some(text)
+      or compound.any((_, forms) => forms.any(form => form.starts_with(text)))
+  }
+
+  published?.headword == some(text)
+    or compound.any(
+      (_, forms) => forms.any(
+        form => form.ends_with(text) or form.ends_with(inflection.join("", text))
+      )
+    )
+}
+
 spec fn State.is_existing_form(self, id: Str, key: Str) -> Bool {
   (@dictionary.row(id) is some(entry) and has_form(entry.table, key))
     or (@published.row(id) is some(publication) and has_form(publication.edition.table, key))
@@ -488,6 +507,12 @@ pub State is saved_state.Stored {
     kept_parts =
       tx.keeps_rule("a word's parts stay until it's released again", keeps_parts(before, after))
     proved require kept_parts
+
+    kept_texts = tx.keeps_rule(
+      "a part shows only what released forms show",
+      records_released_texts(before, after),
+    )
+    proved require kept_texts
 
     kept_cleared = tx.keeps_rule(
       "no word is released with a clash that the chair hasn't accepted",
@@ -671,6 +696,13 @@ fn keeps_parts(before: State, after: State) -> Bool {
     was is none
       and before.words.get(id) is some(word)
       and (parts.is_empty() or word.build.is_made_of(parts))
+  })
+}
+
+fn records_released_texts(before: State, after: State) -> Bool {
+  after.published_parts.all_changes(before.published_parts, (id, _, now) => {
+    (some(parts), some(publication)) = (now, after.published.get(id)) else return true
+    parts.all(part => after.shows_only_released(part, publication.edition.table))
   })
 }
 

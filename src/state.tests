@@ -333,6 +333,41 @@ test "a word is released with the parts of its build" {
   }
 }
 
+test "a part shows only what released forms show" {
+  var before = with_compound()
+  if each(false, true) { publish(edit before, "w", "bjór") }
+  publish(edit before, "c", "ölkrús", 2)
+  before.published_parts.remove("c")
+  [first, head] = glass_parts() else panic("there are two")
+  is_published = before.published.has("w")
+  texts: List<(Text?, Bool, Bool)> = [
+    (none, true, true),
+    ("öl", true, false),
+    ("krús", false, true),
+    ("Krús", false, true),
+    ("ölin", false, false),
+    ("bjór", is_published, is_published),
+  ]
+
+  // This compound has the same word as both of its parts.
+  twice: Build =
+    :compound(Compound { first: :form_of(FormOf { id: "w", cell: "NFET" }), head: "w" })
+  _ = before.words.update("c", word => { word.build = twice })
+  for (text, may_be_first, may_be_head) in texts {
+    for (parts, is_allowed) in [
+      ([Part { ..first, text }, Part { text: none, source: "w" }], may_be_first),
+      ([first, Part { ..head, text, source: "w" }], may_be_head),
+    ] {
+      refused = refusal(before, :chair, state => state.published_parts.put("c", parts))
+      expect if is_allowed {
+        refused is none
+      } else {
+        refused == "a part shows only what released forms show"
+      }
+    }
+  }
+}
+
 fn set_makeup(edit state: State, makeup: Makeup?) {
   _ = state.acceptances.update("c", row => { row.makeup = makeup })
 }
