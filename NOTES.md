@@ -1,7 +1,9 @@
 # Notes
 
 ## Open questions about the spec
-None.
+- **Does "nýísland" show the text "Ísland"?** A part that isn't published has its text only if the
+  compound's forms show it, and these lack the capital. They count as showing it, since forms that differ
+  only in case are the same. But they don't show a change to just a published part's capital.
 
 ## Rules that must always hold
 1. When I look up a form, I get every published word that has it, and no other word.
@@ -22,6 +24,7 @@ None.
     never to another that's spelled the same.
 12. A word has the same `parts` in a lookup, in the list of published words and on its own page.
 13. A word with a form in NFET is headed by it.
+14. A committee word's text, as a part, shows only what released forms show.
 
 ## Other rules
 - Forms are the same if they differ only in case. Accents count. A lookup takes decomposed letters
@@ -57,9 +60,12 @@ None.
   out without the others from the same correction, so a part's compounds may keep the old forms.
 - A word's `parts` are taken from its build as it is released, and stay until its next release. A part
   has no `id` until that word is published too, and then gains it at once.
-- A part's `text` is as the part stands at that release. But if the part is published, and the compound's
-  own exceptions hide a change to it that readers haven't had, the text is the published one. A head that
-  has lost all of its forms, and was never published, has no `text`.
+- A dictionary entry's `text`, as a part, is as it stands at that release. So is a committee word's, if the
+  compound's released forms show that. Otherwise it's the published one, counting this batch, and if there
+  is none, the part has no `text` and no `cell`.
+- Those forms show a first part if one of them is that text joined to one of the head's forms in the same
+  cell. They show a head if a form in the cell that has the compound's headword ends with it. If that form
+  also ends with the published text, it has to be just the first part joined to the new one.
 - A word that was published before `parts` existed gets them from its build at the first start. If a
   change that's waiting makes it unsure that those are the released ones, it has none until its next
   release. An earlier change of build that left its forms alone can't be noticed.

@@ -118,7 +118,9 @@ curl -s $url/forms/t%C3%B6pp | jq .replaced
   there, or in `head`, is a word's or a dictionary entry's.
 - A published word's `parts` are empty if it's built from a stem. A compound's are its first part and its
   head, as it was last released. Each has its `text`, a `cell` if it names one, and an `id` if it's a
-  published word, as in `[{"text": "tölvu", "cell": "ÞFET", "id": …}, {"text": "póstur"}]`.
+  published word, as in `[{"text": "tölvu", "cell": "ÞFET", "id": …}, {"text": "póstur"}]`. A
+  committee word has its present `text` only if the compound's forms show it, and otherwise its published
+  one. If it has neither, `text` and `cell` are left out, so a part may be `{}`.
 - What a word is made of counts as its meaning does. A change to it needs a new acceptance, and drafts an
   erratum even if no form changes, so that's how to mend a wrong link.
 - A word's `status` is `proposed`, `accepted`, `published`, `erratum_drafted` or `erratum_accepted`.

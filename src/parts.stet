@@ -1,9 +1,10 @@
 // What readers are told that a compound is made of. It's recorded when the word is released, since
 // a word's build, and all that it inherits, may change before its next release.
 //
-// A published part may have an erratum waiting, which the compound's own exceptions can hide. So
-// its new text is only used if the compound's forms show it.
-import ./inflection { join, Table }
+// One of the committee's words may have a correction waiting, which the compound's own exceptions
+// can hide. So its present text is only used if the compound's forms show it, and otherwise its
+// published one, if it has any.
+import ./inflection { ends_in_head, join, Table }
 import ./lexicon
 import ./state { Build, Compound, Edition, FormOf, Part, State }
 
@@ -28,24 +29,35 @@ pub fn of(state: State, build: Build, edition: Edition) -> List<Part> {
 }
 
 fn first_text(state: State, form: FormOf, head: Table, edition: Edition) -> Text? {
-  today: Text? = lexicon.table_of_part(state, form.id)?.get(form.cell)?.first()
-  published: Text? = state.published.get(form.id)?.edition.table.get(form.cell)?.first()
-  (some(new), some(known)) = (today, published) else return today else published
-  is_shown = head.any((cell, forms) => {
-    forms.first() is some(last) and edition.table.get(cell)?.first() == some(join(new, last))
-  })
+  present: Text? = lexicon.table_of_part(state, form.id)?.get(form.cell)?.first()
+  if not state.words.has(form.id) { return present }
+  if present is some(text) and shows_first(edition.table, text, head) { return text }
+  state.published.get(form.id)?.edition.table.get(form.cell)?.first()
+}
 
-  if is_shown { new } else { known }
+// The head has to follow, since an old form also begins with a new one that's only shorter.
+fn shows_first(compound: Table, text: Str, head: Table) -> Bool {
+  head.any((cell, endings) => {
+    compound.get(cell) is some(forms) and endings.any(ending => forms.has(join(text, ending)))
+  })
 }
 
 fn head_text(state: State, id: Str, head: Table, first: Text?, edition: Edition) -> Text? {
-  if state.dictionary.get(id) is some(entry) { return entry.headword() }
-  (today, published) = (inflection.headword(head), state.published.get(id)?.edition.headword)
-  (some(new), some(known)) = (today, published) else return today else published
+  if not state.words.has(id) { return state.dictionary.get(id)?.headword() }
+  published = state.published.get(id)?.edition.headword
+  present = inflection.headword(head) else return published
 
-  // A compound may drop its head's capital, and then both give its headword.
-  is_shown = first is some(letters)
-    and edition.headword == join(letters, new)
-    and edition.headword != join(letters, known)
-  if is_shown { new } else { known }
+  // Another cell's form may be what a correction has made the headword, so those don't count.
+  cell = inflection.heading_cell(edition.table) else panic("an edition has a headword")
+  is_shown = edition.table[cell].any(form => shows_head(form, present, published, first))
+  if is_shown { present } else { published }
+}
+
+fn shows_head(form: Str, present: Str, published: Text?, first: Text?) -> Bool {
+  if not ends_in_head(form, present) { return false }
+  known = published else return true
+  if not ends_in_head(form, known) { return true }
+
+  // It ends with both, as when they differ by a capital. So only an exact fit tells them apart.
+  first is some(letters) and form == join(letters, present) and form != join(letters, known)
 }

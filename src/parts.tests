@@ -1,3 +1,4 @@
+import json
 import ./inflection { Ending, Endings }
 import ./spelling { Letters, Name }
 import ./state { Entry, FirstPart, FromStem, Pattern, Publication, Stamp, Word }
@@ -70,4 +71,35 @@ test "a correction that a compound's exceptions hide gives its parts no new text
   } else {
     head is none
   }
+}
+
+test "an unpublished part has its text wherever the compound's forms show it" {
+  var state = two_words()
+  cases: List<(Text, Text?, Text?)> = [
+    (`{"NFET":["þotutalva"]}`, "þotu", none),
+    (`{"NFET":["þotutalva","þotutölva"],"ÞFET":[]}`, "þotu", "tölva"),
+    (`{"NFET":["þotatölva"],"ÞFET":[]}`, none, "tölva"),
+    (`{"NFET":[]}`, "þotu", none),
+  ]
+
+  for (exceptions, first, head) in cases {
+    put_compound(edit state, json.decode<Table>(exceptions))
+    expect texts(state) == [first, head]
+  }
+
+  put_compound(edit state)
+  put_stem(edit state, "head", "Tölv")
+  expect texts(state) == [some("þotu"), some("Tölva")]
+}
+
+test "a published head keeps its text if the compound's forms fit that as well as a new one" {
+  var state = two_words()
+  (was, now): (spelling.Form, spelling.Form) =
+    each(("Tölv", "tölv"), ("tölv", "Tölv"), ("tölv", "ölv"), ("ölv", "tölv"))
+  put_stem(edit state, "head", was)
+  publish(edit state, "head")
+  put_compound(edit state)
+  put_compound(edit state, edition_now(state, "compound").table)
+  put_stem(edit state, "head", now)
+  expect texts(state)[1] == "{was}a"
 }

@@ -27,7 +27,7 @@ spec fn are_parts_of(state: State, id: Str, shown: [PartView]) -> Bool {
     and shown.size == parts.size
     and every i, part in parts {
       shown[i].text == part.text
-        and shown[i].cell == part.cell
+        and shown[i].cell == (if part.text is none { none } else { part.cell })
         and if part.source is some(source) and state.published.row(source) is not none {
           shown[i].id == some(source)
         } else {
@@ -47,7 +47,8 @@ fn parts_of(state: State, id: Str) -> List<PartView> {
   parts = state.published_parts.get(id) else panic("each published word's parts are recorded")
   parts.map(part => {
     is_published = part.source is some(source) and state.published.has(source)
-    PartView { text: part.text, cell: part.cell, id: if is_published { part.source } else { none } }
+    cell = if part.text is none { none } else { part.cell }
+    PartView { text: part.text, cell, id: if is_published { part.source } else { none } }
   })
 }
 

@@ -159,7 +159,8 @@ pub fn ClashAcceptance.counts_for(self, edition: Edition, cells: [Text]) -> Bool
 pub data Publication { edition: Edition, batch: Int }
 
 // The first part or the head of a compound, as it was released. `source` is the id of a word or a
-// dictionary entry, which readers may not be meant to know of.
+// dictionary entry, which readers may not be meant to know of. Nor are they told the `cell` of a
+// part that has no `text`.
 pub data Part { text: Text?, cell: Text? = none, source: Text? = none }
 
 // Whether these are just its first part and its head, each with the id and the cell that it names.
@@ -332,11 +333,7 @@ pub fn State.shows_only_released(self, part: Part, compound: Table) -> Bool {
   }
 
   published?.headword == some(text)
-    or compound.any(
-      (_, forms) => forms.any(
-        form => form.ends_with(text) or form.ends_with(inflection.join("", text))
-      )
-    )
+    or compound.any((_, forms) => forms.any(form => inflection.ends_in_head(form, text)))
 }
 
 spec fn State.is_existing_form(self, id: Str, key: Str) -> Bool {
