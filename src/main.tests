@@ -1749,42 +1749,70 @@ test "a first part from a cell that readers don't have shows only if the compoun
 }
 
 fn main_after_earlier_build() -> u8 {
-  if Env.get("EARLIER") == "yes" {
-    upgrade.save_earlier_state() catch _ { return 1 }
+  if upgrade.Waiting.from_name(Env.get("EARLIER") else "") is some(waiting) {
+    upgrade.save_earlier_state(waiting) catch _ { return 1 }
   }
 
   main()
 }
 
 test "the first start gives parts to an earlier build's words, and later starts leave them" {
-  scenarios.run(main_after_earlier_build, settings: scenes.chair_settings + ["EARLIER=yes"], () => {
+  scenarios.run(
+    main_after_earlier_build,
+    settings: scenes.chair_settings + ["EARLIER=letters"],
+    () => {
+      chair = log_in("chair")
+      mail = [part("tölvu", "ÞFET", "tolva"), part("póstur")]
+      expect_parts("mail", mail)
+      expect_parts("tablet", [])
+
+      expect revise(chair, "mail", compound("tölvu", "entry")).status() == 200
+      reissue(chair, ["tablet"])
+      power_loss()
+      start(["EARLIER=no"])
+      expect_parts("mail", mail)
+      expect_parts("tablet", [part("far"), part("tölva", id: "tolva")])
+    },
+  )
+}
+
+test "a word that has an erratum at the first start has no parts until it's released" {
+  settings = scenes.chair_settings + ["EARLIER=meaning_and_twin"]
+  scenarios.run(main_after_earlier_build, settings: settings, () => {
     chair = log_in("chair")
-    mail = [part("tölvu", "ÞFET", "tolva"), part("póstur")]
-    expect_parts("mail", mail)
+    expect status_of(chair, "small") == "published" and status_of(chair, "netbook") == "accepted"
+    expect_parts("small", [part("smá"), part("tölva", id: "tolva")])
     expect_parts("tablet", [])
 
-    expect revise(chair, "mail", compound("tölvu", "entry")).status() == 200
-    reissue(chair, ["tablet"])
-    power_loss()
+    expect revise(chair, "tablet", compound("spjald", "tolva")).text_at("status")
+      == "erratum_drafted"
+    kill()
     start(["EARLIER=no"])
-    expect_parts("mail", mail)
-    expect_parts("tablet", [part("far"), part("tölva", id: "tolva")])
+    expect status_of(chair, "tablet") == "erratum_drafted" and waiting_errata(chair) == ["tablet"]
+    expect_parts("tablet", [])
+
+    reissue(chair, ["tablet"])
+    expect_parts("tablet", [part("spjald"), part("tölva", id: "tolva")])
   })
 }
 
 test "an earlier build's acceptance is for the parts that its word has at the first start" {
-  scenarios.run(main_after_earlier_build, settings: scenes.chair_settings + ["EARLIER=yes"], () => {
-    chair = log_in("chair")
-    expect chair.get("/words/netbook").text_at("accepted.by") == "anna"
-    expect status_of(chair, "netbook") == "accepted"
-    expect revise(chair, "netbook", from_stem("nettölv", "saga")).text_at("status") == "proposed"
-    power_loss()
-    start(["EARLIER=no"])
-    expect status_of(chair, "netbook") == "proposed"
+  scenarios.run(
+    main_after_earlier_build,
+    settings: scenes.chair_settings + ["EARLIER=letters"],
+    () => {
+      chair = log_in("chair")
+      expect chair.get("/words/netbook").text_at("accepted.by") == "anna"
+      expect status_of(chair, "netbook") == "accepted"
+      expect revise(chair, "netbook", from_stem("nettölv", "saga")).text_at("status") == "proposed"
+      power_loss()
+      start(["EARLIER=no"])
+      expect status_of(chair, "netbook") == "proposed"
 
-    expect revise(chair, "netbook", compound("net", "tolva")).text_at("status") == "accepted"
-    expect release(chair, ["netbook"]).status() == 201
-  })
+      expect revise(chair, "netbook", compound("net", "tolva")).text_at("status") == "accepted"
+      expect release(chair, ["netbook"]).status() == 201
+    },
+  )
 }
 
 test "a rebuild that comes during a release either stops it or waits for the next" {

@@ -39,8 +39,8 @@ fn edition_now(state: State, id: Str) -> Edition {
   lexicon.draft_of(state, word).edition() else panic("it has a table")
 }
 
-// tölva and two compounds, as an earlier build published them. Another tölva isn't out, and
-// nettölva is accepted.
+// Two tölvas and three compounds, as an earlier build published them. A third tölva, with another
+// accusative, isn't out, and nettölva is accepted.
 fn earlier_state() -> State {
   var state = State {}
   put_pattern(edit state, "saga", "a", "u")
@@ -48,10 +48,12 @@ fn earlier_state() -> State {
   put_entry(edit state, "póstur")
   put_word(edit state, "tolva", :stem(FromStem { stem: "tölv", pattern: "saga" }))
   put_word(edit state, "namesake", :stem(FromStem { stem: "tölv", pattern: "other" }))
+  put_word(edit state, "twin", :stem(FromStem { stem: "tölv", pattern: "saga" }))
   put_word(edit state, "tablet", compound(:letters("spjald"), "tolva"))
+  put_word(edit state, "small", compound(:letters("smá"), "tolva"))
   put_word(edit state, "mail", compound(:form_of(FormOf { id: "tolva", cell: "ÞFET" }), "entry"))
   state.batches.put(1, Batch { title: "Spring", released: stamp(release) })
-  for id in ["tolva", "tablet", "mail"] {
+  for id in ["tolva", "twin", "tablet", "small", "mail"] {
     state.published.put(id, Publication { edition: edition_now(state, id), batch: 1 })
   }
 
@@ -70,7 +72,7 @@ fn edit_tablet(edit state: State, change: fn(edit Word)) {
   state.words.put("tablet", Word { ..word, saved: stamp(after_release) })
 }
 
-type Waiting =
+pub type Waiting =
   | nothing
   | meaning
   | exception
@@ -79,6 +81,7 @@ type Waiting =
   | entry
   | letters
   | namesake
+  | meaning_and_twin
 
 fn add_waiting(edit state: State, waiting: Waiting) {
   match waiting {
@@ -92,6 +95,10 @@ fn add_waiting(edit state: State, waiting: Waiting) {
     :letters => put_word(edit state, "tablet", compound(:letters("far"), "tolva"), after_release)
     :namesake =>
       put_word(edit state, "tablet", compound(:letters("spjald"), "namesake"), after_release)
+    :meaning_and_twin => edit_tablet(edit state, word => {
+      word.meaning = "a flat seeress"
+      word.build = compound(:letters("spjald"), "twin")
+    })
   }
 }
 
@@ -113,10 +120,10 @@ Earlier is saved_state.Stored {
   fn rules(_before: Earlier, _after: Earlier, edit _tx: Tx) {}
 }
 
-// Leaves `earlier_state` on the disk, with a new build waiting for the word "tablet".
-pub fn save_earlier_state() {
+// Leaves `earlier_state` on the disk, with a change waiting.
+pub fn save_earlier_state(waiting: Waiting) {
   var state = earlier_state()
-  add_waiting(edit state, :letters)
+  add_waiting(edit state, waiting)
   earlier = saved_state.Database<Earlier>.new()
   with saved_state.Store = earlier.open() {
     earlier.change(rules.no_caller(), (saved, _) => {
@@ -140,7 +147,7 @@ test "an earlier build's word gets the parts that it was released with, or else 
   waiting = each(Waiting.all)
   add_waiting(edit state, waiting)
   add_parts(edit state, lacking_parts(state))
-  expect lacking_parts(state).is_empty() and state.published_parts.size() == 3
+  expect lacking_parts(state).is_empty() and state.published_parts.size() == 5
   expect state.published_parts.get("tolva") is some([])
 
   tablet: List<Part> = [Part { text: "spjald" }, Part { text: "tölva", source: "tolva" }]
@@ -149,6 +156,6 @@ test "an earlier build's word gets the parts that it was released with, or else 
     Part { text: "póstur", source: "entry" },
   ]
   expect state.published_parts.get("tablet")
-    == some(if waiting is :letters | :namesake { [] } else { tablet })
+    == some(if waiting is :letters | :namesake | :meaning_and_twin { [] } else { tablet })
   expect state.published_parts.get("mail") == some(if waiting is :entry { [] } else { mail })
 }
