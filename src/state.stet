@@ -682,7 +682,8 @@ fn publishes_parts(before: State, after: State) -> Bool {
   })
 }
 
-// A word that an earlier build published has no row until upgrade.stet adds one.
+// A word that an earlier build published has no row until upgrade.stet adds one. That's empty if
+// the word has an erratum, since its build may then be part of the erratum.
 fn keeps_parts(before: State, after: State) -> Bool {
   after.published_parts.all_changes(before.published_parts, (id, was, now) => {
     (some(parts), some(publication)) = (now, after.published.get(id)) else return false
@@ -692,7 +693,9 @@ fn keeps_parts(before: State, after: State) -> Bool {
 
     was is none
       and before.words.get(id) is some(word)
-      and (parts.is_empty() or word.build.is_made_of(parts))
+      and (parts.is_empty()
+        or (word.build.is_made_of(parts)
+          and lexicon.draft_of(before, word).edition() == some(publication.edition)))
   })
 }
 

@@ -144,7 +144,7 @@ fn with_compound() -> State {
   build: Build =
     :compound(Compound { first: :form_of(FormOf { id: "w", cell: "NFET" }), head: "d" })
   exceptions = one_form("ölkrús")
-  state.words.put("c", Word { build, meaning: "a glass", exceptions, revision: 1, saved: stamp() })
+  state.words.put("c", Word { build, meaning: "a thing", exceptions, revision: 1, saved: stamp() })
   state
 }
 
@@ -421,6 +421,10 @@ test "a word's parts stay until it's released again" {
     :stranger,
     state => state.published_parts.put("c", glass_parts().reversed()),
   ) == rule
+
+  _ = before.words.update("c", word => { word.meaning = "a mug" })
+  expect refusal(before, :stranger, state => state.published_parts.put("c", glass_parts())) == rule
+  expect refusal(before, :stranger, state => state.published_parts.put("c", [])) is none
 }
 
 test "what has been released stays" {

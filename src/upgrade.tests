@@ -142,7 +142,7 @@ pub fn save_earlier_state(waiting: Waiting) {
   }
 }
 
-test "an earlier build's word gets the parts that it was released with, or else none" {
+test "an earlier build's word gets its parts, or none if it has an erratum" {
   var state = earlier_state()
   waiting = each(Waiting.all)
   add_waiting(edit state, waiting)
@@ -156,6 +156,7 @@ test "an earlier build's word gets the parts that it was released with, or else 
     Part { text: "póstur", source: "entry" },
   ]
   expect state.published_parts.get("tablet")
-    == some(if waiting is :letters | :namesake | :meaning_and_twin { [] } else { tablet })
-  expect state.published_parts.get("mail") == some(if waiting is :entry { [] } else { mail })
+    == some(if waiting is :nothing | :entry { tablet } else { [] })
+  expect state.published_parts.get("mail")
+    == some(if waiting is :both_endings | :dropped_cell | :entry { [] } else { mail })
 }
