@@ -66,9 +66,6 @@
 - Those forms show a first part if one of them is that text joined to one of the head's forms in the same
   cell. They show a head if a form in the cell that has the compound's headword ends with it. If that form
   also ends with the published text, it has to be just the first part joined to the new one.
-- A word that was published before `parts` existed gets them from its build at the first start. If a
-  change that's waiting makes it unsure that those are the released ones, it has none until its next
-  release. An earlier change of build that left its forms alone can't be noticed.
 - Dictionary entries are full tables, so no pattern changes them. Correcting one reaches compounds.
 - A correction can leave a word with no table, as by dropping the cell that a compound's first part
   names. The word then shows a `problem` and can't be accepted or released. Readers keep what they had.

@@ -35,9 +35,10 @@ A word that an earlier build published has an erratum if today's rule gives it a
 it's made of other parts than readers have. An earlier build's acceptance covers the parts that its word
 has at the first start. A compound's fingerprint from such a build is out of date, so read it again.
 
-The first start with `parts` works them out for the words that are already published. Release or undo
-the waiting errata first. Otherwise, until its next release, a word that has one may have no parts, or
-those of an edit that hasn't been released (REVIEWS.md, bug 2).
+The first start with `parts` works them out for the words that are already published. A word that has an
+erratum then gets `parts: []`, and if it's a compound, it has an erratum until it's released, even if the
+edit is undone. **An edit that drafted no erratum can't be noticed,** such as a new head with the same
+forms, so readers get that edit's parts.
 
 ```sh
 url=http://127.0.0.1:8080

@@ -3,22 +3,18 @@ import server/store
 import ./inflection { Ending, Endings, Table }
 import ./spelling { Form, Letters }
 import ./state {
-  Batch, Build, Compound, Edition, Entry, FirstPart, FormOf, FromStem, Pattern, Stamp,
+  Batch, Build, Compound, Edition, Entry, FirstPart, FormOf, FromStem, Part, Pattern, Publication,
+  Stamp, Word,
 }
 
-// In seconds.
-const before_release = 0
-const release = 1
-const after_release = 2
-
-fn stamp(second: Int) -> Stamp { Stamp { by: "anna", at: Moment.from_seconds(second) } }
+fn stamp() -> Stamp { Stamp { by: "anna", at: Moment.epoch() } }
 
 fn put_pattern(edit state: State, name: Str, nominative: Letters, accusative: Letters) {
   endings: Endings = [
     Ending { cell: "NFET", ending: nominative },
     Ending { cell: "ÞFET", ending: accusative },
   ]
-  state.patterns.put(name, Pattern { class: :feminine, endings, revision: 1, saved: stamp(0) })
+  state.patterns.put(name, Pattern { class: :feminine, endings, revision: 1, saved: stamp() })
 }
 
 fn put_entry(edit state: State, form: Str) {
@@ -28,8 +24,8 @@ fn put_entry(edit state: State, form: Str) {
   })
 }
 
-fn put_word(edit state: State, id: Str, build: Build, second: Int = before_release) {
-  state.words.put(id, Word { build, meaning: "a thing", revision: 1, saved: stamp(second) })
+fn put_word(edit state: State, id: Str, build: Build) {
+  state.words.put(id, Word { build, meaning: "a thing", revision: 1, saved: stamp() })
 }
 
 fn compound(first: FirstPart, head: Str) -> Build { :compound(Compound { first, head }) }
@@ -52,7 +48,7 @@ fn earlier_state() -> State {
   put_word(edit state, "tablet", compound(:letters("spjald"), "tolva"))
   put_word(edit state, "small", compound(:letters("smá"), "tolva"))
   put_word(edit state, "mail", compound(:form_of(FormOf { id: "tolva", cell: "ÞFET" }), "entry"))
-  state.batches.put(1, Batch { title: "Spring", released: stamp(release) })
+  state.batches.put(1, Batch { title: "Spring", released: stamp() })
   for id in ["tolva", "twin", "tablet", "small", "mail"] {
     state.published.put(id, Publication { edition: edition_now(state, id), batch: 1 })
   }
@@ -60,7 +56,7 @@ fn earlier_state() -> State {
   put_word(edit state, "netbook", compound(:letters("net"), "tolva"))
   state.acceptances.put("netbook", Acceptance {
     edition: edition_now(state, "netbook"),
-    stamp: stamp(after_release),
+    stamp: stamp(),
   })
 
   state
@@ -69,7 +65,7 @@ fn earlier_state() -> State {
 fn edit_tablet(edit state: State, change: fn(edit Word)) {
   var word = state.words.get("tablet") else panic("it's there")
   change(edit word)
-  state.words.put("tablet", Word { ..word, saved: stamp(after_release) })
+  state.words.put("tablet", word)
 }
 
 pub type Waiting =
@@ -92,9 +88,8 @@ fn add_waiting(edit state: State, waiting: Waiting) {
     :dropped_cell => _ =
       state.patterns.update("saga", row => { row.endings = [Ending { cell: "NFET", ending: "a" }] })
     :entry => put_entry(edit state, "postur")
-    :letters => put_word(edit state, "tablet", compound(:letters("far"), "tolva"), after_release)
-    :namesake =>
-      put_word(edit state, "tablet", compound(:letters("spjald"), "namesake"), after_release)
+    :letters => put_word(edit state, "tablet", compound(:letters("far"), "tolva"))
+    :namesake => put_word(edit state, "tablet", compound(:letters("spjald"), "namesake"))
     :meaning_and_twin => edit_tablet(edit state, word => {
       word.meaning = "a flat seeress"
       word.build = compound(:letters("spjald"), "twin")
