@@ -166,7 +166,7 @@ spec fn gives_parts_to_just(before: State, after: State, words: [Chosen]) -> Boo
         and after.published_parts.row(id) is some(recorded)
         and word.build.is_made_of(recorded)
         and before.published.row(id) is some(row)
-        and every part in recorded { before.shows_only_released(part, row.edition.table) }
+        and every part in recorded { before.may_show(part, row.edition.table) }
     } else {
       identical(after.published_parts.row(id), before.published_parts.row(id))
     }

@@ -147,11 +147,6 @@ pub fn join(first: Str, form: Str) -> Text {
   "{first}{small}{rest}"
 }
 
-// Whether a compound's form ends with this, with or without the capital that `join` may drop.
-pub fn ends_in_head(form: Str, head: Str) -> Bool {
-  form.ends_with(head) or form.ends_with(join("", head))
-}
-
 // A compound inflects as its last part does.
 pub fn prefixed(first: Str, head: Table) -> Table {
   claim every cell: Text {

@@ -4,14 +4,14 @@
 // One of the committee's words may have a correction waiting, which the compound's own exceptions
 // can hide. So its present text is only used if the compound's forms show it, and otherwise its
 // published one, if it has any.
-import ./inflection { ends_in_head, join, Table }
+import ./inflection { join, Table }
 import ./lexicon
 import ./state { Build, Compound, Edition, FormOf, Part, State }
 
 // The first part and the head of a word that goes out as `edition`, or nothing if it's from a stem.
 pub fn of(state: State, build: Build, edition: Edition) -> List<Part> {
   claim build.is_made_of(result)
-  claim every part in result { state.shows_only_released(part, edition.table) }
+  claim every part in result { state.may_show(part, edition.table) }
 
   :compound(Compound { first, head }) = build else return []
   head_table = lexicon.table_of_part(state, head) else Table()
@@ -60,4 +60,9 @@ fn shows_head(form: Str, present: Str, published: Text?, first: Text?) -> Bool {
 
   // It ends with both, as when they differ by a capital. So only an exact fit tells them apart.
   first is some(letters) and form == join(letters, present) and form != join(letters, known)
+}
+
+// With or without the capital that `join` may drop.
+fn ends_in_head(form: Str, head: Str) -> Bool {
+  form.ends_with(head) or form.ends_with(join("", head))
 }

@@ -6,6 +6,7 @@ import unicode
 import server/saved_state { Tx }
 import server/store
 import ./inflection { Ending, Endings, has_form, is_in_cell, Table, WordClass }
+import ./inheritance
 import ./lexicon
 import ./spelling { Form, Name }
 import ./vowels
@@ -162,6 +163,25 @@ pub data Publication { edition: Edition, batch: Int }
 // dictionary entry, which readers may not be meant to know of. Nor are they told the `cell` of a
 // part that has no `text`.
 pub data Part { text: Text?, cell: Text? = none, source: Text? = none }
+
+// Whether its text is the one in that word's published edition, or else begins or ends one of the
+// compound's forms. A head may lose its capital there.
+pub spec fn Part.is_shown_by(self, published: Edition?, compound: Table) -> Bool {
+  opaque
+
+  text = @text else return true
+  if @cell is some(cell) {
+    return published?.table.get(cell)?.first() == some(text) or any _, forms in compound {
+      any form in forms { form.starts_with(text) }
+    }
+  }
+
+  published?.headword == some(text) or any _, forms in compound {
+    any form in forms {
+      form.ends_with(text) or form.ends_with(inheritance.joined("", text))
+    }
+  }
+}
 
 // Whether these are just its first part and its head, each with the id and the cell that it names.
 pub fn Build.is_made_of(self, parts: [Part]) -> Bool {
@@ -321,9 +341,15 @@ pub fn State.has_its_published_parts(self, id: Str) -> Bool {
     and word.build.is_made_of(parts)
 }
 
-// Whether the part's text, if it's from one of the committee's words, is either that word's
-// published one, or begins or ends one of the compound's forms. A head may lose its capital there.
-pub fn State.shows_only_released(self, part: Part, compound: Table) -> Bool {
+// Whether the part shows only what released forms show, if it's one of the committee's words.
+pub spec fn State.may_show(self, part: Part, compound: Table) -> Bool {
+  source = part.source else return true
+  @words.row(source) is none or part.is_shown_by(@published.row(source)?.edition, compound)
+}
+
+fn State.shows_only_released(self, part: Part, compound: Table) -> Bool {
+  claim result == @may_show(part, compound)
+
   (some(text), some(source)) = (part.text, part.source) else return true
   if not @words.has(source) { return true }
   published = @published.get(source)?.edition
@@ -332,8 +358,9 @@ pub fn State.shows_only_released(self, part: Part, compound: Table) -> Bool {
       or compound.any((_, forms) => forms.any(form => form.starts_with(text)))
   }
 
-  published?.headword == some(text)
-    or compound.any((_, forms) => forms.any(form => inflection.ends_in_head(form, text)))
+  if published?.headword == some(text) { return true }
+  small = inflection.join("", text)
+  compound.any((_, forms) => forms.any(form => form.ends_with(text) or form.ends_with(small)))
 }
 
 spec fn State.is_existing_form(self, id: Str, key: Str) -> Bool {

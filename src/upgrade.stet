@@ -22,6 +22,15 @@ fn lacking_parts(state: State) -> List<Text> {
 
 // A word that has an erratum gets none, since its build may have changed with it.
 fn add_parts(edit state: State, ids: [Text]) {
+  claim if succeeds {
+    every id: Text {
+      identical(state.published_parts.row(id), (old state).published_parts.row(id))
+        or (state.published_parts.row(id) is some(added)
+          and state.published.row(id) is some(row)
+          and every part in added { state.may_show(part, row.edition.table) })
+    }
+  }
+
   before = copy state
   for id in ids {
     edition = before.published.get(id)?.edition else panic("a published word is never removed")
