@@ -18,6 +18,7 @@ data Compound { first: FirstPart, head: Text }
 type Build = stem(FromStem) | compound(Compound)
 Build is Json { tag = :member("kind") }
 data Proposal is Json { meaning: Text, build: Build }
+data Revised is Json { meaning: Text, build: Build, revision: Int }
 data Seen is Json { fingerprint: Text }
 data Clash is Json { form: Text, other: Text }
 data Ruling is Json { clashes: List<Clash>, reason: Text }
@@ -115,6 +116,19 @@ fn expect_found(api: web.Client, form: Str, word: Word) {
   if api.get_json<Found>("/forms/{form}").words != [Id { id: word.id }] { panic("a word is lost") }
 }
 
+// Gives a published compound an unpublished twin of its head, which is "ö" and `inner`. Releases
+// that erratum, and returns the compound's parts.
+fn swap_head(api: web.Client, word: Word, inner: Word) -> List<Part> {
+  first = FirstPart { letters: "ö" }
+  twin = propose(api, :compound(Compound { first, head: inner.id }))
+  build: Build = :compound(Compound { first, head: twin.id })
+  put(api, "/words/{word.id}", Revised { meaning: "þ".repeat(2_000), build, revision: 1 })
+  rebuilt = api.get_json<Word>("/words/{word.id}")
+  put(api, "/words/{word.id}/acceptance", Seen { fingerprint: rebuilt.fingerprint })
+  release(api, [rebuilt])
+  api.get_json<Published>("/published/{word.id}").parts
+}
+
 // Large items end a page before its limit.
 fn all_listed(api: web.Client, path: Url) -> List<Id> {
   var all = List<Id>(), from = ""
@@ -175,8 +189,9 @@ fn main() {
   // 400 forms of 100 letters, in a compound of 32 words.
   put(api, "/patterns/large", pattern(400, "", none))
   var large = propose(api, :stem(FromStem { stem: "þ".repeat(65), pattern: "large" }))
-  var head = large
+  var head = large, inner = large
   for _ in 0..32 {
+    inner = head
     head = large
     large = propose(api, :compound(Compound { first: FirstPart { letters: "ö" }, head: head.id }))
   }
@@ -202,6 +217,9 @@ fn main() {
   }
 
   release(api, [ruled])
+  if swap_head(api, large, inner) != [parts[0], Part { text: headword, id: none }] {
+    panic("a change of parts isn't released")
+  }
 
   if exec.stop(server, :term, 10s) is not :exited(0) { panic("the server didn't stop cleanly") }
 }
