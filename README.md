@@ -143,7 +143,8 @@ The proofs take the store's tables and indexes on trust, and cover the calls tha
 that a request is accepted, so tests show that.
 
 A word's *edition* is its headword, class, meaning and forms. Its *build* is what members made it from:
-a stem and a pattern, or a first part and a head. A *ruling* is the chair's acceptance of a clash.
+a stem and a pattern, or a first part and a head. Its *makeup* is whether it's a compound, and if so of
+which parts. A *ruling* is the chair's acceptance of a clash.
 
 **Proved for every route,** and also checked on every change to the data (`State.rules`):
 - No word is released unless it already had a ruling for every form that it shares with a dictionary
@@ -152,9 +153,12 @@ a stem and a pattern, or a first part and a head. A *ruling* is the chair's acce
 - A published edition changes only in a new batch of the chair's, and then to the one that was
   accepted, with each of the word's own exceptions in it.
 - A batch lists just the editions that it published, and those that they replaced.
-- A release records the parts that the word is built from at that moment, and they stay until its next
-  release. They needn't be those that it had when it was accepted, since an acceptance doesn't cover
-  parts. The `text` that a part takes from a word or an entry is only tested.
+- An acceptance records the word's makeup at that moment, and the word is released only with that makeup.
+  The release records those parts, and they stay until the next one.
+- A part that's one of the committee's words is recorded with no `text` but that word's published one, or
+  one that begins a form of the released compound (for a first part) or ends one (for a head, perhaps
+  without its capital). Which of those it gets, that it gets one when it should, and the `text` of a
+  dictionary entry are only tested.
 - Only the chair accepts a clash, or alters a dictionary entry. Batches and rulings are never edited or
   removed, and published words are never removed or withdrawn.
 - No correction to a pattern, a vowel change, a dictionary entry or a word's build also changes any
@@ -173,23 +177,27 @@ a stem and a pattern, or a first part and a head. A *ruling* is the chair's acce
 answer, is only tested.
 - *Forms.* Whenever a word has a table, its class and each cell's forms are those that its pattern or
   its parts give today (src/inheritance.stet), and `POST /batches` publishes just those. That covers
-  when a head loses its capital. What a vowel change does to a stem, which form is the headword, and
-  when a word has a `problem` are only tested.
+  when a head loses its capital. What a vowel change does to a stem, and when a word has a `problem`, are
+  only tested.
+- *Headwords.* A draft, and what `POST /batches` publishes, is headed by its first form in NFET, or failing
+  that in NFFT. Failing both, it's headed by the first form in some cell. That this is the first such cell,
+  and that a dictionary entry keeps its given headword, are only tested.
 - *Exceptions.* Each is in its word's table as entered, whatever the patterns say. In a compound that
   has the word as its head, at any depth, that cell's forms end with the exception's, perhaps with
   the first letter made small, unless a nearer exception replaces them. A compound's first part takes
   the exception too. The same holds of what `POST /batches` publishes.
-- *Errata.* A published word has an erratum exactly when it has no table now, or its edition differs
-  from the published one. So if it had none, a correction drafts one exactly when it changes the word.
-  If the word has a table, the erratum names every cell that differs, and no other.
-- *Acceptances.* One counts exactly while the word has the edition that was accepted. That a fingerprint
-  changes with the edition is only tested.
+- *Errata.* A published word has an erratum exactly when it has no table now, its edition differs from
+  the published one, or it's made of other parts than were recorded. So if it had none, a correction
+  drafts one exactly when it changes the word. If the word has a table, the erratum names every cell that
+  differs, and no other.
+- *Acceptances.* One counts exactly while the word has the edition and the makeup that were accepted. That
+  a fingerprint changes with those is only tested.
 - *Adoption.* It changes only the grammar and the acceptances. Of the words that it finds changed, it
-  accepts just those that were as published or as accepted, and that now have a table and differ from
-  what's published. What it accepts has the word's own meaning, and the forms that it then inherits. It
-  leaves every other acceptance alone. It's only tested that it makes just the edit that was proposed,
-  finds every changed word and does what the preview showed, and that a correction's fingerprint changes
-  with its list.
+  accepts just those that were as published or as accepted, parts included, and that now have a table and
+  differ from what's published. What it accepts has the word's own meaning and makeup, and the forms that
+  it then inherits. It leaves every other acceptance alone. It's only tested that it makes just the edit
+  that was proposed, finds every changed word and does what the preview showed, and that a correction's
+  fingerprint changes with its list.
 - *A correction's batch.* Of the words that the adoption recorded, it has just those that have been in
   no batch since and have an erratum now.
 - *Lookups.* A lookup finds every published word that has the form and no other, each as it was
@@ -198,11 +206,12 @@ answer, is only tested.
   its reason, and just the cells that had the form before it. Their order is only tested.
 - *Parts.* A lookup, the list of published words and a word's own page all show the parts that were
   recorded for the word, so they agree. A part has an `id` exactly when the word that was recorded for it
-  is published, and it's that word's. That the list and the page show the right edition is only tested.
+  is published, and it's that word's. One with no `text` shows no `cell`. That the list and the page show
+  the right edition is only tested.
 - *Unpublished work.* No reply or refusal from the six routes for readers depends on anything but the
-  published words, their recorded parts and the batches (src/privacy.stet). But the recorded parts can
-  hold unpublished work: a part's `text` may be that of an unpublished word, or show a correction that
-  hasn't been released (REVIEWS.md, bug 1). The proof also says nothing of timing, or of the ids of
+  published words, their recorded parts and the batches (src/privacy.stet). A recorded part may still be an
+  unpublished word, whose `text` is limited as above. That a correction which the compound's exceptions
+  hide gives its parts no new text is only tested. The proof also says nothing of timing, or of the ids of
   published words, which show roughly when they were proposed. package.stet allows public routes only in
   the readers' and the accounts' modules, apart from `/healthz`.
 
@@ -211,7 +220,7 @@ is only tested, against a written-out alphabet: on every pair of letters in eith
 not, and on every other Unicode character.
 
 **Only checked at run time,** on every change: that nobody who isn't signed in changes the
-committee's work.
+committee's work, except that an upgrade adds the makeup to an acceptance that has none.
 
 **Only tested:** that an edit, an exception or an acceptance is saved or removed just as someone
 asked, and that an acceptance names them; that a ruling records the word as it is then; the clashes,
@@ -222,8 +231,9 @@ adoption or a release, and a comparison with a plain model (src/model.tests) ove
 corrections, adoptions, rulings, withdrawals and releases.
 
 **Data from an older version** isn't checked against the rules when it's opened. That its rulings are all
-kept, and that its batches give `replaced`, was only tried by hand. Each of its published words is proved
-to get either no parts, or those that it's built from at the upgrade. Those aren't always the ones that it
-was released with (see "Running it").
+kept, and that its batches give `replaced`, was only tried by hand. It's proved that a published word
+gets no parts at the upgrade unless it still has its published edition, and then only those that it's built
+from. Those aren't always the ones that it was released with (see "Running it"). That every other word does
+get its parts, and every acceptance its makeup, is only tested.
 
 All data is held in memory. A dictionary of 100,000 entries with 16 forms each took 360 MB.

@@ -1,5 +1,7 @@
 # Reviews
 
+Bugs 1 to 4 are fixed, and so are the first two of the points that the first review left to the owner.
+
 ## 2027-01-09, at 5328335
 
 Tried on the built server: compounds and their parts under corrections, edits and exceptions; every
@@ -75,7 +77,7 @@ NOTES.md or README.md allows each of these, but they could hurt. I saw each one 
 
 ## 2027-01-09, at dd215ab
 
-This looked where the review above didn't, and its findings are still open. Tried on the built server:
+This looked where the review above didn't. Tried on the built server:
 headwords under exceptions, dropped cells and the order of a JSON object; lists a page at a time, and
 with odd cursors; repeated and unknown JSON fields; idempotency keys; Icelandic names for members, a new
 password, and two chairs removing each other at once; a data folder that's a link, is replaced while in

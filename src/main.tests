@@ -1276,7 +1276,6 @@ test "a batch names either words or an adopted correction" {
   })
 }
 
-// This runs many times, with a crash, a power loss or a bad disk at each write and sync in turn.
 data Compounds {
   postur: Text,
   island: Text,
@@ -1837,6 +1836,7 @@ test "a rebuild that comes during a release either stops it or waits for the nex
   })
 }
 
+// This runs many times, with a crash, a power loss or a bad disk at each write and sync in turn.
 test "whatever fails, a batch is released whole or not at all, and a retry releases it once" {
   with_committee((chair, anna) => {
     ids = [propose(anna, from_stem("app")), propose(anna, from_stem("blogg"))]
