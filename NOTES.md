@@ -4,6 +4,10 @@
 - **Does "nýísland" show the text "Ísland"?** A part that isn't published has its text only if the
   compound's forms show it, and these lack the capital. They count as showing it, since forms that differ
   only in case are the same. But they don't show a change to just a published part's capital.
+- **Is a text shown if it's anywhere in a form?** Here it isn't. "tölvupóstur" begins with "tölv", and
+  "smátölvu" ends with "tölvu", but either could be a correction that hasn't been released (rule 10). So
+  a text has to be in its own place, as the other rules say, and an unpublished part sometimes has none
+  though a reader could find it in the table.
 
 ## Rules that must always hold
 1. When I look up a form, I get every published word that has it, and no other word.

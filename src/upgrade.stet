@@ -49,8 +49,8 @@ fn lacking_makeups(state: State) -> List<Text> {
 
 fn add_makeups(edit state: State, ids: [Text]) {
   for id in ids {
-    acceptance = state.acceptances.get(id) else panic("no route is served yet")
-    if acceptance.makeup is not none { panic("no route is served yet") }
+    acceptance = state.acceptances.get(id) else panic("it has just been listed")
+    if acceptance.makeup is not none { panic("it has just been listed as having none") }
     state.acceptances.put(id, Acceptance { ..acceptance, makeup: state.makeup_of(id) })
   }
 }
