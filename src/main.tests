@@ -7,10 +7,11 @@ import server/two_worlds
 import ./trials
 import ./scenes {
   drafted, from_stem, proposal, propose, revise, set_exception, u_umlaut, accept, fingerprint,
-  status_of, accept_clash, batch_of, release, look_up, publish, waiting_errata, entry, add_entry,
-  compound, compound_of_form, add_grammar, correct, id_of_member, join, log_in, neuter, redefine,
-  pattern, rulings, correction_reason, grammar_edit, propose_correction, correction_status,
-  correction_fingerprint, listed_by, adopt, batch_for, release_correction,
+  status_of, accept_clash, batch_of, release, words_with, publish, words_with_errata, entry,
+  add_entry, compound, compound_of_form, add_grammar, correct, id_of_member, join, log_in, neuter,
+  redefine, pattern, rulings, correction_reason, grammar_edit, propose_correction,
+  correction_status, correction_fingerprint, listed_by, adopt, batch_for, release_correction,
+  look_up, entry_with, import_entry, add_nominative, accept_and_release, propose_and_adopt,
 }
 
 with scenarios
@@ -206,7 +207,7 @@ test "an exception can empty a cell, but not the table, and can't name an unknow
 
 // Expects the words to show these orphan cells, as JSON, and so to have an erratum each that does.
 fn expect_orphans(member: TestClient, ids: [Text], cells: Str) {
-  expect waiting_errata(member) == ids
+  expect words_with_errata(member) == ids
   for i, id in ids {
     expect member.get("/words/{id}").json_at("orphan_cells") == cells
     expect member.get("/errata").json_at("items.{i}.orphan_cells") == cells
@@ -214,10 +215,7 @@ fn expect_orphans(member: TestClient, ids: [Text], cells: Str) {
 }
 
 test "members are told when a renamed cell leaves an exception behind" {
-  with_committee((chair, anna) => {
-    saga = pattern("feminine", [("NFET", "a"), ("ÞFET", "u"), ("EFFT", "na")])
-    expect anna.put("/patterns/saga", saga).status() == 201
-    tolva = propose(anna, from_stem("tölv", "saga"))
+  with_proposed_tolva((chair, anna, tolva) => {
     expect set_exception(anna, tolva, "EFFT", ["tölva"]).status() == 200
     ids = [tolva, propose(anna, compound("spjald", tolva))]
     for id in ids {
@@ -226,7 +224,7 @@ test "members are told when a renamed cell leaves an exception behind" {
     }
 
     expect release(chair, ids).status() == 201
-    correct(anna, "/patterns/saga", saga.replace("EFFT", "EF-FT"))
+    correct(anna, "/patterns/saga", saga("na").replace("EFFT", "EF-FT"))
     expect_orphans(anna, ids, `["EFFT"]`)
 
     // It's only a warning, and readers never get it.
@@ -254,7 +252,7 @@ test "a compound's orphan cells come from its heads alone, and go with its table
     expect set_exception(anna, inner, "EFET", []).status() == 200
     expect anna.get("/words/{outer}").json_at("orphan_cells") == "[]"
 
-    renamed = entry("sími", "síma").replace("ET", "-ET")
+    renamed = entry_with("sími", [("NF-ET", "sími"), ("EF-ET", "síma")])
     expect chair.put("/dictionary/{phone}", renamed).status() == 200
     expect anna.get("/words/{inner}").json_at("orphan_cells") == `["EFET"]`
     expect anna.get("/words/{outer}").json_at("orphan_cells") == `["EFET","NFET"]`
@@ -295,8 +293,7 @@ test "a compound takes its class and forms from a dictionary entry" {
 test "a head loses its capital, except after a hyphen or before another capital" {
   with_committee((_, anna) => {
     iceland = add_entry(anna, "Ísland", "Íslands")
-    dna = `{"entries":[{"headword":"DNA","class":"neuter","table":{"NFET":["DNA"]}}]}`
-    acid = anna.post("/dictionary", dna).text_at("ids.0")
+    acid = import_entry(anna, entry_with("DNA", [("NFET", "DNA")], "neuter"))
     south = propose(anna, compound("Suður", iceland))
     for (id, table) in [
       (south, `{"NFET":["Suðurísland"],"EFET":["Suðuríslands"]}`),
@@ -448,8 +445,7 @@ fn barn(more: [(Str, Str)]) -> Text {
 
 // Has the chair accept that the dative of "tapp" is the dictionary's "tappi". Returns their ids.
 fn ruled_word(chair: TestClient) -> (Text, Text) {
-  tappi = entry("tappi", "tappar").replace("EFET", "NFFT")
-  cork = chair.post("/dictionary", `{"entries":[` + tappi + "]}").text_at("ids.0")
+  cork = import_entry(chair, entry_with("tappi", [("NFET", "tappi"), ("NFFT", "tappar")]))
   expect chair.put("/patterns/barn", barn([])).status() == 201
   id = chair.post("/words", proposal(from_stem("tapp", "barn"), "a tap on a screen")).text_at("id")
   expect accept_clash(chair, id, "tappi", cork, "Only the dative.").status() == 200
@@ -557,7 +553,7 @@ test "a lapsed ruling holds back an erratum, and unpublishes nothing" {
     accept(anna, id)
     refused = release(chair, [id])
     expect refused.status() == 409 and refused.text_at("error") == "clash"
-    expect anonymous().get("/forms/tappi").text_at("words.0.edition.meaning") == "a tap on a screen"
+    expect look_up("tappi").text_at("words.0.edition.meaning") == "a tap on a screen"
 
     expect accept_clash(chair, id, "tappi", cork).status() == 200
     expect release(chair, [id]).status() == 201
@@ -600,9 +596,9 @@ test "a correction that comes during a release either stops it or drafts an erra
       }).status()
     }))
 
-    expect statuses[1] == 200 and look_up("upp").is_empty()
+    expect statuses[1] == 200 and words_with("upp").is_empty()
     if statuses[0] == 201 {
-      expect look_up("öpp") == [id] and waiting_errata(anna) == [id]
+      expect words_with("öpp") == [id] and words_with_errata(anna) == [id]
     } else {
       expect statuses[0] == 409 and status_of(anna, id) == "proposed"
     }
@@ -614,16 +610,19 @@ test "a reader finds every published word that has a form, and nothing unpublish
     app = publish(chair, from_stem("app"))
     (other, draft) = (propose(anna, from_stem("öpp")), propose(anna, from_stem("öpp")))
     for id in [other, draft] { accept(anna, id) }
-    expect look_up("öpp") == [app]
+    expect words_with("öpp") == [app]
     expect anonymous().get("/published/{other}").status() == 404
 
     expect accept_clash(chair, other, "öpp", app).status() == 200
     expect release(chair, [other]).status() == 201
     _ = add_entry(anna, "öpp", "öpps")
-    for spelling in ["öpp", "ÖPP", "o\u{308}pp"] { expect look_up(spelling) == [app, other] }
-    for spelling in ["opp", "öp", "öp p", "þ".repeat(680)] { expect look_up(spelling).is_empty() }
+    for spelling in ["öpp", "ÖPP", "o\u{308}pp"] { expect words_with(spelling) == [app, other] }
+    for spelling in ["opp", "öp", "öp p", "þ".repeat(680)] {
+      expect words_with(spelling).is_empty()
+    }
+
     expect anonymous().get("/forms/{"%C3%BE".repeat(4_000)}").status() == 414
-    expect anonymous().get("/forms/%C3%B6pp").json_at("words.1.cells") == `["NFET","NFFT"]`
+    expect look_up("öpp").json_at("words.1.cells") == `["NFET","NFFT"]`
   })
 }
 
@@ -654,21 +653,21 @@ test "a correction drafts errata for the words and compounds that inherit it" {
     expect set_exception(anna, blogg, "EFET", ["bloggs"]).status() == 200
     accept(anna, blogg)
     expect release(chair, [blogg]).status() == 201
-    expect waiting_errata(anna).is_empty()
+    expect words_with_errata(anna).is_empty()
 
     correct(anna, "/patterns/neuter", neuter.replace(`"s"`, `"ar"`))
-    expect waiting_errata(anna) == [app, by_head, by_first]
+    expect words_with_errata(anna) == [app, by_head, by_first]
     expect anna.get("/errata").json_at("items.1.changes")
       == `[{"cell":"EFET","was":["smáapps"],"now":["smáappar"]}]`
-    expect look_up("smáapps") == [by_head] and look_up("smáappar").is_empty()
+    expect words_with("smáapps") == [by_head] and words_with("smáappar").is_empty()
     expect release(chair, [app]).text_at("error") == "not_accepted"
 
     for id in [app, by_head, by_first] { accept(anna, id) }
     expect status_of(anna, app) == "erratum_accepted"
     number = release(chair, [app, by_head, by_first]).int_at("number")
-    expect waiting_errata(anna).is_empty()
-    expect look_up("smáapps").is_empty() and look_up("smáappar") == [by_head]
-    expect look_up("apparsími") == [by_first]
+    expect words_with_errata(anna).is_empty()
+    expect words_with("smáapps").is_empty() and words_with("smáappar") == [by_head]
+    expect words_with("apparsími") == [by_first]
     expect anonymous().get("/batches/{number}/words").text_at("items.0.changes.0.was.0") == "apps"
   })
 }
@@ -676,14 +675,14 @@ test "a correction drafts errata for the words and compounds that inherit it" {
 test "a reader is told which words lost a form, until they get it back" {
   with_committee((chair, anna) => {
     (app, other) = (publish(chair, from_stem("app")), propose(anna, from_stem("öpp")))
-    reissue = `{"rules":[{"from":["a"],"to":["?"]}]}`
+    rule = `{"rules":[{"from":["a"],"to":["?"]}]}`
     for (vowel, removed_by) in [("u", 2), ("e", 2), ("ö", 0), ("i", 5)] {
-      correct(anna, "/vowel-changes/u", reissue.replace("?", vowel))
+      correct(anna, "/vowel-changes/u", rule.replace("?", vowel))
       accept(anna, app)
       expect release(chair, [app]).status() == 201
-      found = anonymous().get("/forms/%C3%96PP")
+      found = look_up("ÖPP")
       if vowel == "ö" {
-        expect look_up("öpp") == [app] and found.json_at("replaced") == "[]"
+        expect words_with("öpp") == [app] and found.json_at("replaced") == "[]"
         continue
       }
 
@@ -697,8 +696,8 @@ test "a reader is told which words lost a form, until they get it back" {
     // A replaced form is free for another word.
     accept(anna, other)
     expect release(chair, [other]).status() == 201
-    expect look_up("öpp") == [other]
-    expect anonymous().get("/forms/%C3%B6pp").text_at("replaced.0.id") == app
+    expect words_with("öpp") == [other]
+    expect look_up("öpp").text_at("replaced.0.id") == app
   })
 }
 
@@ -710,7 +709,7 @@ test "an erratum is held back by a clash, and goes when its correction is undone
     accept(anna, app)
     expect release(chair, [app]).text_at("error") == "clash"
     correct(anna, "/vowel-changes/u", u_umlaut)
-    expect waiting_errata(anna).is_empty() and status_of(anna, app) == "published"
+    expect words_with_errata(anna).is_empty() and status_of(anna, app) == "published"
   })
 }
 
@@ -719,10 +718,10 @@ test "an exception turns down an erratum that would drop a published cell" {
     (app, blogg) = (publish(chair, from_stem("app")), publish(chair, from_stem("blogg")))
     draft = propose(anna, from_stem("tíst"))
     correct(anna, "/patterns/neuter", neuter.replace(`{"cell":"EFET","ending":"s"},`, ""))
-    expect waiting_errata(anna) == [app, blogg]
+    expect words_with_errata(anna) == [app, blogg]
 
     expect set_exception(anna, app, "EFET", ["apps"]).status() == 200
-    expect waiting_errata(anna) == [blogg]
+    expect words_with_errata(anna) == [blogg]
     expect set_exception(anna, blogg, "efet", ["bloggs"]).text_at("error") == "unknown_cell"
     expect set_exception(anna, draft, "EFET", ["tísts"]).text_at("error") == "unknown_cell"
   })
@@ -735,7 +734,7 @@ test "an exception turns down an erratum that would make a published form too lo
     correct(anna, "/patterns/neuter", neuter.replace(`"s"`, `"sins"`))
     expect set_exception(anna, id, "NFET", [stem]).text_at("error") == "too_large"
     expect set_exception(anna, id, "EFET", [stem + "s"]).status() == 200
-    expect waiting_errata(anna).is_empty()
+    expect words_with_errata(anna).is_empty()
   })
 }
 
@@ -745,7 +744,7 @@ test "a correction that breaks a published compound is listed, and readers keep 
     id = publish(chair, compound_of_form(app, "EFET", add_entry(anna, "sími", "síma")))
     correct(anna, "/patterns/neuter", neuter.replace("EFET", "ÞFET"))
     expect anna.get("/errata").text_at("items.0.problem") == "no_first_part"
-    expect look_up("appssími") == [id]
+    expect words_with("appssími") == [id]
   })
 }
 
@@ -755,7 +754,7 @@ test "the chair's correction to the dictionary reaches compounds and clashes" {
     (id, tapp) = (publish(chair, compound("snjall", phone)), propose(anna, from_stem("tapp")))
     expect anna.put("/dictionary/{phone}", entry("sími", "síma")).status() == 403
     expect chair.put("/dictionary/{phone}", entry("sími", "síma")).status() == 200
-    expect waiting_errata(anna) == [id]
+    expect words_with_errata(anna) == [id]
     expect anna.get("/dictionary?form=S%C3%ADma").text_at("items.0.headword") == "sími"
     expect anna.get("/dictionary?form=s%C3%ADmar").int_at("items.size") == 0
 
@@ -783,18 +782,18 @@ fn reordered(first: Str, second: Str) -> Text {
 // The pattern with other names for NFET and NFFT, so that its order decides the headword.
 fn without_nominatives(body: Str) -> Text { body.replace(`"NF`, `"nf-`) }
 
-type Part = meaning | class | headword
+type EditionField = meaning | class | headword
 
 test "a change to just the meaning, class or headword voids an acceptance and drafts an erratum" {
-  part = each(Part.all)
+  field = each(EditionField.all)
   with_committee((chair, anna) => {
-    if part is :headword {
+    if field is :headword {
       correct(anna, "/patterns/neuter", without_nominatives(neuter))
     }
 
     (app, blogg) = published_and_accepted(chair)
     (seen, was) = (batch_of(chair, [blogg]), anonymous().get("/published/{app}").json_at("edition"))
-    now = match part {
+    now = match field {
       :meaning => {
         for id in [app, blogg] { expect redefine(anna, id, "a program").status() == 200 }
         "a program"
@@ -814,15 +813,15 @@ test "a change to just the meaning, class or headword voids an acceptance and dr
     expect chair.post("/batches", seen).text_at("error") == "out_of_date"
     expect release(chair, [blogg]).text_at("error") == "not_accepted"
 
-    expect waiting_errata(anna) == [app] and status_of(anna, app) == "erratum_drafted"
+    expect words_with_errata(anna) == [app] and status_of(anna, app) == "erratum_drafted"
     errata = anna.get("/errata")
-    expect errata.text_at("items.0.corrected.{part}") == now
+    expect errata.text_at("items.0.corrected.{field}") == now
     expect errata.json_at("items.0.changes") == "[]"
     expect anonymous().get("/published/{app}").json_at("edition") == was
 
     accept(anna, app)
     expect release(chair, [app]).status() == 201
-    expect anonymous().get("/published/{app}").text_at("edition.{part}") == now
+    expect anonymous().get("/published/{app}").text_at("edition.{field}") == now
     expect anonymous().get("/batches/2/words").json_at("items.0.replaces") == was
   })
 }
@@ -835,7 +834,7 @@ test "reordering a pattern's cells voids no acceptance and drafts no erratum" {
     correct(anna, "/patterns/neuter", reordered(`"NFET","ending":""`, `"EFET","ending":"s"`))
     expect anna.get("/words/{app}").json_at("edition.table") != was
 
-    expect waiting_errata(anna).is_empty()
+    expect words_with_errata(anna).is_empty()
     expect status_of(anna, app) == "published" and status_of(anna, blogg) == "accepted"
     expect chair.post("/batches", seen).status() == 201
     expect anonymous().get("/published/{blogg}").json_at("edition.table")
@@ -866,6 +865,22 @@ fn saga_edit(genitive_plural: Str, revision: Int = 1) -> Text {
   grammar_edit("pattern", "saga", saga(genitive_plural), revision)
 }
 
+// Runs a scene with the pattern saga, and the id of tölva, which is only proposed.
+fn with_proposed_tolva(scene: fn(TestClient, TestClient, Str)) {
+  with_committee((chair, anna) => {
+    expect anna.put("/patterns/saga", saga("na")).status() == 201
+    scene(chair, anna, propose(anna, from_stem("tölv", "saga")))
+  })
+}
+
+// The same, with tölva published in batch 1.
+fn with_tolva(scene: fn(TestClient, TestClient, Str)) {
+  with_proposed_tolva((chair, anna, tolva) => {
+    accept_and_release(chair, [tolva])
+    scene(chair, anna, tolva)
+  })
+}
+
 test "a proposed correction is stored, and changes nothing" {
   with_committee((chair, anna) => {
     _ = publish(chair, from_stem("app"))
@@ -874,7 +889,8 @@ test "a proposed correction is stored, and changes nothing" {
     expect proposed.status() == 201 and proposed.int_at("number") == 1
     expect proposed.json_at("vowel_change")
       == `{"name":"u","rules":[{"from":["a"],"to":["e"]}],"revision":1}`
-    expect waiting_errata(anna).is_empty() and anna.get("/vowel-changes/u").int_at("revision") == 1
+    expect words_with_errata(anna).is_empty()
+      and anna.get("/vowel-changes/u").int_at("revision") == 1
 
     kill()
     start([])
@@ -939,18 +955,11 @@ data Sagas {
   veira: Text,
 }
 
-fn add_nominative(member: TestClient, headword: Str) -> Text {
-  only_nominative = entry(headword, "x").replace(`,"EFET":["x"]`, "")
-  member.post("/dictionary", `{"entries":[` + only_nominative + "]}").text_at("ids.0")
-}
-
 // Runs a scene with six words that inherit from saga. The first four are published, þyrla is
 // accepted, and veira is only proposed. þota has an exception for EFFT.
 fn with_sagas(scene: fn(TestClient, TestClient, Sagas)) {
-  with_committee((chair, anna) => {
-    expect anna.put("/patterns/saga", saga("na")).status() == 201
+  with_proposed_tolva((chair, anna, tolva) => {
     (postur, tolvi) = (add_nominative(anna, "póstur"), add_nominative(anna, "tölvi"))
-    tolva = propose(anna, from_stem("tölv", "saga"))
     spjaldtolva = propose(anna, compound("spjald", tolva))
     thota = propose(anna, from_stem("þot", "saga"))
     expect set_exception(anna, thota, "EFFT", ["þotna"]).status() == 200
@@ -978,7 +987,7 @@ test "a preview lists the words that a correction would change, as they would be
     preview = anna.get("/corrections/1/words")
     expect preview.json_at("items.0.changes")
       == `[{"cell":"EFFT","was":["tölvna"],"now":["tölva"]}]`
-    expect waiting_errata(anna).is_empty() and anna.get("/patterns/saga").int_at("revision") == 1
+    expect words_with_errata(anna).is_empty() and anna.get("/patterns/saga").int_at("revision") == 1
 
     reader = anonymous()
     for refused in [
@@ -1054,8 +1063,8 @@ test "adoption leaves the words as they were previewed, and lists their errata" 
     expect anna.get("/corrections/1/words").json_at("items.0")
       == erratum[..erratum.size - 1] + `,"clashes":[]}`
 
-    expect look_up("tölvna") == [ids.tolva]
-    expect anonymous().get("/forms/t%C3%B6lvna").json_at("replaced") == "[]"
+    expect words_with("tölvna") == [ids.tolva]
+    expect look_up("tölvna").json_at("replaced") == "[]"
     expect adopt(anna, 1, seen).status() == 409 and adopt(anna, 1).status() == 409
     expect anna.delete("/corrections/1").status() == 409
   })
@@ -1080,7 +1089,7 @@ test "adopting one correction outdates another to the same pattern" {
 test "adoption accepts no word that it leaves with no table, or as it was published" {
   with_sagas((_, anna, ids) => {
     dropping = grammar_edit("pattern", "saga", without_accusative())
-    expect propose_correction(anna, dropping).status() == 201 and adopt(anna, 1).status() == 200
+    propose_and_adopt(anna, dropping)
     expect anna.delete("/words/{ids.tolvupostur}/acceptance").status() == 404
 
     // Undoing it leaves tölva's first acceptance, which counts if the cell is dropped again.
@@ -1124,16 +1133,9 @@ test "an edit that comes during an adoption is never accepted with it" {
   })
 }
 
-fn adopt_saga(member: TestClient, genitive_plural: Str) {
-  expect propose_correction(member, saga_edit(genitive_plural)).int_at("number") == 1
-  expect adopt(member, 1).status() == 200
-}
-
-fn reader_finds(form: Str) -> Reply { anonymous().get("/forms/{form.percent_encode()}") }
-
 test "a correction's batch has its waiting errata, and tells readers why" {
   with_sagas((chair, anna, ids) => {
-    adopt_saga(anna, "a")
+    propose_and_adopt(anna, saga_edit("a"))
     expect release_correction(anna, 1).status() == 403
     released = release_correction(chair, 1)
     expect released.status() == 201 and released.int_at("number") == 2
@@ -1150,34 +1152,34 @@ test "a correction's batch has its waiting errata, and tells readers why" {
     expect [listed.text_at("items.0.id"), listed.text_at("items.1.id")]
       == [ids.tolva, ids.spjaldtolva]
 
-    found = reader_finds("TÖLVNA")
+    found = look_up("TÖLVNA")
     expect found.json_at("words") == "[]" and found.int_at("replaced.size") == 1
     expect found.text_at("replaced.0.id") == ids.tolva and found.int_at("replaced.0.batch") == 2
     expect found.json_at("replaced.0.cells") == `["EFFT"]`
     expect found.text_at("replaced.0.reason") == correction_reason
-    expect reader_finds("þyrlna").body == `{"words":[],"replaced":[]}`
+    expect look_up("þyrlna").body == `{"words":[],"replaced":[]}`
   })
 }
 
 test "a form that's replaced again has the later batch's reason, or none" {
   with_sagas((chair, anna, ids) => {
-    adopt_saga(anna, "a")
+    propose_and_adopt(anna, saga_edit("a"))
     expect release_correction(chair, 1).status() == 201
     correct(anna, "/patterns/saga", saga("na"))
     accept(anna, ids.tolva)
     expect release(chair, [ids.tolva]).int_at("number") == 3
     for form in ["tölvna", "tölva"] {
-      expect look_up(form) == [ids.tolva] and reader_finds(form).json_at("replaced") == "[]"
+      expect words_with(form) == [ids.tolva] and look_up(form).json_at("replaced") == "[]"
     }
 
-    expect reader_finds("tölva").json_at("words.0.cells") == `["NFET"]`
-    expect reader_finds("spjaldtölvna").int_at("replaced.0.batch") == 2
+    expect look_up("tölva").json_at("words.0.cells") == `["NFET"]`
+    expect look_up("spjaldtölvna").int_at("replaced.0.batch") == 2
 
     correct(anna, "/patterns/saga", saga("ra"))
     accept(anna, ids.tolva)
     expect release(chair, [ids.tolva]).int_at("number") == 4
-    expect reader_finds("tölvna").int_at("replaced.0.batch") == 4
-    expect not reader_finds("tölvna").contains("reason")
+    expect look_up("tölvna").int_at("replaced.0.batch") == 4
+    expect not look_up("tölvna").contains("reason")
   })
 }
 
@@ -1194,7 +1196,7 @@ test "another change to a word isn't adopted, and holds back the whole correctio
     refused = chair.post("/batches", batch)
     expect refused.status() == 409 and refused.text_at("error") == "not_accepted"
     expect refused.text_at("word") == ids.spjaldtolva
-    expect look_up("tölvna") == [ids.tolva]
+    expect words_with("tölvna") == [ids.tolva]
 
     accept(anna, ids.spjaldtolva)
     expect chair.post("/batches", batch).text_at("error") == "out_of_date"
@@ -1229,7 +1231,7 @@ test "a preview shows a new clash, which holds back the correction until the cha
 test "a word with no table holds back its correction" {
   with_sagas((chair, anna, ids) => {
     dropping = grammar_edit("pattern", "saga", without_accusative())
-    expect propose_correction(anna, dropping).status() == 201 and adopt(anna, 1).status() == 200
+    propose_and_adopt(anna, dropping)
     refused = release_correction(chair, 1)
     expect refused.status() == 409 and refused.text_at("error") == "no_first_part"
     expect refused.text_at("word") == ids.tolvupostur
@@ -1249,7 +1251,7 @@ test "a correction whose words went out in ordinary batches has nothing to relea
     expect adopt(anna, 1).status() == 200
     for id in [app, small] { expect release(chair, [id]).status() == 201 }
     expect listed_by(anna, 1).is_empty() and release_correction(chair, 1).status() == 409
-    expect not reader_finds("öpp").contains("reason")
+    expect not look_up("öpp").contains("reason")
 
     // Their next errata aren't this correction's.
     correct(anna, "/vowel-changes/u", u_umlaut)
@@ -1289,10 +1291,8 @@ data Compounds {
 
 // Runs a scene with two dictionary entries, and tölva and five compounds in batch 1.
 fn with_compounds(scene: fn(TestClient, TestClient, Compounds)) {
-  with_committee((chair, anna) => {
-    expect anna.put("/patterns/saga", saga("na")).status() == 201
+  with_proposed_tolva((chair, anna, tolva) => {
     (postur, island) = (add_nominative(anna, "póstur"), add_entry(anna, "Ísland", "Íslands"))
-    tolva = propose(anna, from_stem("tölv", "saga"))
     spjaldtolva = propose(anna, compound("spjald", tolva))
     smaspjaldtolva = propose(anna, compound("smá", spjaldtolva))
     tolvupostur = propose(anna, compound_of_form(tolva, "ÞFET", postur))
@@ -1329,8 +1329,8 @@ fn expect_parts(id: Str, parts: [Text]) {
   expect word.json_at("parts") == expected
 
   headword = word.text_at("edition.headword")
-  at = look_up(headword).find(id) else panic("a lookup finds it")
-  expect reader_finds(headword).json_at("words.{at}.parts") == expected
+  at = words_with(headword).find(id) else panic("a lookup finds it")
+  expect look_up(headword).json_at("words.{at}.parts") == expected
 
   var from = ""
   loop {
@@ -1345,7 +1345,7 @@ fn expect_parts(id: Str, parts: [Text]) {
   }
 }
 
-fn expect_first_parts(ids: Compounds) {
+fn expect_parts_as_in_batch_1(ids: Compounds) {
   tolva = part("tölva", id: ids.tolva)
   expect_parts(ids.tolva, [])
   expect_parts(ids.spjaldtolva, [part("spjald"), tolva])
@@ -1355,23 +1355,18 @@ fn expect_first_parts(ids: Compounds) {
   expect_parts(ids.nyisland, [part("ný"), part("Ísland")])
 }
 
-fn reissue(chair: TestClient, ids: [Text]) {
-  for id in ids { accept(chair, id) }
-  expect release(chair, ids).status() == 201
-}
-
 test "a reader sees a compound's first part and head, on three routes and after a restart" {
   with_compounds((_, anna, ids) => {
-    expect_first_parts(ids)
-    expect look_up("SPJALDTÖLVU") == [ids.spjaldtolva]
-    expect reader_finds("SPJALDTÖLVU").json_at("words.0.parts")
+    expect_parts_as_in_batch_1(ids)
+    expect words_with("SPJALDTÖLVU") == [ids.spjaldtolva]
+    expect look_up("SPJALDTÖLVU").json_at("words.0.parts")
       == `[{"text":"spjald"},{"text":"tölva","id":"` + ids.tolva + `"}]`
-    expect look_up("spjald").is_empty() and look_up("tölva") == [ids.tolva]
+    expect words_with("spjald").is_empty() and words_with("tölva") == [ids.tolva]
 
     kill()
     start([])
-    expect_first_parts(ids)
-    expect waiting_errata(anna).is_empty()
+    expect_parts_as_in_batch_1(ids)
+    expect words_with_errata(anna).is_empty()
     expect not anonymous().get("/batches/1/words").contains("parts")
     expect not anna.get("/words/{ids.spjaldtolva}").contains("parts")
   })
@@ -1384,7 +1379,7 @@ fn publish_namesake(chair: TestClient, tolva: Str) -> Text {
     expect accept_clash(chair, id, form, tolva).status() == 200
   }
 
-  reissue(chair, [id])
+  accept_and_release(chair, [id])
   id
 }
 
@@ -1392,7 +1387,7 @@ test "a part leads to the word that it's built from, and not to one that's spell
   with_compounds((chair, _, ids) => {
     second = publish_namesake(chair, ids.tolva)
     expect_parts(publish(chair, compound("far", second)), [part("far"), part("tölva", id: second)])
-    expect_first_parts(ids)
+    expect_parts_as_in_batch_1(ids)
   })
 }
 
@@ -1400,9 +1395,9 @@ test "a first part is the first variant of an exception" {
   with_compounds((chair, anna, ids) => {
     thota = propose(anna, from_stem("þot", "saga"))
     expect set_exception(anna, thota, "ÞFET", ["þotu", "þoti"]).status() == 200
-    reissue(chair, [thota])
+    accept_and_release(chair, [thota])
     id = publish(chair, compound_of_form(thota, "ÞFET", ids.postur))
-    expect look_up("þotupóstur") == [id]
+    expect words_with("þotupóstur") == [id]
     expect_parts(id, [part("þotu", "ÞFET", thota), part("póstur")])
   })
 }
@@ -1410,14 +1405,13 @@ test "a first part is the first variant of an exception" {
 test "a correction reaches a compound's parts when it's released" {
   with_compounds((chair, anna, ids) => {
     fields = grammar_edit("pattern", "saga", saga("na").replace(`"u"`, `"i"`))
-    expect propose_correction(anna, fields).status() == 201
-    expect adopt(anna, 1).status() == 200
-    expect_first_parts(ids)
+    propose_and_adopt(anna, fields)
+    expect_parts_as_in_batch_1(ids)
 
     expect release_correction(chair, 1).status() == 201
-    expect look_up("tölvipóstur") == [ids.tolvupostur]
+    expect words_with("tölvipóstur") == [ids.tolvupostur]
     expect_parts(ids.tolvupostur, [part("tölvi", "ÞFET", ids.tolva), part("póstur")])
-    lost = reader_finds("tölvupóstur")
+    lost = look_up("tölvupóstur")
     expect lost.text_at("replaced.0.id") == ids.tolvupostur and not lost.contains("parts")
   })
 }
@@ -1427,10 +1421,10 @@ test "a new build reaches a compound's parts when its erratum is released" {
     expect revise(anna, ids.islandstolva, compound("lands", ids.tolva)).status() == 200
     expect revise(anna, ids.nyisland, from_stem("nýland")).status() == 200
     accept(anna, ids.islandstolva)
-    expect_first_parts(ids)
+    expect_parts_as_in_batch_1(ids)
 
-    reissue(chair, [ids.islandstolva, ids.nyisland])
-    expect look_up("landstölva") == [ids.islandstolva]
+    accept_and_release(chair, [ids.islandstolva, ids.nyisland])
+    expect words_with("landstölva") == [ids.islandstolva]
     expect_parts(ids.islandstolva, [part("lands"), part("tölva", id: ids.tolva)])
     expect_parts(ids.nyisland, [])
   })
@@ -1440,11 +1434,11 @@ test "a change to nothing but the parts drafts an erratum for that word alone, u
   with_compounds((chair, anna, ids) => {
     second = publish_namesake(chair, ids.tolva)
     expect revise(anna, ids.spjaldtolva, compound("spjald", second)).status() == 200
-    expect waiting_errata(anna) == [ids.spjaldtolva]
-    expect_first_parts(ids)
+    expect words_with_errata(anna) == [ids.spjaldtolva]
+    expect_parts_as_in_batch_1(ids)
 
     expect revise(anna, ids.spjaldtolva, compound("spjald", ids.tolva)).status() == 200
-    expect waiting_errata(anna).is_empty()
+    expect words_with_errata(anna).is_empty()
   })
 }
 
@@ -1455,9 +1449,9 @@ test "a part has no id until it's published" {
     id = publish(chair, compound_of_form(thota, "ÞFET", veira))
     accept(anna, veira)
     expect_parts(id, [part("þotu", "ÞFET"), part("veira")])
-    reissue(chair, [veira])
+    accept_and_release(chair, [veira])
     expect_parts(id, [part("þotu", "ÞFET"), part("veira", id: veira)])
-    reissue(chair, [thota])
+    accept_and_release(chair, [thota])
     expect_parts(id, [part("þotu", "ÞFET", thota), part("veira", id: veira)])
   })
 }
@@ -1466,8 +1460,8 @@ test "a compound that goes out before its parts' errata has the parts that its f
   with_compounds((chair, anna, ids) => {
     id = publish(chair, compound_of_form(ids.tolva, "ÞFET", ids.spjaldtolva))
     correct(anna, "/patterns/saga", pattern("feminine", [("NFET", "e"), ("ÞFET", "i")]))
-    reissue(chair, [id])
-    expect look_up("tölvispjaldtölve") == [id]
+    accept_and_release(chair, [id])
+    expect words_with("tölvispjaldtölve") == [id]
     expect_parts(id, [part("tölvi", "ÞFET", ids.tolva), part("spjaldtölve", id: ids.spjaldtolva)])
   })
 }
@@ -1475,17 +1469,16 @@ test "a compound that goes out before its parts' errata has the parts that its f
 test "a compound's parts don't give away a correction that its exceptions hide" {
   with_compounds((chair, anna, ids) => {
     endings = pattern("feminine", [("NFET", "e"), ("ÞFET", "i"), ("EFFT", "na")])
-    expect propose_correction(anna, grammar_edit("pattern", "saga", endings)).status() == 201
-    expect adopt(anna, 1).status() == 200
+    propose_and_adopt(anna, grammar_edit("pattern", "saga", endings))
     expect set_exception(anna, ids.tolvupostur, "NFET", ["tölvupóstr"]).status() == 200
     expect set_exception(anna, ids.spjaldtolva, "NFET", ["spjaldtölva"]).status() == 200
-    reissue(chair, [ids.tolvupostur, ids.spjaldtolva])
+    accept_and_release(chair, [ids.tolvupostur, ids.spjaldtolva])
     expect_parts(ids.tolvupostur, [part("tölvu", "ÞFET", ids.tolva), part("póstur")])
     expect_parts(ids.spjaldtolva, [part("spjald"), part("tölva", id: ids.tolva)])
 
     // There's nothing to hide if the head is in the same batch, even further down.
     expect redefine(anna, ids.spjaldtolva, "a tablet").status() == 200
-    reissue(chair, [ids.spjaldtolva, ids.tolva])
+    accept_and_release(chair, [ids.spjaldtolva, ids.tolva])
     expect_parts(ids.spjaldtolva, [part("spjald"), part("tölve", id: ids.tolva)])
   })
 }
@@ -1505,22 +1498,14 @@ test "a compound whose head has lost all of its forms is still released" {
     expect anna.put("/patterns/saga", saga("na")).status() == 201
     head = propose(anna, from_stem("þot", "saga"))
     expect set_exception(anna, head, "NFET", []).status() == 200
-    if is_published { reissue(chair, [head]) }
+    if is_published { accept_and_release(chair, [head]) }
     id = propose(anna, compound("smá", head))
     expect set_exception(anna, id, "NFET", ["smáþota"]).status() == 200
     correct(anna, "/patterns/saga", pattern("feminine", [("NFET", "a")]))
     expect anna.get("/words/{head}").text_at("problem") == "no_forms"
 
-    reissue(chair, [id])
+    accept_and_release(chair, [id])
     expect_parts(id, [part("smá"), if is_published { part("þotu", id: head) } else { `{}` }])
-  })
-}
-
-// Runs a scene with the pattern saga, and the id of the published word tölva.
-fn with_tolva(scene: fn(TestClient, TestClient, Str)) {
-  with_committee((chair, anna) => {
-    expect anna.put("/patterns/saga", saga("na")).status() == 201
-    scene(chair, anna, publish(chair, from_stem("tölv", "saga")))
   })
 }
 
@@ -1531,16 +1516,15 @@ fn headword_of(member: TestClient, id: Str) -> Text {
 // Imports a feminine noun with its cells in the order that has this number, from 0 to 23.
 fn import_noun(member: TestClient, headword: Str, forms: [Str], order: Int = 0) -> Text {
   cells = ["EFET", "EFFT", "NFET", "NFFT"]
-  var left: List<Int> = [0, 1, 2, 3], table = json.object(), rest = order
+  var left: List<Int> = [0, 1, 2, 3], table = List<(Str, Str)>(), rest = order
   while not left.is_empty() {
     size = left.size
     at = left.remove(rest % size)
-    table = table.put(cells[at], List.filled(1, Text(forms[at])))
+    table.push((cells[at], forms[at]))
     rest /= size
   }
 
-  noun = json.object().put("headword", headword).put("class", "feminine").object("table", table)
-  member.post("/dictionary", `{"entries":[` + noun.finish() + "]}").text_at("ids.0")
+  import_entry(member, entry_with(headword, table, "feminine"))
 }
 
 test "a compound is headed by its nominative, whatever the order of an import's cells" {
@@ -1550,8 +1534,8 @@ test "a compound is headed by its nominative, whatever the order of an import's 
       netlilja = propose(anna, compound("net", lilja))
       expect set_exception(anna, netlilja, "EFFT", ["netliljna"]).status() == 200
       if order == 0 {
-        reissue(chair, [netlilja])
-        expect reader_finds("netlilja").text_at("words.0.edition.headword") == "netlilja"
+        accept_and_release(chair, [netlilja])
+        expect look_up("netlilja").text_at("words.0.edition.headword") == "netlilja"
       }
 
       expect headword_of(anna, netlilja) == "netlilja"
@@ -1603,7 +1587,7 @@ test "a hand-entered nominative stays the headword when a correction drops its c
       expect anna.get("/words/{id}").json_at("orphan_cells") == `["NFET"]`
     }
 
-    expect waiting_errata(anna).is_empty()
+    expect words_with_errata(anna).is_empty()
   })
 }
 
@@ -1629,17 +1613,18 @@ test "a wrong head is mended by an erratum that changes no form, and needs no ne
     second = publish_namesake(chair, tolva)
     (existing, id) = (add_nominative(anna, "fartölva"), propose(anna, compound("far", second)))
     expect accept_clash(chair, id, "fartölva", existing).status() == 200
-    reissue(chair, [id])
+    accept_and_release(chair, [id])
 
     expect revise(anna, id, compound("far", tolva)).text_at("status") == "erratum_drafted"
-    expect waiting_errata(anna) == [id] and anna.get("/errata").json_at("items.0.changes") == "[]"
+    expect words_with_errata(anna) == [id]
+      and anna.get("/errata").json_at("items.0.changes") == "[]"
     expect rulings(anna, id) == [("It is rare.", true)]
     expect_parts(id, [part("far"), part("tölva", id: second)])
 
-    reissue(chair, [id])
+    accept_and_release(chair, [id])
     expect status_of(anna, id) == "published"
     expect_parts(id, [part("far"), part("tölva", id: tolva)])
-    expect reader_finds("fartölvu").json_at("replaced") == "[]"
+    expect look_up("fartölvu").json_at("replaced") == "[]"
   })
 }
 
@@ -1697,23 +1682,19 @@ test "a change of parts that comes during a release never goes out with it" {
   })
 }
 
-fn adopt_endings(member: TestClient, endings: [(Str, Str)]) {
-  fields = grammar_edit("pattern", "saga", pattern("feminine", endings))
-  expect propose_correction(member, fields).status() == 201 and adopt(member, 1).status() == 200
-}
-
 test "a head that the compound's forms don't show has its published text, or none" {
   (is_published, is_corrected) = (each(false, true), each(true, false))
   with_tolva((chair, anna, tolva) => {
     head = propose(anna, compound("spjald", tolva))
-    if is_published { reissue(chair, [head]) }
+    if is_published { accept_and_release(chair, [head]) }
     id = propose(anna, compound("smá", head))
     expect set_exception(anna, id, "NFET", ["smáspjaldtölva"]).status() == 200
     if is_corrected {
-      adopt_endings(anna, [("NFET", "an"), ("ÞFET", "u"), ("EFFT", "na")])
+      endings = pattern("feminine", [("NFET", "an"), ("ÞFET", "u"), ("EFFT", "na")])
+      propose_and_adopt(anna, grammar_edit("pattern", "saga", endings))
     }
 
-    reissue(chair, [id])
+    accept_and_release(chair, [id])
     expect_parts(id, [
       part("smá"),
       match (is_published, is_corrected) {
@@ -1729,13 +1710,14 @@ test "a first part from a cell that readers don't have shows only if the compoun
   is_hidden = each(true, false)
   with_tolva((chair, anna, tolva) => {
     postur = add_nominative(anna, "póstur")
-    adopt_endings(anna, [("NFET", "a"), ("ÞFET", "u"), ("EFFT", "na"), ("EFET", "ur")])
+    endings = pattern("feminine", [("NFET", "a"), ("ÞFET", "u"), ("EFFT", "na"), ("EFET", "ur")])
+    propose_and_adopt(anna, grammar_edit("pattern", "saga", endings))
     id = propose(anna, compound_of_form(tolva, "EFET", postur))
     if is_hidden {
       expect set_exception(anna, id, "NFET", ["tölvupóstur"]).status() == 200
     }
 
-    reissue(chair, [id])
+    accept_and_release(chair, [id])
     first = if is_hidden {
       json.object().put("id", tolva).finish()
     } else {
@@ -1766,7 +1748,7 @@ test "the first start gives parts to an earlier build's words, and later starts 
       expect_parts("tablet", [])
 
       expect revise(chair, "mail", compound("tölvu", "entry")).status() == 200
-      reissue(chair, ["tablet"])
+      accept_and_release(chair, ["tablet"])
       power_loss()
       start(["EARLIER=no"])
       expect_parts("mail", mail)
@@ -1787,10 +1769,11 @@ test "a word that has an erratum at the first start has no parts until it's rele
       == "erratum_drafted"
     kill()
     start(["EARLIER=no"])
-    expect status_of(chair, "tablet") == "erratum_drafted" and waiting_errata(chair) == ["tablet"]
+    expect status_of(chair, "tablet") == "erratum_drafted"
+      and words_with_errata(chair) == ["tablet"]
     expect_parts("tablet", [])
 
-    reissue(chair, ["tablet"])
+    accept_and_release(chair, ["tablet"])
     expect_parts("tablet", [part("spjald"), part("tölva", id: "tolva")])
   })
 }
@@ -1831,7 +1814,7 @@ test "a rebuild that comes during a release either stops it or waits for the nex
 
     expect statuses[1] == 200 and statuses[0] is 201 | 409
     if statuses[0] == 201 { expect_parts(id, [part("smá"), part("app", id: app)]) }
-    reissue(chair, [id])
+    accept_and_release(chair, [id])
     expect_parts(id, [part("ör"), part("app", id: app)])
   })
 }
@@ -1844,10 +1827,10 @@ test "whatever fails, a batch is released whole or not at all, and a retry relea
     (retrying, batch) = (chair.with_header("idempotency-key", "k"), batch_of(chair, ids))
     reply = simulate(() => retrying.post("/batches", batch))
 
-    expect look_up("öpp").size == look_up("bloggi").size
-    if reply.end is :status(201) { expect look_up("öpp") == [ids[0]] }
+    expect words_with("öpp").size == words_with("bloggi").size
+    if reply.end is :status(201) { expect words_with("öpp") == [ids[0]] }
     expect retrying.post("/batches", batch).int_at("number") == 1
-    expect look_up("öpp") + look_up("bloggi") == ids
+    expect words_with("öpp") + words_with("bloggi") == ids
   })
 }
 
@@ -1859,7 +1842,7 @@ test "whatever fails, a correction is adopted whole or not at all" {
 
     if correction_status(anna, 1) == "proposed" {
       expect reply.end is not :status(200)
-      expect correction_fingerprint(anna, 1) == seen and waiting_errata(anna).is_empty()
+      expect correction_fingerprint(anna, 1) == seen and words_with_errata(anna).is_empty()
     }
 
     expect adopt(retrying, 1, seen).status() == 200
@@ -1871,21 +1854,21 @@ test "whatever fails, a correction is adopted whole or not at all" {
 
 test "whatever fails, a correction is released whole or not at all" {
   with_sagas((chair, anna, _) => {
-    adopt_saga(anna, "a")
+    propose_and_adopt(anna, saga_edit("a"))
     (retrying, batch) = (chair.with_header("idempotency-key", "k"), batch_for(chair, 1))
     reply = simulate(() => retrying.post("/batches", batch))
 
     is_released = correction_status(anna, 1) == "released"
     if reply.end is :status(201) { expect is_released }
-    for form in ["tölvna", "spjaldtölvna"] { expect look_up(form).is_empty() == is_released }
+    for form in ["tölvna", "spjaldtölvna"] { expect words_with(form).is_empty() == is_released }
     expect retrying.post("/batches", batch).int_at("number") == 2
-    expect waiting_errata(anna).is_empty()
+    expect words_with_errata(anna).is_empty()
   })
 }
 
 test "a correction and one of its words, released at the same time, don't both go out" {
   with_sagas((chair, anna, ids) => {
-    adopt_saga(anna, "a")
+    propose_and_adopt(anna, saga_edit("a"))
     batches = [batch_for(chair, 1), batch_of(chair, [ids.tolva])]
     statuses =
       simulate(only: [], () => tasks.map_index(2, i => chair.post("/batches", batches[i]).status()))

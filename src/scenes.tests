@@ -97,16 +97,29 @@ pub fn compound_of_form(id: Str, cell: Str, head: Str) -> Text {
   json.object().put("kind", "compound").object("first", first).put("head", head).finish()
 }
 
+// A dictionary entry with one form in each of these cells, in this order.
+pub fn entry_with(headword: Str, cells: [(Str, Str)], class: Str = "masculine") -> Text {
+  var table = json.object()
+  for (cell, form) in cells { table = table.put(cell, List.filled(1, Text(form))) }
+  json.object().put("headword", headword).put("class", class).object("table", table).finish()
+}
+
 // A dictionary entry with a nominative and a genitive.
 pub fn entry(headword: Str, genitive: Str) -> Text {
-  forms: List<List<Text>> = [[headword], [genitive]]
-  table = json.object().put("NFET", forms[0]).put("EFET", forms[1])
-  json.object().put("headword", headword).put("class", "masculine").object("table", table).finish()
+  entry_with(headword, [("NFET", headword), ("EFET", genitive)])
 }
 
 // Returns the new entry's id.
+pub fn import_entry(member: TestClient, body: Str) -> Text {
+  member.post("/dictionary", `{"entries":[` + body + "]}").text_at("ids.0")
+}
+
 pub fn add_entry(member: TestClient, headword: Str, genitive: Str) -> Text {
-  member.post("/dictionary", `{"entries":[` + entry(headword, genitive) + "]}").text_at("ids.0")
+  import_entry(member, entry(headword, genitive))
+}
+
+pub fn add_nominative(member: TestClient, headword: Str) -> Text {
+  import_entry(member, entry_with(headword, [("NFET", headword)]))
 }
 
 pub fn status_of(member: TestClient, id: Str) -> Text {
@@ -155,22 +168,28 @@ pub fn release(chair: TestClient, ids: [Text]) -> Reply {
   chair.post("/batches", batch_of(chair, ids))
 }
 
+pub fn accept_and_release(chair: TestClient, ids: [Text]) {
+  for id in ids { accept(chair, id) }
+  expect release(chair, ids).status() == 201
+}
+
 // Proposes, accepts and releases a word that has no clashes, and returns its id.
 pub fn publish(chair: TestClient, build: Str) -> Text {
   id = propose(chair, build)
-  accept(chair, id)
-  expect release(chair, [id]).status() == 201
+  accept_and_release(chair, [id])
   id
 }
 
+pub fn look_up(form: Str) -> Reply { anonymous().get("/forms/{form.percent_encode()}") }
+
 // The ids of the words that a reader finds.
-pub fn look_up(form: Str) -> List<Text> {
-  found = anonymous().get("/forms/{form.percent_encode()}")
+pub fn words_with(form: Str) -> List<Text> {
+  found = look_up(form)
   List.filled_by(found.int_at("words.size"), i => found.text_at("words.{i}.id"))
 }
 
 // The ids of the words that have an erratum waiting.
-pub fn waiting_errata(member: TestClient) -> List<Text> {
+pub fn words_with_errata(member: TestClient) -> List<Text> {
   listed = member.get("/errata")
   List.filled_by(listed.int_at("items.size"), i => listed.text_at("items.{i}.id"))
 }
@@ -211,6 +230,12 @@ pub fn listed_by(member: TestClient, number: Int) -> List<(Text, Text)> {
 pub fn adopt(member: TestClient, number: Int, seen: Str? = none) -> Reply {
   body = json.object().put("fingerprint", seen else correction_fingerprint(member, number))
   member.put("/corrections/{number}/adoption", body.finish())
+}
+
+pub fn propose_and_adopt(member: TestClient, fields: Str, reason: Str = correction_reason) {
+  proposed = propose_correction(member, fields, reason)
+  expect proposed.status() == 201
+  expect adopt(member, proposed.int_at("number")).status() == 200
 }
 
 // The body that releases a correction's list as it is now.
