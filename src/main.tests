@@ -2,176 +2,23 @@ import json
 import tasks
 import server/access_test { Customer }
 import server/request_search
-import server/scenarios { Reply, TestClient, anonymous, kill, power_loss, start }
+import server/scenarios { anonymous, kill, power_loss, start, TestClient }
 import server/two_worlds
-import ./trials
-import ./scenes {
-  drafted, from_stem, proposal, propose, revise, set_exception, u_umlaut, accept, fingerprint,
-  status_of, accept_clash, batch_of, release, words_with, publish, words_with_errata, entry,
-  add_entry, compound, compound_of_form, add_grammar, correct, id_of_member, join, log_in, neuter,
-  redefine, pattern, rulings, correction_reason, grammar_edit, propose_correction,
-  correction_status, correction_fingerprint, listed_by, adopt, batch_for, release_correction,
-  look_up, entry_with, import_entry, add_nominative, accept_and_release, propose_and_adopt,
+import ./scenes/saga { saga, saga_edit, with_proposed_tolva, with_tolva }
+import ./scenes/steps {
+  accept, accept_and_release, accept_clash, add_entry, add_grammar, add_nominative, adopt,
+  batch_for, batch_of, chair_settings, compound, compound_of_form, correct, correction_fingerprint,
+  correction_reason, correction_status, drafted, entry, entry_with, fingerprint, from_stem,
+  grammar_edit, id_of_member, import_entry, join, listed_by, log_in, look_up, neuter, pattern,
+  proposal, propose, propose_and_adopt, propose_correction, publish, redefine, release,
+  release_correction, revise, rulings, set_exception, status_of, u_umlaut, with_committee,
+  words_with, words_with_errata,
 }
+import ./trials
 
 with scenarios
 
-fn with_server(scene: fn()) { scenarios.run(main, settings: scenes.chair_settings, scene) }
-
-// Runs a scene with the chair and one member, who has entered the grammar.
-fn with_committee(scene: fn(TestClient, TestClient)) {
-  with_server(() => {
-    chair = log_in("chair")
-    anna = join(chair, "anna")
-    add_grammar(anna)
-    scene(chair, anna)
-  })
-}
-
-test "the committee adds existing words to its dictionary" {
-  with_server(() => {
-    chair = log_in("chair")
-    body = `{"entries":[{"headword":"öl","class":"neuter","table":{"NFET":["öl"],"EFET":["öls"]}}]}`
-    expect chair.post("/dictionary", body).int_at("ids.size") == 1
-    expect anonymous().post("/dictionary", body).status() == 401
-    expect chair.post("/dictionary", body.replace("öls", "öl s")).status() == 400
-    refused = chair.post("/dictionary", body.replace(`:"öl"`, `:"bjór"`))
-    expect refused.status() == 400 and refused.text_at("field") == "entries[0].headword"
-  })
-}
-
-test "only the chair adds and removes members" {
-  with_server(() => {
-    chair = log_in("chair")
-    anna = join(chair, "anna")
-    expect anna.post("/members", `{"name":"bo","password":"bo password"}`).status() == 403
-    expect anna.delete("/members/{id_of_member(anna, "chair")}").status() == 403
-    expect chair.delete("/members/{id_of_member(chair, "chair")}").status() == 409
-    expect chair.delete("/members/{id_of_member(chair, "anna")}").status() == 204
-    expect anna.get("/members").status() == 401
-  })
-}
-
-test "a member replaces the password that the chair gave them" {
-  with_server(() => {
-    anna = join(log_in("chair"), "anna")
-    body = `{"password":"anna password","new_password":"only anna knows"}`
-    expect anna.put("/me/password", body).status() == 200
-    expect anonymous().post("/login", "name=anna&password=anna+password", :form).status() == 401
-    expect anonymous().post("/login", "name=anna&password=only+anna+knows", :form).status() == 200
-  })
-}
-
-test "a new chair takes over, and removes the old one" {
-  with_server(() => {
-    former = log_in("chair")
-    kill()
-    start(["CHAIR_NAME=helga", "CHAIR_PASSWORD=helga password"])
-    helga = log_in("helga")
-    expect helga.delete("/members/{id_of_member(helga, "chair")}").status() == 204
-    expect former.get("/members").status() == 401
-  })
-}
-
-test "of two corrections that are made from the same revision, only one is saved" {
-  with_server(() => {
-    chair = log_in("chair")
-    first = `{"rules":[{"from":["a"],"to":["ö"]}]}`
-    expect chair.put("/vowel-changes/u", first).status() == 201
-    expect chair.put("/vowel-changes/u", first).status() == 409
-    expect chair.put("/vowel-changes/i", first.replace(`"a"`, `"b"`)).status() == 400
-    expect chair.put("/vowel-changes/i", first.replace(`"ö"`, `"ö","u"`)).status() == 400
-
-    second = `{"revision":1,"rules":[{"from":["a"],"to":["u"]}]}`
-    statuses = simulate(
-      only: [],
-      () => tasks.map_index(2, _ => chair.put("/vowel-changes/u", second).status()),
-    )
-    expect statuses.has(200) and statuses.has(409)
-    expect chair.get("/vowel-changes/u").int_at("revision") == 2
-    expect chair.get("/vowel-changes").text_at("items.0.saved.by") == "chair"
-  })
-}
-
-test "a pattern is entered once its vowel changes are, and can be corrected" {
-  with_server(() => {
-    chair = log_in("chair")
-    expect chair.put("/patterns/neuter", neuter).text_at("error") == "unknown_vowel_change"
-    add_grammar(chair)
-    expect chair.put("/patterns/neuter", neuter).text_at("error") == "out_of_date"
-    correct(chair, "/patterns/neuter", neuter.replace(`"s"`, `"ar"`))
-    expect chair.get("/patterns/neuter").text_at("endings.2.ending") == "ar"
-    expect chair.get("/patterns").int_at("items.0.revision") == 2
-  })
-}
-
-test "a proposed word gets every form, and follows corrections" {
-  with_committee((_, anna) => {
-    id = propose(anna, from_stem("app"))
-    expect anna.get("/words/{id}").json_at("edition.table")
-      == `{"NFET":["app"],"ÞGFET":["appi"],"EFET":["apps"],"NFFT":["öpp"],"EFFT":["appa"]}`
-
-    correct(anna, "/vowel-changes/u", u_umlaut.replace("ö", "u"))
-    expect drafted(anna, id, "NFFT") == `["upp"]`
-    expect revise(anna, id, from_stem("blogg")).text_at("edition.headword") == "blogg"
-    expect anna.get("/words").text_at("items.0.headword") == "blogg"
-
-    expect anna.delete("/words/{id}").status() == 204
-    expect anna.get("/words/{id}").status() == 404
-  })
-}
-
-test "a vowel change puts capitals in a stem that's all capitals" {
-  with_committee((_, anna) => {
-    expect anna.put("/vowel-changes/i", `{"rules":[{"from":["au"],"to":["ey"]}]}`).status() == 201
-    verb = `{"class":"verb","endings":[{"cell":"VH","ending":"i","vowel_change":"i"}]}`
-    expect anna.put("/patterns/verb", verb).status() == 201
-    for (stem, form) in [("HLAUP", "HLEYPi"), ("Aur", "Eyri"), ("hlaup", "hleypi")] {
-      expect drafted(anna, propose(anna, from_stem(stem, "verb")), "VH") == json.encode([form])
-    }
-  })
-}
-
-test "an edit to a word is refused if another edit or an exception has come since it was read" {
-  with_committee((chair, anna) => {
-    id = propose(anna, from_stem("app"))
-    from_revision = `{"revision":1,` + proposal(from_stem("blogg"))[1..]
-    expect redefine(chair, id, "a program").int_at("revision") == 2
-    expect anna.put("/words/{id}", from_revision).text_at("error") == "out_of_date"
-    expect set_exception(chair, id, "EFET", ["appar"]).int_at("revision") == 3
-    expect anna.put("/words/{id}", from_revision.replace("1", "2")).text_at("error")
-      == "out_of_date"
-    expect anna.put("/words/{id}", from_revision.replace("1", "3")).status() == 200
-  })
-}
-
-test "a meaning can't be only white space or control characters" {
-  with_committee((_, anna) => {
-    word = anna.post("/words", proposal(from_stem("tapp"), " a tap "))
-    expect word.text_at("meaning") == " a tap " and word.text_at("edition.meaning") == " a tap "
-    id = word.text_at("id")
-    for blank in [" ", "\t\u{7}", "\u{a0}\u{9f}\u{3000}", ""] {
-      for refused in [
-        anna.post("/words", proposal(from_stem("app"), blank)),
-        redefine(anna, id, blank),
-      ] {
-        expect refused.status() == 400
-      }
-    }
-
-    expect anna.get("/words/{id}").int_at("revision") == 1
-    expect anna.get("/words").int_at("items.size") == 1
-  })
-}
-
-test "a word is refused if it can't be inflected" {
-  with_committee((_, anna) => {
-    expect anna.post("/words", proposal(from_stem("app", "weak"))).text_at("error")
-      == "unknown_source"
-    expect anna.post("/words", proposal(from_stem("a".repeat(100)))).text_at("error") == "too_large"
-    expect anna.get("/words").int_at("items.size") == 0
-  })
-}
+pub fn with_server(scene: fn()) { scenarios.run(main, settings: chair_settings, scene) }
 
 test "an exception survives a new ending, the loss of its cell and a move to another pattern" {
   with_committee((_, anna) => {
@@ -748,25 +595,6 @@ test "a correction that breaks a published compound is listed, and readers keep 
   })
 }
 
-test "the chair's correction to the dictionary reaches compounds and clashes" {
-  with_committee((chair, anna) => {
-    (phone, cork) = (add_entry(anna, "sími", "símar"), add_entry(anna, "tappi", "tappa"))
-    (id, tapp) = (publish(chair, compound("snjall", phone)), propose(anna, from_stem("tapp")))
-    expect anna.put("/dictionary/{phone}", entry("sími", "síma")).status() == 403
-    expect chair.put("/dictionary/{phone}", entry("sími", "síma")).status() == 200
-    expect words_with_errata(anna) == [id]
-    expect anna.get("/dictionary?form=S%C3%ADma").text_at("items.0.headword") == "sími"
-    expect anna.get("/dictionary?form=s%C3%ADmar").int_at("items.size") == 0
-
-    expect chair.delete("/dictionary/{phone}").text_at("error") == "in_use"
-    expect anna.delete("/dictionary/{cork}").status() == 403
-    expect chair.delete("/dictionary/{cork}").status() == 204
-    expect anna.get("/dictionary/{cork}").status() == 404
-    expect anna.get("/dictionary").int_at("items.size") == 1
-    expect anna.get("/words/{tapp}").int_at("clashes.size") == 0
-  })
-}
-
 // Returns the ids of a published word, and of one that's only accepted.
 fn published_and_accepted(chair: TestClient) -> (Text, Text) {
   (app, blogg) = (publish(chair, from_stem("app")), propose(chair, from_stem("blogg")))
@@ -854,30 +682,6 @@ test "pages of errata skip the unchanged words, and miss no changed one" {
       expect page.int_at("items.size") == 1 and page.text_at("items.0.id") == id
       if id == ids[5] { expect page.json_at("next") == "null" } else { from = page.text_at("next") }
     }
-  })
-}
-
-fn saga(genitive_plural: Str) -> Text {
-  pattern("feminine", [("NFET", "a"), ("ÞFET", "u"), ("EFFT", genitive_plural)])
-}
-
-fn saga_edit(genitive_plural: Str, revision: Int = 1) -> Text {
-  grammar_edit("pattern", "saga", saga(genitive_plural), revision)
-}
-
-// Runs a scene with the pattern saga, and the id of tölva, which is only proposed.
-fn with_proposed_tolva(scene: fn(TestClient, TestClient, Str)) {
-  with_committee((chair, anna) => {
-    expect anna.put("/patterns/saga", saga("na")).status() == 201
-    scene(chair, anna, propose(anna, from_stem("tölv", "saga")))
-  })
-}
-
-// The same, with tölva published in batch 1.
-fn with_tolva(scene: fn(TestClient, TestClient, Str)) {
-  with_proposed_tolva((chair, anna, tolva) => {
-    accept_and_release(chair, [tolva])
-    scene(chair, anna, tolva)
   })
 }
 
@@ -1738,27 +1542,23 @@ fn main_after_earlier_build() -> u8 {
 }
 
 test "the first start gives parts to an earlier build's words, and later starts leave them" {
-  scenarios.run(
-    main_after_earlier_build,
-    settings: scenes.chair_settings + ["EARLIER=letters"],
-    () => {
-      chair = log_in("chair")
-      mail = [part("tölvu", "ÞFET", "tolva"), part("póstur")]
-      expect_parts("mail", mail)
-      expect_parts("tablet", [])
+  scenarios.run(main_after_earlier_build, settings: chair_settings + ["EARLIER=letters"], () => {
+    chair = log_in("chair")
+    mail = [part("tölvu", "ÞFET", "tolva"), part("póstur")]
+    expect_parts("mail", mail)
+    expect_parts("tablet", [])
 
-      expect revise(chair, "mail", compound("tölvu", "entry")).status() == 200
-      accept_and_release(chair, ["tablet"])
-      power_loss()
-      start(["EARLIER=no"])
-      expect_parts("mail", mail)
-      expect_parts("tablet", [part("far"), part("tölva", id: "tolva")])
-    },
-  )
+    expect revise(chair, "mail", compound("tölvu", "entry")).status() == 200
+    accept_and_release(chair, ["tablet"])
+    power_loss()
+    start(["EARLIER=no"])
+    expect_parts("mail", mail)
+    expect_parts("tablet", [part("far"), part("tölva", id: "tolva")])
+  })
 }
 
 test "a word that has an erratum at the first start has no parts until it's released" {
-  settings = scenes.chair_settings + ["EARLIER=meaning_and_twin"]
+  settings = chair_settings + ["EARLIER=meaning_and_twin"]
   scenarios.run(main_after_earlier_build, settings: settings, () => {
     chair = log_in("chair")
     expect status_of(chair, "small") == "published" and status_of(chair, "netbook") == "accepted"
@@ -1779,22 +1579,18 @@ test "a word that has an erratum at the first start has no parts until it's rele
 }
 
 test "an earlier build's acceptance is for the parts that its word has at the first start" {
-  scenarios.run(
-    main_after_earlier_build,
-    settings: scenes.chair_settings + ["EARLIER=letters"],
-    () => {
-      chair = log_in("chair")
-      expect chair.get("/words/netbook").text_at("accepted.by") == "anna"
-      expect status_of(chair, "netbook") == "accepted"
-      expect revise(chair, "netbook", from_stem("nettölv", "saga")).text_at("status") == "proposed"
-      power_loss()
-      start(["EARLIER=no"])
-      expect status_of(chair, "netbook") == "proposed"
+  scenarios.run(main_after_earlier_build, settings: chair_settings + ["EARLIER=letters"], () => {
+    chair = log_in("chair")
+    expect chair.get("/words/netbook").text_at("accepted.by") == "anna"
+    expect status_of(chair, "netbook") == "accepted"
+    expect revise(chair, "netbook", from_stem("nettölv", "saga")).text_at("status") == "proposed"
+    power_loss()
+    start(["EARLIER=no"])
+    expect status_of(chair, "netbook") == "proposed"
 
-      expect revise(chair, "netbook", compound("net", "tolva")).text_at("status") == "accepted"
-      expect release(chair, ["netbook"]).status() == 201
-    },
-  )
+    expect revise(chair, "netbook", compound("net", "tolva")).text_at("status") == "accepted"
+    expect release(chair, ["netbook"]).status() == 201
+  })
 }
 
 test "a rebuild that comes during a release either stops it or waits for the next" {

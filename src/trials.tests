@@ -7,7 +7,7 @@ import ./model {
   Clash, Correction, Edit, Edition, Line, Made, Model, Pattern, Release, Replaced, ShownPart, Table,
   Word,
 }
-import ./scenes
+import ./scenes/steps
 
 const cells: List<Text> = ["NFET", "ÞGFET", "EFET", "NFFT"]
 const stems: List<Text> = ["ap", "aps", "öp", "lap", "Ap", "Öp", "ÖP"]
@@ -68,13 +68,13 @@ fn Trial.vowel_edit(self) -> Edit {
 fn request_for(change: Edit) -> (Text, Text) {
   match change {
     :pattern(number, pattern) => ("/patterns/p{number}", json.encode(pattern))
-    :vowel(vowel) => ("/vowel-changes/u", scenes.u_umlaut.replace("ö", vowel))
+    :vowel(vowel) => ("/vowel-changes/u", steps.u_umlaut.replace("ö", vowel))
   }
 }
 
 fn Trial.edit_directly(edit self, change: Edit) {
   (path, body) = request_for(change)
-  scenes.correct(@member, path, body)
+  steps.correct(@member, path, body)
   @model.make_edit(change)
 }
 
@@ -135,16 +135,16 @@ fn Trial.some_build(edit self) -> Made {
 
 fn Trial.as_json(self, made: Made) -> Text {
   match made {
-    :stem(stem, pattern) => scenes.from_stem(stem, "p{pattern}")
-    :after_letters(letters, head) => scenes.compound(letters, @id(head))
-    :after_form(first, cell, head) => scenes.compound_of_form(@id(first), cell, @id(head))
+    :stem(stem, pattern) => steps.from_stem(stem, "p{pattern}")
+    :after_letters(letters, head) => steps.compound(letters, @id(head))
+    :after_form(first, cell, head) => steps.compound_of_form(@id(first), cell, @id(head))
     :existing(_, _) => panic("an entry has no build")
   }
 }
 
 fn Trial.propose(edit self) {
   made = @some_build()
-  reply = @member.post("/words", scenes.proposal(@as_json(made)))
+  reply = @member.post("/words", steps.proposal(@as_json(made)))
   word = @model.words.size
   @model.words.push(Word { id: "", made })
   if @model.edition(word) is none {
@@ -168,7 +168,7 @@ fn Trial.save(edit self, word: Int, take edited: Word, status: Int) {
 
 // The new build may name the word itself, or a compound that's made of it.
 fn Trial.rebuild(edit self, word: Int, made: Made) {
-  status = scenes.revise(@member, @id(word), @as_json(made), @model.words[word].meaning).status()
+  status = steps.revise(@member, @id(word), @as_json(made), @model.words[word].meaning).status()
   @save(word, Word { ..@model.words[word], made }, status)
 }
 
@@ -226,13 +226,13 @@ fn Trial.swap_parts(edit self) {
 
 fn Trial.redefine(edit self, word: Int) {
   meaning = if @model.words[word].meaning == "a thing" { "an idea" } else { "a thing" }
-  status = scenes.redefine(@member, @id(word), meaning).status()
+  status = steps.redefine(@member, @id(word), meaning).status()
   @save(word, Word { ..@model.words[word], meaning }, status)
 }
 
 // For a cell that the word is known to have.
 fn Trial.enter_exception(edit self, word: Int, cell: Str, forms: List<Text>) {
-  status = scenes.set_exception(@member, @id(word), cell, forms.map(form => form[..])).status()
+  status = steps.set_exception(@member, @id(word), cell, forms.map(form => form[..])).status()
   var edited = @model.words[word]
   edited.exceptions[cell] = forms
   @save(word, edited, status)
@@ -245,7 +245,7 @@ fn Trial.set_exception(edit self, word: Int) {
     return @enter_exception(word, cell, forms)
   }
 
-  status = scenes.set_exception(@member, @id(word), cell, forms.map(form => form[..])).status()
+  status = steps.set_exception(@member, @id(word), cell, forms.map(form => form[..])).status()
   expect status == if draft is none { 409 } else { 404 }
 }
 
@@ -371,10 +371,10 @@ fn Trial.propose_correction(edit self) {
   (path, body) = request_for(change)
   source = @member.get(path)
   kind = if change is :vowel(_) { "vowel_change" } else { "pattern" }
-  fields = scenes.grammar_edit(kind, source.text_at("name"), body, source.int_at("revision"))
+  fields = steps.grammar_edit(kind, source.text_at("name"), body, source.int_at("revision"))
   at = @model.corrections.size
   reason = "Correction {at}."
-  expect scenes.propose_correction(@member, fields, reason).int_at("number") == at + 1
+  expect steps.propose_correction(@member, fields, reason).int_at("number") == at + 1
   @model.corrections.push(Correction { change, reason })
   if @rng.below(2) == 0 { @adopt(at) }
 }
@@ -405,14 +405,14 @@ fn Trial.listed(self, at: Int) -> List<Listed> {
 
 fn Trial.adopt(edit self, at: Int) {
   if @model.corrections[at].status != "proposed" {
-    expect scenes.adopt(@member, at + 1).status() == 409
+    expect steps.adopt(@member, at + 1).status() == 409
     return
   }
 
   @expect_same_list(at)
   (preview, words) = (@listed(at), @model.new_words())
   before = words.map(word => @read(word))
-  expect scenes.adopt(@member, at + 1).status() == 200
+  expect steps.adopt(@member, at + 1).status() == 200
   @model = @model.adopting(at)
 
   // The model doesn't tell one problem from another, so this compares the server with itself.
@@ -434,7 +434,7 @@ fn Trial.release_correction(edit self, at: Int) {
 
   for word in batch { @accept_clashes(word) }
 
-  reply = scenes.release_correction(@chair, at + 1)
+  reply = steps.release_correction(@chair, at + 1)
   if batch.is_empty() or not @model.may_release(batch) {
     expect reply.status() == 409
     if not batch.is_empty() { expect batch.any(word => @id(word) == reply.text_at("word")) }

@@ -1,6 +1,7 @@
 // Steps that the scenes share. A scene runs the real server on a simulated network, disk and clock.
 import json
-import server/scenarios { Reply, TestClient, anonymous, as_user }
+import server/scenarios { anonymous, as_user, Reply, TestClient }
+import ../main { with_server }
 
 pub const chair_settings: List<Text> = ["CHAIR_NAME=chair", "CHAIR_PASSWORD=chair password"]
 
@@ -44,6 +45,16 @@ pub fn pattern(class: Str, endings: [(Str, Str)]) -> Text {
 pub fn add_grammar(member: TestClient) {
   expect member.put("/vowel-changes/u", u_umlaut).status() == 201
   expect member.put("/patterns/neuter", neuter).status() == 201
+}
+
+// Runs a scene with the chair and one member, who has entered the grammar.
+pub fn with_committee(scene: fn(TestClient, TestClient)) {
+  with_server(() => {
+    chair = log_in("chair")
+    anna = join(chair, "anna")
+    add_grammar(anna)
+    scene(chair, anna)
+  })
 }
 
 // Replaces the pattern or the vowel change at `path`, whatever its revision is.
