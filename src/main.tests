@@ -8,10 +8,10 @@ import ./scenes/saga { saga, saga_edit, with_proposed_tolva, with_tolva }
 import ./scenes/steps {
   accept, accept_and_release, accept_clash, add_entry, add_grammar, add_nominative, adopt,
   batch_for, batch_of, chair_settings, compound, compound_of_form, correct, correction_fingerprint,
-  correction_reason, correction_status, drafted, entry, entry_with, fingerprint, from_stem,
-  grammar_edit, id_of_member, import_entry, join, listed_by, log_in, look_up, neuter, pattern,
-  proposal, propose, propose_and_adopt, propose_correction, publish, redefine, release,
-  release_correction, revise, rulings, set_exception, status_of, u_umlaut, with_committee,
+  correction_reason, correction_status, drafted, entry, entry_with, expect_parts, fingerprint,
+  from_stem, grammar_edit, id_of_member, import_entry, join, listed_by, log_in, look_up, neuter,
+  part, pattern, proposal, propose, propose_and_adopt, propose_correction, publish, redefine,
+  release, release_correction, revise, rulings, set_exception, status_of, u_umlaut, with_committee,
   words_with, words_with_errata,
 }
 import ./trials
@@ -19,157 +19,6 @@ import ./trials
 with scenarios
 
 pub fn with_server(scene: fn()) { scenarios.run(main, settings: chair_settings, scene) }
-
-test "an exception survives a new ending, the loss of its cell and a move to another pattern" {
-  with_committee((_, anna) => {
-    id = propose(anna, from_stem("app"))
-    expect set_exception(anna, id, "ÞGFET", ["appi", "app"]).status() == 200
-
-    correct(anna, "/patterns/neuter", neuter.replace(`"i"`, `"u"`))
-    expect drafted(anna, id, "ÞGFET") == `["appi","app"]`
-    correct(anna, "/patterns/neuter", neuter.replace("ÞGFET", "ÞFET"))
-    expect drafted(anna, id, "ÞGFET") == `["appi","app"]`
-    expect anna.put("/patterns/other", neuter.replace(`"i"`, `"a"`)).status() == 201
-    expect revise(anna, id, from_stem("app", "other")).status() == 200
-    expect drafted(anna, id, "ÞGFET") == `["appi","app"]`
-
-    expect anna.delete("/words/{id}/exceptions/%C3%9EGFET").status() == 200
-    expect drafted(anna, id, "ÞGFET") == `["appa"]`
-    expect anna.delete("/words/{id}/exceptions/%C3%9EGFET").status() == 404
-  })
-}
-
-test "an exception can empty a cell, but not the table, and can't name an unknown cell" {
-  with_committee((_, anna) => {
-    id = propose(anna, from_stem("jarðgang"))
-    for cell in ["NFET", "ÞGFET", "EFET", "EFFT"] {
-      expect set_exception(anna, id, cell, []).status() == 200
-    }
-
-    expect anna.get("/words/{id}").text_at("edition.headword") == "jarðgöng"
-    expect set_exception(anna, id, "NFFT", []).text_at("error") == "no_forms"
-    expect set_exception(anna, id, "nfft", ["göng"]).text_at("error") == "unknown_cell"
-  })
-}
-
-// Expects the words to show these orphan cells, as JSON, and so to have an erratum each that does.
-fn expect_orphans(member: TestClient, ids: [Text], cells: Str) {
-  expect words_with_errata(member) == ids
-  for i, id in ids {
-    expect member.get("/words/{id}").json_at("orphan_cells") == cells
-    expect member.get("/errata").json_at("items.{i}.orphan_cells") == cells
-  }
-}
-
-test "members are told when a renamed cell leaves an exception behind" {
-  with_proposed_tolva((chair, anna, tolva) => {
-    expect set_exception(anna, tolva, "EFFT", ["tölva"]).status() == 200
-    ids = [tolva, propose(anna, compound("spjald", tolva))]
-    for id in ids {
-      expect anna.get("/words/{id}").json_at("orphan_cells") == "[]"
-      accept(anna, id)
-    }
-
-    expect release(chair, ids).status() == 201
-    correct(anna, "/patterns/saga", saga("na").replace("EFFT", "EF-FT"))
-    expect_orphans(anna, ids, `["EFFT"]`)
-
-    // It's only a warning, and readers never get it.
-    if each(false, true) {
-      for id in ids { accept(anna, id) }
-      expect release(chair, ids).status() == 201
-      for path in ["/forms/t%C3%B6lva", "/published/{tolva}", "/batches/2/words"] {
-        expect not anonymous().get(path).contains("orphan_cells")
-      }
-    }
-
-    expect set_exception(anna, tolva, "EF-FT", ["tölva"]).status() == 200
-    expect anna.delete("/words/{tolva}/exceptions/EFFT").status() == 200
-    expect_orphans(anna, ids, "[]")
-    for id in ids { expect not anna.get("/words/{id}").contains("tölvna") }
-  })
-}
-
-test "a compound's orphan cells come from its heads alone, and go with its table" {
-  with_committee((chair, anna) => {
-    (app, phone) = (propose(anna, from_stem("app")), add_entry(anna, "sími", "síma"))
-    inner = propose(anna, compound_of_form(app, "EFET", phone))
-    outer = propose(anna, compound("ör", inner))
-    expect set_exception(anna, outer, "NFET", ["örsími"]).status() == 200
-    expect set_exception(anna, inner, "EFET", []).status() == 200
-    expect anna.get("/words/{outer}").json_at("orphan_cells") == "[]"
-
-    renamed = entry_with("sími", [("NF-ET", "sími"), ("EF-ET", "síma")])
-    expect chair.put("/dictionary/{phone}", renamed).status() == 200
-    expect anna.get("/words/{inner}").json_at("orphan_cells") == `["EFET"]`
-    expect anna.get("/words/{outer}").json_at("orphan_cells") == `["EFET","NFET"]`
-
-    expect set_exception(anna, app, "EFET", []).status() == 200
-    expect anna.get("/words/{outer}").json_at("orphan_cells") == "[]"
-  })
-}
-
-test "a compound inherits from both of its parts, through other compounds" {
-  with_committee((_, anna) => {
-    (app, blogg) = (propose(anna, from_stem("app")), propose(anna, from_stem("blogg")))
-    inner = propose(anna, compound_of_form(blogg, "EFET", app))
-    outer = propose(anna, compound("ör", inner))
-    expect drafted(anna, outer, "NFFT") == `["örbloggsöpp"]`
-
-    expect set_exception(anna, app, "NFFT", ["app"]).status() == 200
-    expect set_exception(anna, outer, "EFFT", ["örbloggappa"]).status() == 200
-    correct(anna, "/patterns/neuter", neuter.replace(`"s"`, `"ar"`))
-    expect drafted(anna, outer, "NFFT") == `["örbloggarapp"]`
-    expect drafted(anna, outer, "EFFT") == `["örbloggappa"]`
-    expect anna.delete("/words/{blogg}").text_at("error") == "in_use"
-
-    expect set_exception(anna, blogg, "EFET", []).status() == 200
-    expect anna.get("/words/{outer}").text_at("problem") == "no_first_part"
-  })
-}
-
-test "a compound takes its class and forms from a dictionary entry" {
-  with_committee((_, anna) => {
-    id = propose(anna, compound("snjall", add_entry(anna, "sími", "síma")))
-    expect anna.get("/words/{id}").text_at("edition.class") == "masculine"
-    expect drafted(anna, id, "EFET") == `["snjallsíma"]`
-    expect anna.post("/words", proposal(compound("snjall", "none"))).status() == 400
-  })
-}
-
-test "a head loses its capital, except after a hyphen or before another capital" {
-  with_committee((_, anna) => {
-    iceland = add_entry(anna, "Ísland", "Íslands")
-    acid = import_entry(anna, entry_with("DNA", [("NFET", "DNA")], "neuter"))
-    south = propose(anna, compound("Suður", iceland))
-    for (id, table) in [
-      (south, `{"NFET":["Suðurísland"],"EFET":["Suðuríslands"]}`),
-      (
-        propose(anna, compound("Suður-", iceland)),
-        `{"NFET":["Suður-Ísland"],"EFET":["Suður-Íslands"]}`,
-      ),
-      (propose(anna, compound("ör", acid)), `{"NFET":["örDNA"]}`),
-    ] {
-      expect anna.get("/words/{id}").json_at("edition.table") == table
-    }
-
-    expect set_exception(anna, south, "EFET", ["SuðurÍslands"]).status() == 200
-    expect drafted(anna, south, "EFET") == `["SuðurÍslands"]`
-    expect drafted(anna, propose(anna, compound("Ný", south)), "EFET") == `["NýsuðurÍslands"]`
-  })
-}
-
-test "a compound can't contain itself, or more than 32 words" {
-  with_committee((_, anna) => {
-    app = propose(anna, from_stem("app"))
-    var last = copy app
-    for _ in 0..32 { last = propose(anna, compound("a", last)) }
-    expect anna.post("/words", proposal(compound("a", last))).text_at("error") == "too_many_parts"
-    for head in [app, last] {
-      expect revise(anna, app, compound("a", head)).text_at("error") == "too_many_parts"
-    }
-  })
-}
 
 test "an acceptance covers only the edition that was seen" {
   with_committee((_, anna) => {
@@ -1118,37 +967,6 @@ fn with_compounds(scene: fn(TestClient, TestClient, Compounds)) {
   })
 }
 
-// A part as JSON, with just the fields that are given.
-fn part(text: Str, cell: Str? = none, id: Str? = none) -> Text {
-  var fields = json.object().put("text", text)
-  if cell is some(name) { fields = fields.put("cell", name) }
-  if id is some(source) { fields = fields.put("id", source) }
-  fields.finish()
-}
-
-// Checks a word's own page, a lookup of its headword, and the list at two words to a page.
-fn expect_parts(id: Str, parts: [Text]) {
-  (reader, expected) = (anonymous(), "[{parts.join(",")}]")
-  word = reader.get("/published/{id}")
-  expect word.json_at("parts") == expected
-
-  headword = word.text_at("edition.headword")
-  at = words_with(headword).find(id) else panic("a lookup finds it")
-  expect look_up(headword).json_at("words.{at}.parts") == expected
-
-  var from = ""
-  loop {
-    page = reader.get("/published?limit=2&from={from}")
-    for i in 0..page.int_at("items.size") {
-      if page.text_at("items.{i}.id") != id { continue }
-      expect page.json_at("items.{i}.parts") == expected
-      return
-    }
-
-    from = page.text_at("next")
-  }
-}
-
 fn expect_parts_as_in_batch_1(ids: Compounds) {
   tolva = part("tölva", id: ids.tolva)
   expect_parts(ids.tolva, [])
@@ -1310,88 +1128,6 @@ test "a compound whose head has lost all of its forms is still released" {
 
     accept_and_release(chair, [id])
     expect_parts(id, [part("smá"), if is_published { part("þotu", id: head) } else { `{}` }])
-  })
-}
-
-fn headword_of(member: TestClient, id: Str) -> Text {
-  member.get("/words/{id}").text_at("edition.headword")
-}
-
-// Imports a feminine noun with its cells in the order that has this number, from 0 to 23.
-fn import_noun(member: TestClient, headword: Str, forms: [Str], order: Int = 0) -> Text {
-  cells = ["EFET", "EFFT", "NFET", "NFFT"]
-  var left: List<Int> = [0, 1, 2, 3], table = List<(Str, Str)>(), rest = order
-  while not left.is_empty() {
-    size = left.size
-    at = left.remove(rest % size)
-    table.push((cells[at], forms[at]))
-    rest /= size
-  }
-
-  import_entry(member, entry_with(headword, table, "feminine"))
-}
-
-test "a compound is headed by its nominative, whatever the order of an import's cells" {
-  with_committee((chair, anna) => {
-    for order in reverse 0..24 {
-      lilja = import_noun(anna, "lilja", ["lilju", "lilja", "lilja", "liljur"], order)
-      netlilja = propose(anna, compound("net", lilja))
-      expect set_exception(anna, netlilja, "EFFT", ["netliljna"]).status() == 200
-      if order == 0 {
-        accept_and_release(chair, [netlilja])
-        expect look_up("netlilja").text_at("words.0.edition.headword") == "netlilja"
-      }
-
-      expect headword_of(anna, netlilja) == "netlilja"
-      expect set_exception(anna, netlilja, "NFET", ["netlylja"]).status() == 200
-      expect headword_of(anna, netlilja) == "netlylja"
-
-      buxa = import_noun(anna, "buxa", ["buxu", "buxna", "buxa", "buxur"], order)
-      trousers = propose(anna, compound("galla", buxa))
-      for cell in ["NFET", "EFET"] {
-        expect set_exception(anna, trousers, cell, []).status() == 200
-      }
-
-      expect headword_of(anna, trousers) == "gallabuxur"
-    }
-  })
-}
-
-test "an entry keeps the headword that it was given, in a clash and as a part too" {
-  with_tolva((chair, anna, _) => {
-    buxur = import_noun(anna, "buxur", ["buxu", "buxna", "buxa", "buxur"])
-    expect anna.get("/dictionary/{buxur}").text_at("headword") == "buxur"
-    rival = anna.get("/words/{propose(anna, from_stem("bux", "saga"))}")
-    expect rival.text_at("clashes.0.other_headword") == "buxur"
-
-    id = publish(chair, compound("galla", buxur))
-    expect_parts(id, [part("galla"), part("buxur")])
-    expect anna.get("/words/{id}").json_at("edition.table")
-      == `{"NFFT":["gallabuxur"],"EFET":["gallabuxu"],"EFFT":["gallabuxna"],"NFET":["gallabuxa"]}`
-    expect headword_of(anna, id) == "gallabuxa"
-  })
-}
-
-test "a word with no nominative is headed by its first form" {
-  with_committee((_, anna) => {
-    expect anna.put("/patterns/verb", pattern("verb", [("NH", "a"), ("NT", "ar")])).status() == 201
-    expect headword_of(anna, propose(anna, from_stem("gúgl", "verb"))) == "gúgla"
-  })
-}
-
-test "a hand-entered nominative stays the headword when a correction drops its cell" {
-  with_tolva((chair, anna, tolva) => {
-    expect set_exception(anna, tolva, "NFET", ["tölva"]).status() == 200
-    spjaldtolva = publish(chair, compound("spjald", tolva))
-    dropping = grammar_edit("pattern", "saga", pattern("feminine", [("ÞFET", "u"), ("EFFT", "na")]))
-    expect propose_correction(anna, dropping).int_at("word_count") == 0
-    expect adopt(anna, 1).status() == 200
-    for (id, headword) in [(tolva, "tölva"), (spjaldtolva, "spjaldtölva")] {
-      expect status_of(anna, id) == "published" and headword_of(anna, id) == headword
-      expect anna.get("/words/{id}").json_at("orphan_cells") == `["NFET"]`
-    }
-
-    expect words_with_errata(anna).is_empty()
   })
 }
 

@@ -258,3 +258,34 @@ pub fn batch_for(member: TestClient, number: Int) -> Text {
 pub fn release_correction(chair: TestClient, number: Int) -> Reply {
   chair.post("/batches", batch_for(chair, number))
 }
+
+// A part as JSON, with just the fields that are given.
+pub fn part(text: Str, cell: Str? = none, id: Str? = none) -> Text {
+  var fields = json.object().put("text", text)
+  if cell is some(name) { fields = fields.put("cell", name) }
+  if id is some(source) { fields = fields.put("id", source) }
+  fields.finish()
+}
+
+// Checks a word's own page, a lookup of its headword, and the list at two words to a page.
+pub fn expect_parts(id: Str, parts: [Text]) {
+  (reader, expected) = (anonymous(), "[{parts.join(",")}]")
+  word = reader.get("/published/{id}")
+  expect word.json_at("parts") == expected
+
+  headword = word.text_at("edition.headword")
+  at = words_with(headword).find(id) else panic("a lookup finds it")
+  expect look_up(headword).json_at("words.{at}.parts") == expected
+
+  var from = ""
+  loop {
+    page = reader.get("/published?limit=2&from={from}")
+    for i in 0..page.int_at("items.size") {
+      if page.text_at("items.{i}.id") != id { continue }
+      expect page.json_at("items.{i}.parts") == expected
+      return
+    }
+
+    from = page.text_at("next")
+  }
+}
