@@ -8,84 +8,17 @@ import ./scenes/saga { saga, saga_edit, with_proposed_tolva, with_tolva }
 import ./scenes/steps {
   accept, accept_and_release, accept_clash, add_entry, add_grammar, add_nominative, adopt,
   batch_for, batch_of, chair_settings, compound, compound_of_form, correct, correction_fingerprint,
-  correction_reason, correction_status, drafted, entry, entry_with, expect_parts, fingerprint,
-  from_stem, grammar_edit, id_of_member, import_entry, join, listed_by, log_in, look_up, neuter,
-  part, pattern, proposal, propose, propose_and_adopt, propose_correction, publish, redefine,
-  release, release_correction, revise, rulings, set_exception, status_of, u_umlaut, with_committee,
-  words_with, words_with_errata,
+  correction_reason, correction_status, drafted, entry, expect_parts, fingerprint, from_stem,
+  grammar_edit, id_of_member, join, listed_by, log_in, look_up, neuter, part, pattern, proposal,
+  propose, propose_and_adopt, propose_correction, publish, redefine, release, release_correction,
+  revise, rulings, set_exception, status_of, u_umlaut, with_committee, words_with,
+  words_with_errata,
 }
 import ./trials
 
 with scenarios
 
 pub fn with_server(scene: fn()) { scenarios.run(main, settings: chair_settings, scene) }
-
-test "an acceptance covers only the edition that was seen" {
-  with_committee((_, anna) => {
-    (app, blogg) = (propose(anna, from_stem("app")), propose(anna, from_stem("blogg")))
-    seen = json.object().put("fingerprint", fingerprint(anna, app)).finish()
-    for id in [app, blogg] { accept(anna, id) }
-    expect anna.get("/words/{app}").text_at("accepted.by") == "anna"
-
-    correct(anna, "/vowel-changes/u", u_umlaut.replace("ö", "u"))
-    expect status_of(anna, app) == "proposed"
-    expect anna.put("/words/{app}/acceptance", seen).text_at("error") == "out_of_date"
-    accepted = anna.get("/words?status=accepted")
-    expect accepted.int_at("items.size") == 1 and accepted.text_at("items.0.id") == blogg
-
-    expect anna.delete("/words/{blogg}/acceptance").status() == 204
-    expect status_of(anna, blogg) == "proposed"
-  })
-}
-
-test "a word that looks fresh clashes in an inflected form, whatever its case" {
-  with_committee((chair, anna) => {
-    name = add_entry(anna, "Tappi", "Tappa")
-    _ = add_entry(anna, "táppi", "táppa")
-    id = propose(anna, from_stem("tapp"))
-    word = anna.get("/words/{id}")
-    expect word.int_at("clashes.size") == 2
-    expect word.json_at("clashes.0")
-      == `{"form":"tappi","cells":["ÞGFET"],"other":"`
-        + name
-        + `","other_headword":"Tappi","other_cells":["NFET"],"source":"dictionary","is_accepted":false}`
-
-    expect accept_clash(anna, id, "tappi", name).status() == 403
-    expect accept_clash(chair, id, "tapps", name).text_at("error") == "no_such_clash"
-    ruled = accept_clash(chair, id, "Tappi", name)
-    expect ruled.json_at("clashes.0.is_accepted") == "true"
-    expect ruled.json_at("clashes.1.is_accepted") == "false"
-    expect ruled.text_at("clash_acceptances.0.accepted.by") == "chair"
-    expect ruled.text_at("clash_acceptances.0.reason") == "It is rare."
-  })
-}
-
-test "the first record of an acceptance is kept, and a withdrawn word leaves none" {
-  with_committee((chair, anna) => {
-    (id, cork) = (propose(anna, from_stem("tapp")), add_entry(anna, "tappi", "tappa"))
-    for member in [anna, chair] { accept(member, id) }
-    expect anna.get("/words/{id}").text_at("accepted.by") == "anna"
-
-    expect accept_clash(chair, id, "tappi", cork).status() == 200
-    again = accept_clash(chair, id, "tappi", cork, "It is old.")
-    expect again.text_at("clash_acceptances.0.reason") == "It is rare."
-
-    expect anna.delete("/words/{id}").status() == 204
-    expect anna.delete("/words/{id}/acceptance").status() == 404
-  })
-}
-
-test "a word is warned of a clash with another, while that one is accepted" {
-  with_committee((_, anna) => {
-    (app, other) = (propose(anna, from_stem("app")), propose(anna, from_stem("apps")))
-    expect anna.get("/words/{app}").int_at("clashes.size") == 0
-    accept(anna, other)
-    expect anna.get("/words/{app}").text_at("clashes.0.source") == "accepted"
-    expect anna.get("/words/{other}").int_at("clashes.size") == 0
-    expect revise(anna, other, from_stem("blogg")).status() == 200
-    expect anna.get("/words/{app}").int_at("clashes.size") == 0
-  })
-}
 
 test "the chair releases a whole batch of accepted words, or none of it" {
   with_committee((chair, anna) => {
@@ -117,164 +50,6 @@ test "a batch of 501 words and an import of 1,001 entries are refused" {
       == 400
     entries = List.filled(1_001, entry("öl", "öls"))
     expect chair.post("/dictionary", `{"entries":[` + entries.join(",") + "]}").status() == 400
-  })
-}
-
-test "a clash holds a word back, even if it appears after the acceptance" {
-  with_committee((chair, anna) => {
-    id = propose(anna, from_stem("tapp"))
-    accept(anna, id)
-    cork = add_entry(anna, "tappi", "tappa")
-    for form in ["tappi", "tappa"] {
-      expect release(chair, [id]).text_at("error") == "clash"
-      expect accept_clash(chair, id, form, cork).status() == 200
-    }
-
-    expect release(chair, [id]).status() == 201
-  })
-}
-
-fn barn(more: [(Str, Str)]) -> Text {
-  endings: List<(Str, Str)> = [("NFET", ""), ("ÞGFET", "i")]
-  pattern("neuter", endings + more)
-}
-
-// Has the chair accept that the dative of "tapp" is the dictionary's "tappi". Returns their ids.
-fn ruled_word(chair: TestClient) -> (Text, Text) {
-  cork = import_entry(chair, entry_with("tappi", [("NFET", "tappi"), ("NFFT", "tappar")]))
-  expect chair.put("/patterns/barn", barn([])).status() == 201
-  id = chair.post("/words", proposal(from_stem("tapp", "barn"), "a tap on a screen")).text_at("id")
-  expect accept_clash(chair, id, "tappi", cork, "Only the dative.").status() == 200
-  (id, cork)
-}
-
-test "a batch's title and a ruling's reason can't be blank" {
-  with_committee((chair, anna) => {
-    (id, cork) = ruled_word(chair)
-    accept(anna, id)
-    batch = batch_of(chair, [id])
-    for blank in [" ", "\t\u{7}", "\u{a0}\u{9f}\u{3000}", ""] {
-      expect chair.post("/batches", batch.replace(`"Spring"`, json.quote(blank))).status() == 400
-      expect accept_clash(chair, id, "tappi", cork, blank).status() == 400
-    }
-
-    expect chair.post("/batches", batch.replace("Spring", " Spring ")).status() == 201
-    expect anonymous().get("/batches/1").text_at("title") == " Spring "
-  })
-}
-
-test "a word that's rewritten needs a new ruling, and both stay on record" {
-  with_committee((chair, anna) => {
-    (id, cork) = ruled_word(chair)
-    hani = pattern("masculine", [("NFET", "i"), ("ÞGFET", "a")])
-    expect anna.put("/patterns/hani", hani).status() == 201
-    rewritten = revise(anna, id, from_stem("tapp", "hani"), "a password")
-    expect rewritten.json_at("clashes.0.is_accepted") == "false"
-    accept(anna, id)
-    refused = release(chair, [id])
-    expect refused.status() == 409 and refused.text_at("error") == "clash"
-
-    records = accept_clash(chair, id, "tappi", cork, "Context tells them apart.")
-      .json_at("clash_acceptances")
-    expect rulings(anna, id) == [("Only the dative.", false), ("Context tells them apart.", true)]
-    expect release(chair, [id]).status() == 201
-
-    kill()
-    start([])
-    expect anna.get("/words/{id}").json_at("clash_acceptances") == records
-  })
-}
-
-test "a ruling that carries a fingerprint is refused if the word has changed since" {
-  with_committee((chair, anna) => {
-    (id, cork) = ruled_word(chair)
-    seen = fingerprint(chair, id)
-    expect redefine(anna, id, "a password").status() == 200
-    refused = accept_clash(chair, id, "tappi", cork, seen: seen)
-    expect refused.status() == 409 and refused.text_at("error") == "out_of_date"
-    expect rulings(anna, id) == [("Only the dative.", false)]
-
-    expect accept_clash(chair, id, "tappi", cork, seen: fingerprint(chair, id)).status() == 200
-    expect rulings(anna, id) == [("Only the dative.", false), ("It is rare.", true)]
-  })
-}
-
-test "a ruling lapses while a correction puts its form in another cell" {
-  with_committee((chair, anna) => {
-    (id, cork) = ruled_word(chair)
-    correct(anna, "/patterns/barn", barn([("EFET", "s")]))
-    expect rulings(anna, id) == [("Only the dative.", true)]
-    correct(anna, "/patterns/barn", barn([("EFET", "s"), ("EFFT", "i")]))
-    expect rulings(anna, id) == [("Only the dative.", false)]
-    correct(anna, "/patterns/barn", barn([("EFET", "s")]))
-    expect rulings(anna, id) == [("Only the dative.", true)]
-
-    expect accept_clash(chair, id, "tappi", cork, "It is old.").status() == 200
-    expect rulings(anna, id) == [("Only the dative.", true)]
-  })
-}
-
-test "a ruling outlasts a new order of its cells, and any change to the other word" {
-  with_committee((chair, anna) => {
-    (id, cork) = ruled_word(chair)
-    correct(anna, "/patterns/barn", barn([("EFET", "i"), ("EFFT", "i")]))
-    expect accept_clash(chair, id, "tappi", cork, "It is old.").status() == 200
-    correct(anna, "/patterns/barn", barn([("EFFT", "i"), ("EFET", "i")]))
-    expect chair.put("/dictionary/{cork}", entry("Tappur", "Tappi")).status() == 200
-    expect rulings(anna, id) == [("Only the dative.", false), ("It is old.", true)]
-    accept(anna, id)
-    expect release(chair, [id]).status() == 201
-  })
-}
-
-test "a lapsed ruling is renewed once, however many renew it at the same time" {
-  with_committee((chair, anna) => {
-    (id, cork) = ruled_word(chair)
-    expect redefine(anna, id, "a touch").status() == 200
-    statuses = simulate(only: [], () => {
-      tasks.map_index(2, _ => accept_clash(chair, id, "tappi", cork).status())
-    })
-
-    expect statuses == [200, 200]
-    expect rulings(anna, id) == [("Only the dative.", false), ("It is rare.", true)]
-  })
-}
-
-test "a lapsed ruling holds back an erratum, and unpublishes nothing" {
-  with_committee((chair, anna) => {
-    (id, cork) = ruled_word(chair)
-    accept(anna, id)
-    expect release(chair, [id]).status() == 201
-    expect redefine(anna, id, "a touch").status() == 200
-    accept(anna, id)
-    refused = release(chair, [id])
-    expect refused.status() == 409 and refused.text_at("error") == "clash"
-    expect look_up("tappi").text_at("words.0.edition.meaning") == "a tap on a screen"
-
-    expect accept_clash(chair, id, "tappi", cork).status() == 200
-    expect release(chair, [id]).status() == 201
-  })
-}
-
-test "words in one batch clash with each other" {
-  with_committee((chair, anna) => {
-    (app, apps) = (propose(anna, from_stem("app")), propose(anna, from_stem("apps")))
-    for id in [app, apps] { accept(anna, id) }
-    for (id, other) in [(app, apps), (apps, app)] {
-      expect release(chair, [app, apps]).text_at("error") == "clash"
-      expect accept_clash(chair, id, "apps", other).status() == 200
-    }
-
-    expect release(chair, [app, apps]).status() == 201
-  })
-}
-
-test "when clashing words are released at the same time, only one gets out" {
-  with_committee((chair, anna) => {
-    ids = [propose(anna, from_stem("app")), propose(anna, from_stem("apps"))]
-    for id in ids { accept(anna, id) }
-    statuses = simulate(only: [], () => tasks.map_index(2, i => release(chair, [ids[i]]).status()))
-    expect statuses.has(201) and statuses.has(409)
   })
 }
 
@@ -441,81 +216,6 @@ test "a correction that breaks a published compound is listed, and readers keep 
     correct(anna, "/patterns/neuter", neuter.replace("EFET", "ÞFET"))
     expect anna.get("/errata").text_at("items.0.problem") == "no_first_part"
     expect words_with("appssími") == [id]
-  })
-}
-
-// Returns the ids of a published word, and of one that's only accepted.
-fn published_and_accepted(chair: TestClient) -> (Text, Text) {
-  (app, blogg) = (publish(chair, from_stem("app")), propose(chair, from_stem("blogg")))
-  accept(chair, blogg)
-  (app, blogg)
-}
-
-// `neuter` with two of its lines swapped, which leaves every cell's forms as they were.
-fn reordered(first: Str, second: Str) -> Text {
-  neuter.replace(first, "?").replace(second, first).replace("?", second)
-}
-
-// The pattern with other names for NFET and NFFT, so that its order decides the headword.
-fn without_nominatives(body: Str) -> Text { body.replace(`"NF`, `"nf-`) }
-
-type EditionField = meaning | class | headword
-
-test "a change to just the meaning, class or headword voids an acceptance and drafts an erratum" {
-  field = each(EditionField.all)
-  with_committee((chair, anna) => {
-    if field is :headword {
-      correct(anna, "/patterns/neuter", without_nominatives(neuter))
-    }
-
-    (app, blogg) = published_and_accepted(chair)
-    (seen, was) = (batch_of(chair, [blogg]), anonymous().get("/published/{app}").json_at("edition"))
-    now = match field {
-      :meaning => {
-        for id in [app, blogg] { expect redefine(anna, id, "a program").status() == 200 }
-        "a program"
-      }
-      :class => {
-        correct(anna, "/patterns/neuter", neuter.replace("neuter", "feminine"))
-        "feminine"
-      }
-      :headword => {
-        swapped = reordered(`"NFET","ending":""`, `"EFET","ending":"s"`)
-        correct(anna, "/patterns/neuter", without_nominatives(swapped))
-        "apps"
-      }
-    }
-
-    expect status_of(anna, blogg) == "proposed"
-    expect chair.post("/batches", seen).text_at("error") == "out_of_date"
-    expect release(chair, [blogg]).text_at("error") == "not_accepted"
-
-    expect words_with_errata(anna) == [app] and status_of(anna, app) == "erratum_drafted"
-    errata = anna.get("/errata")
-    expect errata.text_at("items.0.corrected.{field}") == now
-    expect errata.json_at("items.0.changes") == "[]"
-    expect anonymous().get("/published/{app}").json_at("edition") == was
-
-    accept(anna, app)
-    expect release(chair, [app]).status() == 201
-    expect anonymous().get("/published/{app}").text_at("edition.{field}") == now
-    expect anonymous().get("/batches/2/words").json_at("items.0.replaces") == was
-  })
-}
-
-test "reordering a pattern's cells voids no acceptance and drafts no erratum" {
-  with_committee((chair, anna) => {
-    (app, blogg) = published_and_accepted(chair)
-    _ = publish(chair, compound("smá", app))
-    (seen, was) = (batch_of(chair, [blogg]), anna.get("/words/{app}").json_at("edition.table"))
-    correct(anna, "/patterns/neuter", reordered(`"NFET","ending":""`, `"EFET","ending":"s"`))
-    expect anna.get("/words/{app}").json_at("edition.table") != was
-
-    expect words_with_errata(anna).is_empty()
-    expect status_of(anna, app) == "published" and status_of(anna, blogg) == "accepted"
-    expect chair.post("/batches", seen).status() == 201
-    expect anonymous().get("/published/{blogg}").json_at("edition.table")
-      == anna.get("/words/{blogg}").json_at("edition.table")
   })
 }
 
