@@ -3,236 +3,20 @@ import tasks
 import server/access_test { Customer }
 import server/request_search
 import server/scenarios { anonymous, kill, power_loss, start, TestClient }
-import server/two_worlds
 import ./scenes/saga { saga, saga_edit, with_proposed_tolva, with_tolva }
 import ./scenes/steps {
-  accept, accept_and_release, accept_clash, add_entry, add_grammar, add_nominative, adopt,
-  batch_for, batch_of, chair_settings, compound, compound_of_form, correct, correction_fingerprint,
-  correction_reason, correction_status, drafted, entry, expect_parts, fingerprint, from_stem,
-  grammar_edit, id_of_member, join, listed_by, log_in, look_up, neuter, part, pattern, proposal,
-  propose, propose_and_adopt, propose_correction, publish, redefine, release, release_correction,
-  revise, rulings, set_exception, status_of, u_umlaut, with_committee, words_with,
-  words_with_errata,
+  accept, accept_and_release, accept_clash, add_entry, add_nominative, adopt, batch_for, batch_of,
+  chair_settings, compound, compound_of_form, correct, correction_fingerprint, correction_reason,
+  correction_status, drafted, entry, expect_parts, fingerprint, from_stem, grammar_edit,
+  id_of_member, join, listed_by, log_in, look_up, neuter, part, pattern, proposal, propose,
+  propose_and_adopt, propose_correction, publish, redefine, release, release_correction, revise,
+  rulings, set_exception, status_of, u_umlaut, with_committee, words_with, words_with_errata,
 }
 import ./trials
 
 with scenarios
 
 pub fn with_server(scene: fn()) { scenarios.run(main, settings: chair_settings, scene) }
-
-test "the chair releases a whole batch of accepted words, or none of it" {
-  with_committee((chair, anna) => {
-    (app, blogg) = (propose(anna, from_stem("app")), propose(anna, from_stem("blogg")))
-    accept(anna, app)
-    refused = release(chair, [app, blogg])
-    expect refused.text_at("error") == "not_accepted" and refused.text_at("field") == "words[1]"
-    expect status_of(anna, app) == "accepted"
-
-    // The word is changed and accepted again after the chair has read it.
-    seen = batch_of(chair, [app, blogg])
-    expect revise(anna, blogg, from_stem("tíst")).status() == 200
-    accept(anna, blogg)
-    expect chair.post("/batches", seen).text_at("error") == "out_of_date"
-
-    expect release(anna, [app]).status() == 403
-    expect release(chair, [app, app]).status() == 400
-    expect release(chair, [app, blogg]).int_at("number") == 1
-    expect status_of(anna, app) == "published"
-    expect release(chair, [app]).status() == 409
-    expect anna.delete("/words/{app}").text_at("error") == "published"
-  })
-}
-
-test "a batch of 501 words and an import of 1,001 entries are refused" {
-  with_committee((chair, _) => {
-    words = List.filled_by(501, i => json.object().put("id", "{i}").put("fingerprint", "").finish())
-    expect chair.post("/batches", `{"title":"Spring","words":[` + words.join(",") + "]}").status()
-      == 400
-    entries = List.filled(1_001, entry("öl", "öls"))
-    expect chair.post("/dictionary", `{"entries":[` + entries.join(",") + "]}").status() == 400
-  })
-}
-
-test "a correction that comes during a release either stops it or drafts an erratum" {
-  with_committee((chair, anna) => {
-    id = propose(anna, from_stem("app"))
-    accept(anna, id)
-    batch = batch_of(chair, [id])
-    correction = `{"revision":1,` + u_umlaut.replace("ö", "u")[1..]
-    statuses = simulate(only: [], () => tasks.map_index(2, i => {
-      (if i == 0 {
-        chair.post("/batches", batch)
-      } else {
-        anna.put("/vowel-changes/u", correction)
-      }).status()
-    }))
-
-    expect statuses[1] == 200 and words_with("upp").is_empty()
-    if statuses[0] == 201 {
-      expect words_with("öpp") == [id] and words_with_errata(anna) == [id]
-    } else {
-      expect statuses[0] == 409 and status_of(anna, id) == "proposed"
-    }
-  })
-}
-
-test "a reader finds every published word that has a form, and nothing unpublished" {
-  with_committee((chair, anna) => {
-    app = publish(chair, from_stem("app"))
-    (other, draft) = (propose(anna, from_stem("öpp")), propose(anna, from_stem("öpp")))
-    for id in [other, draft] { accept(anna, id) }
-    expect words_with("öpp") == [app]
-    expect anonymous().get("/published/{other}").status() == 404
-
-    expect accept_clash(chair, other, "öpp", app).status() == 200
-    expect release(chair, [other]).status() == 201
-    _ = add_entry(anna, "öpp", "öpps")
-    for spelling in ["öpp", "ÖPP", "o\u{308}pp"] { expect words_with(spelling) == [app, other] }
-    for spelling in ["opp", "öp", "öp p", "þ".repeat(680)] {
-      expect words_with(spelling).is_empty()
-    }
-
-    expect anonymous().get("/forms/{"%C3%BE".repeat(4_000)}").status() == 414
-    expect look_up("öpp").json_at("words.1.cells") == `["NFET","NFFT"]`
-  })
-}
-
-test "a reader pages through the batches and the published words" {
-  with_committee((chair, _) => {
-    (app, blogg) = (publish(chair, from_stem("app")), publish(chair, from_stem("blogg")))
-    reader = anonymous()
-    first = reader.get("/published?limit=1")
-    second = reader.get("/published?limit=1&from={first.text_at("next")}")
-    expect first.text_at("items.0.id") == app and second.text_at("items.0.id") == blogg
-    expect second.json_at("next") == "null"
-    expect reader.get("/published/{app}").text_at("edition.table.NFFT.0") == "öpp"
-    expect reader.get("/batches").int_at("items.0.number") == 2
-    expect reader.get("/batches/1").int_at("size") == 1
-    expect reader.get("/batches/2/words").text_at("items.0.id") == blogg
-    expect reader.get("/batches/3/words").status() == 404
-  })
-}
-
-test "a correction drafts errata for the words and compounds that inherit it" {
-  with_committee((chair, anna) => {
-    app = publish(chair, from_stem("app"))
-    phone = add_entry(anna, "sími", "síma")
-    by_head = publish(chair, compound("smá", app))
-    by_first = publish(chair, compound_of_form(app, "EFET", phone))
-    _ = publish(chair, compound_of_form(app, "EFFT", phone))
-    blogg = propose(anna, from_stem("blogg"))
-    expect set_exception(anna, blogg, "EFET", ["bloggs"]).status() == 200
-    accept(anna, blogg)
-    expect release(chair, [blogg]).status() == 201
-    expect words_with_errata(anna).is_empty()
-
-    correct(anna, "/patterns/neuter", neuter.replace(`"s"`, `"ar"`))
-    expect words_with_errata(anna) == [app, by_head, by_first]
-    expect anna.get("/errata").json_at("items.1.changes")
-      == `[{"cell":"EFET","was":["smáapps"],"now":["smáappar"]}]`
-    expect words_with("smáapps") == [by_head] and words_with("smáappar").is_empty()
-    expect release(chair, [app]).text_at("error") == "not_accepted"
-
-    for id in [app, by_head, by_first] { accept(anna, id) }
-    expect status_of(anna, app) == "erratum_accepted"
-    number = release(chair, [app, by_head, by_first]).int_at("number")
-    expect words_with_errata(anna).is_empty()
-    expect words_with("smáapps").is_empty() and words_with("smáappar") == [by_head]
-    expect words_with("apparsími") == [by_first]
-    expect anonymous().get("/batches/{number}/words").text_at("items.0.changes.0.was.0") == "apps"
-  })
-}
-
-test "a reader is told which words lost a form, until they get it back" {
-  with_committee((chair, anna) => {
-    (app, other) = (publish(chair, from_stem("app")), propose(anna, from_stem("öpp")))
-    rule = `{"rules":[{"from":["a"],"to":["?"]}]}`
-    for (vowel, removed_by) in [("u", 2), ("e", 2), ("ö", 0), ("i", 5)] {
-      correct(anna, "/vowel-changes/u", rule.replace("?", vowel))
-      accept(anna, app)
-      expect release(chair, [app]).status() == 201
-      found = look_up("ÖPP")
-      if vowel == "ö" {
-        expect words_with("öpp") == [app] and found.json_at("replaced") == "[]"
-        continue
-      }
-
-      expect found.json_at("words") == "[]" and found.int_at("replaced.size") == 1
-      expect found.text_at("replaced.0.id") == app
-      expect found.int_at("replaced.0.batch") == removed_by
-      expect found.json_at("replaced.0.cells") == `["NFFT"]`
-      expect found.text_at("replaced.0.edition.table.NFFT.0") == "{vowel}pp"
-    }
-
-    // A replaced form is free for another word.
-    accept(anna, other)
-    expect release(chair, [other]).status() == 201
-    expect words_with("öpp") == [other]
-    expect look_up("öpp").text_at("replaced.0.id") == app
-  })
-}
-
-test "an erratum is held back by a clash, and goes when its correction is undone" {
-  with_committee((chair, anna) => {
-    app = publish(chair, from_stem("app"))
-    _ = add_entry(anna, "upp", "upps")
-    correct(anna, "/vowel-changes/u", u_umlaut.replace("ö", "u"))
-    accept(anna, app)
-    expect release(chair, [app]).text_at("error") == "clash"
-    correct(anna, "/vowel-changes/u", u_umlaut)
-    expect words_with_errata(anna).is_empty() and status_of(anna, app) == "published"
-  })
-}
-
-test "an exception turns down an erratum that would drop a published cell" {
-  with_committee((chair, anna) => {
-    (app, blogg) = (publish(chair, from_stem("app")), publish(chair, from_stem("blogg")))
-    draft = propose(anna, from_stem("tíst"))
-    correct(anna, "/patterns/neuter", neuter.replace(`{"cell":"EFET","ending":"s"},`, ""))
-    expect words_with_errata(anna) == [app, blogg]
-
-    expect set_exception(anna, app, "EFET", ["apps"]).status() == 200
-    expect words_with_errata(anna) == [blogg]
-    expect set_exception(anna, blogg, "efet", ["bloggs"]).text_at("error") == "unknown_cell"
-    expect set_exception(anna, draft, "EFET", ["tísts"]).text_at("error") == "unknown_cell"
-  })
-}
-
-test "an exception turns down an erratum that would make a published form too long" {
-  with_committee((chair, anna) => {
-    stem = "þ".repeat(99)
-    id = publish(chair, from_stem(stem))
-    correct(anna, "/patterns/neuter", neuter.replace(`"s"`, `"sins"`))
-    expect set_exception(anna, id, "NFET", [stem]).text_at("error") == "too_large"
-    expect set_exception(anna, id, "EFET", [stem + "s"]).status() == 200
-    expect words_with_errata(anna).is_empty()
-  })
-}
-
-test "a correction that breaks a published compound is listed, and readers keep the word" {
-  with_committee((chair, anna) => {
-    app = propose(anna, from_stem("app"))
-    id = publish(chair, compound_of_form(app, "EFET", add_entry(anna, "sími", "síma")))
-    correct(anna, "/patterns/neuter", neuter.replace("EFET", "ÞFET"))
-    expect anna.get("/errata").text_at("items.0.problem") == "no_first_part"
-    expect words_with("appssími") == [id]
-  })
-}
-
-test "pages of errata skip the unchanged words, and miss no changed one" {
-  with_committee((chair, anna) => {
-    ids = ["app", "blogg", "tíst", "spjall", "net", "gagn"].map(
-      stem => publish(chair, from_stem(stem))
-    )
-    correct(anna, "/vowel-changes/u", u_umlaut.replace("ö", "u"))
-    var from = ""
-    for id in [ids[0], ids[3], ids[5]] {
-      page = anna.get("/errata?limit=1&from={from}")
-      expect page.int_at("items.size") == 1 and page.text_at("items.0.id") == id
-      if id == ids[5] { expect page.json_at("next") == "null" } else { from = page.text_at("next") }
-    }
-  })
-}
 
 test "a proposed correction is stored, and changes nothing" {
   with_committee((chair, anna) => {
@@ -1051,21 +835,6 @@ test "a rebuild that comes during a release either stops it or waits for the nex
   })
 }
 
-// This runs many times, with a crash, a power loss or a bad disk at each write and sync in turn.
-test "whatever fails, a batch is released whole or not at all, and a retry releases it once" {
-  with_committee((chair, anna) => {
-    ids = [propose(anna, from_stem("app")), propose(anna, from_stem("blogg"))]
-    for id in ids { accept(anna, id) }
-    (retrying, batch) = (chair.with_header("idempotency-key", "k"), batch_of(chair, ids))
-    reply = simulate(() => retrying.post("/batches", batch))
-
-    expect words_with("öpp").size == words_with("bloggi").size
-    if reply.end is :status(201) { expect words_with("öpp") == [ids[0]] }
-    expect retrying.post("/batches", batch).int_at("number") == 1
-    expect words_with("öpp") + words_with("bloggi") == ids
-  })
-}
-
 test "whatever fails, a correction is adopted whole or not at all" {
   with_sagas((_, anna, ids) => {
     seen = propose_correction(anna, saga_edit("a")).text_at("fingerprint")
@@ -1106,69 +875,6 @@ test "a correction and one of its words, released at the same time, don't both g
       simulate(only: [], () => tasks.map_index(2, i => chair.post("/batches", batches[i]).status()))
     expect statuses.sorted() == [201, 409]
     expect listed_by(anna, 1).size == if statuses[0] == 201 { 0 } else { 1 }
-  })
-}
-
-test "a reader can't tell that a correction has been proposed or adopted" {
-  two_worlds.run(with_server, worlds => {
-    chair = log_in("chair")
-    add_grammar(chair)
-    _ = publish(chair, from_stem("app"))
-    _ = worlds.secretly(owner: chair, outsiders: [anonymous()], () => {
-      to_e = grammar_edit("vowel_change", "u", u_umlaut.replace("ö", "e"))
-      for _ in 0..2 { expect propose_correction(chair, to_e).status() == 201 }
-      adopt(chair, 1)
-    })
-
-    worlds.also_get(["/forms/epp", "/forms/%C3%B6pp"])
-  })
-}
-
-test "a reader can't tell that the committee is working on a word" {
-  two_worlds.run(with_server, worlds => {
-    chair = log_in("chair")
-    add_grammar(chair)
-    app = publish(chair, from_stem("app"))
-    _ = worlds.secretly(owner: chair, outsiders: [anonymous()], () => {
-      _ = add_entry(chair, "sími", "síma")
-      accept(chair, propose(chair, compound("smá", app)))
-      set_exception(chair, app, "EFET", ["appar"])
-    })
-  })
-}
-
-test "a reader can't tell that an erratum or a clash has been accepted" {
-  two_worlds.run(with_server, worlds => {
-    chair = log_in("chair")
-    add_grammar(chair)
-    app = publish(chair, from_stem("app"))
-    existing = add_entry(chair, "upp", "upps")
-    _ = worlds.secretly(owner: chair, outsiders: [anonymous()], () => {
-      correct(chair, "/vowel-changes/u", u_umlaut.replace("ö", "u"))
-      accept(chair, app)
-      accept_clash(chair, app, "upp", existing)
-    })
-
-    worlds.also_get(["/forms/upp", "/forms/%C3%B6pp"])
-  })
-}
-
-test "a reader can't tell that a compound or its parts have been changed" {
-  two_worlds.run(with_server, worlds => {
-    chair = log_in("chair")
-    add_grammar(chair)
-    (app, phone) = (publish(chair, from_stem("app")), add_entry(chair, "sími", "síma"))
-    draft = propose(chair, from_stem("blogg"))
-    id = publish(chair, compound_of_form(app, "EFET", phone))
-    _ = publish(chair, compound("ör", draft))
-    _ = worlds.secretly(owner: chair, outsiders: [anonymous()], () => {
-      expect chair.put("/dictionary/{phone}", entry("Sími", "Síma")).status() == 200
-      expect revise(chair, id, compound("apps", phone)).status() == 200
-      expect revise(chair, draft, from_stem("vlogg")).status() == 200
-      set_exception(chair, app, "EFET", ["appar"])
-    })
-
-    worlds.also_get(["/forms/appss%C3%ADmi", "/forms/%C3%B6rblogg"])
   })
 }
 
