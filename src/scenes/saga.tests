@@ -1,10 +1,15 @@
 // The pattern saga and the words on it that many scenes begin with.
 import server/scenarios { TestClient }
-import ./steps { accept_and_release, from_stem, grammar_edit, pattern, propose, with_committee }
+import ./steps {
+  accept, accept_and_release, add_nominative, compound, compound_of_form, from_stem, grammar_edit,
+  pattern, propose, release, set_exception, with_committee,
+}
 
 pub fn saga(genitive_plural: Str) -> Text {
   pattern("feminine", [("NFET", "a"), ("ÞFET", "u"), ("EFFT", genitive_plural)])
 }
+
+pub fn without_accusative() -> Text { pattern("feminine", [("NFET", "a"), ("EFFT", "na")]) }
 
 pub fn saga_edit(genitive_plural: Str, revision: Int = 1) -> Text {
   grammar_edit("pattern", "saga", saga(genitive_plural), revision)
@@ -23,5 +28,32 @@ pub fn with_tolva(scene: fn(TestClient, TestClient, Str)) {
   with_proposed_tolva((chair, anna, tolva) => {
     accept_and_release(chair, [tolva])
     scene(chair, anna, tolva)
+  })
+}
+
+pub data Sagas {
+  tolvi: Text,
+  tolva: Text,
+  spjaldtolva: Text,
+  thota: Text,
+  tolvupostur: Text,
+  thyrla: Text,
+  veira: Text,
+}
+
+// Runs a scene with six words that inherit from saga. The first four are published, þyrla is
+// accepted, and veira is only proposed. þota has an exception for EFFT.
+pub fn with_sagas(scene: fn(TestClient, TestClient, Sagas)) {
+  with_proposed_tolva((chair, anna, tolva) => {
+    (postur, tolvi) = (add_nominative(anna, "póstur"), add_nominative(anna, "tölvi"))
+    spjaldtolva = propose(anna, compound("spjald", tolva))
+    thota = propose(anna, from_stem("þot", "saga"))
+    expect set_exception(anna, thota, "EFFT", ["þotna"]).status() == 200
+    tolvupostur = propose(anna, compound_of_form(tolva, "ÞFET", postur))
+    thyrla = propose(anna, from_stem("þyrl", "saga"))
+    veira = propose(anna, from_stem("veir", "saga"))
+    for id in [tolva, spjaldtolva, thota, tolvupostur, thyrla] { accept(anna, id) }
+    expect release(chair, [tolva, spjaldtolva, thota, tolvupostur]).int_at("number") == 1
+    scene(chair, anna, Sagas { tolvi, tolva, spjaldtolva, thota, tolvupostur, thyrla, veira })
   })
 }
