@@ -1,8 +1,9 @@
 // The pattern saga and the words on it that many scenes begin with.
 import server/scenarios { TestClient }
 import ./steps {
-  accept, accept_and_release, add_nominative, compound, compound_of_form, from_stem, grammar_edit,
-  pattern, propose, release, set_exception, with_committee,
+  accept, accept_and_release, accept_clash, add_entry, add_nominative, compound, compound_of_form,
+  expect_parts, from_stem, grammar_edit, part, pattern, proposal, propose, release, set_exception,
+  with_committee,
 }
 
 pub fn saga(genitive_plural: Str) -> Text {
@@ -56,4 +57,61 @@ pub fn with_sagas(scene: fn(TestClient, TestClient, Sagas)) {
     expect release(chair, [tolva, spjaldtolva, thota, tolvupostur]).int_at("number") == 1
     scene(chair, anna, Sagas { tolvi, tolva, spjaldtolva, thota, tolvupostur, thyrla, veira })
   })
+}
+
+// Releases another tölva, with another meaning, and returns its id.
+pub fn publish_namesake(chair: TestClient, tolva: Str) -> Text {
+  id = chair.post("/words", proposal(from_stem("tölv", "saga"), "a seeress")).text_at("id")
+  for form in ["tölva", "tölvu", "tölvna"] {
+    expect accept_clash(chair, id, form, tolva).status() == 200
+  }
+
+  accept_and_release(chair, [id])
+  id
+}
+
+pub data Compounds {
+  postur: Text,
+  island: Text,
+  tolva: Text,
+  spjaldtolva: Text,
+  smaspjaldtolva: Text,
+  tolvupostur: Text,
+  islandstolva: Text,
+  nyisland: Text,
+}
+
+// Runs a scene with two dictionary entries, and tölva and five compounds in batch 1.
+pub fn with_compounds(scene: fn(TestClient, TestClient, Compounds)) {
+  with_proposed_tolva((chair, anna, tolva) => {
+    (postur, island) = (add_nominative(anna, "póstur"), add_entry(anna, "Ísland", "Íslands"))
+    spjaldtolva = propose(anna, compound("spjald", tolva))
+    smaspjaldtolva = propose(anna, compound("smá", spjaldtolva))
+    tolvupostur = propose(anna, compound_of_form(tolva, "ÞFET", postur))
+    islandstolva = propose(anna, compound_of_form(island, "EFET", tolva))
+    nyisland = propose(anna, compound("ný", island))
+    words = [tolva, spjaldtolva, smaspjaldtolva, tolvupostur, islandstolva, nyisland]
+    for id in words { accept(anna, id) }
+    expect release(chair, words).int_at("number") == 1
+    scene(chair, anna, Compounds {
+      postur,
+      island,
+      tolva,
+      spjaldtolva,
+      smaspjaldtolva,
+      tolvupostur,
+      islandstolva,
+      nyisland,
+    })
+  })
+}
+
+pub fn expect_parts_as_in_batch_1(ids: Compounds) {
+  tolva = part("tölva", id: ids.tolva)
+  expect_parts(ids.tolva, [])
+  expect_parts(ids.spjaldtolva, [part("spjald"), tolva])
+  expect_parts(ids.smaspjaldtolva, [part("smá"), part("spjaldtölva", id: ids.spjaldtolva)])
+  expect_parts(ids.tolvupostur, [part("tölvu", "ÞFET", ids.tolva), part("póstur")])
+  expect_parts(ids.islandstolva, [part("Íslands", "EFET"), tolva])
+  expect_parts(ids.nyisland, [part("ný"), part("Ísland")])
 }
