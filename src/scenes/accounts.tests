@@ -27,6 +27,18 @@ test "a member replaces the password that the chair gave them" {
   })
 }
 
+test "logging out ends just that session, also after a restart" {
+  with_server(() => {
+    (first, second) = (join(log_in("chair"), "anna"), log_in("anna"))
+    expect first.post("/logout", "").status() == 204
+    expect first.get("/words").status() == 401 and second.get("/words").status() == 200
+
+    kill()
+    start([])
+    expect first.get("/words").status() == 401 and second.get("/words").status() == 200
+  })
+}
+
 test "a new chair takes over, and removes the old one" {
   with_server(() => {
     former = log_in("chair")

@@ -1,8 +1,10 @@
 // Finding the forms that a word shares with others, and holding it back for them.
 import tasks
 import server/scenarios
+import ./saga { with_tolva }
 import ./steps {
-  accept, accept_clash, add_entry, from_stem, propose, release, revise, with_committee,
+  accept, accept_clash, add_entry, entry_with, from_stem, import_entry, propose, redefine, release,
+  revise, with_committee, words_with, words_with_errata,
 }
 
 with scenarios
@@ -52,6 +54,28 @@ test "a clash holds a word back, even if it appears after the acceptance" {
     }
 
     expect release(chair, [id]).status() == 201
+  })
+}
+
+test "entries that are added later unpublish nothing, but each holds back the word's next erratum" {
+  with_tolva((chair, anna, tolva) => {
+    body = entry_with("tölvu", [("A", "tölvu")], "other")
+    entries = [import_entry(anna, body), import_entry(anna, body)]
+    word = anna.get("/words/{tolva}")
+    expect word.int_at("clashes.size") == 2
+    for i, other in entries {
+      expect word.text_at("clashes.{i}.form") == "tölvu"
+      expect word.text_at("clashes.{i}.other") == other
+      expect word.json_at("clashes.{i}.is_accepted") == "false"
+    }
+
+    expect word.text_at("status") == "published" and words_with_errata(anna).is_empty()
+    expect words_with("tölvu") == [tolva]
+
+    expect redefine(anna, tolva, "a computer").status() == 200
+    accept(anna, tolva)
+    refused = release(chair, [tolva])
+    expect refused.status() == 409 and refused.text_at("error") == "clash"
   })
 }
 

@@ -1,12 +1,12 @@
 // Releasing an adopted correction, and the reason that readers are given.
 import tasks
-import server/scenarios { anonymous }
-import ./saga { saga, saga_edit, with_sagas, without_accusative }
+import server/scenarios { anonymous, TestClient }
+import ./saga { saga, saga_edit, with_sagas, with_tolva, without_accusative }
 import ./steps {
   accept, accept_clash, adopt, batch_for, batch_of, compound, correct, correction_reason,
-  correction_status, fingerprint, from_stem, grammar_edit, listed_by, look_up, propose_and_adopt,
-  propose_correction, publish, redefine, release, release_correction, rulings, u_umlaut,
-  with_committee, words_with, words_with_errata,
+  correction_status, fingerprint, from_stem, grammar_edit, listed_by, look_up, pattern,
+  propose_and_adopt, propose_correction, publish, redefine, release, release_correction, rulings,
+  u_umlaut, with_committee, words_with, words_with_errata,
 }
 
 with scenarios
@@ -58,6 +58,45 @@ test "a form that's replaced again has the later batch's reason, or none" {
     expect release(chair, [ids.tolva]).int_at("number") == 4
     expect look_up("tölvna").int_at("replaced.0.batch") == 4
     expect not look_up("tölvna").contains("reason")
+  })
+}
+
+// Expects one word to have lost the form, for this reason.
+fn expect_replaced(form: Str, reason: Str) {
+  found = look_up(form)
+  expect found.int_at("replaced.size") == 1 and found.text_at("replaced.0.reason") == reason
+}
+
+fn expect_refused(chair: TestClient, number: Int, code: Str) {
+  refused = release_correction(chair, number)
+  expect refused.status() == 409 and refused.text_at("error") == code
+}
+
+test "a correction's batch carries an earlier one's changes, under its own reason" {
+  with_tolva((chair, anna, _) => {
+    propose_and_adopt(anna, saga_edit("a"), "About EFFT.")
+    both = pattern("feminine", [("NFET", "a"), ("ÞFET", "i"), ("EFFT", "a")])
+    propose_and_adopt(anna, grammar_edit("pattern", "saga", both, 2), "About ÞFET.")
+    expect release_correction(chair, 2).status() == 201
+    for form in ["tölvna", "tölvu"] { expect_replaced(form, "About ÞFET.") }
+
+    expect correction_status(anna, 1) == "adopted" and listed_by(anna, 1).is_empty()
+    expect_refused(chair, 1, "no_errata")
+    expect_refused(chair, 2, "wrong_status")
+  })
+}
+
+test "a correction that was undone by hand lends its reason to its words' next errata" {
+  with_tolva((chair, anna, tolva) => {
+    propose_and_adopt(anna, saga_edit("a"), "About EFFT.")
+    correct(anna, "/patterns/saga", saga("na"))
+    expect_refused(chair, 1, "no_errata")
+
+    accusative = pattern("feminine", [("NFET", "a"), ("ÞFET", "i"), ("EFFT", "na")])
+    correct(anna, "/patterns/saga", accusative)
+    accept(anna, tolva)
+    expect release_correction(chair, 1).status() == 201
+    expect_replaced("tölvu", "About EFFT.")
   })
 }
 

@@ -1,8 +1,10 @@
 // The errata that an edit drafts, and turning them down.
 import server/scenarios { anonymous }
+import ./saga { with_tolva }
 import ./steps {
-  accept, add_entry, compound, compound_of_form, correct, from_stem, neuter, propose, publish,
-  release, set_exception, status_of, u_umlaut, with_committee, words_with, words_with_errata,
+  accept, add_entry, compound, compound_of_form, correct, from_stem, neuter, pattern, propose,
+  publish, release, set_exception, status_of, u_umlaut, with_committee, words_with,
+  words_with_errata,
 }
 
 with scenarios
@@ -34,6 +36,16 @@ test "a correction drafts errata for the words and compounds that inherit it" {
     expect words_with("smáapps").is_empty() and words_with("smáappar") == [by_head]
     expect words_with("apparsími") == [by_first]
     expect anonymous().get("/batches/{number}/words").text_at("items.0.changes.0.was.0") == "apps"
+  })
+}
+
+test "a new cell drafts an erratum even for a word that lacks that form" {
+  with_tolva((_, anna, tolva) => {
+    plural = pattern("feminine", [("NFET", "a"), ("ÞFET", "u"), ("EFFT", "na"), ("NFFT", "ur")])
+    correct(anna, "/patterns/saga", plural)
+    expect set_exception(anna, tolva, "NFFT", []).text_at("status") == "erratum_drafted"
+    expect words_with_errata(anna) == [tolva]
+    expect anna.get("/errata").json_at("items.0.changes") == `[{"cell":"NFFT","now":[]}]`
   })
 }
 

@@ -89,6 +89,21 @@ test "a new build reaches a compound's parts when its erratum is released" {
   })
 }
 
+test "a respelled head keeps its exception's spelling, and its released text as a part" {
+  with_tolva((chair, anna, _) => {
+    head = propose(anna, from_stem("þot", "saga"))
+    expect set_exception(anna, head, "EFFT", ["þotna"]).status() == 200
+    id = publish(chair, compound("smá", head))
+    expect revise(anna, head, from_stem("veir", "saga")).status() == 200
+    accept_and_release(chair, [head])
+
+    expect anonymous().get("/published/{head}").json_at("edition.table")
+      == `{"NFET":["veira"],"ÞFET":["veiru"],"EFFT":["þotna"]}`
+    expect status_of(anna, id) == "erratum_drafted"
+    expect_parts(id, [part("smá"), part("þota", id: head)])
+  })
+}
+
 test "a compound that goes out before its parts' errata has the parts that its forms show" {
   with_compounds((chair, anna, ids) => {
     id = publish(chair, compound_of_form(ids.tolva, "ÞFET", ids.spjaldtolva))

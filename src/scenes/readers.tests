@@ -1,5 +1,6 @@
 // Lookups, and the lists that anyone may read.
 import server/scenarios { anonymous }
+import ./saga { with_tolva }
 import ./steps {
   accept, accept_clash, add_entry, correct, from_stem, look_up, propose, publish, release,
   with_committee, words_with,
@@ -70,5 +71,13 @@ test "a reader pages through the batches and the published words" {
     expect reader.get("/batches/1").int_at("size") == 1
     expect reader.get("/batches/2/words").text_at("items.0.id") == blogg
     expect reader.get("/batches/3/words").status() == 404
+  })
+}
+
+test "a reader may ask for 1 to 200 words on a page" {
+  with_tolva((_, _, _) => {
+    for (limit, status) in [(0, 400), (1, 200), (200, 200), (201, 400)] {
+      expect anonymous().get("/published?limit={limit}").status() == status
+    }
   })
 }

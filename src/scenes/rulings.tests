@@ -2,6 +2,7 @@
 import json
 import tasks
 import server/scenarios { anonymous, kill, start, TestClient }
+import ./saga { propose_namesake, rule_on_namesake, with_tolva }
 import ./steps {
   accept, accept_clash, batch_of, correct, entry, entry_with, fingerprint, from_stem, import_entry,
   look_up, pattern, proposal, redefine, release, revise, rulings, with_committee,
@@ -113,6 +114,20 @@ test "a lapsed ruling holds back an erratum, and unpublishes nothing" {
 
     expect accept_clash(chair, id, "tappi", cork).status() == 200
     expect release(chair, [id]).status() == 201
+  })
+}
+
+test "a withdrawn word's rulings don't pass to a new word that's just like it" {
+  with_tolva((chair, anna, tolva) => {
+    second = rule_on_namesake(chair, tolva)
+    expect anna.delete("/words/{second}").status() == 204
+    expect chair.get("/words/{second}").status() == 404
+
+    third = propose_namesake(anna)
+    accept(anna, third)
+    expect anna.get("/words/{third}").json_at("clash_acceptances") == "[]"
+    refused = release(chair, [third])
+    expect refused.status() == 409 and refused.text_at("error") == "clash"
   })
 }
 

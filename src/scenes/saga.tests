@@ -59,13 +59,24 @@ pub fn with_sagas(scene: fn(TestClient, TestClient, Sagas)) {
   })
 }
 
-// Releases another tölva, with another meaning, and returns its id.
-pub fn publish_namesake(chair: TestClient, tolva: Str) -> Text {
-  id = chair.post("/words", proposal(from_stem("tölv", "saga"), "a seeress")).text_at("id")
+// Proposes another tölva, with another meaning, and returns its id.
+pub fn propose_namesake(member: TestClient) -> Text {
+  member.post("/words", proposal(from_stem("tölv", "saga"), "a seeress")).text_at("id")
+}
+
+// The same, and has the chair accept its three clashes with the first.
+pub fn rule_on_namesake(chair: TestClient, tolva: Str) -> Text {
+  id = propose_namesake(chair)
   for form in ["tölva", "tölvu", "tölvna"] {
     expect accept_clash(chair, id, form, tolva).status() == 200
   }
 
+  id
+}
+
+// The same, and releases it.
+pub fn publish_namesake(chair: TestClient, tolva: Str) -> Text {
+  id = rule_on_namesake(chair, tolva)
   accept_and_release(chair, [id])
   id
 }

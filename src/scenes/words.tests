@@ -1,5 +1,6 @@
 // Proposing and editing new words.
 import server/scenarios
+import ./saga { with_tolva }
 import ./steps {
   correct, drafted, from_stem, proposal, propose, redefine, revise, set_exception, u_umlaut,
   with_committee,
@@ -61,5 +62,15 @@ test "a word is refused if it can't be inflected" {
       == "unknown_source"
     expect anna.post("/words", proposal(from_stem("a".repeat(100)))).text_at("error") == "too_large"
     expect anna.get("/words").int_at("items.size") == 0
+  })
+}
+
+test "a page has 50 words unless a limit is given" {
+  with_tolva((_, anna, _) => {
+    for _ in 0..50 { _ = propose(anna, from_stem("þot", "saga")) }
+    first = anna.get("/words")
+    second = anna.get("/words?from={first.text_at("next")}")
+    expect first.int_at("items.size") == 50
+    expect second.int_at("items.size") == 1 and second.json_at("next") == "null"
   })
 }
