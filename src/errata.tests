@@ -1,45 +1,36 @@
-import ./inflection { Ending, Endings, Table }
+import ./fixtures {
+  compound, edition, from_stem, line, publish, put_entry, put_pattern, put_vowel_change, put_word,
+}
+import ./inflection { Table }
 import ./parts
-import ./state { Build, Compound, Entry, FromStem, Pattern, Publication, Stamp, VowelChange, Word }
-import ./vowels
-
-fn one_form(form: Str) -> Table { Map.of_pairs([("NFET", [form])]) }
+import ./state { Build }
 
 // What a word's erratum makes of its headword, if an earlier build published it as `was`.
 fn corrected(build: Build, was: Str) -> Text? {
   var state = State {}
-  saved = Stamp { by: "anna", at: Moment.epoch() }
-  rules: vowels.Rules = [vowels.Rule { from: ["au"], to: ["ey"] }]
-  endings: Endings = [Ending { cell: "NFET", ending: "i", vowel_change: "i" }]
-  state.vowel_changes.put("i", VowelChange { rules, revision: 1, saved })
-  state.patterns.put("p", Pattern { class: :neuter, endings, revision: 1, saved })
-  state.dictionary.put("d", Entry { class: :neuter, table: one_form("Ísland") })
-  state.words.put("w", Word { build, meaning: "a thing", revision: 1, saved })
+  put_vowel_change(edit state, "i", "au", "ey")
+  put_pattern(edit state, [line("NFET", "i", "i")])
+  put_entry(edit state, "d", "Ísland")
+  put_word(edit state, "w", build)
 
-  edition = Edition { headword: was, class: :neuter, meaning: "a thing", table: one_form(was) }
-  state.published.put("w", Publication { edition, batch: 1 })
-  state.published_parts.put("w", parts.of(state, build, edition))
-  erratum_for(state, "w", edition)?.corrected?.headword
+  publish(edit state, "w", edition(was))
+  state.published_parts.put("w", parts.of(state, build, edition(was)))
+  erratum_for(state, "w", edition(was))?.corrected?.headword
 }
 
 test "a word that was published under another headword than its nominative has an erratum" {
   var state = State {}
-  saved = Stamp { by: "anna", at: Moment.epoch() }
-  endings: Endings = [Ending { cell: "ÞFET", ending: "u" }, Ending { cell: "NFET", ending: "a" }]
-  state.patterns.put("p", Pattern { class: :feminine, endings, revision: 1, saved })
-  build: Build = :stem(FromStem { stem: "tölv", pattern: "p" })
-  state.words.put("w", Word { build, meaning: "a thing", revision: 1, saved })
+  put_pattern(edit state, [line("ÞFET", "u"), line("NFET", "a")], class: :feminine)
+  put_word(edit state, "w", from_stem("tölv"))
 
   table = json.decode<Table>(`{"ÞFET":["tölvu"],"NFET":["tölva"]}`)
-  edition = Edition { headword: "tölvu", class: :feminine, meaning: "a thing", table }
-  state.published.put("w", Publication { edition, batch: 1 })
-  state.published_parts.put("w", [])
-  expect erratum_for(state, "w", edition)?.corrected?.headword == "tölva"
+  was = Edition { headword: "tölvu", class: :feminine, meaning: "a thing", table }
+  publish(edit state, "w", was)
+  expect erratum_for(state, "w", was)?.corrected?.headword == "tölva"
 }
 
 test "a word that was published with misplaced capitals has an erratum" {
-  south: Build = :compound(Compound { first: :letters("Suður"), head: "d" })
-  expect corrected(south, "SuðurÍsland") == "Suðurísland"
-  expect corrected(south, "Suðurísland") is none
-  expect corrected(:stem(FromStem { stem: "HLAUP", pattern: "p" }), "HLEyPi") == "HLEYPi"
+  expect corrected(compound("Suður", "d"), "SuðurÍsland") == "Suðurísland"
+  expect corrected(compound("Suður", "d"), "Suðurísland") is none
+  expect corrected(from_stem("HLAUP"), "HLEyPi") == "HLEYPi"
 }

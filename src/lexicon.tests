@@ -1,18 +1,12 @@
-import ./inflection { Ending, Endings }
-import ./spelling { Form, Name }
-import ./state { Pattern, Stamp, VowelChange }
-
-fn line(cell: Name, ending: Letters, vowel_change: Name? = none) -> Ending {
-  Ending { cell, ending, vowel_change }
-}
+import ./fixtures { line, put_pattern, put_vowel_change }
+import ./inflection { Endings }
+import ./spelling { Form }
 
 // The stem's table as JSON. The vowel change "u" turns a into ö.
 fn inflected(stem: Form, endings: Endings) -> Text {
   var state = State {}
-  saved = Stamp { by: "anna", at: Moment.epoch() }
-  rules: vowels.Rules = [vowels.Rule { from: ["a"], to: ["ö"] }]
-  state.vowel_changes.put("u", VowelChange { rules, revision: 1, saved })
-  state.patterns.put("p", Pattern { class: :neuter, endings, revision: 1, saved })
+  put_vowel_change(edit state)
+  put_pattern(edit state, endings)
   json.encode(inflect_stem(state, FromStem { stem, pattern: "p" }).table)
 }
 

@@ -1,48 +1,19 @@
 import json
-import ./inflection { Ending, Endings }
-import ./spelling { Letters, Name }
-import ./state { Entry, FirstPart, FromStem, Pattern, Publication, Stamp, Word }
-
-fn stamp() -> Stamp { Stamp { by: "anna", at: Moment.epoch() } }
-
-// A cell whose ending is none is left out.
-fn put_saga(edit state: State, nominative: Letters?, accusative: Letters) {
-  var lines: List<Ending> = [Ending { cell: "ÞFET", ending: accusative }]
-  if nominative is some(ending) { lines.insert(0, Ending { cell: "NFET", ending }) }
-  endings: Endings = lines
-  state.patterns.put("saga", Pattern { class: :feminine, endings, revision: 1, saved: stamp() })
-}
-
-fn put_word(edit state: State, id: Str, build: Build, exceptions: Table = Table()) {
-  state.words.put(id, Word { build, meaning: "a thing", exceptions, revision: 1, saved: stamp() })
-}
-
-fn put_stem(edit state: State, id: Str, stem: spelling.Form) {
-  put_word(edit state, id, :stem(FromStem { stem, pattern: "saga" }))
-}
-
-fn edition_now(state: State, id: Str) -> Edition {
-  word = state.words.get(id) else panic("it has been put")
-  lexicon.draft_of(state, word).edition() else panic("it has a table")
-}
-
-fn publish(edit state: State, id: Str) {
-  state.published.put(id, Publication { edition: edition_now(state, id), batch: 1 })
-}
+import ./fixtures { compound_of_form, edition_now, from_stem, publish, put_saga, put_word }
+import ./spelling { Form, Letters }
 
 // þota and tölva, of which neither is published.
 fn two_words() -> State {
   var state = State {}
   put_saga(edit state, "a", "u")
-  put_stem(edit state, "first", "þot")
-  put_stem(edit state, "head", "tölv")
+  put_word(edit state, "first", from_stem("þot", "saga"))
+  put_word(edit state, "head", from_stem("tölv", "saga"))
   state
 }
 
 // Makes the compound of the first word's accusative and the head.
 fn put_compound(edit state: State, exceptions: Table = Table()) {
-  first: FirstPart = :form_of(FormOf { id: "first", cell: "ÞFET" })
-  put_word(edit state, "compound", :compound(Compound { first, head: "head" }), exceptions)
+  put_word(edit state, "compound", compound_of_form("first", "ÞFET", "head"), exceptions)
 }
 
 // The texts that the compound's parts would be released with.
@@ -55,8 +26,8 @@ fn texts(state: State) -> List<Text?> {
 test "a correction that a compound's exceptions hide gives its parts no new text" {
   var state = two_words()
   (is_first_out, is_head_out) = (each(false, true), each(false, true))
-  if is_first_out { publish(edit state, "first") }
-  if is_head_out { publish(edit state, "head") }
+  if is_first_out { publish(edit state, "first", edition_now(state, "first")) }
+  if is_head_out { publish(edit state, "head", edition_now(state, "head")) }
   put_compound(edit state)
   put_compound(edit state, edition_now(state, "compound").table)
   expect texts(state) == [some("þotu"), some("tölva")]
@@ -88,18 +59,18 @@ test "an unpublished part has its text wherever the compound's forms show it" {
   }
 
   put_compound(edit state)
-  put_stem(edit state, "head", "Tölv")
+  put_word(edit state, "head", from_stem("Tölv", "saga"))
   expect texts(state) == [some("þotu"), some("Tölva")]
 }
 
 test "a published head keeps its text if the compound's forms fit that as well as a new one" {
   var state = two_words()
-  (was, now): (spelling.Form, spelling.Form) =
+  (was, now): (Form, Form) =
     each(("Tölv", "tölv"), ("tölv", "Tölv"), ("tölv", "ölv"), ("ölv", "tölv"))
-  put_stem(edit state, "head", was)
-  publish(edit state, "head")
+  put_word(edit state, "head", from_stem(was, "saga"))
+  publish(edit state, "head", edition_now(state, "head"))
   put_compound(edit state)
   put_compound(edit state, edition_now(state, "compound").table)
-  put_stem(edit state, "head", now)
+  put_word(edit state, "head", from_stem(now, "saga"))
   expect texts(state)[1] == "{was}a"
 }

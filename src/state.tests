@@ -1,6 +1,10 @@
 // These tests break each rule in `State.rules` on purpose. The routes never do, so nothing else
 // would notice if a rule were weakened or removed.
-import ./spelling { Letters, Name }
+import ./fixtures {
+  compound_of_form, edition, from_stem, line, one_form, publish, put_entry, put_pattern,
+  put_vowel_change, put_word, stamp,
+}
+import ./spelling { Letters }
 
 type Caller = stranger | member | chair
 
@@ -15,12 +19,6 @@ fn refusal(before: State, caller: Caller, make_edit: fn(edit State)) -> Text? {
   tx.broken_rule.map(rule => "{rule.text()}")
 }
 
-fn one_form(form: Str) -> Table { Map.of_pairs([("NFET", [form])]) }
-
-fn add_entry(edit state: State, id: Str, form: Str) {
-  state.dictionary.put(id, Entry { class: :neuter, table: one_form(form) })
-}
-
 type Work =
   | entry
   | vowel_change
@@ -33,10 +31,10 @@ type Work =
 
 fn change_work(edit state: State, work: Work) {
   match work {
-    :entry => add_entry(edit state, "d", "öl")
+    :entry => put_entry(edit state, "d", "öl")
     :vowel_change => put_vowel_change(edit state)
-    :pattern => put_pattern(edit state, "i")
-    :word => put_word(edit state, "w", "vín")
+    :pattern => put_pattern(edit state, [line("NFET", "i")])
+    :word => put_word(edit state, "w", from_stem("vín"))
     :acceptance => state.acceptances.remove("w")
     :correction => put_correction(edit state, 1, :proposed)
     :last_correction => state.last_correction += 1
@@ -51,40 +49,23 @@ test "only the committee changes its work" {
     == "only the committee changes its work"
 }
 
-fn stamp() -> Stamp { Stamp { by: "anna", at: Moment.epoch() } }
-
-fn put_vowel_change(edit state: State) {
-  rules: vowels.Rules = [vowels.Rule { from: ["a"], to: ["ö"] }]
-  state.vowel_changes.put("u", VowelChange { rules, revision: 1, saved: stamp() })
-}
-
-fn put_pattern(edit state: State, ending: Letters, vowel_change: Name? = none) {
-  endings: Endings = [Ending { cell: "NFET", ending, vowel_change }]
-  state.patterns.put("p", Pattern { class: :neuter, endings, revision: 1, saved: stamp() })
-}
-
 test "no pattern or vowel change goes missing" {
   rule = "no pattern or vowel change goes missing"
   var before = State {}
   put_vowel_change(edit before)
-  put_pattern(edit before, "")
-  expect refusal(before, :member, state => put_pattern(edit state, "", "u")) is none
-  expect refusal(before, :member, state => put_pattern(edit state, "", "i")) == rule
+  put_pattern(edit before, [line("NFET", "")])
+  expect refusal(before, :member, state => put_pattern(edit state, [line("NFET", "", "u")])) is none
+  expect refusal(before, :member, state => put_pattern(edit state, [line("NFET", "", "i")])) == rule
   expect refusal(before, :chair, state => state.patterns.remove("p")) == rule
   expect refusal(before, :chair, state => state.vowel_changes.remove("u")) == rule
-}
-
-fn put_word(edit state: State, id: Str, stem: Form) {
-  build: Build = :stem(FromStem { stem, pattern: "p" })
-  state.words.put(id, Word { build, meaning: "a thing", revision: 1, saved: stamp() })
 }
 
 test "what a word is built from exists" {
   rule = "what a word is built from exists"
   var before = State {}
-  expect refusal(before, :member, state => put_word(edit state, "w", "öl")) == rule
-  put_pattern(edit before, "")
-  expect refusal(before, :member, state => put_word(edit state, "w", "öl")) is none
+  expect refusal(before, :member, state => put_word(edit state, "w", from_stem("öl"))) == rule
+  put_pattern(edit before, [line("NFET", "")])
+  expect refusal(before, :member, state => put_word(edit state, "w", from_stem("öl"))) is none
 }
 
 fn define(edit state: State, meaning: Meaning) {
@@ -94,13 +75,13 @@ fn define(edit state: State, meaning: Meaning) {
 test "no word is given a blank meaning, and one that has it can be mended" {
   rule = "no word is given a blank meaning"
   var before = State {}
-  put_pattern(edit before, "")
+  put_pattern(edit before, [line("NFET", "")])
   expect rule == refusal(before, :member, state => {
-    put_word(edit state, "w", "öl")
+    put_word(edit state, "w", from_stem("öl"))
     define(edit state, " ")
   })
 
-  put_word(edit before, "w", "öl")
+  put_word(edit before, "w", from_stem("öl"))
   expect refusal(before, :member, state => define(edit state, " ")) == rule
 
   define(edit before, " ")
@@ -122,29 +103,26 @@ test "every character says something, but for white space and control characters
 test "a change to what a word inherits keeps its exceptions" {
   rule = "a change to what a word inherits keeps its exceptions"
   var before = State {}
-  put_pattern(edit before, "")
-  put_word(edit before, "w", "öl")
+  put_pattern(edit before, [line("NFET", "")])
+  put_word(edit before, "w", from_stem("öl"))
   _ = before.words.update("w", word => { word.exceptions = one_form("bjór") })
 
   // `put_word` drops the exceptions, which a member may do by itself.
-  expect refusal(before, :member, state => put_word(edit state, "w", "öl")) is none
-  expect refusal(before, :member, state => put_word(edit state, "w", "vín")) == rule
+  expect refusal(before, :member, state => put_word(edit state, "w", from_stem("öl"))) is none
+  expect refusal(before, :member, state => put_word(edit state, "w", from_stem("vín"))) == rule
   expect rule == refusal(before, :member, state => {
-    put_pattern(edit state, "i")
-    put_word(edit state, "w", "öl")
+    put_pattern(edit state, [line("NFET", "i")])
+    put_word(edit state, "w", from_stem("öl"))
   })
 }
 
 // The compound "c" is made of the word "w" and the entry "d", and has an exception.
 fn with_compound() -> State {
   var state = State {}
-  put_pattern(edit state, "")
-  put_word(edit state, "w", "öl")
-  add_entry(edit state, "d", "glas")
-  build: Build =
-    :compound(Compound { first: :form_of(FormOf { id: "w", cell: "NFET" }), head: "d" })
-  exceptions = one_form("ölkrús")
-  state.words.put("c", Word { build, meaning: "a thing", exceptions, revision: 1, saved: stamp() })
+  put_pattern(edit state, [line("NFET", "")])
+  put_word(edit state, "w", from_stem("öl"))
+  put_entry(edit state, "d", "glas")
+  put_word(edit state, "c", compound_of_form("w", "NFET", "d"), one_form("ölkrús"))
   state
 }
 
@@ -152,10 +130,10 @@ type Source = entry | vowel_change | pattern | word
 
 fn correct(edit state: State, source: Source) {
   match source {
-    :entry => add_entry(edit state, "d", "krús")
+    :entry => put_entry(edit state, "d", "krús")
     :vowel_change => put_vowel_change(edit state)
-    :pattern => put_pattern(edit state, "i")
-    :word => put_word(edit state, "w", "vín")
+    :pattern => put_pattern(edit state, [line("NFET", "i")])
+    :word => put_word(edit state, "w", from_stem("vín"))
   }
 }
 
@@ -200,10 +178,6 @@ test "only the chair accepts a clash, and the record stays" {
     == rule
 }
 
-fn edition(form: Str) -> Edition {
-  Edition { headword: form, class: :neuter, meaning: "a thing", table: one_form(form) }
-}
-
 fn accept(edit state: State, id: Str, form: Str) {
   state.acceptances.put(id, Acceptance {
     edition: edition(form),
@@ -215,33 +189,26 @@ fn accept(edit state: State, id: Str, form: Str) {
 // The word "w" is accepted as "öl".
 fn ready_to_release() -> State {
   var state = State {}
-  put_pattern(edit state, "")
-  put_word(edit state, "w", "öl")
+  put_pattern(edit state, [line("NFET", "")])
+  put_word(edit state, "w", from_stem("öl"))
   accept(edit state, "w", "öl")
   state
 }
 
-fn publish(edit state: State, id: Str, form: Str, batch: Int = 1) {
-  state.batches.put(batch, Batch { title: "Spring", released: stamp() })
-  list_release(edit state, batch, id, form, state.published.get(id)?.edition)
-  state.published.put(id, Publication { edition: edition(form), batch })
-  state.published_parts.put(id, [])
-}
-
 test "only the chair releases, and only what was accepted" {
   var before = ready_to_release()
-  expect refusal(before, :chair, state => publish(edit state, "w", "öl")) is none
-  expect refusal(before, :member, state => publish(edit state, "w", "öl"))
+  expect refusal(before, :chair, state => publish(edit state, "w", edition("öl"))) is none
+  expect refusal(before, :member, state => publish(edit state, "w", edition("öl")))
     == "only the chair releases, and the record stays"
 
   rule = "what's published was accepted, and comes in a new batch"
-  expect refusal(before, :chair, state => publish(edit state, "w", "vín")) == rule
+  expect refusal(before, :chair, state => publish(edit state, "w", edition("vín"))) == rule
   expect rule == refusal(before, :chair, state => {
     state.published.put("w", Publication { edition: edition("öl"), batch: 1 })
   })
 
-  publish(edit before, "other", "vín")
-  expect refusal(before, :chair, state => publish(edit state, "w", "öl")) == rule
+  publish(edit before, "other", edition("vín"))
+  expect refusal(before, :chair, state => publish(edit state, "w", edition("öl"))) == rule
 }
 
 fn list_release(edit state: State, batch: Int, id: Str, form: Str, replaces: Edition? = none) {
@@ -251,10 +218,10 @@ fn list_release(edit state: State, batch: Int, id: Str, form: Str, replaces: Edi
 test "a batch lists just what it published and replaced" {
   rule = "a batch lists just what it published and replaced"
   var before = ready_to_release()
-  put_word(edit before, "held", "vín")
+  put_word(edit before, "held", from_stem("vín"))
   accept(edit before, "held", "vín")
-  publish(edit before, "unaccepted", "bjór", 1)
-  publish(edit before, "w", "ölið", 2)
+  publish(edit before, "unaccepted", edition("bjór"), 1)
+  publish(edit before, "w", edition("ölið"), 2)
   was = edition("ölið")
 
   // Each of these releases an erratum to "w" in batch 3, and lists one more row.
@@ -265,21 +232,21 @@ test "a batch lists just what it published and replaced" {
     (4, "w", "öl"),
   ] {
     expect rule == refusal(before, :chair, state => {
-      publish(edit state, "w", "öl", 3)
+      publish(edit state, "w", edition("öl"), 3)
       list_release(edit state, batch, id, form, before.published.get(id)?.edition)
     })
   }
 
   // A second new batch can't list the word as well.
   expect rule == refusal(before, :chair, state => {
-    publish(edit state, "w", "öl", 3)
+    publish(edit state, "w", edition("öl"), 3)
     state.batches.put(4, Batch { title: "Summer", released: stamp() })
     list_release(edit state, 4, "w", "öl", was)
   })
 
   for replaces in [some(was), some(edition("vín")), none] {
     refused = refusal(before, :chair, state => {
-      publish(edit state, "w", "öl", 3)
+      publish(edit state, "w", edition("öl"), 3)
       list_release(edit state, 3, "w", "öl", replaces)
     })
 
@@ -290,9 +257,9 @@ test "a batch lists just what it published and replaced" {
 test "a word is released with its exceptions" {
   var before = ready_to_release()
   _ = before.words.update("w", word => { word.exceptions = one_form("öl") })
-  expect refusal(before, :chair, state => publish(edit state, "w", "öl")) is none
+  expect refusal(before, :chair, state => publish(edit state, "w", edition("öl"))) is none
   _ = before.words.update("w", word => { word.exceptions["EFET"] = [] })
-  expect refusal(before, :chair, state => publish(edit state, "w", "öl"))
+  expect refusal(before, :chair, state => publish(edit state, "w", edition("öl")))
     == "a word is released with its exceptions"
 }
 
@@ -317,7 +284,7 @@ test "a word is released with the parts of its build" {
 
   for parts in tried {
     refused = refusal(before, :chair, state => {
-      publish(edit state, "c", "ölkrús")
+      publish(edit state, "c", edition("ölkrús"))
       if parts is some(listed) {
         state.published_parts.put("c", listed)
       } else {
@@ -335,8 +302,8 @@ test "a word is released with the parts of its build" {
 
 test "a part shows only what released forms show" {
   var before = with_compound()
-  if each(false, true) { publish(edit before, "w", "bjór") }
-  publish(edit before, "c", "ölkrús", 2)
+  if each(false, true) { publish(edit before, "w", edition("bjór")) }
+  publish(edit before, "c", edition("ölkrús"), 2)
   before.published_parts.remove("c")
   [first, head] = glass_parts() else panic("there are two")
   is_published = before.published.has("w")
@@ -350,9 +317,7 @@ test "a part shows only what released forms show" {
   ]
 
   // This compound has the same word as both of its parts.
-  twice: Build =
-    :compound(Compound { first: :form_of(FormOf { id: "w", cell: "NFET" }), head: "w" })
-  _ = before.words.update("c", word => { word.build = twice })
+  _ = before.words.update("c", word => { word.build = compound_of_form("w", "NFET", "w") })
   for (text, may_be_first, may_be_head) in texts {
     for (parts, is_allowed) in [
       ([Part { ..first, text }, Part { text: none, source: "w" }], may_be_first),
@@ -383,7 +348,7 @@ test "a word is accepted with its own parts, and released with no others" {
   set_makeup(edit before, other)
   expect "what's published was accepted, and comes in a new batch"
     == refusal(before, :chair, state => {
-      publish(edit state, "c", "ölkrús")
+      publish(edit state, "c", edition("ölkrús"))
       state.published_parts.put("c", glass_parts())
     })
 }
@@ -409,7 +374,7 @@ test "a word's parts stay until it's released again" {
   rule = "a word's parts stay until it's released again"
   var before = with_compound()
   expect refusal(before, :chair, state => state.published_parts.put("c", glass_parts())) == rule
-  publish(edit before, "c", "ölkrús")
+  publish(edit before, "c", edition("ölkrús"))
   expect refusal(before, :chair, state => state.published_parts.put("c", glass_parts())) == rule
   expect refusal(before, :chair, state => state.published_parts.remove("c")) == rule
 
@@ -429,7 +394,7 @@ test "a word's parts stay until it's released again" {
 
 test "what has been released stays" {
   var before = ready_to_release()
-  publish(edit before, "w", "öl")
+  publish(edit before, "w", edition("öl"))
   rule = "only the chair releases, and the record stays"
   expect refusal(before, :chair, state => state.published.remove("w")) == rule
   expect refusal(before, :chair, state => state.batches.remove(1)) == rule
@@ -442,22 +407,22 @@ test "no word is released with a clash that the chair hasn't accepted" {
   rule = "no word is released with a clash that the chair hasn't accepted"
   var before = ready_to_release()
   if each(true, false) {
-    add_entry(edit before, "x", "Öl")
+    put_entry(edit before, "x", "Öl")
   } else {
-    publish(edit before, "x", "Öl", 2)
+    publish(edit before, "x", edition("Öl"), 2)
   }
 
   accept_clash(edit before, "y", "öl")
   accept_clash(edit before, "x", "öli")
-  expect refusal(before, :chair, state => publish(edit state, "w", "öl")) == rule
+  expect refusal(before, :chair, state => publish(edit state, "w", edition("öl"))) == rule
   accept_clash(edit before, "x", "öl")
-  expect refusal(before, :chair, state => publish(edit state, "w", "öl")) is none
+  expect refusal(before, :chair, state => publish(edit state, "w", edition("öl"))) is none
 }
 
 test "a ruling clears only the word that it was about" {
   rule = "no word is released with a clash that the chair hasn't accepted"
   var before = ready_to_release()
-  add_entry(edit before, "x", "öl")
+  put_entry(edit before, "x", "öl")
   usage = edition("öl").usage(["NFET"])
   others: List<Usage?> = [
     none,
@@ -469,12 +434,12 @@ test "a ruling clears only the word that it was about" {
   ]
 
   for seen in others + [some(usage)] {
-    expect refusal(before, :chair, state => publish(edit state, "w", "öl")) == rule
+    expect refusal(before, :chair, state => publish(edit state, "w", edition("öl"))) == rule
     key = ("w", "x", "öl", before.clash_acceptances.size() + 1)
     before.clash_acceptances.insert(key, ClashAcceptance { reason: "rare", stamp: stamp(), seen })
   }
 
-  expect refusal(before, :chair, state => publish(edit state, "w", "öl")) is none
+  expect refusal(before, :chair, state => publish(edit state, "w", edition("öl"))) is none
 }
 
 type Shortcut = accept_clash | correct_entry | remove_entry
@@ -482,7 +447,7 @@ type Shortcut = accept_clash | correct_entry | remove_entry
 fn clear_clash(edit state: State, shortcut: Shortcut) {
   match shortcut {
     :accept_clash => accept_clash(edit state, "x", "öl")
-    :correct_entry => add_entry(edit state, "x", "bjór")
+    :correct_entry => put_entry(edit state, "x", "bjór")
     :remove_entry => state.dictionary.remove("x")
   }
 }
@@ -490,27 +455,27 @@ fn clear_clash(edit state: State, shortcut: Shortcut) {
 test "a clash is cleared before a release, and not by it" {
   shortcut = each(Shortcut.all)
   var before = ready_to_release()
-  add_entry(edit before, "x", "öl")
+  put_entry(edit before, "x", "öl")
   expect "a release doesn't clear its own clashes" == refusal(before, :chair, state => {
     clear_clash(edit state, shortcut)
-    publish(edit state, "w", "öl")
+    publish(edit state, "w", edition("öl"))
   })
 
   clear_clash(edit before, shortcut)
-  expect refusal(before, :chair, state => publish(edit state, "w", "öl")) is none
+  expect refusal(before, :chair, state => publish(edit state, "w", edition("öl"))) is none
 }
 
 test "only the chair corrects or removes an existing word" {
   rule = "only the chair corrects or removes an existing word"
   var before = State {}
-  add_entry(edit before, "d", "öl")
-  expect refusal(before, :chair, state => add_entry(edit state, "d", "vín")) is none
-  expect refusal(before, :member, state => add_entry(edit state, "d", "vín")) == rule
+  put_entry(edit before, "d", "öl")
+  expect refusal(before, :chair, state => put_entry(edit state, "d", "vín")) is none
+  expect refusal(before, :member, state => put_entry(edit state, "d", "vín")) == rule
   expect refusal(before, :member, state => state.dictionary.remove("d")) == rule
 }
 
 fn put_correction(edit state: State, number: Int, stage: Stage, ending: Letters = "i") {
-  endings: Endings = [Ending { cell: "NFET", ending }]
+  endings: Endings = [line("NFET", ending)]
   change: GrammarEdit = :pattern(PatternEdit { name: "p", class: :neuter, endings, revision: 1 })
   state.corrections.put(number, Correction { reason: "a slip", change, stage })
   state.last_correction = max(state.last_correction, number)
@@ -553,12 +518,12 @@ test "a correction only moves on, and stays once it's adopted" {
 // accepted as they are now.
 fn with_adoption() -> State {
   var state = State {}
-  put_pattern(edit state, "i")
+  put_pattern(edit state, [line("NFET", "i")])
   put_correction(edit state, 1, :adopted)
   words: List<(Text, Form)> = [("v", "vín"), ("w", "öl")]
   for (id, stem) in words {
-    put_word(edit state, id, stem)
-    publish(edit state, id, stem)
+    put_word(edit state, id, from_stem(stem))
+    publish(edit state, id, edition(stem))
     state.corrected_words.put((1, id), 1)
     accept(edit state, id, "{stem}i")
   }
@@ -568,7 +533,7 @@ fn with_adoption() -> State {
 
 // Releases the correction in batch 3, with "w" alone.
 fn release_one(edit state: State) {
-  publish(edit state, "w", "öli", 3)
+  publish(edit state, "w", edition("öli"), 3)
   put_correction(edit state, 1, :released(3))
 }
 
@@ -583,12 +548,12 @@ test "a correction's batch has all of its waiting errata" {
 
   expect none == refusal(before, :chair, state => {
     release_one(edit state)
-    publish(edit state, "v", "víni", 3)
+    publish(edit state, "v", edition("víni"), 3)
   })
 
   // "v" isn't waiting once it has been in another batch, or is back as it was published.
   if each(true, false) {
-    publish(edit before, "v", "vína", 2)
+    publish(edit before, "v", edition("vína"), 2)
   } else {
     _ = before.words.update("v", word => { word.exceptions = one_form("vín") })
   }
@@ -599,8 +564,8 @@ test "a correction's batch has all of its waiting errata" {
 test "a batch has a reason only if it releases that correction" {
   (is_released, reason) = (each(true, false), each("a slip", "a whim"))
   refused = refusal(with_adoption(), :chair, state => {
-    publish(edit state, "v", "víni", 3)
-    publish(edit state, "w", "öli", 3)
+    publish(edit state, "v", edition("víni"), 3)
+    publish(edit state, "w", edition("öli"), 3)
     _ = state.batches.update(3, batch => { batch.reason = reason })
     if is_released { put_correction(edit state, 1, :released(3)) }
   })

@@ -1,59 +1,30 @@
 import server/saved_state { Tx }
 import server/store
-import ./inflection { Ending, Endings, Table }
-import ./spelling { Form, Letters }
-import ./state {
-  Batch, Build, Compound, Edition, Entry, FirstPart, FormOf, FromStem, Part, Pattern, Publication,
-  Stamp, Word,
+import ./fixtures {
+  compound, compound_of_form, edition_now, from_stem, line, publish, put_entry, put_pattern,
+  put_saga, put_word, stamp,
 }
-
-fn stamp() -> Stamp { Stamp { by: "anna", at: Moment.epoch() } }
-
-fn put_pattern(edit state: State, name: Str, nominative: Letters, accusative: Letters) {
-  endings: Endings = [
-    Ending { cell: "NFET", ending: nominative },
-    Ending { cell: "ÞFET", ending: accusative },
-  ]
-  state.patterns.put(name, Pattern { class: :feminine, endings, revision: 1, saved: stamp() })
-}
-
-fn put_entry(edit state: State, form: Str) {
-  state.dictionary.put("entry", Entry {
-    class: :masculine,
-    table: Map.of_pairs([("NFET", [form])]),
-  })
-}
-
-fn put_word(edit state: State, id: Str, build: Build) {
-  state.words.put(id, Word { build, meaning: "a thing", revision: 1, saved: stamp() })
-}
-
-fn compound(first: FirstPart, head: Str) -> Build { :compound(Compound { first, head }) }
-
-fn edition_now(state: State, id: Str) -> Edition {
-  word = state.words.get(id) else panic("it has been put")
-  lexicon.draft_of(state, word).edition() else panic("it has a table")
-}
+import ./state { Batch, Edition, Entry, Part, Pattern, Publication, Stamp, Word }
 
 // Two tölvas and three compounds, as an earlier build published them. A third tölva, with another
 // accusative, isn't out, and nettölva is accepted.
 fn earlier_state() -> State {
   var state = State {}
-  put_pattern(edit state, "saga", "a", "u")
-  put_pattern(edit state, "other", "a", "i")
-  put_entry(edit state, "póstur")
-  put_word(edit state, "tolva", :stem(FromStem { stem: "tölv", pattern: "saga" }))
-  put_word(edit state, "namesake", :stem(FromStem { stem: "tölv", pattern: "other" }))
-  put_word(edit state, "twin", :stem(FromStem { stem: "tölv", pattern: "saga" }))
-  put_word(edit state, "tablet", compound(:letters("spjald"), "tolva"))
-  put_word(edit state, "small", compound(:letters("smá"), "tolva"))
-  put_word(edit state, "mail", compound(:form_of(FormOf { id: "tolva", cell: "ÞFET" }), "entry"))
-  state.batches.put(1, Batch { title: "Spring", released: stamp() })
+  put_saga(edit state, "a", "u")
+  put_saga(edit state, "a", "i", "other")
+  put_entry(edit state, "entry", "póstur")
+  put_word(edit state, "tolva", from_stem("tölv", "saga"))
+  put_word(edit state, "namesake", from_stem("tölv", "other"))
+  put_word(edit state, "twin", from_stem("tölv", "saga"))
+  put_word(edit state, "tablet", compound("spjald", "tolva"))
+  put_word(edit state, "small", compound("smá", "tolva"))
+  put_word(edit state, "mail", compound_of_form("tolva", "ÞFET", "entry"))
   for id in ["tolva", "twin", "tablet", "small", "mail"] {
-    state.published.put(id, Publication { edition: edition_now(state, id), batch: 1 })
+    publish(edit state, id, edition_now(state, id))
+    state.published_parts.remove(id)
   }
 
-  put_word(edit state, "netbook", compound(:letters("net"), "tolva"))
+  put_word(edit state, "netbook", compound("net", "tolva"))
   state.acceptances.put("netbook", Acceptance {
     edition: edition_now(state, "netbook"),
     stamp: stamp(),
@@ -84,15 +55,14 @@ fn add_waiting(edit state: State, waiting: Waiting) {
     :nothing => {}
     :meaning => edit_tablet(edit state, word => { word.meaning = "a tablet" })
     :exception => edit_tablet(edit state, word => { word.exceptions["NFET"] = ["spjald"] })
-    :both_endings => put_pattern(edit state, "saga", "e", "i")
-    :dropped_cell => _ =
-      state.patterns.update("saga", row => { row.endings = [Ending { cell: "NFET", ending: "a" }] })
-    :entry => put_entry(edit state, "postur")
-    :letters => put_word(edit state, "tablet", compound(:letters("far"), "tolva"))
-    :namesake => put_word(edit state, "tablet", compound(:letters("spjald"), "namesake"))
+    :both_endings => put_saga(edit state, "e", "i")
+    :dropped_cell => put_pattern(edit state, [line("NFET", "a")], "saga", :feminine)
+    :entry => put_entry(edit state, "entry", "postur")
+    :letters => put_word(edit state, "tablet", compound("far", "tolva"))
+    :namesake => put_word(edit state, "tablet", compound("spjald", "namesake"))
     :meaning_and_twin => edit_tablet(edit state, word => {
       word.meaning = "a flat seeress"
-      word.build = compound(:letters("spjald"), "twin")
+      word.build = compound("spjald", "twin")
     })
   }
 }
