@@ -1,4 +1,6 @@
 // The stored data, and the rules that every change to it has to pass.
+part state/grammar, state/words, state/dictionary
+
 import codec
 import json { Json }
 import sha256
@@ -13,6 +15,8 @@ import ./vowels
 
 pub const chair_role = 1
 
+fn is_by_chair(tx: Tx) -> Bool { tx.role >= chair_role }
+
 // Who did something, and when. It has their name, which outlasts their account.
 pub data Stamp is Json { by: Text, at: Moment }
 
@@ -21,48 +25,10 @@ pub fn Stamp.new(tx: Tx) -> Stamp {
   Stamp { by: member.name, at: tx.now }
 }
 
-pub data VowelChange { rules: vowels.Rules, revision: Int, saved: Stamp }
-
-pub data Pattern { class: WordClass, endings: Endings, revision: Int, saved: Stamp }
-
-// An edit's `revision` is the one that it was made from, or none for a new name.
-pub data PatternEdit is Json { name: Text, class: WordClass, endings: Endings, revision: Int? }
-pub data VowelChangeEdit is Json { name: Text, rules: vowels.Rules, revision: Int? }
-pub type GrammarEdit = pattern(PatternEdit) | vowel_change(VowelChangeEdit)
-
 // `released` has the number of the batch.
 pub type Stage = proposed | adopted | released(Int)
 
 pub data Correction { reason: Text, change: GrammarEdit, stage: Stage }
-
-// An existing word. The cell that begins with its given headword is the first in its table.
-pub data Entry { class: WordClass, table: Table }
-
-pub fn Entry.headword(self) -> Text {
-  for _, forms in @table {
-    if forms.first() is some(form) { return form }
-  }
-
-  panic("an entry is saved with a headword")
-}
-
-pub data FromStem { stem: Form, pattern: Name }
-
-// The first part of a compound is fixed letters, or another word's form, such as its genitive.
-pub type FirstPart = letters(Form) | form_of(FormOf)
-pub data FormOf { id: Text, cell: Name }
-
-// A part's id is that of a new word or of a dictionary entry.
-pub data Compound { first: FirstPart, head: Text }
-
-pub type Build = stem(FromStem) | compound(Compound)
-pub Build is Json { tag = :member("kind") }
-
-// The ids of the words and entries that it's directly made of.
-pub fn Build.parts(self) -> List<Text> {
-  :compound(Compound { first, head }) = self else return []
-  if first is :form_of(form) { [form.id, head] } else { [head] }
-}
 
 // What a word is made of. Which stem and pattern it has counts only through its forms.
 pub type Makeup = stem | compound(Compound)
@@ -75,31 +41,6 @@ pub fn Build.makeup(self) -> Makeup {
 pub fn Makeup.spelled_out(self) -> Text {
   :compound(compound) = self else return ""
   json.encode(Build.compound(compound))
-}
-
-pub type Meaning = Text where 1 <= it.char_count() <= 2_000
-
-// This isn't part of Meaning, since words that were saved with a blank one still have to open.
-pub fn says_something(meaning: Str) -> Bool {
-  meaning.chars.any(c => not c.is_space() and unicode.category(c) is not :control)
-}
-
-// A new word as members entered it. Its forms come from lexicon.stet.
-pub data Word {
-  build: Build,
-  meaning: Meaning,
-  exceptions: Table = Table(),
-  revision: Int,
-  saved: Stamp,
-}
-
-pub data WordIndexes { part: store.Index<Text>, pattern: store.Index<Text> }
-
-pub WordIndexes is store.Indexes<Text, Word> {
-  fn add_keys(edit self, _id: Text, word: Word) {
-    for part in word.build.parts() { @part.add(part) }
-    if word.build is :stem(from) { @pattern.add(from.pattern) }
-  }
 }
 
 // A word in full, as readers get it.
@@ -284,19 +225,6 @@ fn first_ruling(clash: (Text, Text, Text)) -> (Text, Text, Text, Int)? {
   (clash.0, clash.1, clash.2, 1)
 }
 
-pub fn State.has_vowel_changes(self, endings: [Ending]) -> Bool {
-  endings.all(line => @vowel_changes.has(line.vowel_change else return true))
-}
-
-pub fn State.has_sources(self, build: Build) -> Bool {
-  match build {
-    :stem(from) => @patterns.has(from.pattern)
-    :compound(_) => build.parts().all(id => @words.has(id) or @dictionary.has(id))
-  }
-}
-
-pub fn State.is_part_of_compound(self, id: Str) -> Bool { @words.count_by(it => it.part, id) > 0 }
-
 pub fn State.makeup_of(self, id: Str) -> Makeup {
   (@words.get(id) else panic("it's asked only of a word that exists")).build.makeup()
 }
@@ -458,34 +386,11 @@ pub State is saved_state.Stored {
     // A proof doesn't know that a signed-in caller's id is never "".
     is_allowed = tx.user_id != "" or leaves_drafts(before, after)
     tx.guard_rule("only the committee changes its work", is_allowed)
+    grammar_rules(before, after, edit tx)
+    word_rules(before, after, edit tx)
+    dictionary_rules(before, after, edit tx)
 
-    kept_grammar =
-      tx.keeps_rule("no pattern or vowel change goes missing", keeps_grammar(before, after))
-    proved require kept_grammar
-
-    kept_sources = tx.keeps_rule("what a word is built from exists", keeps_sources(before, after))
-    proved require kept_sources
-
-    gives_meanings = after.words.all_new_values(
-      before.words,
-      word => word.meaning,
-      meaning => says_something(meaning),
-    )
-    kept_meanings = tx.keeps_rule("no word is given a blank meaning", gives_meanings)
-    proved require kept_meanings
-
-    kept_exceptions = tx.keeps_rule(
-      "a change to what a word inherits keeps its exceptions",
-      keeps_exceptions(before, after),
-    )
-    proved require kept_exceptions
-
-    is_chair = tx.role >= chair_role
-    chair_corrects = after.dictionary.all_old_rows(before.dictionary, _ => is_chair)
-    kept_dictionary =
-      tx.keeps_rule("only the chair corrects or removes an existing word", chair_corrects)
-    proved require kept_dictionary
-
+    is_chair = is_by_chair(tx)
     chair_accepts = after.clash_acceptances.all_changes(
       before.clash_acceptances,
       (_, was, _) => is_chair and was is none,
@@ -579,11 +484,6 @@ pub State is saved_state.Stored {
   }
 }
 
-fn leaves_grammar(before: State, after: State) -> Bool {
-  after.vowel_changes.all_changes(before.vowel_changes, (_, _, _) => false)
-    and after.patterns.all_changes(before.patterns, (_, _, _) => false)
-}
-
 fn leaves_drafts(before: State, after: State) -> Bool {
   // A new table won't compile until it's listed here. The last five are the chair's.
   State {
@@ -615,44 +515,6 @@ fn leaves_drafts(before: State, after: State) -> Bool {
 fn only_gains_makeup(old_row: Acceptance?, new_row: Acceptance?) -> Bool {
   (some(was), some(now)) = (old_row, new_row) else return false
   was.makeup is none and was.edition == now.edition and was.stamp == now.stamp
-}
-
-fn keeps_grammar(before: State, after: State) -> Bool {
-  after.vowel_changes.all_changes(before.vowel_changes, (_, _, now) => now is not none)
-    and after.patterns.all_changes(before.patterns, (_, _, now) => {
-      now is some(pattern) and after.has_vowel_changes(pattern.endings)
-    })
-}
-
-fn keeps_sources(before: State, after: State) -> Bool {
-  State { dictionary, words, .. } = after
-  has_sources =
-    words.all_new_values(before.words, word => word.build, build => after.has_sources(build))
-  keeps_words = words.all_changes(before.words, (id, _, now) => {
-    now is not none or not after.is_part_of_compound(id)
-  })
-
-  keeps_entries = dictionary.all_changes(before.dictionary, (id, _, now) => {
-    now is not none or not after.is_part_of_compound(id)
-  })
-
-  has_sources and keeps_words and keeps_entries
-}
-
-// Whether nothing that a word can inherit from is corrected.
-fn corrects_nothing(before: State, after: State) -> Bool {
-  leaves_grammar(before, after)
-    and after.dictionary.all_old_rows(before.dictionary, _ => false)
-    and after.words.all_changes(before.words, (_, old_word, new_word) => {
-      (some(was), some(now)) = (old_word, new_word) else return true
-      was.build == now.build
-    })
-}
-
-fn keeps_exceptions(before: State, after: State) -> Bool {
-  corrects_nothing(before, after) or after.words.all_changes(before.words, (_, was, now) => {
-    was is none or was?.exceptions == now?.exceptions
-  })
 }
 
 fn only_chair_releases(before: State, after: State, is_chair: Bool) -> Bool {
