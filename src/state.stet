@@ -1,5 +1,5 @@
 // The stored data, and the rules that every change to it has to pass.
-part state/grammar, state/words, state/dictionary
+part state/grammar, state/words, state/dictionary, state/editions, state/acceptances, state/releases
 
 import codec
 import json { Json }
@@ -29,41 +29,6 @@ pub fn Stamp.new(tx: Tx) -> Stamp {
 pub type Stage = proposed | adopted | released(Int)
 
 pub data Correction { reason: Text, change: GrammarEdit, stage: Stage }
-
-// What a word is made of. Which stem and pattern it has counts only through its forms.
-pub type Makeup = stem | compound(Compound)
-
-pub fn Build.makeup(self) -> Makeup {
-  if self is :compound(compound) { :compound(compound) } else { :stem }
-}
-
-// What this adds to a fingerprint.
-pub fn Makeup.spelled_out(self) -> Text {
-  :compound(compound) = self else return ""
-  json.encode(Build.compound(compound))
-}
-
-// A word in full, as readers get it.
-pub data Edition is Json { headword: Text, class: WordClass, meaning: Text, table: Table }
-
-// Whether a reader would see no difference but the order of the cells.
-pub spec fn Edition.reads_as(self, other: Edition) -> Bool {
-  @headword == other.headword
-    and @class == other.class
-    and @meaning == other.meaning
-    and every cell: Text { @table.get(cell) == other.table.get(cell) }
-}
-
-// A decision names this, so that it's about the edition and the parts that its maker saw. As with
-// `==`, the order of the cells doesn't count.
-pub fn Edition.fingerprint(self, makeup: Makeup) -> Text {
-  table = Map.of(@table.keys().sorted(), cell => (cell, @table[cell]))
-  codec.hex(sha256.sha256(json.encode(Edition { ..self, table }) + makeup.spelled_out())[..16])
-}
-
-// The committee's acceptance of a word. It counts only while the word still has this edition and
-// makeup. One that an earlier build saved has no makeup until upgrade.stet adds it.
-pub data Acceptance { edition: Edition, stamp: Stamp, makeup: Makeup? = none }
 
 // What a ruling on one of a word's forms is about. Here and below, `cells` are those with the form.
 pub data Usage { headword: Text, class: WordClass, meaning: Text, cells: Set<Text> }
@@ -96,9 +61,6 @@ pub fn ClashAcceptance.counts_for(self, edition: Edition, cells: [Text]) -> Bool
 
   @seen == some(edition.usage(cells))
 }
-
-// The edition that readers get, and the number of the batch that released it.
-pub data Publication { edition: Edition, batch: Int }
 
 // The first part or the head of a compound, as it was released. `source` is the id of a word or a
 // dictionary entry, which readers may not be meant to know of. Nor are they told the `cell` of a
@@ -134,12 +96,6 @@ pub fn Build.is_made_of(self, parts: [Part]) -> Bool {
   }
 }
 
-// Only a correction's batch has a reason. It's a copy, since readers never see the correction.
-pub data Batch { title: Text, released: Stamp, reason: Text? = none }
-
-// One word in a batch. It's an erratum if it replaces an earlier edition.
-pub data Release { edition: Edition, replaces: Edition?, accepted: Stamp }
-
 // Finds rows by any of their forms, as `spelling.key_of` writes them.
 pub data ByForm { form: store.Index<Text> }
 
@@ -165,10 +121,6 @@ pub ByForm is store.Indexes<Text, Publication> {
   }
 }
 
-pub spec fn Release.removes(self, key: Str) -> Bool {
-  @replaces is some(was) and has_form(was.table, key) and not has_form(@edition.table, key)
-}
-
 // Finds errata by the forms that they removed from their words.
 pub data ByRemovedForm { form: store.Index<Text> }
 
@@ -186,8 +138,6 @@ fn ByRemovedForm.add_release(edit self, release: Release) {
 pub ByRemovedForm is store.Indexes<(Int, Text), Release> {
   fn add_keys(edit self, _key: (Int, Text), release: Release) { @add_release(release) }
 }
-
-pub type Releases = store.Table<(Int, Text), Release, store.InMemory, ByRemovedForm>
 
 pub type State {
   pub dictionary: store.Table<Text, Entry, store.InMemory, ByForm> = store.Table(),
@@ -223,50 +173,6 @@ pub State is store.Tables { clash_acceptances as store.key_version(2, by: first_
 // In version 1, a clash had at most one ruling.
 fn first_ruling(clash: (Text, Text, Text)) -> (Text, Text, Text, Int)? {
   (clash.0, clash.1, clash.2, 1)
-}
-
-pub fn State.makeup_of(self, id: Str) -> Makeup {
-  (@words.get(id) else panic("it's asked only of a word that exists")).build.makeup()
-}
-
-// Whether the committee accepted the word in this edition, with the parts that it's made of now.
-pub spec fn State.is_as_accepted(self, id: Str, edition: Edition) -> Bool {
-  @acceptances.row(id) is some(row)
-    and row.edition.reads_as(edition)
-    and @words.row(id) is some(word)
-    and row.makeup == some(word.build.makeup())
-}
-
-pub fn State.is_accepted(self, id: Str, edition: Edition) -> Bool {
-  claim result == @is_as_accepted(id, edition)
-
-  @acceptances.get(id) is some(acceptance)
-    and acceptance.edition == edition
-    and @words.get(id) is some(word)
-    and acceptance.makeup == some(word.build.makeup())
-}
-
-// Whether readers have the word in this edition, with the parts that it's made of now.
-pub spec fn State.is_as_published(self, id: Str, edition: Edition) -> Bool {
-  @published.row(id) is some(row)
-    and row.edition.reads_as(edition)
-    and @words.row(id) is some(word)
-    and @published_parts.row(id) is some(parts)
-    and word.build.is_made_of(parts)
-}
-
-pub fn State.is_published(self, id: Str, edition: Edition) -> Bool {
-  claim result == @is_as_published(id, edition)
-
-  @published.get(id) is some(publication)
-    and publication.edition == edition
-    and @has_its_published_parts(id)
-}
-
-pub fn State.has_its_published_parts(self, id: Str) -> Bool {
-  @words.get(id) is some(word)
-    and @published_parts.get(id) is some(parts)
-    and word.build.is_made_of(parts)
 }
 
 // Whether the part shows only what released forms show, if it's one of the committee's words.
@@ -389,6 +295,8 @@ pub State is saved_state.Stored {
     grammar_rules(before, after, edit tx)
     word_rules(before, after, edit tx)
     dictionary_rules(before, after, edit tx)
+    acceptance_rules(before, after, edit tx)
+    release_rules(before, after, edit tx)
 
     is_chair = is_by_chair(tx)
     chair_accepts = after.clash_acceptances.all_changes(
@@ -398,34 +306,6 @@ pub State is saved_state.Stored {
     kept_rulings =
       tx.keeps_rule("only the chair accepts a clash, and the record stays", chair_accepts)
     proved require kept_rulings
-
-    kept_record = tx.keeps_rule(
-      "only the chair releases, and the record stays",
-      only_chair_releases(before, after, is_chair),
-    )
-    proved require kept_record
-
-    kept_makeups = tx.keeps_rule(
-      "an acceptance is for the parts that its word has then",
-      accepts_makeups(before, after),
-    )
-    proved require kept_makeups
-
-    kept_accepted = tx.keeps_rule(
-      "what's published was accepted, and comes in a new batch",
-      publishes_accepted(before, after),
-    )
-    proved require kept_accepted
-
-    kept_listed = tx.keeps_rule(
-      "a batch lists just what it published and replaced",
-      lists_published(before, after),
-    )
-    proved require kept_listed
-
-    kept_released_exceptions =
-      tx.keeps_rule("a word is released with its exceptions", publishes_exceptions(before, after))
-    proved require kept_released_exceptions
 
     kept_released_parts = tx.keeps_rule(
       "a word is released with the parts of its build",
@@ -452,13 +332,6 @@ pub State is saved_state.Stored {
     kept_order =
       tx.keeps_rule("a release doesn't clear its own clashes", clears_beforehand(before, after))
     proved require kept_order
-
-    keeps_published = after.words.all_changes(
-      before.words,
-      (id, _, now) => now is not none or not after.published.has(id),
-    )
-    kept_published = tx.keeps_rule("a published word can't be withdrawn", keeps_published)
-    proved require kept_published
 
     kept_numbers =
       tx.keeps_rule("a correction's number isn't reused", numbers_corrections(before, after))
@@ -515,52 +388,6 @@ fn leaves_drafts(before: State, after: State) -> Bool {
 fn only_gains_makeup(old_row: Acceptance?, new_row: Acceptance?) -> Bool {
   (some(was), some(now)) = (old_row, new_row) else return false
   was.makeup is none and was.edition == now.edition and was.stamp == now.stamp
-}
-
-fn only_chair_releases(before: State, after: State, is_chair: Bool) -> Bool {
-  State { published, batches, releases, .. } = after
-  published.all_changes(before.published, (_, _, now) => is_chair and now is not none)
-    and batches.all_changes(before.batches, (_, was, _) => is_chair and was is none)
-    and releases.all_changes(before.releases, (_, was, _) => is_chair and was is none)
-}
-
-fn accepts_makeups(before: State, after: State) -> Bool {
-  after.acceptances.all_changes(before.acceptances, (id, _, now) => {
-    acceptance = now else return true
-    before.words.get(id) is some(word) and acceptance.makeup == some(word.build.makeup())
-  })
-}
-
-// With `publishes_parts`, this says that a batch publishes just the parts that were accepted.
-fn publishes_accepted(before: State, after: State) -> Bool {
-  after.published.all_changes(before.published, (id, _, now) => {
-    Publication { edition, batch } = now else return true
-    before.is_accepted(id, edition)
-      and not before.batches.has(batch)
-      and after.releases.get((batch, id)) is some(release)
-      and release.edition == edition
-  })
-}
-
-// Readers see a batch's list too, so nothing may get into it by another way.
-fn lists_published(before: State, after: State) -> Bool {
-  after.releases.all_changes(before.releases, ((batch, id), _, now) => {
-    Release { edition, replaces, .. } = now else return true
-    after.batches.has(batch)
-      and not before.batches.has(batch)
-      and before.is_accepted(id, edition)
-      and after.published.get(id)?.edition == some(edition)
-      and after.published.get(id)?.batch == some(batch)
-      and replaces == before.published.get(id)?.edition
-  })
-}
-
-fn publishes_exceptions(before: State, after: State) -> Bool {
-  after.published.all_changes(before.published, (id, _, now) => {
-    table = (now else return true).edition.table
-    before.words.get(id) is some(word)
-      and word.exceptions.all((cell, forms) => table.get(cell) == some(forms))
-  })
 }
 
 fn publishes_parts(before: State, after: State) -> Bool {

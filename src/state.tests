@@ -92,74 +92,6 @@ fn ready_to_release() -> State {
   state
 }
 
-test "only the chair releases, and only what was accepted" {
-  var before = ready_to_release()
-  expect refusal(before, :chair, state => publish(edit state, "w", edition("öl"))) is none
-  expect refusal(before, :member, state => publish(edit state, "w", edition("öl")))
-    == "only the chair releases, and the record stays"
-
-  rule = "what's published was accepted, and comes in a new batch"
-  expect refusal(before, :chair, state => publish(edit state, "w", edition("vín"))) == rule
-  expect rule == refusal(before, :chair, state => {
-    state.published.put("w", Publication { edition: edition("öl"), batch: 1 })
-  })
-
-  publish(edit before, "other", edition("vín"))
-  expect refusal(before, :chair, state => publish(edit state, "w", edition("öl"))) == rule
-}
-
-fn list_release(edit state: State, batch: Int, id: Str, form: Str, replaces: Edition? = none) {
-  state.releases.put((batch, id), Release { edition: edition(form), replaces, accepted: stamp() })
-}
-
-test "a batch lists just what it published and replaced" {
-  rule = "a batch lists just what it published and replaced"
-  var before = ready_to_release()
-  put_word(edit before, "held", from_stem("vín"))
-  accept(edit before, "held", "vín")
-  publish(edit before, "unaccepted", edition("bjór"), 1)
-  publish(edit before, "w", edition("ölið"), 2)
-  was = edition("ölið")
-
-  // Each of these releases an erratum to "w" in batch 3, and lists one more row.
-  for (batch, id, form) in [
-    (3, "held", "vín"),
-    (3, "unaccepted", "bjór"),
-    (1, "w", "öl"),
-    (4, "w", "öl"),
-  ] {
-    expect rule == refusal(before, :chair, state => {
-      publish(edit state, "w", edition("öl"), 3)
-      list_release(edit state, batch, id, form, before.published.get(id)?.edition)
-    })
-  }
-
-  // A second new batch can't list the word as well.
-  expect rule == refusal(before, :chair, state => {
-    publish(edit state, "w", edition("öl"), 3)
-    state.batches.put(4, Batch { title: "Summer", released: stamp() })
-    list_release(edit state, 4, "w", "öl", was)
-  })
-
-  for replaces in [some(was), some(edition("vín")), none] {
-    refused = refusal(before, :chair, state => {
-      publish(edit state, "w", edition("öl"), 3)
-      list_release(edit state, 3, "w", "öl", replaces)
-    })
-
-    expect if replaces == some(was) { refused is none } else { refused == rule }
-  }
-}
-
-test "a word is released with its exceptions" {
-  var before = ready_to_release()
-  _ = before.words.update("w", word => { word.exceptions = one_form("öl") })
-  expect refusal(before, :chair, state => publish(edit state, "w", edition("öl"))) is none
-  _ = before.words.update("w", word => { word.exceptions["EFET"] = [] })
-  expect refusal(before, :chair, state => publish(edit state, "w", edition("öl")))
-    == "a word is released with its exceptions"
-}
-
 fn glass_parts() -> List<Part> {
   [Part { text: "öl", cell: "NFET", source: "w" }, Part { text: "glas", source: "d" }]
 }
@@ -230,43 +162,6 @@ test "a part shows only what released forms show" {
   }
 }
 
-fn set_makeup(edit state: State, makeup: Makeup?) {
-  _ = state.acceptances.update("c", row => { row.makeup = makeup })
-}
-
-test "a word is accepted with its own parts, and released with no others" {
-  var before = with_compound()
-  accept(edit before, "c", "ölkrús")
-  by_letters = Compound { first: :letters("öl"), head: "d" }
-  other: Makeup? = each(none, some(Makeup.stem), some(Makeup.compound(by_letters)))
-  expect refusal(before, :member, state => set_makeup(edit state, other))
-    == "an acceptance is for the parts that its word has then"
-
-  set_makeup(edit before, other)
-  expect "what's published was accepted, and comes in a new batch"
-    == refusal(before, :chair, state => {
-      publish(edit state, "c", edition("ölkrús"))
-      state.published_parts.put("c", glass_parts())
-    })
-}
-
-test "with nobody signed in, an acceptance can only gain the parts that it lacks" {
-  rule = "only the committee changes its work"
-  var before = with_compound()
-  expect refusal(before, :stranger, state => accept(edit state, "c", "ölkrús")) == rule
-  accept(edit before, "c", "ölkrús")
-  set_makeup(edit before, :stem)
-  expect refusal(before, :stranger, state => accept(edit state, "c", "ölkrús")) == rule
-
-  set_makeup(edit before, none)
-  expect refusal(before, :stranger, state => accept(edit state, "c", "ölkrús")) is none
-  expect refusal(before, :stranger, state => accept(edit state, "c", "ölglas")) == rule
-  expect rule == refusal(before, :stranger, state => {
-    accept(edit state, "c", "ölkrús")
-    _ = state.acceptances.update("c", row => { row.stamp.by = "bo" })
-  })
-}
-
 test "a word's parts stay until it's released again" {
   rule = "a word's parts stay until it's released again"
   var before = with_compound()
@@ -287,17 +182,6 @@ test "a word's parts stay until it's released again" {
   _ = before.words.update("c", word => { word.meaning = "a mug" })
   expect refusal(before, :stranger, state => state.published_parts.put("c", glass_parts())) == rule
   expect refusal(before, :stranger, state => state.published_parts.put("c", [])) is none
-}
-
-test "what has been released stays" {
-  var before = ready_to_release()
-  publish(edit before, "w", edition("öl"))
-  rule = "only the chair releases, and the record stays"
-  expect refusal(before, :chair, state => state.published.remove("w")) == rule
-  expect refusal(before, :chair, state => state.batches.remove(1)) == rule
-  expect refusal(before, :chair, state => state.releases.remove((1, "w"))) == rule
-  expect refusal(before, :chair, state => state.words.remove("w"))
-    == "a published word can't be withdrawn"
 }
 
 test "no word is released with a clash that the chair hasn't accepted" {
