@@ -1,5 +1,12 @@
 // The stored data, and the rules that every change to it has to pass.
-part state/grammar, state/words, state/dictionary, state/editions, state/acceptances, state/releases
+part state/grammar
+part state/words
+part state/dictionary
+part state/editions
+part state/acceptances
+part state/releases
+part state/parts
+part state/indexes
 
 import codec
 import json { Json }
@@ -62,83 +69,6 @@ pub fn ClashAcceptance.counts_for(self, edition: Edition, cells: [Text]) -> Bool
   @seen == some(edition.usage(cells))
 }
 
-// The first part or the head of a compound, as it was released. `source` is the id of a word or a
-// dictionary entry, which readers may not be meant to know of. Nor are they told the `cell` of a
-// part that has no `text`.
-pub data Part { text: Text?, cell: Text? = none, source: Text? = none }
-
-// Whether its text is the one in that word's published edition, or else begins or ends one of the
-// compound's forms. A head may lose its capital there.
-pub spec fn Part.is_shown_by(self, published: Edition?, compound: Table) -> Bool {
-  opaque
-
-  text = @text else return true
-  if @cell is some(cell) {
-    return published?.table.get(cell)?.first() == some(text) or any _, forms in compound {
-      any form in forms { form.starts_with(text) }
-    }
-  }
-
-  published?.headword == some(text) or any _, forms in compound {
-    any form in forms {
-      form.ends_with(text) or form.ends_with(inheritance.joined("", text))
-    }
-  }
-}
-
-// Whether these are just its first part and its head, each with the id and the cell that it names.
-pub fn Build.is_made_of(self, parts: [Part]) -> Bool {
-  :compound(compound) = self else return parts.is_empty()
-  [first, head] = parts else return false
-  head.source == some(compound.head) and head.cell is none and match compound.first {
-    :letters(letters) => first.text == some(letters) and first.cell is none and first.source is none
-    :form_of(form) => first.source == some(form.id) and first.cell == some(form.cell)
-  }
-}
-
-// Finds rows by any of their forms, as `spelling.key_of` writes them.
-pub data ByForm { form: store.Index<Text> }
-
-fn ByForm.add_table(edit self, table: Table) {
-  claim every key: Text {
-    @form.has(key) == ((old @form).has(key) or has_form(table, key))
-  }
-
-  for key in inflection.keys_of(table) { @form.add(key) }
-}
-
-pub ByForm is store.Indexes<Text, Entry> {
-  fn add_keys(edit self, _id: Text, entry: Entry) { @add_table(entry.table) }
-}
-
-pub ByForm is store.Indexes<Text, Acceptance> {
-  fn add_keys(edit self, _id: Text, acceptance: Acceptance) { @add_table(acceptance.edition.table) }
-}
-
-pub ByForm is store.Indexes<Text, Publication> {
-  fn add_keys(edit self, _id: Text, publication: Publication) {
-    @add_table(publication.edition.table)
-  }
-}
-
-// Finds errata by the forms that they removed from their words.
-pub data ByRemovedForm { form: store.Index<Text> }
-
-fn ByRemovedForm.add_release(edit self, release: Release) {
-  claim every key: Text {
-    @form.has(key) == ((old @form).has(key) or release.removes(key))
-  }
-
-  was = release.replaces else return
-  for key in inflection.keys_of(was.table).difference(inflection.keys_of(release.edition.table)) {
-    @form.add(key)
-  }
-}
-
-pub ByRemovedForm is store.Indexes<(Int, Text), Release> {
-  fn add_keys(edit self, _key: (Int, Text), release: Release) { @add_release(release) }
-}
-
 pub type State {
   pub dictionary: store.Table<Text, Entry, store.InMemory, ByForm> = store.Table(),
   pub vowel_changes: store.Table<Text, VowelChange> = store.Table(),  // by name
@@ -173,28 +103,6 @@ pub State is store.Tables { clash_acceptances as store.key_version(2, by: first_
 // In version 1, a clash had at most one ruling.
 fn first_ruling(clash: (Text, Text, Text)) -> (Text, Text, Text, Int)? {
   (clash.0, clash.1, clash.2, 1)
-}
-
-// Whether the part shows only what released forms show, if it's one of the committee's words.
-pub spec fn State.may_show(self, part: Part, compound: Table) -> Bool {
-  source = part.source else return true
-  @words.row(source) is none or part.is_shown_by(@published.row(source)?.edition, compound)
-}
-
-fn State.shows_only_released(self, part: Part, compound: Table) -> Bool {
-  claim result == @may_show(part, compound)
-
-  (some(text), some(source)) = (part.text, part.source) else return true
-  if not @words.has(source) { return true }
-  published = @published.get(source)?.edition
-  if part.cell is some(cell) {
-    return published?.table.get(cell)?.first() == some(text)
-      or compound.any((_, forms) => forms.any(form => form.starts_with(text)))
-  }
-
-  if published?.headword == some(text) { return true }
-  small = inflection.join("", text)
-  compound.any((_, forms) => forms.any(form => form.ends_with(text) or form.ends_with(small)))
 }
 
 spec fn State.is_existing_form(self, id: Str, key: Str) -> Bool {
@@ -297,6 +205,7 @@ pub State is saved_state.Stored {
     dictionary_rules(before, after, edit tx)
     acceptance_rules(before, after, edit tx)
     release_rules(before, after, edit tx)
+    part_rules(before, after, edit tx)
 
     is_chair = is_by_chair(tx)
     chair_accepts = after.clash_acceptances.all_changes(
@@ -306,22 +215,6 @@ pub State is saved_state.Stored {
     kept_rulings =
       tx.keeps_rule("only the chair accepts a clash, and the record stays", chair_accepts)
     proved require kept_rulings
-
-    kept_released_parts = tx.keeps_rule(
-      "a word is released with the parts of its build",
-      publishes_parts(before, after),
-    )
-    proved require kept_released_parts
-
-    kept_parts =
-      tx.keeps_rule("a word's parts stay until it's released again", keeps_parts(before, after))
-    proved require kept_parts
-
-    kept_texts = tx.keeps_rule(
-      "a part shows only what released forms show",
-      records_released_texts(before, after),
-    )
-    proved require kept_texts
 
     kept_cleared = tx.keeps_rule(
       "no word is released with a clash that the chair hasn't accepted",
@@ -388,38 +281,6 @@ fn leaves_drafts(before: State, after: State) -> Bool {
 fn only_gains_makeup(old_row: Acceptance?, new_row: Acceptance?) -> Bool {
   (some(was), some(now)) = (old_row, new_row) else return false
   was.makeup is none and was.edition == now.edition and was.stamp == now.stamp
-}
-
-fn publishes_parts(before: State, after: State) -> Bool {
-  after.published.all_changes(before.published, (id, _, _) => {
-    before.words.get(id) is some(word)
-      and after.published_parts.get(id) is some(parts)
-      and word.build.is_made_of(parts)
-  })
-}
-
-// A word that an earlier build published has no row until upgrade.stet adds one. That's empty if
-// the word has an erratum, since its build may then be part of the erratum.
-fn keeps_parts(before: State, after: State) -> Bool {
-  after.published_parts.all_changes(before.published_parts, (id, was, now) => {
-    (some(parts), some(publication)) = (now, after.published.get(id)) else return false
-    if after.batches.has(publication.batch) and not before.batches.has(publication.batch) {
-      return true
-    }
-
-    was is none
-      and before.words.get(id) is some(word)
-      and (parts.is_empty()
-        or (word.build.is_made_of(parts)
-          and lexicon.draft_of(before, word).edition() == some(publication.edition)))
-  })
-}
-
-fn records_released_texts(before: State, after: State) -> Bool {
-  after.published_parts.all_changes(before.published_parts, (id, _, now) => {
-    (some(parts), some(publication)) = (now, after.published.get(id)) else return true
-    parts.all(part => after.shows_only_released(part, publication.edition.table))
-  })
 }
 
 fn publishes_cleared(before: State, after: State) -> Bool {
