@@ -59,7 +59,7 @@ fn release(chair: Staff<Text>, request: Request, new: NewBatch) -> Response {
       :words(listed) => (copy listed, none)
       :correction(which, seen) => {
         correction = corrections.correction_with(state, which, :adopted)
-        errata = waiting_errata(state, which, seen)
+        errata = errata_to_release(state, which, seen)
         state.corrections.put(which, Correction { ..correction, stage: :released(number) })
         (errata, correction.reason)
       }
@@ -87,7 +87,7 @@ fn release(chair: Staff<Text>, request: Request, new: NewBatch) -> Response {
 // Why the word at this place in a batch can't go out.
 data Fault { at: Int, refusal: error.Error }
 
-fn waiting_errata(state: State, correction: Int, seen: Str) -> List<Chosen> {
+fn errata_to_release(state: State, correction: Int, seen: Str) -> List<Chosen> {
   claim if succeeds {
     every id: Text {
       state.is_waiting(correction, id) == any chosen in result { chosen.id == id }
@@ -115,7 +115,7 @@ spec fn is_released(before: State, after: State, batch: Int, id: Str) -> Bool {
     and identical(release.replaces, before.published.row(id)?.edition)
     and before.words.row(id) is some(word)
     and acceptance.makeup == some(word.build.makeup())
-    and lexicon.keeps_exceptions(publication.edition.table, word)
+    and lexicon.has_exceptions(publication.edition.table, word)
     and sources_of(before).carries_exceptions(word, publication.edition.table)
     and sources_of(before).is_current(word, publication.edition)
 }

@@ -29,7 +29,7 @@ pub Status is Json
 
 fn status_of(state: State, correction: Correction) -> Status {
   match correction.stage {
-    :proposed => if grammar.is_current(state, correction.change) { :proposed } else { :outdated }
+    :proposed => if grammar.is_up_to_date(state, correction.change) { :proposed } else { :outdated }
     :adopted => :adopted
     :released(_) => :released
   }

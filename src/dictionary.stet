@@ -22,7 +22,7 @@ data NewEntry is Json { headword: Form, class: WordClass, table: Written }
 
 // `field` is where its headword is in the request.
 fn NewEntry.to_entry(self, field: Str) -> Entry {
-  table = inflection.headed_by(@table, @headword)
+  table = inflection.with_form_first(@table, @headword)
   Entry {
     class: @class,
     table: error.check_field(field, table, "must be the first form in one of its cells"),

@@ -37,7 +37,7 @@ fn sent_revision(change: GrammarEdit) -> Int? {
   }
 }
 
-pub fn is_current(state: State, change: GrammarEdit) -> Bool {
+pub fn is_up_to_date(state: State, change: GrammarEdit) -> Bool {
   sent_revision(change) == stored_revision(state, change)
 }
 

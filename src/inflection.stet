@@ -121,7 +121,7 @@ pub fn headword(table: Table) -> Text? {
 
 // Returns the table with the cell that begins with `form` first, or none if no cell does. A
 // JSON object's order can't be relied on to say which form is the headword.
-pub fn headed_by(table: Table, form: Str) -> Table? {
+pub fn with_form_first(table: Table, form: Str) -> Table? {
   cell = try table.keys().first_where(cell => table[cell].first() == some(form))
   var headed = Table()
   headed[cell] = table[cell]

@@ -2,8 +2,8 @@ import unicode
 
 test "the headword's cell is moved to the front" {
   table = json.decode<Table>(`{"EFET":["öls"],"NFET":["öl"],"ÞFET":["öl"]}`)
-  expect headed_by(table, "öl")?.keys() == ["NFET", "EFET", "ÞFET"]
-  expect headed_by(table, "bjór") is none
+  expect with_form_first(table, "öl")?.keys() == ["NFET", "EFET", "ÞFET"]
+  expect with_form_first(table, "bjór") is none
 }
 
 test "the changes are the cells that were edited, dropped or added" {

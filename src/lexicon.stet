@@ -58,59 +58,59 @@ fn inflect_stem(state: State, build: FromStem) -> Inflected {
   Inflected { class: pattern.class, table }
 }
 
-// `parts` counts the words that have been visited. Its limit also ends a cycle.
-// allow(may-not-terminate): each level adds to `parts`, so there are at most `max_parts` levels.
-fn inflect_part(state: State, id: Str, edit parts: Int) -> Inflected {
-  claim parts >= old parts
+// `visited` counts the words and entries that have been reached. Its limit also ends a cycle.
+// allow(may-not-terminate): each level adds to `visited`, so there are at most `max_parts` levels.
+fn inflect_part(state: State, id: Str, edit visited: Int) -> Inflected {
+  claim visited >= old visited
   claim if succeeds and state.words.row(id) is some(word) {
     sources_of(state).carries_exceptions(word, result.table)
   }
 
   claim if succeeds {
     every depth: Int {
-      if depth >= max_parts - old parts {
+      if depth >= max_parts - old visited {
         sources_of(state).gives_part(id, result.class, result.table, depth)
       }
     }
   }
 
-  parts += 1
-  if parts > max_parts { fail Problem.too_many_parts }
-  if state.words.get(id) is some(word) { return inflect(state, word, edit parts) }
+  visited += 1
+  if visited > max_parts { fail Problem.too_many_parts }
+  if state.words.get(id) is some(word) { return inflect(state, word, edit visited) }
   entry = state.dictionary.get(id) else panic("a compound's part is never removed")
   Inflected { class: entry.class, table: entry.table }
 }
 
 // The table that a word or a dictionary entry gives to its compounds today, if it has one.
 pub fn table_of_part(state: State, id: Str) -> Table? {
-  var parts = 0
-  (inflect_part(state, id, edit parts) catch _ { return none }).table
+  var visited = 0
+  (inflect_part(state, id, edit visited) catch _ { return none }).table
 }
 
-fn inflect_compound(state: State, build: Compound, edit parts: Int) -> Inflected {
+fn inflect_compound(state: State, build: Compound, edit visited: Int) -> Inflected {
   first: Text = match build.first {
     :letters(letters) => letters
     :form_of(form) => {
-      table = inflect_part(state, form.id, edit parts).table
+      table = inflect_part(state, form.id, edit visited).table
       table.get(form.cell)?.first() else fail Problem.no_first_part
     }
   }
 
-  head = inflect_part(state, build.head, edit parts)
+  head = inflect_part(state, build.head, edit visited)
   Inflected { class: head.class, table: inflection.prefixed(first, head.table) }
 }
 
-pub spec fn keeps_exceptions(table: Table, word: Word) -> Bool {
+pub spec fn has_exceptions(table: Table, word: Word) -> Bool {
   every cell, forms in word.exceptions { table.get(cell) == some(forms) }
 }
 
-fn inflect(state: State, word: Word, edit parts: Int) -> Inflected {
-  claim if succeeds { keeps_exceptions(result.table, word) }
+fn inflect(state: State, word: Word, edit visited: Int) -> Inflected {
+  claim if succeeds { has_exceptions(result.table, word) }
   claim if succeeds { sources_of(state).carries_exceptions(word, result.table) }
-  claim parts >= old parts
+  claim visited >= old visited
   claim if succeeds {
     every depth: Int {
-      if depth >= max_parts - old parts {
+      if depth >= max_parts - old visited {
         sources_of(state).gives_word(word, result.class, result.table, depth)
       }
     }
@@ -118,12 +118,12 @@ fn inflect(state: State, word: Word, edit parts: Int) -> Inflected {
 
   Inflected { class, table: regular } = match word.build {
     :stem(build) => inflect_stem(state, build)
-    :compound(build) => inflect_compound(state, build, edit parts)
+    :compound(build) => inflect_compound(state, build, edit visited)
   }
 
   // Without this step, the proof of the class takes a long search.
   prove every depth: Int {
-    if depth >= max_parts - old parts { sources_of(state).word_class(word, depth) == some(class) }
+    if depth >= max_parts - old visited { sources_of(state).word_class(word, depth) == some(class) }
   }
 
   table = inflection.with_exceptions(regular, word.exceptions)
@@ -134,12 +134,12 @@ fn inflect(state: State, word: Word, edit parts: Int) -> Inflected {
 // The word as it would be published now. Fails with a Problem.
 pub fn edition_of(state: State, word: Word) -> Edition {
   // Whatever the patterns say, each exception is in the table as it was entered.
-  claim if succeeds { keeps_exceptions(result.table, word) }
+  claim if succeeds { has_exceptions(result.table, word) }
   claim if succeeds { sources_of(state).carries_exceptions(word, result.table) }
   claim if succeeds { sources_of(state).is_current(word, result) }
 
-  var parts = 0
-  Inflected { class, table } = inflect(state, word, edit parts)
+  var visited = 0
+  Inflected { class, table } = inflect(state, word, edit visited)
   headword = inflection.headword(table) else fail Problem.no_forms
   Edition { headword, class, meaning: word.meaning, table }
 }

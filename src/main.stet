@@ -49,7 +49,7 @@ fn main() {
   http_config.validate(host)
   with saved_state.Store = database.open() {
     members.add_admin_from_env("CHAIR_NAME", "CHAIR_PASSWORD", database, chair_role)
-    upgrade.add_missing_parts()
+    upgrade.add_parts_and_makeups()
     cores.each(config.core_count(port), _ => {
       http.serve(
         host,

@@ -1,13 +1,15 @@
 // The stored data, and the rules that every change to it has to pass. Each subject's types and
 // rules are in a part of this module, in state/.
-part state/grammar, state/rulings, state/corrections
-part state/words
+part state/acceptances
+part state/corrections
 part state/dictionary
 part state/editions
-part state/acceptances
-part state/releases
-part state/parts
+part state/grammar
 part state/indexes
+part state/parts
+part state/releases
+part state/rulings
+part state/words
 
 import codec
 import json { Json }
@@ -79,6 +81,7 @@ pub State is saved_state.Stored {
     // A proof doesn't know that a signed-in caller's id is never "".
     is_allowed = tx.user_id != "" or leaves_drafts(before, after)
     tx.guard_rule("only the committee changes its work", is_allowed)
+
     grammar_rules(before, after, edit tx)
     word_rules(before, after, edit tx)
     dictionary_rules(before, after, edit tx)

@@ -6,7 +6,7 @@ import ./parts
 import ./state { Acceptance, database, State }
 
 // Each word is done once, so a start that's cut short carries on at the next.
-pub fn add_missing_parts() {
+pub fn add_parts_and_makeups() {
   for ids in lacking_parts(database.state()).chunks(100) {
     database.change(rules.no_caller(), (state, _) => add_parts(edit state, ids))
   }

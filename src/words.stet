@@ -197,7 +197,7 @@ fn set_exception(
   new: Exception,
 ) -> Response {
   database.write(request, caller, (state, tx) => {
-    var word = next_revision(state, tx, id)
+    var word = word_to_save(state, tx, id)
 
     // Otherwise a misspelled cell would leave the regular form to be published.
     if not has_cell(state, id, word, cell) {
@@ -212,7 +212,7 @@ fn set_exception(
 
 fn remove_exception(caller: SignedIn<Text>, request: Request, id: Str, cell: Name) -> Response {
   database.write(request, caller, (state, tx) => {
-    var word = next_revision(state, tx, id)
+    var word = word_to_save(state, tx, id)
     _ = error.found(word.exceptions.get(cell))
     word.exceptions.retain((other, _) => other != cell)
 
@@ -222,7 +222,8 @@ fn remove_exception(caller: SignedIn<Text>, request: Request, id: Str, cell: Nam
   })
 }
 
-fn next_revision(state: State, tx: Tx, id: Str) -> Word {
+// The word at its next revision, stamped by this member, for them to edit and save.
+fn word_to_save(state: State, tx: Tx, id: Str) -> Word {
   word = error.found(state.words.get(id))
   Word { ..word, revision: word.revision + 1, saved: Stamp(tx) }
 }

@@ -14,7 +14,7 @@ pub type Build = stem(FromStem) | compound(Compound)
 pub Build is Json { tag = :member("kind") }
 
 // The ids of the words and entries that it's directly made of.
-pub fn Build.parts(self) -> List<Text> {
+pub fn Build.part_ids(self) -> List<Text> {
   :compound(Compound { first, head }) = self else return []
   if first is :form_of(form) { [form.id, head] } else { [head] }
 }
@@ -39,7 +39,7 @@ pub data WordIndexes { part: store.Index<Text>, pattern: store.Index<Text> }
 
 pub WordIndexes is store.Indexes<Text, Word> {
   fn add_keys(edit self, _id: Text, word: Word) {
-    for part in word.build.parts() { @part.add(part) }
+    for part in word.build.part_ids() { @part.add(part) }
     if word.build is :stem(from) { @pattern.add(from.pattern) }
   }
 }
@@ -47,7 +47,7 @@ pub WordIndexes is store.Indexes<Text, Word> {
 pub fn State.has_sources(self, build: Build) -> Bool {
   match build {
     :stem(from) => @patterns.has(from.pattern)
-    :compound(_) => build.parts().all(id => @words.has(id) or @dictionary.has(id))
+    :compound(_) => build.part_ids().all(id => @words.has(id) or @dictionary.has(id))
   }
 }
 
@@ -67,7 +67,7 @@ fn word_rules(before: State, after: State, edit tx: Tx) {
 
   kept_exceptions = tx.keeps_rule(
     "a change to what a word inherits keeps its exceptions",
-    keeps_exceptions(before, after),
+    leaves_exceptions(before, after),
   )
   proved require kept_exceptions
 }
@@ -97,7 +97,7 @@ fn corrects_nothing(before: State, after: State) -> Bool {
     })
 }
 
-fn keeps_exceptions(before: State, after: State) -> Bool {
+fn leaves_exceptions(before: State, after: State) -> Bool {
   corrects_nothing(before, after) or after.words.all_changes(before.words, (_, was, now) => {
     was is none or was?.exceptions == now?.exceptions
   })
