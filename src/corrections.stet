@@ -12,8 +12,9 @@ import ./clashes { Clash }
 import ./errata { Erratum }
 import ./grammar
 import ./paging { Listing, Page }
-import ./state { Correction, database, GrammarEdit, PatternEdit, Stamp, State, VowelChangeEdit }
-import ./words { NewMeaning }
+import ./state {
+  Correction, database, GrammarEdit, PatternEdit, says_something, Stamp, State, VowelChangeEdit,
+}
 
 pub fn add_routes(edit router: http.Router<Text>) {
   router.read("GET /corrections", list)
@@ -193,7 +194,12 @@ fn show(_: SignedIn<Text>, request: Request, number: Int) -> CorrectionView {
   database.read(request, state => view(state, number))
 }
 
-data Proposal is Json { reason: NewMeaning, pattern: PatternEdit?, vowel_change: VowelChangeEdit? }
+type ReasonText = Text where 1 <= it.char_count() <= 2_000
+
+type Reason = ReasonText
+  where says_something(it), "must have more than white space and control characters"
+
+data Proposal is Json { reason: Reason, pattern: PatternEdit?, vowel_change: VowelChangeEdit? }
 
 fn Proposal.change(self) -> GrammarEdit {
   match (@pattern, @vowel_change) {

@@ -7,7 +7,7 @@ import ./clashes
 import ./inflection
 import ./lexicon
 import ./spelling { Form }
-import ./state { Acceptance, ClashAcceptance, database, says_something, Stamp }
+import ./state { Acceptance, database, Ruling, says_something, Stamp }
 import ./words
 
 pub fn add_routes(edit router: http.Router<Text>) {
@@ -53,14 +53,14 @@ type Reason = Text
   where says_something(it) and it.char_count() <= 2_000,
     "must be 1 to 2,000 characters, and not blank"
 
-data Ruling is Json { clashes: NamedClashes, reason: Reason, fingerprint: Text? }
+data NewRuling is Json { clashes: NamedClashes, reason: Reason, fingerprint: Text? }
 
-fn accept_clashes(chair: Staff<Text>, request: Request, id: Str, ruling: Ruling) -> Response {
+fn accept_clashes(chair: Staff<Text>, request: Request, id: Str, new: NewRuling) -> Response {
   database.write(request, chair, (state, tx) => {
-    edition = lexicon.edition_as_seen(state, id, ruling.fingerprint)
+    edition = lexicon.edition_as_seen(state, id, new.fingerprint)
     current = Set.of(clashes.of(state, id, edition).map(clash => (clash.other, clash.form)))
     own = inflection.cells_by_key(edition.table)
-    for i, named in ruling.clashes {
+    for i, named in new.clashes {
       form = spelling.key_of(named.form)
       if not current.has((named.other, form)) {
         refusal = error.conflict("The word has no such clash.", code: "no_such_clash")
@@ -69,14 +69,10 @@ fn accept_clashes(chair: Staff<Text>, request: Request, id: Str, ruling: Ruling)
 
       cells = own.get(form) else panic("a word has the form that it clashes in")
       if not state.is_clash_accepted(id, named.other, form, edition, cells) {
-        number = state.clash_acceptances.count_under((id, named.other, form)) + 1
-        record = ClashAcceptance {
-          reason: ruling.reason,
-          stamp: Stamp(tx),
-          seen: edition.usage(cells),
-        }
+        number = state.rulings.count_under((id, named.other, form)) + 1
+        ruling = Ruling { reason: new.reason, stamp: Stamp(tx), seen: edition.usage(cells) }
 
-        state.clash_acceptances.insert((id, named.other, form, number), record)
+        state.rulings.insert((id, named.other, form, number), ruling)
       }
     }
 

@@ -45,7 +45,7 @@ pub type State {
   pub acceptances: store.Table<Text, Acceptance, store.InMemory, ByForm> = store.Table(),
 
   // By the word, the other word, the form's key and the ruling's number from 1.
-  pub clash_acceptances: store.Table<(Text, Text, Text, Int), ClashAcceptance> = store.Table(),
+  pub rulings: store.Table<(Text, Text, Text, Int), Ruling> = store.Table(),
 
   // By their numbers from 1. The last number is kept, since its correction may be withdrawn.
   pub corrections: store.Table<Int, Correction> = store.Table(),
@@ -64,7 +64,9 @@ pub type State {
   pub published_parts: store.Table<Text, List<Part>> = store.Table(),
 }
 
-pub State is store.Tables { clash_acceptances as store.key_version(2, by: first_ruling) }
+pub State is store.Tables {
+  rulings as store.named("clash_acceptances").key_version(2, by: first_ruling)
+}
 
 // In version 1, a clash had at most one ruling.
 fn first_ruling(clash: (Text, Text, Text)) -> (Text, Text, Text, Int)? {
@@ -104,7 +106,7 @@ fn leaves_drafts(before: State, after: State) -> Bool {
     corrections,
     last_correction,
     corrected_words,
-    clash_acceptances: _,
+    rulings: _,
     published: _,
     batches: _,
     releases: _,

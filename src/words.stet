@@ -36,25 +36,19 @@ pub data WordView is Json {
   orphan_cells: List<Text>,
   accepted: Stamp?,
   clashes: List<Clash>,
-  clash_acceptances: List<ClashRecord>,
+  clash_acceptances: List<RulingView>,
 }
 
-pub data ClashRecord is Json {
-  form: Text,
-  other: Text,
-  reason: Text,
-  accepted: Stamp,
-  counts: Bool,
-}
+pub data RulingView is Json { form: Text, other: Text, reason: Text, accepted: Stamp, counts: Bool }
 
 // None of them counts while the word has no table, or lacks its form.
-fn clash_records(state: State, id: Str, edition: Edition?) -> List<ClashRecord> {
+fn ruling_views(state: State, id: Str, edition: Edition?) -> List<RulingView> {
   own = edition.map(current => inflection.cells_by_key(current.table))
-  state.clash_acceptances.all().under(id).to_list().map((((_, other, form, _), record)) => {
+  state.rulings.all().under(id).to_list().map((((_, other, form, _), ruling)) => {
     counts = edition is some(current)
       and own?.get(form) is some(cells)
-      and record.counts_for(current, cells)
-    ClashRecord { form, other, reason: record.reason, accepted: record.stamp, counts }
+      and ruling.counts_for(current, cells)
+    RulingView { form, other, reason: ruling.reason, accepted: ruling.stamp, counts }
   })
 }
 
@@ -77,7 +71,7 @@ pub fn view(state: State, id: Str) -> WordView {
     orphan_cells: lexicon.orphan_cells(state, word, draft),
     accepted: if is_accepted { state.acceptances.get(id)?.stamp } else { none },
     clashes: if edition is some(current) { clashes.of(state, id, current) } else { [] },
-    clash_acceptances: clash_records(state, id, edition),
+    clash_acceptances: ruling_views(state, id, edition),
   }
 }
 
@@ -123,7 +117,7 @@ fn save(edit state: State, id: Str, word: Word) {
   if lexicon.draft_of(state, word) is :broken(problem) { fail problem.to_error() }
 }
 
-pub type NewMeaning = Meaning
+type NewMeaning = Meaning
   where says_something(it), "must have more than white space and control characters"
 
 data Proposal is Json { build: Build, meaning: NewMeaning }

@@ -10,10 +10,10 @@ pub fn Edition.usage(self, cells: [Text]) -> Usage {
 
 // The chair's acceptance that a word shares one form with one other word. Those that were saved
 // before `seen` was recorded never count.
-pub data ClashAcceptance { reason: Text, stamp: Stamp, seen: Usage? = none }
+pub data Ruling { reason: Text, stamp: Stamp, seen: Usage? = none }
 
 // Whether the chair saw this headword, class and meaning, with the form in the same cells.
-spec fn ClashAcceptance.is_about(self, edition: Edition, key: Str) -> Bool {
+spec fn Ruling.is_about(self, edition: Edition, key: Str) -> Bool {
   @seen is some(seen)
     and seen.headword == edition.headword
     and seen.class == edition.class
@@ -25,7 +25,7 @@ spec fn are_cells_with(table: Table, key: Str, cells: [Text]) -> Bool {
   every cell: Text { cells.has(cell) == is_in_cell(table, key, cell) }
 }
 
-pub fn ClashAcceptance.counts_for(self, edition: Edition, cells: [Text]) -> Bool {
+pub fn Ruling.counts_for(self, edition: Edition, cells: [Text]) -> Bool {
   claim every key: Text {
     if are_cells_with(edition.table, key, cells) { result == @is_about(edition, key) }
   }
@@ -51,8 +51,7 @@ spec fn State.has_ruling(self, id: Str, other: Str, key: Str, edition: Edition) 
   opaque
 
   any number: Int {
-    @clash_acceptances.row((id, other, key, number)) is some(ruling)
-      and ruling.is_about(edition, key)
+    @rulings.row((id, other, key, number)) is some(ruling) and ruling.is_about(edition, key)
   }
 }
 
@@ -67,18 +66,17 @@ pub fn State.is_clash_accepted(
   proved require are_cells_with(edition.table, key, cells)
   claim result == @has_ruling(id, other, key, edition)
 
-  rows = @clash_acceptances.all().under((id, other, key)).to_list()
+  rows = @rulings.all().under((id, other, key)).to_list()
   for at, (row_key, ruling) in rows {
     invariant every i in 0..at { not rows[i].1.is_about(edition, key) }
 
     prove row_key == (id, other, key, row_key.3)
-    prove @clash_acceptances.row((id, other, key, row_key.3)) is some(found)
-      and identical(found, ruling)
+    prove @rulings.row((id, other, key, row_key.3)) is some(found) and identical(found, ruling)
     if ruling.counts_for(edition, cells) { return true }
   }
 
   prove every number: Int {
-    if @clash_acceptances.row((id, other, key, number)) is some(ruling) {
+    if @rulings.row((id, other, key, number)) is some(ruling) {
       any (_, same) in rows { identical(same, ruling) }
     }
   }
@@ -120,10 +118,7 @@ pub fn State.is_cleared(self, id: Str, edition: Edition) -> Bool {
 
 fn ruling_rules(before: State, after: State, edit tx: Tx) {
   is_chair = is_by_chair(tx)
-  chair_accepts = after.clash_acceptances.all_changes(
-    before.clash_acceptances,
-    (_, was, _) => is_chair and was is none,
-  )
+  chair_accepts = after.rulings.all_changes(before.rulings, (_, was, _) => is_chair and was is none)
   kept_rulings =
     tx.keeps_rule("only the chair accepts a clash, and the record stays", chair_accepts)
   proved require kept_rulings
@@ -148,6 +143,6 @@ fn publishes_cleared(before: State, after: State) -> Bool {
 // `publishes_cleared` looks at the state after a release, so the release mustn't tamper with that.
 fn clears_beforehand(before: State, after: State) -> Bool {
   after.published.all_changes(before.published, (_, _, _) => false)
-    or (after.clash_acceptances.all_changes(before.clash_acceptances, (_, _, _) => false)
+    or (after.rulings.all_changes(before.rulings, (_, _, _) => false)
       and after.dictionary.all_old_rows(before.dictionary, _ => false))
 }

@@ -1,8 +1,8 @@
 import ../fixtures { edition, publish, put_entry, stamp }
 
 fn accept_clash(edit state: State, other: Str, form: Str, reason: Str = "rare") {
-  ruling = ClashAcceptance { reason, stamp: stamp(), seen: edition("öl").usage(["NFET"]) }
-  state.clash_acceptances.put(("w", other, form, 1), ruling)
+  ruling = Ruling { reason, stamp: stamp(), seen: edition("öl").usage(["NFET"]) }
+  state.rulings.put(("w", other, form, 1), ruling)
 }
 
 test "only the chair accepts a clash, and the record stays" {
@@ -12,8 +12,7 @@ test "only the chair accepts a clash, and the record stays" {
   expect refusal(before, :member, state => accept_clash(edit state, "d", "öl")) == rule
   accept_clash(edit before, "d", "öl")
   expect refusal(before, :chair, state => accept_clash(edit state, "d", "öl", "other")) == rule
-  expect refusal(before, :chair, state => state.clash_acceptances.remove(("w", "d", "öl", 1)))
-    == rule
+  expect refusal(before, :chair, state => state.rulings.remove(("w", "d", "öl", 1))) == rule
 }
 
 test "no word is released with a clash that the chair hasn't accepted" {
@@ -48,8 +47,8 @@ test "a ruling clears only the word that it was about" {
 
   for seen in others + [some(usage)] {
     expect refusal(before, :chair, state => publish(edit state, "w", edition("öl"))) == rule
-    key = ("w", "x", "öl", before.clash_acceptances.size() + 1)
-    before.clash_acceptances.insert(key, ClashAcceptance { reason: "rare", stamp: stamp(), seen })
+    key = ("w", "x", "öl", before.rulings.size() + 1)
+    before.rulings.insert(key, Ruling { reason: "rare", stamp: stamp(), seen })
   }
 
   expect refusal(before, :chair, state => publish(edit state, "w", edition("öl"))) is none
