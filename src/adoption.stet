@@ -6,7 +6,7 @@ import ./grammar
 import ./inflection { CellChange, Table }
 import ./inheritance { sources_of }
 import ./lexicon { Draft, Status }
-import ./state { Acceptance, Edition, GrammarEdit, Stamp, State }
+import ./state { Acceptance, Candidate, Edition, GrammarEdit, Makeup, Stamp, State, Word }
 
 fn patterns_reached(state: State, change: GrammarEdit) -> List<Text> {
   match change {
@@ -37,11 +37,18 @@ fn heirs(state: State, change: GrammarEdit) -> List<Text> {
 // A word's drafts, before and after an edit that changes it.
 pub data Changed { was: Draft, now: Draft }
 
-// Whether each draft that has a table is the word with the forms that it inherits in that state.
+// Whether a draft that has a table is the word, with the forms that it inherits in that state.
+spec fn is_draft_of(state: State, word: Word, draft: Draft) -> Bool {
+  if draft is :ready(candidate) {
+    sources_of(state).is_current(word, candidate.edition)
+      and candidate.makeup == word.build.makeup()
+  }
+}
+
 spec fn are_drafts(before: State, after: State, id: Str, drafts: Changed) -> Bool {
   before.words.row(id) is some(word)
-    and (if drafts.was is :ready(was) { sources_of(before).is_current(word, was) })
-    and (if drafts.now is :ready(now) { sources_of(after).is_current(word, now) })
+    and is_draft_of(before, word, drafts.was)
+    and is_draft_of(after, word, drafts.now)
 }
 
 fn changed_words(before: State, after: State, ids: [Text]) -> Map<Text, Changed> {
@@ -65,13 +72,13 @@ spec fn earns_acceptance(before: State, id: Str, drafts: Changed) -> Bool {
     and not before.is_as_published(id, now)
 }
 
-fn edition_to_accept(before: State, id: Str, drafts: Changed) -> Edition? {
+fn candidate_to_accept(before: State, id: Str, drafts: Changed) -> Candidate? {
   claim (result is not none) == earns_acceptance(before, id, drafts)
-  claim if result is some(edition) { drafts.now is :ready(now) and identical(edition, now) }
+  claim if result is some(candidate) { drafts.now is :ready(now) and identical(candidate, now) }
 
   if lexicon.status_of(before, id, drafts.was) is :proposed | :erratum_drafted { return none }
-  edition = try drafts.now.edition()
-  if before.is_published(id, edition) { none } else { edition }
+  :ready(candidate) = drafts.now else return none
+  if before.is_published(id, candidate) { none } else { candidate }
 }
 
 // Makes the edit and records the acceptances. Returns the words that it changed, in order of id.
@@ -94,7 +101,7 @@ pub fn carry_out(edit state: State, change: GrammarEdit, stamp: Stamp) -> Map<Te
         state.acceptances.row(id) is some(row)
           and row.stamp == stamp
           and drafts.now is :ready(now)
-          and identical(row.edition, now)
+          and identical(row.edition, now.edition)
           and state.words.row(id) is some(word)
           and row.makeup == some(word.build.makeup())
       } else {
@@ -107,8 +114,8 @@ pub fn carry_out(edit state: State, change: GrammarEdit, stamp: Stamp) -> Map<Te
   grammar.save(edit state, change, stamp)
   changed = changed_words(before, state, heirs(before, change))
   for id, drafts in changed {
-    edition = edition_to_accept(before, id, drafts) else continue
-    state.acceptances.put(id, Acceptance { edition, stamp, makeup: before.makeup_of(id) })
+    candidate = candidate_to_accept(before, id, drafts) else continue
+    state.acceptances.put(id, Acceptance(candidate, stamp))
   }
 
   changed
@@ -122,7 +129,7 @@ pub fn rehearse(state: State, change: GrammarEdit) -> (State, Map<Text, Changed>
   (after, changed)
 }
 
-pub data Previewed is Json {
+pub data Previewed {
   id: Text,
   changes: List<CellChange>,
   status: Status,
@@ -130,12 +137,19 @@ pub data Previewed is Json {
   problem: Text?,
   orphan_cells: List<Text>,
   clashes: List<Clash>,
+  makeup: Makeup = :stem,
 }
+
+pub Previewed is Json { skip makeup }
+
+// What this adds to its correction's fingerprint. Members aren't sent the makeup, but an adoption's
+// acceptance covers it.
+pub fn Previewed.spelled_out(self) -> Text { json.encode(self) + @makeup.spelled_out() }
 
 // As in an erratum, a word that's left with no table has a `problem` in place of `changes`.
 fn Changed.cells(self) -> List<CellChange> {
   :ready(now) = @now else return []
-  inflection.changes(@was.edition()?.table else Table(), now.table)
+  inflection.changes(@was.edition()?.table else Table(), now.edition.table)
 }
 
 pub fn preview(after: State, id: Str, drafts: Changed) -> Previewed {
@@ -149,5 +163,6 @@ pub fn preview(after: State, id: Str, drafts: Changed) -> Previewed {
     problem: drafts.now.problem(),
     orphan_cells: lexicon.orphan_cells(after, word, drafts.now),
     clashes: if edition is some(now) { clashes.of(after, id, now) } else { [] },
+    makeup: word.build.makeup(),
   }
 }

@@ -202,11 +202,12 @@ fn refuse_clashes(state: State, words: [Chosen]) {
 
 fn publish(edit state: State, batch: Int, chosen: Chosen) {
   id = chosen.id
-  edition = lexicon.edition_as_seen(state, id, chosen.fingerprint)
-  if not state.is_accepted(id, edition) {
+  candidate = lexicon.candidate_as_seen(state, id, chosen.fingerprint)
+  if not state.is_accepted(id, candidate) {
     fail error.conflict("The committee hasn't accepted it as it is now.", code: "not_accepted")
   }
 
+  edition = take candidate.edition
   accepted = state.acceptances.get(id)?.stamp else panic("it's accepted")
   replaces = state.published.get(id)?.edition
   state.releases.insert((batch, id), Release { edition, replaces, accepted })

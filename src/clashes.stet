@@ -38,8 +38,9 @@ fn rivals(state: State, keys: [Text]) -> List<Rival> {
   }
 
   for (id, word) in state.words.get_all(accepted.keys()) {
-    if lexicon.draft_of(state, word) is :ready(edition) and state.is_accepted(id, edition) {
-      found.push(Rival { id, source: :accepted, headword: edition.headword, table: edition.table })
+    if lexicon.draft_of(state, word) is :ready(candidate) and state.is_accepted(id, candidate) {
+      Edition { headword, table, .. } = candidate.edition
+      found.push(Rival { id, source: :accepted, headword, table })
     }
   }
 

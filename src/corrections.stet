@@ -56,9 +56,9 @@ fn Digest.new(number: Int) -> Digest {
   Digest { hash }
 }
 
-fn Digest.add<T: Json>(edit self, item: T) {
+fn Digest.add(edit self, item: Str) {
   @word_count += 1
-  @hash.add(json.encode(item))
+  @hash.add(item)
 }
 
 fn Digest.fingerprint(self) -> Text { codec.hex(@hash.digest()[..16]) }
@@ -66,10 +66,7 @@ fn Digest.fingerprint(self) -> Text { codec.hex(@hash.digest()[..16]) }
 fn preview_digest(after: State, number: Int, changed: Map<Text, Changed>) -> Digest {
   var digest = Digest(number)
   for id, drafts in changed {
-    digest.add(adoption.preview(after, id, drafts))
-
-    // A preview doesn't show a word's parts, but an adoption's acceptance covers them.
-    digest.hash.add(after.makeup_of(id).spelled_out())
+    digest.add(adoption.preview(after, id, drafts).spelled_out())
   }
 
   digest
@@ -85,9 +82,8 @@ fn waiting_erratum(state: State, id: Str, batch: Int) -> Erratum? {
 
   claim if result is some(erratum) { erratum.id == id }
 
-  publication = state.published.get(id) else panic("a published word is never removed")
-  if publication.batch != batch { return none }
-  errata.erratum_for(state, id, publication.edition)
+  last = state.published.get(id)?.batch else panic("a published word is never removed")
+  if last == batch { errata.erratum_for(state, id) } else { none }
 }
 
 fn waiting_errata(state: State, number: Int) -> List<Erratum> {
@@ -127,7 +123,7 @@ fn with_clashes(state: State, erratum: Erratum) -> Waiting {
 
 fn errata_digest(state: State, number: Int, listed: [Erratum]) -> Digest {
   var digest = Digest(number)
-  for erratum in listed { digest.add(with_clashes(state, erratum)) }
+  for erratum in listed { digest.add(json.encode(with_clashes(state, erratum))) }
   digest
 }
 

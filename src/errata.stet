@@ -24,39 +24,42 @@ pub data Erratum is Json {
   orphan_cells: List<Text>,
 }
 
-pub fn erratum_for(state: State, id: Str, published: Edition) -> Erratum? {
-  // A word has an erratum unless it would come out just as it was published, parts included.
+pub fn erratum_for(state: State, id: Str) -> Erratum? {
+  // A word has an erratum unless it would come out just as it was published.
   claim state.words.row(id) is some(word)
     and (result is none)
-      == (lexicon.draft_of(state, word) is :ready(now)
-        and now.reads_as(published)
-        and state.published_parts.row(id) is some(parts)
-        and word.build.is_made_of(parts))
+      == (lexicon.draft_of(state, word) is :ready(now) and state.is_as_published(id, now))
 
   // If it has none, readers have the forms that it inherits today.
   claim if result is none {
-    state.words.row(id) is some(word) and sources_of(state).is_current(word, published)
+    state.words.row(id) is some(word)
+      and state.published.row(id) is some(row)
+      and sources_of(state).is_current(word, row.edition)
   }
 
   claim if result is some(erratum) {
     erratum.id == id
-      and identical(erratum.published, published)
+      and state.published.row(id) is some(row)
+      and identical(erratum.published, row.edition)
       and (erratum.corrected is none) == (erratum.problem is not none)
   }
 
   claim if result is some(erratum) and erratum.corrected is some(now) {
     state.words.row(id) is some(word)
       and sources_of(state).is_current(word, now)
-      and inflection.lists_changes(erratum.changes, published.table, now.table)
+      and inflection.lists_changes(erratum.changes, erratum.published.table, now.table)
   }
 
   word = state.words.get(id) else panic("a published word is never removed")
   draft = lexicon.draft_of(state, word)
+  status = lexicon.status_of(state, id, draft)
+  if status is :published { return none }
+
+  published = state.published.get(id)?.edition else panic("it's asked only of a published word")
   corrected = draft.edition()
-  if corrected == some(published) and state.has_its_published_parts(id) { return none }
   Erratum {
     id,
-    status: lexicon.status_of(state, id, draft),
+    status,
     changes: if corrected is some(now) {
       inflection.changes(published.table, now.table)
     } else {
@@ -64,7 +67,7 @@ pub fn erratum_for(state: State, id: Str, published: Edition) -> Erratum? {
     },
     published,
     corrected,
-    fingerprint: corrected?.fingerprint(word.build.makeup()),
+    fingerprint: draft.fingerprint(),
     problem: draft.problem(),
     orphan_cells: lexicon.orphan_cells(state, word, draft),
   }
@@ -72,31 +75,21 @@ pub fn erratum_for(state: State, id: Str, published: Edition) -> Erratum? {
 
 // Whatever a correction edits, a published word that had no erratum gets one if the correction
 // changes its edition or its makeup or leaves it with no table, and otherwise gets none.
-pub proof fn drafts_for_just_what_changes(
-  before: State,
-  after: State,
-  id: Str,
-  published: Edition,
-) {
+pub proof fn drafts_for_just_what_changes(before: State, after: State, id: Str) {
+  require identical(after.published.row(id), before.published.row(id))
   require identical(after.published_parts, before.published_parts)
-  claim if erratum_for(before, id, published) returns none
-      and erratum_for(after, id, published) returns drafted {
+  claim if erratum_for(before, id) returns none and erratum_for(after, id) returns drafted {
     before.words.row(id) is some(old_word)
       and after.words.row(id) is some(new_word)
       and lexicon.draft_of(before, old_word) is :ready(was)
       and (drafted is none)
-        == (lexicon.draft_of(after, new_word) is :ready(now)
-          and now.reads_as(was)
-          and new_word.build.makeup() == old_word.build.makeup())
+        == (lexicon.draft_of(after, new_word) is :ready(now) and now.reads_as(was))
   }
 }
 
 // A proof can't tell which rows are on which page, so only tests show that none is left out.
 fn list(_: SignedIn<Text>, request: Request, page: Page) -> Listing<Erratum> {
   database.read(request, state => {
-    Listing(
-      state.published.all()
-        .page(page.from, page.limit, (id, row) => erratum_for(state, id, row.edition))
-    )
+    Listing(state.published.all().page(page.from, page.limit, (id, _) => erratum_for(state, id)))
   })
 }

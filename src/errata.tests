@@ -15,7 +15,7 @@ fn corrected(build: Build, was: Str) -> Text? {
 
   publish(edit state, "w", edition(was))
   state.published_parts.put("w", parts.of(state, build, edition(was)))
-  erratum_for(state, "w", edition(was))?.corrected?.headword
+  erratum_for(state, "w")?.corrected?.headword
 }
 
 test "a word that was published under another headword than its nominative has an erratum" {
@@ -26,7 +26,7 @@ test "a word that was published under another headword than its nominative has a
   table = json.decode<Table>(`{"ÞFET":["tölvu"],"NFET":["tölva"]}`)
   was = Edition { headword: "tölvu", class: :feminine, meaning: "a thing", table }
   publish(edit state, "w", was)
-  expect erratum_for(state, "w", was)?.corrected?.headword == "tölva"
+  expect erratum_for(state, "w")?.corrected?.headword == "tölva"
 }
 
 test "a word that was published with misplaced capitals has an erratum" {

@@ -5,7 +5,7 @@ import json { Json }
 import ./inflection { Table, WordClass }
 import ./inheritance { sources_of }
 import ./spelling { Letters }
-import ./state { Build, Compound, Edition, FromStem, State, Word }
+import ./state { Build, Candidate, Compound, Edition, FromStem, State, Word }
 import ./vowels
 
 // Why a word has no table. An edit that would leave its own word like this is refused, but a
@@ -132,38 +132,46 @@ fn inflect(state: State, word: Word, edit visited: Int) -> Inflected {
 }
 
 // The word as it would be published now. Fails with a Problem.
-pub fn edition_of(state: State, word: Word) -> Edition {
+pub fn candidate_of(state: State, word: Word) -> Candidate {
   // Whatever the patterns say, each exception is in the table as it was entered.
-  claim if succeeds { has_exceptions(result.table, word) }
-  claim if succeeds { sources_of(state).carries_exceptions(word, result.table) }
-  claim if succeeds { sources_of(state).is_current(word, result) }
+  claim if succeeds { has_exceptions(result.edition.table, word) }
+  claim if succeeds {
+    sources_of(state).carries_exceptions(word, result.edition.table)
+  }
+
+  claim if succeeds { sources_of(state).is_current(word, result.edition) }
+  claim if succeeds { result.makeup == word.build.makeup() }
 
   var visited = 0
   Inflected { class, table } = inflect(state, word, edit visited)
   headword = inflection.headword(table) else fail Problem.no_forms
-  Edition { headword, class, meaning: word.meaning, table }
+  word.going_out_as(Edition { headword, class, meaning: word.meaning, table })
 }
 
 // The same, for a decision on a word. If the decision names the fingerprint that its maker read,
 // this fails if the word has changed since.
-pub fn edition_as_seen(state: State, id: Str, fingerprint: Str?) -> Edition {
+pub fn candidate_as_seen(state: State, id: Str, fingerprint: Str?) -> Candidate {
   word = error.found(state.words.get(id))
-  edition = edition_of(state, word) catch problem { fail problem.to_error() }
-  if fingerprint is some(seen) and edition.fingerprint(word.build.makeup()) != seen {
+  candidate = candidate_of(state, word) catch problem { fail problem.to_error() }
+  if fingerprint is some(seen) and candidate.fingerprint() != seen {
     fail error.conflict("The word has changed. Read it again.", code: "out_of_date")
   }
 
-  edition
+  candidate
 }
 
-pub type Draft = ready(Edition) | broken(Problem)
+pub type Draft = ready(Candidate) | broken(Problem)
 
 pub fn draft_of(state: State, word: Word) -> Draft {
-  :ready(edition_of(state, word) catch problem { return :broken(problem) })
+  :ready(candidate_of(state, word) catch problem { return :broken(problem) })
 }
 
 pub fn Draft.edition(self) -> Edition? {
-  if self is :ready(edition) { edition } else { none }
+  if self is :ready(candidate) { candidate.edition } else { none }
+}
+
+pub fn Draft.fingerprint(self) -> Text? {
+  if self is :ready(candidate) { candidate.fingerprint() } else { none }
 }
 
 pub fn Draft.problem(self) -> Text? {
@@ -188,9 +196,9 @@ fn regular_cells(state: State, build: Build) -> Set<Text> {
 
 // The cells of the word's draft that only an exception keeps, be it the word's own or a head's.
 pub fn orphan_cells(state: State, word: Word, draft: Draft) -> List<Text> {
-  :ready(edition) = draft else return []
+  :ready(candidate) = draft else return []
   regular = regular_cells(state, word.build)
-  edition.table.keys().filter(cell => not regular.has(cell))
+  candidate.edition.table.keys().filter(cell => not regular.has(cell))
 }
 
 pub type Status = proposed | accepted | published | erratum_drafted | erratum_accepted
@@ -203,9 +211,9 @@ pub fn status_of(state: State, id: Str, draft: Draft) -> Status {
   claim (result is :accepted | :erratum_accepted) == (is_as_accepted and not is_as_published)
   claim (result is :proposed | :accepted) == (state.published.row(id) is none)
 
-  if draft is :ready(edition) {
-    if state.is_published(id, edition) { return :published }
-    if state.is_accepted(id, edition) {
+  if draft is :ready(candidate) {
+    if state.is_published(id, candidate) { return :published }
+    if state.is_accepted(id, candidate) {
       return if state.published.has(id) { :erratum_accepted } else { :accepted }
     }
   }

@@ -20,17 +20,13 @@ data Seen is Json { fingerprint: Text }
 
 fn accept(caller: SignedIn<Text>, request: Request, id: Str, seen: Seen) -> Response {
   database.write(request, caller, (state, tx) => {
-    edition = lexicon.edition_as_seen(state, id, seen.fingerprint)
-    if state.is_published(id, edition) {
+    candidate = lexicon.candidate_as_seen(state, id, seen.fingerprint)
+    if state.is_published(id, candidate) {
       fail error.conflict("The word is already published as it is.", code: "published")
     }
 
-    if not state.is_accepted(id, edition) {
-      state.acceptances.put(id, Acceptance {
-        edition,
-        stamp: Stamp(tx),
-        makeup: state.makeup_of(id),
-      })
+    if not state.is_accepted(id, candidate) {
+      state.acceptances.put(id, Acceptance(candidate, Stamp(tx)))
     }
 
     http.json_of(200, words.view(state, id))
@@ -57,7 +53,7 @@ data NewRuling is Json { clashes: NamedClashes, reason: Reason, fingerprint: Tex
 
 fn accept_clashes(chair: Staff<Text>, request: Request, id: Str, new: NewRuling) -> Response {
   database.write(request, chair, (state, tx) => {
-    edition = lexicon.edition_as_seen(state, id, new.fingerprint)
+    edition = lexicon.candidate_as_seen(state, id, new.fingerprint).edition
     current = Set.of(clashes.of(state, id, edition).map(clash => (clash.other, clash.form)))
     own = inflection.cells_by_key(edition.table)
     for i, named in new.clashes {

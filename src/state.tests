@@ -60,11 +60,8 @@ fn with_compound() -> State {
 }
 
 fn accept(edit state: State, id: Str, form: Str) {
-  state.acceptances.put(id, Acceptance {
-    edition: edition(form),
-    stamp: stamp(),
-    makeup: state.makeup_of(id),
-  })
+  candidate = Candidate { edition: edition(form), makeup: state.makeup_of(id) }
+  state.acceptances.put(id, Acceptance(candidate, stamp()))
 }
 
 // The word "w" is accepted as "öl".

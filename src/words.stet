@@ -56,7 +56,7 @@ pub fn view(state: State, id: Str) -> WordView {
   word = error.found(state.words.get(id))
   draft = lexicon.draft_of(state, word)
   edition = draft.edition()
-  is_accepted = edition is some(current) and state.is_accepted(id, current)
+  is_accepted = draft is :ready(candidate) and state.is_accepted(id, candidate)
   WordView {
     id,
     status: lexicon.status_of(state, id, draft),
@@ -66,7 +66,7 @@ pub fn view(state: State, id: Str) -> WordView {
     revision: word.revision,
     saved: word.saved,
     edition,
-    fingerprint: edition?.fingerprint(word.build.makeup()),
+    fingerprint: draft.fingerprint(),
     problem: draft.problem(),
     orphan_cells: lexicon.orphan_cells(state, word, draft),
     accepted: if is_accepted { state.acceptances.get(id)?.stamp } else { none },
@@ -91,12 +91,11 @@ fn list(_: SignedIn<Text>, request: Request, page: Page, filter: Filter) -> List
       draft = lexicon.draft_of(state, word)
       status = lexicon.status_of(state, id, draft)
       if filter.status is some(wanted) and status != wanted { return none }
-      edition = draft.edition()
       Summary {
         id,
         status,
-        headword: edition?.headword,
-        fingerprint: edition?.fingerprint(word.build.makeup()),
+        headword: draft.edition()?.headword,
+        fingerprint: draft.fingerprint(),
         problem: draft.problem(),
       }
     }))
@@ -179,8 +178,8 @@ data Exception is Json { forms: Variants }
 // A published cell counts, so that an exception can keep one that a correction has dropped.
 fn has_cell(state: State, id: Str, word: Word, cell: Str) -> Bool {
   if state.published.get(id) is some(row) and row.edition.table.has(cell) { return true }
-  edition = lexicon.edition_of(state, word) catch problem { fail problem.to_error() }
-  edition.table.has(cell)
+  candidate = lexicon.candidate_of(state, word) catch problem { fail problem.to_error() }
+  candidate.edition.table.has(cell)
 }
 
 fn set_exception(

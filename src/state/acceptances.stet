@@ -5,21 +5,24 @@ part of state
 // makeup. One that an earlier build saved has no makeup until upgrade.stet adds it.
 pub data Acceptance { edition: Edition, stamp: Stamp, makeup: Makeup? = none }
 
-// Whether the committee accepted the word in this edition, with the parts that it's made of now.
-pub spec fn State.is_as_accepted(self, id: Str, edition: Edition) -> Bool {
-  @acceptances.row(id) is some(row)
-    and row.edition.reads_as(edition)
-    and @words.row(id) is some(word)
-    and row.makeup == some(word.build.makeup())
+pub fn Acceptance.new(take candidate: Candidate, stamp: Stamp) -> Acceptance {
+  Candidate { edition, makeup } = take candidate
+  Acceptance { edition, stamp, makeup }
 }
 
-pub fn State.is_accepted(self, id: Str, edition: Edition) -> Bool {
-  claim result == @is_as_accepted(id, edition)
+// Whether the committee accepted the word in this edition and with this makeup.
+pub spec fn State.is_as_accepted(self, id: Str, candidate: Candidate) -> Bool {
+  @acceptances.row(id) is some(row)
+    and row.edition.reads_as(candidate.edition)
+    and row.makeup == some(candidate.makeup)
+}
+
+pub fn State.is_accepted(self, id: Str, candidate: Candidate) -> Bool {
+  claim result == @is_as_accepted(id, candidate)
 
   @acceptances.get(id) is some(acceptance)
-    and acceptance.edition == edition
-    and @words.get(id) is some(word)
-    and acceptance.makeup == some(word.build.makeup())
+    and acceptance.edition == candidate.edition
+    and acceptance.makeup == some(candidate.makeup)
 }
 
 fn acceptance_rules(before: State, after: State, edit tx: Tx) {

@@ -29,9 +29,23 @@ pub fn Makeup.spelled_out(self) -> Text {
   json.encode(Build.compound(compound))
 }
 
-// A decision names this, so that it's about the edition and the parts that its maker saw. As with
-// `==`, the order of the cells doesn't count.
-pub fn Edition.fingerprint(self, makeup: Makeup) -> Text {
-  table = Map.of(@table.keys().sorted(), cell => (cell, @table[cell]))
-  codec.hex(sha256.sha256(json.encode(Edition { ..self, table }) + makeup.spelled_out())[..16])
+// A word as it would go out: the edition that readers get, and what it's made of. This is what's
+// accepted and released, and what's compared to see whether a word has changed.
+pub data Candidate { edition: Edition, makeup: Makeup }
+
+pub fn Word.going_out_as(self, take edition: Edition) -> Candidate {
+  Candidate { edition, makeup: @build.makeup() }
+}
+
+// Whether nothing differs but the order of the cells.
+pub spec fn Candidate.reads_as(self, other: Candidate) -> Bool {
+  @edition.reads_as(other.edition) and @makeup == other.makeup
+}
+
+// A decision names this, so that it's about the candidate that its maker saw. As with `==`, the
+// order of the cells doesn't count.
+pub fn Candidate.fingerprint(self) -> Text {
+  table = Map.of(@edition.table.keys().sorted(), cell => (cell, @edition.table[cell]))
+  spelled_out = json.encode(Edition { ..@edition, table }) + @makeup.spelled_out()
+  codec.hex(sha256.sha256(spelled_out)[..16])
 }

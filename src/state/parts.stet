@@ -7,7 +7,7 @@ part of state
 pub data Part { text: Text?, cell: Text? = none, source: Text? = none }
 
 // Whether these are just its first part and its head, each with the id and the cell that it names.
-pub fn Build.is_made_of(self, parts: [Part]) -> Bool {
+pub fn Makeup.has_parts(self, parts: [Part]) -> Bool {
   :compound(compound) = self else return parts.is_empty()
   [first, head] = parts else return false
   head.source == some(compound.head) and head.cell is none and match compound.first {
@@ -15,6 +15,8 @@ pub fn Build.is_made_of(self, parts: [Part]) -> Bool {
     :form_of(form) => first.source == some(form.id) and first.cell == some(form.cell)
   }
 }
+
+pub fn Build.is_made_of(self, parts: [Part]) -> Bool { @makeup().has_parts(parts) }
 
 // Whether its text is the one in that word's published edition, or else begins or ends one of the
 // compound's forms. A head may lose its capital there.

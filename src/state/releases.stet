@@ -16,27 +16,21 @@ pub spec fn Release.removes(self, key: Str) -> Bool {
 
 pub type Releases = store.Table<(Int, Text), Release, store.InMemory, ByRemovedForm>
 
-// Whether readers have the word in this edition, with the parts that it's made of now.
-pub spec fn State.is_as_published(self, id: Str, edition: Edition) -> Bool {
+// Whether readers have the word in this edition, and with the parts of this makeup.
+pub spec fn State.is_as_published(self, id: Str, candidate: Candidate) -> Bool {
   @published.row(id) is some(row)
-    and row.edition.reads_as(edition)
-    and @words.row(id) is some(word)
+    and row.edition.reads_as(candidate.edition)
     and @published_parts.row(id) is some(parts)
-    and word.build.is_made_of(parts)
+    and candidate.makeup.has_parts(parts)
 }
 
-pub fn State.is_published(self, id: Str, edition: Edition) -> Bool {
-  claim result == @is_as_published(id, edition)
+pub fn State.is_published(self, id: Str, candidate: Candidate) -> Bool {
+  claim result == @is_as_published(id, candidate)
 
   @published.get(id) is some(publication)
-    and publication.edition == edition
-    and @has_its_published_parts(id)
-}
-
-pub fn State.has_its_published_parts(self, id: Str) -> Bool {
-  @words.get(id) is some(word)
+    and publication.edition == candidate.edition
     and @published_parts.get(id) is some(parts)
-    and word.build.is_made_of(parts)
+    and candidate.makeup.has_parts(parts)
 }
 
 fn release_rules(before: State, after: State, edit tx: Tx) {
@@ -77,11 +71,16 @@ fn only_chair_releases(before: State, after: State, is_chair: Bool) -> Bool {
     and releases.all_changes(before.releases, (_, was, _) => is_chair and was is none)
 }
 
+// A release records the parts of the word's build, so it has to have been accepted with those.
+fn State.may_publish(self, id: Str, edition: Edition) -> Bool {
+  @words.get(id) is some(word) and @is_accepted(id, word.going_out_as(edition))
+}
+
 // With `publishes_parts`, this says that a batch publishes just the parts that were accepted.
 fn publishes_accepted(before: State, after: State) -> Bool {
   after.published.all_changes(before.published, (id, _, now) => {
     Publication { edition, batch } = now else return true
-    before.is_accepted(id, edition)
+    before.may_publish(id, edition)
       and not before.batches.has(batch)
       and after.releases.get((batch, id)) is some(release)
       and release.edition == edition
@@ -94,7 +93,7 @@ fn lists_published(before: State, after: State) -> Bool {
     Release { edition, replaces, .. } = now else return true
     after.batches.has(batch)
       and not before.batches.has(batch)
-      and before.is_accepted(id, edition)
+      and before.may_publish(id, edition)
       and after.published.get(id)?.edition == some(edition)
       and after.published.get(id)?.batch == some(batch)
       and replaces == before.published.get(id)?.edition
