@@ -84,9 +84,17 @@ pub State is saved_state.Stored {
     is_allowed = tx.user_id != "" or leaves_drafts(before, after)
     tx.guard_rule("only the committee changes its work", is_allowed)
 
+    is_chair = is_by_chair(tx)
+    chair_corrects = after.dictionary.all_old_rows(before.dictionary, _ => is_chair)
+    kept_dictionary =
+      tx.keeps_rule("only the chair corrects or removes an existing word", chair_corrects)
+
+    // Keep a `proved require` here. Only a function that has one passes on those below to the
+    // routes.
+    proved require kept_dictionary
+
     grammar_rules(before, after, edit tx)
     word_rules(before, after, edit tx)
-    dictionary_rules(before, after, edit tx)
     acceptance_rules(before, after, edit tx)
     release_rules(before, after, edit tx)
     part_rules(before, after, edit tx)

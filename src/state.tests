@@ -49,6 +49,15 @@ test "only the committee changes its work" {
     == "only the committee changes its work"
 }
 
+test "only the chair corrects or removes an existing word" {
+  rule = "only the chair corrects or removes an existing word"
+  var before = State {}
+  put_entry(edit before, "d", "öl")
+  expect refusal(before, :chair, state => put_entry(edit state, "d", "vín")) is none
+  expect refusal(before, :member, state => put_entry(edit state, "d", "vín")) == rule
+  expect refusal(before, :member, state => state.dictionary.remove("d")) == rule
+}
+
 // The compound "c" is made of the word "w" and the entry "d", and has an exception.
 fn with_compound() -> State {
   var state = State {}

@@ -11,11 +11,3 @@ pub fn Entry.headword(self) -> Text {
 
   panic("an entry is saved with a headword")
 }
-
-fn dictionary_rules(before: State, after: State, edit tx: Tx) {
-  is_chair = is_by_chair(tx)
-  chair_corrects = after.dictionary.all_old_rows(before.dictionary, _ => is_chair)
-  kept_dictionary =
-    tx.keeps_rule("only the chair corrects or removes an existing word", chair_corrects)
-  proved require kept_dictionary
-}
