@@ -145,7 +145,8 @@ pub fn candidate_of(state: State, word: Word) -> Candidate {
   var visited = 0
   Inflected { class, table } = inflect(state, word, edit visited)
   headword = inflection.headword(table) else fail Problem.no_forms
-  word.going_out_as(Edition { headword, class, meaning: word.meaning, table })
+  edition = Edition { headword, class, meaning: word.meaning, table }
+  Candidate { edition, makeup: word.build.makeup() }
 }
 
 // The same, for a decision on a word. If the decision names the fingerprint that its maker read,

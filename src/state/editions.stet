@@ -33,10 +33,6 @@ pub fn Makeup.spelled_out(self) -> Text {
 // accepted and released, and what's compared to see whether a word has changed.
 pub data Candidate { edition: Edition, makeup: Makeup }
 
-pub fn Word.going_out_as(self, take edition: Edition) -> Candidate {
-  Candidate { edition, makeup: @build.makeup() }
-}
-
 // Whether nothing differs but the order of the cells.
 pub spec fn Candidate.reads_as(self, other: Candidate) -> Bool {
   @edition.reads_as(other.edition) and @makeup == other.makeup

@@ -72,8 +72,12 @@ fn only_chair_releases(before: State, after: State, is_chair: Bool) -> Bool {
 }
 
 // A release records the parts of the word's build, so it has to have been accepted with those.
+// This reads the rows as they're stored, since making a Candidate would copy the whole edition.
 fn State.may_publish(self, id: Str, edition: Edition) -> Bool {
-  @words.get(id) is some(word) and @is_accepted(id, word.going_out_as(edition))
+  @acceptances.get(id) is some(acceptance)
+    and acceptance.edition == edition
+    and @words.get(id) is some(word)
+    and acceptance.makeup == some(word.build.makeup())
 }
 
 // With `publishes_parts`, this says that a batch publishes just the parts that were accepted.
