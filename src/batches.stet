@@ -104,7 +104,7 @@ fn errata_to_release(state: State, correction: Int, seen: Str) -> List<Chosen> {
 }
 
 // Whether the word has gone out in this batch, as the committee had accepted it and with the forms
-// that it inherits today.
+// that it inherits today. That implies `carries_exceptions`, which puts that rule more plainly.
 spec fn is_released(before: State, after: State, batch: Int, id: Str) -> Bool {
   after.published.row(id) is some(publication)
     and publication.batch == batch
@@ -115,7 +115,6 @@ spec fn is_released(before: State, after: State, batch: Int, id: Str) -> Bool {
     and identical(release.replaces, before.published.row(id)?.edition)
     and before.words.row(id) is some(word)
     and acceptance.makeup == some(word.build.makeup())
-    and lexicon.has_exceptions(publication.edition.table, word)
     and sources_of(before).carries_exceptions(word, publication.edition.table)
     and sources_of(before).is_current(word, publication.edition)
 }

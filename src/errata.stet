@@ -30,7 +30,8 @@ pub fn erratum_for(state: State, id: Str) -> Erratum? {
     and (result is none)
       == (lexicon.draft_of(state, word) is :ready(now) and state.is_as_published(id, now))
 
-  // If it has none, readers have the forms that it inherits today.
+  // That implies this, which puts the rule from the readers' side: if a word has no erratum, they
+  // have the forms that it inherits today.
   claim if result is none {
     state.words.row(id) is some(word)
       and state.published.row(id) is some(row)
@@ -74,7 +75,8 @@ pub fn erratum_for(state: State, id: Str) -> Erratum? {
 }
 
 // Whatever a correction edits, a published word that had no erratum gets one if the correction
-// changes its edition or its makeup or leaves it with no table, and otherwise gets none.
+// changes its edition or its makeup or leaves it with no table, and otherwise gets none. This
+// follows from the first claim of `erratum_for`, and is here to state the rule as NOTES.md does.
 pub proof fn drafts_for_just_what_changes(before: State, after: State, id: Str) {
   require identical(after.published.row(id), before.published.row(id))
   require identical(after.published_parts, before.published_parts)

@@ -100,12 +100,8 @@ fn inflect_compound(state: State, build: Compound, edit visited: Int) -> Inflect
   Inflected { class: head.class, table: inflection.prefixed(first, head.table) }
 }
 
-pub spec fn has_exceptions(table: Table, word: Word) -> Bool {
-  every cell, forms in word.exceptions { table.get(cell) == some(forms) }
-}
-
 fn inflect(state: State, word: Word, edit visited: Int) -> Inflected {
-  claim if succeeds { has_exceptions(result.table, word) }
+  // `candidate_of` needs this from every level of the recursion.
   claim if succeeds { sources_of(state).carries_exceptions(word, result.table) }
   claim visited >= old visited
   claim if succeeds {
@@ -133,14 +129,18 @@ fn inflect(state: State, word: Word, edit visited: Int) -> Inflected {
 
 // The word as it would be published now. Fails with a Problem.
 pub fn candidate_of(state: State, word: Word) -> Candidate {
-  // Whatever the patterns say, each exception is in the table as it was entered.
-  claim if succeeds { has_exceptions(result.edition.table, word) }
+  claim if succeeds { sources_of(state).is_current(word, result.edition) }
+  claim if succeeds { result.makeup == word.build.makeup() }
+
+  // `is_current` implies these two, but they put the rule plainly: whatever the patterns say, the
+  // word has each of its own exceptions as entered, and those of its heads too.
+  claim if succeeds {
+    every cell, forms in word.exceptions { result.edition.table.get(cell) == some(forms) }
+  }
+
   claim if succeeds {
     sources_of(state).carries_exceptions(word, result.edition.table)
   }
-
-  claim if succeeds { sources_of(state).is_current(word, result.edition) }
-  claim if succeeds { result.makeup == word.build.makeup() }
 
   var visited = 0
   Inflected { class, table } = inflect(state, word, edit visited)

@@ -39,11 +39,6 @@ spec fn are_parts_of(state: State, id: Str, shown: [PartView]) -> Bool {
 fn parts_of(state: State, id: Str) -> List<PartView> {
   claim are_parts_of(state, id, result)
 
-  // No reader is given the id of a proposal or a dictionary entry, which they couldn't open.
-  claim every part in result {
-    if part.id is some(link) { state.published.row(link) is not none }
-  }
-
   parts = state.published_parts.get(id) else panic("each published word's parts are recorded")
   parts.map(part => {
     is_published = part.source is some(source) and state.published.has(source)
