@@ -1,6 +1,6 @@
 // Takes the built server through the largest import, table, ruling and batch, and a correction of
 // 1,000 words, and kills it to see that they're really on the disk. Tests of behavior go in
-// src/main.tests.
+// src/scenes.
 //
 // This runs in an empty folder, with the program's path in PROGRAM and its address in URL.
 import exec
